@@ -1,0 +1,50 @@
+# Notes
+
+## Open questions
+The brief leaves these open. Each says what the app does until the owner decides otherwise.
+
+- **Can one owner have two wells?** Each entry is one well and its owner. Someone with two wells is listed twice, and agrees or withdraws for each well by itself.
+- **Where does shallow end and deep begin?** The field worker says which a well is. Its depth in meters is optional, and isn't checked against that choice.
+- **Is a neighborhood's target also a limit?** No. The lead may confirm spare pairs, but they don't make up for pairs that another neighborhood lacks.
+- **Is an owner's name as secret as their address?** No. All field workers see names, so that nobody is listed twice. Researchers don't. The name of a hotel or a factory may be enough to find it.
+- **Should the screens be in Indonesian?** They're in English, as the brief is.
+
+## Rules that always hold
+
+### Who may see and do what
+| | Researcher | Field worker | Study lead |
+|-|-|-|-|
+| See progress, pairs, and wells by their codes | yes | yes | yes |
+| See owners' names | no | yes | yes |
+| List an owner | no | yes | yes |
+| See an owner's address, phone, directions and history | no | if assigned | yes |
+| Record a visit, or correct an entry | no | if assigned | yes |
+| Assign an owner to someone, or remove an entry | no | no | yes |
+| Add neighborhoods, and set how many pairs each needs | no | no | yes |
+| Confirm or dissolve a pair | no | no | yes |
+| Invite people, give roles and disable accounts | no | no | yes |
+
+Nobody gets an account without an invitation, and a visitor sees nothing.
+
+### Pairs
+- A well is never in two pairs.
+- A pair is always one deep well and one shallow well, in the same neighborhood.
+- A well is only in a pair while its owner agrees.
+- Only the lead confirms a pair.
+- A withdrawal dissolves the pair at once. The other owner is still willing, and free to be paired again.
+- A pair only ends by a withdrawal, or because the lead dissolves it.
+
+### Owners
+- Only the assigned field worker and the lead see an owner's address.
+- Only they record that owner's answer, or change their entry.
+- Only the lead hands an owner to someone else.
+- Only an owner who has agreed can withdraw.
+- Nobody rewrites an owner's history.
+- Every well is in a neighborhood of the study.
+
+### Visits
+- Visits that could complete a pair come before all others. A visit could complete a pair if a yes would give the neighborhood one more of the pairs that it needs, beyond those that its willing owners already make.
+- Nobody is sent to an owner who has agreed, refused or withdrawn.
+- A willing owner who has no counterpart is marked as waiting.
+
+## Other rules
