@@ -73,3 +73,10 @@ test "the first lead gives their real name" with test_tabs {
     expect tab.texts(css(".people strong")) == ["Ratna Wulandari"]
   })
 }
+
+test "only a lead is offered the team's screen" with test_tabs {
+  play(() => {
+    expect signed_in("lead").open_tab("/").is_visible("Team")
+    expect not invited("Sari").0.open_tab("/").is_visible("Team")
+  })
+}

@@ -1,19 +1,26 @@
 // A user's own account.
+import widgets/toasts
 import ../../src/account
-import ./layout { Field, Layout }
+import ./layout { Field, Shell }
 
-view AccountScreen() at "/account" in Layout {
+view AccountScreen() at "/account" in Shell {
   live me = await Server.account.me()
   var is_changed = false
 
   <title>"Your account"</title>
   <h1>"Your account"</h1>
-  <form class="card" on.submit={await Server.account.rename(form)}>
+  <form
+    class="card short-form"
+    on.submit={
+      await Server.account.rename(form)
+      toasts.show("Your name has been saved.", kind: :success)
+    }
+  >
     <Field label="Your name" name="name" value={@me.name} required autocomplete="name"/>
     <footer><button>"Save name"</button></footer>
   </form>
   <form
-    class="card"
+    class="card short-form"
     on.submit={
       @is_changed = false
       await Server.account.change_password(form)

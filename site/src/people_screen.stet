@@ -4,9 +4,9 @@ import icons { Icon }
 import widgets/menus
 import ../../share/team { Role }
 import ../../src/people { Person }
-import ./layout { Field, Layout }
+import ./layout { Field, Shell }
 
-view PeopleScreen() at "/people" in Layout {
+view PeopleScreen() at "/people" in Shell {
   live everyone = await Server.people.list()
 
   <title>"Team"</title>
