@@ -2,7 +2,8 @@
 import unicode
 import server/backend { User }
 import ../share/places { City, PlaceName, Target }
-import ./state { Neighborhood, State }
+import ./rows { Neighborhood }
+import ./state { State }
 
 // What the lead decides about a neighborhood.
 pub data Plan { name: PlaceName, city: City, pairs_needed: Target }

@@ -1,21 +1,33 @@
-// What the server saves, and the rules that it follows. Rows are held in memory, and each change is
-// synced to a log on disk before the reply is sent.
+// What the server saves. Rows are held in memory, and each change is synced to a log on disk before
+// the reply is sent.
+part state_rules
+
 import server/members
-import server/saved_state
+import server/private_rows { Private }
+import server/saved_state { Tx }
 import server/store
-import ../share/places { City, PlaceName, Target }
+import ../share/terms { Note }
 import ./roles
+import ./rows { Contact, Event, Happening, Neighborhood, UserName, Well }
 
-// A form shows the message that follows each `where`.
-pub type UserName = Text
-  where not it.is_blank() and it.char_count() <= 100, "Enter a name of up to 100 characters."
+pub data WellIndexes { neighborhood: store.Index<Text> }
 
-pub data Neighborhood { name: PlaceName, city: City, pairs_needed: Target }
+pub WellIndexes is store.Indexes<Text, Well> {
+  fn add_keys(edit self, _code: Text, well: Well) { @neighborhood.add(well.neighborhood_id) }
+}
 
 pub type State {
-  // By user id. Show these to others, and not email addresses.
-  pub names: store.Table<Text, UserName> = store.Table(),
-  pub neighborhoods: store.Table<Text, Neighborhood> = store.Table(),  // by id
+  pub names: store.Table<Text, UserName> = store.Table(),                           // by user id
+  pub neighborhoods: store.Table<Text, Neighborhood> = store.Table(),               // by id
+  pub wells: store.Table<Text, Well, store.InMemory, WellIndexes> = store.Table(),  // by code
+
+  // These rows belong to a well's code, and only access.stet can look inside them. A visit's note
+  // may say where someone lives, so the history is as private as the address.
+  pub contacts: store.Table<Text, Private<Contact>> = store.Table(),       // by code
+  pub history: store.Table<(Text, Text), Private<Event>> = store.Table(),  // by code and id
+
+  // This counts removed wells too, so that no code is used twice.
+  pub wells_listed: Int = 0,
 }
 
 pub State is store.Tables
@@ -32,20 +44,13 @@ pub const store_options: saved_state.Options = saved_state.Options {
   },
 }
 
-pub State is saved_state.Stored {
-  keeps_members = true
-  keeps_jobs = true
-  staff_role = roles.rank(:lead)  // The lowest rank for an export that takes `Staff`.
-
-  // This runs after every change, whichever mutation, job or sign-up made it. If a rule is broken,
-  // nothing is saved.
-  fn rules(before: State, after: State, edit tx: saved_state.Tx) {
-    State { names, neighborhoods: _ } = after
-
-    only_own_name = names.all_changes(before.names, (member_id, _, _) => member_id == tx.user_id)
-    tx.guard_rule(
-      "only the lead can set someone else's name",
-      only_own_name or tx.role >= roles.rank(:lead),
-    )
-  }
+pub fn State.add_to_history(
+  edit self,
+  edit tx: Tx,
+  code: Str,
+  take what: Happening,
+  note: Note = "",
+) {
+  event = Event { at: tx.now, user_id: tx.user_id, what, note }
+  @history.insert((code, tx.new_id()), Private(code, event))
 }

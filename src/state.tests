@@ -1,17 +1,151 @@
-// These tests break each rule in `State.rules` on purpose. The mutations never do, so nothing else
-// would notice if a rule were weakened or removed.
+// These tests break each rule on purpose. The mutations never do, so nothing else would notice if
+// one were weakened or removed.
+import ../share/team { Role }
+import ../share/terms { Consent, Depth }
+import ./rows { Pairing }
 
-// Returns whether the rules let `user_id` make this edit.
-fn is_allowed(user_id: Str, role: Int = 0, make_edit: fn(edit State)) -> Bool {
-  before = State {}
-  var after = copy before, tx = saved_state.fake_tx(user_id, Moment.epoch(), role)
-  make_edit(edit after)
-  saved_state.run_rules(before, after, edit tx)
-  tx.broken_rule is none  // It's an Error, whose text() is the rule's message, or else its name.
+const pluit = Neighborhood { name: "Pluit", city: :north, pairs_needed: 2 }
+
+fn willing(depth: Depth, worker_id: Str) -> Well {
+  Well {
+    owner: "Someone",
+    neighborhood_id: "pluit",
+    depth,
+    worker_id,
+    consent: :agreed,
+    consent_since: Moment.epoch(),
+  }
 }
 
+fn event_with(note: Note) -> Private<Event> {
+  Private("deep2", Event { at: Moment.epoch(), user_id: "sari", what: :listed, note })
+}
+
+// Sari has two deep wells, and Budi has two shallow ones. The first of each are a pair.
+fn sample_book() -> State {
+  var book = State {}
+  for id in ["pluit", "ancol"] { book.neighborhoods.put(id, pluit) }
+  for code in ["deep1", "deep2"] { book.wells.put(code, willing(:deep, "sari")) }
+  for code in ["shallow1", "shallow2"] { book.wells.put(code, willing(:shallow, "budi")) }
+  book.history.put(("deep2", "1"), event_with(""))
+  pair(edit book, "deep1", "shallow1")
+  book
+}
+
+fn point(edit book: State, code: Str, partner: Str) {
+  _ = book.wells.update(code, well => {
+    well.pairing = Pairing { partner, confirmed_at: Moment.epoch() }
+  })
+}
+
+fn pair(edit book: State, one: Str, another: Str) {
+  point(edit book, one, another)
+  point(edit book, another, one)
+}
+
+fn free(edit book: State, codes: [Str]) {
+  for code in codes {
+    _ = book.wells.update(code, well => { well.pairing = none })
+  }
+}
+
+fn answer(edit book: State, code: Str, consent: Consent) {
+  _ = book.wells.update(code, well => { well.consent = consent })
+}
+
+fn move(edit book: State, code: Str, id: Str) {
+  _ = book.wells.update(code, well => { well.neighborhood_id = id })
+}
+
+fn may(user_id: Str, role: Role = :field_worker, make_edit: fn(edit State)) -> Bool {
+  before = sample_book()
+  var after = copy before, tx = saved_state.fake_tx(user_id, Moment.epoch(), roles.rank(role))
+  make_edit(edit after)
+  saved_state.run_rules(before, after, edit tx)
+  tx.broken_rule is none
+}
+
+fn lead_may(make_edit: fn(edit State)) -> Bool { may("lead", :lead, make_edit) }
+
 test "only the lead can set someone else's name" {
-  expect is_allowed("ann", current => current.names.put("ann", "Ann"))
-  expect not is_allowed("bo", current => current.names.put("ann", "Ann"))
-  expect is_allowed("bo", roles.rank(:lead), current => current.names.put("ann", "Ann"))
+  expect may("sari", book => book.names.put("sari", "Sari"))
+  expect not may("budi", book => book.names.put("sari", "Sari"))
+  expect lead_may(book => book.names.put("sari", "Sari"))
+}
+
+test "only the lead plans neighborhoods" {
+  larger = Neighborhood { ..pluit, pairs_needed: 9 }
+  expect lead_may(book => book.neighborhoods.put("pluit", larger))
+  expect not may("sari", book => book.neighborhoods.put(each("pluit", "new"), larger))
+}
+
+test "only the lead confirms a pair, even of one field worker's wells" {
+  role = each(Role.lead, Role.field_worker)
+  is_allowed = may("sari", role, book => {
+    book.wells.put("shallow3", willing(:shallow, "sari"))
+    pair(edit book, "deep2", "shallow3")
+  })
+
+  expect is_allowed == (role is :lead)
+}
+
+test "a well is never in two pairs, or in half of one" {
+  expect lead_may(book => pair(edit book, "deep2", "shallow2"))
+  expect not lead_may(book => pair(edit book, "deep1", "shallow2"))
+  expect not lead_may(
+    book => point(edit book, "deep2", each("shallow1", "shallow2", "deep2", "gone"))
+  )
+  expect not lead_may(book => free(edit book, ["deep1"]))
+  expect not lead_may(book => book.wells.remove("deep1"))
+}
+
+test "a pair is two willing neighbors, deep and shallow" {
+  expect not lead_may(book => {
+    _ = book.wells.update("deep1", well => { well.depth = :shallow })
+  })
+
+  expect not lead_may(book => move(edit book, "deep1", "ancol"))
+  expect not lead_may(book => answer(edit book, "deep1", each(:undecided, :refused, :withdrawn)))
+}
+
+test "only a withdrawal or the lead ends a pair" {
+  expect lead_may(book => free(edit book, ["deep1", "shallow1"]))
+  expect not may("sari", book => free(edit book, ["deep1", "shallow1"]))
+  expect may("sari", book => {
+    free(edit book, ["deep1", "shallow1"])
+    answer(edit book, "deep1", :withdrawn)
+  })
+}
+
+test "a field worker changes only their own owners" {
+  expect may("sari", book => answer(edit book, "deep2", :withdrawn))
+  expect not may("budi", book => answer(edit book, "deep2", :withdrawn))
+  expect not may("sari", :researcher, book => answer(edit book, "deep2", :withdrawn))
+  expect not may(each("sari", "budi"), book => book.wells.put("deep2", willing(:deep, "budi")))
+  expect not may("sari", book => book.wells.put("deep3", willing(:deep, "budi")))
+  expect not may("sari", book => book.wells.remove("deep2"))
+
+  contact = Private("deep2", Contact { address: "Jl. Pluit Raya 1", phone: "", directions: "" })
+  expect may("sari", book => book.contacts.put("deep2", contact))
+  expect not may("budi", book => book.contacts.put("deep2", contact))
+}
+
+test "only an owner who has agreed can withdraw" {
+  expect not lead_may(book => book.wells.put("new", Well {
+    ..willing(:deep, "sari"),
+    consent: :withdrawn,
+  }))
+}
+
+test "nobody rewrites an owner's history" {
+  expect lead_may(book => book.history.put(("deep2", "2"), event_with("New")))
+  expect not lead_may(book => book.history.put(("deep2", "1"), event_with("New")))
+  expect not lead_may(book => book.history.remove(("deep2", "1")))
+}
+
+test "every well is in a neighborhood of the study" {
+  expect lead_may(book => move(edit book, "deep2", "ancol"))
+  expect not lead_may(book => move(edit book, "deep2", "bandung"))
+  expect lead_may(book => book.neighborhoods.remove("ancol"))
+  expect not lead_may(book => book.neighborhoods.remove("pluit"))
 }

@@ -1,0 +1,37 @@
+// What the server and the page both know about a well and its owner.
+
+pub table Depth | label: Str {
+  shallow       | "Shallow"
+  deep          | "Deep"
+}
+
+pub table Depth.other(self) -> Depth {
+  :shallow => :deep
+  :deep    => :shallow
+}
+
+// An owner's latest answer. They're undecided until they give one.
+pub type Consent = undecided | agreed | refused | withdrawn
+
+// How a visit ended.
+pub table Outcome | label: Str {
+  agreed          | "Agreed"
+  thinking        | "Thinking it over"
+  not_home        | "Nobody home"
+  refused         | "Refused"
+  withdrew        | "Withdrew"
+}
+
+// A form shows the message that follows each `where`.
+pub type OwnerName = Text
+  where not it.is_blank() and it.char_count() <= 80, "Enter a name of up to 80 characters."
+
+pub type Address = Text
+  where not it.is_blank() and it.char_count() <= 200, "Enter an address of up to 200 characters."
+
+pub type Phone = Text
+  where it.size <= 24 and it.bytes.all(c => c is '0'..='9' | '+' | '-' | ' ' | '(' | ')'),
+    "Enter one phone number, such as 0812-3456-7890."
+
+pub type Note = Text where it.char_count() <= 1_000, "Keep this to 1,000 characters."
+pub type Meters = Int where 1 <= it <= 999, "Enter whole meters, from 1 to 999."

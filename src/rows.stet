@@ -1,0 +1,41 @@
+// The rows that the server saves. None of these types is sent to the page as it is.
+import time
+import ../share/places { City, PlaceName, Target }
+import ../share/terms { Address, Consent, Depth, Meters, Note, Outcome, OwnerName, Phone }
+
+pub type UserName = Text
+  where not it.is_blank() and it.char_count() <= 100, "Enter a name of up to 100 characters."
+
+pub data Neighborhood { name: PlaceName, city: City, pairs_needed: Target }
+
+// A pair is two wells that name each other. A well has room for only one partner.
+pub data Pairing { partner: Text, confirmed_at: Moment }
+
+pub data Well {
+  owner: OwnerName,
+  neighborhood_id: Text,
+  depth: Depth,
+  meters: Meters? = none,
+  worker_id: Text,
+  consent: Consent = :undecided,
+  consent_since: Moment,  // This is when they were listed, until they give an answer.
+  visit_count: Int = 0,
+  return_on: time.Date? = none,
+  pairing: Pairing? = none,
+}
+
+// How to reach an owner.
+pub data Contact { address: Address, phone: Phone, directions: Note }
+
+// A partner is a well's code, and a worker is a user's id.
+pub type Happening =
+  | listed
+  | corrected
+  | visited(outcome: Outcome)
+  | assigned(worker: Text)
+  | paired(partner: Text)
+  | dissolved(partner: Text)
+  | partner_withdrew(partner: Text)
+
+// One line of an owner's history.
+pub data Event { at: Moment, user_id: Text, what: Happening, note: Note = "" }

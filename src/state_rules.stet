@@ -1,0 +1,141 @@
+// The rules that every change has to follow, whichever mutation made it. Each is tested before the
+// change is saved, and `stet prove` shows that no mutation breaks one.
+part of state
+
+pub State is saved_state.Stored {
+  keeps_members = true
+  keeps_jobs = true
+  staff_role = roles.rank(:lead)  // The lowest rank for an export that takes `Staff`.
+
+  // These say who may change a row, and how.
+  fn rules(before: State, after: State, edit tx: Tx) {
+    // A new table won't compile until it's listed here.
+    State { names, neighborhoods, wells, contacts, history, wells_listed: _ } = after
+    is_lead = tx.role >= roles.rank(:lead)
+
+    only_own_name = names.all_changes(before.names, (id, _, _) => id == tx.user_id)
+    tx.guard_rule("only the lead can set someone else's name", is_lead or only_own_name)
+
+    same_plans = neighborhoods.all_changes(before.neighborhoods, (_, _, _) => false)
+    kept_plans = tx.keeps_rule("only the lead plans neighborhoods", is_lead or same_plans)
+    proved require kept_plans
+
+    no_new_pairs = wells.all_new_values(before.wells, well => well.pairing, it => it is none)
+    kept_confirming = tx.keeps_rule("only the lead confirms a pair", is_lead or no_new_pairs)
+    proved require kept_confirming
+
+    pairs_last = wells.all_changes(before.wells, (code, was, now) => {
+      pairing = was?.pairing else return true
+      now?.pairing == pairing or after.has_withdrawn(code) or after.has_withdrawn(pairing.partner)
+    })
+
+    kept_pairs = tx.keeps_rule("only a withdrawal or the lead ends a pair", is_lead or pairs_last)
+    proved require kept_pairs
+
+    only_own_owners = wells.all_changes(before.wells, (_, was, now) => may_change(tx, was, now))
+      and contacts.all_changes(before.contacts, (code, _, _) => is_assigned(tx, wells.get(code)))
+    kept_owners =
+      tx.keeps_rule("a field worker changes only their own owners", is_lead or only_own_owners)
+    proved require kept_owners
+
+    had_agreed = wells.all_changes(before.wells, (_, was, now) => {
+      now?.consent != :withdrawn or was?.consent is some(:agreed | :withdrawn)
+    })
+
+    kept_withdrawals = tx.keeps_rule("only an owner who has agreed can withdraw", had_agreed)
+    proved require kept_withdrawals
+
+    // A history only goes along with its well.
+    history_lasts = history.all_changes(before.history, (key, was, now) => {
+      was is none or (now is none and not wells.has(key.0))
+    })
+
+    kept_history = tx.keeps_rule("nobody rewrites an owner's history", history_lasts)
+    proved require kept_history
+  }
+
+  // These say how rows agree with one another. A new release also tests them on all the saved rows.
+  fn invariants(before: State, after: State, edit checks: saved_state.Checks) {
+    State { neighborhoods, wells, .. } = after
+
+    // A change to a well can spoil its own pair, or leave its old partner naming it.
+    pairs_are_sound = wells.all_changes(before.wells, (code, was, _) => {
+      if was?.pairing is some(pairing) and not after.is_soundly_paired(pairing.partner) {
+        return false
+      }
+
+      after.is_soundly_paired(code)
+    })
+
+    kept_sound =
+      checks.keeps_rule("a pair is two willing neighbors, deep and shallow", pairs_are_sound)
+    proved require kept_sound
+
+    is_placed = wells.all_new_values(
+      before.wells,
+      well => well.neighborhood_id,
+      id => neighborhoods.has(id),
+    )
+      and neighborhoods.all_changes(before.neighborhoods, (id, _, now) => {
+        now is not none or wells.count_by(it => it.neighborhood, id) == 0
+      })
+
+    kept_placed = checks.keeps_rule("every well is in a neighborhood of the study", is_placed)
+    proved require kept_placed
+
+    proved require if before.is_valid() and checks.have_passed() { after.is_valid() }
+  }
+}
+
+// What the brief asks of every pair in the book, and not just of those that a change touches.
+spec fn State.is_valid(self) -> Bool {
+  every code: Text {
+    if @wells.row(code) is some(well) and well.pairing is some(pairing) {
+      @wells.row(pairing.partner) is some(partner)
+        and partner.pairing?.partner == code
+        and partner.depth != well.depth
+        and partner.neighborhood_id == well.neighborhood_id
+        and well.consent is :agreed
+    }
+  }
+}
+
+pub proof fn new_state_is_valid() { claim State {}.is_valid() }
+
+// It would spoil the study if two pairs measured the same well.
+pub proof fn no_well_is_shared(book: State, one: Text, another: Text, shared: Text) {
+  require book.is_valid()
+  require book.wells.row(one)?.pairing?.partner == shared
+  require book.wells.row(another)?.pairing?.partner == shared
+  claim one == another
+}
+
+// It would wrong an owner if a pair used their well after they had said no.
+pub proof fn no_well_is_used_without_consent(book: State, code: Text, partner: Text) {
+  require book.is_valid() and book.wells.row(code)?.pairing?.partner == partner
+  claim book.wells.row(partner)?.consent == :agreed
+}
+
+// This is also true of a well that isn't in a pair.
+fn State.is_soundly_paired(self, code: Str) -> Bool {
+  well = @wells.get(code) else return true
+  pairing = well.pairing else return true
+  partner = @wells.get(pairing.partner) else return false
+  partner.pairing?.partner == code
+    and partner.depth == well.depth.other()
+    and partner.neighborhood_id == well.neighborhood_id
+    and well.consent is :agreed
+}
+
+fn State.has_withdrawn(self, code: Str) -> Bool { @wells.get(code)?.consent == :withdrawn }
+
+fn is_assigned(tx: Tx, well: Well?) -> Bool {
+  tx.role >= roles.rank(:field_worker) and well?.worker_id == tx.user_id
+}
+
+// A field worker can't remove a well or hand it over. All that they can do to a colleague's is free
+// it from its pair.
+fn may_change(tx: Tx, was: Well?, now: Well?) -> Bool {
+  previous = was else return is_assigned(tx, now)
+  (is_assigned(tx, was) and is_assigned(tx, now)) or now == Well { ..previous, pairing: none }
+}
