@@ -1,4 +1,5 @@
 // Signing in, and a user's own account.
+import calls { Edit }
 import server/backend { Password, Session, User }
 import ../share/team { Role }
 import ./access
@@ -8,9 +9,9 @@ import ./state { database, State }
 
 pub type UserName = rows.UserName
 
-pub fn name_of(db: State, user_id: Str) -> Text { db.names.get(user_id) else "" }
+pub fn name_of(db: State, user_id: Str) -> UserName { db.names.get(user_id) else "Someone" }
 
-pub data Me { name: Text, role: Role, does_field_work: Bool, is_lead: Bool }
+pub data Me { name: UserName, role: Role, does_field_work: Bool, is_lead: Bool }
 
 export query me(user: User, db: State) -> Me {
   Me {
@@ -37,4 +38,8 @@ export mutation change_password(
 }
 
 // The first lead's account comes from the server's settings, which give it no real name.
-export mutation rename(user: User, edit db: State, name: UserName) { db.names.put(user.id, name) }
+export mutation rename(user: User, edit db: State, name: Edit<UserName>) -> UserName {
+  new_name = name.over(name_of(db, user.id))
+  db.names.put(user.id, new_name)
+  new_name
+}

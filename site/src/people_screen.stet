@@ -25,6 +25,7 @@ view PeopleScreen() at "/people" in Shell {
 }
 
 view InviteForm() {
+  // allow(unchecked-edit): The ticked role is only a suggestion.
   <form
     on.submit={
       await Server.people.invite(form)
