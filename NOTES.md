@@ -48,3 +48,4 @@ Nobody gets an account without an invitation, and a visitor sees nothing.
 - A willing owner who has no counterpart is marked as waiting.
 
 ## Other rules
+- A neighborhood needs from 0 to 99 pairs. No two in one city have the same name, and one can only be removed while it has no wells.

@@ -38,6 +38,9 @@
 .choices label:has(:checked) { border-color: var(--ring); background: var(--selected) }
 .choices small { display: block; color: var(--muted-foreground) }
 
+/* Cards */
+.cards { display: grid; grid-template-columns: repeat(auto-fill, minmax(min(20rem, 100%), 1fr)); gap: 1rem }
+
 /* Drawings of the ground */
 .ground { display: block; width: 100%; border-radius: var(--radius) }
 .ground text { fill: var(--foreground); font-size: 11px }

@@ -4,6 +4,7 @@ import server/two_worlds
 import ./account { signed_in }
 import ./main { play }
 import ./people { invited }
+import ./scenes { add_place }
 
 with scenarios
 
@@ -13,7 +14,7 @@ test "each route keeps users apart" {
   set_time_limit(5m)
   access_test.run(play, set_up_users, [
     :shared("/_calls/reset/*"),
-    :shared("/_calls/neighborhoods/list"),
+    :shared("/_calls/neighborhoods/list /_calls/neighborhoods/one"),
   ])
 }
 
@@ -37,10 +38,14 @@ fn set_up_users(name: Str) -> Customer {
   ((worker, _), (signed_out, _), lead) = (invited(name), invited("old-{name}"), signed_in("lead"))
   expect signed_out.post("/_calls/sign_out", "").status() == 204
   (leaver, leaver_id) = invited("left-{name}", :lead)
+  _ = add_place(lead, "Kampung {name.size}", 2)
   Customer {
     people: [worker],
     staff: [copy lead],
-    staff_only: ["/_calls/people/*"],
+    staff_only: [
+      "/_calls/people/*",
+      "/_calls/neighborhoods/* except /_calls/neighborhoods/list /_calls/neighborhoods/one",
+    ],
     refused: [(signed_out, "/_calls/account/me")],
     leavers: [(leaver, lead.new_call(Server.people.set_disabled(leaver_id, true)))],
   }

@@ -1,7 +1,9 @@
 // The study's neighborhoods, and how many pairs each needs.
+import calls { Edit, Seen }
 import unicode
-import server/backend { User }
+import server/backend { Staff, Tx, User }
 import ../share/places { City, PlaceName, Target }
+import ./access
 import ./rows { Neighborhood }
 import ./state { State }
 
@@ -18,3 +20,48 @@ export query list(_user: User, db: State) -> List<Listed> {
   listed = db.neighborhoods.all().map(row => Listed { id: row.key(), plan: Plan(row.value()) })
   listed.sorted_by(it => unicode.lower(it.plan.name))
 }
+
+export query one(_user: User, db: State, id: Text) -> Listed {
+  Listed { id, plan: Plan(access.neighborhood(db, id)) }
+}
+
+export mutation add(_lead: Staff, edit db: State, edit tx: Tx, plan: Plan) -> Text {
+  id = tx.new_id()
+  save(edit db, id, plan)
+  id
+}
+
+export mutation update(_lead: Staff, edit db: State, id: Text, change: Edit<Plan>) -> Plan {
+  plan = change.over(Plan(access.neighborhood(db, id)))
+  save(edit db, id, plan)
+  plan
+}
+
+export mutation remove(_lead: Staff, edit db: State, id: Text, seen: Seen<Plan>) {
+  seen.check_unchanged(Plan(access.neighborhood(db, id)))
+  if db.wells.count_by(it => it.neighborhood, id) > 0 {
+    fail calls.invalid(
+      "Owners are listed in this neighborhood. To stop recruiting there, set its pairs needed to 0."
+    )
+  }
+
+  db.neighborhoods.remove(id)
+}
+
+fn save(edit db: State, id: Str, plan: Plan) {
+  Plan { name, city, pairs_needed } = plan
+  if is_name_taken(db, id, plan) {
+    fail calls.invalid("{city.label} already has a neighborhood with that name.", field: "name")
+  }
+
+  db.neighborhoods.put(id, Neighborhood { name, city, pairs_needed })
+}
+
+fn is_name_taken(db: State, id: Str, plan: Plan) -> Bool {
+  db.neighborhoods.all().to_list().any(((other_id, other)) => {
+    other_id != id and other.city == plan.city and name_key(other.name) == name_key(plan.name)
+  })
+}
+
+// Capitals and spaces don't tell names apart, since Kali Baru is also written Kalibaru.
+fn name_key(name: Str) -> Text { unicode.name_key(name).replace(" ", "") }

@@ -5,6 +5,7 @@ import site
 import ../../src/account
 import ./layout { Layout, Shell }
 import ./account_screen
+import ./neighborhood_screen
 import ./people_screen
 import ./progress_screen
 import ./reset_screens
