@@ -13,6 +13,17 @@ pub table Depth.other(self) -> Depth {
 // An owner's latest answer. They're undecided until they give one.
 pub type Consent = undecided | agreed | refused | withdrawn
 
+// Where an owner stands, as the screens show it. The first three have all agreed.
+pub table Standing | label: Str {
+  waiting          | "Waiting"
+  ready            | "Ready to pair"
+  paired           | "Paired"
+  undecided        | "Undecided"
+  not_visited      | "Not visited"
+  refused          | "Refused"
+  withdrawn        | "Withdrawn"
+}
+
 // How a visit ended.
 pub table Outcome | label: Str {
   agreed          | "Agreed"

@@ -1,17 +1,85 @@
 // Who may see and do what. Queries and mutations get their rows from these functions, and don't
 // test the user themselves. Those that are only for the lead take `Staff`.
 import calls
+import unicode
 import server/backend { User }
+import server/private_rows { Private }
 import ./roles
-import ./rows { Neighborhood }
+import ./rows { Contact, Event, Neighborhood, Well }
 import ./state { State }
+import ./survey { Entry, Survey }
 
 pub fn is_lead(user: User) -> Bool { user.role >= roles.rank(:lead) }
 
 // A lead can do field work too.
 pub fn does_field_work(user: User) -> Bool { user.role >= roles.rank(:field_worker) }
 
-// Everyone on the team may see every neighborhood.
+pub fn check_does_field_work(user: User) {
+  if not does_field_work(user) {
+    fail calls.forbidden("That's only for field workers and the study lead.")
+  }
+}
+
+// ## What the whole team may see
+
 pub fn neighborhood(db: State, id: Str) -> Neighborhood {
   db.neighborhoods.get(id) else fail calls.not_found("That neighborhood isn't in the study.")
+}
+
+pub fn entry(db: State, code: Str) -> Entry {
+  Entry { code, well: db.wells.get(code) else fail calls.not_found("That well isn't in the book.") }
+}
+
+pub fn survey_of(db: State, id: Str) -> Survey {
+  entries = db.wells
+    .all_with_key(it => it.neighborhood, id)
+    .map(row => Entry { code: row.key(), well: row.value() })
+  Survey(id, neighborhood(db, id), entries)
+}
+
+// Surveys every neighborhood, in order of name.
+pub fn surveys(db: State) -> List<Survey> {
+  var all = db.neighborhoods.all().keys().map(id => survey_of(db, id))
+  all.sort_by(it => unicode.name_key(it.neighborhood.name))
+  all
+}
+
+// ## What only some may see
+
+pub fn owner_name(user: User, well: Well) -> Text? {
+  if does_field_work(user) { well.owner } else { none }
+}
+
+// Someone who has become a researcher loses their owners, even before those are handed on.
+pub fn may_work_on(user: User, well: Well) -> Bool {
+  is_lead(user) or (does_field_work(user) and well.worker_id == user.id)
+}
+
+pub fn entry_to_work_on(db: State, user: User, code: Str) -> Entry {
+  found = entry(db, code)
+  if not may_work_on(user, found.well) {
+    fail calls.forbidden("Only this owner's field worker and the study lead can do that.")
+  }
+
+  found
+}
+
+pub fn contact(db: State, user: User, code: Str) -> Contact? {
+  open(db, user, try db.contacts.get(code))
+}
+
+// Gives the newest event first, and none to someone who may not see them.
+pub fn history(db: State, user: User, code: Str) -> List<Event> {
+  db.history.all().under(code).reversed().values().filter_map(stored => open(db, user, stored))
+}
+
+// This is the only way to look inside a private row, as main.stet claims.
+pub fn open<T: Copy + Owned>(db: State, user: User, stored: Private<T>) -> T? {
+  spec role = roles.with_rank(user.role)
+  claim (result is not none)
+    == (db.wells.row(stored.owner) is some(its_well)
+      and (role is :lead or (role is :field_worker and its_well.worker_id == user.id)))
+
+  if not may_work_on(user, try db.wells.get(stored.owner)) { return none }
+  stored.read(private_rows.read_as(stored.owner))
 }

@@ -1,20 +1,29 @@
+import calls { Edit }
 import server/access_test { Customer }
 import server/scenarios { anonymous }
 import server/two_worlds
 import ./account { signed_in }
 import ./main { play }
+import ./owners { Details }
 import ./people { invited }
-import ./scenes { add_place }
+import ./scenes { Study, add_place, details_of, list_owner, start_study }
 
 with scenarios
 
+// Everyone on the team may read these. The tests below check what they leave out.
+const for_the_team = "/_calls/neighborhoods/list /_calls/neighborhoods/one /_calls/owners/one"
+
+const for_own_account = "/_calls/account/* /_calls/reset/* /_calls/session /_calls/sign_out"
+
 // This finds each export by itself, and fails if a field worker can see or change what's another's,
-// or use what's only for the lead.
+// or if anyone can use what's above their role.
 test "each route keeps users apart" {
   set_time_limit(5m)
   access_test.run(play, set_up_users, [
     :shared("/_calls/reset/*"),
-    :shared("/_calls/neighborhoods/list /_calls/neighborhoods/one"),
+    :shared(for_the_team),
+    // Any field worker may list an owner in any neighborhood.
+    :shared_input("/_calls/owners/add /_calls/owners/correct", "neighborhood_id"),
   ])
 }
 
@@ -33,12 +42,51 @@ test "only the lead can tell what someone's email address is" {
   })
 }
 
+test "no route tells anyone else how to reach an owner" {
+  set_time_limit(5m)
+  two_worlds.run(play, worlds => {
+    Study { sari, budi, pluit, .. } = start_study()
+    outsiders = [budi, invited("Rini", :researcher).0, anonymous()]
+    here = details_of("Ani", pluit, :shallow)
+    there = Details { ..here, address: "Gang Tuna 7", phone: "0812", directions: "Green gate" }
+    _ = worlds.secretly_either(
+      owner: sari,
+      outsiders: outsiders,
+      () => sari.post_call(Server.owners.add(here)),
+      () => sari.post_call(Server.owners.add(there)),
+    )
+
+    // An edit says what it began from, which mustn't be a way to test a guess.
+    for outsider in outsiders {
+      _ = outsider.post_call(Server.owners.correct("W-001", Edit.of(here, there)))
+    }
+  })
+}
+
+test "no route tells a researcher an owner's name" {
+  set_time_limit(5m)
+  two_worlds.run(play, worlds => {
+    Study { sari, pluit, .. } = start_study()
+    _ = worlds.secretly_either(
+      owner: sari,
+      outsiders: [invited("Rini", :researcher).0],
+      () => sari.post_call(Server.owners.add(details_of("Ani", pluit, :shallow))),
+      () => sari.post_call(Server.owners.add(details_of("Yanti", pluit, :shallow))),
+    )
+
+    // A list that was in order of names would give this one a different place in each world.
+    _ = list_owner(sari, "Made", pluit, :shallow)
+  })
+}
+
 // This is called for each of two field workers, on one server.
 fn set_up_users(name: Str) -> Customer {
   ((worker, _), (signed_out, _), lead) = (invited(name), invited("old-{name}"), signed_in("lead"))
   expect signed_out.post("/_calls/sign_out", "").status() == 204
   (leaver, leaver_id) = invited("left-{name}", :lead)
-  _ = add_place(lead, "Kampung {name.size}", 2)
+  (researcher, _) = invited("reader-{name}", :researcher)
+  place = add_place(lead, "Kampung {name.size}", 2)
+  _ = list_owner(worker, "Owner {name}", place, :deep)
   Customer {
     people: [worker],
     staff: [copy lead],
@@ -46,7 +94,10 @@ fn set_up_users(name: Str) -> Customer {
       "/_calls/people/*",
       "/_calls/neighborhoods/* except /_calls/neighborhoods/list /_calls/neighborhoods/one",
     ],
-    refused: [(signed_out, "/_calls/account/me")],
+    refused: [
+      (signed_out, "/_calls/account/me"),
+      (researcher, "/_calls/* except {for_the_team} {for_own_account}"),
+    ],
     leavers: [(leaver, lead.new_call(Server.people.set_disabled(leaver_id, true)))],
   }
 }

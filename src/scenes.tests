@@ -1,9 +1,34 @@
 // What the scenes share. Each helper makes the calls that the page would.
 import server/scenarios { TestClient }
 import ../share/places { PlaceName, Target }
+import ../share/terms { Depth }
+import ./account { signed_in }
+import ./cards { Card }
 import ./neighborhoods { Plan }
+import ./owners { Details }
+import ./people { invited }
 
 // Returns the neighborhood's id.
 pub fn add_place(lead: TestClient, name: PlaceName, pairs_needed: Target) -> Text {
   lead.send(Server.neighborhoods.add(Plan { name, city: :north, pairs_needed }))
 }
+
+// A lead, two field workers, and a neighborhood that needs two pairs.
+pub data Study { lead: TestClient, sari: TestClient, budi: TestClient, pluit: Text }
+
+pub fn start_study() -> Study {
+  lead = signed_in("lead")
+  pluit = add_place(lead, "Pluit", 2)
+  Study { lead, sari: invited("Sari").0, budi: invited("Budi").0, pluit }
+}
+
+pub fn details_of(owner: Str, neighborhood_id: Str, depth: Depth) -> Details {
+  Details { owner, neighborhood_id, depth, address: "Jl. {owner} 1" }
+}
+
+// Returns the well's code.
+pub fn list_owner(worker: TestClient, owner: Str, place: Str, depth: Depth) -> Text {
+  worker.send(Server.owners.add(details_of(owner, place, depth)))
+}
+
+pub fn card_of(viewer: TestClient, code: Str) -> Card { viewer.send(Server.owners.one(code)).card }

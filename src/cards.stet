@@ -1,0 +1,55 @@
+// A well as anyone on the team may see it. Nothing here comes from the private tables.
+import time
+import server/backend { User }
+import ../share/places
+import ../share/terms { Consent, Depth, Standing }
+import ./access
+import ./account
+import ./state { State }
+import ./survey { Entry, Survey }
+
+// What someone relies on when they act on a well. The page sends it back, and the server refuses if
+// it has changed. Each answer adds to `visit_count`, so one that's changed and changed back counts.
+pub data Summary {
+  code: Text,
+  name: Text,
+  depth: Depth,
+  meters: Int?,
+  neighborhood_id: Text,
+  consent: Consent,
+  since: time.Date,
+  visit_count: Int,
+}
+
+// A summary, with the things that can change harmlessly.
+pub data Card {
+  well: Summary,
+  neighborhood: Text,
+  standing: Standing,
+  worker: Text,
+  may_work_on: Bool,
+}
+
+pub fn Summary.new(user: User, entry: Entry) -> Summary {
+  Entry { code, well } = entry
+  Summary {
+    code,
+    name: access.owner_name(user, well) else "Well {code}",
+    depth: well.depth,
+    meters: well.meters,
+    neighborhood_id: well.neighborhood_id,
+    consent: well.consent,
+    since: places.jakarta_date(well.consent_since),
+    visit_count: well.visit_count,
+  }
+}
+
+pub fn Card.new(db: State, user: User, survey: Survey, entry: Entry) -> Card {
+  Card {
+    well: Summary(user, entry),
+    neighborhood: survey.neighborhood.name,
+    standing: survey.standing(entry),
+    worker: account.name_of(db, entry.well.worker_id),
+    may_work_on: access.may_work_on(user, entry.well),
+  }
+}

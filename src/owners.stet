@@ -1,0 +1,96 @@
+// Listing well owners, and correcting their entries.
+import calls { Edit }
+import server/backend { Tx, User }
+import server/private_rows { Private }
+import ../share/terms { Address, Depth, Meters, Note, OwnerName, Phone }
+import ./access
+import ./cards { Card }
+import ./rows { Contact, Well }
+import ./state { State }
+
+// What a field worker writes down about an owner and their well.
+pub data Details {
+  owner: OwnerName,
+  neighborhood_id: Text,
+  depth: Depth,
+  meters: Meters? = none,
+  address: Address,
+  phone: Phone = "",
+  directions: Note = "",
+}
+
+// `details` is none for anyone who may not see the address.
+pub data OwnerPage { card: Card, details: Details? }
+
+fn Details.new(well: Well, contact: Contact) -> Details {
+  Well { owner, neighborhood_id, depth, meters, .. } = well
+  Contact { address, phone, directions } = contact
+  Details { owner, neighborhood_id, depth, meters, address, phone, directions }
+}
+
+export query one(user: User, db: State, code: Text) -> OwnerPage {
+  entry = access.entry(db, code)
+  survey = access.survey_of(db, entry.well.neighborhood_id)
+  OwnerPage {
+    card: Card(db, user, survey, entry),
+    details: access.contact(db, user, code).map(contact => Details(entry.well, contact)),
+  }
+}
+
+// Assigns the owner to whoever lists them, and returns their well's code.
+export mutation add(user: User, edit db: State, edit tx: Tx, details: Details) -> Text {
+  access.check_does_field_work(user)
+  check_neighborhood(db, details)
+  db.wells_listed += 1
+  code: Text = "W-{db.wells_listed.zero_pad(3)}"
+  Details { owner, neighborhood_id, depth, meters, .. } = details
+  db.wells.insert(code, Well {
+    owner,
+    neighborhood_id,
+    depth,
+    meters,
+    worker_id: user.id,
+    consent_since: tx.now,
+  })
+
+  save_contact(edit db, code, details)
+  db.add_to_history(edit tx, code, :listed)
+  code
+}
+
+export mutation correct(
+  user: User,
+  edit db: State,
+  edit tx: Tx,
+  code: Text,
+  change: Edit<Details>,
+) -> Details {
+  well = access.entry_to_work_on(db, user, code).well
+  saved = Details(well, access.contact(db, user, code) else panic("every well has a contact"))
+  details = change.over(saved)
+  if details == saved { return details }
+
+  check_neighborhood(db, details)
+  Details { owner, neighborhood_id, depth, meters, .. } = details
+  if well.pairing is not none and (depth != well.depth or neighborhood_id != well.neighborhood_id) {
+    fail calls.invalid(
+      "This well is in a pair, so its depth and neighborhood can't change. The study lead can dissolve the pair first."
+    )
+  }
+
+  db.wells.put(code, Well { ..well, owner, neighborhood_id, depth, meters })
+  save_contact(edit db, code, details)
+  db.add_to_history(edit tx, code, :corrected)
+  details
+}
+
+fn check_neighborhood(db: State, details: Details) {
+  if not db.neighborhoods.has(details.neighborhood_id) {
+    fail calls.invalid("Choose one of the study's neighborhoods.", field: "neighborhood_id")
+  }
+}
+
+fn save_contact(edit db: State, code: Str, details: Details) {
+  Details { address, phone, directions, .. } = details
+  db.contacts.put(code, Private(code, Contact { address, phone, directions }))
+}

@@ -1,0 +1,56 @@
+// How one neighborhood stands, worked out from its wells. Nothing here is saved.
+import ../share/tally { Pool, Tally }
+import ../share/terms { Depth, Standing }
+import ./rows { Neighborhood, Well }
+
+pub data Entry { code: Text, well: Well }
+
+pub type Survey {
+  pub readonly id: Text,
+  pub readonly neighborhood: Neighborhood,
+  pub readonly entries: List<Entry>,  // The oldest answer is first.
+  pub readonly tally: Tally,
+
+  // The pairs to suggest to the lead, each as a shallow well and a deep one. Those who have waited
+  // longest are matched first.
+  pub readonly matches: List<(Entry, Entry)>,
+}
+
+pub fn Survey.new(id: Str, neighborhood: Neighborhood, take entries: List<Entry>) -> Survey {
+  entries.sort_by(entry => entry.well.consent_since)
+  (shallow, deep) = (willing(entries, :shallow), willing(entries, :deep))
+  tally = Tally {
+    needed: neighborhood.pairs_needed,
+    confirmed: entries.count(it => it.well.depth is :deep and it.well.pairing is not none),
+    shallow: Pool { willing: shallow.size, undecided: count_undecided(entries, :shallow) },
+    deep: Pool { willing: deep.size, undecided: count_undecided(entries, :deep) },
+  }
+
+  matches = List.filled_by(tally.matches(), i => (shallow[i], deep[i]))
+  Survey { id, neighborhood, entries, tally, matches }
+}
+
+// The owners of this depth who have agreed, and aren't in a pair.
+fn willing(entries: [Entry], depth: Depth) -> List<Entry> {
+  entries.filter(
+    it => it.well.depth == depth and it.well.consent is :agreed and it.well.pairing is none
+  )
+}
+
+fn count_undecided(entries: [Entry], depth: Depth) -> Size {
+  entries.count(it => it.well.depth == depth and it.well.consent is :undecided)
+}
+
+pub fn Survey.standing(self, entry: Entry) -> Standing {
+  match entry.well.consent {
+    :undecided => if entry.well.visit_count == 0 { :not_visited } else { :undecided }
+    :agreed if entry.well.pairing is not none => :paired
+    :agreed => if @is_matched(entry.code) { :ready } else { :waiting }
+    :refused => :refused
+    :withdrawn => :withdrawn
+  }
+}
+
+fn Survey.is_matched(self, code: Str) -> Bool {
+  @matches.any(((shallow, deep)) => shallow.code == code or deep.code == code)
+}
