@@ -86,7 +86,9 @@ fn set_up_users(name: Str) -> Customer {
   (leaver, leaver_id) = invited("left-{name}", :lead)
   (researcher, _) = invited("reader-{name}", :researcher)
   place = add_place(lead, "Kampung {name.size}", 2)
-  _ = list_owner(worker, "Owner {name}", place, :deep)
+  code = list_owner(worker, "Owner {name}", place, :deep)
+  details = details_of("Owner {name}", place, :deep)
+  _ = worker.send(Server.owners.correct(code, Edit.of(details, Details { ..details, meters: 90 })))
   Customer {
     people: [worker],
     staff: [copy lead],

@@ -52,24 +52,19 @@ pub State is saved_state.Stored {
 
     kept_history = tx.keeps_rule("nobody rewrites an owner's history", history_lasts)
     proved require kept_history
+
+    // No mutation runs into the invariant on pairs, so each refuses a bad pair in its own words.
+    if not tx.skips_proof {
+      proved require if before.is_valid() { after.is_valid() }
+    }
   }
 
   // These say how rows agree with one another. A new release also tests them on all the saved rows.
   fn invariants(before: State, after: State, edit checks: saved_state.Checks) {
     State { neighborhoods, wells, .. } = after
 
-    // A change to a well can spoil its own pair, or leave its old partner naming it.
-    pairs_are_sound = wells.all_changes(before.wells, (code, was, _) => {
-      if was?.pairing is some(pairing) and not after.is_soundly_paired(pairing.partner) {
-        return false
-      }
-
-      after.is_soundly_paired(code)
-    })
-
-    kept_sound =
-      checks.keeps_rule("a pair is two willing neighbors, deep and shallow", pairs_are_sound)
-    proved require kept_sound
+    is_sound = pairs_are_sound(before, after)
+    checks.guard_rule("a pair is two willing neighbors, deep and shallow", is_sound)
 
     is_placed = wells.all_new_values(
       before.wells,
@@ -114,6 +109,14 @@ pub proof fn no_well_is_shared(book: State, one: Text, another: Text, shared: Te
 pub proof fn no_well_is_used_without_consent(book: State, code: Text, partner: Text) {
   require book.is_valid() and book.wells.row(code)?.pairing?.partner == partner
   claim book.wells.row(partner)?.consent == :agreed
+}
+
+// A change to a well can spoil its own pair, or leave its old partner naming it.
+fn pairs_are_sound(before: State, after: State) -> Bool {
+  after.wells.all_changes(before.wells, (code, was, _) => {
+    old_partner = was?.pairing?.partner else code
+    after.is_soundly_paired(code) and after.is_soundly_paired(old_partner)
+  })
 }
 
 // This is also true of a well that isn't in a pair.
