@@ -32,11 +32,29 @@
 
 /* Forms */
 .short-form { max-width: 30rem }
+.long-form { max-width: 38rem }
+.two-up { grid-template-columns: 1fr 1fr }
+.namesakes { padding: .75rem 1rem; border: 1px solid var(--warning-mark); border-radius: var(--radius) }
 .hint { display: block; margin-top: .25rem; color: var(--muted-foreground) }
 .choices { display: grid; gap: .5rem }
 .choices label { padding: .6rem .75rem; border: 1px solid var(--border); border-radius: var(--radius); cursor: pointer }
 .choices label:has(:checked) { border-color: var(--ring); background: var(--selected) }
 .choices small { display: block; color: var(--muted-foreground) }
+
+/* Wells and their owners */
+.well-link { color: inherit; font-weight: 600; text-decoration: none; overflow-wrap: anywhere }
+.well-link:hover { text-decoration: underline }
+.depth { display: inline-flex; align-items: center; gap: .4em; color: var(--depth); font-weight: 600; white-space: nowrap }
+.depth::before { content: ""; width: .45em; height: 1.1em; border-radius: .15em; background: linear-gradient(var(--depth) var(--reach, 100%), var(--accent) 0) }
+.depth.shallow { --reach: 45% }
+.owners { border-color: var(--depth) }
+.owners h2 { color: var(--depth) }
+.count { margin-inline-start: .25em; color: var(--muted-foreground); font-weight: 400 }
+.private { padding: 1rem; border-radius: var(--radius); background: var(--secondary) }
+.facts { display: grid; gap: .35rem; font-style: normal }
+.facts p, .lock-note { display: flex; gap: .5rem; overflow-wrap: anywhere }
+.facts svg, .lock-note svg { flex: none; margin-top: .2em; color: var(--muted-foreground) }
+.lock-note { color: var(--muted-foreground); font-size: .9em }
 
 /* Cards */
 .cards { display: grid; grid-template-columns: repeat(auto-fill, minmax(min(20rem, 100%), 1fr)); gap: 1rem }

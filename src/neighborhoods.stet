@@ -3,26 +3,34 @@ import calls { Edit, Seen }
 import unicode
 import server/backend { Staff, Tx, User }
 import ../share/places { City, PlaceName, Target }
+import ../share/tally { Tally }
 import ./access
+import ./cards { Card }
 import ./rows { Neighborhood }
 import ./state { State }
 
 // What the lead decides about a neighborhood.
 pub data Plan { name: PlaceName, city: City, pairs_needed: Target }
 
-pub data Listed { key id: Text, plan: Plan }
+pub data Listed { key id: Text, plan: Plan, tally: Tally }
+pub data PlacePage { plan: Plan, tally: Tally, cards: List<Card> }
 
 fn Plan.new(saved: Neighborhood) -> Plan {
   Plan { name: saved.name, city: saved.city, pairs_needed: saved.pairs_needed }
 }
 
 export query list(_user: User, db: State) -> List<Listed> {
-  listed = db.neighborhoods.all().map(row => Listed { id: row.key(), plan: Plan(row.value()) })
-  listed.sorted_by(it => unicode.lower(it.plan.name))
+  access.surveys(db).map(it => Listed { id: it.id, plan: Plan(it.neighborhood), tally: it.tally })
 }
 
-export query one(_user: User, db: State, id: Text) -> Listed {
-  Listed { id, plan: Plan(access.neighborhood(db, id)) }
+export query one(user: User, db: State, id: Text) -> PlacePage {
+  survey = access.survey_of(db, id)
+  cards = survey.entries.map(entry => Card(db, user, survey, entry))
+  PlacePage {
+    plan: Plan(survey.neighborhood),
+    tally: survey.tally,
+    cards: cards.sorted_by(card => Int(card.standing)),
+  }
 }
 
 export mutation add(_lead: Staff, edit db: State, edit tx: Tx, plan: Plan) -> Text {

@@ -1,3 +1,4 @@
+import test_tabs { css }
 import server/scenarios { anonymous }
 import ./main { play }
 import ./people { id_of, invited }
@@ -55,5 +56,48 @@ test "a neighborhood that has owners can't be removed" {
     _ = list_owner(sari, "Ani", pluit, :shallow)
     expect lead.send(Server.neighborhoods.remove(pluit, calls.Seen.of(plan))) fails e
       and e.message.starts_with("Owners are listed in this neighborhood.")
+  })
+}
+
+// ## Through the page
+
+test "a field worker lists an owner, is told of a mistake, and later corrects the entry"
+    with test_tabs {
+  play(() => {
+    Study { sari, pluit, .. } = start_study()
+    tab = sari.open_tab("/neighborhoods/{pluit}")
+    tab.click("List an owner")
+    tab.type("Owner's name", "Ibu Ani")
+    tab.click("Shallow")
+    tab.type("Address", "Gang Tuna 7")
+    tab.type("Phone (optional)", "ask her son")
+    tab.click("Add to the book")
+    expect tab.is_visible("Enter one phone number, such as 0812-3456-7890.")
+    tab.type("Phone (optional)", "0812-555")
+    tab.click("Add to the book")
+    expect tab.address() == "/owners/W-001" and tab.is_visible("Not visited")
+    expect tab.texts(css("address p")) == ["Gang Tuna 7", "0812-555"]
+
+    tab.click("Edit")
+    tab.click("Deep")
+    tab.type("Depth in meters (optional)", "120")
+    tab.click("Save")
+    expect tab.is_visible("Deep, 120 m")
+    tab.click("Pluit")
+    expect tab.texts(css(".owners.deep .well-link")) == ["Ibu Ani"]
+    expect tab.is_visible("No shallow wells are listed yet.")
+  })
+}
+
+test "a colleague is warned of a name that's listed, but isn't shown its address" with test_tabs {
+  play(() => {
+    Study { sari, budi, pluit, .. } = start_study()
+    for name in ["Ibu Ani", "Pak Joko"] { _ = list_owner(sari, name, pluit, :shallow) }
+    tab = budi.open_tab("/owners/new?neighborhood={pluit}")
+    tab.type("Owner's name", "ANI")
+    expect tab.texts(css(".namesakes a")) == ["Ibu Ani"]
+    tab.click("Ibu Ani")
+    expect tab.is_visible("Field worker: Sari")
+    expect not tab.screen().contains("Jl.") and not tab.is_visible("Edit")
   })
 }

@@ -6,6 +6,8 @@ import ../../src/account
 import ./layout { Layout, Shell }
 import ./account_screen
 import ./neighborhood_screen
+import ./owner_forms
+import ./owner_screen
 import ./people_screen
 import ./progress_screen
 import ./reset_screens

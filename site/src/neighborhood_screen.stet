@@ -3,10 +3,13 @@ import calls
 import icons { Icon }
 import router
 import widgets/dialog
+import ../../share/terms { Depth }
 import ../../src/account
+import ../../src/cards { Card }
 import ../../src/neighborhoods { Plan }
 import ./layout { Shell }
 import ./plan_dialogs { EditPlanDialog }
+import ./well_parts { WellRow }
 
 view NeighborhoodScreen(id: Text) at "/neighborhoods/{id}" in Shell {
   live me = await Server.account.me()
@@ -21,13 +24,33 @@ view NeighborhoodScreen(id: Text) at "/neighborhoods/{id}" in Shell {
       <p>"{@plan.city.label} · {@plan.pairs_needed.with_noun("pair", "pairs")} needed"</p>
     </hgroup>
     if @me.is_lead {
-      <RemoveButton id={id} plan={@plan}/>
+      if @place.cards.is_empty() { <RemoveButton id={id} plan={@plan}/> }
       <button on.click={@is_editing = true}><Icon name={icons.pencil}/>"Edit"</button>
+    }
+    if @me.does_field_work {
+      <a class="button primary" href="/owners/new?neighborhood={id}">
+        <Icon name={icons.plus}/>"List an owner"
+      </a>
     }
   </header>
   if @is_editing {
     <EditPlanDialog id={id} plan={@plan} on.close={@is_editing = false}/>
   }
+  <div class="columns">
+    for depth in Depth.all {
+      <OwnerColumn depth={depth} cards={@place.cards.filter(card => card.well.depth == depth)}/>
+    }
+  </div>
+}
+
+view OwnerColumn(depth: Depth, cards: List<Card>) {
+  <section class="owners {depth.name}">
+    <h2>"{depth.label} wells " <span class="count">"{cards.size}"</span></h2>
+    if cards.is_empty() { <p class="muted">"No {depth.name} wells are listed yet."</p> }
+    <ul class="list">
+      for card in cards key card.well.code { <WellRow card={card}/> }
+    </ul>
+  </section>
 }
 
 view RemoveButton(id: Str, plan: Plan) {

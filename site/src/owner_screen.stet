@@ -1,0 +1,46 @@
+// One owner and their well.
+import icons { Icon }
+import ../../src/owners { Details }
+import ./layout { Shell }
+import ./well_parts { ContactLines, DepthTag, StandingBadge }
+
+view OwnerScreen(code: Text) at "/owners/{code}" in Shell {
+  live page = await Server.owners.one(code)
+  live card = @page.card
+  live well = @card.well
+
+  <title>{@well.name}</title>
+  <header>
+    <hgroup>
+      <h1>{@well.name}</h1>
+      <p class="row">
+        <DepthTag depth={@well.depth} meters={@well.meters}/>
+        <span>
+          "{code} in " <a href="/neighborhoods/{@well.neighborhood_id}">{@card.neighborhood}</a>
+        </span>
+        <StandingBadge standing={@card.standing} depth={@well.depth}/>
+      </p>
+    </hgroup>
+    if @card.may_work_on {
+      <a class="button" href="/owners/{code}/edit"><Icon name={icons.pencil}/>"Edit"</a>
+    }
+  </header>
+  <div class="columns">
+    <section>
+      <h2>"Address"</h2>
+      <AddressBox details={@page.details}/>
+      <p>"Field worker: " <strong>{@card.worker}</strong></p>
+    </section>
+  </div>
+}
+
+view AddressBox(details: Details?) {
+  <div class="private stack">
+    if details is some(known) {
+      <ContactLines address={known.address} phone={known.phone} directions={known.directions}/>
+    }
+    <p class="lock-note">
+      <Icon name={icons.lock}/>"Only this owner's field worker and the study lead see the address."
+    </p>
+  </div>
+}

@@ -1,0 +1,56 @@
+// The small pieces that show a well, the same way on every screen.
+import icons { Icon }
+import locale
+import time
+import ../../share/terms { Depth, Standing }
+import ../../src/cards { Card, Summary }
+
+pub fn short_date(day: time.Date) -> Text { locale.date(day, :month_and_day) }
+
+pub view WellLink(well: Summary) {
+  <a class="well-link" href="/owners/{well.code}">{well.name}</a>
+}
+
+pub view DepthTag(depth: Depth, meters: Int? = none) {
+  <span class="depth {depth.name}">
+    {depth.label}
+    if meters is some(number) { ", {number} m" }
+  </span>
+}
+
+table tone(standing: Standing) -> Literal {
+  :waiting                   => "warning"
+  :ready                     => "primary"
+  :paired                    => "success"
+  :refused or :withdrawn     => "danger"
+  :undecided or :not_visited => "neutral"
+}
+
+pub view StandingBadge(standing: Standing, depth: Depth) {
+  <span class="badge {tone(standing)}">
+    if standing is :waiting {
+      <Icon name={icons.hourglass}/>"Waiting for a {depth.other().name} well"
+    } else {
+      {standing.label}
+    }
+  </span>
+}
+
+pub view WellRow(card: Card) {
+  <li>
+    <div><WellLink well={card.well}/><small>"{card.well.code} · {card.worker}"</small></div>
+    <StandingBadge standing={card.standing} depth={card.well.depth}/>
+  </li>
+}
+
+pub view ContactLines(address: Str, phone: Str, directions: Str) {
+  <address class="facts">
+    <p><Icon name={icons.map_pin}/>{address}</p>
+    if not directions.is_blank() {
+      <p class="muted"><Icon name={icons.signpost}/>{directions}</p>
+    }
+    if not phone.is_blank() {
+      <p><Icon name={icons.phone}/><a href={Href.tel(phone)}>{phone}</a></p>
+    }
+  </address>
+}
