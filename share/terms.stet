@@ -33,6 +33,26 @@ pub table Outcome | label: Str {
   withdrew        | "Withdrew"
 }
 
+// Gives none for an outcome that makes no sense after that answer.
+pub table Consent.after(self, outcome: Outcome) -> Consent? {
+  :agreed    | :withdrew => :withdrawn
+  :agreed    | _         => none
+  _          | :agreed   => :agreed
+  _          | :thinking => :undecided
+  :undecided | :not_home => :undecided
+  :undecided | :refused  => :refused
+  _          | _         => none
+}
+
+// A visit only leaves an owner counted as willing if they said yes at it.
+claim every consent: Consent {
+  every outcome: Outcome {
+    if consent.after(outcome) == :agreed { outcome is :agreed }
+  }
+}
+
+claim Consent.agreed.after(:withdrew) == :withdrawn
+
 // A form shows the message that follows each `where`.
 pub type OwnerName = Text
   where not it.is_blank() and it.char_count() <= 80, "Enter a name of up to 80 characters."

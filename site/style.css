@@ -56,6 +56,15 @@
 .facts svg, .lock-note svg { flex: none; margin-top: .2em; color: var(--muted-foreground) }
 .lock-note { color: var(--muted-foreground); font-size: .9em }
 
+/* An owner's history */
+.history { margin-inline-start: .3rem; padding: 0; list-style: none }
+.history li { position: relative; display: grid; margin: 0; padding: 0 0 1rem 1.25rem; border-inline-start: 2px solid var(--border) }
+.history li:last-child { border-color: transparent }
+.history li::before { content: ""; position: absolute; inset: .35rem auto auto -6px; width: 10px; height: 10px; border-radius: 50%; background: var(--input) }
+.history li:first-child::before { background: var(--primary) }
+.history small { color: var(--muted-foreground) }
+.history p { margin-top: .25rem; white-space: pre-wrap; overflow-wrap: anywhere }
+
 /* Cards */
 .cards { display: grid; grid-template-columns: repeat(auto-fill, minmax(min(20rem, 100%), 1fr)); gap: 1rem }
 

@@ -6,12 +6,15 @@ import ./account { signed_in }
 import ./main { play }
 import ./owners { Details }
 import ./people { invited }
-import ./scenes { Study, add_place, details_of, list_owner, start_study }
+import ./scenes { Study, add_place, details_of, list_owner, start_study, visiting }
+import ./visits { Visit }
 
 with scenarios
 
 // Everyone on the team may read these. The tests below check what they leave out.
-const for_the_team = "/_calls/neighborhoods/list /_calls/neighborhoods/one /_calls/owners/one"
+const for_the_team = """
+  /_calls/neighborhoods/list /_calls/neighborhoods/one /_calls/owners/one /_calls/visits/history
+  """
 
 const for_own_account = "/_calls/account/* /_calls/reset/* /_calls/session /_calls/sign_out"
 
@@ -60,6 +63,23 @@ test "no route tells anyone else how to reach an owner" {
     for outsider in outsiders {
       _ = outsider.post_call(Server.owners.correct("W-001", Edit.of(here, there)))
     }
+  })
+}
+
+test "no route tells anyone else what a visit's note says" {
+  set_time_limit(5m)
+  two_worlds.run(play, worlds => {
+    Study { sari, budi, pluit, .. } = start_study()
+    code = list_owner(sari, "Ani", pluit, :shallow)
+    _ = worlds.secretly_either(
+      owner: sari,
+      outsiders: [budi, invited("Rini", :researcher).0],
+      () => sari.post_call(visiting(sari, code, Visit {
+        outcome: :thinking,
+        note: "Behind the mosque",
+      })),
+      () => sari.post_call(visiting(sari, code, Visit { outcome: :thinking })),
+    )
   })
 }
 

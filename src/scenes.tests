@@ -1,12 +1,14 @@
 // What the scenes share. Each helper makes the calls that the page would.
+import calls { ExportCall, Seen }
 import server/scenarios { TestClient }
 import ../share/places { PlaceName, Target }
-import ../share/terms { Depth }
+import ../share/terms { Depth, Outcome }
 import ./account { signed_in }
 import ./cards { Card }
 import ./neighborhoods { Plan }
 import ./owners { Details }
 import ./people { invited }
+import ./visits { Visit }
 
 // Returns the neighborhood's id.
 pub fn add_place(lead: TestClient, name: PlaceName, pairs_needed: Target) -> Text {
@@ -32,3 +34,19 @@ pub fn list_owner(worker: TestClient, owner: Str, place: Str, depth: Depth) -> T
 }
 
 pub fn card_of(viewer: TestClient, code: Str) -> Card { viewer.send(Server.owners.one(code)).card }
+
+// The call that records a visit, from a screen that's up to date.
+pub fn visiting(worker: TestClient, code: Str, visit: Visit) -> ExportCall<()> {
+  Server.visits.record(Seen.of(card_of(worker, code).well), visit)
+}
+
+pub fn answer(worker: TestClient, code: Str, outcome: Outcome) {
+  worker.send(visiting(worker, code, Visit { outcome }))
+}
+
+// Lists an owner who then agrees, and returns their well's code.
+pub fn recruit(worker: TestClient, owner: Str, place: Str, depth: Depth) -> Text {
+  code = list_owner(worker, owner, place, depth)
+  answer(worker, code, :agreed)
+  code
+}

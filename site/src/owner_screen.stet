@@ -1,11 +1,15 @@
 // One owner and their well.
 import icons { Icon }
+import locale
 import ../../src/owners { Details }
+import ../../src/visits { HistoryLine }
 import ./layout { Shell }
+import ./visit_dialog { RecordButton }
 import ./well_parts { ContactLines, DepthTag, StandingBadge }
 
 view OwnerScreen(code: Text) at "/owners/{code}" in Shell {
   live page = await Server.owners.one(code)
+  live history = await Server.visits.history(code)
   live card = @page.card
   live well = @card.well
 
@@ -23,6 +27,7 @@ view OwnerScreen(code: Text) at "/owners/{code}" in Shell {
     </hgroup>
     if @card.may_work_on {
       <a class="button" href="/owners/{code}/edit"><Icon name={icons.pencil}/>"Edit"</a>
+      <RecordButton card={@card} is_primary={@well.consent is :undecided}/>
     }
   </header>
   <div class="columns">
@@ -31,6 +36,7 @@ view OwnerScreen(code: Text) at "/owners/{code}" in Shell {
       <AddressBox details={@page.details}/>
       <p>"Field worker: " <strong>{@card.worker}</strong></p>
     </section>
+    if not @history.is_empty() { <History lines={@history}/> }
   </div>
 }
 
@@ -43,4 +49,19 @@ view AddressBox(details: Details?) {
       <Icon name={icons.lock}/>"Only this owner's field worker and the study lead see the address."
     </p>
   </div>
+}
+
+view History(lines: List<HistoryLine>) {
+  <section>
+    <h2>"History"</h2>
+    <ol class="history">
+      for i, line in lines key i {
+        <li>
+          <strong>{line.what}</strong>
+          <small>"{line.who} · {locale.date_time(line.at, zone: "Asia/Jakarta")}"</small>
+          if not line.note.is_blank() { <p>{line.note}</p> }
+        </li>
+      }
+    </ol>
+  </section>
 }

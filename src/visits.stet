@@ -1,0 +1,69 @@
+// Recording what an owner said, and reading it back.
+import calls { Seen }
+import time
+import server/backend { Tx, User }
+import ../share/places
+import ../share/terms { Consent, Note, Outcome }
+import ./access
+import ./account
+import ./cards { Summary }
+import ./rows { Happening }
+import ./state { State }
+
+pub data Visit { outcome: Outcome, return_on: time.Date? = none, note: Note = "" }
+
+export mutation record(user: User, edit db: State, edit tx: Tx, seen: Seen<Summary>, visit: Visit) {
+  entry = access.entry_to_work_on(db, user, seen.value.code)
+  seen.check_unchanged(Summary(user, entry))
+
+  var well = copy entry.well
+  consent = well.consent.after(visit.outcome) else fail calls.invalid(why_not(well.consent))
+  if visit.return_on is some(day) { check_return(day, consent, places.jakarta_date(tx.now)) }
+
+  if consent != well.consent { well.consent_since = tx.now }
+  well.consent = consent
+  well.visit_count += 1
+  well.return_on = visit.return_on
+  db.wells.put(entry.code, well)
+  db.add_to_history(edit tx, entry.code, :visited(visit.outcome), visit.note)
+}
+
+table why_not(consent: Consent) -> Str {
+  :undecided             => "This owner hasn't agreed, so they can't withdraw. Record a refusal instead."
+  :agreed                => "This owner has already agreed. If they've changed their mind, record a withdrawal."
+  :refused or :withdrawn => "This owner has already said no, so only a change of mind can be recorded."
+}
+
+// The limit of a year catches a mistyped date, which would put the visit off for good.
+fn check_return(day: time.Date, consent: Consent, today: time.Date) {
+  if consent is not :undecided {
+    fail calls.invalid("An owner who has answered needs no return visit.", field: "return_on")
+  }
+
+  if not (0 <= time.days_between(today, day) <= 365) {
+    fail calls.invalid("Choose a day from today to a year ahead.", field: "return_on")
+  }
+}
+
+pub data HistoryLine { at: Moment, what: Text, who: Text, note: Text }
+
+export query history(user: User, db: State, code: Text) -> List<HistoryLine> {
+  access.history(db, user, code).map(event => HistoryLine {
+    at: event.at,
+    what: describe(db, event.what),
+    who: account.name_of(db, event.user_id),
+    note: event.note,
+  })
+}
+
+fn describe(db: State, what: Happening) -> Text {
+  match what {
+    :listed => "Listed"
+    :corrected => "Entry corrected"
+    :visited(outcome) => outcome.label
+    :assigned(worker) => "Assigned to {account.name_of(db, worker)}"
+    :paired(partner) => "Paired with {partner}"
+    :dissolved(partner) => "Pair with {partner} dissolved"
+    :partner_withdrew(partner) => "Free again, because {partner} withdrew"
+  }
+}
