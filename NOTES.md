@@ -56,3 +56,4 @@ Nobody gets an account without an invitation, and a visitor sees nothing.
 - A visit may also end with nobody home, or with the owner thinking it over. Those two may have a day to come back, from today to a year ahead, which lasts until the next visit.
 - An owner who has refused or withdrawn may change their mind, and agree or think it over. A wrong answer is put right in the same way, or by a withdrawal, and stays in the history.
 - If a neighborhood has more willing owners of one depth than of the other, those who agreed first are ready to pair, and the rest are waiting.
+- The lead may pair any two willing owners who fit, and not just those that are suggested. Dissolving a pair leaves both willing. A freed owner keeps their place in line.

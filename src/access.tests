@@ -14,6 +14,12 @@ with scenarios
 // Everyone on the team may read these. The tests below check what they leave out.
 const for_the_team = """
   /_calls/neighborhoods/list /_calls/neighborhoods/one /_calls/owners/one /_calls/visits/history
+  /_calls/pairs/list /_calls/pairs/in_place /_calls/pairs/of_well
+  """
+
+const for_the_lead = """
+  /_calls/people/* /_calls/pairs/confirm /_calls/pairs/dissolve
+  /_calls/neighborhoods/add /_calls/neighborhoods/update /_calls/neighborhoods/remove
   """
 
 const for_own_account = "/_calls/account/* /_calls/reset/* /_calls/session /_calls/sign_out"
@@ -112,10 +118,7 @@ fn set_up_users(name: Str) -> Customer {
   Customer {
     people: [worker],
     staff: [copy lead],
-    staff_only: [
-      "/_calls/people/*",
-      "/_calls/neighborhoods/* except /_calls/neighborhoods/list /_calls/neighborhoods/one",
-    ],
+    staff_only: [for_the_lead],
     refused: [
       (signed_out, "/_calls/account/me"),
       (researcher, "/_calls/* except {for_the_team} {for_own_account}"),

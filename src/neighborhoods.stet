@@ -15,7 +15,7 @@ pub data Plan { name: PlaceName, city: City, pairs_needed: Target }
 pub data Listed { key id: Text, plan: Plan, tally: Tally }
 pub data PlacePage { plan: Plan, tally: Tally, cards: List<Card> }
 
-fn Plan.new(saved: Neighborhood) -> Plan {
+pub fn Plan.new(saved: Neighborhood) -> Plan {
   Plan { name: saved.name, city: saved.city, pairs_needed: saved.pairs_needed }
 }
 

@@ -5,6 +5,7 @@ import ./account
 import ./account_mail
 import ./neighborhoods
 import ./owners
+import ./pairs
 import ./people
 import ./reset
 import ./state { database }
@@ -22,6 +23,7 @@ pub fn add(edit router: backend.Router) {
   account.add_routes(edit router)
   neighborhoods.add_routes(edit router)
   owners.add_routes(edit router)
+  pairs.add_routes(edit router)
   people.add_routes(edit router)
   reset.add_routes(edit router)
   visits.add_routes(edit router)

@@ -7,6 +7,7 @@ import ./account { signed_in }
 import ./cards { Card }
 import ./neighborhoods { Plan }
 import ./owners { Details }
+import ./pairs { Pair }
 import ./people { invited }
 import ./visits { Visit }
 
@@ -49,4 +50,16 @@ pub fn recruit(worker: TestClient, owner: Str, place: Str, depth: Depth) -> Text
   code = list_owner(worker, owner, place, depth)
   answer(worker, code, :agreed)
   code
+}
+
+// The call that confirms a pair, from a screen that's up to date.
+pub fn confirming(viewer: TestClient, shallow: Str, deep: Str) -> ExportCall<()> {
+  pair = Pair { shallow: card_of(viewer, shallow).well, deep: card_of(viewer, deep).well }
+  Server.pairs.confirm(Seen.of(pair))
+}
+
+// Each confirmed pair in the study, as in "Ani + Hotel".
+pub fn pairs_of(lead: TestClient) -> List<Text> {
+  confirmed = lead.send(Server.pairs.list()).flat_map(place => copy place.confirmed)
+  confirmed.map(pair => Text("{pair.shallow.name} + {pair.deep.name}"))
 }

@@ -41,6 +41,9 @@ fn count_undecided(entries: [Entry], depth: Depth) -> Size {
   entries.count(it => it.well.depth == depth and it.well.consent is :undecided)
 }
 
+// The wells that one of this depth could be paired with now.
+pub fn Survey.counterparts(self, depth: Depth) -> List<Entry> { willing(@entries, depth.other()) }
+
 pub fn Survey.standing(self, entry: Entry) -> Standing {
   match entry.well.consent {
     :undecided => if entry.well.visit_count == 0 { :not_visited } else { :undecided }

@@ -7,6 +7,7 @@ import ../share/terms { Consent, Note, Outcome }
 import ./access
 import ./account
 import ./cards { Summary }
+import ./pairing
 import ./rows { Happening }
 import ./state { State }
 
@@ -19,6 +20,10 @@ export mutation record(user: User, edit db: State, edit tx: Tx, seen: Seen<Summa
   var well = copy entry.well
   consent = well.consent.after(visit.outcome) else fail calls.invalid(why_not(well.consent))
   if visit.return_on is some(day) { check_return(day, consent, places.jakarta_date(tx.now)) }
+
+  if consent is :withdrawn and well.pairing.take() is some(ended) {
+    pairing.free(edit db, edit tx, ended.partner, :partner_withdrew(entry.code))
+  }
 
   if consent != well.consent { well.consent_since = tx.now }
   well.consent = consent

@@ -1,0 +1,56 @@
+// The edits that put wells into a pair, and take them out of one.
+import calls
+import server/backend { Tx }
+import ./rows { Happening, Pairing, Well }
+import ./state { State }
+import ./survey { Entry }
+
+pub fn join(edit db: State, edit tx: Tx, one: Entry, other: Entry) {
+  check_pairable(one.well, other.well)
+  set_partner(edit db, edit tx, one, other.code)
+  set_partner(edit db, edit tx, other, one.code)
+}
+
+// The store's rules would all hold if every pair were refused, so this claims exactly which aren't.
+fn check_pairable(one: Well, other: Well) {
+  claim succeeds
+    == (one.consent is :agreed
+      and other.consent is :agreed
+      and one.pairing is none
+      and other.pairing is none
+      and one.depth != other.depth
+      and one.neighborhood_id == other.neighborhood_id)
+
+  check_available(one)
+  check_available(other)
+  if one.depth == other.depth {
+    fail calls.invalid("A pair needs one deep well and one shallow well.")
+  }
+
+  if one.neighborhood_id != other.neighborhood_id {
+    fail calls.invalid("Both wells have to be in the same neighborhood.")
+  }
+}
+
+fn check_available(well: Well) {
+  if well.pairing is not none { fail calls.invalid("{well.owner} is already in a pair.") }
+  if well.consent is :withdrawn { fail calls.invalid("{well.owner} has withdrawn.") }
+  if well.consent is not :agreed { fail calls.invalid("{well.owner} hasn't agreed.") }
+}
+
+fn set_partner(edit db: State, edit tx: Tx, entry: Entry, partner: Str) {
+  db.wells.put(entry.code, Well {
+    ..entry.well,
+    pairing: Pairing { partner, confirmed_at: tx.now },
+  })
+
+  db.add_to_history(edit tx, entry.code, :paired(partner))
+}
+
+// Takes one well out of its pair. The same change has to take its partner out too. The owner keeps
+// the date of their agreement, and so their place in line.
+pub fn free(edit db: State, edit tx: Tx, code: Str, why: Happening) {
+  well = db.wells.get(code) else panic("a paired well is never removed")
+  db.wells.put(code, Well { ..well, pairing: none })
+  db.add_to_history(edit tx, code, why)
+}

@@ -1,0 +1,82 @@
+// Confirming pairs, dissolving them, and listing those that there are or could be.
+import calls { Seen }
+import server/backend { Staff, Tx, User }
+import ../share/tally { Tally }
+import ./access
+import ./cards { Summary }
+import ./neighborhoods { Plan }
+import ./pairing
+import ./state { State }
+import ./survey { Entry, Survey }
+
+// `confirmed_at` is none for a pair that's only suggested.
+pub data Pair { shallow: Summary, deep: Summary, confirmed_at: Moment? = none }
+
+pub data PlacePairs {
+  key id: Text,
+  plan: Plan,
+  tally: Tally,
+  confirmed: List<Pair>,
+  suggested: List<Pair>,
+}
+
+// The two wells can be in either order.
+fn Pair.new(user: User, one: Entry, other: Entry) -> Pair {
+  (shallow, deep) = if one.well.depth is :shallow { (one, other) } else { (other, one) }
+  Pair {
+    shallow: Summary(user, shallow),
+    deep: Summary(user, deep),
+    confirmed_at: deep.well.pairing?.confirmed_at,
+  }
+}
+
+fn confirmed_pair(db: State, user: User, entry: Entry) -> Pair? {
+  partner = try entry.well.pairing?.partner
+  Pair(user, entry, access.entry(db, partner))
+}
+
+fn PlacePairs.new(db: State, user: User, survey: Survey) -> PlacePairs {
+  deep_wells = survey.entries.filter(entry => entry.well.depth is :deep)
+  PlacePairs {
+    id: survey.id,
+    plan: Plan(survey.neighborhood),
+    tally: survey.tally,
+    confirmed: deep_wells.filter_map(entry => confirmed_pair(db, user, entry)),
+    suggested: survey.matches.map(((shallow, deep)) => Pair(user, shallow, deep)),
+  }
+}
+
+export query list(user: User, db: State) -> List<PlacePairs> {
+  access.surveys(db).map(survey => PlacePairs(db, user, survey))
+}
+
+export query in_place(user: User, db: State, id: Text) -> PlacePairs {
+  PlacePairs(db, user, access.survey_of(db, id))
+}
+
+// Gives the pair that a well is in, or else all those that it could join now.
+export query of_well(user: User, db: State, code: Text) -> List<Pair> {
+  entry = access.entry(db, code)
+  if confirmed_pair(db, user, entry) is some(pair) { return [pair] }
+  if entry.well.consent is not :agreed { return [] }
+  survey = access.survey_of(db, entry.well.neighborhood_id)
+  survey.counterparts(entry.well.depth).map(other => Pair(user, entry, other))
+}
+
+export mutation confirm(lead: Staff, edit db: State, edit tx: Tx, seen: Seen<Pair>) {
+  shallow = access.entry(db, seen.value.shallow.code)
+  deep = access.entry(db, seen.value.deep.code)
+
+  // This comes first because its refusals say more. A later refusal undoes it.
+  pairing.join(edit db, edit tx, shallow, deep)
+  seen.check_unchanged(Pair(User.of_staff(lead), shallow, deep))
+}
+
+export mutation dissolve(lead: Staff, edit db: State, edit tx: Tx, seen: Seen<Pair>) {
+  deep = access.entry(db, seen.value.deep.code)
+  pair = confirmed_pair(db, User.of_staff(lead), deep)
+    else fail calls.invalid("That pair has already been dissolved.")
+  seen.check_unchanged(pair)
+  pairing.free(edit db, edit tx, pair.deep.code, :dissolved(pair.shallow.code))
+  pairing.free(edit db, edit tx, pair.shallow.code, :dissolved(pair.deep.code))
+}
