@@ -5,14 +5,8 @@ import ./rows { Happening, Pairing, Well }
 import ./state { State }
 import ./survey { Entry }
 
-pub fn join(edit db: State, edit tx: Tx, one: Entry, other: Entry) {
-  check_pairable(one.well, other.well)
-  set_partner(edit db, edit tx, one, other.code)
-  set_partner(edit db, edit tx, other, one.code)
-}
-
 // The store's rules would all hold if every pair were refused, so this claims exactly which aren't.
-fn check_pairable(one: Well, other: Well) {
+pub fn check_pairable(one: Well, other: Well) {
   claim succeeds
     == (one.consent is :agreed
       and other.consent is :agreed
@@ -38,7 +32,8 @@ fn check_available(well: Well) {
   if well.consent is not :agreed { fail calls.invalid("{well.owner} hasn't agreed.") }
 }
 
-fn set_partner(edit db: State, edit tx: Tx, entry: Entry, partner: Str) {
+// Puts one well into a pair. The same change has to put its partner in too.
+pub fn set_partner(edit db: State, edit tx: Tx, entry: Entry, partner: Str) {
   db.wells.put(entry.code, Well {
     ..entry.well,
     pairing: Pairing { partner, confirmed_at: tx.now },

@@ -66,10 +66,10 @@ export query of_well(user: User, db: State, code: Text) -> List<Pair> {
 export mutation confirm(lead: Staff, edit db: State, edit tx: Tx, seen: Seen<Pair>) {
   shallow = access.entry(db, seen.value.shallow.code)
   deep = access.entry(db, seen.value.deep.code)
-
-  // This comes first because its refusals say more. A later refusal undoes it.
-  pairing.join(edit db, edit tx, shallow, deep)
+  pairing.check_pairable(shallow.well, deep.well)
   seen.check_unchanged(Pair(User.of_staff(lead), shallow, deep))
+  pairing.set_partner(edit db, edit tx, shallow, deep.code)
+  pairing.set_partner(edit db, edit tx, deep, shallow.code)
 }
 
 export mutation dissolve(lead: Staff, edit db: State, edit tx: Tx, seen: Seen<Pair>) {

@@ -29,8 +29,7 @@ pub State is saved_state.Stored {
       now?.pairing == pairing or after.has_withdrawn(code) or after.has_withdrawn(pairing.partner)
     })
 
-    kept_pairs = tx.keeps_rule("only a withdrawal or the lead ends a pair", is_lead or pairs_last)
-    proved require kept_pairs
+    tx.guard_rule("only a withdrawal or the lead ends a pair", is_lead or pairs_last)
 
     only_own_owners = wells.all_changes(before.wells, (_, was, now) => may_change(tx, was, now))
       and contacts.all_changes(before.contacts, (code, _, _) => is_assigned(tx, wells.get(code)))
@@ -53,8 +52,9 @@ pub State is saved_state.Stored {
     kept_history = tx.keeps_rule("nobody rewrites an owner's history", history_lasts)
     proved require kept_history
 
-    // No mutation runs into the invariant on pairs, so each refuses a bad pair in its own words.
+    // If the pairs are sound, no mutation runs into the rule on ending one, or spoils any.
     if not tx.skips_proof {
+      proved require if before.is_valid() { is_lead or pairs_last }
       proved require if before.is_valid() { after.is_valid() }
     }
   }
