@@ -65,6 +65,19 @@
 .history small { color: var(--muted-foreground) }
 .history p { margin-top: .25rem; white-space: pre-wrap; overflow-wrap: anywhere }
 
+/* Pairs */
+.pairs { display: grid; gap: .5rem; padding: 0; list-style: none }
+.pairs li { display: grid; grid-template-columns: 1fr auto 1fr 11rem; align-items: center; gap: .5rem 1.5rem; margin: 0; padding: .75rem 1rem; border: 1px solid var(--border); border-radius: var(--radius); background: var(--card) }
+.pairs li > :last-child { justify-self: end }
+.pairs small { display: flex; flex-wrap: wrap; gap: 0 .75rem; color: var(--muted-foreground) }
+.pairs .suggested { border: 1px dashed var(--ring) }
+.pairs .confirmed > svg { color: var(--success) }
+
+@media (width < 44rem) {
+  .pairs li { grid-template-columns: 1fr auto 1fr; column-gap: .75rem }
+  .pairs li > :last-child { grid-column: 1 / -1 }
+}
+
 /* Cards */
 .cards { display: grid; grid-template-columns: repeat(auto-fill, minmax(min(20rem, 100%), 1fr)); gap: 1rem }
 

@@ -1,5 +1,6 @@
 import calls { Edit }
-import server/scenarios
+import test_tabs { css }
+import server/scenarios { becomes_true }
 import ./main { play }
 import ./owners
 import ./people { invited }
@@ -97,5 +98,67 @@ test "a paired well's owner can be renamed, but its depth and neighborhood stay"
 
     _ = sari.send(Server.owners.correct(ani, Edit.of(was, details_of("Anita", pluit, :shallow))))
     expect pairs_of(lead) == ["Anita + Hotel"]
+  })
+}
+
+// ## Through the page
+
+test "the lead confirms the suggested pair, and the sheet has it by its codes" with test_tabs {
+  play(() => {
+    Study { lead, sari, pluit, .. } = start_study()
+    for name in ["Ani", "Joko"] { _ = recruit(sari, name, pluit, :shallow) }
+    hotel = sari.send(Server.owners.add(owners.Details {
+      ..details_of("Hotel", pluit, :deep),
+      meters: 120,
+    }))
+
+    answer(sari, hotel, :agreed)
+
+    tab = lead.open_tab("/pairs")
+    expect tab.texts(css("h2")) == ["Ready to confirm 1", "Confirmed 0"]
+    expect tab.texts(css("h3")) == ["Pluit needs 2 more"]
+    tab.click("Confirm pair: Ani and Hotel")
+    expect tab.texts(css("h2")) == ["Ready to confirm 0", "Confirmed 1"]
+    expect tab.texts(css("tbody td")) == ["Pluit", "Ani", "Hotel · 120 m", "Mar 1, 2027"]
+    tab.click("Download all")
+    expect tab.downloads()[0].text().lines()[1..]
+      == ["Pluit,North Jakarta,W-001,,W-003,120,2027-03-01"]
+
+    researcher = invited("Rini", :researcher).0.open_tab("/pairs")
+    expect researcher.texts(css("tbody a")) == ["Well W-001", "Well W-003"]
+  })
+}
+
+test "the lead picks another counterpart, and later dissolves the pair" with test_tabs {
+  play(() => {
+    Study { lead, sari, pluit, .. } = start_study()
+    for name in ["Ani", "Joko"] { _ = recruit(sari, name, pluit, :shallow) }
+    address = "/owners/{recruit(sari, "Hotel", pluit, :deep)}"
+    expect sari.open_tab(address).count(css(".pairs button")) == 0
+
+    tab = lead.open_tab(address)
+    expect tab.texts(css(".suggested a")) == ["Ani", "Hotel", "Joko", "Hotel"]
+    tab.click("Confirm pair: Joko and Hotel")
+    tab.click("Pluit")
+    expect tab.texts(css(".confirmed a")) == ["Joko", "Hotel"]
+    expect tab.texts(css(".owners .badge")) == ["Waiting for a deep well", "Paired", "Paired"]
+    tab.click("Dissolve: Joko and Hotel")
+    tab.click("Dissolve pair")
+    expect tab.texts(css(".suggested a")) == ["Ani", "Hotel"] and pairs_of(lead).is_empty()
+  })
+}
+
+test "a withdrawal warns that it ends a pair, and shows at once on a colleague's screen"
+    with test_tabs {
+  play(() => {
+    Study { lead, sari, budi, pluit } = start_study()
+    (ani, hotel) = (recruit(sari, "Ani", pluit, :shallow), recruit(budi, "Hotel", pluit, :deep))
+    lead.send(confirming(lead, ani, hotel))
+    (tab, colleague) = (sari.open_tab("/owners/{ani}"), budi.open_tab("/owners/{hotel}"))
+    tab.click("Record withdrawal: Ani")
+    expect tab.is_visible("This dissolves their pair, and frees the other well.")
+    tab.click("Withdrew")
+    tab.click("Save")
+    expect becomes_true(15s, () => colleague.is_visible("Waiting for a shallow well"))
   })
 }

@@ -55,18 +55,19 @@ pub view Shell(children: view()) in Layout {
 }
 
 view Navigation(me: Me) {
-  live section = router.segments().first() else ""
-
   <nav>
-    <a href="/neighborhoods" aria-current={if @section == "neighborhoods" { "page" }}>
-      <Icon name={icons.map}/>"Progress"
-    </a>
+    <NavLink section="neighborhoods"><Icon name={icons.map}/>"Progress"</NavLink>
+    <NavLink section="pairs"><Icon name={icons.link}/>"Pairs"</NavLink>
     if me.is_lead {
-      <a href="/people" aria-current={if @section == "people" { "page" }}>
-        <Icon name={icons.users}/>"Team"
-      </a>
+      <NavLink section="people"><Icon name={icons.users}/>"Team"</NavLink>
     }
   </nav>
+}
+
+view NavLink(section: Str, children: view()) {
+  <a href="/{section}" aria-current={if router.segments().first() == section { "page" }}>
+    children()
+  </a>
 }
 
 // A shallow well and a deep one, under the ground's surface.

@@ -7,13 +7,17 @@ import ../../share/terms { Depth }
 import ../../src/account
 import ../../src/cards { Card }
 import ../../src/neighborhoods { Plan }
+import ../../src/pairs
 import ./layout { Shell }
+import ./pair_parts { PairList }
 import ./plan_dialogs { EditPlanDialog }
 import ./well_parts { WellRow }
 
 view NeighborhoodScreen(id: Text) at "/neighborhoods/{id}" in Shell {
   live me = await Server.account.me()
   live place = await Server.neighborhoods.one(id)
+  live found = await Server.pairs.in_place(id)
+  live all_pairs = @found.suggested + @found.confirmed
   live plan = @place.plan
   var is_editing = false
 
@@ -35,6 +39,9 @@ view NeighborhoodScreen(id: Text) at "/neighborhoods/{id}" in Shell {
   </header>
   if @is_editing {
     <EditPlanDialog id={id} plan={@plan} on.close={@is_editing = false}/>
+  }
+  if not @all_pairs.is_empty() {
+    <section><h2>"Pairs"</h2><PairList pairs={@all_pairs} may_decide={@me.is_lead}/></section>
   }
   <div class="columns">
     for depth in Depth.all {

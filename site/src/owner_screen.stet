@@ -1,15 +1,20 @@
 // One owner and their well.
 import icons { Icon }
 import locale
+import ../../src/account
 import ../../src/owners { Details }
+import ../../src/pairs
 import ../../src/visits { HistoryLine }
 import ./layout { Shell }
+import ./pair_parts { PairList }
 import ./visit_dialog { RecordButton }
 import ./well_parts { ContactLines, DepthTag, StandingBadge }
 
 view OwnerScreen(code: Text) at "/owners/{code}" in Shell {
+  live me = await Server.account.me()
   live page = await Server.owners.one(code)
   live history = await Server.visits.history(code)
+  live options = await Server.pairs.of_well(code)
   live card = @page.card
   live well = @card.well
 
@@ -30,6 +35,17 @@ view OwnerScreen(code: Text) at "/owners/{code}" in Shell {
       <RecordButton card={@card} is_primary={@well.consent is :undecided}/>
     }
   </header>
+  if not @options.is_empty() {
+    <section>
+      <h2>
+        if @card.standing is :paired { "Their pair" } else { "Possible pairs" }
+      </h2>
+      if @card.standing is :waiting {
+        <p class="muted">"These counterparts are suggested for owners who agreed earlier."</p>
+      }
+      <PairList pairs={@options} may_decide={@me.is_lead}/>
+    </section>
+  }
   <div class="columns">
     <section>
       <h2>"Address"</h2>

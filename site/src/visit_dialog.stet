@@ -60,6 +60,9 @@ view VisitDialog(card: Card, on.save: Visit, on.close) {
           </label>
         }
       </fieldset>
+      if card.standing is :paired {
+        <p class="alert warning">"This dissolves their pair, and frees the other well."</p>
+      }
       if @chosen is some(outcome) and @consent.after(outcome) == :undecided {
         <Field label="Come back on (optional)" name="return_on" type="date"/>
       }
