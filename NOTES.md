@@ -57,3 +57,5 @@ Nobody gets an account without an invitation, and a visitor sees nothing.
 - An owner who has refused or withdrawn may change their mind, and agree or think it over. A wrong answer is put right in the same way, or by a withdrawal, and stays in the history.
 - If a neighborhood has more willing owners of one depth than of the other, those who agreed first are ready to pair, and the rest are waiting.
 - The lead may pair any two willing owners who fit, and not just those that are suggested. Dissolving a pair leaves both willing. A freed owner keeps their place in line.
+- After the visits that could complete a pair come those that could start one, and then those for spares. Within each group, a return visit that's due is first, and one for a later day is last. Otherwise the neighborhood that lacks the most pairs is first, and within it the owner who has had the fewest visits.
+- The list of waiting owners beside the visits leaves out neighborhoods that need no more pairs. Those owners are still marked as waiting everywhere else.

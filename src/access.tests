@@ -14,7 +14,7 @@ with scenarios
 // Everyone on the team may read these. The tests below check what they leave out.
 const for_the_team = """
   /_calls/neighborhoods/list /_calls/neighborhoods/one /_calls/owners/one /_calls/visits/history
-  /_calls/pairs/list /_calls/pairs/in_place /_calls/pairs/of_well
+  /_calls/pairs/list /_calls/pairs/in_place /_calls/pairs/of_well /_calls/rounds/waiting
   """
 
 const for_the_lead = """

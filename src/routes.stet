@@ -8,6 +8,7 @@ import ./owners
 import ./pairs
 import ./people
 import ./reset
+import ./rounds
 import ./state { database }
 import ./visits
 
@@ -26,6 +27,7 @@ pub fn add(edit router: backend.Router) {
   pairs.add_routes(edit router)
   people.add_routes(edit router)
   reset.add_routes(edit router)
+  rounds.add_routes(edit router)
   visits.add_routes(edit router)
   backend.add_sign_out(edit router, database)
   router.background(() => account_mail.send_links(database))

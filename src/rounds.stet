@@ -1,0 +1,120 @@
+// Whom to visit next, and who is waiting for those visits.
+import time
+import server/backend { Now, User }
+import ../share/places
+import ../share/tally { Tally, Worth }
+import ../share/terms { Depth }
+import ./access
+import ./cards { Card, Summary }
+import ./state { State }
+import ./survey { Entry, Survey }
+
+pub data LastVisit { day: time.Date, outcome: Text, note: Text }
+
+// An owner who has yet to answer.
+pub data Stop {
+  card: Card,
+  worth: Worth,
+  tally: Tally,
+  return_on: time.Date?,
+  last_visit: LastVisit?,
+  address: Text,
+  phone: Text,
+  directions: Text,
+}
+
+pub data Round { today: time.Date, stops: List<Stop> }
+
+export query mine(user: User, db: State, now: Now) -> Round {
+  access.check_does_field_work(user)
+  today = places.jakarta_date(now)
+  stops = access.surveys(db).flat_map(survey => {
+    survey.entries.filter_map(entry => stop_at(db, user, survey, entry))
+  })
+
+  Round { today, stops: in_order(stops, today) }
+}
+
+// Gives none if the owner has answered, or isn't this user's to visit.
+fn stop_at(db: State, user: User, survey: Survey, entry: Entry) -> Stop? {
+  if entry.well.consent is not :undecided { return none }
+  contact = try access.contact(db, user, entry.code)
+  Stop {
+    card: Card(db, user, survey, entry),
+    worth: survey.tally.worth(entry.well.depth),
+    tally: survey.tally,
+    return_on: entry.well.return_on,
+    last_visit: last_visit(db, user, entry.code),
+    address: contact.address,
+    phone: contact.phone,
+    directions: contact.directions,
+  }
+}
+
+fn last_visit(db: State, user: User, code: Str) -> LastVisit? {
+  for event in access.history(db, user, code) {
+    if event.what is :visited(outcome) {
+      return LastVisit {
+        day: places.jakarta_date(event.at),
+        outcome: outcome.label,
+        note: event.note,
+      }
+    }
+  }
+
+  none
+}
+
+fn in_order(stops: [Stop], today: time.Date) -> List<Stop> {
+  claim is_permutation(result, stops)
+  claim every i in 1..result.size {
+    if result[i].worth is :completes_pair { result[i - 1].worth is :completes_pair }
+  }
+
+  // A neighborhood's stops stay together where they can, since crossing Jakarta takes hours.
+  var sorted = stops.sorted_by(stop => {
+    (
+      timing(stop, today),
+      -stop.tally.missing(),
+      stop.card.neighborhood[..],
+      stop.card.well.visit_count,
+    )
+  })
+
+  sorted.sort_by(stop => Int(stop.worth))  // Stops of equal worth keep the order above.
+  sorted
+}
+
+// A return visit goes first once its day has come, and last until then.
+fn timing(stop: Stop, today: time.Date) -> Int {
+  day = stop.return_on else return 1
+  if day <= today { 0 } else { 2 }
+}
+
+// The willing owners in one neighborhood who are waiting for a well of the `wanted` depth.
+pub data Waiting {
+  key id: Text,
+  neighborhood: Text,
+  wanted: Depth,
+  owners: List<Summary>,
+  left_to_ask: Int,
+}
+
+// These are the whole team's owners, since anyone may find a counterpart for one.
+export query waiting(user: User, db: State) -> List<Waiting> {
+  access.surveys(db).filter_map(survey => waiting_in(user, survey))
+}
+
+// Gives none if nobody is waiting, or if the neighborhood needs no more pairs.
+fn waiting_in(user: User, survey: Survey) -> Waiting? {
+  if survey.tally.missing() == 0 { return none }
+  entries = survey.entries.filter(entry => survey.standing(entry) is :waiting)
+  wanted = (try entries.first()).well.depth.other()
+  Waiting {
+    id: survey.id,
+    neighborhood: survey.neighborhood.name,
+    wanted,
+    owners: entries.map(entry => Summary(user, entry)),
+    left_to_ask: survey.tally.pool(wanted).undecided,
+  }
+}
