@@ -78,6 +78,26 @@
   .pairs li > :last-child { grid-column: 1 / -1 }
 }
 
+/* Visits */
+.round { gap: 2rem }
+.stop { display: grid; grid-template-columns: minmax(0, 1fr) auto; gap: .6rem 1rem; padding: 1rem }
+.stop > :not(dialog) { grid-column: 1 / -1 }
+.stop h3 { font-size: 1.1rem }
+.stop .row { gap: .25rem .75rem }
+.completes_pair { border-color: var(--primary) }
+.completes_pair .stop { border-color: var(--ring) }
+.last-visit { padding-top: .6rem; border-top: 1px solid var(--border); color: var(--muted-foreground); overflow-wrap: anywhere }
+.waiting { border-color: var(--warning-mark) }
+.waiting article { display: grid; gap: .35rem; padding: .85rem 1rem; border-radius: var(--radius); background: var(--warning-soft) }
+.waiting h3 { display: flex; align-items: center; gap: .4rem; color: var(--warning); font-size: .9em }
+.waiting small { white-space: nowrap }
+.waiting small, .waiting footer { color: var(--muted-foreground); font-size: .9em }
+
+@media (width >= 44rem) {
+  .stop > :first-child { grid-area: 1 / 1 }
+  .stop > button { grid-area: 1 / 2; align-self: start }
+}
+
 /* Cards */
 .cards { display: grid; grid-template-columns: repeat(auto-fill, minmax(min(20rem, 100%), 1fr)); gap: 1rem }
 

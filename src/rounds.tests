@@ -1,3 +1,4 @@
+import test_tabs { css }
 import server/scenarios { TestClient, wait }
 import ./main { play }
 import ./people { invited }
@@ -80,5 +81,72 @@ test "a round has only one's own owners who have yet to answer, and the lead's h
     answer(sari, recruit(sari, "Withdrew", pluit, :deep), :withdrew)
     expect names_for(sari) == ["Ani"] and names_for(lead) == ["Ani", "Joko"]
     expect names_for(invited("Rini", :researcher).0) fails e and e.kind is :forbidden
+  })
+}
+
+// ## Through the page
+
+test "a field worker starts at their visits, and a yes there reorders the rest" with test_tabs {
+  play(() => {
+    Study { lead, sari, budi, pluit } = start_study()
+    _ = list_owner(sari, "Ani", add_place(lead, "Ancol", 1), :shallow)
+    for name in ["Hotel", "Mall"] { _ = list_owner(sari, name, pluit, :deep) }
+    _ = list_owner(budi, "Factory", pluit, :deep)
+    _ = recruit(budi, "Joko", pluit, :shallow)
+
+    tab = sari.open_tab("/")
+    expect tab.is_visible("3 owners have yet to answer.")
+    expect tab.texts(css("h2")) == ["Could complete a pair 2", "Could start a pair 1", "Waiting 1"]
+    expect tab.texts(css(".stop address")) == ["Jl. Hotel 1", "Jl. Mall 1", "Jl. Ani 1"]
+    expect tab.texts(css(".waiting article > *"))
+      == ["Pluit needs a deep well", "Joko since Mar 1", "3 owners left for the team to ask."]
+
+    tab.click("Record visit: Hotel")
+    tab.click("Agreed")
+    tab.click("Save")
+    expect tab.is_visible("Hotel: agreed.")
+    expect tab.texts(css("h2")) == ["Could start a pair 2", "Waiting 0"]
+    tab.type("Neighborhood", "Ancol")
+    expect tab.texts(css(".stop h3")) == ["Ani"]
+  })
+}
+
+test "a visit that's being written down survives a colleague's change to the order" with test_tabs {
+  play(() => {
+    Study { sari, budi, pluit, .. } = start_study()
+    hotel = list_owner(sari, "Hotel", pluit, :deep)
+    tab = sari.open_tab("/visits")
+    tab.click("Record visit: Hotel")
+    tab.click("Agreed")
+    tab.type("Note (optional)", "Mornings only")
+    _ = recruit(budi, "Joko", pluit, :shallow)
+    wait(10s)
+    tab.click("Save")
+    expect sari.send(Server.visits.history(hotel))[0].note == "Mornings only"
+  })
+}
+
+test "a stop shows its last visit, and when to come back" with test_tabs {
+  play(() => {
+    Study { sari, pluit, .. } = start_study()
+    for day in ["1", "2", "3"] {
+      put_off(sari, list_owner(sari, day, pluit, :deep), "2027-03-0{day}")
+    }
+
+    wait(8h)
+    tab = sari.open_tab("/visits")
+    expect tab.texts(css(".stop .badge")) == ["Was due Mar 1", "Due today", "Come back Mar 3"]
+    expect tab.texts(css(".last-visit"))[0] == "Mar 1: Thinking it over. Ask for the manager"
+  })
+}
+
+test "with nobody left to ask, the screen says what kind of well to find" with test_tabs {
+  play(() => {
+    Study { sari, pluit, .. } = start_study()
+    _ = recruit(sari, "Hotel", pluit, :deep)
+    tab = sari.open_tab("/visits")
+    expect tab.is_visible("Nobody to visit")
+    tab.click("List a shallow well")
+    expect tab.value("Neighborhood") == pluit
   })
 }

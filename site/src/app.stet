@@ -12,13 +12,22 @@ import ./pairs_screen
 import ./people_screen
 import ./progress_screen
 import ./reset_screens
+import ./visits_screen
 import ./welcome { Welcome }
 
 const config = site.Config {}
 
 // Sends each person to the screen where their work starts.
 view Home() at "/" in Shell {
-  task go { router.replace("/neighborhoods") }
+  live me = await Server.account.me()
+
+  task go {
+    if @me.role is :field_worker {
+      router.replace("/visits")
+    } else {
+      router.replace("/neighborhoods")
+    }
+  }
 }
 
 // This takes a screen's place if there's no such address, or if a query that the screen awaits is

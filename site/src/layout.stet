@@ -56,6 +56,9 @@ pub view Shell(children: view()) in Layout {
 
 view Navigation(me: Me) {
   <nav>
+    if me.does_field_work {
+      <NavLink section="visits"><Icon name={icons.footprints}/>"Visits"</NavLink>
+    }
     <NavLink section="neighborhoods"><Icon name={icons.map}/>"Progress"</NavLink>
     <NavLink section="pairs"><Icon name={icons.link}/>"Pairs"</NavLink>
     if me.is_lead {

@@ -7,7 +7,7 @@ import ../../src/pairs
 import ../../src/visits { HistoryLine }
 import ./layout { Shell }
 import ./pair_parts { PairList }
-import ./visit_dialog { RecordButton }
+import ./visit_dialog { RecordButton, VisitDialog }
 import ./well_parts { ContactLines, DepthTag, StandingBadge }
 
 view OwnerScreen(code: Text) at "/owners/{code}" in Shell {
@@ -17,6 +17,7 @@ view OwnerScreen(code: Text) at "/owners/{code}" in Shell {
   live options = await Server.pairs.of_well(code)
   live card = @page.card
   live well = @card.well
+  var is_recording = false
 
   <title>{@well.name}</title>
   <header>
@@ -32,9 +33,16 @@ view OwnerScreen(code: Text) at "/owners/{code}" in Shell {
     </hgroup>
     if @card.may_work_on {
       <a class="button" href="/owners/{code}/edit"><Icon name={icons.pencil}/>"Edit"</a>
-      <RecordButton card={@card} is_primary={@well.consent is :undecided}/>
+      <RecordButton
+        well={@well}
+        is_primary={@well.consent is :undecided}
+        on.click={@is_recording = true}
+      />
     }
   </header>
+  if @is_recording {
+    <VisitDialog opened={@card} on.close={@is_recording = false}/>
+  }
   if not @options.is_empty() {
     <section>
       <h2>

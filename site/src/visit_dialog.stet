@@ -4,7 +4,8 @@ import icons { Icon }
 import widgets/dialog
 import widgets/toasts
 import ../../share/terms { Consent, Outcome }
-import ../../src/cards { Card }
+import ../../src/cards { Card, Summary }
+import ../../src/owners
 import ../../src/visits { Visit }
 import ./layout { Field }
 
@@ -14,57 +15,34 @@ table button_label(consent: Consent) -> Str {
   :refused or :withdrawn => "Record change of mind"
 }
 
-pub view RecordButton(card: Card, is_primary: Bool = false) {
-  live decision = calls.deciding_on(card.well)
-  live label = button_label(card.well.consent)
-  var is_open = false
+pub view RecordButton(well: Summary, is_primary: Bool, ...button) {
+  live label = button_label(well.consent)
 
-  fn save(visit: Visit) {
-    news = "{card.well.name}: {visit.outcome.label.lower_ascii()}."
-    await Server.visits.record(@decision.seen, visit)
-    toasts.show(news, kind: :success)
-    @is_open = false
-  }
-
-  <button
-    class.primary={is_primary}
-    aria-label="{@label}: {card.well.name}"
-    on.click={@is_open = true}
-  >
+  <button class.primary={is_primary} aria-label="{@label}: {well.name}" ...>
     <Icon name={icons.notebook_pen}/>{@label}
   </button>
-  if @is_open {
-    <VisitDialog card={card} on.save={await save(value)} on.close={@is_open = false}/>
-  }
 }
 
-view VisitDialog(card: Card, on.save: Visit, on.close) {
-  live consent = card.well.consent
-  var chosen: Outcome? = none
+// A screen draws this outside its list. A colleague's news can move an owner to another part of the
+// list, and that mustn't close a form that's half filled in.
+pub view VisitDialog(opened: Card, on.close) {
+  live latest = Server.owners.one(opened.well.code)
+  live card = @latest?.card else opened
+  live well = @card.well
+  live decision = calls.deciding_on(@well)
 
-  <dialog.AlertDialog aria-label="Visit to {card.well.name}" on.close={on.close()}>
-    <form on.submit={await on.save(form)}>
-      <hgroup><h2>{card.well.name}</h2><p>"{card.well.code} in {card.neighborhood}"</p></hgroup>
-      <fieldset name="outcome" class="choices two-up">
-        <legend>"What happened?"</legend>
-        for outcome in Outcome.all if @consent.after(outcome) is not none {
-          <label>
-            <input
-              type="radio"
-              name="outcome"
-              value={outcome.name}
-              required
-              on.change={@chosen = outcome}
-            />
-            {outcome.label}
-          </label>
-        }
-      </fieldset>
-      if card.standing is :paired {
+  fn save(visit: Visit) {
+    await Server.visits.record(@decision.seen, visit)
+    toasts.show("{@well.name}: {visit.outcome.label.lower_ascii()}.", kind: :success)
+    await on.close()
+  }
+
+  <dialog.AlertDialog aria-label="Visit to {@well.name}" on.close={on.close()}>
+    <form key={@well.code} on.submit={await save(form)}>
+      <hgroup><h2>{@well.name}</h2><p>"{@well.code} in {@card.neighborhood}"</p></hgroup>
+      <OutcomeFields consent={@well.consent}/>
+      if @card.standing is :paired {
         <p class="alert warning">"This dissolves their pair, and frees the other well."</p>
-      }
-      if @chosen is some(outcome) and @consent.after(outcome) == :undecided {
-        <Field label="Come back on (optional)" name="return_on" type="date"/>
       }
       <label>"Note (optional)" <textarea name="note"></textarea></label>
       <footer>
@@ -73,4 +51,27 @@ view VisitDialog(card: Card, on.save: Visit, on.close) {
       </footer>
     </form>
   </dialog.AlertDialog>
+}
+
+view OutcomeFields(consent: Consent) {
+  var chosen: Outcome? = none
+
+  <fieldset name="outcome" class="choices two-up">
+    <legend>"What happened?"</legend>
+    for outcome in Outcome.all if consent.after(outcome) is not none {
+      <label>
+        <input
+          type="radio"
+          name="outcome"
+          value={outcome.name}
+          required
+          on.change={@chosen = outcome}
+        />
+        {outcome.label}
+      </label>
+    }
+  </fieldset>
+  if @chosen is some(outcome) and consent.after(outcome) == :undecided {
+    <Field label="Come back on (optional)" name="return_on" type="date"/>
+  }
 }
