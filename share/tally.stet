@@ -23,6 +23,9 @@ pub fn Tally.pool(self, depth: Depth) -> Pool {
 // How many pairs the lead could confirm now.
 pub fn Tally.matches(self) -> Size { min(@shallow.willing, @deep.willing) }
 
+// How many willing owners would then be left with no counterpart.
+pub fn Tally.waiting(self) -> Int { max(@shallow.willing, @deep.willing) - @matches() }
+
 // The confirmed pairs that count toward the target. Any more are spares.
 pub fn Tally.filled(self) -> Size { min(@confirmed, @needed) }
 

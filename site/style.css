@@ -8,6 +8,11 @@
   --font-size: 15px;
   --shallow: light-dark(#0b7f76, #4fd1c0);
   --deep: light-dark(#1d3f8f, #94b4ff);
+  --sky: light-dark(#eef4fa, #1c232c);
+  --soil: light-dark(#ecdcbf, #463c2d);
+  --upper-aquifer: light-dark(#cdebe5, #1f4440);
+  --clay: light-dark(#e0cba8, #3a3125);
+  --lower-aquifer: light-dark(#c9d9f3, #22335a);
 }
 
 .shallow { --depth: var(--shallow) }
@@ -98,18 +103,45 @@
   .stop > button { grid-area: 1 / 2; align-self: start }
 }
 
-/* Cards */
+/* Neighborhoods */
 .cards { display: grid; grid-template-columns: repeat(auto-fill, minmax(min(20rem, 100%), 1fr)); gap: 1rem }
+.place { position: relative; display: grid; align-content: start; gap: .75rem; padding: 1rem }
+.place:hover { border-color: var(--ring) }
+.place header { display: flex; justify-content: space-between; gap: 1rem }
+.place a { color: inherit; text-decoration: none; overflow-wrap: anywhere }
+.place a::after { content: ""; position: absolute; inset: 0 }
+.score { font: 600 1.4rem var(--font-heading); white-space: nowrap }
+.next-step { display: flex; flex-wrap: wrap; align-items: center; gap: .35rem .5rem }
+.next-step > :first-child { margin-inline-end: auto }
+.caption { justify-content: space-between }
 
-/* Drawings of the ground */
+/* The drawing of a neighborhood's pairs. If they take several rows, the layers repeat. */
+.cross-section {
+  display: flex; flex-wrap: wrap; justify-content: space-evenly; min-height: 8rem; border-radius: var(--radius);
+  background: linear-gradient(
+    var(--sky) 18%, var(--soil) 0 32%, var(--upper-aquifer) 0 50%, var(--clay) 0 76%, var(--lower-aquifer) 0
+  ) top / 100% 8rem;
+}
+.slot { position: relative; display: flex; gap: .75rem; height: 8rem; padding: .9rem .6rem 0 }
+.slot.tied::before { content: ""; position: absolute; inset: 1.75rem 1.4rem auto; border-top: 3px solid var(--foreground) }
+.bore { width: .85rem; height: 6.5rem; border: 2px solid var(--depth); border-radius: .25rem }
+.bore.shallow { height: 2.7rem }
+.bore[data-fill=paired] { background: var(--depth) }
+.bore[data-fill=ready] { background: repeating-linear-gradient(135deg, var(--depth) 0 2px, var(--card) 2px 5px) }
+.bore[data-fill=alone] { border-color: #9a6200; background: #ffb51f }
+.bore[data-fill=missing] { border: 1px dashed var(--muted-foreground) }
+.legend, .legend > span { display: flex; flex-wrap: wrap; align-items: center; gap: .25rem .4rem }
+.legend { column-gap: 1.25rem; color: var(--muted-foreground); font-size: .9em }
+.legend .bore { height: 1.1rem }
+
+/* The drawing on the welcome screen */
 .ground { display: block; width: 100%; border-radius: var(--radius) }
 .ground text { fill: var(--foreground); font-size: 11px }
-.sky { fill: light-dark(#f2f6fa, #1c232c) }
+.ground :is(.shallow, .deep) { fill: var(--depth) }
+.sky { fill: var(--sky) }
 .buildings { fill: light-dark(#cfd8e3, #37424f) }
-.soil { fill: light-dark(#ecdcbf, #463c2d) }
-.upper-aquifer { fill: light-dark(#cdebe5, #1f4440) }
-.clay { fill: light-dark(#e0cba8, #3a3125) }
-.lower-aquifer { fill: light-dark(#c9d9f3, #22335a) }
+.soil { fill: var(--soil) }
+.upper-aquifer { fill: var(--upper-aquifer) }
+.clay { fill: var(--clay) }
+.lower-aquifer { fill: var(--lower-aquifer) }
 .tie { fill: none; stroke: var(--foreground); stroke-width: 2 }
-.bore { fill: none; stroke: var(--depth); stroke-width: 1.5 }
-.bore.paired { fill: var(--depth) }

@@ -1,8 +1,9 @@
-import test_tabs
+import test_tabs { BrowserTab, css }
 import server/scenarios { anonymous }
 import ./account { signed_in }
 import ./main { play }
 import ./people { invited }
+import ./sample_study { sample_study }
 import ./scenes { add_place }
 
 with scenarios
@@ -67,5 +68,42 @@ test "only the lead plans, and not from a screen that's out of date" {
     _ = lead.send(Server.neighborhoods.update(id, Edit.of(plan, Plan { ..plan, pairs_needed: 3 })))
     expect lead.send(raising) fails e and e.code == "changed_elsewhere"
     expect lead.send(removing) fails e and e.code == "changed_elsewhere"
+  })
+}
+
+test "the totals leave out spare pairs, and each card says what's left" with test_tabs {
+  play(() => {
+    tab = sample_study().lead.open_tab("/")
+    expect tab.texts(css(".stats dt"))
+      == ["Pairs confirmed", "Ready to confirm", "Owners waiting", "Yet to answer"]
+    expect tab.texts(css(".stats dd")) == ["2 of 10", "1", "3", "4"]
+    expect tab.texts(css(".place h2")) == ["Ancol", "Kapuk", "Penjaringan", "Pluit"]
+    expect tab.texts(css(".place .score")) == ["1 of 1", "0 of 3", "0 of 4", "1 of 2"]
+    expect tab.texts(css(".next-step > span")) == [
+      "All its pairs are confirmed.", "1 spare pair",
+      "To find: 3 shallow, 2 deep.", "1 waiting",
+      "To find: 3 shallow, 3 deep.", "1 to confirm",
+      "To find: 1 deep.", "2 waiting",
+    ]
+  })
+}
+
+// How many of the drawing's wells of one depth are paired, ready, alone and missing.
+fn drawn(tab: BrowserTab, depth: Str) -> List<Int> {
+  fills: [Str] = ["paired", "ready", "alone", "missing"]
+  fills.map(fill => tab.count(css(".cross-section .{depth}[data-fill={fill}]")))
+}
+
+test "the drawing has a well of each depth for each pair that's needed" with test_tabs {
+  play(() => {
+    tab = sample_study().sari.open_tab("/neighborhoods")
+    expect not tab.is_visible("Add neighborhood")
+    tab.click("Pluit")
+    expect drawn(tab, "shallow") == [1, 0, 1, 0] and drawn(tab, "deep") == [1, 0, 0, 1]
+    expect tab.texts(css(".owners h2")) == ["Shallow wells 4", "Deep wells 3"]
+    expect not tab.is_visible("Edit")
+    tab.back()
+    tab.click("Penjaringan")
+    expect drawn(tab, "shallow") == [0, 1, 0, 3] and drawn(tab, "deep") == [0, 1, 0, 3]
   })
 }

@@ -8,6 +8,7 @@ import ../../src/account
 import ../../src/cards { Card }
 import ../../src/neighborhoods { Plan }
 import ../../src/pairs
+import ./cross_section { CrossSection, Legend, NextStep }
 import ./layout { Shell }
 import ./pair_parts { PairList }
 import ./plan_dialogs { EditPlanDialog }
@@ -40,6 +41,10 @@ view NeighborhoodScreen(id: Text) at "/neighborhoods/{id}" in Shell {
   if @is_editing {
     <EditPlanDialog id={id} plan={@plan} on.close={@is_editing = false}/>
   }
+  <div class="stack">
+    <CrossSection tally={@place.tally}/>
+    <div class="row caption"><NextStep tally={@place.tally}/><Legend/></div>
+  </div>
   if not @all_pairs.is_empty() {
     <section><h2>"Pairs"</h2><PairList pairs={@all_pairs} may_decide={@me.is_lead}/></section>
   }

@@ -1,7 +1,9 @@
 // How recruiting stands in each neighborhood.
 import icons { Icon }
+import ../../share/tally { Tally }
 import ../../src/account
 import ../../src/neighborhoods { Listed }
+import ./cross_section { CrossSection, Legend, NextStep }
 import ./layout { Shell }
 import ./plan_dialogs { NewPlanDialog }
 
@@ -31,15 +33,43 @@ view ProgressScreen() at "/neighborhoods" in Shell {
       </p>
     </div>
   } else {
+    <Totals tallies={@places.map(place => place.tally)}/>
+    <Legend/>
     <div class="cards">
       for place in @places { <PlaceCard place={place}/> }
     </div>
   }
 }
 
+view Totals(tallies: List<Tally>) {
+  <dl class="stats">
+    <div>
+      <dt>"Pairs confirmed"</dt>
+      <dd>"{tallies.sum(it => it.filled())} of {tallies.sum(it => it.needed)}"</dd>
+    </div>
+    <div><dt>"Ready to confirm"</dt><dd>"{tallies.sum(it => it.matches())}"</dd></div>
+    <div><dt>"Owners waiting"</dt><dd>"{tallies.sum(it => it.waiting())}"</dd></div>
+    <div>
+      <dt>"Yet to answer"</dt>
+      <dd>"{tallies.sum(it => it.shallow.undecided + it.deep.undecided)}"</dd>
+    </div>
+  </dl>
+}
+
 view PlaceCard(place: Listed) {
+  live tally = place.tally
+
   <article class="card place">
-    <h2><a href="/neighborhoods/{place.id}">{place.plan.name}</a></h2>
-    <small>{place.plan.city.label}</small>
+    <header>
+      <div>
+        <h2><a href="/neighborhoods/{place.id}">{place.plan.name}</a></h2>
+        <small class="muted">{place.plan.city.label}</small>
+      </div>
+      <p class="score" class.success={@tally.filled() == @tally.needed}>
+        "{@tally.filled()} of {@tally.needed}"
+      </p>
+    </header>
+    <CrossSection tally={@tally}/>
+    <NextStep tally={@tally}/>
   </article>
 }

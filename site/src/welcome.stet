@@ -27,8 +27,8 @@ view Street() {
     <path class="clay" d="M0 124Q200 138 400 124V220H0z"/>
     <path class="lower-aquifer" d="M0 180Q200 186 400 180V220H0z"/>
     <path class="tie" d="M123 95h137"/>
-    <rect class="bore shallow paired" x="118" y="74" width="10" height="48" rx="4"/>
-    <rect class="bore deep paired" x="255" y="74" width="10" height="132" rx="4"/>
+    <rect class="shallow" x="118" y="74" width="10" height="48" rx="4"/>
+    <rect class="deep" x="255" y="74" width="10" height="132" rx="4"/>
     <text x="136" y="123">"Shallow well"</text>
     <text x="273" y="205">"Deep well"</text>
   </svg>
