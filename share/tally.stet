@@ -28,6 +28,7 @@ pub fn Tally.waiting(self) -> Int { max(@shallow.willing, @deep.willing) - @matc
 
 // The confirmed pairs that count toward the target. Any more are spares.
 pub fn Tally.filled(self) -> Size { min(@confirmed, @needed) }
+pub fn Tally.spares(self) -> Int { @confirmed - @filled() }
 
 // How many more owners of this depth have to agree.
 pub fn Tally.shortfall(self, depth: Depth) -> Int {

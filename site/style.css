@@ -18,6 +18,9 @@
 .shallow { --depth: var(--shallow) }
 .deep { --depth: var(--deep) }
 
+/* The look spaces these as prose, but here they hold short facts. */
+:is(article, address) :is(header, h2, h3, p) { max-width: none; margin: 0 }
+
 /* The frame */
 .logo { width: 1.5rem; height: 1.5rem; stroke-width: 3.5; stroke-linecap: round }
 .logo path { stroke: var(--depth, #b08a52) }
@@ -85,17 +88,18 @@
 
 /* Visits */
 .round { gap: 2rem }
+.round section { padding-top: .75rem; border-top: 2px solid var(--foreground) }
 .stop { display: grid; grid-template-columns: minmax(0, 1fr) auto; gap: .6rem 1rem; padding: 1rem }
-.stop > :not(dialog) { grid-column: 1 / -1 }
+.stop > * { grid-column: 1 / -1 }
 .stop h3 { font-size: 1.1rem }
 .stop .row { gap: .25rem .75rem }
-.completes_pair { border-color: var(--primary) }
+.round .completes_pair { border-color: var(--primary) }
 .completes_pair .stop { border-color: var(--ring) }
 .last-visit { padding-top: .6rem; border-top: 1px solid var(--border); color: var(--muted-foreground); overflow-wrap: anywhere }
-.waiting { border-color: var(--warning-mark) }
+.waiting { min-width: min(20rem, 100%); border-color: var(--warning-mark) }
 .waiting article { display: grid; gap: .35rem; padding: .85rem 1rem; border-radius: var(--radius); background: var(--warning-soft) }
 .waiting h3 { display: flex; align-items: center; gap: .4rem; color: var(--warning); font-size: .9em }
-.waiting small { white-space: nowrap }
+.waiting small, .waiting footer a { white-space: nowrap }
 .waiting small, .waiting footer { color: var(--muted-foreground); font-size: .9em }
 
 @media (width >= 44rem) {
@@ -132,6 +136,7 @@
 .bore[data-fill=missing] { border: 1px dashed var(--muted-foreground) }
 .legend, .legend > span { display: flex; flex-wrap: wrap; align-items: center; gap: .25rem .4rem }
 .legend { column-gap: 1.25rem; color: var(--muted-foreground); font-size: .9em }
+.stats + .legend { margin-top: 2rem }
 .legend .bore { height: 1.1rem }
 
 /* The drawing on the welcome screen */

@@ -76,7 +76,7 @@ test "the totals leave out spare pairs, and each card says what's left" with tes
     tab = sample_study().lead.open_tab("/")
     expect tab.texts(css(".stats dt"))
       == ["Pairs confirmed", "Ready to confirm", "Owners waiting", "Yet to answer"]
-    expect tab.texts(css(".stats dd")) == ["2 of 10", "1", "3", "4"]
+    expect tab.texts(css(".stats dd")) == ["2 of 10", "and 1 spare", "1", "3", "4"]
     expect tab.texts(css(".place h2")) == ["Ancol", "Kapuk", "Penjaringan", "Pluit"]
     expect tab.texts(css(".place .score")) == ["1 of 1", "0 of 3", "0 of 4", "1 of 2"]
     expect tab.texts(css(".next-step > span")) == [

@@ -40,7 +40,7 @@ pub view Legend() {
 
 pub view NextStep(tally: Tally) {
   live waiting = tally.waiting()
-  live spares = tally.confirmed - tally.filled()
+  live spares = tally.spares()
 
   <p class="next-step">
     <span>{what_is_left(tally)}</span>

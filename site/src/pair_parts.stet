@@ -34,7 +34,7 @@ view Half(well: Summary) {
     <WellLink well={well}/>
     <small>
       <DepthTag depth={well.depth} meters={well.meters}/>
-      <span>"Agreed {short_date(well.since)}"</span>
+      <span>"{well.code} · agreed {short_date(well.since)}"</span>
     </small>
   </div>
 }

@@ -42,10 +42,13 @@ view ProgressScreen() at "/neighborhoods" in Shell {
 }
 
 view Totals(tallies: List<Tally>) {
+  live spares = tallies.sum(it => it.spares())
+
   <dl class="stats">
     <div>
       <dt>"Pairs confirmed"</dt>
       <dd>"{tallies.sum(it => it.filled())} of {tallies.sum(it => it.needed)}"</dd>
+      if @spares > 0 { <dd>"and {@spares} spare"</dd> }
     </div>
     <div><dt>"Ready to confirm"</dt><dd>"{tallies.sum(it => it.matches())}"</dd></div>
     <div><dt>"Owners waiting"</dt><dd>"{tallies.sum(it => it.waiting())}"</dd></div>
