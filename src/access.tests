@@ -15,6 +15,7 @@ with scenarios
 const for_the_team = """
   /_calls/neighborhoods/list /_calls/neighborhoods/one /_calls/owners/one /_calls/visits/history
   /_calls/pairs/list /_calls/pairs/in_place /_calls/pairs/of_well /_calls/rounds/waiting
+  /_calls/owners/list
   """
 
 const for_the_lead = """

@@ -53,3 +53,8 @@ pub fn Card.new(db: State, user: User, survey: Survey, entry: Entry) -> Card {
     may_work_on: access.may_work_on(user, entry.well),
   }
 }
+
+// Gives those who are waiting first, and those who have said no last.
+pub fn all_in(db: State, user: User, survey: Survey) -> List<Card> {
+  survey.entries.map(entry => Card(db, user, survey, entry)).sorted_by(card => Int(card.standing))
+}

@@ -25,11 +25,10 @@ export query list(_user: User, db: State) -> List<Listed> {
 
 export query one(user: User, db: State, id: Text) -> PlacePage {
   survey = access.survey_of(db, id)
-  cards = survey.entries.map(entry => Card(db, user, survey, entry))
   PlacePage {
     plan: Plan(survey.neighborhood),
     tally: survey.tally,
-    cards: cards.sorted_by(card => Int(card.standing)),
+    cards: cards.all_in(db, user, survey),
   }
 }
 

@@ -28,6 +28,10 @@ fn Details.new(well: Well, contact: Contact) -> Details {
   Details { owner, neighborhood_id, depth, meters, address, phone, directions }
 }
 
+export query list(user: User, db: State) -> List<Card> {
+  access.surveys(db).flat_map(survey => cards.all_in(db, user, survey))
+}
+
 export query one(user: User, db: State, code: Text) -> OwnerPage {
   entry = access.entry(db, code)
   survey = access.survey_of(db, entry.well.neighborhood_id)

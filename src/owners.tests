@@ -1,7 +1,8 @@
 import test_tabs { css }
-import server/scenarios { anonymous }
+import server/scenarios { anonymous, becomes_true }
 import ./main { play }
 import ./people { id_of, invited }
+import ./sample_study { sample_study }
 import ./scenes { Study, add_place, card_of, details_of, list_owner, start_study }
 import ./neighborhoods
 
@@ -99,5 +100,21 @@ test "a colleague is warned of a name that's listed, but isn't shown its address
     tab.click("Ibu Ani")
     expect tab.is_visible("Field worker: Sari")
     expect not tab.screen().contains("Jl.") and not tab.is_visible("Edit")
+  })
+}
+
+test "the book can be searched, and filtered to those who are waiting" with test_tabs {
+  play(() => {
+    tab = sample_study().budi.open_tab("/owners")
+    expect tab.is_visible("17 wells are in the book.")
+    tab.type(css("input[type=search]"), "nurhayati")
+    expect becomes_true(2s, () => {
+      tab.texts(css("tbody td"))
+        == ["Ibu Nurhayati", "W-010", "Penjaringan", "Shallow", "Refused", "Sari"]
+    })
+
+    tab.visit("/owners?filter=standing:waiting")
+    expect tab.texts(css("tbody a"))
+      == ["CV Tekstil Makmur", "Pak Joko Susilo", "Masjid Nurul Bahri"]
   })
 }

@@ -8,6 +8,7 @@ import ./account_screen
 import ./neighborhood_screen
 import ./owner_forms
 import ./owner_screen
+import ./owners_screen
 import ./pairs_screen
 import ./people_screen
 import ./progress_screen

@@ -60,6 +60,7 @@ view Navigation(me: Me) {
       <NavLink section="visits"><Icon name={icons.footprints}/>"Visits"</NavLink>
     }
     <NavLink section="neighborhoods"><Icon name={icons.map}/>"Progress"</NavLink>
+    <NavLink section="owners"><Icon name={icons.book_user}/>"Owners"</NavLink>
     <NavLink section="pairs"><Icon name={icons.link}/>"Pairs"</NavLink>
     if me.is_lead {
       <NavLink section="people"><Icon name={icons.users}/>"Team"</NavLink>

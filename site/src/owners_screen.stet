@@ -1,0 +1,86 @@
+// The whole book, to search and filter.
+import fields
+import icons { Icon }
+import extra/data_table { DataTable, FilterOption, Query, column }
+import ../../share/terms { Depth, Standing }
+import ../../src/account
+import ../../src/cards { Card }
+import ../../src/owners
+import ./layout { Shell }
+import ./well_parts { DepthTag, StandingBadge }
+
+data OwnerRow {
+  name: Text,
+  code: Text,
+  neighborhood: Text,
+  depth: Depth,
+  standing: Standing,
+  worker: Text,
+}
+
+OwnerRow is fields.Fields
+
+fn OwnerRow.new(card: Card) -> OwnerRow {
+  Card { well, neighborhood, standing, worker, .. } = card
+  OwnerRow { name: well.name, code: well.code, neighborhood, depth: well.depth, standing, worker }
+}
+
+fn columns() -> List<data_table.Column> {
+  depths = Depth.all.map(it => FilterOption { value: it.name, label: it.label })
+  standings = Standing.all.map(it => FilterOption { value: it.name, label: it.label })
+  [
+    column("name", "Owner", cell_class: "wrap"),
+    column("code", "Code"),
+    column("neighborhood", "Neighborhood", filter: true),
+    column("depth", "Depth", options: depths),
+    column("standing", "Status", options: standings),
+    column("worker", "Field worker", filter: true),
+  ]
+}
+
+view OwnersScreen(
+  edit search: Text = "",
+  edit filter: Text = "",
+  edit sort: Text = "",
+  edit page: Int = 1,
+  edit page_size: Int = 25,
+) at "/owners" in Shell {
+  live me = await Server.account.me()
+  live cards = await Server.owners.list()
+  live rows = @cards.map(card => OwnerRow(card))
+  live query = Query {
+    search: @search,
+    filter: @filter,
+    sort: @sort,
+    page: @page,
+    page_size: @page_size,
+  }
+
+  live table = data_table.table(
+    @rows,
+    row => row.code,
+    columns(),
+    @query,
+    on.query: (@search, @filter, @sort, @page, @page_size) = value.parts(),
+  )
+
+  <title>"Owners"</title>
+  <header>
+    <hgroup>
+      <h1>"Owners"</h1><p>"{@rows.size.with_noun("well is", "wells are")} in the book."</p>
+    </hgroup>
+    if @me.does_field_work {
+      <a class="button primary" href="/owners/new"><Icon name={icons.plus}/>"List an owner"</a>
+    }
+  </header>
+  <DataTable table={@table} label="Owners" empty="Nobody has been listed yet.">
+    view cell(row, field) {
+      match field {
+        "name" => <a class="well-link" href="/owners/{row.code}">{row.name}</a>
+        "depth" => <DepthTag depth={row.depth}/>
+        "standing" => <StandingBadge standing={row.standing} depth={row.depth}/>
+        else => "{@table.cell_text(row, field)}"
+      }
+    }
+  </DataTable>
+}
