@@ -3,6 +3,7 @@
 import calls
 import unicode
 import server/backend { User }
+import server/members { Member }
 import server/private_rows { Private }
 import ./roles
 import ./rows { Contact, Event, Neighborhood, Well }
@@ -18,6 +19,10 @@ pub fn check_does_field_work(user: User) {
   if not does_field_work(user) {
     fail calls.forbidden("That's only for field workers and the study lead.")
   }
+}
+
+pub fn may_take_owners(member: Member) -> Bool {
+  member.role >= roles.rank(:field_worker) and not member.disabled and not member.invited
 }
 
 // ## What the whole team may see

@@ -7,6 +7,7 @@ import server/backend { After, Staff, Tx }
 import server/members
 import server/password_reset
 import ../share/team { Role }
+import ./access
 import ./account { UserName }
 import ./account_mail
 import ./roles
@@ -32,6 +33,8 @@ pub data Person {
   is_invited: Bool,
   is_disabled: Bool,
   may_change: Bool,
+  may_take_owners: Bool,
+  owner_count: Int,
 }
 
 export query list(staff: Staff) -> List<Person> {
@@ -43,6 +46,8 @@ export query list(staff: Staff) -> List<Person> {
     is_invited: member.invited,
     is_disabled: member.disabled,
     may_change: member.id != staff.id,
+    may_take_owners: access.may_take_owners(member),
+    owner_count: database.state().wells.count_by(it => it.worker, member.id),
   })
 }
 
@@ -72,6 +77,7 @@ export mutation withdraw(staff: Staff, edit db: State, edit tx: Tx, id: Text) {
 
 export mutation set_role(staff: Staff, edit _db: State, edit tx: Tx, id: Text, role: Role) {
   members.set_role(edit tx, id, roles.rank(role), members.as_staff(staff), database)
+  tx.withhold_stored_responses(id)  // A reply that was kept for a repeat may have an address.
 }
 
 // For someone who has left. They're signed out and can't sign in, and their rows stay.

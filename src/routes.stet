@@ -3,6 +3,7 @@ import server/backend
 import server/http
 import ./account
 import ./account_mail
+import ./assignments
 import ./neighborhoods
 import ./owners
 import ./pairs
@@ -22,6 +23,7 @@ pub fn config() -> http.Config {
 // A file's add_routes serves its queries and mutations.
 pub fn add(edit router: backend.Router) {
   account.add_routes(edit router)
+  assignments.add_routes(edit router)
   neighborhoods.add_routes(edit router)
   owners.add_routes(edit router)
   pairs.add_routes(edit router)

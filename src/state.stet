@@ -10,10 +10,13 @@ import ../share/terms { Note }
 import ./roles
 import ./rows { Contact, Event, Happening, Neighborhood, UserName, Well }
 
-pub data WellIndexes { neighborhood: store.Index<Text> }
+pub data WellIndexes { neighborhood: store.Index<Text>, worker: store.Index<Text> }
 
 pub WellIndexes is store.Indexes<Text, Well> {
-  fn add_keys(edit self, _code: Text, well: Well) { @neighborhood.add(well.neighborhood_id) }
+  fn add_keys(edit self, _code: Text, well: Well) {
+    @neighborhood.add(well.neighborhood_id)
+    @worker.add(well.worker_id)
+  }
 }
 
 pub type State {

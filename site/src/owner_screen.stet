@@ -2,9 +2,12 @@
 import icons { Icon }
 import locale
 import ../../src/account
+import ../../src/assignments { Assignment }
+import ../../src/cards { Card }
 import ../../src/owners { Details }
 import ../../src/pairs
 import ../../src/visits { HistoryLine }
+import ./assign_dialog { AssignDialog }
 import ./layout { Shell }
 import ./pair_parts { PairList }
 import ./visit_dialog { RecordButton, VisitDialog }
@@ -58,7 +61,7 @@ view OwnerScreen(code: Text) at "/owners/{code}" in Shell {
     <section>
       <h2>"Address"</h2>
       <AddressBox details={@page.details}/>
-      <p>"Field worker: " <strong>{@card.worker}</strong></p>
+      <WorkerLine card={@card} may_assign={@me.is_lead}/>
     </section>
     if not @history.is_empty() { <History lines={@history}/> }
   </div>
@@ -73,6 +76,25 @@ view AddressBox(details: Details?) {
       <Icon name={icons.lock}/>"Only this owner's field worker and the study lead see the address."
     </p>
   </div>
+}
+
+view WorkerLine(card: Card, may_assign: Bool) {
+  var assigning: Assignment? = none
+
+  <div class="row">
+    <p>"Field worker: " <strong>{card.worker}</strong></p>
+    if may_assign {
+      <button
+        class="small"
+        on.click={@assigning = Assignment { code: card.well.code, worker: card.worker }}
+      >
+        "Reassign"
+      </button>
+    }
+  </div>
+  if @assigning is some(chosen) {
+    <AssignDialog chosen={[chosen]} on.close={@assigning = none}/>
+  }
 }
 
 view History(lines: List<HistoryLine>) {

@@ -4,8 +4,10 @@ import icons { Icon }
 import extra/data_table { DataTable, FilterOption, Query, column }
 import ../../share/terms { Depth, Standing }
 import ../../src/account
+import ../../src/assignments { Assignment }
 import ../../src/cards { Card }
 import ../../src/owners
+import ./assign_dialog { AssignDialog }
 import ./layout { Shell }
 import ./well_parts { DepthTag, StandingBadge }
 
@@ -61,8 +63,15 @@ view OwnersScreen(
     row => row.code,
     columns(),
     @query,
+    selectable: @me.is_lead,
     on.query: (@search, @filter, @sort, @page, @page_size) = value.parts(),
   )
+  var assigning: List<Assignment>? = none
+
+  fn assign_selected() {
+    @assigning =
+      @table.rows_when_selected().map(row => Assignment { code: row.code, worker: row.worker })
+  }
 
   <title>"Owners"</title>
   <header>
@@ -82,5 +91,21 @@ view OwnersScreen(
         else => "{@table.cell_text(row, field)}"
       }
     }
+    view buttons() {
+      if @me.is_lead {
+        <button disabled={@table.selected.size == 0} on.click={assign_selected()}>
+          "Assign selected"
+        </button>
+      }
+    }
   </DataTable>
+  if @assigning is some(chosen) {
+    <AssignDialog
+      chosen={chosen}
+      on.close={
+        @assigning = none
+        @table.clear_selection()
+      }
+    />
+  }
 }

@@ -1,6 +1,7 @@
 // The lead's list of accounts. For anyone else the query is refused, and they get the error page.
 import avatar { Avatar }
 import icons { Icon }
+import extra/data_table { Query }
 import widgets/menus
 import ../../share/team { Role }
 import ../../src/people { Person }
@@ -51,11 +52,21 @@ view PersonRow(person: Person) {
   <li tabindex="-1">
     <Avatar name={person.name}/>
     <div><strong>{person.name}</strong><small>{person.email}</small></div>
+    if person.owner_count > 0 { <OwnersLink person={person}/> }
     if person.is_invited { <span class="badge warning">"Invited"</span> }
     if person.is_disabled { <span class="badge danger">"Disabled"</span> }
     <span class="badge">{person.role.label}</span>
     if person.may_change { <PersonMenu person={person}/> }
   </li>
+}
+
+view OwnersLink(person: Person) {
+  live filter = Query {}.with_filter_value("worker", person.name).filter
+
+  <a class.danger={not person.may_take_owners} href="/owners?filter={@filter}">
+    {person.owner_count.with_noun("owner", "owners")}
+    if not person.may_take_owners { " to reassign" }
+  </a>
 }
 
 view PersonMenu(person: Person) {

@@ -38,6 +38,7 @@ pub view VisitDialog(opened: Card, on.close) {
   }
 
   <dialog.AlertDialog aria-label="Visit to {@well.name}" on.close={on.close()}>
+    // allow(unchecked-edit): This adds a visit, and all of its fields start blank.
     <form key={@well.code} on.submit={await save(form)}>
       <hgroup><h2>{@well.name}</h2><p>"{@well.code} in {@card.neighborhood}"</p></hgroup>
       <OutcomeFields consent={@well.consent}/>

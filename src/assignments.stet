@@ -1,0 +1,43 @@
+// Handing owners from one field worker to another.
+import calls { Seen }
+import server/backend { Staff, Tx }
+import ./access
+import ./account
+import ./rows { Well }
+import ./state { State }
+
+// A well, and the name of the worker whom the lead saw beside it.
+pub data Assignment { code: Text, worker: Text }
+
+// Assigns all of these owners, or none of them.
+export mutation assign(
+  _lead: Staff,
+  edit db: State,
+  edit tx: Tx,
+  seen: Seen<List<Assignment>>,
+  worker_id: Text,
+) {
+  if not (tx.members.get(worker_id) is some(member) and access.may_take_owners(member)) {
+    fail calls.invalid(
+      "Choose a field worker or a lead whose account is in use.",
+      field: "worker_id",
+    )
+  }
+
+  seen.check_unchanged(seen.value.map(it => current(db, it.code)))
+  for assignment in seen.value { hand_over(edit db, edit tx, assignment.code, worker_id) }
+}
+
+fn current(db: State, code: Str) -> Assignment {
+  Assignment { code, worker: account.name_of(db, access.entry(db, code).well.worker_id) }
+}
+
+fn hand_over(edit db: State, edit tx: Tx, code: Str, worker_id: Str) {
+  well = access.entry(db, code).well
+  if well.worker_id == worker_id { return }
+
+  // The reply to a correction has the address, and is kept in case that call is sent again.
+  tx.withhold_stored_responses(well.worker_id)
+  db.wells.put(code, Well { ..well, worker_id })
+  db.add_to_history(edit tx, code, :assigned(worker_id))
+}

@@ -1,0 +1,79 @@
+import calls { Edit, ExportCall }
+import test_tabs { css }
+import server/scenarios { becomes_true }
+import ./main { play }
+import ./owners { Details }
+import ./people { id_of, invited }
+import ./scenes { Study, answer, card_of, details_of, list_owner, start_study }
+
+with scenarios
+
+fn assigning(code: Str, from: Str, to_id: Str) -> ExportCall<()> {
+  Server.assignments.assign(Seen<List<Assignment>>.of([Assignment { code, worker: from }]), to_id)
+}
+
+test "the address goes with the owner, and leaves the old worker's open screen" with test_tabs {
+  play(() => {
+    Study { lead, sari, budi, pluit } = start_study()
+    code = list_owner(sari, "Ani", pluit, :shallow)
+    (office, old_screen) = (lead.open_tab("/owners/{code}"), sari.open_tab("/owners/{code}"))
+    expect old_screen.is_visible("Jl. Ani 1") and not old_screen.is_visible("Reassign")
+    office.click("Reassign")
+    office.type("Assign to", "Budi (0 owners)")
+    office.click("Assign")
+    expect office.is_visible("Assigned to Budi")
+    expect becomes_true(15s, () => not old_screen.is_visible("Jl. Ani 1"))
+    expect budi.open_tab("/visits").is_visible("Jl. Ani 1")
+    expect answer(sari, code, :agreed) fails e and e.kind is :forbidden
+  })
+}
+
+test "the lead sees that a leaver still has owners, and hands them all on" with test_tabs {
+  play(() => {
+    Study { lead, sari, budi, pluit } = start_study()
+    for name in ["Ani", "Joko"] { _ = list_owner(sari, name, pluit, :shallow) }
+    _ = list_owner(lead, "Hotel Sari", pluit, :deep)
+    lead.send(Server.people.set_disabled(id_of(lead, "Sari"), true))
+    tab = lead.open_tab("/people")
+    tab.click("2 owners to reassign")
+    tab.click(css("thead input[type=checkbox]"))
+    tab.click("Assign selected")
+    expect tab.texts(css("dialog option")) == ["Choose…", "Study lead (1 owner)", "Budi (0 owners)"]
+    tab.type("Assign to", "Budi (0 owners)")
+    tab.click("Assign")
+    expect budi.send(Server.owners.list()).map(card => card.worker)
+      == ["Budi", "Budi", "Study lead"]
+  })
+}
+
+test "only the lead assigns, only to someone who can do the work, and not from an old screen" {
+  play(() => {
+    Study { lead, sari, budi, pluit } = start_study()
+    (code, budi_id) = (list_owner(sari, "Ani", pluit, :shallow), id_of(lead, "Budi"))
+    for worker in [sari, budi] {
+      expect worker.send(assigning(code, "Sari", budi_id)) fails e and e.kind is :forbidden
+    }
+
+    leaver_id = invited("Leaver").1
+    lead.send(Server.people.set_disabled(leaver_id, true))
+    lead.send(Server.people.invite("Invitee", "invitee@example.com", :field_worker))
+    for id in [leaver_id, id_of(lead, "Invitee"), invited("Rini", :researcher).1, "nobody"] {
+      expect lead.send(assigning(code, "Sari", id)) fails e and e.field == "worker_id"
+    }
+
+    expect lead.send(assigning(code, "Leaver", budi_id)) fails e and e.code == "changed_elsewhere"
+    expect card_of(lead, code).worker == "Sari"
+  })
+}
+
+test "the old worker can't get the address back by repeating a correction" {
+  play(() => {
+    Study { lead, sari, pluit, .. } = start_study()
+    (code, was) = (list_owner(sari, "Ani", pluit, :shallow), details_of("Ani", pluit, :shallow))
+    correcting = Server.owners.correct(code, Edit.of(was, Details { ..was, meters: 9 }))
+    repeater = sari.with_header("idempotency-key", "first-correction")
+    expect repeater.post_call(correcting).contains("Jl. Ani")
+    lead.send(assigning(code, "Sari", id_of(lead, "Budi")))
+    expect not repeater.post_call(correcting).contains("Jl. Ani")
+  })
+}
