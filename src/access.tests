@@ -20,6 +20,7 @@ const for_the_team = """
 
 const for_the_lead = """
   /_calls/people/* /_calls/pairs/confirm /_calls/pairs/dissolve /_calls/assignments/*
+  /_calls/owners/remove
   /_calls/neighborhoods/add /_calls/neighborhoods/update /_calls/neighborhoods/remove
   """
 

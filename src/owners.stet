@@ -1,10 +1,10 @@
-// Listing well owners, and correcting their entries.
-import calls { Edit }
-import server/backend { Tx, User }
+// Listing well owners, and correcting or removing their entries.
+import calls { Edit, Seen }
+import server/backend { Staff, Tx, User }
 import server/private_rows { Private }
 import ../share/terms { Address, Depth, Meters, Note, OwnerName, Phone }
 import ./access
-import ./cards { Card }
+import ./cards { Card, Summary }
 import ./rows { Contact, Well }
 import ./state { State }
 
@@ -86,6 +86,21 @@ export mutation correct(
   save_contact(edit db, code, details)
   db.add_to_history(edit tx, code, :corrected)
   details
+}
+
+// This is for a duplicate, or for an owner who asks to be taken out of the book.
+export mutation remove(lead: Staff, edit db: State, seen: Seen<Summary>) {
+  entry = access.entry(db, seen.value.code)
+  seen.check_unchanged(Summary(User.of_staff(lead), entry))
+  if entry.well.pairing is not none {
+    fail calls.invalid(
+      "This well is in a pair. Dissolve that, or record a withdrawal, before you remove it."
+    )
+  }
+
+  for key in db.history.all().under(entry.code).keys() { db.history.remove(key) }
+  db.contacts.remove(entry.code)
+  db.wells.remove(entry.code)
 }
 
 fn check_neighborhood(db: State, details: Details) {

@@ -3,7 +3,9 @@ import server/scenarios { anonymous, becomes_true }
 import ./main { play }
 import ./people { id_of, invited }
 import ./sample_study { sample_study }
-import ./scenes { Study, add_place, card_of, details_of, list_owner, start_study }
+import ./scenes {
+  Study, add_place, card_of, confirming, details_of, list_owner, recruit, start_study,
+}
 import ./neighborhoods
 
 with scenarios
@@ -55,8 +57,19 @@ test "a neighborhood that has owners can't be removed" {
     Study { lead, sari, pluit, .. } = start_study()
     plan = lead.send(Server.neighborhoods.list())[0].plan
     _ = list_owner(sari, "Ani", pluit, :shallow)
-    expect lead.send(Server.neighborhoods.remove(pluit, calls.Seen.of(plan))) fails e
+    expect lead.send(Server.neighborhoods.remove(pluit, Seen.of(plan))) fails e
       and e.message.starts_with("Owners are listed in this neighborhood.")
+  })
+}
+
+test "only the lead removes an entry, and not while it's in a pair" {
+  play(() => {
+    Study { lead, sari, pluit, .. } = start_study()
+    ani = recruit(sari, "Ani", pluit, :shallow)
+    removing = Server.owners.remove(Seen.of(card_of(lead, ani).well))
+    expect sari.send(removing) fails e and e.kind is :forbidden
+    lead.send(confirming(lead, ani, recruit(sari, "Hotel", pluit, :deep)))
+    expect lead.send(removing) fails e and e.message.starts_with("This well is in a pair.")
   })
 }
 
@@ -116,5 +129,21 @@ test "the book can be searched, and filtered to those who are waiting" with test
     tab.visit("/owners?filter=standing:waiting")
     expect tab.texts(css("tbody a"))
       == ["CV Tekstil Makmur", "Pak Joko Susilo", "Masjid Nurul Bahri"]
+  })
+}
+
+test "the lead removes a duplicate, and its code isn't used again" with test_tabs {
+  play(() => {
+    Study { lead, sari, pluit, .. } = start_study()
+    for _ in 0..2 { _ = list_owner(sari, "Ani", pluit, :shallow) }
+    expect not sari.open_tab("/owners/W-002").is_visible("Remove")
+    tab = lead.open_tab("/owners/W-002")
+    tab.click("Remove")
+    tab.click("Remove entry")
+    expect tab.texts(css(".owners small")) == ["W-001 · Sari"]
+    expect not scenarios.stored_rows().any(row => row.key.contains("W-002"))
+    expect list_owner(sari, "Joko", pluit, :shallow) == "W-003"
+    tab.visit("/owners/W-002")
+    expect tab.is_visible("That well isn't in the book.")
   })
 }

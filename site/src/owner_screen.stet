@@ -1,9 +1,12 @@
 // One owner and their well.
+import calls
 import icons { Icon }
 import locale
+import router
+import widgets/dialog
 import ../../src/account
 import ../../src/assignments { Assignment }
-import ../../src/cards { Card }
+import ../../src/cards { Card, Summary }
 import ../../src/owners { Details }
 import ../../src/pairs
 import ../../src/visits { HistoryLine }
@@ -34,6 +37,7 @@ view OwnerScreen(code: Text) at "/owners/{code}" in Shell {
         <StandingBadge standing={@card.standing} depth={@well.depth}/>
       </p>
     </hgroup>
+    if @me.is_lead and @card.standing is not :paired { <RemoveButton well={@well}/> }
     if @card.may_work_on {
       <a class="button" href="/owners/{code}/edit"><Icon name={icons.pencil}/>"Edit"</a>
       <RecordButton
@@ -65,6 +69,28 @@ view OwnerScreen(code: Text) at "/owners/{code}" in Shell {
     </section>
     if not @history.is_empty() { <History lines={@history}/> }
   </div>
+}
+
+view RemoveButton(well: Summary) {
+  live decision = calls.deciding_on(well)
+
+  <button
+    class="ghost"
+    on.click={
+      is_sure = await dialog.confirm(
+        "Remove {well.name} from the book?",
+        detail: "Their address and history go too, so nothing will show that they've been asked. This can't be undone.",
+        accept: "Remove entry",
+        is_destructive: true,
+      )
+      if is_sure {
+        await Server.owners.remove(@decision.seen)
+        router.replace("/neighborhoods/{well.neighborhood_id}")
+      }
+    }
+  >
+    "Remove"
+  </button>
 }
 
 view AddressBox(details: Details?) {
