@@ -1,4 +1,5 @@
 import calls { Edit }
+import time
 import server/access_test { Customer }
 import server/scenarios { anonymous }
 import server/two_worlds
@@ -6,7 +7,7 @@ import ./account { signed_in }
 import ./main { play }
 import ./owners { Details }
 import ./people { invited }
-import ./scenes { Study, add_place, details_of, list_owner, start_study, visiting }
+import ./scenes { Study, add_place, details_of, list_owner, recruit, start_study, visiting }
 import ./visits { Visit }
 
 with scenarios
@@ -117,6 +118,12 @@ fn set_up_users(name: Str) -> Customer {
   code = list_owner(worker, "Owner {name}", place, :deep)
   details = details_of("Owner {name}", place, :deep)
   _ = worker.send(Server.owners.correct(code, Edit.of(details, Details { ..details, meters: 90 })))
+  worker.send(visiting(worker, code, Visit {
+    outcome: :thinking,
+    return_on: time.Date.parse("2027-04-01"),
+  }))
+
+  _ = recruit(worker, "Willing {name}", place, :deep)
   Customer {
     people: [worker],
     staff: [copy lead],

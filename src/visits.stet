@@ -15,7 +15,10 @@ pub data Visit { outcome: Outcome, return_on: time.Date? = none, note: Note = ""
 
 export mutation record(user: User, edit db: State, edit tx: Tx, seen: Seen<Summary>, visit: Visit) {
   entry = access.entry_to_work_on(db, user, seen.value.code)
-  seen.check_unchanged(Summary(user, entry))
+  seen.check_unchanged(
+    Summary(user, entry),
+    "This owner's entry has changed since you saw it. Check their history before you record this.",
+  )
 
   var well = copy entry.well
   consent = well.consent.after(visit.outcome) else fail calls.invalid(why_not(well.consent))

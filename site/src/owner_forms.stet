@@ -4,6 +4,7 @@ import icons { Icon }
 import router
 import ../../share/terms { Depth }
 import ../../src/account
+import ../../src/cards { Card }
 import ../../src/neighborhoods { Listed }
 import ../../src/owners { Details }
 import ./layout { Field, Shell }
@@ -12,6 +13,7 @@ import ./namesakes { Namesakes }
 view NewOwnerScreen(neighborhood: Text = "") at "/owners/new" in Shell {
   live me = await Server.account.me()
   live places = await Server.neighborhoods.list()
+  live listed = await Server.owners.list()
 
   <title>"List an owner"</title>
   <h1>"List an owner"</h1>
@@ -20,11 +22,11 @@ view NewOwnerScreen(neighborhood: Text = "") at "/owners/new" in Shell {
   } else if @places.is_empty() {
     <p class="empty">"The study lead has to add a neighborhood before anyone can be listed."</p>
   } else {
-    <NewOwnerForm places={@places} suggested={neighborhood}/>
+    <NewOwnerForm places={@places} listed={@listed} suggested={neighborhood}/>
   }
 }
 
-view NewOwnerForm(places: List<Listed>, suggested: Text) {
+view NewOwnerForm(places: List<Listed>, listed: List<Card>, suggested: Text) {
   var draft = Draft<Details>.blank().preset((edit new) => new.neighborhood_id.set(suggested))
 
   <form
@@ -36,7 +38,7 @@ view NewOwnerForm(places: List<Listed>, suggested: Text) {
       router.replace("/owners/{code}")
     }
   >
-    <OwnerFields details={edit @draft} places={places}/>
+    <OwnerFields details={edit @draft} places={places} listed={listed}/>
     <footer>
       <button class="primary">"Add to the book"</button>
       <button type="button" on.click={router.push("/")}>"Cancel"</button>
@@ -69,7 +71,7 @@ view EditOwnerForm(code: Text, saved: Details, places: List<Listed>) {
       router.return_to("/owners/{code}")
     }
   >
-    <OwnerFields details={edit @draft} places={places} code={code}/>
+    <OwnerFields details={edit @draft} places={places}/>
     <footer>
       <button class="primary">"Save"</button>
       <button type="button" on.click={router.return_to("/owners/{code}")}>"Cancel"</button>
@@ -77,7 +79,7 @@ view EditOwnerForm(code: Text, saved: Details, places: List<Listed>) {
   </form>
 }
 
-view OwnerFields(edit details: Draft<Details>, places: List<Listed>, code: Str = "") {
+view OwnerFields(edit details: Draft<Details>, places: List<Listed>, listed: List<Card> = []) {
   <label>
     "Neighborhood"
     <select value={edit @details.neighborhood_id} required>
@@ -94,13 +96,10 @@ view OwnerFields(edit details: Draft<Details>, places: List<Listed>, code: Str =
     required
     autocomplete="off"
   />
-  if not @details.neighborhood_id.text().is_empty() {
-    <Namesakes
-      neighborhood_id={@details.neighborhood_id.text()}
-      typed={@details.owner.text()}
-      own_code={code}
-    />
-  }
+  <Namesakes
+    neighbors={listed.filter(card => card.well.neighborhood_id == @details.neighborhood_id.text())}
+    typed={@details.owner.text()}
+  />
   <fieldset class="choices two-up">
     <legend>"Their well"</legend>
     for depth in Depth.all {

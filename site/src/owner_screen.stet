@@ -48,7 +48,7 @@ view OwnerScreen(code: Text) at "/owners/{code}" in Shell {
     }
   </header>
   if @is_recording {
-    <VisitDialog opened={@card} on.close={@is_recording = false}/>
+    <VisitDialog card={@card} on.close={@is_recording = false}/>
   }
   if not @options.is_empty() {
     <section>

@@ -5,7 +5,6 @@ import widgets/dialog
 import widgets/toasts
 import ../../share/terms { Consent, Outcome }
 import ../../src/cards { Card, Summary }
-import ../../src/owners
 import ../../src/visits { Visit }
 import ./layout { Field }
 
@@ -25,10 +24,8 @@ pub view RecordButton(well: Summary, is_primary: Bool, ...button) {
 
 // A screen draws this outside its list. A colleague's news can move an owner to another part of the
 // list, and that mustn't close a form that's half filled in.
-pub view VisitDialog(opened: Card, on.close) {
-  live latest = Server.owners.one(opened.well.code)
-  live card = @latest?.card else opened
-  live well = @card.well
+pub view VisitDialog(card: Card, on.close) {
+  live well = card.well
   live decision = calls.deciding_on(@well)
 
   fn save(visit: Visit) {
@@ -40,9 +37,9 @@ pub view VisitDialog(opened: Card, on.close) {
   <dialog.AlertDialog aria-label="Visit to {@well.name}" on.close={on.close()}>
     // allow(unchecked-edit): This adds a visit, and all of its fields start blank.
     <form key={@well.code} on.submit={await save(form)}>
-      <hgroup><h2>{@well.name}</h2><p>"{@well.code} in {@card.neighborhood}"</p></hgroup>
+      <hgroup><h2>{@well.name}</h2><p>"{@well.code} in {card.neighborhood}"</p></hgroup>
       <OutcomeFields consent={@well.consent}/>
-      if @card.standing is :paired {
+      if card.standing is :paired {
         <p class="alert warning">"This dissolves their pair, and frees the other well."</p>
       }
       <label>"Note (optional)" <textarea name="note"></textarea></label>

@@ -37,8 +37,9 @@ view VisitsScreen(edit neighborhood: Text = "") at "/visits" in Shell {
       </a>
     </div>
   </header>
-  if @recording is some(card) {
-    <VisitDialog opened={card} on.close={@recording = none}/>
+  if @recording is some(opened) {
+    latest = @round.stops.first_where(stop => stop.card.well.code == opened.well.code)
+    <VisitDialog card={latest?.card else opened} on.close={@recording = none}/>
   }
   <div class="columns">
     <div class="wide stack round">
