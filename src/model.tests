@@ -1,0 +1,135 @@
+// Plays generated steps on the real server, and on a plain model that's written from NOTES.md. The
+// model shares none of the server's logic.
+import calls { Seen }
+import server/scenarios { TestClient }
+import ../share/terms { Consent, Depth }
+import ./main { play }
+import ./pairs
+import ./rounds
+import ./scenes { Study, add_place, answer, confirming, list_owner, pairs_of, start_study }
+import ./owners
+
+with scenarios
+
+type Position = Int where 0 <= it < 8
+
+// An owner who is told to `say_no` refuses or withdraws, whichever fits.
+type Step =
+  | say_yes(Position)
+  | say_no(Position)
+  | confirm(one: Position, other: Position)
+  | dissolve(Position)
+
+data ModelWell { place: Int, depth: Depth, consent: Consent = :undecided, partner: Int? = none }
+
+const targets = [2, 1]
+
+// Six wells are in the first neighborhood and two in the second, and every other one is deep.
+fn first_wells() -> List<ModelWell> {
+  List.filled_by(8, i => ModelWell {
+    place: i / 6,
+    depth: if i % 2 == 0 { :shallow } else { :deep },
+  })
+}
+
+fn code_at(position: Int) -> Text { "W-00{position + 1}" }
+
+fn fit(one: ModelWell, other: ModelWell) -> Bool {
+  one.place == other.place
+    and one.depth != other.depth
+    and [one, other].all(well => well.consent is :agreed and well.partner is none)
+}
+
+fn with_every_pair_made(take wells: List<ModelWell>) -> List<ModelWell> {
+  for i in 0..wells.size {
+    for j in 0..wells.size {
+      if fit(wells[i], wells[j]) { (wells[i].partner, wells[j].partner) = (j, i) }
+    }
+  }
+
+  wells
+}
+
+fn needed_pairs_possible(wells: List<ModelWell>, place: Int) -> Int {
+  in_pairs =
+    with_every_pair_made(wells).count(well => well.place == place and well.partner is not none)
+  min(in_pairs / 2, targets[place])
+}
+
+fn could_complete_pair(wells: List<ModelWell>, position: Int) -> Bool {
+  var after_yes = copy wells
+  after_yes[position].consent = :agreed
+  place = wells[position].place
+  needed_pairs_possible(after_yes, place) > needed_pairs_possible(wells, place)
+}
+
+fn unpair(edit wells: List<ModelWell>, position: Int) {
+  if wells[position].partner.take() is some(partner) { wells[partner].partner = none }
+}
+
+fn take_step(study: Study, edit wells: List<ModelWell>, step: Step) {
+  Study { lead, sari, .. } = study
+  match step {
+    :say_yes(i) if wells[i].consent is not :agreed => {
+      answer(sari, code_at(i), :agreed)
+      wells[i].consent = :agreed
+    }
+    :say_no(i) if wells[i].consent is :agreed => {
+      answer(sari, code_at(i), :withdrew)
+      wells[i].consent = :withdrawn
+      unpair(edit wells, i)
+    }
+    :say_no(i) if wells[i].consent is :undecided => {
+      answer(sari, code_at(i), :refused)
+      wells[i].consent = :refused
+    }
+    :confirm(one, other) => {
+      (i, j) = if wells[one].depth is :shallow { (one, other) } else { (other, one) }
+      is_accepted = lead.post_call(confirming(lead, code_at(i), code_at(j))).status() == 200
+      expect is_accepted == fit(wells[i], wells[j])
+      if is_accepted { (wells[i].partner, wells[j].partner) = (j, i) }
+    }
+    :dissolve(i) if wells[i].partner is not none => {
+      lead.send(Server.pairs.dissolve(Seen.of(lead.send(Server.pairs.of_well(code_at(i)))[0])))
+      unpair(edit wells, i)
+    }
+    else => {}
+  }
+}
+
+fn compare(lead: TestClient, wells: List<ModelWell>) {
+  var confirmed = List<Text>(), completing = List<Text>()
+  for i, well in wells {
+    if well.depth is :shallow and well.partner is some(j) { confirmed.push("{i} + {j}") }
+    if well.consent is :undecided and could_complete_pair(wells, i) { completing.push("{i}") }
+  }
+
+  expect pairs_of(lead).sorted() == confirmed
+  stops = lead.send(Server.rounds.mine()).stops
+  expect stops.size == wells.count(well => well.consent is :undecided)
+  expect stops.count(stop => stop.worth is :completes_pair) == completing.size
+  expect stops[..completing.size].map(stop => stop.card.well.name).sorted() == completing
+
+  left_over =
+    with_every_pair_made(wells).count(well => well.consent is :agreed and well.partner is none)
+  expect lead.send(Server.owners.list()).count(card => card.standing is :waiting) == left_over
+}
+
+test "pairs, waiting owners and the order of visits match a plain model" (steps: List<Step>) {
+  set_time_limit(5m)
+  play(() => {
+    study = start_study()
+    places = [copy study.pluit, add_place(study.lead, "Ancol", 1)]
+    var wells = first_wells()
+    for i, well in wells {
+      _ = list_owner(study.sari, "{i}", places[well.place], well.depth)
+    }
+
+    // Each run opens with a pair and a waiting owner, so that even a short one has those to upset.
+    opening: List<Step> = [:say_yes(0), :say_yes(1), :confirm(0, 1), :say_yes(2)]
+    for step in opening + steps {
+      take_step(study, edit wells, step)
+      compare(study.lead, wells)
+    }
+  })
+}
