@@ -45,9 +45,12 @@
 .namesakes { padding: .75rem 1rem; border: 1px solid var(--warning-mark); border-radius: var(--radius) }
 .hint { display: block; margin-top: .25rem; color: var(--muted-foreground) }
 .choices { display: grid; gap: .5rem }
-.choices label { padding: .6rem .75rem; border: 1px solid var(--border); border-radius: var(--radius); cursor: pointer }
+.choices label { margin: 0; padding: .6rem .75rem; border: 1px solid var(--border); border-radius: var(--radius); cursor: pointer }
 .choices label:has(:checked) { border-color: var(--ring); background: var(--selected) }
 .choices small { display: block; color: var(--muted-foreground) }
+
+/* The team */
+.people .row { margin-top: .35rem }
 
 /* Wells and their owners */
 .well-link { color: inherit; font-weight: 600; text-decoration: none; overflow-wrap: anywhere }
@@ -90,9 +93,9 @@
 .round { gap: 2rem }
 .round section { padding-top: .75rem; border-top: 2px solid var(--foreground) }
 .stop { display: grid; grid-template-columns: minmax(0, 1fr) auto; gap: .6rem 1rem; padding: 1rem }
-.stop > * { grid-column: 1 / -1 }
+.stop > * { grid-column: 1 / -1; margin: 0 }
 .stop h3 { font-size: 1.1rem }
-.stop .row { gap: .25rem .75rem }
+.stop .row { gap: .25rem .75rem; margin-top: .25rem }
 .round .completes_pair { border-color: var(--primary) }
 .completes_pair .stop { border-color: var(--ring) }
 .last-visit { padding-top: .6rem; border-top: 1px solid var(--border); color: var(--muted-foreground); overflow-wrap: anywhere }
@@ -110,6 +113,7 @@
 /* Neighborhoods */
 .cards { display: grid; grid-template-columns: repeat(auto-fill, minmax(min(20rem, 100%), 1fr)); gap: 1rem }
 .place { position: relative; display: grid; align-content: start; gap: .75rem; padding: 1rem }
+.place > * { margin: 0 }
 .place:hover { border-color: var(--ring) }
 .place header { display: flex; justify-content: space-between; gap: 1rem }
 .place a { color: inherit; text-decoration: none; overflow-wrap: anywhere }

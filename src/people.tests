@@ -32,6 +32,7 @@ test "the lead invites a field worker, makes them a researcher, and disables the
     expect sari.send(Server.account.me()).role is :field_worker
     office.click("Change sari@example.com")
     office.click("Make researcher")
+    office.click("Change role")
     expect sari.send(Server.account.me()).role is :researcher
     office.click("Change sari@example.com")
     office.click("Disable account")

@@ -32,7 +32,7 @@ fn columns() -> List<data_table.Column> {
   standings = Standing.all.map(it => FilterOption { value: it.name, label: it.label })
   [
     column("name", "Owner", cell_class: "wrap"),
-    column("code", "Code"),
+    column("code", "Code", cell_class: "card-top"),
     column("neighborhood", "Neighborhood", filter: true),
     column("depth", "Depth", options: depths),
     column("standing", "Status", options: standings),

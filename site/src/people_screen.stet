@@ -2,6 +2,7 @@
 import avatar { Avatar }
 import icons { Icon }
 import extra/data_table { Query }
+import widgets/dialog
 import widgets/menus
 import ../../share/team { Role }
 import ../../src/people { Person }
@@ -51,11 +52,16 @@ view InviteForm() {
 view PersonRow(person: Person) {
   <li tabindex="-1">
     <Avatar name={person.name}/>
-    <div><strong>{person.name}</strong><small>{person.email}</small></div>
-    if person.owner_count > 0 { <OwnersLink person={person}/> }
-    if person.is_invited { <span class="badge warning">"Invited"</span> }
-    if person.is_disabled { <span class="badge danger">"Disabled"</span> }
-    <span class="badge">{person.role.label}</span>
+    <div>
+      <strong>{person.name}</strong>
+      <small>{person.email}</small>
+      <p class="row">
+        <span class="badge">{person.role.label}</span>
+        if person.is_invited { <span class="badge warning">"Invited"</span> }
+        if person.is_disabled { <span class="badge danger">"Disabled"</span> }
+        if person.owner_count > 0 { <OwnersLink person={person}/> }
+      </p>
+    </div>
     if person.may_change { <PersonMenu person={person}/> }
   </li>
 }
@@ -70,10 +76,17 @@ view OwnersLink(person: Person) {
 }
 
 view PersonMenu(person: Person) {
+  fn give(role: Role) {
+    question = "Make {person.name} a {role.label.lower_ascii()}?"
+    if await dialog.confirm(question, detail: role.duties, accept: "Change role") {
+      await Server.people.set_role(person.id, role)
+    }
+  }
+
   <menus.Menu class="ghost icon" aria-label="Change {person.email}">
     view label() { <Icon name={icons.ellipsis}/> }
     for role in Role.all if role != person.role {
-      <menus.MenuItem on.click={await Server.people.set_role(person.id, role)}>
+      <menus.MenuItem on.click={await give(role)}>
         "Make {role.label.lower_ascii()}"
       </menus.MenuItem>
     }
