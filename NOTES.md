@@ -48,7 +48,7 @@ Nobody gets an account without an invitation, and a visitor sees nothing.
 - A willing owner who has no counterpart is marked as waiting.
 
 ## Other rules
-- A neighborhood needs from 0 to 99 pairs. No two in one city have the same name, and one can only be removed while it has no wells.
+- A neighborhood needs from 0 to 99 pairs. No two have the same name, and one can only be removed while it has no wells.
 - An owner is assigned to whoever lists them. Each well gets a code, such as W-014, which is never used again.
 - A paired well can't be changed between deep and shallow, or moved to another neighborhood, until its pair is dissolved.
 - Someone who is made a researcher loses sight of their owners at once.
@@ -61,3 +61,4 @@ Nobody gets an account without an invitation, and a visitor sees nothing.
 - The list of waiting owners beside the visits leaves out neighborhoods that need no more pairs. Those owners are still marked as waiting everywhere else.
 - Owners can only be assigned to a field worker or a lead who has accepted their invitation and isn't disabled. Someone who leaves keeps their owners until the lead hands them on, and the Team screen flags that.
 - The lead can remove an entry that isn't in a pair. Its address and its whole history go with it.
+- Nobody on the team can take, or be invited under, a colleague's name.

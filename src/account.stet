@@ -3,6 +3,7 @@ import calls { Edit }
 import server/backend { Password, Session, User }
 import ../share/team { Role }
 import ./access
+import ./names
 import ./roles
 import ./rows
 import ./state { database, State }
@@ -40,6 +41,20 @@ export mutation change_password(
 // The first lead's account comes from the server's settings, which give it no real name.
 export mutation rename(user: User, edit db: State, name: Edit<UserName>) -> UserName {
   new_name = name.over(name_of(db, user.id))
-  db.names.put(user.id, new_name)
+  set_name(edit db, user.id, new_name)
   new_name
+}
+
+// The lead assigns owners by name, so two people who shared one could get each other's addresses.
+pub fn set_name(edit db: State, user_id: Str, name: UserName) {
+  is_taken =
+    db.names.all().to_list().any(((id, other)) => { id != user_id and names.are_same(other, name) })
+  if is_taken {
+    fail calls.invalid(
+      "Someone on the team has that name. Add an initial or a second name.",
+      field: "name",
+    )
+  }
+
+  db.names.put(user_id, name)
 }

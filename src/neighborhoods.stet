@@ -1,11 +1,11 @@
 // The study's neighborhoods, and how many pairs each needs.
 import calls { Edit, Seen }
-import unicode
 import server/backend { Staff, Tx, User }
 import ../share/places { City, PlaceName, Target }
 import ../share/tally { Tally }
 import ./access
 import ./cards { Card }
+import ./names
 import ./rows { Neighborhood }
 import ./state { State }
 
@@ -58,17 +58,17 @@ export mutation remove(_lead: Staff, edit db: State, id: Text, seen: Seen<Plan>)
 fn save(edit db: State, id: Str, plan: Plan) {
   Plan { name, city, pairs_needed } = plan
   if is_name_taken(db, id, plan) {
-    fail calls.invalid("{city.label} already has a neighborhood with that name.", field: "name")
+    fail calls.invalid(
+      "The study already has a neighborhood with that name. If this is another, add its district.",
+      field: "name",
+    )
   }
 
   db.neighborhoods.put(id, Neighborhood { name, city, pairs_needed })
 }
 
 fn is_name_taken(db: State, id: Str, plan: Plan) -> Bool {
-  db.neighborhoods.all().to_list().any(((other_id, other)) => {
-    other_id != id and other.city == plan.city and name_key(other.name) == name_key(plan.name)
-  })
+  db.neighborhoods.all()
+    .to_list()
+    .any(((other_id, other)) => { other_id != id and names.are_same(other.name, plan.name) })
 }
-
-// Capitals and spaces don't tell names apart, since Kali Baru is also written Kalibaru.
-fn name_key(name: Str) -> Text { unicode.name_key(name).replace(" ", "") }

@@ -40,17 +40,14 @@ test "the lead adds a neighborhood, changes its target, and removes it" with tes
   })
 }
 
-test "a city can't have two neighborhoods of one name, however it's typed" {
+test "the study can't have two neighborhoods of one name, however it's typed" {
   play(() => {
     lead = signed_in("lead")
     _ = add_place(lead, "Kapuk Muara", 2)
     expect add_place(lead, " kapuk  MUARA ", 1) fails e
-      and e.message == "North Jakarta already has a neighborhood with that name."
-    _ = lead.send(Server.neighborhoods.add(Plan {
-      name: "Kapuk Muara",
-      city: :west,
-      pairs_needed: 1,
-    }))
+      and e.message.starts_with("The study already has a neighborhood with that name.")
+    elsewhere = Plan { name: "Kapuk Muara", city: :west, pairs_needed: 1 }
+    expect lead.send(Server.neighborhoods.add(elsewhere)) fails e and e.field == "name"
   })
 }
 

@@ -1,3 +1,4 @@
+import calls { Edit }
 import test_tabs { css }
 import server/scenarios { TestClient, anonymous, checkpoint }
 import ./account { mailed_code, signed_in }
@@ -79,5 +80,19 @@ test "only a lead is offered the team's screen" with test_tabs {
   play(() => {
     expect signed_in("lead").open_tab("/").is_visible("Team")
     expect not invited("Sari").0.open_tab("/").is_visible("Team")
+  })
+}
+
+test "nobody gets a colleague's name, but an invitation can be sent again" {
+  play(() => {
+    (lead, (sari, _)) = (signed_in("lead"), invited("Sari"))
+    for _ in 0..2 {
+      lead.send(Server.people.invite("Budi", "budi@example.com", :field_worker))
+    }
+
+    expect sari.send(Server.account.rename(Edit.of("Sari", "budi"))) fails e and e.field == "name"
+    expect lead.send(Server.people.invite("Sari", "other@example.com", :field_worker)) fails e
+      and e.message.starts_with("Someone on the team has that name.")
+    expect lead.send(Server.people.list()).size == 3
   })
 }

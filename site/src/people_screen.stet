@@ -86,9 +86,7 @@ view PersonMenu(person: Person) {
   <menus.Menu class="ghost icon" aria-label="Change {person.email}">
     view label() { <Icon name={icons.ellipsis}/> }
     for role in Role.all if role != person.role {
-      <menus.MenuItem on.click={await give(role)}>
-        "Make {role.label.lower_ascii()}"
-      </menus.MenuItem>
+      <menus.MenuItem on.click={await give(role)}>"Make {role.label.lower_ascii()}"</menus.MenuItem>
     }
     <menus.MenuItem on.click={await Server.people.set_disabled(person.id, not person.is_disabled)}>
       if person.is_disabled { "Enable account" } else { "Disable account" }
