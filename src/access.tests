@@ -3,11 +3,12 @@ import time
 import server/access_test { Customer }
 import server/scenarios { anonymous }
 import server/two_worlds
+import ../share/terms { Outcome }
 import ./account { signed_in }
 import ./main { play }
 import ./owners { Details }
 import ./people { invited }
-import ./scenes { Study, add_place, details_of, list_owner, recruit, start_study, visiting }
+import ./scenes { Study, add_place, answer, details_of, list_owner, recruit, start_study, visiting }
 import ./visits { Visit }
 
 with scenarios
@@ -123,7 +124,9 @@ fn set_up_users(name: Str) -> Customer {
     return_on: time.Date.parse("2027-04-01"),
   }))
 
+  for outcome in [Outcome.not_home, :refused, :agreed, :withdrew] { answer(worker, code, outcome) }
   _ = recruit(worker, "Willing {name}", place, :deep)
+  _ = list_owner(worker, "Unasked {name}", place, :shallow)
   Customer {
     people: [worker],
     staff: [copy lead],

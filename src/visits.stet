@@ -10,6 +10,7 @@ import ./cards { Summary }
 import ./pairing
 import ./rows { Happening }
 import ./state { State }
+import ./survey { Entry }
 
 pub data Visit { outcome: Outcome, return_on: time.Date? = none, note: Note = "" }
 
@@ -19,6 +20,24 @@ export mutation record(user: User, edit db: State, edit tx: Tx, seen: Seen<Summa
     Summary(user, entry),
     "This owner's entry has changed since you saw it. Check their history before you record this.",
   )
+  save_visit(edit db, edit tx, entry, visit)
+}
+
+fn save_visit(edit db: State, edit tx: Tx, entry: Entry, visit: Visit) {
+  // A withdrawal takes both wells out of their pair.
+  claim if succeeds and visit.outcome is :withdrew {
+    db.wells.row(entry.code) is some(own)
+      and own.consent is :withdrawn
+      and own.pairing is none
+      and if entry.well.pairing is some(pair) {
+        db.wells.row(pair.partner) is some(freed) and freed.pairing is none
+      }
+  }
+
+  // Nobody else's answer changes, so a partner who is freed is still willing.
+  claim every code: Text {
+    code == entry.code or db.wells.row(code)?.consent == (old db.wells).row(code)?.consent
+  }
 
   var well = copy entry.well
   consent = well.consent.after(visit.outcome) else fail calls.invalid(why_not(well.consent))
