@@ -105,7 +105,8 @@ test "a field worker lists an owner, is told of a mistake, and later corrects th
 
 test "a colleague is warned of a name that's listed, but isn't shown its address" with test_tabs {
   play(() => {
-    Study { sari, budi, pluit, .. } = start_study()
+    Study { lead, sari, budi, pluit } = start_study()
+    _ = list_owner(sari, "Anita", add_place(lead, "Ancol", 1), :shallow)
     for name in ["Ibu Ani", "Pak Joko"] { _ = list_owner(sari, name, pluit, :shallow) }
     tab = budi.open_tab("/owners/new?neighborhood={pluit}")
     tab.type("Owner's name", "ANI")

@@ -1,9 +1,11 @@
 import calls { Edit }
 import test_tabs { css }
 import server/scenarios { becomes_true }
+import ../share/terms { Depth }
 import ./main { play }
 import ./owners
 import ./people { invited }
+import ./sample_study { sample_study }
 import ./scenes {
   Study, add_place, answer, card_of, confirming, details_of, list_owner, pairs_of, recruit,
   start_study,
@@ -160,5 +162,19 @@ test "a withdrawal warns that it ends a pair, and shows at once on a colleague's
     tab.click("Withdrew")
     tab.click("Save")
     expect becomes_true(15s, () => colleague.is_visible("Waiting for a shallow well"))
+  })
+}
+
+test "each suggestion says how many more pairs its neighborhood needs" with test_tabs {
+  play(() => {
+    Study { lead, sari, pluit, .. } = sample_study()
+    _ = recruit(sari, "Mall", pluit, :deep)
+    ancol = card_of(lead, "W-012").well.neighborhood_id
+    for depth in Depth.all { _ = recruit(sari, depth.label, ancol, depth) }
+    expect lead.open_tab("/pairs").texts(css("h3")) == [
+      "Ancol has all its pairs, so any more are spares",
+      "Penjaringan needs 4 more",
+      "Pluit needs 1 more",
+    ]
   })
 }

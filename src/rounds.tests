@@ -2,6 +2,7 @@ import test_tabs { css }
 import server/scenarios { TestClient, wait }
 import ./main { play }
 import ./people { invited }
+import ./sample_study { sample_study }
 import ./scenes { Study, add_place, answer, confirming, list_owner, recruit, start_study, visiting }
 import ./visits { Visit }
 
@@ -84,6 +85,16 @@ test "a round has only one's own owners who have yet to answer, and the lead's h
   })
 }
 
+test "a day to come back lasts only until the next visit" {
+  play(() => {
+    Study { sari, pluit, .. } = start_study()
+    ani = list_owner(sari, "Ani", pluit, :shallow)
+    put_off(sari, ani, "2027-03-01")
+    answer(sari, ani, :not_home)
+    expect sari.send(Server.rounds.mine()).stops[0].return_on is none
+  })
+}
+
 // ## Through the page
 
 test "a field worker starts at their visits, and a yes there reorders the rest" with test_tabs {
@@ -148,5 +159,26 @@ test "with nobody left to ask, the screen says what kind of well to find" with t
     expect tab.is_visible("Nobody to visit")
     tab.click("List a shallow well")
     expect tab.value("Neighborhood") == pluit
+  })
+}
+
+test "the whole team's waiting owners are counted, and follow the chosen neighborhood"
+    with test_tabs {
+  play(() => {
+    tab = sample_study().sari.open_tab("/visits")
+    expect tab.texts(css(".waiting h2")) == ["Waiting 3"]
+    tab.type("Neighborhood", "Pluit")
+    expect tab.texts(css(".waiting .well-link")) == ["Pak Joko Susilo", "Masjid Nurul Bahri"]
+  })
+}
+
+test "a long group shows its first twelve visits, and the rest on request" with test_tabs {
+  play(() => {
+    Study { sari, pluit, .. } = start_study()
+    for number in 1..=13 { _ = list_owner(sari, "Owner {number}", pluit, :shallow) }
+    tab = sari.open_tab("/visits")
+    expect tab.count(css(".stop")) == 12
+    tab.click("Show all 13")
+    expect tab.count(css(".stop")) == 13
   })
 }
