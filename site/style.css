@@ -26,6 +26,9 @@
 .logo path { stroke: var(--depth, #b08a52) }
 .account { display: flex; align-items: center; gap: .5rem; color: inherit; line-height: 1.2; text-decoration: none }
 .account small { display: block; color: var(--muted-foreground) }
+.brand { flex: none; white-space: nowrap }
+
+@media (width < 64rem) { .account .who { display: none } }
 
 /* Signing in */
 .welcome { display: flex; flex-wrap: wrap; place-content: center; align-items: center; gap: 2rem 4rem; min-height: 100dvh; padding: 1.25rem }
@@ -50,6 +53,8 @@
 .choices small { display: block; color: var(--muted-foreground) }
 
 /* The team */
+.people li { align-items: start; gap: .75rem }
+.invite { min-width: min(20rem, 100%) }
 .people .row { margin-top: .35rem }
 
 /* Wells and their owners */
@@ -133,6 +138,9 @@
 .slot { position: relative; display: flex; gap: .75rem; height: 8rem; padding: .9rem .6rem 0 }
 .slot.tied::before { content: ""; position: absolute; inset: 1.75rem 1.4rem auto; border-top: 3px solid var(--foreground) }
 .bore { width: .85rem; height: 6.5rem; border: 2px solid var(--depth); border-radius: .25rem }
+.dense .slot { gap: .2rem; padding-inline: .35rem }
+.dense .slot.tied::before { inset-inline: .8rem }
+.dense .bore { width: .5rem; border-width: 1px }
 .bore.shallow { height: 2.7rem }
 .bore[data-fill=paired] { background: var(--depth) }
 .bore[data-fill=ready] { background: repeating-linear-gradient(135deg, var(--depth) 0 2px, var(--card) 2px 5px) }

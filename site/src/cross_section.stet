@@ -19,7 +19,7 @@ fn fill_at(tally: Tally, slot: Int, depth: Depth) -> Fill {
 
 // The words around it say all that it shows.
 pub view CrossSection(tally: Tally) {
-  <div class="cross-section" aria-hidden="true">
+  <div class="cross-section" class.dense={tally.needed > 5} aria-hidden="true">
     for slot in 0..tally.needed {
       <div class="slot" class.tied={slot < tally.confirmed}>
         for depth in Depth.all {

@@ -36,7 +36,7 @@ pub view Shell(children: view()) in Layout {
       <div class="row">
         <a class="account" href="/account" aria-label="Your account">
           <Avatar name={@me.name}/>
-          <span class="wide-only">{@me.name} <small>{@me.role.label}</small></span>
+          <span class="who">{@me.name} <small>{@me.role.label}</small></span>
         </a>
         <button
           class="ghost icon"

@@ -22,7 +22,7 @@ view PeopleScreen() at "/people" in Shell {
         for person in @everyone.sorted_by(it => copy it.name) { <PersonRow person={person}/> }
       </ul>
     </section>
-    <section><h2>"Invite someone"</h2><InviteForm/></section>
+    <section class="invite"><h2>"Invite someone"</h2><InviteForm/></section>
   </div>
 }
 
