@@ -116,6 +116,7 @@
 }
 
 /* Neighborhoods */
+.stats { display: grid; grid-template-columns: repeat(auto-fit, minmax(8.5rem, 1fr)) }
 .cards { display: grid; grid-template-columns: repeat(auto-fill, minmax(min(20rem, 100%), 1fr)); gap: 1rem }
 .place { position: relative; display: grid; align-content: start; gap: .75rem; padding: 1rem }
 .place > * { margin: 0 }
@@ -138,7 +139,7 @@
 .slot { position: relative; display: flex; gap: .75rem; height: 8rem; padding: .9rem .6rem 0 }
 .slot.tied::before { content: ""; position: absolute; inset: 1.75rem 1.4rem auto; border-top: 3px solid var(--foreground) }
 .bore { width: .85rem; height: 6.5rem; border: 2px solid var(--depth); border-radius: .25rem }
-.dense .slot { gap: .2rem; padding-inline: .35rem }
+.dense .slot { gap: .15rem; padding-inline: .3rem }
 .dense .slot.tied::before { inset-inline: .8rem }
 .dense .bore { width: .5rem; border-width: 1px }
 .bore.shallow { height: 2.7rem }
