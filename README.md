@@ -26,10 +26,10 @@ These hold for every mutation, and are also checked as each change is saved (src
 - No well is put in a neighborhood that doesn't exist, and no neighborhood that has wells is removed.
 
 These are proved of one function each:
-- A withdrawal takes both wells out of their pair, and changes nobody else's answer.
-- A saved address or history can only be opened in one place, which opens it for a lead or the assigned field worker, and for nobody else. What the queries do with it afterward is only tested.
+- A withdrawal that's saved takes both wells out of their pair, and changes nobody else's answer. That it's accepted is only tested.
+- A saved address or history can only be opened in one place, which opens it for a lead or the assigned field worker, and for nobody else. That it's saved under the right well, and what the queries do with it, are only tested.
 - The check on a new pair accepts just those whose wells are willing, free, neighbors and of different depths.
-- A visit counts as completing a pair just when a yes would add a needed one, and the sort puts all such visits first. Counting the owners that this goes by is only tested.
+- A visit counts as completing a pair just when a yes would add a needed one, and the sort puts all such visits first. The counts and depths that are passed to this are only tested.
 
 The proofs trust Stet's store and its sign-in.
 
