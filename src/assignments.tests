@@ -1,10 +1,10 @@
-import calls { Edit, ExportCall }
+import calls { ExportCall }
 import test_tabs { css }
 import server/scenarios { becomes_true }
 import ./main { play }
-import ./owners { Details }
+import ./owners
 import ./people { id_of, invited }
-import ./scenes { Study, answer, card_of, details_of, list_owner, start_study }
+import ./scenes { Study, answer, card_of, correction_shows_address, list_owner, start_study }
 
 with scenarios
 
@@ -69,11 +69,9 @@ test "only the lead assigns, only to someone who can do the work, and not from a
 test "the old worker can't get the address back by repeating a correction" {
   play(() => {
     Study { lead, sari, pluit, .. } = start_study()
-    (code, was) = (list_owner(sari, "Ani", pluit, :shallow), details_of("Ani", pluit, :shallow))
-    correcting = Server.owners.correct(code, Edit.of(was, Details { ..was, meters: 9 }))
-    repeater = sari.with_header("idempotency-key", "first-correction")
-    expect repeater.post_call(correcting).contains("Jl. Ani")
+    code = list_owner(sari, "Ani", pluit, :shallow)
+    expect correction_shows_address(sari, code, pluit)
     lead.send(assigning(code, "Sari", id_of(lead, "Budi")))
-    expect not repeater.post_call(correcting).contains("Jl. Ani")
+    expect not correction_shows_address(sari, code, pluit)
   })
 }

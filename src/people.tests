@@ -5,6 +5,7 @@ import ./account { mailed_code, signed_in }
 import ./main { play }
 import ./people
 import ./reset
+import ./scenes { add_place, correction_shows_address, list_owner }
 
 with scenarios
 
@@ -63,6 +64,28 @@ test "a lead can disable another, even the first, but not themselves" {
     ann.send(Server.people.set_disabled(id_of(ann, "Study lead"), true))
     expect first.send(Server.people.list()) fails e and e.kind is :signed_out
     expect ann.send(Server.people.set_disabled(ann_id, true)) fails e and e.kind is :forbidden
+  })
+}
+
+test "someone who is demoted can't get an address back by repeating a correction" {
+  play(() => {
+    (role, lower) = each(
+      (Role.field_worker, Role.researcher),
+      (Role.lead, Role.researcher),
+      (Role.lead, Role.field_worker),
+    )
+    (lead, (sari, sari_id)) = (signed_in("lead"), invited("Sari", role))
+    pluit = add_place(lead, "Pluit", 2)
+    code = list_owner(if role is :lead { lead } else { sari }, "Ani", pluit, :shallow)
+    for _ in 0..2 { expect correction_shows_address(sari, code, pluit) }
+
+    lead.send(Server.people.set_role(sari_id, lower))
+    expect not correction_shows_address(sari, code, pluit)
+
+    // Stet refuses the repeat by itself while her role is lower. It's `set_role` that ends it for
+    // good.
+    lead.send(Server.people.set_role(sari_id, role))
+    expect not correction_shows_address(sari, code, pluit)
   })
 }
 

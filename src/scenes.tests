@@ -1,5 +1,5 @@
 // What the scenes share. Each helper makes the calls that the page would.
-import calls { ExportCall, Seen }
+import calls { Edit, ExportCall, Seen }
 import server/scenarios { TestClient }
 import ../share/places { PlaceName, Target }
 import ../share/terms { Depth, Outcome }
@@ -35,6 +35,14 @@ pub fn list_owner(worker: TestClient, owner: Str, place: Str, depth: Depth) -> T
 }
 
 pub fn card_of(viewer: TestClient, code: Str) -> Card { viewer.send(Server.owners.one(code)).card }
+
+// Corrects the entry of a shallow well's owner, Ani, and says whether the reply has her address.
+// Each call has the same key, so the server takes any but the first as a repeat.
+pub fn correction_shows_address(worker: TestClient, code: Str, place: Str) -> Bool {
+  was = details_of("Ani", place, :shallow)
+  correcting = Server.owners.correct(code, Edit.of(was, Details { ..was, meters: 9 }))
+  worker.with_header("idempotency-key", "a-correction").post_call(correcting).contains(was.address)
+}
 
 // The call that records a visit, from a screen that's up to date.
 pub fn visiting(worker: TestClient, code: Str, visit: Visit) -> ExportCall<()> {
