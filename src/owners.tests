@@ -4,7 +4,8 @@ import ./main { play }
 import ./people { id_of, invited }
 import ./sample_study { sample_study }
 import ./scenes {
-  Study, add_place, card_of, confirming, details_of, list_owner, recruit, start_study,
+  Study, add_place, card_of, confirming, correction_shows_address, details_of, list_owner, recruit,
+  start_study,
 }
 import ./neighborhoods
 
@@ -70,6 +71,23 @@ test "only the lead removes an entry, and not while it's in a pair" {
     expect sari.send(removing) fails e and e.kind is :forbidden
     lead.send(confirming(lead, ani, recruit(sari, "Hotel", pluit, :deep)))
     expect lead.send(removing) fails e and e.message.starts_with("This well is in a pair.")
+  })
+}
+
+test "nobody gets a removed owner's address back by repeating a correction" {
+  play(() => {
+    Study { lead, sari, pluit, .. } = start_study()
+    code = list_owner(sari, "Ani", pluit, :shallow)
+    corrector = if each(true, false) { sari } else { lead }
+    expect correction_shows_address(corrector, code, pluit)
+
+    // The removal itself can still be repeated, as it is if its reply is lost.
+    removing = Server.owners.remove(Seen.of(card_of(lead, code).well))
+    for _ in 0..2 {
+      lead.with_header("idempotency-key", "a-removal").send(removing)
+    }
+
+    expect not correction_shows_address(corrector, code, pluit)
   })
 }
 
