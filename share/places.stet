@@ -18,3 +18,10 @@ pub type Target = Int where 0 <= it <= 99, "Enter a number of pairs from 0 to 99
 
 // Jakarta is seven hours ahead of UTC, all year round.
 pub fn jakarta_date(at: Moment) -> time.Date { time.date(at + 7h) }
+
+test "Jakarta's day begins at 17:00 UTC on the day before" {
+  (before, day) =
+    each(("2027-02-28", "2027-03-01"), ("2027-07-14", "2027-07-15"), ("2027-12-31", "2028-01-01"))
+  midnight = time.parse("{before}T17:00:00Z") else panic("not a time")
+  expect "{jakarta_date(midnight - 1ms)}" == before and "{jakarta_date(midnight)}" == day
+}
