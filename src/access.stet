@@ -35,15 +35,39 @@ pub fn entry(db: State, code: Str) -> Entry {
   Entry { code, well: db.wells.get(code) else fail calls.not_found("That well isn't in the book.") }
 }
 
+// A neighborhood's wells, found by reading the whole book and not by its index.
+pub spec fn wells_in(db: State, id: Str) -> [Entry] {
+  db.wells.entries()
+    .filter(row => row.1.neighborhood_id == id)
+    .map(row => Entry { code: row.0, well: row.1 })
+}
+
+pub spec fn is_true_to_book(survey: Survey, db: State) -> Bool {
+  db.neighborhoods.row(survey.id) == survey.neighborhood
+    and is_permutation(survey.entries, wells_in(db, survey.id))
+}
+
 pub fn survey_of(db: State, id: Str) -> Survey {
+  claim succeeds == (db.neighborhoods.row(id) is not none)
+  claim if succeeds { result.id == id and is_true_to_book(result, db) }
+
   entries = db.wells
     .all_with_key(it => it.neighborhood, id)
-    .map(row => Entry { code: row.key(), well: row.value() })
+    .to_list()
+    .map(((code, well)) => Entry { code, well })
+  proof survey.same_entries(entries, wells_in(db, id))
   Survey(id, neighborhood(db, id), entries)
 }
 
 // Surveys every neighborhood, in order of name.
 pub fn surveys(db: State) -> List<Survey> {
+  claim succeeds and every it in result { is_true_to_book(it, db) }
+  claim succeeds and every id: Text {
+    if db.neighborhoods.row(id) is not none {
+      any it in result { it.id == id }
+    }
+  }
+
   var all = db.neighborhoods.all().keys().map(id => survey_of(db, id))
   all.sort_by(it => unicode.name_key(it.neighborhood.name))
   all

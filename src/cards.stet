@@ -45,6 +45,10 @@ pub fn Summary.new(user: User, entry: Entry) -> Summary {
 }
 
 pub fn Card.new(db: State, user: User, survey: Survey, entry: Entry) -> Card {
+  // So a card's standing is always worked out from its own neighbors, as the book has them now.
+  proved require access.is_true_to_book(survey, db) and survey.entries.has(entry)
+  claim result.well.code == entry.code and result.standing == survey.standing(entry)
+
   Card {
     well: Summary(user, entry),
     neighborhood: survey.neighborhood.name,
@@ -56,5 +60,7 @@ pub fn Card.new(db: State, user: User, survey: Survey, entry: Entry) -> Card {
 
 // Gives those who are waiting first, and those who have said no last.
 pub fn all_in(db: State, user: User, survey: Survey) -> List<Card> {
+  proved require access.is_true_to_book(survey, db)
+
   survey.entries.map(entry => Card(db, user, survey, entry)).sorted_by(card => Int(card.standing))
 }

@@ -36,6 +36,13 @@ fn confirmed_pair(db: State, user: User, entry: Entry) -> Pair? {
 }
 
 fn PlacePairs.new(db: State, user: User, survey: Survey) -> PlacePairs {
+  proved require access.is_true_to_book(survey, db)
+  claim if succeeds {
+    result.suggested.size == survey.matches.size and every i, pair in result.suggested {
+      pair.shallow.code == survey.matches[i].0.code and pair.deep.code == survey.matches[i].1.code
+    }
+  }
+
   deep_wells = survey.entries.filter(entry => entry.well.depth is :deep)
   PlacePairs {
     id: survey.id,

@@ -37,6 +37,8 @@ export query mine(user: User, db: State, now: Now) -> Round {
 
 // Gives none if the owner has answered, or isn't this user's to visit.
 fn stop_at(db: State, user: User, survey: Survey, entry: Entry) -> Stop? {
+  proved require access.is_true_to_book(survey, db) and survey.entries.has(entry)
+
   if entry.well.consent is not :undecided { return none }
   contact = try access.contact(db, user, entry.code)
   Stop {

@@ -1,4 +1,6 @@
 // How one neighborhood stands, worked out from its wells. Nothing here is saved.
+part survey_claims
+
 import ../share/tally { Pool, Tally }
 import ../share/terms { Depth, Standing }
 import ./rows { Neighborhood, Well }
@@ -15,8 +17,26 @@ pub type Survey {
   // longest are matched first.
   pub readonly matches: List<(Entry, Entry)>,
 }
+  claim @entries.all_distinct(entry => entry.code)
+  claim every entry in @entries { entry.well.neighborhood_id == @id }
+  claim every i, earlier in @entries {
+    every j, later in @entries {
+      if i < j { earlier.well.consent_since <= later.well.consent_since }
+    }
+  }
+  claim @tally.needed == @neighborhood.pairs_needed and counts(@tally, @entries)
+  // The two lines are matched from their fronts, until one runs out.
+  claim @matches.size == min(line(@entries, :shallow).size, line(@entries, :deep).size)
+  claim every i, suggested in @matches {
+    suggested.0 == line(@entries, :shallow)[i] and suggested.1 == line(@entries, :deep)[i]
+  }
 
 pub fn Survey.new(id: Str, neighborhood: Neighborhood, take entries: List<Entry>) -> Survey {
+  proved require entries.all_distinct(entry => entry.code)
+  proved require every entry in entries { entry.well.neighborhood_id == id }
+  claim result.id == id and result.neighborhood == neighborhood
+  claim is_permutation(result.entries, old entries)
+
   entries.sort_by(entry => entry.well.consent_since)
   (shallow, deep) = (willing(entries, :shallow), willing(entries, :deep))
   tally = Tally {
@@ -45,6 +65,10 @@ fn count_undecided(entries: [Entry], depth: Depth) -> Size {
 pub fn Survey.counterparts(self, depth: Depth) -> List<Entry> { willing(@entries, depth.other()) }
 
 pub fn Survey.standing(self, entry: Entry) -> Standing {
+  proved require @entries.has(entry)
+  claim (result is :waiting) == has_no_counterpart(@entries, entry)
+  claim (result is :waiting | :ready) == is_free(entry.well)
+
   match entry.well.consent {
     :undecided => if entry.well.visit_count == 0 { :not_visited } else { :undecided }
     :agreed if entry.well.pairing is not none => :paired

@@ -1,0 +1,98 @@
+// The terms that a survey's claims are written in, and the harms that those rule out. None of this
+// calls the code's helpers, so that one slip can't change both.
+part of survey
+
+pub spec fn is_free(well: Well) -> Bool { well.consent is :agreed and well.pairing is none }
+
+// Those of one depth who are in line for a pair.
+pub spec fn line(entries: [Entry], depth: Depth) -> [Entry] {
+  entries.filter(it => is_free(it.well) and it.well.depth == depth)
+}
+
+pub spec fn unanswered(entries: [Entry], depth: Depth) -> Int {
+  entries.count(it => it.well.consent is :undecided and it.well.depth == depth)
+}
+
+// Each pair has one deep well.
+pub spec fn pairs_among(entries: [Entry]) -> Int {
+  entries.count(it => it.well.pairing is not none and it.well.depth is :deep)
+}
+
+pub spec fn counts(tally: Tally, entries: [Entry]) -> Bool {
+  tally.confirmed == pairs_among(entries)
+    and tally.shallow.willing == line(entries, :shallow).size
+    and tally.deep.willing == line(entries, :deep).size
+    and tally.shallow.undecided == unanswered(entries, :shallow)
+    and tally.deep.undecided == unanswered(entries, :deep)
+}
+
+// It would waste the lead's time to suggest a pair that can't be confirmed, or two that can't both
+// be.
+pub proof fn every_suggestion_can_be_confirmed(survey: Survey) {
+  claim every (shallow, deep) in survey.matches {
+    survey.entries.has(shallow) and survey.entries.has(deep) and could_pair(shallow.well, deep.well)
+  }
+
+  claim survey.matches.all_distinct(it => it.0.code)
+  claim survey.matches.all_distinct(it => it.1.code)
+}
+
+// The study would lose a pair if two owners were each left waiting for the other.
+pub proof fn no_two_wait_for_each_other(survey: Survey, shallow: Entry, deep: Entry) {
+  require survey.entries.has(shallow) and survey.entries.has(deep)
+  require could_pair(shallow.well, deep.well)
+  claim survey.standing(shallow) is :ready or survey.standing(deep) is :ready
+}
+
+// An owner who had nobody to pair with, and no mark, would be forgotten.
+pub proof fn a_lone_owner_is_marked(survey: Survey, entry: Entry) {
+  require survey.entries.has(entry) and is_free(entry.well)
+  require every other in survey.entries {
+    not is_free(other.well) or other.well.depth == entry.well.depth
+  }
+
+  claim survey.standing(entry) is :waiting
+}
+
+// It would be unfair to leave an owner waiting, and suggest one who agreed later.
+pub proof fn nobody_is_passed_over(survey: Survey, earlier: Entry, later: Entry) {
+  require survey.entries.has(earlier) and survey.entries.has(later)
+  require earlier.well.depth == later.well.depth
+  require earlier.well.consent_since < later.well.consent_since
+  claim not (survey.standing(earlier) is :waiting and survey.standing(later) is :ready)
+}
+
+pub spec fn could_pair(shallow: Well, deep: Well) -> Bool {
+  is_free(shallow)
+    and is_free(deep)
+    and shallow.depth is :shallow
+    and deep.depth is :deep
+    and shallow.neighborhood_id == deep.neighborhood_id
+}
+
+// An owner has no counterpart if they're further back in their line than the other line is long.
+pub spec fn has_no_counterpart(entries: [Entry], entry: Entry) -> Bool {
+  own = line(entries, entry.well.depth)
+  others = line(entries, if entry.well.depth is :deep { :shallow } else { :deep })
+  any place in others.size..own.size { own[place] == entry }
+}
+
+// Two lists that have the same entries, once each, differ only in their order.
+pub proof fn same_entries(one: [Entry], other: [Entry]) {
+  require one.all_distinct(it => it.code) and other.all_distinct(it => it.code)
+  require every it in one { other.has(it) }
+  require every it in other { one.has(it) }
+  claim is_permutation(one, other)
+
+  prove every it in one + other { one.count_of(it) == other.count_of(it) } by {
+    listed_once(one, it)
+    listed_once(other, it)
+  }
+}
+
+proof fn listed_once(entries: [Entry], entry: Entry) {
+  require entries.all_distinct(it => it.code)
+  claim entries.count_of(entry) == Int(entries.has(entry))
+
+  if entries.size > 0 { listed_once(entries[..entries.size - 1], entry) }
+}
