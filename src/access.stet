@@ -102,12 +102,16 @@ pub fn history(db: State, user: User, code: Str) -> List<Event> {
   db.history.all().under(code).reversed().values().filter_map(stored => open(db, user, stored))
 }
 
+// Who may see an owner's address, and act for them. Claims use this in place of `may_work_on`.
+pub spec fn is_entrusted(db: State, user: User, code: Str) -> Bool {
+  role = roles.with_rank(user.role)
+  db.wells.row(code) is some(well)
+    and (role is :lead or (role is :field_worker and well.worker_id == user.id))
+}
+
 // This is the only way to look inside a private row, as main.stet claims.
 pub fn open<T: Copy + Owned>(db: State, user: User, stored: Private<T>) -> T? {
-  spec role = roles.with_rank(user.role)
-  claim (result is not none)
-    == (db.wells.row(stored.owner) is some(its_well)
-      and (role is :lead or (role is :field_worker and its_well.worker_id == user.id)))
+  claim (result is not none) == is_entrusted(db, user, stored.owner)
 
   if not may_work_on(user, try db.wells.get(stored.owner)) { return none }
   stored.read(private_rows.read_as(stored.owner))

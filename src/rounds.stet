@@ -1,4 +1,6 @@
 // Whom to visit next, and who is waiting for those visits.
+part rounds_claims
+
 import time
 import server/backend { Now, User }
 import ../share/places
@@ -6,6 +8,7 @@ import ../share/tally { Tally, Worth }
 import ../share/terms { Depth }
 import ./access
 import ./cards { Card, Summary }
+import ./roles
 import ./state { State }
 import ./survey { Entry, Survey }
 
@@ -26,19 +29,67 @@ pub data Stop {
 pub data Round { today: time.Date, stops: List<Stop> }
 
 export query mine(user: User, db: State, now: Now) -> Round {
+  claim succeeds == (roles.with_rank(user.role) is not :researcher)
+  claim if succeeds {
+    every stop in result.stops { is_right_stop(db, stop) }
+  }
+
+  // No visit that could complete a pair comes after one that couldn't.
+  claim if succeeds {
+    every i in 1..result.stops.size {
+      if could_complete_pair(db, result.stops[i].card.well.code) {
+        could_complete_pair(db, result.stops[i - 1].card.well.code)
+      }
+    }
+  }
+
+  // Nobody is left out.
+  claim if succeeds {
+    every code: Text {
+      if is_to_visit(db, user, code) and db.is_filed(code) { has_stop(result.stops, code) }
+    }
+  }
+
   access.check_does_field_work(user)
   today = places.jakarta_date(now)
-  stops = access.surveys(db).flat_map(survey => {
-    survey.entries.filter_map(entry => stop_at(db, user, survey, entry))
-  })
+  Round { today, stops: in_order(all_stops(db, user, access.surveys(db)), today) }
+}
 
-  Round { today, stops: in_order(stops, today) }
+fn all_stops(db: State, user: User, surveys: [Survey]) -> List<Stop> {
+  proved require every it in surveys { access.is_true_to_book(it, db) }
+  claim every stop in result { is_right_stop(db, stop) }
+  claim every it in surveys { covers(result, db, user, it.id) }
+
+  var stops = List<Stop>()
+  for done, survey in surveys {
+    invariant every stop in stops { is_right_stop(db, stop) }
+    invariant every i in 0..done { covers(stops, db, user, surveys[i].id) }
+
+    stops.append(stops_in(db, user, survey))
+  }
+
+  stops
+}
+
+fn stops_in(db: State, user: User, survey: Survey) -> List<Stop> {
+  proved require access.is_true_to_book(survey, db)
+  claim every stop in result { is_right_stop(db, stop) }
+  claim covers(result, db, user, survey.id)
+
+  proof has_every_well(db, survey)
+  survey.entries.filter_map(entry => stop_at(db, user, survey, entry))
 }
 
 // Gives none if the owner has answered, or isn't this user's to visit.
 fn stop_at(db: State, user: User, survey: Survey, entry: Entry) -> Stop? {
   proved require access.is_true_to_book(survey, db) and survey.entries.has(entry)
+  claim if result is some(stop) {
+    stop.card.well.code == entry.code and is_right_stop(db, stop)
+  }
 
+  claim if db.is_filed(entry.code) { (result is not none) == is_to_visit(db, user, entry.code) }
+
+  proof worth_is_true_to_book(db, survey, entry)
   if entry.well.consent is not :undecided { return none }
   contact = try access.contact(db, user, entry.code)
   Stop {

@@ -95,6 +95,13 @@ spec fn State.is_valid(self) -> Bool {
   }
 }
 
+// A well is filed if its neighborhood is in the study, and its address is saved under its own code.
+pub spec fn State.is_filed(self, code: Str) -> Bool {
+  @wells.row(code) is some(well)
+    and @neighborhoods.row(well.neighborhood_id) is not none
+    and @contacts.row(code)?.owner == code
+}
+
 pub proof fn new_state_is_valid() { claim State {}.is_valid() }
 
 // It would spoil the study if two pairs measured the same well.

@@ -96,3 +96,8 @@ proof fn listed_once(entries: [Entry], entry: Entry) {
 
   if entries.size > 0 { listed_once(entries[..entries.size - 1], entry) }
 }
+
+pub proof fn order_changes_no_count(tally: Tally, one: [Entry], other: [Entry]) {
+  require is_permutation(one, other) and counts(tally, one)
+  claim counts(tally, other)
+}

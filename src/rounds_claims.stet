@@ -1,0 +1,66 @@
+// The terms that a round's claims are written in. They read the saved wells, and not a tally.
+part of rounds
+
+// How many of its needed pairs a neighborhood could make, if that many more owners agreed.
+spec fn pairs_possible(db: State, id: Str, more_shallow: Int, more_deep: Int) -> Int {
+  wells = access.wells_in(db, id)
+  shallow = survey.line(wells, :shallow).size + more_shallow
+  deep = survey.line(wells, :deep).size + more_deep
+  min(db.neighborhoods.row(id)?.pairs_needed else 0, survey.pairs_among(wells) + min(shallow, deep))
+}
+
+spec fn could_complete_pair(db: State, code: Str) -> Bool {
+  opaque
+
+  well = db.wells.row(code) else return false
+  pairs_possible(db, well.neighborhood_id, Int(well.depth is :shallow), Int(well.depth is :deep))
+    > pairs_possible(db, well.neighborhood_id, 0, 0)
+}
+
+spec fn is_to_visit(db: State, user: User, code: Str) -> Bool {
+  db.wells.row(code)?.consent == :undecided and access.is_entrusted(db, user, code)
+}
+
+spec fn is_right_stop(db: State, stop: Stop) -> Bool {
+  opaque
+
+  db.wells.row(stop.card.well.code)?.consent == :undecided
+    and (stop.worth is :completes_pair) == could_complete_pair(db, stop.card.well.code)
+}
+
+spec fn has_stop(stops: [Stop], code: Str) -> Bool {
+  any stop in stops { stop.card.well.code == code }
+}
+
+// There's a stop for everyone whom the user has to visit in this neighborhood.
+spec fn covers(stops: [Stop], db: State, user: User, id: Str) -> Bool {
+  every code: Text {
+    if is_to_visit(db, user, code)
+        and db.is_filed(code)
+        and db.wells.row(code)?.neighborhood_id == id {
+      has_stop(stops, code)
+    }
+  }
+}
+
+proof fn worth_is_true_to_book(db: State, place: Survey, entry: Entry) {
+  require access.is_true_to_book(place, db) and place.entries.has(entry)
+  claim db.wells.row(entry.code) == entry.well
+  claim (place.tally.worth(entry.well.depth) is :completes_pair)
+    == could_complete_pair(db, entry.code)
+
+  prove access.wells_in(db, place.id).has(entry)
+  prove db.wells.row(entry.code) == entry.well and entry.well.neighborhood_id == place.id
+
+  survey.order_changes_no_count(place.tally, place.entries, access.wells_in(db, place.id))
+  prove survey.counts(place.tally, access.wells_in(db, place.id))
+}
+
+proof fn has_every_well(db: State, place: Survey) {
+  require access.is_true_to_book(place, db)
+  claim every code: Text {
+    if db.wells.row(code)?.neighborhood_id == place.id {
+      any entry in place.entries { entry.code == code }
+    }
+  }
+}
