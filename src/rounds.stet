@@ -10,7 +10,7 @@ import ./access
 import ./cards { Card, Summary }
 import ./roles
 import ./state { State }
-import ./survey { Entry, Survey }
+import ./survey { Entry, Survey, has_no_counterpart }
 
 pub data LastVisit { day: time.Date, outcome: Text, note: Text }
 
@@ -124,6 +124,8 @@ fn in_order(stops: [Stop], today: time.Date) -> List<Stop> {
     if result[i].worth is :completes_pair { result[i - 1].worth is :completes_pair }
   }
 
+  claim every i in 1..result.size { may_precede(result[i - 1], result[i], today) }
+
   // A neighborhood's stops stay together where they can, since crossing Jakarta takes hours.
   var sorted = stops.sorted_by(stop => {
     (
@@ -160,6 +162,10 @@ export query waiting(user: User, db: State) -> List<Waiting> {
 
 // Gives none if nobody is waiting, or if the neighborhood needs no more pairs.
 fn waiting_in(user: User, survey: Survey) -> Waiting? {
+  spec lone = survey.entries.filter(entry => has_no_counterpart(survey.entries, entry))
+  claim (result is none) == (lone.size == 0 or survey.tally.missing() == 0)
+  claim if result is some(group) { group.owners.map(it => it.code) == lone.map(it => it.code) }
+
   if survey.tally.missing() == 0 { return none }
   entries = survey.entries.filter(entry => survey.standing(entry) is :waiting)
   wanted = (try entries.first()).well.depth.other()

@@ -28,6 +28,24 @@ spec fn is_right_stop(db: State, stop: Stop) -> Bool {
     and (stop.worth is :completes_pair) == could_complete_pair(db, stop.card.well.code)
 }
 
+// Spares come last. Within a group, a return visit that's due is first, and a later one is last.
+spec fn may_precede(first: Stop, second: Stop, today: time.Date) -> Bool {
+  if first.worth != second.worth {
+    return first.worth is :completes_pair or second.worth is :spare
+  }
+
+  (if is_due(second, today) { is_due(first, today) })
+    and (if is_put_off(first, today) { is_put_off(second, today) })
+}
+
+spec fn is_due(stop: Stop, today: time.Date) -> Bool {
+  stop.return_on is some(day) and day <= today
+}
+
+spec fn is_put_off(stop: Stop, today: time.Date) -> Bool {
+  stop.return_on is some(day) and day > today
+}
+
 spec fn has_stop(stops: [Stop], code: Str) -> Bool {
   any stop in stops { stop.card.well.code == code }
 }
