@@ -14,7 +14,9 @@ pub State is saved_state.Stored {
     is_lead = tx.role >= roles.rank(:lead)
 
     only_own_name = names.all_changes(before.names, (id, _, _) => id == tx.user_id)
-    tx.guard_rule("only the lead can set someone else's name", is_lead or only_own_name)
+    kept_names =
+      tx.keeps_rule("only the lead can set someone else's name", is_lead or only_own_name)
+    proved require kept_names
 
     same_plans = neighborhoods.all_changes(before.neighborhoods, (_, _, _) => false)
     kept_plans = tx.keeps_rule("only the lead plans neighborhoods", is_lead or same_plans)
@@ -83,7 +85,7 @@ pub State is saved_state.Stored {
 }
 
 // What the brief asks of every pair in the book, and not just of those that a change touches.
-spec fn State.is_valid(self) -> Bool {
+pub spec fn State.is_valid(self) -> Bool {
   every code: Text {
     if @wells.row(code) is some(well) and well.pairing is some(pairing) {
       @wells.row(pairing.partner) is some(partner)
@@ -116,6 +118,12 @@ pub proof fn no_well_is_shared(book: State, one: Text, another: Text, shared: Te
 pub proof fn no_well_is_used_without_consent(book: State, code: Text, partner: Text) {
   require book.is_valid() and book.wells.row(code)?.pairing?.partner == partner
   claim book.wells.row(partner)?.consent == :agreed
+}
+
+// It would wrong an owner too if the test below were so strict that it refused their withdrawal.
+pub proof fn sound_pairs_are_never_refused(before: State, after: State) {
+  require after.is_valid()
+  claim pairs_are_sound(before, after)
 }
 
 // A change to a well can spoil its own pair, or leave its old partner naming it.

@@ -8,13 +8,46 @@ import ./access
 import ./account
 import ./cards { Summary }
 import ./pairing
-import ./rows { Happening }
+import ./rows { Happening, Well }
 import ./state { State }
 import ./survey { Entry }
 
 pub data Visit { outcome: Outcome, return_on: time.Date? = none, note: Note = "" }
 
 export mutation record(user: User, edit db: State, edit tx: Tx, seen: Seen<Summary>, visit: Visit) {
+  spec code = seen.value.code
+
+  // An owner who has agreed can always withdraw, in a pair or not, whatever else is in the book.
+  claim if (old db.wells).row(code) is some(well)
+      and well.consent is :agreed
+      and visit.outcome is :withdrew
+      and visit.return_on is none
+      and access.is_entrusted(old db, user, code)
+      and seen.value == Summary(user, Entry { code, well }) {
+    succeeds
+  }
+
+  // That says nothing of a panic, and `free` has one for a partner that isn't in the book.
+  claim before pairing.free(code: partner) {
+    if (old db).is_valid() { (old db.wells).row(partner) is not none }
+  }
+
+  // Afterward, no pair uses their well.
+  claim if succeeds and visit.outcome is :withdrew and (old db).is_valid() {
+    db.wells.row(code)?.consent == :withdrawn
+      and every other: Text { db.wells.row(other)?.pairing?.partner != code }
+  }
+
+  // Their partner loses only the pair, and so keeps their place in line. No other well changes.
+  claim if succeeds and visit.outcome is :withdrew and (old db).is_valid() {
+    every other: Text {
+      if other != code and (old db.wells).row(other) is some(was) {
+        db.wells.row(other)
+          == if was.pairing?.partner == code { Well { ..was, pairing: none } } else { was }
+      }
+    }
+  }
+
   entry = access.entry_to_work_on(db, user, seen.value.code)
   seen.check_unchanged(
     Summary(user, entry),

@@ -1,7 +1,11 @@
 import test_tabs { css }
 import server/scenarios { wait }
 import ./main { play }
-import ./scenes { Study, add_place, answer, card_of, list_owner, recruit, start_study, visiting }
+import ./people { id_of }
+import ./scenes {
+  Study, add_place, answer, card_of, confirming, list_owner, pairs_of, recruit, start_study,
+  visiting,
+}
 
 with scenarios
 
@@ -74,6 +78,30 @@ test "a colleague can't record a visit, or read the history" with test_tabs {
     answer(lead, code, :agreed)
     expect sari.send(Server.visits.history(code)).map(line => line.who) == ["Study lead", "Sari"]
     expect budi.send(Server.visits.history(code)).is_empty()
+  })
+}
+
+test "an owner whose field worker has left can still withdraw, through the lead" {
+  play(() => {
+    Study { lead, sari, pluit, .. } = start_study()
+    (ani, hotel) = (recruit(sari, "Ani", pluit, :shallow), recruit(sari, "Hotel", pluit, :deep))
+    lead.send(confirming(lead, ani, hotel))
+    id = id_of(lead, "Sari")
+    lead.send(each(Server.people.set_disabled(id, true), Server.people.set_role(id, :researcher)))
+    answer(lead, ani, :withdrew)
+    expect card_of(lead, ani).standing is :withdrawn and card_of(lead, hotel).standing is :waiting
+  })
+}
+
+test "a withdrawal isn't refused for anything that happened to the pair after its form opened" {
+  play(() => {
+    Study { lead, sari, budi, pluit } = start_study()
+    (ani, hotel) = (recruit(sari, "Ani", pluit, :shallow), recruit(budi, "Hotel", pluit, :deep))
+    withdrawing = visiting(sari, ani, Visit { outcome: :withdrew, note: "Moving away" })
+    lead.send(confirming(lead, ani, hotel))
+    if each(false, true) { answer(budi, hotel, :withdrew) }
+    sari.send(withdrawing)
+    expect card_of(sari, ani).standing is :withdrawn and pairs_of(lead).is_empty()
   })
 }
 
