@@ -104,7 +104,7 @@ export mutation remove(lead: Staff, edit db: State, edit tx: Tx, seen: Seen<Summ
     if event.what is :corrected { tx.withhold_stored_responses(event.user_id) }
   }
 
-  for key in db.history.all().under(entry.code).keys() { db.history.remove(key) }
+  _ = db.history.remove_range(:under(entry.code))
   db.contacts.remove(entry.code)
   db.wells.remove(entry.code)
 }

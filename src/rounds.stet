@@ -44,9 +44,9 @@ export query mine(user: User, db: State, now: Now) -> Round {
   }
 
   // Nobody is left out.
-  claim if succeeds {
+  claim if succeeds and db.is_valid() {
     every code: Text {
-      if is_to_visit(db, user, code) and db.is_filed(code) { has_stop(result.stops, code) }
+      if is_to_visit(db, user, code) { has_stop(result.stops, code) }
     }
   }
 

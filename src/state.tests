@@ -21,12 +21,27 @@ fn event_with(note: Note) -> Private<Event> {
   Private("deep2", Event { at: Moment.epoch(), user_id: "sari", what: :listed, note })
 }
 
+fn contact_for(code: Str, phone: Str = "") -> Private<Contact> {
+  Private(code, Contact { address: "Jl. Pluit Raya 1", phone, directions: "" })
+}
+
+// These two keep a well with its address, so that a test only breaks the rule that it's about.
+fn list(edit book: State, code: Str, well: Well) {
+  book.wells.put(code, well)
+  book.contacts.put(code, contact_for(code))
+}
+
+fn unlist(edit book: State, code: Str) {
+  book.wells.remove(code)
+  book.contacts.remove(code)
+}
+
 // Sari has two deep wells, and Budi has two shallow ones. The first of each are a pair.
 fn sample_book() -> State {
   var book = State {}
   for id in ["pluit", "ancol"] { book.neighborhoods.put(id, pluit) }
-  for code in ["deep1", "deep2"] { book.wells.put(code, willing(:deep, "sari")) }
-  for code in ["shallow1", "shallow2"] { book.wells.put(code, willing(:shallow, "budi")) }
+  for code in ["deep1", "deep2"] { list(edit book, code, willing(:deep, "sari")) }
+  for code in ["shallow1", "shallow2"] { list(edit book, code, willing(:shallow, "budi")) }
   book.history.put(("deep2", "1"), event_with(""))
   pair(edit book, "deep1", "shallow1")
   book
@@ -82,7 +97,7 @@ test "only the lead plans neighborhoods" {
 test "only the lead confirms a pair, even of one field worker's wells" {
   role = each(Role.lead, Role.field_worker)
   is_allowed = may("sari", role, book => {
-    book.wells.put("shallow3", willing(:shallow, "sari"))
+    list(edit book, "shallow3", willing(:shallow, "sari"))
     pair(edit book, "deep2", "shallow3")
   })
 
@@ -96,7 +111,7 @@ test "a well is never in two pairs, or in half of one" {
     book => point(edit book, "deep2", each("shallow1", "shallow2", "deep2", "gone"))
   )
   expect not lead_may(book => free(edit book, ["deep1"]))
-  expect not lead_may(book => book.wells.remove("deep1"))
+  expect not lead_may(book => unlist(edit book, "deep1"))
 }
 
 test "a pair is two willing neighbors, deep and shallow" {
@@ -122,16 +137,16 @@ test "a field worker changes only their own owners" {
   expect not may("budi", book => answer(edit book, "deep2", :withdrawn))
   expect not may("sari", :researcher, book => answer(edit book, "deep2", :withdrawn))
   expect not may(each("sari", "budi"), book => book.wells.put("deep2", willing(:deep, "budi")))
-  expect not may("sari", book => book.wells.put("deep3", willing(:deep, "budi")))
-  expect not may("sari", book => book.wells.remove("deep2"))
+  expect not may("sari", book => list(edit book, "deep3", willing(:deep, "budi")))
+  expect not may("budi", book => unlist(edit book, "shallow2"))
 
-  contact = Private("deep2", Contact { address: "Jl. Pluit Raya 1", phone: "", directions: "" })
+  contact = contact_for("deep2", phone: "0812")
   expect may("sari", book => book.contacts.put("deep2", contact))
   expect not may("budi", book => book.contacts.put("deep2", contact))
 }
 
 test "only an owner who has agreed can withdraw" {
-  expect not lead_may(book => book.wells.put("new", Well {
+  expect not lead_may(book => list(edit book, "new", Well {
     ..willing(:deep, "sari"),
     consent: :withdrawn,
   }))
@@ -148,4 +163,30 @@ test "every well is in a neighborhood of the study" {
   expect not lead_may(book => move(edit book, "deep2", "bandung"))
   expect lead_may(book => book.neighborhoods.remove("ancol"))
   expect not lead_may(book => book.neighborhoods.remove("pluit"))
+}
+
+test "an address or a history is saved under its own well" {
+  expect lead_may(book => book.contacts.put("deep2", contact_for("deep2", phone: "0812")))
+  expect not lead_may(book => book.contacts.put("deep2", contact_for("shallow2")))
+  expect not lead_may(book => book.history.put(("shallow2", "2"), event_with("About deep2")))
+}
+
+test "a well and its address come and go together" {
+  expect lead_may(book => list(edit book, "deep3", willing(:deep, "sari")))
+  expect lead_may(book => unlist(edit book, "shallow2"))
+  expect not lead_may(book => book.wells.put("deep3", willing(:deep, "sari")))
+  expect not lead_may(book => book.contacts.put("deep3", contact_for("deep3")))
+  expect not lead_may(book => book.wells.remove("shallow2"))
+  expect not lead_may(book => book.contacts.remove("shallow2"))
+}
+
+test "no history outlasts its well" {
+  expect not lead_may(book => unlist(edit book, "deep2"))
+  expect lead_may(book => {
+    unlist(edit book, "deep2")
+    book.history.remove(("deep2", "1"))
+  })
+
+  stray = Private("gone", Event { at: Moment.epoch(), user_id: "sari", what: :listed })
+  expect not lead_may(book => book.history.put(("gone", "1"), stray))
 }

@@ -63,7 +63,7 @@ pub State is saved_state.Stored {
 
   // These say how rows agree with one another. A new release also tests them on all the saved rows.
   fn invariants(before: State, after: State, edit checks: saved_state.Checks) {
-    State { neighborhoods, wells, .. } = after
+    State { neighborhoods, wells, contacts, history, .. } = after
 
     is_sound = pairs_are_sound(before, after)
     checks.guard_rule("a pair is two willing neighbors, deep and shallow", is_sound)
@@ -80,12 +80,44 @@ pub State is saved_state.Stored {
     kept_placed = checks.keeps_rule("every well is in a neighborhood of the study", is_placed)
     proved require kept_placed
 
+    // A row's `owner` decides who may open it, so a wrong one would show it to the wrong worker.
+    is_own = contacts.all_changes(before.contacts, (code, _, now) => (now?.owner else code) == code)
+      and history.all_changes(before.history, (key, _, now) => (now?.owner else key.0) == key.0)
+    kept_own = checks.keeps_rule("an address or a history is saved under its own well", is_own)
+    proved require kept_own
+
+    // A well with no address would be left out of every round.
+    have_addresses = wells.all_changes(before.wells, (code, was, now) => {
+      (was is none) == (now is none) or contacts.has(code) == wells.has(code)
+    })
+      and contacts.all_changes(
+        before.contacts,
+        (code, _, _) => contacts.has(code) == wells.has(code),
+      )
+    kept_addresses =
+      checks.keeps_rule("a well and its address come and go together", have_addresses)
+    proved require kept_addresses
+
+    no_stray_history = wells.all_changes(before.wells, (code, _, now) => {
+      now is not none or history.count_under(code) == 0
+    }) and history.all_changes(before.history, (key, _, now) => now is none or wells.has(key.0))
+
+    kept_no_strays = checks.keeps_rule("no history outlasts its well", no_stray_history)
+    proved require kept_no_strays
+
     proved require if before.is_valid() and checks.have_passed() { after.is_valid() }
   }
 }
 
-// What the brief asks of every pair in the book, and not just of those that a change touches.
+// What's true of the whole book, and not just of the rows that a change touches.
 pub spec fn State.is_valid(self) -> Bool {
+  @has_sound_pairs() and every code: Text {
+    if @wells.row(code) is not none { @is_filed(code) }
+  }
+}
+
+// What the brief asks of every pair in the book.
+spec fn State.has_sound_pairs(self) -> Bool {
   every code: Text {
     if @wells.row(code) is some(well) and well.pairing is some(pairing) {
       @wells.row(pairing.partner) is some(partner)
