@@ -99,7 +99,14 @@ pub fn contact(db: State, user: User, code: Str) -> Contact? {
 
 // Gives the newest event first, and none to someone who may not see them.
 pub fn history(db: State, user: User, code: Str) -> List<Event> {
-  db.history.all().under(code).reversed().values().filter_map(stored => open(db, user, stored))
+  claim if db.is_valid() and not is_entrusted(db, user, code) { result.is_empty() }
+
+  lines = db.history.all().under(code).reversed().values()
+  prove if db.is_valid() {
+    every stored in lines { stored.owner == code }
+  }
+
+  lines.filter_map(stored => open(db, user, stored))
 }
 
 // Who may see an owner's address, and act for them. Claims use this in place of `may_work_on`.

@@ -69,6 +69,9 @@ export mutation correct(
   code: Text,
   change: Edit<Details>,
 ) -> Details {
+  // The reply has the address.
+  claim if succeeds { access.is_entrusted(old db, user, code) }
+
   well = access.entry_to_work_on(db, user, code).well
   saved = Details(well, access.contact(db, user, code) else panic("every well has a contact"))
   details = change.over(saved)

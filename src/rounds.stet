@@ -31,7 +31,7 @@ pub data Round { today: time.Date, stops: List<Stop> }
 export query mine(user: User, db: State, now: Now) -> Round {
   claim succeeds == (roles.with_rank(user.role) is not :researcher)
   claim if succeeds {
-    every stop in result.stops { is_right_stop(db, stop) }
+    every stop in result.stops { is_right_stop(db, user, stop) }
   }
 
   // No visit that could complete a pair comes after one that couldn't.
@@ -57,12 +57,12 @@ export query mine(user: User, db: State, now: Now) -> Round {
 
 fn all_stops(db: State, user: User, surveys: [Survey]) -> List<Stop> {
   proved require every it in surveys { access.is_true_to_book(it, db) }
-  claim every stop in result { is_right_stop(db, stop) }
+  claim every stop in result { is_right_stop(db, user, stop) }
   claim every it in surveys { covers(result, db, user, it.id) }
 
   var stops = List<Stop>()
   for done, survey in surveys {
-    invariant every stop in stops { is_right_stop(db, stop) }
+    invariant every stop in stops { is_right_stop(db, user, stop) }
     invariant every i in 0..done { covers(stops, db, user, surveys[i].id) }
 
     stops.append(stops_in(db, user, survey))
@@ -73,7 +73,7 @@ fn all_stops(db: State, user: User, surveys: [Survey]) -> List<Stop> {
 
 fn stops_in(db: State, user: User, survey: Survey) -> List<Stop> {
   proved require access.is_true_to_book(survey, db)
-  claim every stop in result { is_right_stop(db, stop) }
+  claim every stop in result { is_right_stop(db, user, stop) }
   claim covers(result, db, user, survey.id)
 
   proof has_every_well(db, survey)
@@ -84,7 +84,7 @@ fn stops_in(db: State, user: User, survey: Survey) -> List<Stop> {
 fn stop_at(db: State, user: User, survey: Survey, entry: Entry) -> Stop? {
   proved require access.is_true_to_book(survey, db) and survey.entries.has(entry)
   claim if result is some(stop) {
-    stop.card.well.code == entry.code and is_right_stop(db, stop)
+    stop.card.well.code == entry.code and is_right_stop(db, user, stop)
   }
 
   claim if db.is_filed(entry.code) { (result is not none) == is_to_visit(db, user, entry.code) }

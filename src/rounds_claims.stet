@@ -21,11 +21,18 @@ spec fn is_to_visit(db: State, user: User, code: Str) -> Bool {
   db.wells.row(code)?.consent == :undecided and access.is_entrusted(db, user, code)
 }
 
-spec fn is_right_stop(db: State, stop: Stop) -> Bool {
+// The owner has yet to answer, and the stop is in the right group. It's also this user's to make,
+// and has that owner's own address.
+spec fn is_right_stop(db: State, user: User, stop: Stop) -> Bool {
   opaque
 
-  db.wells.row(stop.card.well.code)?.consent == :undecided
-    and (stop.worth is :completes_pair) == could_complete_pair(db, stop.card.well.code)
+  code = stop.card.well.code
+  db.wells.row(code)?.consent == :undecided
+    and (stop.worth is :completes_pair) == could_complete_pair(db, code)
+    and if db.is_filed(code) {
+      access.is_entrusted(db, user, code)
+        and access.contact(db, user, code)?.address == stop.address
+    }
 }
 
 // Spares come last. Within a group, a return visit that's due is first, and a later one is last.

@@ -111,7 +111,7 @@ pub State is saved_state.Stored {
 
 // What's true of the whole book, and not just of the rows that a change touches.
 pub spec fn State.is_valid(self) -> Bool {
-  @has_sound_pairs() and every code: Text {
+  @has_sound_pairs() and @has_filed_history() and every code: Text {
     if @wells.row(code) is not none { @is_filed(code) }
   }
 }
@@ -134,6 +134,12 @@ pub spec fn State.is_filed(self, code: Str) -> Bool {
   @wells.row(code) is some(well)
     and @neighborhoods.row(well.neighborhood_id) is not none
     and @contacts.row(code)?.owner == code
+}
+
+spec fn State.has_filed_history(self) -> Bool {
+  every key: (Text, Text) {
+    if @history.row(key) is some(line) { line.owner == key.0 }
+  }
 }
 
 pub proof fn new_state_is_valid() { claim State {}.is_valid() }
