@@ -72,12 +72,17 @@ fn move(edit book: State, code: Str, id: Str) {
   _ = book.wells.update(code, well => { well.neighborhood_id = id })
 }
 
-fn may(user_id: Str, role: Role = :field_worker, make_edit: fn(edit State)) -> Bool {
+// Gives the name of the first rule that an edit breaks.
+fn rule_broken(user_id: Str, role: Role = :field_worker, make_edit: fn(edit State)) -> Text? {
   before = sample_book()
   var after = copy before, tx = saved_state.fake_tx(user_id, Moment.epoch(), roles.rank(role))
   make_edit(edit after)
   saved_state.run_rules(before, after, edit tx)
-  tx.broken_rule is none
+  tx.broken_rule.map(rule => Text("{rule.text()}"))
+}
+
+fn may(user_id: Str, role: Role = :field_worker, make_edit: fn(edit State)) -> Bool {
+  rule_broken(user_id, role, make_edit) is none
 }
 
 fn lead_may(make_edit: fn(edit State)) -> Bool { may("lead", :lead, make_edit) }
@@ -139,6 +144,11 @@ test "a field worker changes only their own owners" {
   expect not may(each("sari", "budi"), book => book.wells.put("deep2", willing(:deep, "budi")))
   expect not may("sari", book => list(edit book, "deep3", willing(:deep, "budi")))
   expect not may("budi", book => unlist(edit book, "shallow2"))
+
+  // These leave the addresses alone, so it has to be the change to the well that's refused.
+  rule = "a field worker changes only their own owners"
+  expect rule_broken("sari", book => book.wells.put("deep3", willing(:deep, "budi"))) == rule
+  expect rule_broken("sari", book => book.wells.remove("deep2")) == rule
 
   contact = contact_for("deep2", phone: "0812")
   expect may("sari", book => book.contacts.put("deep2", contact))
