@@ -1,9 +1,12 @@
 import test_tabs { css }
 import server/scenarios { TestClient, wait }
 import ./main { play }
+import ./owners { Details }
 import ./people { invited }
 import ./sample_study { sample_study }
-import ./scenes { Study, add_place, answer, confirming, list_owner, recruit, start_study, visiting }
+import ./scenes {
+  Study, add_place, answer, confirming, details_of, list_owner, recruit, start_study, visiting,
+}
 import ./visits { Visit }
 
 with scenarios
@@ -69,6 +72,26 @@ test "a return visit is last until its day, and first from then on" {
       wait(pause)
       expect names_for(sari) == ["Tomorrow", "Fresh", "Tried"]
     }
+  })
+}
+
+test "the neighborhood that lacks the most pairs is first, and its stops stay together" {
+  play(() => {
+    Study { lead, sari, budi, pluit } = start_study()
+    (ancol, kapuk) = (add_place(lead, "Ancol", 3), add_place(lead, "Kapuk", 2))
+
+    // Ancol needs the most pairs, but lacks only one. Kapuk and Pluit each lack two.
+    for depth in [Depth.shallow, :shallow, :deep, :deep] {
+      _ = recruit(budi, "Willing", ancol, depth)
+    }
+
+    for (name, place) in [("Ancol", ancol), ("Pluit", pluit), ("Kapuk", kapuk)] {
+      answer(sari, list_owner(sari, "{name} tried", place, :deep), :not_home)
+      _ = list_owner(sari, "{name} new", place, :deep)
+    }
+
+    expect names_for(sari)
+      == ["Kapuk new", "Kapuk tried", "Pluit new", "Pluit tried", "Ancol new", "Ancol tried"]
   })
 }
 
@@ -148,6 +171,19 @@ test "a stop shows its last visit, and when to come back" with test_tabs {
     tab = sari.open_tab("/visits")
     expect tab.texts(css(".stop .badge")) == ["Was due Mar 1", "Due today", "Come back Mar 3"]
     expect tab.texts(css(".last-visit"))[0] == "Mar 1: Thinking it over. Ask for the manager"
+  })
+}
+
+test "a stop shows all of how to reach its owner, and the latest of their visits" with test_tabs {
+  play(() => {
+    Study { sari, pluit, .. } = start_study()
+    details = Details { ..details_of("Ani", pluit, :deep), phone: "0812", directions: "Green gate" }
+    ani = sari.send(Server.owners.add(details))
+    answer(sari, ani, :thinking)
+    answer(sari, ani, :not_home)
+    tab = sari.open_tab("/visits")
+    expect tab.texts(css(".stop address p")) == ["Jl. Ani 1", "Green gate", "0812"]
+    expect tab.texts(css(".last-visit")) == ["Mar 1: Nobody home."]
   })
 }
 

@@ -58,7 +58,10 @@ test "a return visit goes by Jakarta's date, which changes before UTC's" {
     Study { sari, pluit, .. } = start_study()
     code = list_owner(sari, "Ani", pluit, :shallow)
     wait(8h)  // It's now just after 17:00 UTC on March 1, which is midnight in Jakarta.
-    for (day, is_allowed) in [("2027-03-01", false), ("2027-03-02", true), ("2207-03-02", false)] {
+    for (day, is_allowed) in [
+      ("2027-03-01", false), ("2027-03-02", true), ("2028-03-01", true), ("2028-03-03", false),
+      ("2207-03-02", false),
+    ] {
       visit = Visit { outcome: :not_home, return_on: time.Date.parse(day) }
       expect (sari.post_call(visiting(sari, code, visit)).status() == 200) == is_allowed
     }
@@ -130,5 +133,27 @@ test "an owner waits until a neighbor of the other depth agrees, and the first t
     answer(budi, hotel, :agreed)
     expect [ani, joko, hotel].map(code => card_of(lead, code).standing)
       == [:waiting, :ready, :ready]
+  })
+}
+
+test "an owner who withdraws and agrees again goes to the back of the line" {
+  play(() => {
+    Study { lead, sari, pluit, .. } = start_study()
+    (ani, joko) = (recruit(sari, "Ani", pluit, :shallow), recruit(sari, "Joko", pluit, :shallow))
+    _ = recruit(sari, "Hotel", pluit, :deep)
+    for outcome in [Outcome.withdrew, Outcome.agreed] { answer(sari, ani, outcome) }
+    expect [ani, joko].map(code => card_of(lead, code).standing) == [:waiting, :ready]
+  })
+}
+
+test "an owner who has refused or withdrawn may think it over again" {
+  play(() => {
+    Study { sari, pluit, .. } = start_study()
+    (ani, joko) = (recruit(sari, "Ani", pluit, :shallow), list_owner(sari, "Joko", pluit, :shallow))
+    for (code, no) in [(ani, Outcome.withdrew), (joko, Outcome.refused)] {
+      answer(sari, code, no)
+      answer(sari, code, :thinking)
+      expect card_of(sari, code).standing is :undecided
+    }
   })
 }
