@@ -100,7 +100,7 @@ fn check_return(day: time.Date, consent: Consent, today: time.Date) {
     fail calls.invalid("An owner who has answered needs no return visit.", field: "return_on")
   }
 
-  if not (0 <= time.days_between(today, day) <= 365) {
+  if day < today or (today.plus_months(12) is some(latest) and day > latest) {
     fail calls.invalid("Choose a day from today to a year ahead.", field: "return_on")
   }
 }

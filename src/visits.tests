@@ -59,8 +59,8 @@ test "a return visit goes by Jakarta's date, which changes before UTC's" {
     code = list_owner(sari, "Ani", pluit, :shallow)
     wait(8h)  // It's now just after 17:00 UTC on March 1, which is midnight in Jakarta.
     for (day, is_allowed) in [
-      ("2027-03-01", false), ("2027-03-02", true), ("2028-03-01", true), ("2028-03-03", false),
-      ("2207-03-02", false),
+      ("2027-03-01", false), ("2027-03-02", true), ("2028-03-01", true), ("2028-03-02", true),
+      ("2028-03-03", false), ("2207-03-02", false),
     ] {
       visit = Visit { outcome: :not_home, return_on: time.Date.parse(day) }
       expect (sari.post_call(visiting(sari, code, visit)).status() == 200) == is_allowed
