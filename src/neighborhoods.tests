@@ -1,10 +1,11 @@
 import test_tabs { BrowserTab, css }
 import server/scenarios { anonymous }
+import ../share/terms { Depth }
 import ./account { signed_in }
 import ./main { play }
 import ./people { invited }
 import ./sample_study { sample_study }
-import ./scenes { add_place }
+import ./scenes { add_place, recruit }
 
 with scenarios
 
@@ -82,6 +83,16 @@ test "the totals leave out spare pairs, and each card says what's left" with tes
       "To find: 3 shallow, 3 deep.", "1 to confirm",
       "To find: 1 deep.", "2 waiting",
     ]
+  })
+}
+
+test "a card says when nobody more is needed" with test_tabs {
+  play(() => {
+    lead = signed_in("lead")
+    (ancol, _) = (add_place(lead, "Ancol", 1), add_place(lead, "Kapuk", 0))
+    for depth in Depth.all { _ = recruit(lead, depth.label, ancol, depth) }
+    expect lead.open_tab("/").texts(css(".next-step > span"))
+      == ["Enough owners have agreed.", "1 to confirm", "No pairs are needed here."]
   })
 }
 

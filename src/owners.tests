@@ -4,10 +4,11 @@ import ./main { play }
 import ./people { id_of, invited }
 import ./sample_study { sample_study }
 import ./scenes {
-  Study, add_place, card_of, confirming, correction_shows_address, details_of, list_owner, recruit,
-  start_study,
+  Study, add_place, answer, card_of, confirming, correction_shows_address, details_of, list_owner,
+  recruit, start_study,
 }
 import ./neighborhoods
+import ./visits
 
 with scenarios
 
@@ -71,6 +72,29 @@ test "only the lead removes an entry, and not while it's in a pair" {
     expect sari.send(removing) fails e and e.kind is :forbidden
     lead.send(confirming(lead, ani, recruit(sari, "Hotel", pluit, :deep)))
     expect lead.send(removing) fails e and e.message.starts_with("This well is in a pair.")
+  })
+}
+
+test "an entry isn't removed if its owner has answered since the lead saw it" {
+  play(() => {
+    Study { lead, sari, pluit, .. } = start_study()
+    ani = list_owner(sari, "Ani", pluit, :shallow)
+    removing = Server.owners.remove(Seen.of(card_of(lead, ani).well))
+    answer(sari, ani, :agreed)
+    expect lead.send(removing) fails e and e.code == "changed_elsewhere"
+  })
+}
+
+test "a correction goes in the history, unless it changed nothing" {
+  play(() => {
+    Study { sari, pluit, .. } = start_study()
+    (ani, was) = (list_owner(sari, "Ani", pluit, :shallow), details_of("Ani", pluit, :shallow))
+    for now in [was, Details { ..was, phone: "0812" }] {
+      _ = sari.send(Server.owners.correct(ani, Edit.of(was, now)))
+    }
+
+    expect sari.send(Server.visits.history(ani)).map(line => line.what)
+      == ["Entry corrected", "Listed"]
   })
 }
 

@@ -1,7 +1,7 @@
 import calls { Edit }
 import test_tabs { css }
-import server/scenarios { becomes_true }
-import ../share/terms { Depth }
+import server/scenarios { becomes_true, wait }
+import ../share/terms { Depth, Outcome }
 import ./main { play }
 import ./owners
 import ./people { invited }
@@ -103,6 +103,39 @@ test "a paired well's owner can be renamed, but its depth and neighborhood stay"
   })
 }
 
+test "a pair isn't confirmed from a screen that shows an owner's earlier yes" {
+  play(() => {
+    Study { lead, sari, pluit, .. } = start_study()
+    (ani, hotel) = (recruit(sari, "Ani", pluit, :shallow), recruit(sari, "Hotel", pluit, :deep))
+    from_old_screen = confirming(lead, ani, hotel)
+    answer(sari, ani, :withdrew)
+    answer(sari, ani, :agreed)
+    expect lead.send(from_old_screen) fails e and e.code == "changed_elsewhere"
+  })
+}
+
+test "an owner is only offered counterparts while they agree" {
+  play(() => {
+    Study { lead, sari, pluit, .. } = start_study()
+    (ani, _) = (list_owner(sari, "Ani", pluit, :shallow), recruit(sari, "Hotel", pluit, :deep))
+    for outcome in [Outcome.thinking, :refused, :agreed, :withdrew] {
+      answer(sari, ani, outcome)
+      expect lead.send(Server.pairs.of_well(ani)).size == Int(outcome is :agreed)
+    }
+  })
+}
+
+test "each history of a dissolved pair names the other well" {
+  play(() => {
+    Study { lead, sari, pluit, .. } = start_study()
+    (ani, hotel) = (recruit(sari, "Ani", pluit, :shallow), recruit(sari, "Hotel", pluit, :deep))
+    lead.send(confirming(lead, ani, hotel))
+    lead.send(Server.pairs.dissolve(Seen.of(lead.send(Server.pairs.of_well(ani))[0])))
+    expect [ani, hotel].map(code => lead.send(Server.visits.history(code))[0].what)
+      == ["Pair with W-002 dissolved", "Pair with W-001 dissolved"]
+  })
+}
+
 // ## Through the page
 
 test "the lead confirms the suggested pair, and the sheet has it by its codes" with test_tabs {
@@ -175,6 +208,36 @@ test "each suggestion says how many more pairs its neighborhood needs" with test
       "Ancol has all its pairs, so any more are spares",
       "Penjaringan needs 4 more",
       "Pluit needs 1 more",
+    ]
+  })
+}
+
+test "two suggestions in one neighborhood count as two, and say when each owner agreed"
+    with test_tabs {
+  play(() => {
+    Study { lead, sari, pluit, .. } = start_study()
+    for depth in [Depth.shallow, :deep, :deep, :shallow] {
+      _ = recruit(sari, depth.label, pluit, depth)
+      wait(24h)
+    }
+
+    tab = lead.open_tab("/pairs")
+    expect tab.texts(css("h2")) == ["Ready to confirm 2", "Confirmed 0"]
+    expect tab.texts(css(".suggested .depth + span")) == [
+      "W-001 · agreed Mar 1", "W-002 · agreed Mar 2",
+      "W-004 · agreed Mar 4", "W-003 · agreed Mar 3",
+    ]
+  })
+}
+
+test "the sheet has every confirmed pair, with the depths of both its wells" with test_tabs {
+  play(() => {
+    tab = sample_study().lead.open_tab("/pairs")
+    tab.click("Download all")
+    expect tab.downloads()[0].text().lines()[1..] == [
+      "Ancol,North Jakarta,W-012,14,W-013,140,2027-03-01",
+      "Ancol,North Jakarta,W-014,16,W-015,110,2027-03-01",
+      "Pluit,North Jakarta,W-001,12,W-002,150,2027-03-01",
     ]
   })
 }

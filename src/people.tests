@@ -67,6 +67,25 @@ test "a lead can disable another, even the first, but not themselves" {
   })
 }
 
+test "a disabled account works again once it's enabled" {
+  play(() => {
+    (lead, (_, sari_id)) = (signed_in("lead"), invited("Sari"))
+    for is_disabled in [true, false] { lead.send(Server.people.set_disabled(sari_id, is_disabled)) }
+    expect signed_in("sari").send(Server.account.me()).name == "Sari"
+  })
+}
+
+test "canceling an invitation ends its link, and frees its name" {
+  play(() => {
+    (lead, since) = (signed_in("lead"), checkpoint())
+    lead.send(Server.people.invite("Sari", "wrong@example.com", :field_worker))
+    code = mailed_code("wrong", since)
+    lead.send(Server.people.withdraw(id_of(lead, "Sari")))
+    expect anonymous().send(Server.reset.set_password(code, "a-password")) fails _
+    expect invited("Sari").0.send(Server.account.me()).name == "Sari"
+  })
+}
+
 test "someone who is demoted can't get an address back by repeating a correction" {
   play(() => {
     (role, lower) = each(
