@@ -8,8 +8,11 @@ import ./account { signed_in }
 import ./main { play }
 import ./owners { Details }
 import ./people { invited }
-import ./scenes { Study, add_place, answer, details_of, list_owner, recruit, start_study, visiting }
+import ./scenes {
+  Study, add_place, answer, confirming, details_of, list_owner, recruit, start_study, visiting,
+}
 import ./visits { Visit }
+import ./rounds
 
 with scenarios
 
@@ -106,6 +109,47 @@ test "no route tells a researcher an owner's name" {
 
     // A list that was in order of names would give this one a different place in each world.
     _ = list_owner(sari, "Made", pluit, :shallow)
+  })
+}
+
+// Those owners never agree, so the routes for pairs and for waiting have nothing to send about
+// them.
+test "no route gives away an owner who is paired, suggested or waiting" {
+  set_time_limit(5m)
+  two_worlds.run(play, worlds => {
+    Study { lead, sari, .. } = start_study()
+    (rini, ancol) = (invited("Rini", :researcher).0, add_place(lead, "Ancol", 3))
+    for (name, other) in [("Ani", "Yanti"), ("Joko", "Bayu"), ("Wati", "Dewi")] {
+      _ = worlds.secretly_either(
+        owner: sari,
+        outsiders: [rini],
+        () => sari.post_call(Server.owners.add(details_of(name, ancol, :shallow))),
+        () => sari.post_call(Server.owners.add(details_of(other, ancol, :shallow))),
+      )
+    }
+
+    for code in ["W-001", "W-002", "W-003"] { answer(sari, code, :agreed) }
+    lead.send(confirming(lead, "W-001", recruit(sari, "Hotel", ancol, :deep)))
+    _ = recruit(sari, "Mall", ancol, :deep)
+    expect lead.send(Server.rounds.waiting()).size == 1
+  })
+}
+
+test "a field worker's own round doesn't depend on where a colleague's owner lives" {
+  set_time_limit(5m)
+  two_worlds.run(play, worlds => {
+    Study { sari, budi, pluit, .. } = start_study()
+    _ = list_owner(budi, "Hotel", pluit, :deep)
+    far_off = details_of("Ani", pluit, :shallow)
+    _ = worlds.secretly_either(
+      owner: sari,
+      outsiders: [budi],
+      () => sari.post_call(Server.owners.add(far_off)),
+      () => sari.post_call(Server.owners.add(Details { ..far_off, address: "Jl. Hotel 1" })),
+    )
+
+    // Listing someone at the same address mustn't be a way to test a guess either.
+    _ = budi.post_call(Server.owners.add(far_off))
   })
 }
 
