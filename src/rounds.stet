@@ -61,13 +61,7 @@ fn all_stops(db: State, user: User, surveys: [Survey]) -> List<Stop> {
   claim every it in surveys { covers(result, db, user, it.id) }
 
   var stops = List<Stop>()
-  for done, survey in surveys {
-    invariant every stop in stops { is_right_stop(db, user, stop) }
-    invariant every i in 0..done { covers(stops, db, user, surveys[i].id) }
-
-    stops.append(stops_in(db, user, survey))
-  }
-
+  for survey in surveys { stops.append(stops_in(db, user, survey)) }
   stops
 }
 

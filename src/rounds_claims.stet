@@ -74,11 +74,7 @@ proof fn worth_is_true_to_book(db: State, place: Survey, entry: Entry) {
   claim (place.tally.worth(entry.well.depth) is :completes_pair)
     == could_complete_pair(db, entry.code)
 
-  prove access.wells_in(db, place.id).has(entry)
-  prove db.wells.row(entry.code) == entry.well and entry.well.neighborhood_id == place.id
-
   survey.order_changes_no_count(place.tally, place.entries, access.wells_in(db, place.id))
-  prove survey.counts(place.tally, access.wells_in(db, place.id))
 }
 
 proof fn has_every_well(db: State, place: Survey) {

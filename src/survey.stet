@@ -10,20 +10,23 @@ pub data Entry { code: Text, well: Well }
 pub type Survey {
   pub readonly id: Text,
   pub readonly neighborhood: Neighborhood,
-  pub readonly entries: List<Entry>,  // The oldest answer is first.
+  pub readonly entries: List<Entry>,
   pub readonly tally: Tally,
 
   // The pairs to suggest to the lead, each as a shallow well and a deep one. Those who have waited
   // longest are matched first.
   pub readonly matches: List<(Entry, Entry)>,
 }
+  // It has only this neighborhood's wells, once each.
   claim @entries.all_distinct(entry => entry.code)
   claim every entry in @entries { entry.well.neighborhood_id == @id }
+  // The oldest answer is first.
   claim every i, earlier in @entries {
     every j, later in @entries {
       if i < j { earlier.well.consent_since <= later.well.consent_since }
     }
   }
+  // The tally counts those wells.
   claim @tally.needed == @neighborhood.pairs_needed and counts(@tally, @entries)
   // The two lines are matched from their fronts, until one runs out.
   claim @matches.size == min(line(@entries, :shallow).size, line(@entries, :deep).size)

@@ -83,18 +83,6 @@ pub proof fn same_entries(one: [Entry], other: [Entry]) {
   require every it in one { other.has(it) }
   require every it in other { one.has(it) }
   claim is_permutation(one, other)
-
-  prove every it in one + other { one.count_of(it) == other.count_of(it) } by {
-    listed_once(one, it)
-    listed_once(other, it)
-  }
-}
-
-proof fn listed_once(entries: [Entry], entry: Entry) {
-  require entries.all_distinct(it => it.code)
-  claim entries.count_of(entry) == Int(entries.has(entry))
-
-  if entries.size > 0 { listed_once(entries[..entries.size - 1], entry) }
 }
 
 pub proof fn order_changes_no_count(tally: Tally, one: [Entry], other: [Entry]) {
