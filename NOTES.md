@@ -38,9 +38,9 @@ Nobody gets an account without an invitation, and a visitor sees nothing.
 - Only the assigned field worker and the lead see an owner's address.
 - Only they record that owner's answer, or change their entry.
 - Only the lead hands an owner to someone else.
-- Only an owner who has agreed can withdraw.
+- Only an owner who has agreed can withdraw, and they always can.
 - Nobody rewrites an owner's history.
-- Every well is in a neighborhood of the study.
+- Every well is in a neighborhood of the study, and has an address.
 
 ### Visits
 - Visits that could complete a pair come before all others. A visit could complete a pair if a yes would give the neighborhood one more of the pairs that it needs, beyond those that its willing owners already make.

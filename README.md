@@ -24,19 +24,41 @@ These hold for every mutation, and are also checked as each change is saved (src
 - Only an owner who has agreed can withdraw.
 - No line of a history is changed, or removed while its well is in the book.
 - No well is put in a neighborhood that doesn't exist, and no neighborhood that has wells is removed.
+- Every well has an address. Each address and each line of a history is saved under its own well, and is removed with it.
+- Only a lead sets someone else's name.
 
-These are proved of one function each:
-- A withdrawal that's saved takes both wells out of their pair, and changes nobody else's answer. That it's accepted is only tested.
-- A saved address or history can only be opened in one place, which opens it for a lead or the assigned field worker, and for nobody else. That it's saved under the right well, and what the queries do with it, are only tested.
-- The check on a new pair accepts just those whose wells are willing, free, neighbors and of different depths.
-- A visit counts as completing a pair just when a yes would add a needed one, and the sort puts all such visits first. The counts and depths that are passed to this are only tested.
+The rest are proved of particular functions.
 
-The proofs trust Stet's store and its sign-in.
+**Withdrawals** (src/visits.stet)
+- An owner who has agreed can always withdraw, if their field worker or a lead records it from an up-to-date entry, with no return visit. Neither the mutation nor the rules above can refuse it. That the page sends such a call, and that a change to the pair doesn't put an entry out of date, are only tested.
+- Afterward no pair uses their well. Their partner loses only the pair, and no other well changes.
+
+**Waiting and suggestions** (src/survey.stet and src/survey_claims.stet)
+- A neighborhood's counts of pairs, willing owners and undecided owners are those of its wells in the book, each counted once.
+- Its willing, unpaired owners stand in a line for each depth, by the saved time of their yes. The suggested pairs match the two lines from the front, and just those who are left over are marked as waiting. That the right time is saved is only tested.
+- So a willing owner with no free counterpart is always marked, no two who could pair are both waiting, and nobody waits behind someone who agreed later. Each suggestion is a pair that the rules allow, and no well is in two.
+- The check on a new pair accepts just those whose wells are willing, free, neighbors and of different depths. That the lead's confirmation then goes through is only tested.
+
+Those stop at one card, and at one neighborhood's suggestions and waiting owners. That the lists leave none of them out is only tested.
+
+**Visits** (src/rounds.stet)
+- A round has everyone who has yet to answer and is that user's to visit, and nobody else.
+- A visit counts as completing a pair just when a yes would add a needed one, by the wells in the book, and all such visits come first.
+- The sort puts spares last, and within each group, return visits that are due first and later ones last. Which visits it's told are spares, and the date that it's given, are only tested.
+
+**Secrets** (src/access.stet and src/privacy.stet)
+- A saved address or history can only be opened in one place, which opens it for a lead or the assigned field worker, and for nobody else. Nobody else's correction is accepted.
+- For anyone else, changing an owner's address, phone or directions, or adding or changing a line of their history, makes no difference to any reply or refusal from the nine queries that src/privacy.stet lists. A round isn't among those, and nor is a mutation. This says nothing of timing, or of a copy that a mutation might save elsewhere.
+- The summary of a well that a researcher gets doesn't depend on its owner's name.
+
+The proofs trust Stet's store and its sign-in. They're about calls that return, so they don't rule out a panic or a full disk.
 
 ## What's only tested
-- That no reply gives an address or a note to anyone else, or an owner's name to a researcher. Tests change each secret and compare what outsiders get from every route.
-- Who is marked as waiting, which pairs are suggested, and the rest of the order of visits.
-- Who may manage accounts, and to whom an owner may be assigned.
+- That no other route gives away an address or a note, and that none gives a researcher an owner's name. Tests change each secret and compare what outsiders get from every route.
+- That repeating a correction doesn't bring an address back after a handover, a change of role or a removal.
+- That dates and times are Jakarta's, on the screens and in the sheet.
+- The rest of the order of visits, and which answers may follow a refusal or a withdrawal.
+- Who may manage accounts, to whom an owner may be assigned, and that names and codes aren't used twice.
 - Races, screens that are out of date, lost replies, crashes, and a book of 2,000 wells.
 - Everything on the page. It needs a connection to save, and a form that's open keeps its typing until then.
 

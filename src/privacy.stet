@@ -111,5 +111,6 @@ pub fn history_is_hidden(
 // A name isn't a private row, so this doesn't stop a query from taking one straight from its well.
 pub proof fn a_summary_tells_a_researcher_no_name(user: User, entry: Entry, other: OwnerName) {
   require roles.with_rank(user.role) is :researcher
-  claim Summary(user, entry) == Summary(user, Entry { ..entry, well: Well { ..entry.well, owner: other } })
+  claim Summary(user, entry)
+    == Summary(user, Entry { ..entry, well: Well { ..entry.well, owner: other } })
 }

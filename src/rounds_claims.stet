@@ -21,8 +21,8 @@ spec fn is_to_visit(db: State, user: User, code: Str) -> Bool {
   db.wells.row(code)?.consent == :undecided and access.is_entrusted(db, user, code)
 }
 
-// The owner has yet to answer, and the stop is in the right group. It's also this user's to make,
-// and has that owner's own address.
+// The owner has yet to answer, and the stop says truly whether it could complete a pair. It's also
+// this user's to make, and has that owner's own address.
 spec fn is_right_stop(db: State, user: User, stop: Stop) -> Bool {
   opaque
 
