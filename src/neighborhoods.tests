@@ -47,6 +47,7 @@ test "the study can't have two neighborhoods of one name, however it's typed" {
     _ = add_place(lead, "Kapuk Muara", 2)
     expect add_place(lead, " kapuk  MUARA ", 1) fails e
       and e.message.starts_with("The study already has a neighborhood with that name.")
+    expect add_place(lead, "Kapuk\u{a0}Muara", 1) fails e and e.field == "name"
     elsewhere = Plan { name: "Kapuk Muara", city: :west, pairs_needed: 1 }
     expect lead.send(Server.neighborhoods.add(elsewhere)) fails e and e.field == "name"
   })

@@ -138,3 +138,11 @@ test "nobody gets a colleague's name, but an invitation can be sent again" {
     expect lead.send(Server.people.list()).size == 3
   })
 }
+
+test "a character that doesn't show is no way to get a colleague's name" {
+  play(() => {
+    (_, (budi, _)) = (invited("Sari"), invited("Budi"))
+    posing: UserName = each("Sari\u{200b}", "Sa\u{ad}ri", "Study\u{a0}lead", "Study\tlead")
+    expect budi.send(Server.account.rename(Edit.of("Budi", posing))) fails e and e.field == "name"
+  })
+}
