@@ -1,6 +1,7 @@
-import calls { ExportCall }
+import calls { Edit, ExportCall }
 import test_tabs { css }
 import server/scenarios { becomes_true }
+import ./account { UserName }
 import ./main { play }
 import ./owners
 import ./people { id_of, invited }
@@ -73,5 +74,20 @@ test "the old worker can't get the address back by repeating a correction" {
     expect correction_shows_address(sari, code, pluit)
     lead.send(assigning(code, "Sari", id_of(lead, "Budi")))
     expect not correction_shows_address(sari, code, pluit)
+  })
+}
+
+// No comparison of names can catch all that look alike, such as these, in Cyrillic and backwards.
+test "the lead can tell whom they're assigning to, whatever people call themselves" with test_tabs {
+  play(() => {
+    Study { lead, budi, pluit, .. } = start_study()
+    code = list_owner(lead, "Ani", pluit, :shallow)
+    posing: UserName = each("S\u{430}ri", "\u{202e}iraS")
+    _ = budi.send(Server.account.rename(Edit.of("Budi", posing)))
+    tab = lead.open_tab("/owners/{code}")
+    tab.click("Reassign")
+    choices = tab.texts(css("dialog option"))[1..]
+    expect choices.map(choice => Text(choice.cut(' ').0))
+      == ["lead@example.com", "sari@example.com", "budi@example.com"]
   })
 }
