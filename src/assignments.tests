@@ -20,7 +20,7 @@ test "the address goes with the owner, and leaves the old worker's open screen" 
     (office, old_screen) = (lead.open_tab("/owners/{code}"), sari.open_tab("/owners/{code}"))
     expect old_screen.is_visible("Jl. Ani 1") and not old_screen.is_visible("Reassign")
     office.click("Reassign")
-    office.type("Assign to", "Budi (0 owners)")
+    office.type("Assign to", "budi@example.com · Budi (0 owners)")
     office.click("Assign")
     expect office.is_visible("Assigned to Budi")
     expect becomes_true(15s, () => not old_screen.is_visible("Jl. Ani 1"))
@@ -39,8 +39,12 @@ test "the lead sees that a leaver still has owners, and hands them all on" with 
     tab.click("2 owners to reassign")
     tab.click(css("thead input[type=checkbox]"))
     tab.click("Assign selected")
-    expect tab.texts(css("dialog option")) == ["Choose…", "Study lead (1 owner)", "Budi (0 owners)"]
-    tab.type("Assign to", "Budi (0 owners)")
+    expect tab.texts(css("dialog option")) == [
+      "Choose…",
+      "lead@example.com · Study lead (1 owner)",
+      "budi@example.com · Budi (0 owners)",
+    ]
+    tab.type("Assign to", "budi@example.com · Budi (0 owners)")
     tab.click("Assign")
     expect budi.send(Server.owners.list()).map(card => card.worker)
       == ["Budi", "Budi", "Study lead"]

@@ -1,9 +1,22 @@
 // Comparing names as a reader would.
 import unicode
 
-// Capitals and spaces don't tell names apart.
+// Capitals, spaces, a letter's style and characters that don't show don't tell names apart.
 pub fn are_same(one: Str, other: Str) -> Bool { key_of(one) == key_of(other) }
 
-fn key_of(name: Str) -> Text { unicode.name_key(name).replace(" ", "") }
+fn key_of(name: Str) -> Text {
+  var key = ""
+  for character in unicode.nfkd(name).chars {
+    if leaves_a_mark(character) { key.push_char(character) }
+  }
+
+  unicode.name_key(key)
+}
+
+fn leaves_a_mark(character: Char) -> Bool {
+  not (character.is_space()
+    or unicode.is_default_ignorable(character)
+    or unicode.category(character) is :control)
+}
 
 expect are_same("Kali Baru", "kalibaru ") and not are_same("Kapuk", "Kapuk Muara")

@@ -24,9 +24,10 @@ pub view AssignDialog(chosen: List<Assignment>, on.close) {
         "Assign to"
         <select name="worker_id" required>
           <option value="">"Choose…"</option>
+          // People choose their own names, so the address goes first, where no name can hide it.
           for person in (@everyone else []) if person.may_take_owners {
             <option value={person.id}>
-              "{person.name} ({person.owner_count.with_noun("owner", "owners")})"
+              "{person.email} · {person.name} ({person.owner_count.with_noun("owner", "owners")})"
             </option>
           }
         </select>
