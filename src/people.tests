@@ -1,6 +1,6 @@
 import calls { Edit }
 import test_tabs { css }
-import server/scenarios { TestClient, anonymous, checkpoint }
+import server/scenarios { TestClient, anonymous, checkpoint, start }
 import ./account { mailed_code, signed_in }
 import ./main { play }
 import ./people
@@ -144,5 +144,13 @@ test "a character that doesn't show is no way to get a colleague's name" {
     (_, (budi, _)) = (invited("Sari"), invited("Budi"))
     posing: UserName = each("Sari\u{200b}", "Sa\u{ad}ri", "Study\u{a0}lead", "Study\tlead")
     expect budi.send(Server.account.rename(Edit.of("Budi", posing))) fails e and e.field == "name"
+  })
+}
+
+test "a lead whom the settings add later doesn't get a colleague's name" {
+  play(() => {
+    for name in ["second", "third"] { start(["ADMIN_EMAIL={name}@example.com"]) }
+    expect signed_in("third").send(Server.people.list()).map(person => person.name)
+      == ["Study lead", "Study lead 2", "Study lead 3"]
   })
 }
