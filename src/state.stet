@@ -7,6 +7,7 @@ import server/private_rows { Private }
 import server/saved_state { Tx }
 import server/store
 import ../share/terms { Note }
+import ./names { are_same }
 import ./roles
 import ./rows { Contact, Event, Happening, Neighborhood, UserName, Well }
 
@@ -45,6 +46,11 @@ pub const store_options: saved_state.Options = saved_state.Options {
     // This lets a lead who leaves be removed by another.
     top_role: roles.rank(:lead),
   },
+}
+
+// How many people on the team go by this name.
+pub fn State.bearers(self, name: Str) -> Int {
+  @names.all().values().count(other => are_same(other, name))
 }
 
 pub fn State.add_to_history(

@@ -93,6 +93,16 @@ test "only the lead can set someone else's name" {
   expect lead_may(book => book.names.put("sari", "Sari"))
 }
 
+test "nobody is given a colleague's name" {
+  other_name: UserName = each("Sari", "SARI ", "Sarina")
+  is_allowed = lead_may(book => {
+    book.names.put("sari", "Sari")
+    book.names.put("budi", other_name)
+  })
+
+  expect is_allowed == (other_name == "Sarina")
+}
+
 test "only the lead plans neighborhoods" {
   larger = Neighborhood { ..pluit, pairs_needed: 9 }
   expect lead_may(book => book.neighborhoods.put("pluit", larger))

@@ -18,6 +18,11 @@ pub State is saved_state.Stored {
       tx.keeps_rule("only the lead can set someone else's name", is_lead or only_own_name)
     proved require kept_names
 
+    // This isn't an invariant, since an older release may have saved a name twice.
+    are_distinct =
+      names.all_new_values(before.names, name => name, name => after.bearers(name) == 1)
+    tx.guard_rule("nobody is given a colleague's name", are_distinct)
+
     same_plans = neighborhoods.all_changes(before.neighborhoods, (_, _, _) => false)
     kept_plans = tx.keeps_rule("only the lead plans neighborhoods", is_lead or same_plans)
     proved require kept_plans
