@@ -62,4 +62,5 @@ Nobody gets an account without an invitation, and a visitor sees nothing.
 - Owners can only be assigned to a field worker or a lead who has accepted their invitation and isn't disabled. Someone who leaves keeps their owners until the lead hands them on, and the Team screen flags that.
 - The lead can remove an entry that isn't in a pair. Its address and its whole history go with it.
 - Nobody on the team can take, or be invited under, a colleague's name. Here and for neighborhoods, capitals, spaces, a letter's style and characters that don't show make no difference.
+- A lead whom the server's settings add is called Study lead, or Study lead 2 and so on if that's taken, until they give their name.
 - Two names can still look alike, as with a Cyrillic letter, so the lead picks whom to assign to by their email address.

@@ -21,8 +21,20 @@ pub fn add_first_lead() {
     "ADMIN_PASSWORD",
     database,
     roles.rank(:lead),
-    (draft, lead) => { draft.state.names.insert(lead.id, "Study lead") },
+    (draft, lead) => {
+      draft.state.names.insert(lead.id, unused_lead_name(draft.state))
+    },
   )
+}
+
+fn unused_lead_name(db: State) -> UserName {
+  var name: UserName = "Study lead", number = 1
+  while db.bearers(name) > 0 {
+    number += 1
+    name = "Study lead {number}"
+  }
+
+  name
 }
 
 pub data Person {
