@@ -115,6 +115,20 @@ test "nobody gets a removed owner's address back by repeating a correction" {
   })
 }
 
+test "a correction that changed nothing can't bring back a removed owner's address either" {
+  play(() => {
+    Study { lead, sari, pluit, .. } = start_study()
+    (code, was) = (list_owner(sari, "Ani", pluit, :shallow), details_of("Ani", pluit, :shallow))
+    (repeater, saving) = (
+      sari.with_header("idempotency-key", "no-change"),
+      Server.owners.correct(code, Edit.of(was, was)),
+    )
+    expect repeater.post_call(saving).contains(was.address)
+    lead.send(Server.owners.remove(Seen.of(card_of(lead, code).well)))
+    expect not repeater.post_call(saving).contains(was.address)
+  })
+}
+
 // ## Through the page
 
 test "a field worker lists an owner, is told of a mistake, and later corrects the entry"
