@@ -3,7 +3,7 @@
 import calls
 import unicode
 import server/backend { User }
-import server/members { Member }
+import server/members { Member, Members }
 import server/private_rows { Private }
 import ./roles
 import ./rows { Contact, Event, Neighborhood, Well }
@@ -82,6 +82,13 @@ pub fn owner_name(user: User, well: Well) -> Text? {
 // Someone who has become a researcher loses their owners, even before those are handed on.
 pub fn may_work_on(user: User, well: Well) -> Bool {
   is_lead(user) or (does_field_work(user) and well.worker_id == user.id)
+}
+
+// This owner's field worker and every lead, even those whose accounts are disabled for now.
+pub fn entrusted_ids(team: Members, well: Well) -> List<Text> {
+  team.list().items
+    .filter(member => member.id == well.worker_id or member.role >= roles.rank(:lead))
+    .map(member => copy member.id)
 }
 
 pub fn entry_to_work_on(db: State, user: User, code: Str) -> Entry {

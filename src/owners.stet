@@ -93,9 +93,8 @@ export mutation correct(
 
 // This is for a duplicate, or for an owner who asks to be taken out of the book.
 export mutation remove(lead: Staff, edit db: State, edit tx: Tx, seen: Seen<Summary>) {
-  user = User.of_staff(lead)
   entry = access.entry(db, seen.value.code)
-  seen.check_unchanged(Summary(user, entry))
+  seen.check_unchanged(Summary(User.of_staff(lead), entry))
   if entry.well.pairing is not none {
     fail calls.invalid(
       "This well is in a pair. Dissolve that, or record a withdrawal, before you remove it."
@@ -103,9 +102,7 @@ export mutation remove(lead: Staff, edit db: State, edit tx: Tx, seen: Seen<Summ
   }
 
   // The reply to a correction has the address, and is kept in case that call is sent again.
-  for event in access.history(db, user, entry.code) {
-    if event.what is :corrected { tx.withhold_stored_responses(event.user_id) }
-  }
+  for id in access.entrusted_ids(tx.members, entry.well) { tx.withhold_stored_responses(id) }
 
   _ = db.history.remove_range(:under(entry.code))
   db.contacts.remove(entry.code)
