@@ -204,3 +204,18 @@ test "the lead removes a duplicate, and its code isn't used again" with test_tab
     expect tab.is_visible("That well isn't in the book.")
   })
 }
+
+test "the warning shows an owner who has withdrawn, though others' names begin with theirs"
+    with test_tabs {
+  play(() => {
+    Study { sari, budi, pluit, .. } = start_study()
+    answer(sari, recruit(sari, "Ibu Siti", pluit, :shallow), :withdrew)
+    for name in ["Aminah", "Rahma", "Fatimah", "Hajar"] {
+      _ = list_owner(sari, "Ibu Siti {name}", pluit, :shallow)
+    }
+
+    tab = budi.open_tab("/owners/new?neighborhood={pluit}")
+    tab.type("Owner's name", each("Ibu Siti", "ibu  siti "))
+    expect tab.texts(css(".namesakes .badge")).first() == "Withdrawn"
+  })
+}
