@@ -219,3 +219,26 @@ test "the warning shows an owner who has withdrawn, though others' names begin w
     expect tab.texts(css(".namesakes .badge")).first() == "Withdrawn"
   })
 }
+
+type Neighbor { has_same_name: Bool, has_refused: Bool }
+
+test "the warning has every similar name, and those that matter most come first" (
+  neighbors: [Neighbor; 6],
+) with test_tabs {
+  set_time_limit(5m)
+  play(() => {
+    Study { sari, budi, pluit, .. } = start_study()
+    for it in neighbors {
+      code =
+        list_owner(sari, if it.has_same_name { "Siti" } else { "Siti Aminah" }, pluit, :shallow)
+      if it.has_refused { answer(sari, code, :refused) }
+    }
+
+    tab = budi.open_tab("/owners/new?neighborhood={pluit}")
+    tab.type("Owner's name", "Siti")
+    tab.click("Show all 6")
+    (names, badges) = (tab.texts(css(".namesakes a")), tab.texts(css(".namesakes .badge")))
+    shown = List.filled_by(names.size, i => (names[i] == "Siti", badges[i] == "Refused"))
+    expect shown == neighbors.map(it => (it.has_same_name, it.has_refused)).sorted().reversed()
+  })
+}
