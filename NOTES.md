@@ -50,6 +50,7 @@ Nobody gets an account without an invitation, and a visitor sees nothing.
 ## Other rules
 - A neighborhood needs from 0 to 99 pairs. No two have the same name, and one can only be removed while it has no wells.
 - An owner is assigned to whoever lists them. Each well gets a code, such as W-014, which is never used again.
+- Whoever lists an owner is warned of similar names in that neighborhood, but isn't stopped. The same name is shown first, and otherwise those who have said no.
 - A paired well can't be changed between deep and shallow, or moved to another neighborhood, until its pair is dissolved.
 - Someone who is made a researcher loses sight of their owners at once.
 - Dates and times are Jakarta's, wherever the reader is.
