@@ -145,3 +145,13 @@ test "a withdrawal is saved whole or not at all, even if the server crashes or i
       or (not is_acknowledged and standings is (:paired, :paired))
   })
 }
+
+test "a phone number that's typed for a new owner is still there after a reload" with test_tabs {
+  play(() => {
+    tab = start_study().sari.open_tab("/owners/new")
+    tab.type("Owner's name", "Ani")
+    tab.type("Phone (optional)", "0812-555")
+    tab.reload()
+    expect tab.value("Phone (optional)") == "0812-555"
+  })
+}
