@@ -155,3 +155,38 @@ test "a phone number that's typed for a new owner is still there after a reload"
     expect tab.value("Phone (optional)") == "0812-555"
   })
 }
+
+// One field that the page doesn't store is enough to empty a whole form.
+test "all that's typed about an owner can be saved after a reload or a closed tab" with test_tabs {
+  play(() => {
+    Study { sari, pluit, .. } = start_study()
+    _ = list_owner(sari, "Joko", pluit, :shallow)
+    (address, button, code) =
+      each(("/owners/new", "Add to the book", "W-002"), ("/owners/W-001/edit", "Save", "W-001"))
+    var tab = sari.open_tab(address)
+    tab.type("Neighborhood", "Pluit, North Jakarta")
+    tab.type("Owner's name", "Hotel")
+    tab.click("Deep")
+    tab.type("Depth in meters (optional)", "120")
+    tab.type("Address", "Gang Tuna 7")
+    tab.type("Phone (optional)", "0812-555")
+    tab.type("Directions (optional)", "Green gate")
+    if each(true, false) {
+      tab.reload()
+    } else {
+      tab.close()
+      tab = sari.open_tab(address)
+    }
+
+    tab.click(button)
+    expect sari.send(Server.owners.one(code)).details == owners.Details {
+      owner: "Hotel",
+      neighborhood_id: pluit,
+      depth: :deep,
+      meters: 120,
+      address: "Gang Tuna 7",
+      phone: "0812-555",
+      directions: "Green gate",
+    }
+  })
+}
