@@ -120,7 +120,8 @@ view OwnerFields(edit details: Draft<Details>, places: List<Listed>, listed: Lis
       required
       autocomplete="off"
     />
-    <Field label="Phone (optional)" type="tel" value={edit @details.phone} autocomplete="off"/>
+    // With `type="tel"`, the page wouldn't keep this form's typing through a reload.
+    <Field label="Phone (optional)" inputmode="tel" value={edit @details.phone} autocomplete="off"/>
     <label>"Directions (optional)" <textarea value={edit @details.directions}></textarea></label>
   </div>
 }
