@@ -1,6 +1,8 @@
+import calls { Seen }
 import test_tabs { css }
 import server/scenarios { TestClient, wait }
 import ./main { play }
+import ./neighborhoods
 import ./owners { Details }
 import ./people { invited }
 import ./sample_study { sample_study }
@@ -216,5 +218,23 @@ test "a long group shows its first twelve visits, and the rest on request" with 
     expect tab.count(css(".stop")) == 12
     tab.click("Show all 13")
     expect tab.count(css(".stop")) == 13
+  })
+}
+
+test "the visits aren't hidden by a choice of neighborhood that has since been removed"
+    with test_tabs {
+  play(() => {
+    Study { lead, sari, pluit, .. } = start_study()
+    _ = list_owner(sari, "Ani", pluit, :shallow)
+    _ = recruit(sari, "Hotel", pluit, :deep)
+    ancol = add_place(lead, "Ancol", 1)
+    tab = sari.open_tab("/visits?neighborhood={ancol}")
+    expect tab.is_visible("Nobody to visit")
+    lead.send(
+      Server.neighborhoods.remove(ancol, Seen.of(lead.send(Server.neighborhoods.one(ancol)).plan))
+    )
+    if each(false, true) { tab.reload() } else { wait(10s) }
+    expect tab.texts(css("h2")) == ["Could complete a pair 1", "Waiting 1"]
+    expect tab.address() == "/visits"
   })
 }
