@@ -238,3 +238,19 @@ test "the visits aren't hidden by a choice of neighborhood that has since been r
     expect tab.address() == "/visits"
   })
 }
+
+test "whatever the address says, the visits are those of the neighborhood in the picker"
+    with test_tabs {
+  play(() => {
+    Study { lead, sari, pluit, .. } = start_study()
+    ancol = add_place(lead, "Ancol", 1)
+    _ = (list_owner(sari, "Ani", pluit, :shallow), list_owner(sari, "Joko", ancol, :shallow))
+    choice = each(pluit, ancol, "", "Pluit", pluit.first_bytes(20), "{ancol}0")
+    tab = sari.open_tab("/visits?neighborhood={choice}")
+    picked = tab.value("Neighborhood")
+    expect picked == if choice == pluit or choice == ancol { choice } else { "" }
+    stops = sari.send(Server.rounds.mine()).stops.map(stop => stop.card.well)
+    expect tab.texts(css(".stop h3"))
+      == stops.filter(well => picked == "" or well.neighborhood_id == picked).map(well => well.name)
+  })
+}
