@@ -19,6 +19,13 @@ view VisitsScreen(edit neighborhood: Text = "") at "/visits" in Shell {
   live stops = @round.stops.filter(stop => is_chosen(stop.card.well.neighborhood_id, @neighborhood))
   var recording: Card? = none
 
+  // The address may name a neighborhood that has been removed, which would hide every visit.
+  task show_all {
+    run while not @neighborhood.is_empty() and not @places.any(place => place.id == @neighborhood)
+
+    @neighborhood = ""
+  }
+
   <title>"Visits"</title>
   <header>
     <hgroup>
