@@ -1,3 +1,3 @@
 #!/bin/sh
 # Runs a study far larger than we expect through the built server.
-exec python3 "$(dirname "$0")/support/large_study.py" "$PROGRAM"
+exec python3 -B "$(dirname "$0")/support/large_study.py" "$PROGRAM"
