@@ -15,4 +15,18 @@ with tempfile.TemporaryDirectory() as folder, running_server(folder) as lead:
         lead.call("visits/record", seen=seen, visit={"outcome": "not_home", "note": LONGEST_NOTE})
         seen["visit_count"] += 1
 
+    # These are all the queries that the screens for wells wait for.
+    for name in ["neighborhoods/list", "owners/list", "pairs/list", "rounds/waiting"]:
+        lead.call(name)
+    for name in ["neighborhoods/one", "pairs/in_place"]:
+        lead.call(name, id=place)
+    for name in ["owners/one", "pairs/of_well"]:
+        lead.call(name, code=code)
+    assert lead.call("visits/history", code=code)[0]["note"] == LONGEST_NOTE
     assert lead.call("rounds/mine")["stops"][0]["last_visit"]["note"] == LONGEST_NOTE
+
+    for outcome in ["agreed", "withdrew"]:
+        lead.call("visits/record", seen=seen, visit={"outcome": outcome})
+        seen = lead.call("owners/one", code=code)["card"]["well"]
+    lead.call("owners/remove", seen=seen)
+    assert lead.call("owners/list") == []
