@@ -61,6 +61,7 @@ Nobody gets an account without an invitation, and a visitor sees nothing.
 - After the visits that could complete a pair come those that could start one, and then those for spares. Within each group, a return visit that's due is first, and one for a later day is last. Otherwise the neighborhood that lacks the most pairs is first, and within it the owner who has had the fewest visits.
 - The list of waiting owners beside the visits leaves out neighborhoods that need no more pairs. Those owners are still marked as waiting everywhere else.
 - Owners can only be assigned to a field worker or a lead who has accepted their invitation and isn't disabled. Someone who leaves keeps their owners until the lead hands them on, and the Team screen flags that.
+- An owner's screen shows the latest 100 lines of their history, and earlier ones on request.
 - The lead can remove an entry that isn't in a pair. Its address and its whole history go with it.
 - Nobody on the team can take, or be invited under, a colleague's name. Here and for neighborhoods, capitals, spaces, a letter's style and characters that don't show make no difference.
 - A lead whom the server's settings add is called Study lead, or Study lead 2 and so on if that's taken, until they give their name.

@@ -53,6 +53,9 @@ claim every consent: Consent {
 
 claim Consent.agreed.after(:withdrew) == :withdrawn
 
+// How many lines of an owner's history are shown at first, and added each time that more are wanted.
+pub const history_lines = 100
+
 // A form shows the message that follows each `where`.
 pub type OwnerName = Text
   where not it.is_blank() and it.char_count() <= 80, "Enter a name of up to 80 characters."

@@ -5,6 +5,7 @@ import unicode
 import server/backend { User }
 import server/members { Member, Members }
 import server/private_rows { Private }
+import ../share/terms { Outcome }
 import ./roles
 import ./rows { Contact, Event, Neighborhood, Well }
 import ./state { State }
@@ -104,16 +105,26 @@ pub fn contact(db: State, user: User, code: Str) -> Contact? {
   open(db, user, try db.contacts.get(code))
 }
 
-// Gives the newest event first, and none to someone who may not see them.
-pub fn history(db: State, user: User, code: Str) -> List<Event> {
+// Gives the latest events, newest first, and none to someone who may not see them.
+pub fn history(db: State, user: User, code: Str, most: Size) -> List<Event> {
   claim if db.is_valid() and not is_entrusted(db, user, code) { result.is_empty() }
 
-  lines = db.history.all().under(code).reversed().values()
+  lines = db.history.all().under(code).reversed().limit(most).values()
   prove if db.is_valid() {
     every stored in lines { stored.owner == code }
   }
 
   lines.filter_map(stored => open(db, user, stored))
+}
+
+// This reads no further back than it has to, since a history may be of any length.
+pub fn last_visit(db: State, user: User, code: Str) -> (Outcome, Event)? {
+  for line in db.history.all().under(code).reversed() {
+    event = try open(db, user, line.value())
+    if event.what is :visited(outcome) { return (outcome, event) }
+  }
+
+  none
 }
 
 // Who may see an owner's address, and act for them. Claims use this in place of `may_work_on`.

@@ -26,7 +26,7 @@ pub type Query =
   | pairs_in(id: Text)
   | pairs_of(code: Text)
   | waiting
-  | history(code: Text)
+  | history(code: Text, most: Size)
 
 type Reply =
   | places(List<Listed>)
@@ -49,7 +49,7 @@ fn reply_to(user: User, db: State, query: Query) -> Reply {
     :pairs_in(id) => :pairs_in(pairs.in_place(user, db, id))
     :pairs_of(code) => :pairs_of(pairs.of_well(user, db, code))
     :waiting => :waiting(rounds.waiting(user, db))
-    :history(code) => :history(visits.history(user, db, code))
+    :history(code, most) => :history(visits.history(user, db, code, most: most))
   }
 }
 
@@ -101,7 +101,7 @@ pub fn history_is_hidden(
 ) -> ProofOnly<Bool> fails nothing {
   claim result
 
-  if not is_outsider(db, user, code) or query is :history(_) { return proof_only(true) }
+  if not is_outsider(db, user, code) or query is :history(_, _) { return proof_only(true) }
   before = outcome(() => reply_to(user, db, query))
   db.history.put((code, id), Private(code, other))
   after = outcome(() => reply_to(user, db, query))

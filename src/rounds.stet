@@ -99,17 +99,8 @@ fn stop_at(db: State, user: User, survey: Survey, entry: Entry) -> Stop? {
 }
 
 fn last_visit(db: State, user: User, code: Str) -> LastVisit? {
-  for event in access.history(db, user, code) {
-    if event.what is :visited(outcome) {
-      return LastVisit {
-        day: places.jakarta_date(event.at),
-        outcome: outcome.label,
-        note: event.note,
-      }
-    }
-  }
-
-  none
+  (outcome, event) = try access.last_visit(db, user, code)
+  LastVisit { day: places.jakarta_date(event.at), outcome: outcome.label, note: event.note }
 }
 
 fn in_order(stops: [Stop], today: time.Date) -> List<Stop> {

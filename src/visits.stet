@@ -107,12 +107,17 @@ fn check_return(day: time.Date, consent: Consent, today: time.Date) {
 
 pub data HistoryLine { at: Moment, what: Text, who: Text, note: Text }
 
-export query history(user: User, db: State, code: Text) -> List<HistoryLine> {
+export query history(
+  user: User,
+  db: State,
+  code: Text,
+  most: Size = terms.history_lines,
+) -> List<HistoryLine> {
   claim if db.is_valid() and not access.is_entrusted(db, user, code) {
     succeeds and result.is_empty()
   }
 
-  access.history(db, user, code).map(event => HistoryLine {
+  access.history(db, user, code, most).map(event => HistoryLine {
     at: event.at,
     what: describe(db, event.what),
     who: account.name_of(db, event.user_id),

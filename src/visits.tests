@@ -157,3 +157,18 @@ test "an owner who has refused or withdrawn may think it over again" {
     }
   })
 }
+
+test "a long history shows its latest hundred lines, and the rest on request" with test_tabs {
+  play(() => {
+    Study { sari, pluit, .. } = start_study()
+    code = list_owner(sari, "Ani", pluit, :shallow)
+    for _ in 0..100 { answer(sari, code, :not_home) }
+    answer(sari, code, :agreed)
+    tab = sari.open_tab("/owners/{code}")
+    latest = tab.texts(css(".history strong"))
+    expect latest.size == 100 and latest[0] == "Agreed"
+    tab.click("Show earlier")
+    expect tab.texts(css(".history strong")) == latest + ["Nobody home", "Listed"]
+    expect not tab.is_visible("Show earlier")
+  })
+}

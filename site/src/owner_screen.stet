@@ -4,6 +4,7 @@ import icons { Icon }
 import locale
 import router
 import widgets/dialog
+import ../../share/terms { history_lines }
 import ../../src/account
 import ../../src/assignments { Assignment }
 import ../../src/cards { Card, Summary }
@@ -16,10 +17,10 @@ import ./pair_parts { PairList }
 import ./visit_dialog { RecordButton, VisitDialog }
 import ./well_parts { ContactLines, DepthTag, StandingBadge }
 
-view OwnerScreen(code: Text) at "/owners/{code}" in Shell {
+view OwnerScreen(code: Text, edit lines: Size = history_lines) at "/owners/{code}" in Shell {
   live me = await Server.account.me()
   live page = await Server.owners.one(code)
-  live history = await Server.visits.history(code)
+  live history = await Server.visits.history(code, most: @lines)
   live options = await Server.pairs.of_well(code)
   live card = @page.card
   live well = @card.well
@@ -67,7 +68,9 @@ view OwnerScreen(code: Text) at "/owners/{code}" in Shell {
       <AddressBox details={@page.details}/>
       <WorkerLine card={@card} may_assign={@me.is_lead}/>
     </section>
-    if not @history.is_empty() { <History lines={@history}/> }
+    if not @history.is_empty() {
+      <History lines={@history} may_have_more={@history.size == @lines} on.more={@lines += history_lines}/>
+    }
   </div>
 }
 
@@ -123,7 +126,7 @@ view WorkerLine(card: Card, may_assign: Bool) {
   }
 }
 
-view History(lines: List<HistoryLine>) {
+view History(lines: List<HistoryLine>, may_have_more: Bool, on.more) {
   <section>
     <h2>"History"</h2>
     <ol class="history">
@@ -135,5 +138,6 @@ view History(lines: List<HistoryLine>) {
         </li>
       }
     </ol>
+    if may_have_more { <button on.click={on.more()}>"Show earlier"</button> }
   </section>
 }
