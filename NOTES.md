@@ -38,6 +38,7 @@ Nobody gets an account without an invitation, and a visitor sees nothing.
 - Only the assigned field worker and the lead see an owner's address.
 - Only they record that owner's answer, or change their entry.
 - Only the lead hands an owner to someone else.
+- An owner is listed with no answer. Their answer, and its date, only change at a visit that's in their history.
 - Only an owner who has agreed can withdraw, and they always can.
 - Nobody rewrites an owner's history.
 - Every well is in a neighborhood of the study, and has an address.

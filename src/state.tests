@@ -17,8 +17,12 @@ fn willing(depth: Depth, worker_id: Str) -> Well {
   }
 }
 
-fn event_with(note: Note) -> Private<Event> {
-  Private("deep2", Event { at: Moment.epoch(), user_id: "sari", what: :listed, note })
+fn unasked(depth: Depth, worker_id: Str) -> Well {
+  Well { ..willing(depth, worker_id), consent: :undecided }
+}
+
+fn event_with(note: Note, code: Str = "deep2") -> Private<Event> {
+  Private(code, Event { at: Moment.epoch(), user_id: "sari", what: :listed, note })
 }
 
 fn contact_for(code: Str, phone: Str = "") -> Private<Contact> {
@@ -36,12 +40,14 @@ fn unlist(edit book: State, code: Str) {
   book.contacts.remove(code)
 }
 
-// Sari has two deep wells, and Budi has two shallow ones. The first of each are a pair.
+// Sari has two deep wells, and Budi has two shallow ones. The first of each are a pair. Sari has a
+// shallow one too.
 fn sample_book() -> State {
   var book = State {}
   for id in ["pluit", "ancol"] { book.neighborhoods.put(id, pluit) }
   for code in ["deep1", "deep2"] { list(edit book, code, willing(:deep, "sari")) }
   for code in ["shallow1", "shallow2"] { list(edit book, code, willing(:shallow, "budi")) }
+  list(edit book, "shallow3", willing(:shallow, "sari"))
   book.history.put(("deep2", "1"), event_with(""))
   pair(edit book, "deep1", "shallow1")
   book
@@ -65,7 +71,12 @@ fn free(edit book: State, codes: [Str]) {
 }
 
 fn answer(edit book: State, code: Str, consent: Consent) {
-  _ = book.wells.update(code, well => { well.consent = consent })
+  _ = book.wells.update(code, well => {
+    well.consent = consent
+    well.visit_count += 1
+  })
+
+  book.history.put((code, "visit"), event_with("", code: code))
 }
 
 fn move(edit book: State, code: Str, id: Str) {
@@ -111,12 +122,7 @@ test "only the lead plans neighborhoods" {
 
 test "only the lead confirms a pair, even of one field worker's wells" {
   role = each(Role.lead, Role.field_worker)
-  is_allowed = may("sari", role, book => {
-    list(edit book, "shallow3", willing(:shallow, "sari"))
-    pair(edit book, "deep2", "shallow3")
-  })
-
-  expect is_allowed == (role is :lead)
+  expect may("sari", role, book => pair(edit book, "deep2", "shallow3")) == (role is :lead)
 }
 
 test "a well is never in two pairs, or in half of one" {
@@ -152,12 +158,12 @@ test "a field worker changes only their own owners" {
   expect not may("budi", book => answer(edit book, "deep2", :withdrawn))
   expect not may("sari", :researcher, book => answer(edit book, "deep2", :withdrawn))
   expect not may(each("sari", "budi"), book => book.wells.put("deep2", willing(:deep, "budi")))
-  expect not may("sari", book => list(edit book, "deep3", willing(:deep, "budi")))
+  expect not may("sari", book => list(edit book, "deep3", unasked(:deep, "budi")))
   expect not may("budi", book => unlist(edit book, "shallow2"))
 
   // These leave the addresses alone, so it has to be the change to the well that's refused.
   rule = "a field worker changes only their own owners"
-  expect rule_broken("sari", book => book.wells.put("deep3", willing(:deep, "budi"))) == rule
+  expect rule_broken("sari", book => book.wells.put("deep3", unasked(:deep, "budi"))) == rule
   expect rule_broken("sari", book => book.wells.remove("deep2")) == rule
 
   contact = contact_for("deep2", phone: "0812")
@@ -166,10 +172,25 @@ test "a field worker changes only their own owners" {
 }
 
 test "only an owner who has agreed can withdraw" {
-  expect not lead_may(book => list(edit book, "new", Well {
-    ..willing(:deep, "sari"),
-    consent: :withdrawn,
-  }))
+  withdrawn = Well { ..willing(:deep, "sari"), consent: :withdrawn }
+  expect rule_broken("lead", :lead, book => list(edit book, "new", withdrawn))
+    == "only an owner who has agreed can withdraw"
+}
+
+test "an answer and its date only change at a visit" {
+  rule = "an answer and its date only change at a visit"
+  expect rule_broken("lead", :lead, book => list(edit book, "new", willing(:deep, "sari"))) == rule
+
+  was = willing(:deep, "sari")
+  changed =
+    each(Well { ..was, consent: :withdrawn }, Well { ..was, consent_since: Moment.epoch() + 1h })
+  (is_counted, is_written_down) = (each(true, false), each(true, false))
+  broken = rule_broken("lead", :lead, book => {
+    book.wells.put("deep2", Well { ..changed, visit_count: Int(is_counted) })
+    if is_written_down { book.history.put(("deep2", "2"), event_with("")) }
+  })
+
+  expect if is_counted and is_written_down { broken is none } else { broken == rule }
 }
 
 test "nobody rewrites an owner's history" {
@@ -192,9 +213,9 @@ test "an address or a history is saved under its own well" {
 }
 
 test "a well and its address come and go together" {
-  expect lead_may(book => list(edit book, "deep3", willing(:deep, "sari")))
+  expect lead_may(book => list(edit book, "deep3", unasked(:deep, "sari")))
   expect lead_may(book => unlist(edit book, "shallow2"))
-  expect not lead_may(book => book.wells.put("deep3", willing(:deep, "sari")))
+  expect not lead_may(book => book.wells.put("deep3", unasked(:deep, "sari")))
   expect not lead_may(book => book.contacts.put("deep3", contact_for("deep3")))
   expect not lead_may(book => book.wells.remove("shallow2"))
   expect not lead_may(book => book.contacts.remove("shallow2"))

@@ -51,6 +51,18 @@ pub State is saved_state.Stored {
     kept_withdrawals = tx.keeps_rule("only an owner who has agreed can withdraw", had_agreed)
     proved require kept_withdrawals
 
+    // The rule on pairs goes by a well's saved answer, so nothing else may make one up.
+    were_asked = wells.all_changes(before.wells, (code, was, now) => {
+      well = now else return true
+      previous = was else return well.consent is :undecided
+      (well.consent == previous.consent and well.consent_since == previous.consent_since)
+        or (well.visit_count > previous.visit_count
+          and history.count_under(code) > before.history.count_under(code))
+    })
+
+    kept_answers = tx.keeps_rule("an answer and its date only change at a visit", were_asked)
+    proved require kept_answers
+
     // A history only goes along with its well.
     history_lasts = history.all_changes(before.history, (key, was, now) => {
       was is none or (now is none and not wells.has(key.0))

@@ -17,6 +17,17 @@ pub data Visit { outcome: Outcome, return_on: time.Date? = none, note: Note = ""
 export mutation record(user: User, edit db: State, edit tx: Tx, seen: Seen<Summary>, visit: Visit) {
   spec code = seen.value.code
 
+  // What's saved is what the owner said. If that's new, it dates from now.
+  claim if succeeds {
+    db.wells.row(code) is some(saved)
+      and (old db.wells).row(code) is some(was)
+      and (saved.consent is :agreed) == (visit.outcome is :agreed)
+      and (saved.consent is :refused) == (visit.outcome is :refused)
+      and (saved.consent is :withdrawn) == (visit.outcome is :withdrew)
+      and saved.consent_since
+        == if saved.consent == was.consent { was.consent_since } else { tx.now }
+  }
+
   // An owner who has agreed can always withdraw, in a pair or not, whatever else is in the book.
   claim if (old db.wells).row(code) is some(well)
       and well.consent is :agreed
