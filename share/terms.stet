@@ -53,7 +53,8 @@ claim every consent: Consent {
 
 claim Consent.agreed.after(:withdrew) == :withdrawn
 
-// How many lines of an owner's history are shown at first, and added each time that more are wanted.
+// How many lines of an owner's history are shown at first, and added each time that more are
+// wanted.
 pub const history_lines = 100
 
 // A form shows the message that follows each `where`.

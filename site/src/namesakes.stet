@@ -14,7 +14,9 @@ fn alike(neighbors: [Card], typed: Str) -> List<Card> {
   wanted = plain(typed)
   if wanted.char_count() < fewest_letters { return [] }
   neighbors
-    .filter(card => plain(card.well.name).contains(wanted) or wanted.contains(plain(card.well.name)))
+    .filter(
+      card => plain(card.well.name).contains(wanted) or wanted.contains(plain(card.well.name))
+    )
     .sorted_by(card => (plain(card.well.name) != wanted, not has_said_no(card)))
 }
 
@@ -33,7 +35,9 @@ pub view Namesakes(neighbors: List<Card>, typed: Text) {
         }
       </ul>
       if not @shows_all and @found.size > shown_at_first {
-        <button type="button" class="small" on.click={@shows_all = true}>"Show all {@found.size}"</button>
+        <button type="button" class="small" on.click={@shows_all = true}>
+          "Show all {@found.size}"
+        </button>
       }
     </div>
   }

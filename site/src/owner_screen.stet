@@ -69,7 +69,11 @@ view OwnerScreen(code: Text, edit lines: Size = history_lines) at "/owners/{code
       <WorkerLine card={@card} may_assign={@me.is_lead}/>
     </section>
     if not @history.is_empty() {
-      <History lines={@history} may_have_more={@history.size == @lines} on.more={@lines += history_lines}/>
+      <History
+        lines={@history}
+        may_have_more={@history.size == @lines}
+        on.more={@lines += history_lines}
+      />
     }
   </div>
 }
