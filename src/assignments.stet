@@ -17,6 +17,9 @@ export mutation assign(
   seen: Seen<List<Assignment>>,
   worker_id: Text,
 ) {
+  // The store's rules let a lead's change give any owner to anyone, and the address goes with them.
+  claim if succeeds { were_handed_over(old db, db, seen.value, worker_id) }
+
   if not (tx.members.get(worker_id) is some(member) and access.may_take_owners(member)) {
     fail calls.invalid(
       "Choose a field worker or a lead whose account is in use.",
@@ -25,7 +28,27 @@ export mutation assign(
   }
 
   seen.check_unchanged(seen.value.map(it => current(db, it.code)))
-  for assignment in seen.value { hand_over(edit db, edit tx, assignment.code, worker_id) }
+  for i, assignment in seen.value {
+    invariant were_handed_over(old db, db, seen.value[..i], worker_id)
+
+    hand_over(edit db, edit tx, assignment.code, worker_id)
+  }
+}
+
+// The chosen owners are that worker's, and every other owner keeps the worker that they had.
+spec fn were_handed_over(
+  before: State,
+  after: State,
+  chosen: [Assignment],
+  worker_id: Text,
+) -> Bool {
+  every code: Text {
+    if chosen.any(it => it.code == code) {
+      after.wells.row(code)?.worker_id == worker_id
+    } else {
+      after.wells.row(code)?.worker_id == before.wells.row(code)?.worker_id
+    }
+  }
 }
 
 fn current(db: State, code: Str) -> Assignment {

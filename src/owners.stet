@@ -72,6 +72,12 @@ export mutation correct(
   // The reply has the address.
   claim if succeeds { access.is_entrusted(old db, user, code) }
 
+  // Not even a lead's correction hands an owner to someone else, or ends a pair.
+  claim every other: Text {
+    db.wells.row(other)?.worker_id == (old db.wells).row(other)?.worker_id
+      and db.wells.row(other)?.pairing == (old db.wells).row(other)?.pairing
+  }
+
   well = access.entry_to_work_on(db, user, code).well
   saved = Details(well, access.contact(db, user, code) else panic("every well has a contact"))
   details = change.over(saved)

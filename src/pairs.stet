@@ -71,6 +71,17 @@ export query of_well(user: User, db: State, code: Text) -> List<Pair> {
 }
 
 export mutation confirm(lead: Staff, edit db: State, edit tx: Tx, seen: Seen<Pair>) {
+  // It pairs the two wells that the lead saw, and leaves every other as it was.
+  spec one = seen.value.shallow.code
+  spec other = seen.value.deep.code
+  claim if succeeds {
+    db.wells.row(one)?.pairing?.partner == other
+      and db.wells.row(other)?.pairing?.partner == one
+      and every code: Text {
+        code == one or code == other or db.wells.row(code) == (old db.wells).row(code)
+      }
+  }
+
   shallow = access.entry(db, seen.value.shallow.code)
   deep = access.entry(db, seen.value.deep.code)
   pairing.check_pairable(shallow.well, deep.well)
