@@ -48,6 +48,15 @@ pub spec fn is_true_to_book(survey: Survey, db: State) -> Bool {
     and is_permutation(survey.entries, wells_in(db, survey.id))
 }
 
+pub proof fn has_every_well(db: State, place: Survey) {
+  require is_true_to_book(place, db)
+  claim every code: Text {
+    if db.wells.row(code)?.neighborhood_id == place.id {
+      any entry in place.entries { entry.code == code }
+    }
+  }
+}
+
 pub fn survey_of(db: State, id: Str) -> Survey {
   claim succeeds == (db.neighborhoods.row(id) is not none)
   claim if succeeds { result.id == id and is_true_to_book(result, db) }

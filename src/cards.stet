@@ -58,9 +58,20 @@ pub fn Card.new(db: State, user: User, survey: Survey, entry: Entry) -> Card {
   }
 }
 
+// Each well in this neighborhood has a card.
+pub spec fn covers(cards: [Card], db: State, id: Str) -> Bool {
+  every code: Text {
+    if db.wells.row(code)?.neighborhood_id == id {
+      any card in cards { card.well.code == code }
+    }
+  }
+}
+
 // Gives those who are waiting first, and those who have said no last.
 pub fn all_in(db: State, user: User, survey: Survey) -> List<Card> {
   proved require access.is_true_to_book(survey, db)
+  claim covers(result, db, survey.id)
 
+  proof access.has_every_well(db, survey)
   survey.entries.map(entry => Card(db, user, survey, entry)).sorted_by(card => Int(card.standing))
 }

@@ -29,7 +29,17 @@ fn Details.new(well: Well, contact: Contact) -> Details {
 }
 
 export query list(user: User, db: State) -> List<Card> {
-  access.surveys(db).flat_map(survey => cards.all_in(db, user, survey))
+  // A waiting owner's mark is no use if their card is left out.
+  claim succeeds and every code: Text {
+    if db.is_filed(code) {
+      any card in result { card.well.code == code }
+    }
+  }
+
+  surveys = access.surveys(db)
+  all = surveys.flat_map(survey => cards.all_in(db, user, survey))
+  prove every survey in surveys { cards.covers(all, db, survey.id) }
+  all
 }
 
 export query one(user: User, db: State, code: Text) -> OwnerPage {

@@ -70,7 +70,7 @@ fn stops_in(db: State, user: User, survey: Survey) -> List<Stop> {
   claim every stop in result { is_right_stop(db, user, stop) }
   claim covers(result, db, user, survey.id)
 
-  proof has_every_well(db, survey)
+  proof access.has_every_well(db, survey)
   survey.entries.filter_map(entry => stop_at(db, user, survey, entry))
 }
 

@@ -76,12 +76,3 @@ proof fn worth_is_true_to_book(db: State, place: Survey, entry: Entry) {
 
   survey.order_changes_no_count(place.tally, place.entries, access.wells_in(db, place.id))
 }
-
-proof fn has_every_well(db: State, place: Survey) {
-  require access.is_true_to_book(place, db)
-  claim every code: Text {
-    if db.wells.row(code)?.neighborhood_id == place.id {
-      any entry in place.entries { entry.code == code }
-    }
-  }
-}
