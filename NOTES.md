@@ -3,10 +3,14 @@
 ## Open questions
 The brief leaves these open. Each says what the app does until the owner decides otherwise.
 
-- **Can one owner have two wells?** Each entry is one well and its owner. Someone with two wells is listed twice, and agrees or withdraws for each well by itself.
-- **Where does shallow end and deep begin?** The field worker says which a well is. Its depth in meters is optional, and isn't checked against that choice.
+- **Can one owner have two wells?** Each entry is one well and its owner. Someone with two wells is listed twice, and agrees or withdraws for each well by itself. So if they withdraw one, the other stays in its pair, and nothing prompts anyone to ask.
+- **Should a second entry for one well be refused?** It only gets a warning of similar names. If that's ignored, or the name is spelled differently, one real well can be in two pairs, and a withdrawal ends only one. The lead could be shown entries with the same address when confirming. Refusing them would let a field worker test a guess at a colleague's address.
+- **Does a yes outlast a change of name or address?** It does, and so does the pair, so that a spelling can be corrected. But an entry that's rewritten for a new owner then counts them as willing, though nobody asked them, and the history says only "Entry corrected". Such a change could be left to the lead, or need a new yes.
+- **Where does shallow end and deep begin?** The field worker says which a well is. Its depth in meters is optional, and isn't checked against that choice. So the lead can pair a "shallow" well of 200 m with a "deep" one of 10 m, though both figures are shown. Such a pair could be refused.
 - **Is a neighborhood's target also a limit?** No. The lead may confirm spare pairs, but they don't make up for pairs that another neighborhood lacks.
 - **Is an owner's name as secret as their address?** No. All field workers see names, so that nobody is listed twice. Researchers don't. The name of a hotel or a factory may be enough to find it.
+- **Should a lead's invitations end when that lead is disabled or demoted?** They stay open for their week, and show as Invited on the Team screen. So a lead who is leaving could invite a second address of their own, and see every owner's address again.
+- **How many owners may one account list?** There's no limit. About 25,000 entries of the largest size, which a script can send in 20 seconds, stop the lead's Visits screen from loading until they're removed, one at a time. A daily limit would prevent that.
 - **Should the screens be in Indonesian?** They're in English, as the brief is.
 
 ## Rules that always hold

@@ -14,32 +14,42 @@ NOTES.md has the rules, and the questions that the brief leaves open.
 
 Open http://127.0.0.1:8081 and sign in with those, as the first study lead. Add a neighborhood under Progress, and invite people under Team. Their links are printed in place of being mailed. The server also starts with no settings, but nobody can sign in until it has had those two once. Any lead can demote or disable another.
 
-`stet prove` and `stet test --scripts` check it. They and `--watch` need Node 22.15 or later, and the scripts need Python 3.9 and Chromium.
+`stet prove` and `stet test --scripts` check it. They and `--watch` need Node 22.15 or later, and the scripts need Python 3.9 and Chromium. slow/long_history.sh takes over a minute, so it's run by hand, after `stet build`.
 
 ## What's proved
 These hold for every mutation, and are also checked as each change is saved (src/state_rules.stet):
 - No well is in two pairs. Every pair is a deep well and a shallow one in one neighborhood, and both owners' latest answer is yes.
 - Only a lead confirms a pair or changes a neighborhood. A pair only ends by a withdrawal, or by a lead's change.
 - A field worker changes only their own owners' entries and addresses, apart from freeing a partner, and can't hand one over or remove one.
+- An owner is listed with no answer. Their answer and its date only change along with their count of visits and a new line in their history. What that line says is only tested.
 - Only an owner who has agreed can withdraw.
 - No line of a history is changed, or removed while its well is in the book.
 - No well is put in a neighborhood that doesn't exist, and no neighborhood that has wells is removed.
 - Every well has an address. Each address and each line of a history is saved under its own well, and is removed with it.
 - Only a lead sets someone else's name.
 
+Those rules go by entries, so they can't tell if one well has been listed twice. That nobody is given a colleague's name is checked as each change is saved, but isn't proved.
+
 The rest are proved of particular functions.
 
-**Withdrawals** (src/visits.stet)
+**The lead's changes** (src/pairs.stet, src/assignments.stet and src/owners.stet)
+- A confirmation that's saved pairs the two wells that it names, and changes no other.
+- A handover that's saved gives the chosen owners to the chosen worker, and hands over nobody else.
+- A correction never hands an owner over, or makes or ends a pair.
+- That dissolving a pair, or removing an entry, touches only the wells that it names is only tested.
+
+**Answers and withdrawals** (src/visits.stet)
+- After a visit is saved, the owner counts as having agreed, refused or withdrawn just if that's what was recorded. A new answer dates from when it was saved.
 - An owner who has agreed can always withdraw, if their field worker or a lead records it from an up-to-date entry, with no return visit. Neither the mutation nor the rules above can refuse it. That the page sends such a call, and that a change to the pair doesn't put an entry out of date, are only tested.
 - Afterward no pair uses their well. Their partner loses only the pair, and no other well changes.
 
 **Waiting and suggestions** (src/survey.stet and src/survey_claims.stet)
 - A neighborhood's counts of pairs, willing owners and undecided owners are those of its wells in the book, each counted once.
-- Its willing, unpaired owners stand in a line for each depth, by the saved time of their yes. The suggested pairs match the two lines from the front, and just those who are left over are marked as waiting. That the right time is saved is only tested.
+- Its willing, unpaired owners stand in a line for each depth, by the saved time of their yes. The suggested pairs match the two lines from the front, and just those who are left over are marked as waiting.
 - So a willing owner with no free counterpart is always marked, no two who could pair are both waiting, and nobody waits behind someone who agreed later. Each suggestion is a pair that the rules allow, and no well is in two.
 - The check on a new pair accepts just those whose wells are willing, free, neighbors and of different depths. That the lead's confirmation then goes through is only tested.
 
-Those stop at one card, and at one neighborhood's suggestions and waiting owners. That the lists leave none of them out is only tested.
+The list of all owners, and a neighborhood's cards, leave no well out. That the lists of pairs and of waiting owners leave no neighborhood out is only tested.
 
 **Visits** (src/rounds.stet)
 - A round has everyone who has yet to answer and is that user's to visit, and nobody else.
@@ -58,9 +68,9 @@ The proofs trust Stet's store and its sign-in. They're about calls that return, 
 - That repeating a correction doesn't bring an address back after a handover, a change of role or a removal.
 - That dates and times are Jakarta's, on the screens and in the sheet.
 - The rest of the order of visits, and which answers may follow a refusal or a withdrawal.
-- Who may manage accounts, to whom an owner may be assigned, and that names and codes aren't used twice.
-- Races, screens that are out of date, lost replies, crashes, and a book of 2,000 wells.
-- Everything on the page. It needs a connection to save, and a form that's open keeps its typing until then.
+- Who may manage accounts, to whom an owner may be assigned, which names count as the same, and that neighborhoods' names and wells' codes aren't used twice.
+- Races, screens that are out of date, lost replies, crashes, a book of 2,000 wells, and a history of 40,000 visits.
+- Everything on the page. It needs a connection to save, and a form that's open keeps its typing until then. An owner's form also keeps it through a reload, so an unsaved address or phone number is stored on that device, until a sign-out at the latest.
 
 ## The code
 src/ is the server, site/ is the page, and share/ is for both. Start at src/rows.stet for the data, src/state_rules.stet for its rules, src/access.stet for who sees what, and share/tally.stet for what a visit is worth.
