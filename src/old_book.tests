@@ -1,0 +1,35 @@
+// old_book/ is a store that the first release saved, in a scene. No later build could save some of
+// its rows, so don't make it again. Its wells are all Sari's, in Pluit, and all have agreed:
+//
+//   W-001  Ani    shallow, 200 m
+//   W-002  Hotel  deep, 90 m      its phone has been corrected
+//   W-003  Joko   shallow, 200 m  paired with W-004
+//   W-004  Mall   deep, 10 m      paired with W-003
+//
+// Dewi is a second lead. She has invited Tono as a lead, and he hasn't accepted.
+import server/scenarios
+import ./account { signed_in }
+import ./main { play_on }
+import ./scenes { Study, card_of, pairs_of }
+import ./visits
+
+with scenarios
+
+const old_files: [(Str, [u8])] = embed "old_book/"
+
+fn play_old_book(scene: fn(Study)) {
+  paths = old_files.map(file => Text("data/{file.0}"))
+  play_on(List.filled_by(paths.size, i => (paths[i][..], old_files[i].1)), () => {
+    (lead, sari, budi) = (signed_in("lead"), signed_in("sari"), signed_in("budi"))
+    scene(Study { lead, sari, budi, pluit: card_of(lead, "W-001").well.neighborhood_id })
+  })
+}
+
+test "an old book opens with its pair, and its histories read as they did" {
+  play_old_book(study => {
+    expect pairs_of(study.lead) == ["Joko + Mall"]
+    expect card_of(study.sari, "W-001").well.meters == 200
+    expect study.sari.send(Server.visits.history("W-002")).map(line => line.what)
+      == ["Entry corrected", "Agreed", "Listed"]
+  })
+}

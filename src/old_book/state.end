@@ -1,0 +1,2 @@
+
+651466405 23667 39 2 5277
