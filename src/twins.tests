@@ -1,0 +1,92 @@
+import calls { Edit }
+import test_tabs { BrowserTab, css }
+import server/scenarios { TestClient }
+import ../share/terms { Address, Depth }
+import ./main { play }
+import ./owners { Details }
+import ./people { invited }
+import ./scenes {
+  Study, add_place, answer, card_of, confirming, details_of, pairs_of, recruit, start_study,
+}
+
+with scenarios
+
+fn list_at(worker: TestClient, owner: Str, place: Str, depth: Depth, address: Address) -> Text {
+  worker.send(Server.owners.add(Details { ..details_of(owner, place, depth), address }))
+}
+
+fn marks_at(tab: BrowserTab, address: Str) -> List<Text> {
+  tab.visit(address)
+  tab.texts(css(".twins"))
+}
+
+test "a well that may be listed twice is marked for the lead alone, and can't be paired"
+    with test_tabs {
+  play(() => {
+    Study { lead, sari, budi, pluit } = start_study()
+    hotel = list_at(sari, "Hotel", pluit, :deep, "Jl. Pluit Raya 12")
+    form = budi.open_tab("/owners/new?neighborhood={pluit}")
+    form.type("Owner's name", "PT Bahari")
+    form.click("Deep")
+    form.type("Address", "jl pluit raya, 12")
+    expect form.count(css(".namesakes")) == 0
+    form.click("Add to the book")
+    expect form.address() == "/owners/W-002"
+    ani = list_at(sari, "Ani", pluit, :shallow, "Jl. Pluit Raya 12")
+    for code in [hotel, ani] { answer(sari, code, :agreed) }
+    answer(budi, "W-002", :refused)
+
+    tab = lead.open_tab("/pairs")
+    tab.click("Confirm pair: Ani and Hotel")
+    expect pairs_of(lead).is_empty()
+    expect tab.screen().contains("W-001 may be listed twice, as W-002.")
+
+    mark = "May be listed twice: W-002"
+    screens: List<Text> = ["/pairs", "/neighborhoods/{pluit}", "/owners/W-003", "/owners/W-001"]
+    for screen in screens {
+      expect marks_at(tab, screen).size == if screen == "/owners/W-001" { 2 } else { 1 }
+      expect tab.texts(css(".suggested div:has(.deep) .twins")) == [mark]
+    }
+
+    expect tab.texts(css("hgroup .twins")) == [mark]
+    expect marks_at(tab, "/owners/W-002") == ["May be listed twice: W-001"]
+    for other in [sari, budi, invited("Rini", :researcher).0] {
+      for screen in screens + ["/owners/W-002", "/owners"] {
+        expect not other.open_tab(screen).screen().contains("listed twice")
+      }
+    }
+
+    tab.click("Edit")
+    tab.type("Address", "Jl. Pluit Raya 12, rear well")
+    tab.click("Save")
+    for screen in screens + ["/owners/W-002"] { expect marks_at(tab, screen).is_empty() }
+    tab.visit("/pairs")
+    tab.click("Confirm pair: Ani and Hotel")
+    expect pairs_of(lead) == ["Ani + Hotel"]
+  })
+}
+
+test "a pair stays when one of its wells is listed again, and a withdrawal still ends it"
+    with test_tabs {
+  play(() => {
+    Study { lead, sari, budi, pluit } = start_study()
+    (hotel, ani) = (recruit(sari, "Hotel", pluit, :deep), recruit(sari, "Ani", pluit, :shallow))
+    lead.send(confirming(lead, ani, hotel))
+    for place in [pluit, add_place(lead, "Ancol", 2)] {
+      _ = list_at(budi, "PT Bahari", place, :deep, "Jl. Hotel 1")
+    }
+
+    (tab, mark) = (lead.open_tab("/"), "May be listed twice: W-003")
+    expect marks_at(tab, "/owners/W-001") == [mark, mark]
+    expect marks_at(tab, "/owners/W-004").is_empty()
+    expect marks_at(tab, "/neighborhoods/{pluit}") == [mark]
+    expect marks_at(tab, "/pairs") == [mark]
+    expect tab.texts(css("tbody td"))[2].contains(mark)
+    tab.click("Download all")
+    expect tab.downloads()[0].text().lines()[1..]
+      == ["Pluit,North Jakarta,W-002,,W-001,,2027-03-01"]
+
+    answer(sari, hotel, :withdrew)
+    expect pairs_of(lead).is_empty() and card_of(sari, ani).standing is :waiting
+  })
+}
