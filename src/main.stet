@@ -18,8 +18,9 @@ import ./privacy  // so that its claims are proved
 import ./routes
 import ./state { database }
 
-// Only access.open can look inside a saved address or history. This doesn't cover a copy of one.
-claim never uses private_rows.read_as except [access.open]
+// Only access.open can look inside a saved address or history, apart from the store's rules, which
+// send nothing. This doesn't cover a copy of one.
+claim never uses private_rows.read_as except [access.open, state.State.rules]
 
 fn main() {
   system.private_file_modes()  // so that this machine's other users can't read what it saves

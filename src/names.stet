@@ -1,13 +1,16 @@
-// Comparing names as a reader would.
+// Comparing names and addresses as a reader would.
 import unicode
 
 // Capitals, spaces, a letter's style and characters that don't show don't tell names apart.
 pub fn are_same(one: Str, other: Str) -> Bool { key_of(one) == key_of(other) }
 
-fn key_of(name: Str) -> Text {
+// Addresses that have the same key are the same. Full stops and commas don't tell them apart either.
+pub fn address_key(address: Str) -> Text { key_of(address, ignored: ['.', ',']) }
+
+fn key_of(name: Str, ignored: [Char] = []) -> Text {
   var key = ""
   for character in unicode.nfkd(name).chars {
-    if leaves_a_mark(character) { key.push_char(character) }
+    if leaves_a_mark(character) and not ignored.has(character) { key.push_char(character) }
   }
 
   unicode.name_key(key)

@@ -7,7 +7,7 @@ import server/private_rows { Private }
 import server/saved_state { Tx }
 import server/store
 import ../share/terms { Note }
-import ./names { are_same }
+import ./names { address_key, are_same }
 import ./roles
 import ./rows { Contact, Event, Happening, Neighborhood, UserName, Well }
 

@@ -26,7 +26,11 @@ fn event_with(note: Note, code: Str = "deep2") -> Private<Event> {
 }
 
 fn contact_for(code: Str, phone: Str = "") -> Private<Contact> {
-  Private(code, Contact { address: "Jl. Pluit Raya 1", phone, directions: "" })
+  Private(code, Contact { address: "Jl. {code}", phone, directions: "" })
+}
+
+fn readdress(edit book: State, code: Str, address: Str) {
+  book.contacts.put(code, Private(code, Contact { address, phone: "", directions: "" }))
 }
 
 // These two keep a well with its address, so that a test only breaks the rule that it's about.
@@ -142,6 +146,29 @@ test "a pair is two willing neighbors, deep and shallow" {
 
   expect not lead_may(book => move(edit book, "deep1", "ancol"))
   expect not lead_may(book => answer(edit book, "deep1", each(:undecided, :refused, :withdrawn)))
+}
+
+test "no pair is confirmed with a well that has a twin" {
+  (code, depth) = each(("deep2", Depth.deep), ("shallow2", Depth.shallow))
+  (other_depth, place) = (each(Depth.deep, Depth.shallow), each("pluit", "ancol"))
+  broken = rule_broken("lead", :lead, book => {
+    list(edit book, "new", Well { ..unasked(other_depth, "sari"), neighborhood_id: place })
+    readdress(edit book, "new", "JL {code},")
+    pair(edit book, "deep2", "shallow2")
+  })
+
+  expect if other_depth == depth and place == "pluit" {
+    broken == "no pair is confirmed with a well that has a twin"
+  } else {
+    broken is none
+  }
+}
+
+test "a well that's already in a pair may get a twin, and still be changed" {
+  expect may("sari", book => {
+    readdress(edit book, "deep2", "Jl. deep1")
+    _ = book.wells.update("deep1", well => { well.meters = 90 })
+  })
 }
 
 test "only a withdrawal or the lead ends a pair" {

@@ -31,6 +31,14 @@ pub State is saved_state.Stored {
     kept_confirming = tx.keeps_rule("only the lead confirms a pair", is_lead or no_new_pairs)
     proved require kept_confirming
 
+    // A pair that's already confirmed stays, whatever is listed later.
+    are_listed_once = wells.all_changes(before.wells, (code, was, now) => {
+      not joins_pair(was, now) or not after.has_twin(code)
+    })
+
+    kept_twins = tx.keeps_rule("no pair is confirmed with a well that has a twin", are_listed_once)
+    proved require kept_twins
+
     pairs_last = wells.all_changes(before.wells, (code, was, now) => {
       pairing = was?.pairing else return true
       now?.pairing == pairing or after.has_withdrawn(code) or after.has_withdrawn(pairing.partner)
@@ -198,6 +206,26 @@ fn State.is_soundly_paired(self, code: Str) -> Bool {
     and partner.depth == well.depth.other()
     and partner.neighborhood_id == well.neighborhood_id
     and well.consent is :agreed
+}
+
+fn joins_pair(was: Well?, now: Well?) -> Bool {
+  now?.pairing is not none and now?.pairing != was?.pairing
+}
+
+fn State.has_twin(self, code: Str) -> Bool {
+  well = @wells.get(code) else return false
+  address = @address_of(code).map(it => address_key(it))
+  @wells.all_with_key(it => it.neighborhood, well.neighborhood_id).to_list().any(((other, its)) => {
+    other != code
+      and its.depth == well.depth
+      and @address_of(other).map(it => address_key(it)) == address
+  })
+}
+
+// Only the rules may call this, as main.stet claims.
+fn State.address_of(self, code: Str) -> Text? {
+  stored = try @contacts.get(code)
+  stored.read(private_rows.read_as(stored.owner))?.address
 }
 
 fn State.has_withdrawn(self, code: Str) -> Bool { @wells.get(code)?.consent == :withdrawn }

@@ -90,3 +90,52 @@ test "a pair stays when one of its wells is listed again, and a withdrawal still
     expect pairs_of(lead).is_empty() and card_of(sari, ani).standing is :waiting
   })
 }
+
+type Spelling = Int where 0 <= it < 3
+
+// Each row is one address, in three spellings.
+const spellings: [[Str; 3]; 2] = [
+  ["Jl. Pluit Raya 12", "jl pluit raya, 12", "JL.PLUIT\u{a0}RAYA\u{200b} \u{ff11}2."],
+  ["Jl. Pluit Raya 1-2", "jl pluit raya 1 - 2", "Jl, Pluit, Raya, 1-2"],
+]
+
+// An entry besides the two that the lead tries to pair.
+data Extra { is_in_ancol: Bool, depth: Depth, is_next_door: Bool, spelling: Spelling, said: Said }
+
+type Said = nothing_yet | yes | no | yes_and_then_no
+
+fn Extra.is_same_well(self, other: Extra) -> Bool {
+  (@is_in_ancol, @depth, @is_next_door) == (other.is_in_ancol, other.depth, other.is_next_door)
+}
+
+fn list_extra(study: Study, ancol: Str, extra: Extra) -> Text {
+  address = spellings[Int(extra.is_next_door)][extra.spelling]
+  place = if extra.is_in_ancol { ancol } else { study.pluit[..] }
+  code = list_at(study.budi, "Someone", place, extra.depth, address)
+  if extra.said is :yes | :yes_and_then_no { answer(study.budi, code, :agreed) }
+  if extra.said is :yes_and_then_no { answer(study.budi, code, :withdrew) }
+  if extra.said is :no { answer(study.budi, code, :refused) }
+  code
+}
+
+test "a confirmation is refused just if a well has twins, and names them all" (extras: [Extra; 4]) {
+  set_time_limit(5m)
+  play(() => {
+    study = start_study()
+    ancol = add_place(study.lead, "Ancol", 2)
+    chosen = Depth.all.map(depth => Extra {
+      is_in_ancol: false,
+      depth,
+      is_next_door: false,
+      spelling: 0,
+      said: :yes,
+    })
+
+    book = chosen + extras
+    codes = book.map(it => list_extra(study, ancol, it))
+    reply = study.lead.post_call(confirming(study.lead, codes[0], codes[1]))
+    is_twin = extras.map(extra => chosen.any(it => it.is_same_well(extra)))
+    expect reply.status() == if is_twin.has(true) { 400 } else { 200 }
+    expect codes[2..].map(code => reply.contains(code)) == is_twin
+  })
+}
