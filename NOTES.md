@@ -4,7 +4,6 @@
 The brief leaves these open. Each says what the app does until the owner decides otherwise.
 
 - **Can one owner have two wells?** Each entry is one well and its owner. Someone with two wells is listed twice, and agrees or withdraws for each well by itself. So if they withdraw one, the other stays in its pair, and nothing prompts anyone to ask.
-- **Should a second entry for one well be refused?** It only gets a warning of similar names. If that's ignored, or the name is spelled differently, one real well can be in two pairs, and a withdrawal ends only one. The lead could be shown entries with the same address when confirming. Refusing them would let a field worker test a guess at a colleague's address.
 - **Does a yes outlast a change of name or address?** It does, and so does the pair, so that a spelling can be corrected. But an entry that's rewritten for a new owner then counts them as willing, though nobody asked them, and the history says only "Entry corrected". Such a change could be left to the lead, or need a new yes.
 - **Where does shallow end and deep begin?** The field worker says which a well is. Its depth in meters is optional, and isn't checked against that choice. So the lead can pair a "shallow" well of 200 m with a "deep" one of 10 m, though both figures are shown. Such a pair could be refused.
 - **Is a neighborhood's target also a limit?** No. The lead may confirm spare pairs, but they don't make up for pairs that another neighborhood lacks.
@@ -26,15 +25,19 @@ The brief leaves these open. Each says what the app does until the owner decides
 | Assign an owner to someone, or remove an entry | no | no | yes |
 | Add neighborhoods, and set how many pairs each needs | no | no | yes |
 | Confirm or dissolve a pair | no | no | yes |
+| Learn that a well may be listed twice | no | no | yes |
 | Invite people, give roles and disable accounts | no | no | yes |
 
 Nobody gets an account without an invitation, and a visitor sees nothing.
+
+Nothing that a field worker or a researcher is shown or refused depends on an address that they may not see.
 
 ### Pairs
 - A well is never in two pairs.
 - A pair is always one deep well and one shallow well, in the same neighborhood.
 - A well is only in a pair while its owner agrees.
 - Only the lead confirms a pair.
+- No pair is confirmed with a well that has a twin, whatever the twin's answer. Two entries are twins if they have the same neighborhood, kind (deep or shallow) and address.
 - A withdrawal dissolves the pair at once. The other owner is still willing, and free to be paired again.
 - A pair only ends by a withdrawal, or because the lead dissolves it.
 
@@ -56,6 +59,9 @@ Nobody gets an account without an invitation, and a visitor sees nothing.
 - A neighborhood needs from 0 to 99 pairs. No two have the same name, and one can only be removed while it has no wells.
 - An owner is assigned to whoever lists them. Each well gets a code, such as W-014, which is never used again.
 - Whoever lists an owner is warned of similar names in that neighborhood, but isn't stopped. The same name is shown first, and otherwise those who have said no.
+- Addresses are compared as names are (below), and full stops and commas make no difference either.
+- A lead sees "May be listed twice", with the twins' codes, on the owner's screen and beside that well in any suggested or confirmed pair. A refused confirmation names them too. The lead removes the extra entry, or makes the addresses differ.
+- A twin ends no pair, and changes nothing about listing, waiting, suggestions, visits or the pairs' sheet.
 - A paired well can't be changed between deep and shallow, or moved to another neighborhood, until its pair is dissolved.
 - Someone who is made a researcher loses sight of their owners at once.
 - Dates and times are Jakarta's, wherever the reader is.

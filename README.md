@@ -6,6 +6,8 @@ A recruiting book for a study of land subsidence in Jakarta, which needs pairs o
 - **The study lead** sets how many pairs each neighborhood needs, confirms pairs, hands owners from one worker to another, and invites the team.
 - **Researchers** follow progress and download the pairs, by well code, with no names or addresses.
 
+If two entries have the same neighborhood, kind and address, the lead is told that the well may be listed twice, and can't pair either until that's settled. Capitals, spaces, full stops and commas make no difference, but **an address that's written another way isn't caught,** such as "Jalan" for "Jl.", or with its RT/RW added.
+
 NOTES.md has the rules, and the questions that the brief leaves open.
 
 ## Starting it
@@ -20,6 +22,7 @@ Open http://127.0.0.1:8081 and sign in with those, as the first study lead. Add 
 These hold for every mutation, and are also checked as each change is saved (src/state_rules.stet):
 - No well is in two pairs. Every pair is a deep well and a shallow one in one neighborhood, and both owners' latest answer is yes.
 - Only a lead confirms a pair or changes a neighborhood. A pair only ends by a withdrawal, or by a lead's change.
+- No pair is confirmed with a well that has a twin, which is another entry with the same neighborhood, kind and address. Which spellings count as the same address is only tested.
 - A field worker changes only their own owners' entries and addresses, apart from freeing a partner, and can't hand one over or remove one.
 - An owner is listed with no answer. Their answer and its date only change along with their count of visits and a new line in their history. What that line says is only tested.
 - Only an owner who has agreed can withdraw.
@@ -28,7 +31,7 @@ These hold for every mutation, and are also checked as each change is saved (src
 - Every well has an address. Each address and each line of a history is saved under its own well, and is removed with it.
 - Only a lead sets someone else's name.
 
-Those rules go by entries, so they can't tell if one well has been listed twice. That nobody is given a colleague's name is checked as each change is saved, but isn't proved.
+Those rules go by entries, so one well that's listed under two different addresses can still be in two pairs. That nobody is given a colleague's name is checked as each change is saved, but isn't proved.
 
 The rest are proved of particular functions.
 
@@ -46,8 +49,8 @@ The rest are proved of particular functions.
 **Waiting and suggestions** (src/survey.stet and src/survey_claims.stet)
 - A neighborhood's counts of pairs, willing owners and undecided owners are those of its wells in the book, each counted once.
 - Its willing, unpaired owners stand in a line for each depth, by the saved time of their yes. The suggested pairs match the two lines from the front, and just those who are left over are marked as waiting.
-- So a willing owner with no free counterpart is always marked, no two who could pair are both waiting, and nobody waits behind someone who agreed later. Each suggestion is a pair that the rules allow, and no well is in two.
-- The check on a new pair accepts just those whose wells are willing, free, neighbors and of different depths. That the lead's confirmation then goes through is only tested.
+- So a willing owner with no free counterpart is always marked, no two who could pair are both waiting, and nobody waits behind someone who agreed later. Each suggestion is of two willing, free neighbors, one deep and one shallow, and no well is in two.
+- The check on a new pair accepts just those whose wells are willing, free, neighbors and of different depths. The check for twins (src/twins.stet) refuses just those in which a well has one. That the lead's confirmation then goes through is only tested.
 
 The list of all owners, and a neighborhood's cards, leave no well out. That the lists of pairs and of waiting owners leave no neighborhood out is only tested.
 
@@ -57,8 +60,9 @@ The list of all owners, and a neighborhood's cards, leave no well out. That the 
 - The sort puts spares last, and within each group, return visits that are due first and later ones last. Which visits it's told are spares, and the date that it's given, are only tested.
 
 **Secrets** (src/access.stet and src/privacy.stet)
-- A saved address or history can only be opened in one place, which opens it for a lead or the assigned field worker, and for nobody else. Nobody else's correction is accepted.
-- For anyone else, changing an owner's address, phone or directions, or adding or changing a line of their history, makes no difference to any reply or refusal from the nine queries that src/privacy.stet lists. A round isn't among those, and nor is a mutation. This says nothing of timing, or of a copy that a mutation might save elsewhere.
+- A saved address or history can only be opened by the store's rules, which send nothing, and in one other place, which opens it for a lead or the assigned field worker, and for nobody else. Nobody else's correction is accepted.
+- For anyone else, changing an owner's address, phone or directions, or adding or changing a line of their history, makes no difference to any reply or refusal from the twelve queries that src/privacy.stet lists. A round isn't among those, and nor is a mutation. This says nothing of timing, or of a copy that a mutation might save elsewhere.
+- The queries for twins give none to anyone but a lead. That they give a lead the right ones is only tested.
 - The summary of a well that a researcher gets doesn't depend on its owner's name.
 
 The proofs trust Stet's store and its sign-in. They're about calls that return, so they don't rule out a panic or a full disk.

@@ -3,7 +3,7 @@ import time
 import server/access_test { Customer }
 import server/scenarios { anonymous }
 import server/two_worlds
-import ../share/terms { Outcome }
+import ../share/terms { Depth, Outcome }
 import ./account { signed_in }
 import ./main { play }
 import ./owners { Details }
@@ -20,7 +20,7 @@ with scenarios
 const for_the_team = """
   /_calls/neighborhoods/list /_calls/neighborhoods/one /_calls/owners/one /_calls/visits/history
   /_calls/pairs/list /_calls/pairs/in_place /_calls/pairs/of_well /_calls/rounds/waiting
-  /_calls/owners/list
+  /_calls/owners/list /_calls/twins/*
   """
 
 const for_the_lead = """
@@ -150,6 +150,36 @@ test "a field worker's own round doesn't depend on where a colleague's owner liv
 
     // Listing someone at the same address mustn't be a way to test a guess either.
     _ = budi.post_call(Server.owners.add(far_off))
+  })
+}
+
+test "no route tells a field worker or a researcher that a well has a twin" {
+  set_time_limit(5m)
+  two_worlds.run(play, worlds => {
+    Study { lead, sari, budi, pluit } = start_study()
+    rini = invited("Rini", :researcher).0
+    (ani, hotel) = (recruit(budi, "Ani", pluit, :shallow), recruit(budi, "Hotel", pluit, :deep))
+    lead.send(confirming(lead, ani, hotel))
+    for (name, depth) in [("Joko", Depth.shallow), ("Mall", Depth.deep)] {
+      _ = recruit(budi, name, pluit, depth)
+    }
+
+    // One of these wells is in a pair, and the other is suggested for one.
+    for name in ["Hotel", "Mall"] {
+      twin = details_of(name, pluit, :deep)
+      _ = worlds.secretly_either(
+        owner: sari,
+        outsiders: [budi, rini],
+        () => sari.post_call(Server.owners.add(twin)),
+        () => sari.post_call(Server.owners.add(Details { ..twin, address: "Gang {name} 7" })),
+      )
+    }
+
+    // Moving his own owner about mustn't be a way for Budi to test a guess.
+    was = details_of("Factory", pluit, :deep)
+    code = budi.send(Server.owners.add(was))
+    guess = Details { ..was, address: "Gang Mall 7" }
+    _ = budi.post_call(Server.owners.correct(code, Edit.of(was, guess)))
   })
 }
 

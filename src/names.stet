@@ -4,7 +4,7 @@ import unicode
 // Capitals, spaces, a letter's style and characters that don't show don't tell names apart.
 pub fn are_same(one: Str, other: Str) -> Bool { key_of(one) == key_of(other) }
 
-// Addresses that have the same key are the same. Full stops and commas don't tell them apart either.
+// Addresses are compared as names are, and without their full stops and commas.
 pub fn address_key(address: Str) -> Text { key_of(address, ignored: ['.', ',']) }
 
 fn key_of(name: Str, ignored: [Char] = []) -> Text {

@@ -8,6 +8,7 @@ import ./neighborhoods { Plan }
 import ./pairing
 import ./state { State }
 import ./survey { Entry, Survey }
+import ./twins
 
 // `confirmed_at` is none for a pair that's only suggested.
 pub data Pair { shallow: Summary, deep: Summary, confirmed_at: Moment? = none }
@@ -85,6 +86,7 @@ export mutation confirm(lead: Staff, edit db: State, edit tx: Tx, seen: Seen<Pai
   shallow = access.entry(db, seen.value.shallow.code)
   deep = access.entry(db, seen.value.deep.code)
   pairing.check_pairable(shallow.well, deep.well)
+  twins.check_none(db, User.of_staff(lead), shallow, deep)
   seen.check_unchanged(Pair(User.of_staff(lead), shallow, deep))
   pairing.set_partner(edit db, edit tx, shallow, deep.code)
   pairing.set_partner(edit db, edit tx, deep, shallow.code)

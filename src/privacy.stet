@@ -12,6 +12,7 @@ import ./rounds { Waiting }
 import ./rows { Contact, Event, Well }
 import ./state { State }
 import ./survey { Entry }
+import ./twins { Twins }
 import ./visits { HistoryLine }
 
 // The queries about wells that the whole team may call. Add a case for each new one.
@@ -25,6 +26,9 @@ pub type Query =
   | pairs
   | pairs_in(id: Text)
   | pairs_of(code: Text)
+  | twins
+  | twins_in(id: Text)
+  | twins_near(code: Text)
   | waiting
   | history(code: Text, most: Size)
 
@@ -36,6 +40,7 @@ type Reply =
   | pairs(List<PlacePairs>)
   | pairs_in(PlacePairs)
   | pairs_of(List<Pair>)
+  | twins(List<Twins>)
   | waiting(List<Waiting>)
   | history(List<HistoryLine>)
 
@@ -48,6 +53,9 @@ fn reply_to(user: User, db: State, query: Query) -> Reply {
     :pairs => :pairs(pairs.list(user, db))
     :pairs_in(id) => :pairs_in(pairs.in_place(user, db, id))
     :pairs_of(code) => :pairs_of(pairs.of_well(user, db, code))
+    :twins => :twins(twins.list(user, db))
+    :twins_in(id) => :twins(twins.in_place(user, db, id))
+    :twins_near(code) => :twins(twins.near(user, db, code))
     :waiting => :waiting(rounds.waiting(user, db))
     :history(code, most) => :history(visits.history(user, db, code, most: most))
   }

@@ -25,8 +25,8 @@ pub type State {
   pub neighborhoods: store.Table<Text, Neighborhood> = store.Table(),               // by id
   pub wells: store.Table<Text, Well, store.InMemory, WellIndexes> = store.Table(),  // by code
 
-  // These rows belong to a well's code, and only access.stet can look inside them. A visit's note
-  // may say where someone lives, so the history is as private as the address.
+  // These rows belong to a well's code, and only access.stet and the rules can look inside them. A
+  // visit's note may say where someone lives, so the history is as private as the address.
   pub contacts: store.Table<Text, Private<Contact>> = store.Table(),       // by code
   pub history: store.Table<(Text, Text), Private<Event>> = store.Table(),  // by code and id
 

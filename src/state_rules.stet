@@ -212,7 +212,20 @@ fn joins_pair(was: Well?, now: Well?) -> Bool {
   now?.pairing is not none and now?.pairing != was?.pairing
 }
 
+pub spec fn State.are_twins(self, one: Str, other: Str) -> Bool {
+  one != other
+    and @wells.row(one) is some(first)
+    and @wells.row(other) is some(second)
+    and first.neighborhood_id == second.neighborhood_id
+    and first.depth == second.depth
+    and @address_key_at(one) == @address_key_at(other)
+}
+
+pub spec fn State.address_key_at(self, code: Str) -> Text? { address_key(try @address_of(code)) }
+
 fn State.has_twin(self, code: Str) -> Bool {
+  claim result == any other: Text { @are_twins(code, other) }
+
   well = @wells.get(code) else return false
   address = @address_of(code).map(it => address_key(it))
   @wells.all_with_key(it => it.neighborhood, well.neighborhood_id).to_list().any(((other, its)) => {

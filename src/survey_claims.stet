@@ -26,9 +26,8 @@ pub spec fn counts(tally: Tally, entries: [Entry]) -> Bool {
     and tally.deep.undecided == unanswered(entries, :deep)
 }
 
-// It would waste the lead's time to suggest a pair that can't be confirmed, or two that can't both
-// be.
-pub proof fn every_suggestion_can_be_confirmed(survey: Survey) {
+// It would waste the lead's time to suggest two wells that don't fit, or one well twice.
+pub proof fn every_suggestion_fits(survey: Survey) {
   claim every (shallow, deep) in survey.matches {
     survey.entries.has(shallow) and survey.entries.has(deep) and could_pair(shallow.well, deep.well)
   }

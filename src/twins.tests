@@ -1,7 +1,7 @@
-import calls { Edit }
+import calls { Seen }
 import test_tabs { BrowserTab, css }
 import server/scenarios { TestClient }
-import ../share/terms { Address, Depth }
+import ../share/terms { Address }
 import ./main { play }
 import ./owners { Details }
 import ./people { invited }
@@ -118,7 +118,9 @@ fn list_extra(study: Study, ancol: Str, extra: Extra) -> Text {
   code
 }
 
-test "a confirmation is refused just if a well has twins, and names them all" (extras: [Extra; 4]) {
+test "only the lead is shown twins, and a confirmation is refused for just those of its wells" (
+  extras: [Extra; 4],
+) {
   set_time_limit(5m)
   play(() => {
     study = start_study()
@@ -133,9 +135,32 @@ test "a confirmation is refused just if a well has twins, and names them all" (e
 
     book = chosen + extras
     codes = book.map(it => list_extra(study, ancol, it))
+    asking = [Server.twins.list(), Server.twins.in_place(study.pluit), Server.twins.near(codes[0])]
+    for i, code in codes {
+      same = List.filled_by(book.size, j => j).filter(j => book[j].is_same_well(book[i]))
+      for n, call in asking {
+        is_shown = same.size > 1 and (n == 0 or not book[i].is_in_ancol)
+        shown = study.lead.send(call).filter(it => it.codes.has(code)).flat_map(it => copy it.codes)
+        expect shown == if is_shown { same.map(j => copy codes[j]) } else { [] }
+      }
+    }
+
+    expect asking.all(call => study.budi.send(call).is_empty())
     reply = study.lead.post_call(confirming(study.lead, codes[0], codes[1]))
     is_twin = extras.map(extra => chosen.any(it => it.is_same_well(extra)))
     expect reply.status() == if is_twin.has(true) { 400 } else { 200 }
     expect codes[2..].map(code => reply.contains(code)) == is_twin
+  })
+}
+
+test "the lead removes the extra entry, and the pair can then be confirmed" {
+  play(() => {
+    Study { lead, sari, budi, pluit } = start_study()
+    (ani, hotel) = (recruit(sari, "Ani", pluit, :shallow), recruit(sari, "Hotel", pluit, :deep))
+    from_old_screen = confirming(lead, ani, hotel)
+    extra = list_at(budi, "PT Bahari", pluit, :deep, "Jl. Hotel 1")
+    expect lead.send(from_old_screen) fails e and e.message.contains(extra)
+    lead.send(Server.owners.remove(Seen.of(card_of(lead, extra).well)))
+    lead.send(from_old_screen)
   })
 }

@@ -8,6 +8,7 @@ import ../../src/account
 import ../../src/cards { Card }
 import ../../src/neighborhoods { Plan }
 import ../../src/pairs
+import ../../src/twins
 import ./cross_section { CrossSection, Legend, NextStep }
 import ./layout { Shell }
 import ./pair_parts { PairList }
@@ -18,6 +19,7 @@ view NeighborhoodScreen(id: Text) at "/neighborhoods/{id}" in Shell {
   live me = await Server.account.me()
   live place = await Server.neighborhoods.one(id)
   live found = await Server.pairs.in_place(id)
+  live all_twins = await Server.twins.in_place(id)
   live all_pairs = @found.suggested + @found.confirmed
   live plan = @place.plan
   var is_editing = false
@@ -46,7 +48,9 @@ view NeighborhoodScreen(id: Text) at "/neighborhoods/{id}" in Shell {
     <div class="row caption"><NextStep tally={@place.tally}/><Legend/></div>
   </div>
   if not @all_pairs.is_empty() {
-    <section><h2>"Pairs"</h2><PairList pairs={@all_pairs} may_decide={@me.is_lead}/></section>
+    <section>
+      <h2>"Pairs"</h2><PairList pairs={@all_pairs} twins={@all_twins} may_decide={@me.is_lead}/>
+    </section>
   }
   <div class="columns">
     for depth in Depth.all {

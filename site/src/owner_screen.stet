@@ -10,18 +10,20 @@ import ../../src/assignments { Assignment }
 import ../../src/cards { Card, Summary }
 import ../../src/owners { Details }
 import ../../src/pairs
+import ../../src/twins
 import ../../src/visits { HistoryLine }
 import ./assign_dialog { AssignDialog }
 import ./layout { Shell }
 import ./pair_parts { PairList }
 import ./visit_dialog { RecordButton, VisitDialog }
-import ./well_parts { ContactLines, DepthTag, StandingBadge }
+import ./well_parts { ContactLines, DepthTag, StandingBadge, TwinsMark }
 
 view OwnerScreen(code: Text, edit lines: Size = history_lines) at "/owners/{code}" in Shell {
   live me = await Server.account.me()
   live page = await Server.owners.one(code)
   live history = await Server.visits.history(code, most: @lines)
   live options = await Server.pairs.of_well(code)
+  live all_twins = await Server.twins.near(code)
   live card = @page.card
   live well = @card.well
   var is_recording = false
@@ -36,6 +38,7 @@ view OwnerScreen(code: Text, edit lines: Size = history_lines) at "/owners/{code
           "{code} in " <a href="/neighborhoods/{@well.neighborhood_id}">{@card.neighborhood}</a>
         </span>
         <StandingBadge standing={@card.standing} depth={@well.depth}/>
+        <TwinsMark code={code} twins={@all_twins}/>
       </p>
     </hgroup>
     if @me.is_lead and @card.standing is not :paired { <RemoveButton well={@well}/> }
@@ -59,7 +62,7 @@ view OwnerScreen(code: Text, edit lines: Size = history_lines) at "/owners/{code
       if @card.standing is :waiting {
         <p class="muted">"These counterparts are suggested for owners who agreed earlier."</p>
       }
-      <PairList pairs={@options} may_decide={@me.is_lead}/>
+      <PairList pairs={@options} twins={@all_twins} may_decide={@me.is_lead}/>
     </section>
   }
   <div class="columns">

@@ -5,18 +5,19 @@ import widgets/dialog
 import widgets/toasts
 import ../../src/cards { Summary }
 import ../../src/pairs { Pair }
-import ./well_parts { DepthTag, WellLink, short_date }
+import ../../src/twins { Twins }
+import ./well_parts { DepthTag, TwinsMark, WellLink, short_date }
 
 fn names(pair: Pair) -> Text { "{pair.shallow.name} and {pair.deep.name}" }
 
-pub view PairList(pairs: List<Pair>, may_decide: Bool) {
+pub view PairList(pairs: List<Pair>, twins: List<Twins>, may_decide: Bool) {
   <ul class="pairs">
     for pair in pairs key "{pair.shallow.code} {pair.deep.code}" {
       is_confirmed = pair.confirmed_at is not none
       <li class={if is_confirmed { "confirmed" } else { "suggested" }}>
-        <Half well={pair.shallow}/>
+        <Half well={pair.shallow} twins={twins}/>
         <Icon name={if is_confirmed { icons.link } else { icons.plus }}/>
-        <Half well={pair.deep}/>
+        <Half well={pair.deep} twins={twins}/>
         if may_decide {
           if is_confirmed { <DissolveButton pair={pair}/> } else { <ConfirmButton pair={pair}/> }
         } else if is_confirmed {
@@ -29,13 +30,14 @@ pub view PairList(pairs: List<Pair>, may_decide: Bool) {
   </ul>
 }
 
-view Half(well: Summary) {
+view Half(well: Summary, twins: List<Twins>) {
   <div>
     <WellLink well={well}/>
     <small>
       <DepthTag depth={well.depth} meters={well.meters}/>
       <span>"{well.code} · agreed {short_date(well.since)}"</span>
     </small>
+    <TwinsMark code={well.code} twins={twins}/>
   </div>
 }
 

@@ -1,6 +1,7 @@
 // The pairs that are ready for the lead, and those that the study has.
 import ../../src/account
 import ../../src/pairs { PlacePairs }
+import ../../src/twins { Twins }
 import ./layout { Shell }
 import ./pair_parts { PairList }
 import ./pairs_table { PairsTable }
@@ -8,6 +9,7 @@ import ./pairs_table { PairsTable }
 view PairsScreen() at "/pairs" in Shell {
   live me = await Server.account.me()
   live places = await Server.pairs.list()
+  live all_twins = await Server.twins.list()
   live ready_count = @places.sum(place => place.suggested.size)
 
   <title>"Pairs"</title>
@@ -28,13 +30,13 @@ view PairsScreen() at "/pairs" in Shell {
       </p>
     </hgroup>
     for place in @places if not place.suggested.is_empty() {
-      <Suggestions place={place} may_decide={@me.is_lead}/>
+      <Suggestions place={place} twins={@all_twins} may_decide={@me.is_lead}/>
     }
   </section>
-  <PairsTable places={@places}/>
+  <PairsTable places={@places} twins={@all_twins}/>
 }
 
-view Suggestions(place: PlacePairs, may_decide: Bool) {
+view Suggestions(place: PlacePairs, twins: List<Twins>, may_decide: Bool) {
   live to_go = place.tally.needed - place.tally.filled()
 
   <h3>
@@ -47,5 +49,5 @@ view Suggestions(place: PlacePairs, may_decide: Bool) {
       }
     </span>
   </h3>
-  <PairList pairs={place.suggested} may_decide={may_decide}/>
+  <PairList pairs={place.suggested} twins={twins} may_decide={may_decide}/>
 }

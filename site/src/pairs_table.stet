@@ -9,6 +9,8 @@ import extra/data_table { DataTable, column }
 import ../../share/places
 import ../../src/cards { Summary }
 import ../../src/pairs { Pair, PlacePairs }
+import ../../src/twins { Twins }
+import ./well_parts { TwinsMark }
 
 data Half { code: Text, name: Text, meters: Int? }
 data PairRow { neighborhood: Text, city: Text, shallow: Half, deep: Half, confirmed: time.Date }
@@ -30,7 +32,7 @@ fn row_for(place: PlacePairs, pair: Pair) -> PairRow? {
   }
 }
 
-pub view PairsTable(places: List<PlacePairs>) {
+pub view PairsTable(places: List<PlacePairs>, twins: List<Twins>) {
   live rows = places.flat_map(place => place.confirmed.filter_map(pair => row_for(place, pair)))
   live columns = [
     column("neighborhood", "Neighborhood", filter: true),
@@ -45,8 +47,8 @@ pub view PairsTable(places: List<PlacePairs>) {
     <DataTable table={@table} label="Confirmed pairs" empty="No pairs have been confirmed yet.">
       view cell(row, field) {
         match field {
-          "shallow.name" => <WellCell well={row.shallow}/>
-          "deep.name" => <WellCell well={row.deep}/>
+          "shallow.name" => <WellCell well={row.shallow} twins={twins}/>
+          "deep.name" => <WellCell well={row.deep} twins={twins}/>
           "confirmed" => "{locale.date(row.confirmed)}"
           else => "{@table.cell_text(row, field)}"
         }
@@ -63,10 +65,11 @@ pub view PairsTable(places: List<PlacePairs>) {
   </section>
 }
 
-view WellCell(well: Half) {
+view WellCell(well: Half, twins: List<Twins>) {
   <span>
     <a class="well-link" href="/owners/{well.code}">{well.name}</a>
     if well.meters is some(meters) { <span class="muted">" · {meters} m"</span> }
+    <TwinsMark code={well.code} twins={twins}/>
   </span>
 }
 

@@ -4,6 +4,7 @@ import locale
 import time
 import ../../share/terms { Depth, Standing }
 import ../../src/cards { Card, Summary }
+import ../../src/twins { Twins }
 
 pub fn short_date(day: time.Date) -> Text { locale.date(day, :month_and_day) }
 
@@ -34,6 +35,19 @@ pub view StandingBadge(standing: Standing, depth: Depth) {
       {standing.label}
     }
   </span>
+}
+
+// Draws nothing if this well has no twin.
+pub view TwinsMark(code: Text, twins: List<Twins>) {
+  if twins.first_where(it => it.codes.has(code)) is some(found) {
+    <span class="twins danger">
+      "May be listed twice: "
+      for i, other in found.codes.filter(it => it != code) key other {
+        if i > 0 { ", " }
+        <a href="/owners/{other}">{other}</a>
+      }
+    </span>
+  }
 }
 
 pub view WellRow(card: Card) {

@@ -42,5 +42,6 @@ with tempfile.TemporaryDirectory() as folder:
         assert len({card["well"]["code"] for card in timed(lead, "owners/list")}) == 2000
         assert [len(place["confirmed"]) for place in timed(lead, "pairs/list")] == [1] * 40
         assert len(timed(lead, "rounds/waiting")) == 40
+        assert timed(lead, "twins/list") == []
         worths = [stop["worth"] for stop in timed(lead, "rounds/mine")["stops"]]
         assert worths == ["completes_pair"] * (40 * 24) + ["starts_pair"] * (40 * 23)

@@ -16,11 +16,11 @@ with tempfile.TemporaryDirectory() as folder, running_server(folder) as lead:
         seen["visit_count"] += 1
 
     # These are all the queries that the screens for wells wait for.
-    for name in ["neighborhoods/list", "owners/list", "pairs/list", "rounds/waiting"]:
+    for name in ["neighborhoods/list", "owners/list", "pairs/list", "rounds/waiting", "twins/list"]:
         lead.call(name)
-    for name in ["neighborhoods/one", "pairs/in_place"]:
+    for name in ["neighborhoods/one", "pairs/in_place", "twins/in_place"]:
         lead.call(name, id=place)
-    for name in ["owners/one", "pairs/of_well"]:
+    for name in ["owners/one", "pairs/of_well", "twins/near"]:
         lead.call(name, code=code)
     assert lead.call("visits/history", code=code)[0]["note"] == LONGEST_NOTE
     assert lead.call("rounds/mine")["stops"][0]["last_visit"]["note"] == LONGEST_NOTE
