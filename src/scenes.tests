@@ -36,12 +36,26 @@ pub fn list_owner(worker: TestClient, owner: Str, place: Str, depth: Depth) -> T
 
 pub fn card_of(viewer: TestClient, code: Str) -> Card { viewer.send(Server.owners.one(code)).card }
 
+pub fn details_at(viewer: TestClient, code: Str) -> Details {
+  viewer.send(Server.owners.one(code)).details else panic("they may not see this entry")
+}
+
+// The call that corrects an entry, from a screen that's up to date.
+pub fn correcting(worker: TestClient, code: Str, now: Details) -> ExportCall<Details> {
+  Server.owners.correct(code, Edit.of(details_at(worker, code), now))
+}
+
+// What each line of a history says, newest first.
+pub fn history_of(viewer: TestClient, code: Str) -> List<Text> {
+  viewer.send(Server.visits.history(code)).map(line => copy line.what)
+}
+
 // Corrects the entry of a shallow well's owner, Ani, and says whether the reply has her address.
 // Each call has the same key, so the server takes any but the first as a repeat.
 pub fn correction_shows_address(worker: TestClient, code: Str, place: Str) -> Bool {
   was = details_of("Ani", place, :shallow)
-  correcting = Server.owners.correct(code, Edit.of(was, Details { ..was, meters: 9 }))
-  worker.with_header("idempotency-key", "a-correction").post_call(correcting).contains(was.address)
+  call = Server.owners.correct(code, Edit.of(was, Details { ..was, meters: 9 }))
+  worker.with_header("idempotency-key", "a-correction").post_call(call).contains(was.address)
 }
 
 // The call that records a visit, from a screen that's up to date.
