@@ -5,8 +5,8 @@ import ../share/terms { Outcome }
 import ./main { play }
 import ./owners { Details }
 import ./scenes {
-  Study, answer, confirming, correcting, details_at, details_of, history_of, list_owner, pairs_of,
-  recruit, start_study,
+  Study, add_place, answer, card_of, confirming, correcting, details_at, details_of, history_of,
+  list_owner, pairs_of, recruit, start_study,
 }
 
 with scenarios
@@ -76,6 +76,53 @@ test "a field worker's form says so while only the lead can change the name or a
       answer(sari, ani, outcome)
       expect sari.open_tab(form).is_visible(only_the_lead) == (outcome is :agreed)
       expect not lead.open_tab(form).is_visible(only_the_lead)
+    }
+  })
+}
+
+const field_names = ["name", "neighborhood", "kind", "meters", "address", "phone", "directions"]
+
+fn with_changes(take details: Details, fields: [Str], ancol: Str) -> Details {
+  if fields.has("name") { details.owner = "ani" }
+  if fields.has("neighborhood") { details.neighborhood_id = ancol }
+  if fields.has("kind") { details.depth = :deep }
+  if fields.has("meters") {
+    details.meters = if details.depth is :deep { 90 } else { 9 }
+  }
+
+  if fields.has("address") { details.address = "Jl Ani 1" }
+  if fields.has("phone") { details.phone = "0812" }
+  if fields.has("directions") { details.directions = "Green gate" }
+  details
+}
+
+test "whichever fields a correction changes, it saves and names just those, or is refused whole" {
+  set_time_limit(5m)
+  play(() => {
+    Study { lead, sari, pluit, .. } = start_study()
+    ancol = add_place(lead, "Ancol", 2)
+    (is_lead, outcome) =
+      each((true, Outcome.agreed), (false, Outcome.agreed), (false, Outcome.refused))
+    corrector = if is_lead { lead } else { sari }
+    for bits in 1..(1 << field_names.size) {
+      var fields = List<Str>()
+      for i, name in field_names {
+        if (bits >> i) % 2 == 1 { fields.push(name) }
+      }
+
+      code = list_owner(sari, "Ani", pluit, :shallow)
+      answer(sari, code, outcome)
+      (was, consent) = (details_at(sari, code), card_of(sari, code).well.consent)
+      now = with_changes(was, fields, ancol)
+      status = corrector.post_call(correcting(corrector, code, now)).status()
+      saved = (status, details_at(sari, code), copy history_of(sari, code)[0])
+      if outcome is :agreed and not is_lead and (fields.has("name") or fields.has("address")) {
+        expect saved == (400, was, outcome.label)
+      } else {
+        expect saved == (200, now, "Entry corrected: {fields.join(", ")}")
+      }
+
+      expect card_of(sari, code).well.consent == consent
     }
   })
 }

@@ -166,7 +166,8 @@ test "no pair is confirmed with a well that has a twin" {
 
 test "a well that's already in a pair may get a twin, and still be changed" {
   expect may("sari", book => {
-    readdress(edit book, "deep2", "Jl. deep1")
+    list(edit book, "new", unasked(:deep, "sari"))
+    readdress(edit book, "new", "Jl. deep1")
     _ = book.wells.update("deep1", well => { well.meters = 90 })
   })
 }
@@ -196,6 +197,24 @@ test "a field worker changes only their own owners" {
   contact = contact_for("deep2", phone: "0812")
   expect may("sari", book => book.contacts.put("deep2", contact))
   expect not may("budi", book => book.contacts.put("deep2", contact))
+}
+
+test "only the lead changes a willing owner's name or address" {
+  (role, code, is_name) =
+    (each(Role.lead, Role.field_worker), each("deep1", "deep2"), each(true, false))
+  broken = rule_broken("sari", role, book => {
+    if is_name {
+      _ = book.wells.update(code, well => { well.owner = "Someone else" })
+    } else {
+      readdress(edit book, code, "Gang Tuna 7")
+    }
+  })
+
+  expect if role is :lead {
+    broken is none
+  } else {
+    broken == "only the lead changes a willing owner's name or address"
+  }
 }
 
 test "only an owner who has agreed can withdraw" {

@@ -52,6 +52,21 @@ pub State is saved_state.Stored {
       tx.keeps_rule("a field worker changes only their own owners", is_lead or only_own_owners)
     proved require kept_owners
 
+    // A yes is one person's, for the well at one address.
+    are_same_people = wells.all_changes(before.wells, (code, was, now) => {
+      was?.owner == now?.owner or not (before.has_agreed(code) or after.has_agreed(code))
+    })
+      and contacts.all_changes(before.contacts, (code, _, _) => {
+        before.address_of(code) == after.address_of(code)
+          or not (before.has_agreed(code) or after.has_agreed(code))
+      })
+
+    kept_people = tx.keeps_rule(
+      "only the lead changes a willing owner's name or address",
+      is_lead or are_same_people,
+    )
+    proved require kept_people
+
     had_agreed = wells.all_changes(before.wells, (_, was, now) => {
       now?.consent != :withdrawn or was?.consent is some(:agreed | :withdrawn)
     })
@@ -241,6 +256,7 @@ fn State.address_of(self, code: Str) -> Text? {
   stored.read(private_rows.read_as(stored.owner))?.address
 }
 
+fn State.has_agreed(self, code: Str) -> Bool { @wells.get(code)?.consent == :agreed }
 fn State.has_withdrawn(self, code: Str) -> Bool { @wells.get(code)?.consent == :withdrawn }
 
 fn is_assigned(tx: Tx, well: Well?) -> Bool {
