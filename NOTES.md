@@ -4,7 +4,6 @@
 The brief leaves these open. Each says what the app does until the owner decides otherwise.
 
 - **Can one owner have two wells?** Each entry is one well and its owner. Someone with two wells is listed twice, and agrees or withdraws for each well by itself. So if they withdraw one, the other stays in its pair, and nothing prompts anyone to ask.
-- **Does a yes outlast a change of name or address?** It does, and so does the pair, so that a spelling can be corrected. But an entry that's rewritten for a new owner then counts them as willing, though nobody asked them, and the history says only "Entry corrected". Such a change could be left to the lead, or need a new yes.
 - **Where does shallow end and deep begin?** The field worker says which a well is. Its depth in meters is optional, and isn't checked against that choice. So the lead can pair a "shallow" well of 200 m with a "deep" one of 10 m, though both figures are shown. Such a pair could be refused.
 - **Is a neighborhood's target also a limit?** No. The lead may confirm spare pairs, but they don't make up for pairs that another neighborhood lacks.
 - **Is an owner's name as secret as their address?** No. All field workers see names, so that nobody is listed twice. Researchers don't. The name of a hotel or a factory may be enough to find it.
@@ -22,6 +21,7 @@ The brief leaves these open. Each says what the app does until the owner decides
 | List an owner | no | yes | yes |
 | See an owner's address, phone, directions and history | no | if assigned | yes |
 | Record a visit, or correct an entry | no | if assigned | yes |
+| Change the name or address of an owner whose answer is yes | no | no | yes |
 | Assign an owner to someone, or remove an entry | no | no | yes |
 | Add neighborhoods, and set how many pairs each needs | no | no | yes |
 | Confirm or dissolve a pair | no | no | yes |
@@ -44,6 +44,7 @@ Nothing that a field worker or a researcher is shown or refused depends on an ad
 ### Owners
 - Only the assigned field worker and the lead see an owner's address.
 - Only they record that owner's answer, or change their entry.
+- While an owner's answer is yes, only a lead changes their name or address. The yes and the pair outlast that.
 - Only the lead hands an owner to someone else.
 - An owner is listed with no answer. Their answer, and its date, only change at a visit that's in their history.
 - Only an owner who has agreed can withdraw, and they always can.
@@ -63,6 +64,8 @@ Nothing that a field worker or a researcher is shown or refused depends on an ad
 - A lead sees "May be listed twice", with the twins' codes, on the owner's screen and beside that well in any suggested or confirmed pair. A refused confirmation names them too. The lead removes the extra entry, or makes the addresses differ.
 - A twin ends no pair, and changes nothing about listing, waiting, suggestions, visits or the pairs' sheet.
 - A paired well can't be changed between deep and shallow, or moved to another neighborhood, until its pair is dissolved.
+- A field worker's form says when only a lead can change the name or address. Any difference counts, even a capital. A refused correction saves nothing, and its typing stays in the form.
+- A correction's line in the history names the fields that changed, and never their values, in the order name, neighborhood, kind, meters, address, phone, directions. Older lines say just "Entry corrected".
 - Someone who is made a researcher loses sight of their owners at once.
 - Dates and times are Jakarta's, wherever the reader is.
 - A visit may also end with nobody home, or with the owner thinking it over. Those two may have a day to come back, from today to a year ahead, which lasts until the next visit.

@@ -24,6 +24,7 @@ These hold for every mutation, and are also checked as each change is saved (src
 - Only a lead confirms a pair or changes a neighborhood. A pair only ends by a withdrawal, or by a lead's change.
 - No pair is confirmed with a well that has a twin, which is another entry with the same neighborhood, kind and address. Which spellings count as the same address is only tested.
 - A field worker changes only their own owners' entries and addresses, apart from freeing a partner, and can't hand one over or remove one.
+- While an owner's answer is yes, only a lead changes their name or address.
 - An owner is listed with no answer. Their answer and its date only change along with their count of visits and a new line in their history. What that line says is only tested.
 - Only an owner who has agreed can withdraw.
 - No line of a history is changed, or removed while its well is in the book.
@@ -38,7 +39,7 @@ The rest are proved of particular functions.
 **The lead's changes** (src/pairs.stet, src/assignments.stet and src/owners.stet)
 - A confirmation that's saved pairs the two wells that it names, and changes no other.
 - A handover that's saved gives the chosen owners to the chosen worker, and hands over nobody else.
-- A correction never hands an owner over, or makes or ends a pair.
+- A correction never hands an owner over, changes an answer, or makes or ends a pair.
 - That dissolving a pair, or removing an entry, touches only the wells that it names is only tested.
 
 **Answers and withdrawals** (src/visits.stet)

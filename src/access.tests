@@ -100,15 +100,19 @@ test "no route tells a researcher an owner's name" {
   set_time_limit(5m)
   two_worlds.run(play, worlds => {
     Study { sari, pluit, .. } = start_study()
+    rini = invited("Rini", :researcher).0
     _ = worlds.secretly_either(
       owner: sari,
-      outsiders: [invited("Rini", :researcher).0],
+      outsiders: [rini],
       () => sari.post_call(Server.owners.add(details_of("Ani", pluit, :shallow))),
       () => sari.post_call(Server.owners.add(details_of("Yanti", pluit, :shallow))),
     )
 
     // A list that was in order of names would give this one a different place in each world.
     _ = list_owner(sari, "Made", pluit, :shallow)
+
+    guess = details_of("Ani", pluit, :shallow)
+    _ = rini.post_call(Server.owners.correct("W-001", Edit.of(guess, guess)))
   })
 }
 

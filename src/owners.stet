@@ -5,7 +5,7 @@ import server/private_rows { Private }
 import ../share/terms { Address, Depth, Meters, Note, OwnerName, Phone }
 import ./access
 import ./cards { Card, Summary }
-import ./rows { Contact, Well }
+import ./rows { Contact, EntryField, Well }
 import ./state { State }
 
 // What a field worker writes down about an owner and their well.
@@ -20,7 +20,7 @@ pub data Details {
 }
 
 // `details` is none for anyone who may not see the address.
-pub data OwnerPage { card: Card, details: Details? }
+pub data OwnerPage { card: Card, details: Details?, is_identity_locked: Bool }
 
 fn Details.new(well: Well, contact: Contact) -> Details {
   Well { owner, neighborhood_id, depth, meters, .. } = well
@@ -48,6 +48,7 @@ export query one(user: User, db: State, code: Text) -> OwnerPage {
   OwnerPage {
     card: Card(db, user, survey, entry),
     details: access.contact(db, user, code).map(contact => Details(entry.well, contact)),
+    is_identity_locked: access.is_identity_locked(user, entry.well),
   }
 }
 
@@ -82,9 +83,10 @@ export mutation correct(
   // The reply has the address.
   claim if succeeds { access.is_entrusted(old db, user, code) }
 
-  // Not even a lead's correction hands an owner to someone else, or ends a pair.
+  // Not even a lead's correction hands an owner to someone else, or ends a yes or a pair.
   claim every other: Text {
     db.wells.row(other)?.worker_id == (old db.wells).row(other)?.worker_id
+      and db.wells.row(other)?.consent == (old db.wells).row(other)?.consent
       and db.wells.row(other)?.pairing == (old db.wells).row(other)?.pairing
   }
 
@@ -93,6 +95,7 @@ export mutation correct(
   details = change.over(saved)
   if details == saved { return details }
 
+  if access.is_identity_locked(user, well) { check_same_identity(saved, details) }
   check_neighborhood(db, details)
   Details { owner, neighborhood_id, depth, meters, .. } = details
   if well.pairing is not none and (depth != well.depth or neighborhood_id != well.neighborhood_id) {
@@ -103,7 +106,7 @@ export mutation correct(
 
   db.wells.put(code, Well { ..well, owner, neighborhood_id, depth, meters })
   save_contact(edit db, code, details)
-  db.add_to_history(edit tx, code, :corrected)
+  db.add_to_history(edit tx, code, :corrected, changed: changed_fields(saved, details))
   details
 }
 
@@ -129,6 +132,25 @@ fn check_neighborhood(db: State, details: Details) {
   if not db.neighborhoods.has(details.neighborhood_id) {
     fail calls.invalid("Choose one of the study's neighborhoods.", field: "neighborhood_id")
   }
+}
+
+fn check_same_identity(was: Details, now: Details) {
+  if now.owner != was.owner { fail calls.invalid(terms.locked_identity, field: "owner") }
+  if now.address != was.address { fail calls.invalid(terms.locked_identity, field: "address") }
+}
+
+fn changed_fields(was: Details, now: Details) -> List<EntryField> {
+  // A new field won't compile until it's listed here.
+  Details { owner, neighborhood_id, depth, meters, address, phone, directions } = now
+  EntryField.all.filter(field => match field {
+    :name => owner != was.owner
+    :neighborhood => neighborhood_id != was.neighborhood_id
+    :kind => depth != was.depth
+    :meters => meters != was.meters
+    :address => address != was.address
+    :phone => phone != was.phone
+    :directions => directions != was.directions
+  })
 }
 
 fn save_contact(edit db: State, code: Str, details: Details) {

@@ -94,7 +94,7 @@ test "a correction goes in the history, unless it changed nothing" {
     }
 
     expect sari.send(Server.visits.history(ani)).map(line => line.what)
-      == ["Entry corrected", "Listed"]
+      == ["Entry corrected: phone", "Listed"]
   })
 }
 

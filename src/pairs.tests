@@ -84,7 +84,7 @@ test "only the lead confirms or dissolves a pair" {
   })
 }
 
-test "a paired well's owner can be renamed, but its depth and neighborhood stay" {
+test "the lead can rename a paired well's owner, but its depth and neighborhood stay" {
   play(() => {
     Study { lead, sari, pluit, .. } = start_study()
     ani = recruit(sari, "Ani", pluit, :shallow)
@@ -98,7 +98,7 @@ test "a paired well's owner can be renamed, but its depth and neighborhood stay"
         and e.message.starts_with("This well is in a pair")
     }
 
-    _ = sari.send(Server.owners.correct(ani, Edit.of(was, details_of("Anita", pluit, :shallow))))
+    _ = lead.send(Server.owners.correct(ani, Edit.of(was, details_of("Anita", pluit, :shallow))))
     expect pairs_of(lead) == ["Anita + Hotel"]
   })
 }

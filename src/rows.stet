@@ -27,6 +27,9 @@ pub data Well {
 // How to reach an owner.
 pub data Contact { address: Address, phone: Phone, directions: Note }
 
+// The parts of an entry, by the names that a history gives them.
+pub type EntryField = name | neighborhood | kind | meters | address | phone | directions
+
 // A partner is a well's code, and a worker is a user's id.
 pub type Happening =
   | listed
@@ -38,4 +41,10 @@ pub type Happening =
   | partner_withdrew(partner: Text)
 
 // One line of an owner's history.
-pub data Event { at: Moment, user_id: Text, what: Happening, note: Note = "" }
+pub data Event {
+  at: Moment,
+  user_id: Text,
+  what: Happening,
+  note: Note = "",
+  changed: List<EntryField> = [],  // A correction has these, unless an older release saved it.
+}

@@ -9,7 +9,7 @@ import server/store
 import ../share/terms { Note }
 import ./names { address_key, are_same }
 import ./roles
-import ./rows { Contact, Event, Happening, Neighborhood, UserName, Well }
+import ./rows { Contact, EntryField, Event, Happening, Neighborhood, UserName, Well }
 
 pub data WellIndexes { neighborhood: store.Index<Text>, worker: store.Index<Text> }
 
@@ -59,7 +59,8 @@ pub fn State.add_to_history(
   code: Str,
   take what: Happening,
   note: Note = "",
+  take changed: List<EntryField> = [],
 ) {
-  event = Event { at: tx.now, user_id: tx.user_id, what, note }
+  event = Event { at: tx.now, user_id: tx.user_id, what, note, changed }
   @history.insert((code, tx.new_id()), Private(code, event))
 }

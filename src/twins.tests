@@ -22,6 +22,7 @@ fn marks_at(tab: BrowserTab, address: Str) -> List<Text> {
 
 test "a well that may be listed twice is marked for the lead alone, and can't be paired"
     with test_tabs {
+  set_time_limit(120s)
   play(() => {
     Study { lead, sari, budi, pluit } = start_study()
     hotel = list_at(sari, "Hotel", pluit, :deep, "Jl. Pluit Raya 12")

@@ -8,7 +8,7 @@ import ./access
 import ./account
 import ./cards { Summary }
 import ./pairing
-import ./rows { Happening, Well }
+import ./rows { Event, Well }
 import ./state { State }
 import ./survey { Entry }
 
@@ -130,16 +130,17 @@ export query history(
 
   access.history(db, user, code, most).map(event => HistoryLine {
     at: event.at,
-    what: describe(db, event.what),
+    what: describe(db, event),
     who: account.name_of(db, event.user_id),
     note: event.note,
   })
 }
 
-fn describe(db: State, what: Happening) -> Text {
-  match what {
+fn describe(db: State, event: Event) -> Text {
+  match event.what {
     :listed => "Listed"
-    :corrected => "Entry corrected"
+    :corrected if event.changed.is_empty() => "Entry corrected"
+    :corrected => "Entry corrected: {event.changed.map(field => field.name).join(", ")}"
     :visited(outcome) => outcome.label
     :assigned(worker) => "Assigned to {account.name_of(db, worker)}"
     :paired(partner) => "Paired with {partner}"

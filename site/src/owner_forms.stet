@@ -53,6 +53,8 @@ view EditOwnerScreen(code: Text) at "/owners/{code}/edit" in Shell {
   <title>"Edit {code}"</title>
   <h1>"Edit {code}"</h1>
   if @page.details is some(saved) {
+    // The fields stay open, so that whatever was typed before the yes came can be put back.
+    if @page.is_identity_locked { <p class="alert long-form">{terms.locked_identity}</p> }
     <EditOwnerForm code={code} saved={saved} places={@places}/>
   } else {
     <p>"Only this owner's field worker and the study lead can edit their entry."</p>
