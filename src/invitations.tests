@@ -4,7 +4,7 @@ import server/scenarios { TestClient, anonymous, checkpoint }
 import ../share/team { Role }
 import ./account { mailed_code, signed_in }
 import ./main { play }
-import ./people { invited }
+import ./people { id_of, invited }
 import ./reset
 
 with scenarios
@@ -56,5 +56,79 @@ test "making a lead a lead, or enabling one who isn't disabled, ends no invitati
       each(Server.people.set_role(dewi_id, :lead), Server.people.set_disabled(dewi_id, false))
     )
     expect accepts(to_tono)
+  })
+}
+
+type Who = Int where 0 <= it < 2
+
+const senders = ["Dewi", "Ratna"]
+const guests = ["Tono", "Ani"]
+
+type Step =
+  | invite(sender: Who, guest: Who, Role)
+  | accept(guest: Who)
+  | cancel(guest: Who)
+  | give_role(sender: Who, Role)
+  | set_disabled(sender: Who, Bool)
+
+// A plain model of the team, written from NOTES.md.
+data Sender { id: Text, role: Role = :lead, is_disabled: Bool = false }
+data Guest { status: Status = :unknown, links: List<Text> = [] }
+type Status = unknown | invited_by(Who) | joined
+
+fn Sender.may_invite(self) -> Bool { @role is :lead and not @is_disabled }
+
+fn take_step(lead: TestClient, edit team: List<Sender>, edit others: List<Guest>, step: Step) {
+  match step {
+    :invite(by, who, role) if team[by].may_invite() and others[who].status is not :joined => {
+      others[who].links.push(send_invitation(signed_in(senders[by]), guests[who], role))
+      others[who].status = :invited_by(by)
+    }
+    :accept(who) if others[who].status is :invited_by(_) => {
+      expect accepts(others[who].links.last() else panic("they were invited"))
+      others[who].status = :joined
+    }
+    :cancel(who) if others[who].status is :invited_by(_) => {
+      lead.send(Server.people.withdraw(id_of(lead, guests[who])))
+      others[who].status = :unknown
+    }
+    :give_role(who, role) => {
+      lead.send(Server.people.set_role(team[who].id, role))
+      team[who].role = role
+    }
+    :set_disabled(who, is_disabled) => {
+      lead.send(Server.people.set_disabled(team[who].id, is_disabled))
+      team[who].is_disabled = is_disabled
+    }
+    else => {}
+  }
+
+  for edit guest in others {
+    if guest.status is :invited_by(by) and not team[by].may_invite() { guest.status = :unknown }
+  }
+}
+
+test "an invitation lasts just while whoever sent it last is a lead" (steps: [Step; 8]) {
+  set_time_limit(5m)
+  play(() => {
+    lead = signed_in("lead")
+    var team = senders.map(name => Sender { id: invited(name, :lead).1 })
+    var others = guests.map(_ => Guest {})
+
+    // Each run opens with an invitation from each lead, and ends with the first lead's leaving.
+    opening: List<Step> = [:invite(0, 0, :lead), :invite(1, 1, :field_worker)]
+    for step in opening + steps + [Step.set_disabled(0, true)] {
+      take_step(lead, edit team, edit others, step)
+      everyone = lead.send(Server.people.list())
+      for who, guest in others {
+        shown = everyone.first_where(it => it.name == guests[who])
+        expect (shown is none) == (guest.status is :unknown)
+        expect (shown?.is_invited == true) == (guest.status is :invited_by(_))
+      }
+    }
+
+    for guest in others {
+      expect guest.links.count(code => accepts(code)) == Int(guest.status is :invited_by(_))
+    }
   })
 }
