@@ -7,7 +7,6 @@ The brief leaves these open. Each says what the app does until the owner decides
 - **Where does shallow end and deep begin?** The field worker says which a well is. Its depth in meters is optional, and isn't checked against that choice. So the lead can pair a "shallow" well of 200 m with a "deep" one of 10 m, though both figures are shown. Such a pair could be refused.
 - **Is a neighborhood's target also a limit?** No. The lead may confirm spare pairs, but they don't make up for pairs that another neighborhood lacks.
 - **Is an owner's name as secret as their address?** No. All field workers see names, so that nobody is listed twice. Researchers don't. The name of a hotel or a factory may be enough to find it.
-- **Should a lead's invitations end when that lead is disabled or demoted?** They stay open for their week, and show as Invited on the Team screen. So a lead who is leaving could invite a second address of their own, and see every owner's address again.
 - **How many owners may one account list?** There's no limit. About 25,000 entries of the largest size, which a script can send in 20 seconds, stop the lead's Visits screen from loading until they're removed, one at a time. A daily limit would prevent that.
 - **Should the screens be in Indonesian?** They're in English, as the brief is.
 
@@ -28,7 +27,7 @@ The brief leaves these open. Each says what the app does until the owner decides
 | Learn that a well may be listed twice | no | no | yes |
 | Invite people, give roles and disable accounts | no | no | yes |
 
-Nobody gets an account without an invitation, and a visitor sees nothing.
+Nobody gets an account without an invitation, and a visitor sees nothing. When a lead is disabled or given another role, their unaccepted invitations end, as if withdrawn, and restoring the lead doesn't bring them back.
 
 Nothing that a field worker or a researcher is shown or refused depends on an address that they may not see.
 
@@ -77,6 +76,7 @@ Nothing that a field worker or a researcher is shown or refused depends on an ad
 - Owners can only be assigned to a field worker or a lead who has accepted their invitation and isn't disabled. Someone who leaves keeps their owners until the lead hands them on, and the Team screen flags that.
 - An owner's screen shows the latest 100 lines of their history, and earlier ones on request.
 - The lead can remove an entry that isn't in a pair. Its address and its whole history go with it.
+- An invitation belongs to whoever sent it last. One that was sent before senders were saved belongs to nobody, and stays until it's accepted, canceled or sent again.
 - Nobody on the team can take, or be invited under, a colleague's name. Here and for neighborhoods, capitals, spaces, a letter's style and characters that don't show make no difference.
 - A lead whom the server's settings add is called Study lead, or Study lead 2 and so on if that's taken, until they give their name.
 - Two names can still look alike, as with a Cyrillic letter, so the lead picks whom to assign to by their email address.

@@ -14,7 +14,7 @@ NOTES.md has the rules, and the questions that the brief leaves open.
 
     ADMIN_EMAIL=you@example.com ADMIN_PASSWORD='a long password' stet run --watch
 
-Open http://127.0.0.1:8081 and sign in with those, as the first study lead. Add a neighborhood under Progress, and invite people under Team. Their links are printed in place of being mailed. The server also starts with no settings, but nobody can sign in until it has had those two once. Any lead can demote or disable another.
+Open http://127.0.0.1:8081 and sign in with those, as the first study lead. Add a neighborhood under Progress, and invite people under Team. Their links are printed in place of being mailed. The server also starts with no settings, but nobody can sign in until it has had those two once. Any lead can demote or disable another, which ends that lead's open invitations.
 
 `stet prove` and `stet test --scripts` check it. They and `--watch` need Node 22.15 or later, and the scripts need Python 3.9 and Chromium. slow/long_history.sh takes over a minute, so it's run by hand, after `stet build`.
 
@@ -32,7 +32,7 @@ These hold for every mutation, and are also checked as each change is saved (src
 - Every well has an address. Each address and each line of a history is saved under its own well, and is removed with it.
 - Only a lead sets someone else's name.
 
-Those rules go by entries, so one well that's listed under two different addresses can still be in two pairs. That nobody is given a colleague's name is checked as each change is saved, but isn't proved.
+Those rules go by entries, so one well that's listed under two different addresses can still be in two pairs. That nobody is given a colleague's name, and that no invitation stays open after its sender stops being a lead, are checked as each change is saved, but aren't proved.
 
 The rest are proved of particular functions.
 

@@ -1,4 +1,5 @@
 // What becomes of a lead's invitations when they stop being one.
+import tasks
 import test_tabs { css }
 import server/scenarios { TestClient, anonymous, checkpoint }
 import ../share/team { Role }
@@ -56,6 +57,36 @@ test "making a lead a lead, or enabling one who isn't disabled, ends no invitati
       each(Server.people.set_role(dewi_id, :lead), Server.people.set_disabled(dewi_id, false))
     )
     expect accepts(to_tono)
+  })
+}
+
+test "an invitation ends even if it has expired, or its account was disabled or given a new role" {
+  play(() => {
+    (lead, (dewi, dewi_id)) = (signed_in("lead"), invited("Dewi", :lead))
+    _ = send_invitation(dewi, "Tono", :lead)
+    id = id_of(lead, "Tono")
+    lead.send(each(Server.people.set_disabled(id, true), Server.people.set_role(id, :researcher)))
+    if each(false, true) { scenarios.wait(192h) }
+    later = signed_in("lead")
+    later.send(Server.people.set_disabled(dewi_id, true))
+    expect later.send(Server.people.list()).map(it => it.name) == ["Study lead", "Dewi"]
+  })
+}
+
+test "an invitation that races with its sender's leaving is never left open" {
+  play(() => {
+    (lead, (dewi, dewi_id)) = (signed_in("lead"), invited("Dewi", :lead))
+    ending =
+      each(Server.people.set_disabled(dewi_id, true), Server.people.set_role(dewi_id, :researcher))
+    racing = [
+      dewi.new_call(Server.people.invite("Tono", "tono@example.com", :lead)),
+      lead.new_call(ending),
+    ]
+    first = each(0, 1)
+    _ = simulate(only: [], () => tasks.map_index(2, i => racing[(first + i) % 2].send()))
+    everyone = lead.send(Server.people.list())
+    expect everyone.map(it => it.name) == ["Study lead", "Dewi"]
+    expect everyone[1].is_disabled or everyone[1].role is :researcher
   })
 }
 

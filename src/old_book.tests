@@ -9,17 +9,22 @@
 // Dewi is a second lead. She has invited Tono as a lead, and he hasn't accepted.
 import server/scenarios
 import ./account { signed_in }
+import ./invitations { accepts }
 import ./main { play_on }
+import ./people { id_of }
 import ./scenes { Study, card_of, pairs_of }
 import ./visits
 
 with scenarios
 
 const old_files: [(Str, [u8])] = embed "old_book/"
+const tonos_code = "18873c0285a2293b5dd98c304cba706n"
 
 fn play_old_book(scene: fn(Study)) {
   paths = old_files.map(file => Text("data/{file.0}"))
   play_on(List.filled_by(paths.size, i => (paths[i][..], old_files[i].1)), () => {
+    // A scene's calls have the same keys each time, so the server has to forget the old scene's.
+    scenarios.wait(72h)
     (lead, sari, budi) = (signed_in("lead"), signed_in("sari"), signed_in("budi"))
     scene(Study { lead, sari, budi, pluit: card_of(lead, "W-001").well.neighborhood_id })
   })
@@ -31,5 +36,18 @@ test "an old book opens with its pair, and its histories read as they did" {
     expect card_of(study.sari, "W-001").well.meters == 200
     expect study.sari.send(Server.visits.history("W-002")).map(line => line.what)
       == ["Entry corrected", "Agreed", "Listed"]
+  })
+}
+
+test "an old invitation outlasts its sender, unless she sends it again" {
+  play_old_book(study => {
+    is_sent_again = each(false, true)
+    if is_sent_again {
+      signed_in("dewi").send(Server.people.invite("Tono", "tono@example.com", :lead))
+    }
+
+    study.lead.send(Server.people.set_disabled(id_of(study.lead, "Dewi"), true))
+    expect study.lead.send(Server.people.list()).any(it => it.name == "Tono") != is_sent_again
+    expect accepts(tonos_code) != is_sent_again
   })
 }

@@ -78,31 +78,48 @@ Invitation is backend.Change {
     member = password_reset.invite(edit tx, @email, members.as_staff(staff), database)
     members.set_role(edit tx, member.id, roles.rank(@role), members.as_staff(staff), database)
     account.set_name(edit db, member.id, @name)
+    db.inviters.put(member.id, staff.id)
   }
 }
 
 // Removes someone who hasn't accepted, which ends their link and frees their address.
 export mutation withdraw(staff: Staff, edit db: State, edit tx: Tx, id: Text) {
-  members.withdraw_invitation(edit tx, id, members.as_staff(staff), database)
-  db.names.remove(id)
+  end_invitation(staff, edit db, edit tx, id)
 }
 
-export mutation set_role(staff: Staff, edit _db: State, edit tx: Tx, id: Text, role: Role) {
+export mutation set_role(staff: Staff, edit db: State, edit tx: Tx, id: Text, role: Role) {
   members.set_role(edit tx, id, roles.rank(role), members.as_staff(staff), database)
   tx.withhold_stored_responses(id)  // A reply that was kept for a repeat may have an address.
+  if role is not :lead { end_invitations_from(staff, edit db, edit tx, id) }
 }
 
 // For someone who has left. They're signed out and can't sign in, and their rows stay.
 export mutation set_disabled(
   staff: Staff,
-  edit _db: State,
+  edit db: State,
   edit tx: Tx,
   id: Text,
   is_disabled: Bool,
 ) {
   if is_disabled {
     members.disable(edit tx, id, members.as_staff(staff), database)
+    end_invitations_from(staff, edit db, edit tx, id)
   } else {
     members.enable(edit tx, id, members.as_staff(staff), database)
   }
+}
+
+// Otherwise a lead who is leaving could invite a second address of their own, and come back by it.
+fn end_invitations_from(staff: Staff, edit db: State, edit tx: Tx, lead_id: Str) {
+  for (id, inviter_id) in db.inviters.all().to_list() {
+    if inviter_id == lead_id and tx.members.get(id)?.invited == true {
+      end_invitation(staff, edit db, edit tx, id)
+    }
+  }
+}
+
+fn end_invitation(staff: Staff, edit db: State, edit tx: Tx, id: Str) {
+  members.withdraw_invitation(edit tx, id, members.as_staff(staff), database)
+  db.names.remove(id)
+  db.inviters.remove(id)
 }

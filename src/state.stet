@@ -30,6 +30,9 @@ pub type State {
   pub contacts: store.Table<Text, Private<Contact>> = store.Table(),       // by code
   pub history: store.Table<(Text, Text), Private<Event>> = store.Table(),  // by code and id
 
+  // The id of the lead who last invited each person, unless an older release sent the invitation.
+  pub inviters: store.Table<Text, Text> = store.Table(),  // by user id
+
   // This counts removed wells too, so that no code is used twice.
   pub wells_listed: Int = 0,
 }

@@ -118,6 +118,23 @@ test "nobody is given a colleague's name" {
   expect is_allowed == (other_name == "Sarina")
 }
 
+test "an invitation is only open while its sender is a lead" {
+  var book = State {}, tx = saved_state.fake_tx("lead", Moment.epoch(), roles.rank(:lead))
+  ids = ["dewi", "tono"].map(name => {
+    copy members.add_account(edit tx, "{name}@example.com", members.no_password(), database).id
+  })
+
+  (role, is_disabled) = (each(Role.lead, Role.field_worker), each(false, true))
+  members.set_role(edit tx, ids[0], roles.rank(role), members.allowed_by_app(), database)
+  if is_disabled {
+    members.disable(edit tx, ids[0], members.allowed_by_app(), database)
+  }
+
+  book.inviters.put(ids[1], ids[0])
+  saved_state.run_rules(book, book, edit tx)
+  expect (tx.broken_rule is none) == (role is :lead and not is_disabled)
+}
+
 test "only the lead plans neighborhoods" {
   larger = Neighborhood { ..pluit, pairs_needed: 9 }
   expect lead_may(book => book.neighborhoods.put("pluit", larger))

@@ -10,7 +10,7 @@ pub State is saved_state.Stored {
   // These say who may change a row, and how.
   fn rules(before: State, after: State, edit tx: Tx) {
     // A new table won't compile until it's listed here.
-    State { names, neighborhoods, wells, contacts, history, wells_listed: _ } = after
+    State { names, neighborhoods, wells, contacts, history, inviters, wells_listed: _ } = after
     is_lead = tx.role >= roles.rank(:lead)
 
     only_own_name = names.all_changes(before.names, (id, _, _) => id == tx.user_id)
@@ -22,6 +22,13 @@ pub State is saved_state.Stored {
     are_distinct =
       names.all_new_values(before.names, name => name, name => after.bearers(name) == 1)
     tx.guard_rule("nobody is given a colleague's name", are_distinct)
+
+    // The sender's account isn't a row of the State, so this has to read the whole team.
+    are_backed = inviters.all().to_list().all(((id, inviter_id)) => {
+      tx.members.get(id)?.invited != true or is_acting_lead(tx, inviter_id)
+    })
+
+    tx.guard_rule("an invitation is only open while its sender is a lead", are_backed)
 
     same_plans = neighborhoods.all_changes(before.neighborhoods, (_, _, _) => false)
     kept_plans = tx.keeps_rule("only the lead plans neighborhoods", is_lead or same_plans)
@@ -258,6 +265,10 @@ fn State.address_of(self, code: Str) -> Text? {
 
 fn State.has_agreed(self, code: Str) -> Bool { @wells.get(code)?.consent == :agreed }
 fn State.has_withdrawn(self, code: Str) -> Bool { @wells.get(code)?.consent == :withdrawn }
+
+fn is_acting_lead(tx: Tx, id: Str) -> Bool {
+  tx.members.get(id) is some(member) and member.role >= roles.rank(:lead) and not member.disabled
+}
 
 fn is_assigned(tx: Tx, well: Well?) -> Bool {
   tx.role >= roles.rank(:field_worker) and well?.worker_id == tx.user_id
