@@ -8,11 +8,13 @@
 //
 // Dewi is a second lead. She has invited Tono as a lead, and he hasn't accepted.
 import server/scenarios
+import ../share/terms { Outcome }
 import ./account { signed_in }
 import ./invitations { accepts }
 import ./main { play_on }
+import ./owners { Details }
 import ./people { id_of }
-import ./scenes { Study, card_of, pairs_of }
+import ./scenes { Study, answer, card_of, confirming, correcting, details_at, pairs_of }
 import ./visits
 
 with scenarios
@@ -49,5 +51,42 @@ test "an old invitation outlasts its sender, unless she sends it again" {
     study.lead.send(Server.people.set_disabled(id_of(study.lead, "Dewi"), true))
     expect study.lead.send(Server.people.list()).any(it => it.name == "Tono") != is_sent_again
     expect accepts(tonos_code) != is_sent_again
+  })
+}
+
+test "an old shallow well of 200 m isn't paired until its meters are corrected or cleared" {
+  play_old_book(study => {
+    Study { lead, sari, .. } = study
+    was = details_at(sari, "W-001")
+    _ = sari.send(correcting(sari, "W-001", Details { ..was, phone: "0812" }))
+    expect lead.send(confirming(lead, "W-001", "W-002")) fails e
+      and e.message
+        == "Ani's well is listed as shallow, but as 200 m. Shallow is up to 40 m, and deep is 41 m or more. Correct the entry first."
+    expect sari.send(correcting(sari, "W-001", Details { ..was, meters: 190 })) fails e
+      and e.field == "meters"
+
+    _ = sari.send(correcting(sari, "W-001", Details { ..was, meters: each(some(20), none) }))
+    lead.send(confirming(lead, "W-001", "W-002"))
+  })
+}
+
+test "an old pair whose meters disagree stays, and its wells take corrections, withdrawals and visits" {
+  play_old_book(study => {
+    Study { lead, sari, .. } = study
+    _ = lead.send(correcting(lead, "W-004", Details {
+      ..details_at(lead, "W-004"),
+      owner: "Plaza",
+    }))
+
+    expect pairs_of(lead) == ["Joko + Plaza"]
+
+    answer(sari, "W-004", :withdrew)
+    expect pairs_of(lead).is_empty()
+    for outcome in [Outcome.thinking, :agreed] { answer(sari, "W-004", outcome) }
+
+    // It's a new pair now, and the deep well is enough to stop it.
+    _ = sari.send(correcting(sari, "W-003", Details { ..details_at(sari, "W-003"), meters: 20 }))
+    expect lead.send(confirming(lead, "W-003", "W-004")) fails e
+      and e.message.starts_with("Plaza's well is listed as deep, but as 10 m.")
   })
 }
