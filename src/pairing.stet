@@ -13,7 +13,14 @@ pub fn check_pairable(one: Well, other: Well) {
       and one.pairing is none
       and other.pairing is none
       and one.depth != other.depth
-      and one.neighborhood_id == other.neighborhood_id)
+      and one.neighborhood_id == other.neighborhood_id
+      and state.has_true_depth(one)
+      and state.has_true_depth(other))
+
+  // The study would learn nothing from a pair whose shallow well went as far down as its deep one.
+  claim if succeeds and one.meters is some(first) and other.meters is some(second) {
+    if one.depth is :shallow { first < second } else { second < first }
+  }
 
   check_available(one)
   check_available(other)

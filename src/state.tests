@@ -189,6 +189,25 @@ test "a well that's already in a pair may get a twin, and still be changed" {
   })
 }
 
+test "a new depth, or a new pair's, agrees with its meters" {
+  (depth, meters) = (each(Depth.shallow, Depth.deep), each(40, 41))
+  well = Well { ..unasked(depth, "sari"), meters }
+  is_true = (depth is :shallow) == (meters == 40)
+  expect lead_may(book => list(edit book, "new", well)) == is_true
+  expect lead_may(book => book.wells.put("deep2", Well { ..willing(depth, "sari"), meters }))
+    == is_true
+}
+
+test "an older well whose meters disagree may be changed, but not paired" {
+  var before = sample_book()
+  _ = before.wells.update("deep2", well => { well.meters = 10 })
+  var after = copy before, tx = saved_state.fake_tx("lead", Moment.epoch(), roles.rank(:lead))
+  is_paired = each(false, true)
+  if is_paired { pair(edit after, "deep2", "shallow2") } else { move(edit after, "deep2", "ancol") }
+  saved_state.run_rules(before, after, edit tx)
+  expect (tx.broken_rule is not none) == is_paired
+}
+
 test "only a withdrawal or the lead ends a pair" {
   expect lead_may(book => free(edit book, ["deep1", "shallow1"]))
   expect not may("sari", book => free(edit book, ["deep1", "shallow1"]))

@@ -46,6 +46,17 @@ pub State is saved_state.Stored {
     kept_twins = tx.keeps_rule("no pair is confirmed with a well that has a twin", are_listed_once)
     proved require kept_twins
 
+    // This isn't an invariant, since an older release may have saved or paired such a well.
+    depths_agree = wells.all_changes(before.wells, (_, was, now) => {
+      well = now else return true
+      is_as_before = was?.depth == well.depth and was?.meters == well.meters
+      has_true_depth(well) or (is_as_before and not joins_pair(was, now))
+    })
+
+    kept_depths =
+      tx.keeps_rule("a new depth, or a new pair's, agrees with its meters", depths_agree)
+    proved require kept_depths
+
     pairs_last = wells.all_changes(before.wells, (code, was, now) => {
       pairing = was?.pairing else return true
       now?.pairing == pairing or after.has_withdrawn(code) or after.has_withdrawn(pairing.partner)
@@ -232,6 +243,12 @@ fn State.is_soundly_paired(self, code: Str) -> Bool {
 
 fn joins_pair(was: Well?, now: Well?) -> Bool {
   now?.pairing is not none and now?.pairing != was?.pairing
+}
+
+// This doesn't ask `Depth.allows`, or a mistake there would change the rule along with the code.
+pub fn has_true_depth(well: Well) -> Bool {
+  meters = well.meters else return true
+  if well.depth is :shallow { meters <= 40 } else { meters >= 41 }
 }
 
 pub spec fn State.are_twins(self, one: Str, other: Str) -> Bool {
