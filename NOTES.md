@@ -4,7 +4,6 @@
 The brief leaves these open. Each says what the app does until the owner decides otherwise.
 
 - **Can one owner have two wells?** Each entry is one well and its owner. Someone with two wells is listed twice, and agrees or withdraws for each well by itself. So if they withdraw one, the other stays in its pair, and nothing prompts anyone to ask.
-- **Where does shallow end and deep begin?** The field worker says which a well is. Its depth in meters is optional, and isn't checked against that choice. So the lead can pair a "shallow" well of 200 m with a "deep" one of 10 m, though both figures are shown. Such a pair could be refused.
 - **Is a neighborhood's target also a limit?** No. The lead may confirm spare pairs, but they don't make up for pairs that another neighborhood lacks.
 - **Is an owner's name as secret as their address?** No. All field workers see names, so that nobody is listed twice. Researchers don't. The name of a hotel or a factory may be enough to find it.
 - **How many owners may one account list?** There's no limit. About 25,000 entries of the largest size, which a script can send in 20 seconds, stop the lead's Visits screen from loading until they're removed, one at a time. A daily limit would prevent that.
@@ -37,6 +36,7 @@ Nothing that a field worker or a researcher is shown or refused depends on an ad
 - A well is only in a pair while its owner agrees.
 - Only the lead confirms a pair.
 - No pair is confirmed with a well that has a twin, whatever the twin's answer. Two entries are twins if they have the same neighborhood, kind (deep or shallow) and address.
+- No pair is confirmed with a well whose meters and kind disagree. Shallow is up to 40 m, and deep is 41 m or more.
 - A withdrawal dissolves the pair at once. The other owner is still willing, and free to be paired again.
 - A pair only ends by a withdrawal, or because the lead dissolves it.
 
@@ -62,6 +62,8 @@ Nothing that a field worker or a researcher is shown or refused depends on an ad
 - Addresses are compared as names are (below), and full stops and commas make no difference either.
 - A lead sees "May be listed twice", with the twins' codes, on the owner's screen and beside that well in any suggested or confirmed pair. A refused confirmation names them too. The lead removes the extra entry, or makes the addresses differ.
 - A twin ends no pair, and changes nothing about listing, waiting, suggestions, visits or the pairs' sheet.
+- Meters are optional, and the form says where shallow ends. A listing whose kind and meters disagree is refused, and so is a correction that changes either and leaves them disagreeing.
+- An older entry that disagrees keeps its pair, and takes visits, a withdrawal and other corrections. It still waits and is suggested, but confirming it is refused, with the reason, until it's corrected.
 - A paired well can't be changed between deep and shallow, or moved to another neighborhood, until its pair is dissolved.
 - A field worker's form says when only a lead can change the name or address. Any difference counts, even a capital. A refused correction saves nothing, and its typing stays in the form.
 - A correction's line in the history names the fields that changed, and never their values, in the order name, neighborhood, kind, meters, address, phone, directions. Older lines say just "Entry corrected".

@@ -23,6 +23,7 @@ These hold for every mutation, and are also checked as each change is saved (src
 - No well is in two pairs. Every pair is a deep well and a shallow one in one neighborhood, and both owners' latest answer is yes.
 - Only a lead confirms a pair or changes a neighborhood. A pair only ends by a withdrawal, or by a lead's change.
 - No pair is confirmed with a well that has a twin, which is another entry with the same neighborhood, kind and address. Which spellings count as the same address is only tested.
+- No well is listed, given a new kind or new meters, or put in a new pair while its kind and its meters disagree. Shallow is up to 40 m.
 - A field worker changes only their own owners' entries and addresses, apart from freeing a partner, and can't hand one over or remove one.
 - While an owner's answer is yes, only a lead changes their name or address.
 - An owner is listed with no answer. Their answer and its date only change along with their count of visits and a new line in their history. What that line says is only tested.
@@ -51,7 +52,7 @@ The rest are proved of particular functions.
 - A neighborhood's counts of pairs, willing owners and undecided owners are those of its wells in the book, each counted once.
 - Its willing, unpaired owners stand in a line for each depth, by the saved time of their yes. The suggested pairs match the two lines from the front, and just those who are left over are marked as waiting.
 - So a willing owner with no free counterpart is always marked, no two who could pair are both waiting, and nobody waits behind someone who agreed later. Each suggestion is of two willing, free neighbors, one deep and one shallow, and no well is in two.
-- The check on a new pair accepts just those whose wells are willing, free, neighbors and of different depths. The check for twins (src/twins.stet) refuses just those in which a well has one. That the lead's confirmation then goes through is only tested.
+- The check on a new pair accepts just those whose wells are willing, free, neighbors and of different depths, with no meters that disagree. The check for twins (src/twins.stet) refuses just those in which a well has one. That the lead's confirmation then goes through is only tested.
 
 The list of all owners, and a neighborhood's cards, leave no well out. That the lists of pairs and of waiting owners leave no neighborhood out is only tested.
 

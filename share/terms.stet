@@ -10,6 +10,14 @@ pub table Depth.other(self) -> Depth {
   :deep    => :shallow
 }
 
+const deepest_shallow = 40
+
+pub fn depth_boundary() -> Text {
+  "Shallow is up to {deepest_shallow} m, and deep is {deepest_shallow + 1} m or more."
+}
+
+pub fn Depth.allows(self, meters: Int) -> Bool { (self is :shallow) == (meters <= deepest_shallow) }
+
 // An owner's latest answer. They're undecided until they give one.
 pub type Consent = undecided | agreed | refused | withdrawn
 

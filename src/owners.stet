@@ -56,6 +56,7 @@ export query one(user: User, db: State, code: Text) -> OwnerPage {
 export mutation add(user: User, edit db: State, edit tx: Tx, details: Details) -> Text {
   access.check_does_field_work(user)
   check_neighborhood(db, details)
+  check_meters(details)
   db.wells_listed += 1
   code: Text = "W-{db.wells_listed.zero_pad(3)}"
   Details { owner, neighborhood_id, depth, meters, .. } = details
@@ -104,6 +105,9 @@ export mutation correct(
     )
   }
 
+  // An older entry may disagree already, and that mustn't hold up its other corrections.
+  if depth != well.depth or meters != well.meters { check_meters(details) }
+
   db.wells.put(code, Well { ..well, owner, neighborhood_id, depth, meters })
   save_contact(edit db, code, details)
   db.add_to_history(edit tx, code, :corrected, changed: changed_fields(saved, details))
@@ -131,6 +135,15 @@ export mutation remove(lead: Staff, edit db: State, edit tx: Tx, seen: Seen<Summ
 fn check_neighborhood(db: State, details: Details) {
   if not db.neighborhoods.has(details.neighborhood_id) {
     fail calls.invalid("Choose one of the study's neighborhoods.", field: "neighborhood_id")
+  }
+}
+
+fn check_meters(details: Details) {
+  if details.meters is some(meters) and not details.depth.allows(meters) {
+    fail calls.invalid(
+      "A {details.depth.name} well can't be {meters} m. {terms.depth_boundary()}",
+      field: "meters",
+    )
   }
 }
 

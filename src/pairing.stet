@@ -1,6 +1,7 @@
 // The edits that put wells into a pair, and take them out of one.
 import calls
 import server/backend { Tx }
+import ../share/terms
 import ./rows { Happening, Pairing, Well }
 import ./state { State }
 import ./survey { Entry }
@@ -37,6 +38,13 @@ fn check_available(well: Well) {
   if well.pairing is not none { fail calls.invalid("{well.owner} is already in a pair.") }
   if well.consent is :withdrawn { fail calls.invalid("{well.owner} has withdrawn.") }
   if well.consent is not :agreed { fail calls.invalid("{well.owner} hasn't agreed.") }
+
+  // Only an older release could save such a well.
+  if well.meters is some(meters) and not well.depth.allows(meters) {
+    fail calls.invalid(
+      "{well.owner}'s well is listed as {well.depth.name}, but as {meters} m. {terms.depth_boundary()} Correct the entry first."
+    )
+  }
 }
 
 // Puts one well into a pair. The same change has to put its partner in too.

@@ -110,7 +110,12 @@ view OwnerFields(edit details: Draft<Details>, places: List<Listed>, listed: Lis
       </label>
     }
   </fieldset>
-  <Field label="Depth in meters (optional)" inputmode="numeric" value={edit @details.meters}/>
+  <Field
+    label="Depth in meters (optional)"
+    hint={terms.depth_boundary()}
+    inputmode="numeric"
+    value={edit @details.meters}
+  />
   <div class="private stack">
     <p class="lock-note">
       <Icon name={icons.lock}/>"Only their field worker and the study lead see these."
