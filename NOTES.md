@@ -47,6 +47,7 @@ Nothing that a field worker or a researcher is shown or refused depends on an ad
 - Only the lead hands an owner to someone else.
 - An owner is listed with no answer. Their answer, and its date, only change at a visit that's in their history.
 - Only an owner who has agreed can withdraw, and they always can.
+- A visit's line in the history says what was recorded, and by whom.
 - Nobody rewrites an owner's history.
 - Every well is in a neighborhood of the study, and has an address.
 

@@ -26,7 +26,7 @@ These hold for every mutation, and are also checked as each change is saved (src
 - No well is listed, given a new kind or new meters, or put in a new pair while its kind and its meters disagree. Shallow is up to 40 m.
 - A field worker changes only their own owners' entries and addresses, apart from freeing a partner, and can't hand one over or remove one.
 - While an owner's answer is yes, only a lead changes their name or address.
-- An owner is listed with no answer. Their answer and its date only change along with their count of visits and a new line in their history. What that line says is only tested.
+- An owner is listed with no answer. Their answer and its date only change along with their count of visits and a new line in their history.
 - Only an owner who has agreed can withdraw.
 - No line of a history is changed, or removed while its well is in the book.
 - No well is put in a neighborhood that doesn't exist, and no neighborhood that has wells is removed.
@@ -45,6 +45,7 @@ The rest are proved of particular functions.
 
 **Answers and withdrawals** (src/visits.stet)
 - After a visit is saved, the owner counts as having agreed, refused or withdrawn just if that's what was recorded. A new answer dates from when it was saved.
+- A visit adds just one line to the owner's history, with the outcome and the note that were recorded, who recorded them and when. A listing, a confirmation, a dissolution and a partner's withdrawal each save the right line too. The lines of a correction and a handover, and the words in which any line is shown, are only tested.
 - An owner who has agreed can always withdraw, if their field worker or a lead records it from an up-to-date entry, with no return visit. Neither the mutation nor the rules above can refuse it. That the page sends such a call, and that a change to the pair doesn't put an entry out of date, are only tested.
 - Afterward no pair uses their well. Their partner loses only the pair, and no other well changes.
 

@@ -54,6 +54,8 @@ export query one(user: User, db: State, code: Text) -> OwnerPage {
 
 // Assigns the owner to whoever lists them, and returns their well's code.
 export mutation add(user: User, edit db: State, edit tx: Tx, details: Details) -> Text {
+  claim if succeeds { db.has_new_line(old db, tx, result, :listed, "") }
+
   access.check_does_field_work(user)
   check_neighborhood(db, details)
   check_meters(details)

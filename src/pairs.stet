@@ -83,16 +83,28 @@ export mutation confirm(lead: Staff, edit db: State, edit tx: Tx, seen: Seen<Pai
       }
   }
 
+  claim if succeeds {
+    db.has_new_line(old db, tx, one, :paired(other), "") and db.has_new_line(old db, tx, other, :paired(one), "")
+  }
+
   shallow = access.entry(db, seen.value.shallow.code)
   deep = access.entry(db, seen.value.deep.code)
   pairing.check_pairable(shallow.well, deep.well)
   twins.check_none(db, User.of_staff(lead), shallow, deep)
   seen.check_unchanged(Pair(User.of_staff(lead), shallow, deep))
+  prove one != other
   pairing.set_partner(edit db, edit tx, shallow, deep.code)
+  prove db.has_new_line(old db, tx, one, :paired(other), "")
   pairing.set_partner(edit db, edit tx, deep, shallow.code)
 }
 
 export mutation dissolve(lead: Staff, edit db: State, edit tx: Tx, seen: Seen<Pair>) {
+  spec one = seen.value.shallow.code
+  spec other = seen.value.deep.code
+  claim if succeeds and (old db).is_valid() {
+    db.has_new_line(old db, tx, one, :dissolved(other), "") and db.has_new_line(old db, tx, other, :dissolved(one), "")
+  }
+
   deep = access.entry(db, seen.value.deep.code)
   pair = confirmed_pair(db, User.of_staff(lead), deep)
     else fail calls.invalid("That pair has already been dissolved.")

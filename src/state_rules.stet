@@ -194,6 +194,21 @@ pub spec fn State.is_filed(self, code: Str) -> Bool {
     and @contacts.row(code)?.owner == code
 }
 
+// Since `before`, this well's history has gained just one line, which this change's user wrote.
+pub spec fn State.has_new_line(
+  self,
+  before: State,
+  tx: Tx,
+  code: Text,
+  what: Happening,
+  note: Note,
+) -> Bool {
+  line = Private(code, Event { at: tx.now, user_id: tx.user_id, what, note })
+  @history.count_under(code) == before.history.count_under(code) + 1 and every id: Text {
+    @history.row((code, id)) == before.history.row((code, id)) or @history.row((code, id)) == line
+  }
+}
+
 spec fn State.has_filed_history(self) -> Bool {
   every key: (Text, Text) {
     if @history.row(key) is some(line) { line.owner == key.0 }

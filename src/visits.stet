@@ -28,6 +28,14 @@ export mutation record(user: User, edit db: State, edit tx: Tx, seen: Seen<Summa
         == if saved.consent == was.consent { was.consent_since } else { tx.now }
   }
 
+  // Their history says what was recorded. A partner's says why it's free, and doesn't get the note.
+  claim if succeeds and (old db).is_valid() {
+    db.has_new_line(old db, tx, code, :visited(visit.outcome), visit.note)
+      and if (old db.wells).row(code)?.pairing is some(ended) {
+        db.has_new_line(old db, tx, ended.partner, :partner_withdrew(code), "")
+      }
+  }
+
   // An owner who has agreed can always withdraw, in a pair or not, whatever else is in the book.
   claim if (old db.wells).row(code) is some(well)
       and well.consent is :agreed
