@@ -39,6 +39,7 @@ Nothing that a field worker or a researcher is shown or refused depends on an ad
 - No pair is confirmed with a well whose meters and kind disagree. Shallow is up to 40 m, and deep is 41 m or more.
 - A withdrawal dissolves the pair at once. The other owner is still willing, and free to be paired again.
 - A pair only ends by a withdrawal, or because the lead dissolves it.
+- The list of pairs and its sheet leave none out, even in a neighborhood that needs none.
 
 ### Owners
 - Only the assigned field worker and the lead see an owner's address.

@@ -55,7 +55,7 @@ The rest are proved of particular functions.
 - So a willing owner with no free counterpart is always marked, no two who could pair are both waiting, and nobody waits behind someone who agreed later. Each suggestion is of two willing, free neighbors, one deep and one shallow, and no well is in two.
 - The check on a new pair accepts just those whose wells are willing, free, neighbors and of different depths, with no meters that disagree. The check for twins (src/twins.stet) refuses just those in which a well has one. That the lead's confirmation then goes through is only tested.
 
-The list of all owners, and a neighborhood's cards, leave no well out. That the lists of pairs and of waiting owners leave no neighborhood out is only tested.
+The list of all owners, and a neighborhood's cards, leave no well out. The list of neighborhoods leaves none out, and the lists of the study's pairs and of a neighborhood's have every confirmed pair, whatever the target. That the list of waiting owners is complete, and that the screens and the sheet show all that they're sent, are only tested.
 
 **Visits** (src/rounds.stet)
 - A round has everyone who has yet to answer and is that user's to visit, and nobody else.

@@ -4,14 +4,18 @@ import calls { Seen }
 import server/scenarios { TestClient }
 import ../share/terms { Consent, Depth }
 import ./main { play }
+import ./neighborhoods
 import ./pairs
 import ./rounds
-import ./scenes { Study, add_place, answer, confirming, list_owner, pairs_of, start_study }
+import ./scenes {
+  Study, add_place, answer, confirming, list_owner, pairs_of, set_target, start_study,
+}
 import ./owners
 
 with scenarios
 
 type Position = Int where 0 <= it < 8
+type Needed = Int where 0 <= it <= 3
 
 // An owner who is told to `say_no` refuses or withdraws, whichever fits.
 type Step =
@@ -19,10 +23,10 @@ type Step =
   | say_no(Position)
   | confirm(one: Position, other: Position)
   | dissolve(Position)
+  | set_target(is_first: Bool, Needed)
 
 data ModelWell { place: Int, depth: Depth, consent: Consent = :undecided, partner: Int? = none }
-
-const targets = [2, 1]
+data Place { id: Text, target: Needed }
 
 // Six wells are in the first neighborhood and two in the second, and every other one is deep.
 fn first_wells() -> List<ModelWell> {
@@ -50,24 +54,24 @@ fn with_every_pair_made(take wells: List<ModelWell>) -> List<ModelWell> {
   wells
 }
 
-fn needed_pairs_possible(wells: List<ModelWell>, place: Int) -> Int {
+fn needed_pairs_possible(wells: List<ModelWell>, places: [Place], place: Int) -> Int {
   in_pairs =
     with_every_pair_made(wells).count(well => well.place == place and well.partner is not none)
-  min(in_pairs / 2, targets[place])
+  min(in_pairs / 2, places[place].target)
 }
 
-fn could_complete_pair(wells: List<ModelWell>, position: Int) -> Bool {
+fn could_complete_pair(wells: List<ModelWell>, places: [Place], position: Int) -> Bool {
   var after_yes = copy wells
   after_yes[position].consent = :agreed
   place = wells[position].place
-  needed_pairs_possible(after_yes, place) > needed_pairs_possible(wells, place)
+  needed_pairs_possible(after_yes, places, place) > needed_pairs_possible(wells, places, place)
 }
 
 fn unpair(edit wells: List<ModelWell>, position: Int) {
   if wells[position].partner.take() is some(partner) { wells[partner].partner = none }
 }
 
-fn take_step(study: Study, edit wells: List<ModelWell>, step: Step) {
+fn take_step(study: Study, edit wells: List<ModelWell>, edit places: List<Place>, step: Step) {
   Study { lead, sari, .. } = study
   match step {
     :say_yes(i) if wells[i].consent is not :agreed => {
@@ -93,15 +97,43 @@ fn take_step(study: Study, edit wells: List<ModelWell>, step: Step) {
       lead.send(Server.pairs.dissolve(Seen.of(lead.send(Server.pairs.of_well(code_at(i)))[0])))
       unpair(edit wells, i)
     }
+    :set_target(is_first, target) => {
+      edit place = places[if is_first { 0 } else { 1 }]
+      set_target(lead, place.id, target)
+      place.target = target
+    }
     else => {}
   }
 }
 
-fn compare(lead: TestClient, wells: List<ModelWell>) {
+// Each list that goes by neighborhood has all that it should of this one.
+fn compare_place(lead: TestClient, wells: List<ModelWell>, places: [Place], place: Int) {
+  id = places[place].id
+  in_pairs = wells.count(well => well.place == place and well.partner is not none)
+  at_best =
+    with_every_pair_made(wells).filter(well => well.place == place and well.consent is :agreed)
+  left_over = at_best.count(well => well.partner is none)
+
+  own = lead.send(Server.pairs.in_place(id))
+  expect (own.confirmed.size * 2, own.suggested.size * 2)
+    == (in_pairs, at_best.size - left_over - in_pairs)
+  expect lead.send(Server.pairs.list()).filter(it => it.id == id) == [own]
+  expect lead.send(Server.neighborhoods.list()).count(it => it.id == id) == 1
+
+  needs_more = needed_pairs_possible(wells, places, place) < places[place].target
+  expect lead.send(Server.rounds.waiting()).filter(it => it.id == id).sum(it => it.owners.size)
+    == if needs_more { left_over } else { 0 }
+}
+
+fn compare(lead: TestClient, wells: List<ModelWell>, places: [Place]) {
+  for place in 0..places.size { compare_place(lead, wells, places, place) }
+
   var confirmed = List<Text>(), completing = List<Text>()
   for i, well in wells {
     if well.depth is :shallow and well.partner is some(j) { confirmed.push("{i} + {j}") }
-    if well.consent is :undecided and could_complete_pair(wells, i) { completing.push("{i}") }
+    if well.consent is :undecided and could_complete_pair(wells, places, i) {
+      completing.push("{i}")
+    }
   }
 
   expect pairs_of(lead).sorted() == confirmed
@@ -119,17 +151,23 @@ test "pairs, waiting owners and the order of visits match a plain model" (steps:
   set_time_limit(5m)
   play(() => {
     study = start_study()
-    places = [copy study.pluit, add_place(study.lead, "Ancol", 1)]
+    var places: List<Place> = [
+      Place { id: study.pluit, target: 2 },
+      Place { id: add_place(study.lead, "Ancol", 1), target: 1 },
+    ]
     var wells = first_wells()
     for i, well in wells {
-      _ = list_owner(study.sari, "{i}", places[well.place], well.depth)
+      _ = list_owner(study.sari, "{i}", places[well.place].id, well.depth)
     }
 
     // Each run opens with a pair and a waiting owner, so that even a short one has those to upset.
     opening: List<Step> = [:say_yes(0), :say_yes(1), :confirm(0, 1), :say_yes(2)]
-    for step in opening + steps {
-      take_step(study, edit wells, step)
-      compare(study.lead, wells)
+
+    // It closes with every target, from none to more than its wells could meet.
+    closing: List<Step> = [0, 1, 2, 3].map(target => Step.set_target(true, target))
+    for step in opening + steps + closing {
+      take_step(study, edit wells, edit places, step)
+      compare(study.lead, wells, places)
     }
   })
 }

@@ -20,6 +20,12 @@ pub fn Plan.new(saved: Neighborhood) -> Plan {
 }
 
 export query list(_user: User, db: State) -> List<Listed> {
+  claim succeeds and every id: Text {
+    if db.neighborhoods.row(id) is not none {
+      any place in result { place.id == id }
+    }
+  }
+
   access.surveys(db).map(it => Listed { id: it.id, plan: Plan(it.neighborhood), tally: it.tally })
 }
 

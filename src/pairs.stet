@@ -31,6 +31,20 @@ fn Pair.new(user: User, one: Entry, other: Entry) -> Pair {
   }
 }
 
+// Each pair that the book has in this neighborhood is among its confirmed pairs.
+spec fn has_every_pair(place: PlacePairs, db: State) -> Bool {
+  every code: Text {
+    if db.wells.row(code) is some(well)
+        and well.neighborhood_id == place.id
+        and well.depth is :deep
+        and well.pairing is some(pairing) {
+      any pair in place.confirmed {
+        pair.deep.code == code and pair.shallow.code == pairing.partner
+      }
+    }
+  }
+}
+
 fn confirmed_pair(db: State, user: User, entry: Entry) -> Pair? {
   partner = try entry.well.pairing?.partner
   Pair(user, entry, access.entry(db, partner))
@@ -44,6 +58,9 @@ fn PlacePairs.new(db: State, user: User, survey: Survey) -> PlacePairs {
     }
   }
 
+  claim if succeeds { result.id == survey.id and has_every_pair(result, db) }
+
+  proof access.has_every_well(db, survey)
   deep_wells = survey.entries.filter(entry => entry.well.depth is :deep)
   PlacePairs {
     id: survey.id,
@@ -55,10 +72,21 @@ fn PlacePairs.new(db: State, user: User, survey: Survey) -> PlacePairs {
 }
 
 export query list(user: User, db: State) -> List<PlacePairs> {
+  // No neighborhood is left out, whatever it needs, and nor is any of its pairs.
+  claim if succeeds {
+    every id: Text {
+      if db.neighborhoods.row(id) is not none {
+        any place in result { place.id == id and has_every_pair(place, db) }
+      }
+    }
+  }
+
   access.surveys(db).map(survey => PlacePairs(db, user, survey))
 }
 
 export query in_place(user: User, db: State, id: Text) -> PlacePairs {
+  claim if succeeds { result.id == id and has_every_pair(result, db) }
+
   PlacePairs(db, user, access.survey_of(db, id))
 }
 
@@ -84,7 +112,8 @@ export mutation confirm(lead: Staff, edit db: State, edit tx: Tx, seen: Seen<Pai
   }
 
   claim if succeeds {
-    db.has_new_line(old db, tx, one, :paired(other), "") and db.has_new_line(old db, tx, other, :paired(one), "")
+    db.has_new_line(old db, tx, one, :paired(other), "")
+      and db.has_new_line(old db, tx, other, :paired(one), "")
   }
 
   shallow = access.entry(db, seen.value.shallow.code)
@@ -102,7 +131,8 @@ export mutation dissolve(lead: Staff, edit db: State, edit tx: Tx, seen: Seen<Pa
   spec one = seen.value.shallow.code
   spec other = seen.value.deep.code
   claim if succeeds and (old db).is_valid() {
-    db.has_new_line(old db, tx, one, :dissolved(other), "") and db.has_new_line(old db, tx, other, :dissolved(one), "")
+    db.has_new_line(old db, tx, one, :dissolved(other), "")
+      and db.has_new_line(old db, tx, other, :dissolved(one), "")
   }
 
   deep = access.entry(db, seen.value.deep.code)

@@ -8,7 +8,7 @@ import ./people { invited }
 import ./sample_study { sample_study }
 import ./scenes {
   Study, add_place, answer, card_of, confirming, details_of, list_owner, pairs_of, recruit,
-  start_study,
+  set_target, start_study,
 }
 import ./visits
 
@@ -239,5 +239,35 @@ test "the sheet has every confirmed pair, with the depths of both its wells" wit
       "Ancol,North Jakarta,W-014,16,W-015,110,2027-03-01",
       "Pluit,North Jakarta,W-001,12,W-002,150,2027-03-01",
     ]
+  })
+}
+
+test "a pair is still on every screen, and in the sheet, once its neighborhood needs none"
+    with test_tabs {
+  play(() => {
+    Study { lead, sari, pluit, .. } = start_study()
+    (ani, hotel) = (recruit(sari, "Ani", pluit, :shallow), recruit(sari, "Hotel", pluit, :deep))
+    lead.send(confirming(lead, ani, hotel))
+    for (name, depth) in [("Joko", Depth.shallow), ("Mall", Depth.deep)] {
+      _ = recruit(sari, name, pluit, depth)
+    }
+
+    set_target(lead, pluit, 0)
+    tab = lead.open_tab("/pairs")
+    expect tab.texts(css("h2")) == ["Ready to confirm 1", "Confirmed 1"]
+    expect tab.texts(css(".suggested a")) == ["Joko", "Mall"]
+    expect tab.texts(css("tbody td")) == ["Pluit", "Ani", "Hotel", "Mar 1, 2027"]
+    tab.click("Download all")
+    expect tab.downloads()[0].text().lines()[1..]
+      == ["Pluit,North Jakarta,W-001,,W-002,,2027-03-01"]
+    for screen in ["/neighborhoods/{pluit}", "/owners/{ani}", "/owners/{hotel}"] {
+      tab.visit(screen)
+      expect tab.texts(css(".confirmed a")) == ["Ani", "Hotel"]
+    }
+
+    tab.visit("/neighborhoods")
+    expect tab.texts(css(".place a")) == ["Pluit"]
+    tab.visit("/owners")
+    expect tab.count(css("tbody a")) == 4
   })
 }

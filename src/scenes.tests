@@ -16,6 +16,11 @@ pub fn add_place(lead: TestClient, name: PlaceName, pairs_needed: Target) -> Tex
   lead.send(Server.neighborhoods.add(Plan { name, city: :north, pairs_needed }))
 }
 
+pub fn set_target(lead: TestClient, id: Str, pairs_needed: Target) {
+  plan = lead.send(Server.neighborhoods.one(id)).plan
+  _ = lead.send(Server.neighborhoods.update(id, Edit.of(plan, Plan { ..plan, pairs_needed })))
+}
+
 // A lead, two field workers, and a neighborhood that needs two pairs.
 pub data Study { lead: TestClient, sari: TestClient, budi: TestClient, pluit: Text }
 

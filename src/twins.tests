@@ -125,7 +125,7 @@ test "only the lead is shown twins, and a confirmation is refused for just those
   set_time_limit(5m)
   play(() => {
     study = start_study()
-    ancol = add_place(study.lead, "Ancol", 2)
+    ancol = add_place(study.lead, "Ancol", 0)
     chosen = Depth.all.map(depth => Extra {
       is_in_ancol: false,
       depth,
