@@ -1,13 +1,10 @@
 # Notes
 
 ## Open questions
-The brief leaves these open. Each says what the app does until the owner decides otherwise.
+Each says what the app does until the owner decides otherwise.
 
-- **Can one owner have two wells?** Each entry is one well and its owner. Someone with two wells is listed twice, and agrees or withdraws for each well by itself. So if they withdraw one, the other stays in its pair, and nothing prompts anyone to ask.
-- **Is a neighborhood's target also a limit?** No. The lead may confirm spare pairs, but they don't make up for pairs that another neighborhood lacks.
-- **Is an owner's name as secret as their address?** No. All field workers see names, so that nobody is listed twice. Researchers don't. The name of a hotel or a factory may be enough to find it.
-- **How many owners may one account list?** There's no limit. About 25,000 entries of the largest size, which a script can send in 20 seconds, stop the lead's Visits screen from loading until they're removed, one at a time. A daily limit would prevent that.
-- **Should the screens be in Indonesian?** They're in English, as the brief is.
+- **Should removing a twin that said no need a new yes from the other entry?** It doesn't. The refusal or withdrawal goes with the removed entry, and the one that said yes can then be paired. So the lead should read both histories first.
+- **Should a role that a lead gave to someone else's invitee end when that lead leaves?** It doesn't, since the invitation belongs to whoever sent it. The Team screen shows the role.
 
 ## Rules that always hold
 
@@ -58,6 +55,11 @@ Nothing that a field worker or a researcher is shown or refused depends on an ad
 - A willing owner who has no counterpart is marked as waiting.
 
 ## Other rules
+- An entry is one well, with its own answer. Someone with two wells is listed twice, and agrees or withdraws for each by itself.
+- A target isn't a limit. The lead may confirm spare pairs, but they don't make up for pairs that another neighborhood lacks.
+- Field workers see all owners' names, so that nobody is listed twice. Researchers see none.
+- An account may list any number of owners.
+- The screens are in English.
 - A neighborhood needs from 0 to 99 pairs. No two have the same name, and one can only be removed while it has no wells.
 - An owner is assigned to whoever lists them. Each well gets a code, such as W-014, which is never used again.
 - Whoever lists an owner is warned of similar names in that neighborhood, but isn't stopped. The same name is shown first, and otherwise those who have said no.

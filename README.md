@@ -8,7 +8,7 @@ A recruiting book for a study of land subsidence in Jakarta, which needs pairs o
 
 If two entries have the same neighborhood, kind and address, the lead is told that the well may be listed twice, and can't pair either until that's settled. Capitals, spaces, full stops and commas make no difference, but **an address that's written another way isn't caught,** such as "Jalan" for "Jl.", or with its RT/RW added.
 
-NOTES.md has the rules, and the questions that the brief leaves open.
+NOTES.md has the rules, and the questions that are still open.
 
 ## Starting it
 
