@@ -33,7 +33,7 @@ These hold for every mutation, and are also checked as each change is saved (src
 - Every well has an address. Each address and each line of a history is saved under its own well, and is removed with it.
 - Only a lead sets someone else's name.
 
-Those rules go by entries, so one well that's listed under two different addresses can still be in two pairs. That nobody is given a colleague's name, and that no invitation stays open after its sender stops being a lead, are checked as each change is saved, but aren't proved.
+Those rules go by entries, so one well that's listed under two different addresses can still be in two pairs. Two pairs that were confirmed before their wells became twins, or by an older release, stay too. Both are marked, and a withdrawal has to be recorded on each entry. That nobody is given a colleague's name, and that no invitation stays open after its sender stops being a lead, are checked as each change is saved, but aren't proved.
 
 The rest are proved of particular functions.
 
@@ -71,11 +71,12 @@ The list of all owners, and a neighborhood's cards, leave no well out. The list 
 The proofs trust Stet's store and its sign-in. They're about calls that return, so they don't rule out a panic or a full disk.
 
 ## What's only tested
-- That no other route gives away an address or a note, and that none gives a researcher an owner's name. Tests change each secret and compare what outsiders get from every route.
+- That no other route gives away an address, a note or a twin, and that none gives a researcher an owner's name. Tests change each secret and compare what outsiders get from every route.
 - That repeating a correction doesn't bring an address back after a handover, a change of role or a removal.
+- That a field worker's other corrections go through, and that an older book's entries, history lines and invitations are left as they were.
 - That dates and times are Jakarta's, on the screens and in the sheet.
 - The rest of the order of visits, and which answers may follow a refusal or a withdrawal.
-- Who may manage accounts, to whom an owner may be assigned, which names count as the same, and that neighborhoods' names and wells' codes aren't used twice.
+- Who may manage accounts, which invitations end with a lead, to whom an owner may be assigned, which names count as the same, and that neighborhoods' names and wells' codes aren't used twice.
 - Races, screens that are out of date, lost replies, crashes, a book of 2,000 wells, and a history of 40,000 visits.
 - Everything on the page. It needs a connection to save, and a form that's open keeps its typing until then. An owner's form also keeps it through a reload, so an unsaved address or phone number is stored on that device, until a sign-out at the latest.
 
@@ -91,5 +92,6 @@ For a hosting service, run `stet release --verify --target x86_64-linux-gnu` and
 - HOST=0.0.0.0 serves other machines, and PORT is 8080 by default. HOSTS lists the names that people call it by, separated by commas, such as notes.example.com or a router's nas.lan or nas.fritz.box. The server refuses any other, apart from an address or a local name such as localhost.
 - STET_BEHIND_PROXY=https says that a proxy in front of it handles TLS. With no proxy, as on a local network, set it to `none`. Passwords and cookies then travel unencrypted.
 - DATA is the folder that it saves in, which has to be on a disk that lasts. After the first start, set DATA_THERE=1, so that it won't start empty if that disk is missing. Back it up with `out/backup --from FOLDER --to NEW_FOLDER`, and never with cp. The folder and its backups hold owners' addresses unencrypted, and may still hold those of removed entries.
+- Back it up before an upgrade too. The first release won't start on a folder once a later one has saved a correction or an invitation in it.
 - ADMIN_EMAIL and ADMIN_PASSWORD add a study lead. Use an address that's yours, since its mail can reset the password. If no lead can sign in, a new address adds another.
 - SMTP is the mail relay's HOST:PORT, and SMTP_LOGIN is user:password@HOST if it needs a login. MAIL_FROM is the sender's address, and SITE_URL is where a mail's links lead.

@@ -5,8 +5,8 @@ import server/scenarios { becomes_true, kill, start, wait }
 import ./main { play }
 import ./owners
 import ./scenes {
-  Study, answer, card_of, confirming, details_of, list_owner, pairs_of, recruit, start_study,
-  visiting,
+  Study, answer, card_of, confirming, correcting, details_at, details_of, history_of, list_owner,
+  pairs_of, recruit, start_study, visiting,
 }
 import ./visits { Visit }
 
@@ -38,6 +38,26 @@ test "a withdrawal that races with a confirmation always leaves no pair" {
     _ = simulate(only: [], () => tasks.map_index(2, i => racing[(first + i) % 2].send()))
     expect pairs_of(lead).is_empty()
     expect card_of(lead, ani).standing is :withdrawn and card_of(lead, hotel).standing is :waiting
+  })
+}
+
+test "a field worker's new address that races with a yes is only saved if it came first" {
+  play(() => {
+    Study { lead, sari, pluit, .. } = start_study()
+    ani = list_owner(sari, "Ani", pluit, :shallow)
+    moved = owners.Details { ..details_at(sari, ani), address: "Gang Tuna 7" }
+    racing = [
+      sari.new_call(correcting(sari, ani, moved)),
+      lead.new_call(visiting(lead, ani, Visit { outcome: :agreed })),
+    ]
+    first = each(0, 1)
+    _ = simulate(only: [], () => tasks.map_index(2, i => racing[(first + i) % 2].send()))
+    expect history_of(sari, ani)
+      == if details_at(sari, ani) == moved {
+        ["Agreed", "Entry corrected: address", "Listed"]
+      } else {
+        ["Agreed", "Listed"]
+      }
   })
 }
 
