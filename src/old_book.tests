@@ -7,6 +7,9 @@
 //   W-004  Mall   deep, 10 m      paired with W-003
 //
 // Dewi is a second lead. She has invited Tono as a lead, and he hasn't accepted.
+//
+// book_before_positions/ is the sample study, as the last release with no positions saved it.
+// W-007's address, phone and directions were then corrected.
 import server/scenarios
 import ../share/terms { Outcome }
 import ./account { signed_in }
@@ -14,17 +17,22 @@ import ./invitations { accepts }
 import ./main { play_on }
 import ./owners { Details }
 import ./people { id_of }
-import ./scenes { Study, answer, card_of, confirming, correcting, details_at, pairs_of }
+import ./rounds
+import ./scenes { Study, answer, card_of, confirming, correcting, details_at, history_of, pairs_of }
 import ./visits
+import ./pairs
 
 with scenarios
 
 const old_files: [(Str, [u8])] = embed "old_book/"
+const files_before_positions: [(Str, [u8])] = embed "book_before_positions/"
 const tonos_code = "18873c0285a2293b5dd98c304cba706n"
 
-fn play_old_book(scene: fn(Study)) {
-  paths = old_files.map(file => Text("data/{file.0}"))
-  play_on(List.filled_by(paths.size, i => (paths[i][..], old_files[i].1)), () => {
+fn play_old_book(scene: fn(Study)) { play_book(old_files, scene) }
+
+fn play_book(files: [(Str, [u8])], scene: fn(Study)) {
+  paths = files.map(file => Text("data/{file.0}"))
+  play_on(List.filled_by(paths.size, i => (paths[i][..], files[i].1)), () => {
     // A scene's calls have the same keys each time, so the server has to forget the old scene's.
     scenarios.wait(72h)
     (lead, sari, budi) = (signed_in("lead"), signed_in("sari"), signed_in("budi"))
@@ -88,5 +96,23 @@ test "an old pair whose meters disagree stays, and its wells take corrections, w
     _ = sari.send(correcting(sari, "W-003", Details { ..details_at(sari, "W-003"), meters: 20 }))
     expect lead.send(confirming(lead, "W-003", "W-004")) fails e
       and e.message.starts_with("Plaza's well is listed as deep, but as 10 m.")
+  })
+}
+
+test "a book from before positions has the same pairs, suggestions, waiting owners and visits" {
+  play_book(files_before_positions, study => {
+    lead = study.lead
+    places = lead.send(Server.pairs.list())
+    expect places.flat_map(place => place.confirmed.map(it => (it.shallow.code, it.deep.code)))
+      == [("W-012", "W-013"), ("W-014", "W-015"), ("W-001", "W-002")]
+    expect places.flat_map(place => place.suggested.map(it => (it.shallow.code, it.deep.code)))
+      == [("W-008", "W-009")]
+    expect lead.send(Server.rounds.waiting())
+        .flat_map(group => group.owners.map(it => copy it.code))
+      == ["W-016", "W-003", "W-004"]
+    expect lead.send(Server.rounds.mine()).stops
+        .map(it => Text("{it.card.well.code} {it.worth.name}"))
+      == ["W-005 completes_pair", "W-006 completes_pair", "W-011 starts_pair", "W-007 spare"]
+    expect history_of(lead, "W-007")[0] == "Entry corrected: address, phone, directions"
   })
 }
