@@ -313,3 +313,10 @@ test "no history outlasts its well" {
   stray = Private("gone", Event { at: Moment.epoch(), user_id: "sari", what: :listed })
   expect not lead_may(book => book.history.put(("gone", "1"), stray))
 }
+
+test "the rules open only the addresses that whoever is saving may see" {
+  (role, code) = (each(Role.lead, Role.field_worker, Role.researcher), each("deep1", "shallow1"))
+  tx = saved_state.fake_tx("sari", Moment.epoch(), roles.rank(role))
+  expect (sample_book().contact_for(tx, code) is not none)
+    == (role is :lead or (role is :field_worker and code == "deep1"))
+}

@@ -40,7 +40,7 @@ pub State is saved_state.Stored {
 
     // A pair that's already confirmed stays, whatever is listed later.
     are_listed_once = wells.all_changes(before.wells, (code, was, now) => {
-      not joins_pair(was, now) or not after.has_twin(code)
+      not joins_pair(was, now) or not after.has_twin(tx, code)
     })
 
     kept_twins = tx.keeps_rule("no pair is confirmed with a well that has a twin", are_listed_once)
@@ -75,7 +75,7 @@ pub State is saved_state.Stored {
       was?.owner == now?.owner or not (before.has_agreed(code) or after.has_agreed(code))
     })
       and contacts.all_changes(before.contacts, (code, _, _) => {
-        before.address_of(code) == after.address_of(code)
+        before.contact_for(tx, code)?.address == after.contact_for(tx, code)?.address
           or not (before.has_agreed(code) or after.has_agreed(code))
       })
 
@@ -275,24 +275,43 @@ pub spec fn State.are_twins(self, one: Str, other: Str) -> Bool {
     and @address_key_at(one) == @address_key_at(other)
 }
 
-pub spec fn State.address_key_at(self, code: Str) -> Text? { address_key(try @address_of(code)) }
+pub spec fn State.address_key_at(self, code: Str) -> Text? {
+  address_key(try @contact_at(code)?.address)
+}
 
-fn State.has_twin(self, code: Str) -> Bool {
-  claim result == any other: Text { @are_twins(code, other) }
+// Only a lead's change can tell, and nobody else's makes a pair.
+fn State.has_twin(self, tx: Tx, code: Str) -> Bool {
+  claim if roles.with_rank(tx.role) is :lead {
+    result == any other: Text { @are_twins(code, other) }
+  }
 
   well = @wells.get(code) else return false
-  address = @address_of(code).map(it => address_key(it))
+  address = @contact_for(tx, code).map(it => address_key(it.address))
   @wells.all_with_key(it => it.neighborhood, well.neighborhood_id).to_list().any(((other, its)) => {
     other != code
       and its.depth == well.depth
-      and @address_of(other).map(it => address_key(it)) == address
+      and @contact_for(tx, other).map(it => address_key(it.address)) == address
   })
 }
 
-// Only the rules may call this, as main.stet claims.
-fn State.address_of(self, code: Str) -> Text? {
+// This is the rules' only way to look inside a private row, as main.stet claims. It opens nothing
+// that's hidden from the user who is saving.
+fn State.contact_for(self, tx: Tx, code: Str) -> Contact? {
+  spec role = roles.with_rank(tx.role)
+  spec may_see =
+    role is :lead or (role is :field_worker and @wells.row(code)?.worker_id == tx.user_id)
+  claim may_see or private_rows.read_as never called
+  claim result == if may_see { @contact_at(code) } else { none }
+
+  if tx.role < roles.rank(:lead) and not is_assigned(tx, @wells.get(code)) { return none }
   stored = try @contacts.get(code)
-  stored.read(private_rows.read_as(stored.owner))?.address
+  stored.read(private_rows.read_as(stored.owner))
+}
+
+// What's saved, whoever may see it. Only claims can call this.
+pub spec fn State.contact_at(self, code: Str) -> Contact? {
+  stored = try @contacts.row(code)
+  stored.read(private_rows.read_as(stored.owner))
 }
 
 fn State.has_agreed(self, code: Str) -> Bool { @wells.get(code)?.consent == :agreed }
