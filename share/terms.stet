@@ -68,6 +68,9 @@ pub const history_lines = 100
 pub const locked_identity =
   "This owner has agreed, so only the study lead can change their name or address."
 
+pub const locked_position =
+  "This owner has agreed, so only the study lead can change or clear their position."
+
 // A form shows the message that follows each `where`.
 pub type OwnerName = Text
   where not it.is_blank() and it.char_count() <= 80, "Enter a name of up to 80 characters."

@@ -94,7 +94,8 @@ pub fn may_work_on(user: User, well: Well) -> Bool {
   is_lead(user) or (does_field_work(user) and well.worker_id == user.id)
 }
 
-// Whether their name and address are closed to this user. A yes mustn't pass to someone else.
+// Whether their name, their address and any position that they have are closed to this user. A yes
+// mustn't pass to someone else.
 pub fn is_identity_locked(user: User, well: Well) -> Bool {
   well.consent is :agreed and not is_lead(user)
 }

@@ -9,7 +9,7 @@ import ./main { play }
 import ./owners { Details }
 import ./people { invited }
 import ./scenes {
-  Study, add_place, answer, confirming, details_of, list_owner, recruit, start_study, visiting,
+  Study, add_place, answer, confirming, details_of, list_owner, recruit, spot, start_study, visiting,
 }
 import ./visits { Visit }
 import ./rounds
@@ -64,7 +64,7 @@ test "no route tells anyone else how to reach an owner" {
     Study { sari, budi, pluit, .. } = start_study()
     outsiders = [budi, invited("Rini", :researcher).0, anonymous()]
     here = details_of("Ani", pluit, :shallow)
-    there = Details { ..here, address: "Gang Tuna 7", phone: "0812", directions: "Green gate" }
+    there = Details { ..here, address: "Gang Tuna 7", position: spot(0), phone: "0812", directions: "Green gate" }
     _ = worlds.secretly_either(
       owner: sari,
       outsiders: outsiders,

@@ -6,7 +6,7 @@ import ./main { play }
 import ./owners { Details }
 import ./scenes {
   Study, add_place, answer, card_of, confirming, correcting, details_at, details_of, history_of,
-  list_owner, pairs_of, recruit, start_study,
+  list_owner, pairs_of, recruit, spot, start_study,
 }
 
 with scenarios
@@ -80,7 +80,9 @@ test "a field worker's form says so while only the lead can change the name or a
   })
 }
 
-const field_names = ["name", "neighborhood", "kind", "meters", "address", "phone", "directions"]
+const field_names = [
+  "name", "neighborhood", "kind", "meters", "address", "position", "phone", "directions",
+]
 
 fn with_changes(take details: Details, fields: [Str], ancol: Str) -> Details {
   if fields.has("name") { details.owner = "ani" }
@@ -91,6 +93,7 @@ fn with_changes(take details: Details, fields: [Str], ancol: Str) -> Details {
   }
 
   if fields.has("address") { details.address = "Jl Ani 1" }
+  if fields.has("position") { details.position = spot(0) }
   if fields.has("phone") { details.phone = "0812" }
   if fields.has("directions") { details.directions = "Green gate" }
   details

@@ -113,6 +113,8 @@ test "a book from before positions has the same pairs, suggestions, waiting owne
     expect lead.send(Server.rounds.mine()).stops
         .map(it => Text("{it.card.well.code} {it.worth.name}"))
       == ["W-005 completes_pair", "W-006 completes_pair", "W-011 starts_pair", "W-007 spare"]
+    expect lead.send(Server.owners.list())
+      .all(it => details_at(lead, it.well.code).position is none)
     expect history_of(lead, "W-007")[0] == "Entry corrected: address, phone, directions"
   })
 }

@@ -2,6 +2,7 @@
 import calls { Edit, Seen }
 import server/backend { Staff, Tx, User }
 import server/private_rows { Private }
+import ../share/positions { Position, Square }
 import ../share/terms { Address, Depth, Meters, Note, OwnerName, Phone }
 import ./access
 import ./cards { Card, Summary }
@@ -15,6 +16,7 @@ pub data Details {
   depth: Depth,
   meters: Meters? = none,
   address: Address,
+  position: Position? = none,
   phone: Phone = "",
   directions: Note = "",
 }
@@ -24,9 +26,11 @@ pub data OwnerPage { card: Card, details: Details?, is_identity_locked: Bool }
 
 fn Details.new(well: Well, contact: Contact) -> Details {
   Well { owner, neighborhood_id, depth, meters, .. } = well
-  Contact { address, phone, directions } = contact
-  Details { owner, neighborhood_id, depth, meters, address, phone, directions }
+  Contact { address, position, phone, directions } = contact
+  Details { owner, neighborhood_id, depth, meters, address, position, phone, directions }
 }
+
+fn Details.square(self) -> Square? { @position.map(it => it.square()) }
 
 export query list(user: User, db: State) -> List<Card> {
   // A waiting owner's mark is no use if their card is left out.
@@ -69,6 +73,7 @@ export mutation add(user: User, edit db: State, edit tx: Tx, details: Details) -
     meters,
     worker_id: user.id,
     consent_since: tx.now,
+    square: details.square(),
   })
 
   save_contact(edit db, code, details)
@@ -110,7 +115,7 @@ export mutation correct(
   // An older entry may disagree already, and that mustn't hold up its other corrections.
   if depth != well.depth or meters != well.meters { check_meters(details) }
 
-  db.wells.put(code, Well { ..well, owner, neighborhood_id, depth, meters })
+  db.wells.put(code, Well { ..well, owner, neighborhood_id, depth, meters, square: details.square() })
   save_contact(edit db, code, details)
   db.add_to_history(edit tx, code, :corrected, changed: changed_fields(saved, details))
   details
@@ -152,23 +157,27 @@ fn check_meters(details: Details) {
 fn check_same_identity(was: Details, now: Details) {
   if now.owner != was.owner { fail calls.invalid(terms.locked_identity, field: "owner") }
   if now.address != was.address { fail calls.invalid(terms.locked_identity, field: "address") }
+  if was.position is not none and now.position != was.position {
+    fail calls.invalid(terms.locked_position, field: "position")
+  }
 }
 
 fn changed_fields(was: Details, now: Details) -> List<EntryField> {
   // A new field won't compile until it's listed here.
-  Details { owner, neighborhood_id, depth, meters, address, phone, directions } = now
+  Details { owner, neighborhood_id, depth, meters, address, position, phone, directions } = now
   EntryField.all.filter(field => match field {
     :name => owner != was.owner
     :neighborhood => neighborhood_id != was.neighborhood_id
     :kind => depth != was.depth
     :meters => meters != was.meters
     :address => address != was.address
+    :position => position != was.position
     :phone => phone != was.phone
     :directions => directions != was.directions
   })
 }
 
 fn save_contact(edit db: State, code: Str, details: Details) {
-  Details { address, phone, directions, .. } = details
-  db.contacts.put(code, Private(code, Contact { address, phone, directions }))
+  Details { address, position, phone, directions, .. } = details
+  db.contacts.put(code, Private(code, Contact { address, position, phone, directions }))
 }

@@ -4,6 +4,7 @@ part rounds_claims
 import time
 import server/backend { Now, User }
 import ../share/places
+import ../share/positions { Position }
 import ../share/tally { Tally, Worth }
 import ../share/terms { Depth }
 import ./access
@@ -22,6 +23,7 @@ pub data Stop {
   return_on: time.Date?,
   last_visit: LastVisit?,
   address: Text,
+  position: Position?,
   phone: Text,
   directions: Text,
 }
@@ -93,6 +95,7 @@ fn stop_at(db: State, user: User, survey: Survey, entry: Entry) -> Stop? {
     return_on: entry.well.return_on,
     last_visit: last_visit(db, user, entry.code),
     address: contact.address,
+    position: contact.position,
     phone: contact.phone,
     directions: contact.directions,
   }

@@ -22,7 +22,7 @@ spec fn is_to_visit(db: State, user: User, code: Str) -> Bool {
 }
 
 // The owner has yet to answer, and the stop says truly whether it could complete a pair. It's also
-// this user's to make, and has that owner's own address.
+// this user's to make, and has that owner's own address and position.
 spec fn is_right_stop(db: State, user: User, stop: Stop) -> Bool {
   opaque
 
@@ -32,6 +32,7 @@ spec fn is_right_stop(db: State, user: User, stop: Stop) -> Bool {
     and if db.is_filed(code) {
       access.is_entrusted(db, user, code)
         and access.contact(db, user, code)?.address == stop.address
+        and access.contact(db, user, code)?.position == stop.position
     }
 }
 

@@ -1,6 +1,7 @@
 // The rows that the server saves. None of these types is sent to the page as it is.
 import time
 import ../share/places { City, PlaceName, Target }
+import ../share/positions { Position, Square }
 import ../share/terms { Address, Consent, Depth, Meters, Note, Outcome, OwnerName, Phone }
 
 pub type UserName = Text
@@ -22,13 +23,14 @@ pub data Well {
   visit_count: Int = 0,
   return_on: time.Date? = none,
   pairing: Pairing? = none,
+  square: Square? = none,  // This is all of their position that isn't in the private Contact.
 }
 
 // How to reach an owner.
-pub data Contact { address: Address, phone: Phone, directions: Note }
+pub data Contact { address: Address, phone: Phone, directions: Note, position: Position? = none }
 
 // The parts of an entry, by the names that a history gives them.
-pub type EntryField = name | neighborhood | kind | meters | address | phone | directions
+pub type EntryField = name | neighborhood | kind | meters | address | position | phone | directions
 
 // A partner is a well's code, and a worker is a user's id.
 pub type Happening =

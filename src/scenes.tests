@@ -2,6 +2,7 @@
 import calls { Edit, ExportCall, Seen }
 import server/scenarios { TestClient }
 import ../share/places { PlaceName, Target }
+import ../share/positions { Position }
 import ../share/terms { Depth, Outcome }
 import ./account { signed_in }
 import ./cards { Card }
@@ -39,6 +40,21 @@ pub fn list_owner(worker: TestClient, owner: Str, place: Str, depth: Depth) -> T
   worker.send(Server.owners.add(details_of(owner, place, depth)))
 }
 
+pub fn position_of(text: Str) -> Position { Position.read(text) else panic("not a position") }
+
+// Spots go eastward, 110 m apart.
+pub fn spot(number: Int) -> Position { position_of("-6.1205, 106.{780 + number}5") }
+
+pub fn list_near(
+  worker: TestClient,
+  owner: Str,
+  place: Str,
+  depth: Depth,
+  position: Position?,
+) -> Text {
+  worker.send(Server.owners.add(Details { ..details_of(owner, place, depth), position }))
+}
+
 pub fn card_of(viewer: TestClient, code: Str) -> Card { viewer.send(Server.owners.one(code)).card }
 
 pub fn details_at(viewer: TestClient, code: Str) -> Details {
@@ -48,6 +64,10 @@ pub fn details_at(viewer: TestClient, code: Str) -> Details {
 // The call that corrects an entry, from a screen that's up to date.
 pub fn correcting(worker: TestClient, code: Str, now: Details) -> ExportCall<Details> {
   Server.owners.correct(code, Edit.of(details_at(worker, code), now))
+}
+
+pub fn moving(worker: TestClient, code: Str, position: Position?) -> ExportCall<Details> {
+  correcting(worker, code, Details { ..details_at(worker, code), position })
 }
 
 // What each line of a history says, newest first.
@@ -75,6 +95,18 @@ pub fn answer(worker: TestClient, code: Str, outcome: Outcome) {
 // Lists an owner who then agrees, and returns their well's code.
 pub fn recruit(worker: TestClient, owner: Str, place: Str, depth: Depth) -> Text {
   code = list_owner(worker, owner, place, depth)
+  answer(worker, code, :agreed)
+  code
+}
+
+pub fn recruit_near(
+  worker: TestClient,
+  owner: Str,
+  place: Str,
+  depth: Depth,
+  position: Position?,
+) -> Text {
+  code = list_near(worker, owner, place, depth, position)
   answer(worker, code, :agreed)
   code
 }

@@ -1,5 +1,6 @@
 // These tests break each rule on purpose. The mutations never do, so nothing else would notice if
 // one were weakened or removed.
+import ../share/positions { Position }
 import ../share/team { Role }
 import ../share/terms { Consent, Depth }
 import ./rows { Pairing }
@@ -251,6 +252,46 @@ test "only the lead changes a willing owner's name or address" {
   } else {
     broken == "only the lead changes a willing owner's name or address"
   }
+}
+
+// Puts a well this many squares east of the first.
+fn locate(edit book: State, code: Str, east: Int?) {
+  position = east.map(it => Position { latitude: -6_120_500, longitude: 106_780_500 + it * 1_000 })
+  book.contacts.put(code, Private(code, Contact {
+    address: "Jl. {code}",
+    phone: "",
+    directions: "",
+    position,
+  }))
+
+  _ = book.wells.update(code, well => { well.square = position.map(it => it.square()) })
+}
+
+test "only the lead changes or clears a willing owner's position, but their worker may add one" {
+  (role, consent) = (each(Role.lead, Role.field_worker), each(Consent.agreed, Consent.withdrawn))
+  (was, now) = (each(none, some(0)), each(none, some(0), some(1)))
+  var before = sample_book()
+  answer(edit before, "deep2", consent)
+  locate(edit before, "deep2", was)
+  var after = copy before, tx = saved_state.fake_tx("sari", Moment.epoch(), roles.rank(role))
+  locate(edit after, "deep2", now)
+  saved_state.run_rules(before, after, edit tx)
+  expect (tx.broken_rule is none)
+    == (role is :lead or consent is :withdrawn or was is none or was == now)
+}
+
+test "a well's square is that of its position" {
+  (role, is_well_changed) = (each(Role.lead, Role.field_worker), each(true, false))
+  broken = rule_broken("sari", role, book => {
+    locate(edit book, "deep2", 0)
+    if is_well_changed {
+      book.contacts.put("deep2", contact_for("deep2"))
+    } else {
+      book.wells.put("deep2", willing(:deep, "sari"))
+    }
+  })
+
+  expect broken == "a well's square is that of its position"
 }
 
 test "only an owner who has agreed can withdraw" {

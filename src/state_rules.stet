@@ -85,6 +85,30 @@ pub State is saved_state.Stored {
     )
     proved require kept_people
 
+    positions_stay = contacts.all_changes(before.contacts, (code, _, _) => {
+      position = before.contact_for(tx, code)?.position else return true
+      after.contact_for(tx, code)?.position == position
+        or not (before.has_agreed(code) or after.has_agreed(code))
+    })
+
+    kept_positions = tx.keeps_rule(
+      "only the lead changes or clears a willing owner's position",
+      is_lead or positions_stay,
+    )
+    proved require kept_positions
+
+    // This isn't an invariant, since those have no user for whom to open a position.
+    squares_agree = contacts.all_changes(
+      before.contacts,
+      (code, _, _) => after.has_true_square(tx, code),
+    )
+      and wells.all_changes(before.wells, (code, was, now) => {
+        was?.square == now?.square or after.has_true_square(tx, code)
+      })
+
+    kept_squares = tx.keeps_rule("a well's square is that of its position", squares_agree)
+    proved require kept_squares
+
     had_agreed = wells.all_changes(before.wells, (_, was, now) => {
       now?.consent != :withdrawn or was?.consent is some(:agreed | :withdrawn)
     })
@@ -312,6 +336,11 @@ fn State.contact_for(self, tx: Tx, code: Str) -> Contact? {
 pub spec fn State.contact_at(self, code: Str) -> Contact? {
   stored = try @contacts.row(code)
   stored.read(private_rows.read_as(stored.owner))
+}
+
+fn State.has_true_square(self, tx: Tx, code: Str) -> Bool {
+  position = @contact_for(tx, code)?.position
+  @wells.get(code)?.square == position.map(it => it.square())
 }
 
 fn State.has_agreed(self, code: Str) -> Bool { @wells.get(code)?.consent == :agreed }

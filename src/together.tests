@@ -6,7 +6,7 @@ import ./main { play }
 import ./owners
 import ./scenes {
   Study, answer, card_of, confirming, correcting, details_at, details_of, history_of, list_owner,
-  pairs_of, recruit, start_study, visiting,
+  pairs_of, position_of, recruit, start_study, visiting,
 }
 import ./visits { Visit }
 
@@ -189,6 +189,7 @@ test "all that's typed about an owner can be saved after a reload or a closed ta
     tab.click("Deep")
     tab.type("Depth in meters (optional)", "120")
     tab.type("Address", "Gang Tuna 7")
+    tab.type("Position (optional)", "-6.1175, 106.7906")
     tab.type("Phone (optional)", "0812-555")
     tab.type("Directions (optional)", "Green gate")
     if each(true, false) {
@@ -205,6 +206,7 @@ test "all that's typed about an owner can be saved after a reload or a closed ta
       depth: :deep,
       meters: 120,
       address: "Gang Tuna 7",
+      position: position_of("-6.1175, 106.7906"),
       phone: "0812-555",
       directions: "Green gate",
     }

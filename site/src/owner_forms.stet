@@ -54,7 +54,12 @@ view EditOwnerScreen(code: Text) at "/owners/{code}/edit" in Shell {
   <h1>"Edit {code}"</h1>
   if @page.details is some(saved) {
     // The fields stay open, so that whatever was typed before the yes came can be put back.
-    if @page.is_identity_locked { <p class="alert long-form">{terms.locked_identity}</p> }
+    if @page.is_identity_locked {
+      <div class="alert long-form stack">
+        <p>{terms.locked_identity}</p>
+        if saved.position is not none { <p>"The same goes for their position."</p> }
+      </div>
+    }
     <EditOwnerForm code={code} saved={saved} places={@places}/>
   } else {
     <p>"Only this owner's field worker and the study lead can edit their entry."</p>
@@ -125,6 +130,12 @@ view OwnerFields(edit details: Draft<Details>, places: List<Listed>, listed: Lis
       placeholder="Street, number, RT/RW"
       value={edit @details.address}
       required
+      autocomplete="off"
+    />
+    <Field
+      label="Position (optional)"
+      hint="Latitude and longitude, such as -6.1175, 106.7906."
+      value={edit @details.position}
       autocomplete="off"
     />
     // With `type="tel"`, the page wouldn't keep this form's typing through a reload.

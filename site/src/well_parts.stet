@@ -2,6 +2,7 @@
 import icons { Icon }
 import locale
 import time
+import ../../share/positions { Position }
 import ../../share/terms { Depth, Standing }
 import ../../src/cards { Card, Summary }
 import ../../src/twins { Twins }
@@ -57,9 +58,10 @@ pub view WellRow(card: Card) {
   </li>
 }
 
-pub view ContactLines(address: Str, phone: Str, directions: Str) {
+pub view ContactLines(address: Str, position: Position?, phone: Str, directions: Str) {
   <address class="facts">
     <p><Icon name={icons.map_pin}/>{address}</p>
+    if position is some(known) { <p class="position"><Icon name={icons.locate_fixed}/>"{known}"</p> }
     if not directions.is_blank() {
       <p class="muted"><Icon name={icons.signpost}/>{directions}</p>
     }
