@@ -2,6 +2,7 @@
 import calls { Seen }
 import test_tabs { BrowserTab, css }
 import server/scenarios { TestClient }
+import ../share/positions { Position }
 import ./assignments { Assignment }
 import ./main { play }
 import ./people { id_of, invited }
@@ -55,6 +56,39 @@ test "a field worker lists an owner at a position, and is refused any that's out
     tab.type(field, each("-6.1176, 106.7906", ""))
     tab.click("Save")
     expect history_of(sari, "W-001") == ["Entry corrected: position", "Listed"]
+  })
+}
+
+test "the phone's location fills in the position" with test_tabs {
+  play(() => {
+    Study { sari, pluit, .. } = start_study()
+    tab = filled_form(sari, pluit)
+    tab.set_allowed(:geolocation, true)
+    tab.set_position(-6.12345678, 106.78901234)
+    tab.type(field, each("", "-6.1", "-6.1175, 106.7906"))
+    tab.click("Use my location")
+    expect tab.value(field) == "-6.123457, 106.789012"
+    if each(false, true) { tab.reload() }
+    tab.click("Add to the book")
+    expect details_at(sari, "W-001").position == position_of("-6.123457, 106.789012")
+  })
+}
+
+test "if the phone won't say, or is elsewhere, the form says so and keeps its typing"
+    with test_tabs {
+  play(() => {
+    Study { sari, pluit, .. } = start_study()
+    (is_allowed, typed) = (each(false, true), each("", "-6.1175, 106.7906"))
+    tab = filled_form(sari, pluit)
+    tab.set_allowed(:geolocation, is_allowed)
+    tab.set_position(-6.9175, 107.6191)
+    tab.type(field, typed)
+    tab.click("Use my location")
+    reason = if is_allowed { "outside the study's area" } else { "didn't give its location" }
+    expect tab.has_text(css(".locating"), reason)
+    expect tab.value(field) == typed and tab.value("Address") == "Gang Tuna 7"
+    tab.click("Add to the book")
+    expect details_at(sari, "W-001").position == Position.read(typed)
   })
 }
 

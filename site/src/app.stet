@@ -16,7 +16,7 @@ import ./reset_screens
 import ./visits_screen
 import ./welcome { Welcome }
 
-const config = site.Config {}
+const config = site.Config { permissions: [:feature(:geolocation)] }
 
 // Sends each person to the screen where their work starts.
 view Home() at "/" in Shell {

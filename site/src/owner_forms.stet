@@ -9,6 +9,7 @@ import ../../src/neighborhoods { Listed }
 import ../../src/owners { Details }
 import ./layout { Field, Shell }
 import ./namesakes { Namesakes }
+import ./position_field { PositionField }
 
 view NewOwnerScreen(neighborhood: Text = "") at "/owners/new" in Shell {
   live me = await Server.account.me()
@@ -30,6 +31,7 @@ view NewOwnerForm(places: List<Listed>, listed: List<Card>, suggested: Text) {
   var draft = Draft<Details>.blank().preset((edit new) => new.neighborhood_id.set(suggested))
 
   <form
+    id="owner"
     class="long-form"
     edits={edit @draft}
     key={1}
@@ -70,6 +72,7 @@ view EditOwnerForm(code: Text, saved: Details, places: List<Listed>) {
   var draft = Draft.of(saved)
 
   <form
+    id="owner"
     class="long-form"
     edits={edit @draft}
     key={code}
@@ -132,12 +135,7 @@ view OwnerFields(edit details: Draft<Details>, places: List<Listed>, listed: Lis
       required
       autocomplete="off"
     />
-    <Field
-      label="Position (optional)"
-      hint="Latitude and longitude, such as -6.1175, 106.7906."
-      value={edit @details.position}
-      autocomplete="off"
-    />
+    <PositionField form_id="owner" position={edit @details.position}/>
     // With `type="tel"`, the page wouldn't keep this form's typing through a reload.
     <Field label="Phone (optional)" inputmode="tel" value={edit @details.phone} autocomplete="off"/>
     <label>"Directions (optional)" <textarea value={edit @details.directions}></textarea></label>

@@ -1,0 +1,56 @@
+// An owner's position, which is typed or comes from the phone.
+import browser
+import editing { Draft }
+import form_state
+import icons { Icon }
+import ../../share/positions { Position }
+import ./layout { Field }
+
+table Notice    | words: Str {
+  nothing       | ""
+  asking        | "Asking your phone…"
+  no_answer     | "Your phone didn't give its location. Type the position, or save without one."
+  outside_study | "Your phone says that you're outside the study's area. Type the position, or save without one."
+}
+
+const longest_wait = 30s
+
+pub view PositionField(form_id: Text, edit position: Draft<Position?>) {
+  var notice = Notice.nothing
+
+  // The form can be saved meanwhile. If something is typed first, the phone's answer is dropped.
+  fn ask_phone() {
+    @notice = :asking
+    navigator.geolocation.get_current_position(
+      found => fill(found.coords.latitude, found.coords.longitude),
+      _ => { if @notice is :asking { @notice = :no_answer } },
+      enable_high_accuracy: true,
+      timeout: longest_wait.ms(),
+    ) catch _ { @notice = :no_answer }
+  }
+
+  // It's entered as if it were typed, since the page only keeps typing through a reload.
+  action fill(latitude: F64, longitude: F64) {
+    skip if running
+
+    if @notice is not :asking { return }
+    found = Position.read("{latitude.to_fixed(6)}, {longitude.to_fixed(6)}")
+    @notice = if found is none { :outside_study } else { :nothing }
+    if found is some(here) { await form_state.enter(form_id, "position", "{here}") }
+  }
+
+  <Field
+    label="Position (optional)"
+    hint="Latitude and longitude, such as -6.1175, 106.7906."
+    name="position"
+    value={edit @position}
+    autocomplete="off"
+    on.input={@notice = :nothing}
+  />
+  <div class="row">
+    <button type="button" on.click={ask_phone()}>
+      <Icon name={icons.locate_fixed}/>"Use my location"
+    </button>
+    <small class="locating" class.danger={@notice is not :asking} role="status">{@notice.words}</small>
+  </div>
+}
