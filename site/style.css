@@ -89,7 +89,9 @@
 .pairs li > :last-child { justify-self: end }
 .pairs small { display: flex; flex-wrap: wrap; gap: 0 .75rem; color: var(--muted-foreground) }
 .pairs .suggested { border: 1px dashed var(--ring) }
-.pairs .confirmed > svg { color: var(--success) }
+.between { display: grid; justify-items: center; gap: .15rem }
+.distance { font-size: .9em; white-space: nowrap }
+.confirmed .between > svg { color: var(--success) }
 
 @media (width < 44rem) {
   .pairs li { grid-template-columns: 1fr auto 1fr; column-gap: .75rem }

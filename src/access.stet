@@ -89,6 +89,10 @@ pub fn owner_name(user: User, well: Well) -> Text? {
   if does_field_work(user) { well.owner } else { none }
 }
 
+pub fn meters_apart(user: User, one: Well, other: Well) -> Int? {
+  if is_lead(user) { one.meters_to(other) } else { none }
+}
+
 // Someone who has become a researcher loses their owners, even before those are handed on.
 pub fn may_work_on(user: User, well: Well) -> Bool {
   is_lead(user) or (does_field_work(user) and well.worker_id == user.id)

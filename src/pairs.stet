@@ -10,8 +10,12 @@ import ./state { State }
 import ./survey { Entry, Survey }
 import ./twins
 
-// `confirmed_at` is none for a pair that's only suggested.
-pub data Pair { shallow: Summary, deep: Summary, confirmed_at: Moment? = none }
+pub data Pair {
+  shallow: Summary,
+  deep: Summary,
+  confirmed_at: Moment? = none,  // It's none for a pair that's only suggested.
+  meters_apart: Int? = none,     // Only a lead gets this.
+}
 
 pub data PlacePairs {
   key id: Text,
@@ -28,6 +32,7 @@ fn Pair.new(user: User, one: Entry, other: Entry) -> Pair {
     shallow: Summary(user, shallow),
     deep: Summary(user, deep),
     confirmed_at: deep.well.pairing?.confirmed_at,
+    meters_apart: access.meters_apart(user, one.well, other.well),
   }
 }
 

@@ -26,6 +26,9 @@ pub data Well {
   square: Square? = none,  // This is all of their position that isn't in the private Contact.
 }
 
+// Gives none unless both have positions.
+pub fn Well.meters_to(self, other: Well) -> Int? { (try @square).meters_to(try other.square) }
+
 // How to reach an owner.
 pub data Contact { address: Address, phone: Phone, directions: Note, position: Position? = none }
 

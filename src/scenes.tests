@@ -114,7 +114,8 @@ pub fn recruit_near(
 // The call that confirms a pair, from a screen that's up to date.
 pub fn confirming(viewer: TestClient, shallow: Str, deep: Str) -> ExportCall<()> {
   pair = Pair { shallow: card_of(viewer, shallow).well, deep: card_of(viewer, deep).well }
-  Server.pairs.confirm(Seen.of(pair))
+  offered = viewer.send(Server.pairs.of_well(shallow)).first_where(it => it.deep.code == deep)
+  Server.pairs.confirm(Seen.of(Pair { ..pair, meters_apart: offered?.meters_apart }))
 }
 
 // Each confirmed pair in the study, as in "Ani + Hotel".

@@ -6,7 +6,7 @@ import widgets/toasts
 import ../../src/cards { Summary }
 import ../../src/pairs { Pair }
 import ../../src/twins { Twins }
-import ./well_parts { DepthTag, TwinsMark, WellLink, short_date }
+import ./well_parts { DepthTag, Distance, TwinsMark, WellLink, short_date }
 
 fn names(pair: Pair) -> Text { "{pair.shallow.name} and {pair.deep.name}" }
 
@@ -16,7 +16,10 @@ pub view PairList(pairs: List<Pair>, twins: List<Twins>, may_decide: Bool) {
       is_confirmed = pair.confirmed_at is not none
       <li class={if is_confirmed { "confirmed" } else { "suggested" }}>
         <Half well={pair.shallow} twins={twins}/>
-        <Icon name={if is_confirmed { icons.link } else { icons.plus }}/>
+        <div class="between">
+          <Icon name={if is_confirmed { icons.link } else { icons.plus }}/>
+          <Distance meters={pair.meters_apart}/>
+        </div>
         <Half well={pair.deep} twins={twins}/>
         if may_decide {
           if is_confirmed { <DissolveButton pair={pair}/> } else { <ConfirmButton pair={pair}/> }

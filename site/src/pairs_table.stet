@@ -10,10 +10,10 @@ import ../../share/places
 import ../../src/cards { Summary }
 import ../../src/pairs { Pair, PlacePairs }
 import ../../src/twins { Twins }
-import ./well_parts { TwinsMark }
+import ./well_parts { Distance, TwinsMark }
 
 data Half { code: Text, name: Text, meters: Int? }
-data PairRow { neighborhood: Text, city: Text, shallow: Half, deep: Half, confirmed: time.Date }
+data PairRow { neighborhood: Text, city: Text, shallow: Half, deep: Half, meters_apart: Int?, confirmed: time.Date }
 
 Half is fields.Fields
 PairRow is fields.Fields
@@ -28,6 +28,7 @@ fn row_for(place: PlacePairs, pair: Pair) -> PairRow? {
     city: place.plan.city.label,
     shallow: Half(pair.shallow),
     deep: Half(pair.deep),
+    meters_apart: pair.meters_apart,
     confirmed: places.jakarta_date(try pair.confirmed_at),
   }
 }
@@ -38,8 +39,9 @@ pub view PairsTable(places: List<PlacePairs>, twins: List<Twins>) {
     column("neighborhood", "Neighborhood", filter: true),
     column("shallow.name", "Shallow well", cell_class: "wrap", also_shows: ["shallow.code"]),
     column("deep.name", "Deep well", cell_class: "wrap", also_shows: ["deep.code"]),
+    column("meters_apart", "Distance"),
     column("confirmed", "Confirmed"),
-  ]
+  ].filter(it => it.field != "meters_apart" or @rows.any(row => row.meters_apart is not none))
   live table = data_table.table(@rows, row => row.deep.code, @columns, default_sort: "neighborhood")
 
   <section>
@@ -49,6 +51,7 @@ pub view PairsTable(places: List<PlacePairs>, twins: List<Twins>) {
         match field {
           "shallow.name" => <WellCell well={row.shallow} twins={twins}/>
           "deep.name" => <WellCell well={row.deep} twins={twins}/>
+          "meters_apart" => <Distance meters={row.meters_apart}/>
           "confirmed" => "{locale.date(row.confirmed)}"
           else => "{@table.cell_text(row, field)}"
         }

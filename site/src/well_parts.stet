@@ -51,6 +51,11 @@ pub view TwinsMark(code: Text, twins: List<Twins>) {
   }
 }
 
+// Draws nothing if there's no distance.
+pub view Distance(meters: Int?) {
+  if meters is some(number) { <span class="distance">"{number.with_commas()} m apart"</span> }
+}
+
 pub view WellRow(card: Card) {
   <li>
     <div><WellLink well={card.well}/><small>"{card.well.code} · {card.worker}"</small></div>
