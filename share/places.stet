@@ -15,6 +15,7 @@ pub type PlaceName = Text
   where not it.is_blank() and it.char_count() <= 60, "Enter a name of up to 60 characters."
 
 pub type Target = Int where 0 <= it <= 99, "Enter a number of pairs from 0 to 99."
+pub type GreatestDistance = Int where 200 <= it <= 5_000, "Enter whole meters, from 200 to 5,000."
 
 // Jakarta is seven hours ahead of UTC, all year round.
 pub fn jakarta_date(at: Moment) -> time.Date { time.date(at + 7h) }

@@ -91,6 +91,7 @@
 .pairs .suggested { border: 1px dashed var(--ring) }
 .between { display: grid; justify-items: center; gap: .15rem }
 .distance { font-size: .9em; white-space: nowrap }
+td .too-far { margin-inline-start: .5rem }
 .confirmed .between > svg { color: var(--success) }
 
 @media (width < 44rem) {

@@ -1,11 +1,15 @@
 // The distances that a lead sees, and the greatest that a neighborhood allows.
 import test_tabs { css }
 import server/scenarios
+import ../share/places { GreatestDistance }
+import ../share/terms { Depth }
 import ./main { play }
 import ./people { invited }
 import ./scenes {
-  Study, confirming, moving, pairs_of, position_of, recruit_near, spot, start_study,
+  Study, answer, card_of, confirming, moving, pairs_of, position_of, recruit_near, set_greatest,
+  spot, start_near_study, start_study,
 }
+import ./pairs
 
 with scenarios
 
@@ -55,5 +59,99 @@ test "a pair isn't confirmed from a screen that shows an earlier distance" {
     expect lead.send(from_old_screen) fails e and e.code == "changed_elsewhere"
     lead.send(confirming(lead, ani, hotel))
     expect pairs_of(lead) == ["Ani + Hotel"]
+  })
+}
+
+// ## The greatest distance
+
+test "the lead sets and clears a greatest distance, and everyone sees it" with test_tabs {
+  play(() => {
+    Study { lead, sari, pluit, .. } = start_study()
+    field = "Greatest distance in meters (optional)"
+    tab = lead.open_tab("/neighborhoods/{pluit}")
+    tab.click("Edit")
+    for refused in ["199", "5001"] {
+      tab.type(field, refused)
+      tab.click("Save")
+      expect tab.is_visible("Enter whole meters, from 200 to 5,000.")
+    }
+
+    (typed, shown) = each(("200", "200"), ("5000", "5,000"))
+    tab.type(field, typed)
+    tab.click("Save")
+    expect set_greatest(sari, pluit, 500) fails e and e.kind is :forbidden
+    for viewer in [sari, invited("Rini", :researcher).0] {
+      other = viewer.open_tab("/neighborhoods")
+      expect other.is_visible("North Jakarta · greatest distance {shown} m")
+      other.click("Pluit")
+      expect other.is_visible("North Jakarta · 2 pairs needed · greatest distance {shown} m")
+    }
+
+    tab.click("Edit")
+    tab.type(field, "")
+    tab.click("Save")
+    expect tab.is_visible("North Jakarta · 2 pairs needed")
+  })
+}
+
+test "wells that are too far apart aren't offered, and the refusal gives both distances" {
+  play(() => {
+    Study { lead, sari, pluit, .. } = start_near_study()
+    ani = recruit_near(sari, "Ani", pluit, :shallow, position_of("-6.1179, 106.7909"))
+    mall = recruit_near(sari, "Mall", pluit, :deep, position_of("-6.12, 106.794"))
+    expect [ani, mall].all(code => lead.send(Server.pairs.of_well(code)).is_empty())
+    expect lead.send(confirming(lead, ani, mall)) fails e
+      and e.message == "These wells are 550 m apart, and Pluit's greatest distance is 500 m."
+
+    set_greatest(lead, pluit, 550)
+    expect [ani, mall].all(code => lead.send(Server.pairs.of_well(code)).size == 1)
+    lead.send(confirming(lead, ani, mall))
+    expect pairs_of(lead) == ["Ani + Mall"]
+  })
+}
+
+test "a well with no position isn't offered, and the refusal names it" {
+  play(() => {
+    Study { lead, sari, pluit, .. } = start_near_study()
+    lacking = each("Ani", "Mall")
+    codes = [("Ani", Depth.shallow), ("Mall", Depth.deep)].map(((name, depth)) => {
+      recruit_near(sari, name, pluit, depth, if name == lacking { none } else { spot(0) })
+    })
+
+    expect codes.all(code => lead.send(Server.pairs.of_well(code)).is_empty())
+    expect lead.send(confirming(lead, codes[0], codes[1])) fails e
+      and e.message
+        == "{lacking}'s well needs a position, since Pluit's greatest distance is 500 m."
+  })
+}
+
+test "a pair that's now too far apart stays, is marked for the lead, and ends at a withdrawal"
+    with test_tabs {
+  set_time_limit(120s)
+  play(() => {
+    Study { lead, sari, pluit, .. } = start_near_study()
+    ani = recruit_near(sari, "Ani", pluit, :shallow, spot(1))
+    hotel = recruit_near(sari, "Hotel", pluit, :deep, spot(0))
+    lead.send(confirming(lead, ani, hotel))
+    _ = lead.send(moving(lead, ani, spot(9)))
+    (tab, worker) = (lead.open_tab("/"), sari.open_tab("/"))
+    for screen in ["/neighborhoods/{pluit}", "/owners/{ani}", "/pairs"] {
+      tab.visit(screen)
+      worker.visit(screen)
+      expect tab.texts(css(".distance, .too-far")) == ["990 m apart", "Too far apart"]
+      expect worker.count(css(".distance, .too-far")) == 0
+    }
+
+    tab.click("Download all")
+    expect tab.downloads()[0].text().lines()[1..]
+      == ["Pluit,North Jakarta,W-001,,W-002,,2027-03-01"]
+    choices: List<GreatestDistance?> = [990, none, 989]
+    for greatest in choices {
+      set_greatest(lead, pluit, greatest)
+      expect lead.send(Server.pairs.of_well(ani))[0].is_too_far == (greatest == 989)
+    }
+
+    answer(sari, hotel, :withdrew)
+    expect pairs_of(lead).is_empty() and card_of(sari, ani).standing is :waiting
   })
 }

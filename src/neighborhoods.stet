@@ -1,7 +1,7 @@
 // The study's neighborhoods, and how many pairs each needs.
 import calls { Edit, Seen }
 import server/backend { Staff, Tx, User }
-import ../share/places { City, PlaceName, Target }
+import ../share/places { City, GreatestDistance, PlaceName, Target }
 import ../share/tally { Tally }
 import ./access
 import ./cards { Card }
@@ -10,13 +10,19 @@ import ./rows { Neighborhood }
 import ./state { State }
 
 // What the lead decides about a neighborhood.
-pub data Plan { name: PlaceName, city: City, pairs_needed: Target }
+pub data Plan {
+  name: PlaceName,
+  city: City,
+  pairs_needed: Target,
+  greatest_distance: GreatestDistance? = none,
+}
 
 pub data Listed { key id: Text, plan: Plan, tally: Tally }
 pub data PlacePage { plan: Plan, tally: Tally, cards: List<Card> }
 
 pub fn Plan.new(saved: Neighborhood) -> Plan {
-  Plan { name: saved.name, city: saved.city, pairs_needed: saved.pairs_needed }
+  Neighborhood { name, city, pairs_needed, greatest_distance } = saved
+  Plan { name, city, pairs_needed, greatest_distance }
 }
 
 export query list(_user: User, db: State) -> List<Listed> {
@@ -62,7 +68,7 @@ export mutation remove(_lead: Staff, edit db: State, id: Text, seen: Seen<Plan>)
 }
 
 fn save(edit db: State, id: Str, plan: Plan) {
-  Plan { name, city, pairs_needed } = plan
+  Plan { name, city, pairs_needed, greatest_distance } = plan
   if is_name_taken(db, id, plan) {
     fail calls.invalid(
       "The study already has a neighborhood with that name. If this is another, add its district.",
@@ -70,7 +76,7 @@ fn save(edit db: State, id: Str, plan: Plan) {
     )
   }
 
-  db.neighborhoods.put(id, Neighborhood { name, city, pairs_needed })
+  db.neighborhoods.put(id, Neighborhood { name, city, pairs_needed, greatest_distance })
 }
 
 fn is_name_taken(db: State, id: Str, plan: Plan) -> Bool {

@@ -103,6 +103,7 @@ test "a book from before positions has the same pairs, suggestions, waiting owne
   play_book(files_before_positions, study => {
     lead = study.lead
     places = lead.send(Server.pairs.list())
+    expect places.all(place => place.plan.greatest_distance is none)
     expect places.flat_map(place => place.confirmed.map(it => (it.shallow.code, it.deep.code)))
       == [("W-012", "W-013"), ("W-014", "W-015"), ("W-001", "W-002")]
     expect places.flat_map(place => place.suggested.map(it => (it.shallow.code, it.deep.code)))

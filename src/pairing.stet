@@ -2,7 +2,7 @@
 import calls
 import server/backend { Tx }
 import ../share/terms
-import ./rows { Happening, Pairing, Well }
+import ./rows { Happening, Neighborhood, Pairing, Well }
 import ./state { State }
 import ./survey { Entry }
 
@@ -44,6 +44,21 @@ fn check_available(well: Well) {
     fail calls.invalid(
       "{well.owner}'s well is listed as {well.depth.name}, but as {meters} m. {terms.depth_boundary()} Correct the entry first."
     )
+  }
+}
+
+pub fn check_near(place: Neighborhood, one: Well, other: Well) {
+  claim succeeds == state.are_near_enough(place, one, other)
+
+  greatest = place.greatest_distance else return
+  limit: Text = "{place.name}'s greatest distance is {greatest.with_commas()} m"
+  meters = one.meters_to(other) else {
+    lacking = if one.square is none { one.owner } else { other.owner }
+    fail calls.invalid("{lacking}'s well needs a position, since {limit}.")
+  }
+
+  if meters > greatest {
+    fail calls.invalid("These wells are {meters.with_commas()} m apart, and {limit}.")
   }
 }
 

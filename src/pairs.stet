@@ -14,7 +14,8 @@ pub data Pair {
   shallow: Summary,
   deep: Summary,
   confirmed_at: Moment? = none,  // It's none for a pair that's only suggested.
-  meters_apart: Int? = none,     // Only a lead gets this.
+  meters_apart: Int? = none,     // Only a lead gets this, and the next.
+  is_too_far: Bool = false,
 }
 
 pub data PlacePairs {
@@ -26,13 +27,16 @@ pub data PlacePairs {
 }
 
 // The two wells can be in either order.
-fn Pair.new(user: User, one: Entry, other: Entry) -> Pair {
+fn Pair.new(db: State, user: User, one: Entry, other: Entry) -> Pair {
   (shallow, deep) = if one.well.depth is :shallow { (one, other) } else { (other, one) }
+  meters_apart = access.meters_apart(user, one.well, other.well)
+  greatest = db.neighborhoods.get(one.well.neighborhood_id)?.greatest_distance
   Pair {
     shallow: Summary(user, shallow),
     deep: Summary(user, deep),
     confirmed_at: deep.well.pairing?.confirmed_at,
-    meters_apart: access.meters_apart(user, one.well, other.well),
+    meters_apart,
+    is_too_far: meters_apart is some(meters) and greatest is some(most) and meters > most,
   }
 }
 
@@ -52,7 +56,7 @@ spec fn has_every_pair(place: PlacePairs, db: State) -> Bool {
 
 fn confirmed_pair(db: State, user: User, entry: Entry) -> Pair? {
   partner = try entry.well.pairing?.partner
-  Pair(user, entry, access.entry(db, partner))
+  Pair(db, user, entry, access.entry(db, partner))
 }
 
 fn PlacePairs.new(db: State, user: User, survey: Survey) -> PlacePairs {
@@ -72,7 +76,7 @@ fn PlacePairs.new(db: State, user: User, survey: Survey) -> PlacePairs {
     plan: Plan(survey.neighborhood),
     tally: survey.tally,
     confirmed: deep_wells.filter_map(entry => confirmed_pair(db, user, entry)),
-    suggested: survey.matches.map(((shallow, deep)) => Pair(user, shallow, deep)),
+    suggested: survey.matches.map(((shallow, deep)) => Pair(db, user, shallow, deep)),
   }
 }
 
@@ -101,7 +105,7 @@ export query of_well(user: User, db: State, code: Text) -> List<Pair> {
   if confirmed_pair(db, user, entry) is some(pair) { return [pair] }
   if entry.well.consent is not :agreed { return [] }
   survey = access.survey_of(db, entry.well.neighborhood_id)
-  survey.counterparts(entry.well.depth).map(other => Pair(user, entry, other))
+  survey.counterparts(entry.well).map(other => Pair(db, user, entry, other))
 }
 
 export mutation confirm(lead: Staff, edit db: State, edit tx: Tx, seen: Seen<Pair>) {
@@ -124,8 +128,9 @@ export mutation confirm(lead: Staff, edit db: State, edit tx: Tx, seen: Seen<Pai
   shallow = access.entry(db, seen.value.shallow.code)
   deep = access.entry(db, seen.value.deep.code)
   pairing.check_pairable(shallow.well, deep.well)
+  pairing.check_near(access.neighborhood(db, deep.well.neighborhood_id), shallow.well, deep.well)
   twins.check_none(db, User.of_staff(lead), shallow, deep)
-  seen.check_unchanged(Pair(User.of_staff(lead), shallow, deep))
+  seen.check_unchanged(Pair(db, User.of_staff(lead), shallow, deep))
   prove one != other
   pairing.set_partner(edit db, edit tx, shallow, deep.code)
   prove db.has_new_line(old db, tx, one, :paired(other), "")

@@ -1,13 +1,13 @@
 // The rows that the server saves. None of these types is sent to the page as it is.
 import time
-import ../share/places { City, PlaceName, Target }
+import ../share/places { City, GreatestDistance, PlaceName, Target }
 import ../share/positions { Position, Square }
 import ../share/terms { Address, Consent, Depth, Meters, Note, Outcome, OwnerName, Phone }
 
 pub type UserName = Text
   where not it.is_blank() and it.char_count() <= 100, "Enter a name of up to 100 characters."
 
-pub data Neighborhood { name: PlaceName, city: City, pairs_needed: Target }
+pub data Neighborhood { name: PlaceName, city: City, pairs_needed: Target, greatest_distance: GreatestDistance? = none }
 
 // A pair is two wells that name each other. A well has room for only one partner.
 pub data Pairing { partner: Text, confirmed_at: Moment }
@@ -28,6 +28,10 @@ pub data Well {
 
 // Gives none unless both have positions.
 pub fn Well.meters_to(self, other: Well) -> Int? { (try @square).meters_to(try other.square) }
+
+pub fn Well.is_within(self, greatest: GreatestDistance, other: Well) -> Bool {
+  @meters_to(other) is some(meters) and meters <= greatest
+}
 
 // How to reach an owner.
 pub data Contact { address: Address, phone: Phone, directions: Note, position: Position? = none }

@@ -1,7 +1,7 @@
 // What the scenes share. Each helper makes the calls that the page would.
 import calls { Edit, ExportCall, Seen }
 import server/scenarios { TestClient }
-import ../share/places { PlaceName, Target }
+import ../share/places { GreatestDistance, PlaceName, Target }
 import ../share/positions { Position }
 import ../share/terms { Depth, Outcome }
 import ./account { signed_in }
@@ -22,6 +22,11 @@ pub fn set_target(lead: TestClient, id: Str, pairs_needed: Target) {
   _ = lead.send(Server.neighborhoods.update(id, Edit.of(plan, Plan { ..plan, pairs_needed })))
 }
 
+pub fn set_greatest(lead: TestClient, id: Str, greatest_distance: GreatestDistance?) {
+  plan = lead.send(Server.neighborhoods.one(id)).plan
+  _ = lead.send(Server.neighborhoods.update(id, Edit.of(plan, Plan { ..plan, greatest_distance })))
+}
+
 // A lead, two field workers, and a neighborhood that needs two pairs.
 pub data Study { lead: TestClient, sari: TestClient, budi: TestClient, pluit: Text }
 
@@ -29,6 +34,13 @@ pub fn start_study() -> Study {
   lead = signed_in("lead")
   pluit = add_place(lead, "Pluit", 2)
   Study { lead, sari: invited("Sari").0, budi: invited("Budi").0, pluit }
+}
+
+// The same, with a greatest distance of 500 m.
+pub fn start_near_study() -> Study {
+  study = start_study()
+  set_greatest(study.lead, study.pluit, 500)
+  study
 }
 
 pub fn details_of(owner: Str, neighborhood_id: Str, depth: Depth) -> Details {

@@ -294,6 +294,23 @@ test "a well's square is that of its position" {
   expect broken == "a well's square is that of its position"
 }
 
+test "no pair is confirmed beyond the greatest distance, but an older one stays" {
+  (greatest, east) = (each(439, 440), each(none, some(4), some(5)))
+  is_new = each(true, false)
+  broken = rule_broken("lead", :lead, book => {
+    book.neighborhoods.put("pluit", Neighborhood { ..pluit, greatest_distance: greatest })
+    for code in ["deep1", "deep2"] { locate(edit book, code, 0) }
+    for code in ["shallow1", "shallow2"] { locate(edit book, code, east) }
+    if is_new { pair(edit book, "deep2", "shallow2") }
+  })
+
+  expect if not is_new or (greatest == 440 and east == 4) {
+    broken is none
+  } else {
+    broken == "no pair is confirmed beyond the greatest distance"
+  }
+}
+
 test "only an owner who has agreed can withdraw" {
   withdrawn = Well { ..willing(:deep, "sari"), consent: :withdrawn }
   expect rule_broken("lead", :lead, book => list(edit book, "new", withdrawn))

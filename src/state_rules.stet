@@ -57,6 +57,18 @@ pub State is saved_state.Stored {
       tx.keeps_rule("a new depth, or a new pair's, agrees with its meters", depths_agree)
     proved require kept_depths
 
+    // A pair that's already confirmed stays, whatever is moved later.
+    are_near = wells.all_changes(before.wells, (_, was, now) => {
+      well = now else return true
+      pairing = well.pairing else return true
+      partner = wells.get(pairing.partner) else return true
+      place = neighborhoods.get(well.neighborhood_id) else return true
+      not joins_pair(was, now) or are_near_enough(place, well, partner)
+    })
+
+    kept_near = tx.keeps_rule("no pair is confirmed beyond the greatest distance", are_near)
+    proved require kept_near
+
     pairs_last = wells.all_changes(before.wells, (code, was, now) => {
       pairing = was?.pairing else return true
       now?.pairing == pairing or after.has_withdrawn(code) or after.has_withdrawn(pairing.partner)
@@ -288,6 +300,12 @@ fn joins_pair(was: Well?, now: Well?) -> Bool {
 pub fn has_true_depth(well: Well) -> Bool {
   meters = well.meters else return true
   if well.depth is :shallow { meters <= 40 } else { meters >= 41 }
+}
+
+// Nor does this ask `Well.is_within`.
+pub fn are_near_enough(place: Neighborhood, one: Well, other: Well) -> Bool {
+  greatest = place.greatest_distance else return true
+  one.square is some(here) and other.square is some(there) and here.meters_to(there) <= greatest
 }
 
 pub spec fn State.are_twins(self, one: Str, other: Str) -> Bool {

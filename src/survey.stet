@@ -64,8 +64,12 @@ fn count_undecided(entries: [Entry], depth: Depth) -> Size {
   entries.count(it => it.well.depth == depth and it.well.consent is :undecided)
 }
 
-// The wells that one of this depth could be paired with now.
-pub fn Survey.counterparts(self, depth: Depth) -> List<Entry> { willing(@entries, depth.other()) }
+// The wells that this one could be paired with now.
+pub fn Survey.counterparts(self, well: Well) -> List<Entry> {
+  others = willing(@entries, well.depth.other())
+  greatest = @neighborhood.greatest_distance else return others
+  others.filter(other => well.is_within(greatest, other.well))
+}
 
 pub fn Survey.standing(self, entry: Entry) -> Standing {
   proved require @entries.has(entry)

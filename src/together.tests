@@ -6,7 +6,8 @@ import ./main { play }
 import ./owners
 import ./scenes {
   Study, answer, card_of, confirming, correcting, details_at, details_of, history_of, list_owner,
-  pairs_of, position_of, recruit, start_study, visiting,
+  moving, pairs_of, position_of, recruit, recruit_near, spot, start_near_study, start_study,
+  visiting,
 }
 import ./visits { Visit }
 
@@ -58,6 +59,24 @@ test "a field worker's new address that races with a yes is only saved if it cam
       } else {
         ["Agreed", "Listed"]
       }
+  })
+}
+
+test "a confirmation that races with a move only counts if it came first" {
+  play(() => {
+    Study { lead, sari, pluit, .. } = start_near_study()
+    ani = recruit_near(sari, "Ani", pluit, :shallow, spot(0))
+    hotel = recruit_near(sari, "Hotel", pluit, :deep, spot(4))
+    racing = [
+      lead.new_call(confirming(lead, ani, hotel)),
+      lead.new_call(moving(lead, hotel, spot(9))),
+    ]
+    first = each(0, 1)
+    _ = simulate(only: [], () => tasks.map_index(2, i => racing[(first + i) % 2].send()))
+    expect history_of(sari, hotel)[..2] == [
+      "Entry corrected: position",
+      if pairs_of(lead).is_empty() { "Agreed" } else { "Paired with W-001" },
+    ]
   })
 }
 

@@ -13,7 +13,7 @@ import ./cross_section { CrossSection, Legend, NextStep }
 import ./layout { Shell }
 import ./pair_parts { PairList }
 import ./plan_dialogs { EditPlanDialog }
-import ./well_parts { WellRow }
+import ./well_parts { GreatestDistance, WellRow }
 
 view NeighborhoodScreen(id: Text) at "/neighborhoods/{id}" in Shell {
   live me = await Server.account.me()
@@ -28,7 +28,10 @@ view NeighborhoodScreen(id: Text) at "/neighborhoods/{id}" in Shell {
   <header>
     <hgroup>
       <h1>{@plan.name}</h1>
-      <p>"{@plan.city.label} · {@plan.pairs_needed.with_noun("pair", "pairs")} needed"</p>
+      <p>
+        "{@plan.city.label} · {@plan.pairs_needed.with_noun("pair", "pairs")} needed"
+        <GreatestDistance meters={@plan.greatest_distance}/>
+      </p>
     </hgroup>
     if @me.is_lead {
       if @place.cards.is_empty() { <RemoveButton id={id} plan={@plan}/> }

@@ -18,7 +18,7 @@ pub view PairList(pairs: List<Pair>, twins: List<Twins>, may_decide: Bool) {
         <Half well={pair.shallow} twins={twins}/>
         <div class="between">
           <Icon name={if is_confirmed { icons.link } else { icons.plus }}/>
-          <Distance meters={pair.meters_apart}/>
+          <Distance meters={pair.meters_apart} is_too_far={pair.is_too_far}/>
         </div>
         <Half well={pair.deep} twins={twins}/>
         if may_decide {

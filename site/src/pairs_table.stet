@@ -13,7 +13,7 @@ import ../../src/twins { Twins }
 import ./well_parts { Distance, TwinsMark }
 
 data Half { code: Text, name: Text, meters: Int? }
-data PairRow { neighborhood: Text, city: Text, shallow: Half, deep: Half, meters_apart: Int?, confirmed: time.Date }
+data PairRow { neighborhood: Text, city: Text, shallow: Half, deep: Half, meters_apart: Int?, is_too_far: Bool, confirmed: time.Date }
 
 Half is fields.Fields
 PairRow is fields.Fields
@@ -29,6 +29,7 @@ fn row_for(place: PlacePairs, pair: Pair) -> PairRow? {
     shallow: Half(pair.shallow),
     deep: Half(pair.deep),
     meters_apart: pair.meters_apart,
+    is_too_far: pair.is_too_far,
     confirmed: places.jakarta_date(try pair.confirmed_at),
   }
 }
@@ -51,7 +52,7 @@ pub view PairsTable(places: List<PlacePairs>, twins: List<Twins>) {
         match field {
           "shallow.name" => <WellCell well={row.shallow} twins={twins}/>
           "deep.name" => <WellCell well={row.deep} twins={twins}/>
-          "meters_apart" => <Distance meters={row.meters_apart}/>
+          "meters_apart" => <Distance meters={row.meters_apart} is_too_far={row.is_too_far}/>
           "confirmed" => "{locale.date(row.confirmed)}"
           else => "{@table.cell_text(row, field)}"
         }

@@ -57,6 +57,12 @@ view PlanFields(edit plan: Draft<Plan>, on.cancel) {
     </select>
   </label>
   <Field label="Pairs needed" inputmode="numeric" value={edit @plan.pairs_needed} required/>
+  <Field
+    label="Greatest distance in meters (optional)"
+    hint="From 200 to 5,000. Only wells that have positions, and are this near, can then be paired."
+    inputmode="numeric"
+    value={edit @plan.greatest_distance}
+  />
   <footer>
     <button class="primary">"Save"</button>
     <button type="button" on.click={on.cancel()}>"Cancel"</button>

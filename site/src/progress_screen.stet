@@ -6,6 +6,7 @@ import ../../src/neighborhoods { Listed }
 import ./cross_section { CrossSection, Legend, NextStep }
 import ./layout { Shell }
 import ./plan_dialogs { NewPlanDialog }
+import ./well_parts { GreatestDistance }
 
 view ProgressScreen() at "/neighborhoods" in Shell {
   live me = await Server.account.me()
@@ -66,7 +67,7 @@ view PlaceCard(place: Listed) {
     <header>
       <div>
         <h2><a href="/neighborhoods/{place.id}">{place.plan.name}</a></h2>
-        <small class="muted">{place.plan.city.label}</small>
+        <small class="muted">{place.plan.city.label}<GreatestDistance meters={place.plan.greatest_distance}/></small>
       </div>
       <p class="score" class.success={@tally.filled() == @tally.needed}>
         "{@tally.filled()} of {@tally.needed}"

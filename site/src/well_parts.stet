@@ -52,8 +52,14 @@ pub view TwinsMark(code: Text, twins: List<Twins>) {
 }
 
 // Draws nothing if there's no distance.
-pub view Distance(meters: Int?) {
+pub view Distance(meters: Int?, is_too_far: Bool) {
   if meters is some(number) { <span class="distance">"{number.with_commas()} m apart"</span> }
+  if is_too_far { <span class="badge danger too-far">"Too far apart"</span> }
+}
+
+// Goes at the end of a line about a neighborhood.
+pub view GreatestDistance(meters: Int?) {
+  if meters is some(number) { " · greatest distance {number.with_commas()} m" }
 }
 
 pub view WellRow(card: Card) {
