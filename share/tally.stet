@@ -11,6 +11,9 @@ pub data Tally {
   confirmed: Size = 0,
   shallow: Pool = Pool {},
   deep: Pool = Pool {},
+
+  // How many pairs its willing owners make within its greatest distance, if it has one.
+  near_matches: Size? = none,
 }
 
 // What a yes would do for its neighborhood, from the most useful down.
@@ -21,28 +24,37 @@ pub fn Tally.pool(self, depth: Depth) -> Pool {
 }
 
 // How many pairs the lead could confirm now.
-pub fn Tally.matches(self) -> Size { min(@shallow.willing, @deep.willing) }
+pub fn Tally.matches(self) -> Size { @near_matches else min(@shallow.willing, @deep.willing) }
 
 // How many willing owners would then be left with no counterpart.
-pub fn Tally.waiting(self) -> Int { max(@shallow.willing, @deep.willing) - @matches() }
+pub fn Tally.waiting(self) -> Int { @shallow.willing + @deep.willing - 2 * @matches() }
 
 // The confirmed pairs that count toward the target. Any more are spares.
 pub fn Tally.filled(self) -> Size { min(@confirmed, @needed) }
 pub fn Tally.spares(self) -> Int { @confirmed - @filled() }
 
-// How many more owners of this depth have to agree.
+// How many more owners of this depth have to agree, if any two can be a pair.
 pub fn Tally.shortfall(self, depth: Depth) -> Int {
   max(0, @needed - @confirmed - @pool(depth).willing)
 }
 
 // How many of the needed pairs can't be made yet.
 pub fn Tally.missing(self) -> Int {
-  claim result == @needed - @pairs_with(0, 0)
+  claim result
+    == @needed
+      - if @near_matches is some(near) {
+        min(@needed, @confirmed + near)
+      } else {
+        @pairs_with(0, 0)
+      }
 
-  max(@shortfall(:shallow), @shortfall(:deep))
+  max(0, @needed - @confirmed - @matches())
 }
 
+// With a greatest distance it depends on where the well is, so ask `Survey.worth`.
 pub fn Tally.worth(self, depth: Depth) -> Worth {
+  proved require @near_matches is none
+
   // A yes completes a pair if it adds a needed one all by itself. It's a spare if it would add
   // none, even with all the owners of the other depth that the neighborhood could use.
   claim if depth is :shallow {

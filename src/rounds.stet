@@ -11,7 +11,7 @@ import ./access
 import ./cards { Card, Summary }
 import ./roles
 import ./state { State }
-import ./survey { Entry, Survey, has_no_counterpart }
+import ./survey { Entry, Survey }
 
 pub data LastVisit { day: time.Date, outcome: Text, note: Text }
 
@@ -90,7 +90,7 @@ fn stop_at(db: State, user: User, survey: Survey, entry: Entry) -> Stop? {
   contact = try access.contact(db, user, entry.code)
   Stop {
     card: Card(db, user, survey, entry),
-    worth: survey.tally.worth(entry.well.depth),
+    worth: survey.worth(entry),
     tally: survey.tally,
     return_on: entry.well.return_on,
     last_visit: last_visit(db, user, entry.code),
@@ -150,7 +150,7 @@ export query waiting(user: User, db: State) -> List<Waiting> {
 
 // Gives none if nobody is waiting, or if the neighborhood needs no more pairs.
 fn waiting_in(user: User, survey: Survey) -> Waiting? {
-  spec lone = survey.entries.filter(entry => has_no_counterpart(survey.entries, entry))
+  spec lone = survey.entries.filter(entry => survey.has_no_counterpart(entry))
   claim (result is none) == (lone.size == 0 or survey.tally.missing() == 0)
   claim if result is some(group) { group.owners.map(it => it.code) == lone.map(it => it.code) }
 

@@ -1,8 +1,11 @@
 // How one neighborhood stands, worked out from its wells. Nothing here is saved.
 part survey_claims
 
-import ../share/tally { Pool, Tally }
+import ../share/places { GreatestDistance }
+import ../share/tally { Pool, Tally, Worth }
 import ../share/terms { Depth, Standing }
+import ./matching
+import ./nearest
 import ./rows { Neighborhood, Well }
 
 pub data Entry { code: Text, well: Well }
@@ -13,9 +16,11 @@ pub type Survey {
   pub readonly entries: List<Entry>,
   pub readonly tally: Tally,
 
-  // The pairs to suggest to the lead, each as a shallow well and a deep one. Those who have waited
-  // longest are matched first.
+  // The pairs to suggest to the lead, each as a shallow well and a deep one.
   pub readonly matches: List<(Entry, Entry)>,
+
+  // With a greatest distance, the codes of those whose yes would add a needed pair.
+  completing: Set<Text> = Set(),
 }
   // It has only this neighborhood's wells, once each.
   claim @entries.all_distinct(entry => entry.code)
@@ -28,10 +33,12 @@ pub type Survey {
   }
   // The tally counts those wells.
   claim @tally.needed == @neighborhood.pairs_needed and counts(@tally, @entries)
-  // The two lines are matched from their fronts, until one runs out.
-  claim @matches.size == min(line(@entries, :shallow).size, line(@entries, :deep).size)
-  claim every i, suggested in @matches {
-    suggested.0 == line(@entries, :shallow)[i] and suggested.1 == line(@entries, :deep)[i]
+  // With no greatest distance, the two lines are matched from their fronts, until one runs out.
+  claim if @neighborhood.greatest_distance is none {
+    @matches.size == min(line(@entries, :shallow).size, line(@entries, :deep).size)
+      and every i, suggested in @matches {
+        suggested.0 == line(@entries, :shallow)[i] and suggested.1 == line(@entries, :deep)[i]
+      }
   }
 
 pub fn Survey.new(id: Str, neighborhood: Neighborhood, take entries: List<Entry>) -> Survey {
@@ -42,15 +49,30 @@ pub fn Survey.new(id: Str, neighborhood: Neighborhood, take entries: List<Entry>
 
   entries.sort_by(entry => entry.well.consent_since)
   (shallow, deep) = (willing(entries, :shallow), willing(entries, :deep))
-  tally = Tally {
+  var tally = Tally {
     needed: neighborhood.pairs_needed,
     confirmed: entries.count(it => it.well.depth is :deep and it.well.pairing is not none),
     shallow: Pool { willing: shallow.size, undecided: count_undecided(entries, :shallow) },
     deep: Pool { willing: deep.size, undecided: count_undecided(entries, :deep) },
   }
 
-  matches = List.filled_by(tally.matches(), i => (shallow[i], deep[i]))
-  Survey { id, neighborhood, entries, tally, matches }
+  greatest = neighborhood.greatest_distance else {
+    in_order = List.filled_by(tally.matches(), i => (shallow[i], deep[i]))
+    return Survey { id, neighborhood, entries, tally, matches: in_order }
+  }
+
+  matches = nearest.suggest(shallow, deep, greatest)
+  tally.near_matches = matches.size
+  completing = completing_codes(entries, matches, greatest, tally.needed - tally.confirmed)
+  Survey { id, neighborhood, entries, tally, matches, completing }
+}
+
+fn completing_codes(entries: [Entry], matches: [(Entry, Entry)], greatest: GreatestDistance, room: Int) -> Set<Text> {
+  (shallow, deep) = (willing(entries, :shallow), willing(entries, :deep))
+  deep_first = matches.map(pair => (pair.1, pair.0))
+  of_deep = matching.completing(shallow, deep, matches, undecided(entries, :deep), greatest, room)
+  of_shallow = matching.completing(deep, shallow, deep_first, undecided(entries, :shallow), greatest, room)
+  Set.of((of_deep + of_shallow).map(entry => copy entry.code))
 }
 
 // The owners of this depth who have agreed, and aren't in a pair.
@@ -64,6 +86,17 @@ fn count_undecided(entries: [Entry], depth: Depth) -> Size {
   entries.count(it => it.well.depth == depth and it.well.consent is :undecided)
 }
 
+fn undecided(entries: [Entry], depth: Depth) -> List<Entry> {
+  entries.filter(it => it.well.depth == depth and it.well.consent is :undecided)
+}
+
+// What a yes would be worth, from an owner who has yet to answer.
+pub fn Survey.worth(self, entry: Entry) -> Worth {
+  if @tally.near_matches is none { return @tally.worth(entry.well.depth) }
+  if @completing.has(entry.code) { return :completes_pair }
+  if @tally.missing() > 0 { :starts_pair } else { :spare }
+}
+
 // The wells that this one could be paired with now.
 pub fn Survey.counterparts(self, well: Well) -> List<Entry> {
   others = willing(@entries, well.depth.other())
@@ -73,7 +106,7 @@ pub fn Survey.counterparts(self, well: Well) -> List<Entry> {
 
 pub fn Survey.standing(self, entry: Entry) -> Standing {
   proved require @entries.has(entry)
-  claim (result is :waiting) == has_no_counterpart(@entries, entry)
+  claim (result is :waiting) == @has_no_counterpart(entry)
   claim (result is :waiting | :ready) == is_free(entry.well)
 
   match entry.well.consent {

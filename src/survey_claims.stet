@@ -69,10 +69,15 @@ pub spec fn could_pair(shallow: Well, deep: Well) -> Bool {
     and shallow.neighborhood_id == deep.neighborhood_id
 }
 
-// An owner has no counterpart if they're further back in their line than the other line is long.
-pub spec fn has_no_counterpart(entries: [Entry], entry: Entry) -> Bool {
-  own = line(entries, entry.well.depth)
-  others = line(entries, if entry.well.depth is :deep { :shallow } else { :deep })
+// With no greatest distance, an owner has no counterpart if they're further back in their line than
+// the other line is long. With one, they have none if they're in no suggestion.
+pub spec fn Survey.has_no_counterpart(self, entry: Entry) -> Bool {
+  if @neighborhood.greatest_distance is not none {
+    return is_free(entry.well) and every pair in @matches { pair.0 != entry and pair.1 != entry }
+  }
+
+  own = line(@entries, entry.well.depth)
+  others = line(@entries, if entry.well.depth is :deep { :shallow } else { :deep })
   any place in others.size..own.size { own[place] == entry }
 }
 
