@@ -63,7 +63,7 @@
 .depth { display: inline-flex; align-items: center; gap: .4em; color: var(--depth); font-weight: 600; white-space: nowrap }
 .depth::before { content: ""; width: .45em; height: 1.1em; border-radius: .15em; background: linear-gradient(var(--depth) var(--reach, 100%), var(--accent) 0) }
 .depth.shallow { --reach: 45% }
-.twins { display: block; font-size: .9em; font-weight: 600 }
+.twins, .needs-position { display: block; font-size: .9em; font-weight: 600 }
 .twins a { color: inherit; white-space: nowrap }
 .owners { border-color: var(--depth) }
 .owners h2 { color: var(--depth) }

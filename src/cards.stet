@@ -28,6 +28,7 @@ pub data Card {
   standing: Standing,
   worker: Text,
   may_work_on: Bool,
+  needs_position: Bool,  // Only their field worker and a lead are told.
 }
 
 pub fn Summary.new(user: User, entry: Entry) -> Summary {
@@ -49,12 +50,14 @@ pub fn Card.new(db: State, user: User, survey: Survey, entry: Entry) -> Card {
   proved require access.is_true_to_book(survey, db) and survey.entries.has(entry)
   claim result.well.code == entry.code and result.standing == survey.standing(entry)
 
+  may_work_on = access.may_work_on(user, entry.well)
   Card {
     well: Summary(user, entry),
     neighborhood: survey.neighborhood.name,
     standing: survey.standing(entry),
     worker: account.name_of(db, entry.well.worker_id),
-    may_work_on: access.may_work_on(user, entry.well),
+    may_work_on,
+    needs_position: may_work_on and survey.needs_position(entry.well),
   }
 }
 

@@ -109,7 +109,7 @@ test "a book from before positions has the same pairs, suggestions, waiting owne
     expect places.flat_map(place => place.suggested.map(it => (it.shallow.code, it.deep.code)))
       == [("W-008", "W-009")]
     expect lead.send(Server.rounds.waiting())
-        .flat_map(group => group.owners.map(it => copy it.code))
+        .flat_map(group => group.owners.map(it => copy it.well.code))
       == ["W-016", "W-003", "W-004"]
     expect lead.send(Server.rounds.mine()).stops
         .map(it => Text("{it.card.well.code} {it.worth.name}"))

@@ -115,7 +115,15 @@ export mutation correct(
   // An older entry may disagree already, and that mustn't hold up its other corrections.
   if depth != well.depth or meters != well.meters { check_meters(details) }
 
-  db.wells.put(code, Well { ..well, owner, neighborhood_id, depth, meters, square: details.square() })
+  db.wells.put(code, Well {
+    ..well,
+    owner,
+    neighborhood_id,
+    depth,
+    meters,
+    square: details.square(),
+  })
+
   save_contact(edit db, code, details)
   db.add_to_history(edit tx, code, :corrected, changed: changed_fields(saved, details))
   details

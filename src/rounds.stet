@@ -8,7 +8,7 @@ import ../share/positions { Position }
 import ../share/tally { Tally, Worth }
 import ../share/terms { Depth }
 import ./access
-import ./cards { Card, Summary }
+import ./cards { Card }
 import ./roles
 import ./state { State }
 import ./survey { Entry, Survey }
@@ -136,32 +136,43 @@ fn timing(stop: Stop, today: time.Date) -> Int {
 
 // The willing owners in one neighborhood who are waiting for a well of the `wanted` depth.
 pub data Waiting {
-  key id: Text,
+  id: Text,
   neighborhood: Text,
+  greatest_distance: Int?,
   wanted: Depth,
-  owners: List<Summary>,
-  left_to_ask: Int,
+  owners: List<Card>,
+  left_to_ask: Int,  // These are the owners of that depth whose yes would add a pair.
 }
 
 // These are the whole team's owners, since anyone may find a counterpart for one.
 export query waiting(user: User, db: State) -> List<Waiting> {
-  access.surveys(db).filter_map(survey => waiting_in(user, survey))
+  access.surveys(db).flat_map(survey => {
+    [Depth.deep, :shallow].filter_map(wanted => waiting_in(db, user, survey, wanted))
+  })
 }
 
-// Gives none if nobody is waiting, or if the neighborhood needs no more pairs.
-fn waiting_in(user: User, survey: Survey) -> Waiting? {
-  spec lone = survey.entries.filter(entry => survey.has_no_counterpart(entry))
+// Gives none if nobody is waiting for that depth, or if the neighborhood needs no more pairs.
+fn waiting_in(db: State, user: User, survey: Survey, wanted: Depth) -> Waiting? {
+  proved require access.is_true_to_book(survey, db)
+  spec lone = survey.entries.filter(it => it.well.depth != wanted and survey.has_no_counterpart(it))
   claim (result is none) == (lone.size == 0 or survey.tally.missing() == 0)
-  claim if result is some(group) { group.owners.map(it => it.code) == lone.map(it => it.code) }
+  claim if result is some(group) {
+    group.owners.map(it => it.well.code) == lone.map(it => it.code)
+  }
 
   if survey.tally.missing() == 0 { return none }
-  entries = survey.entries.filter(entry => survey.standing(entry) is :waiting)
-  wanted = (try entries.first()).well.depth.other()
+  entries = survey.entries.filter(it => it.well.depth != wanted and survey.standing(it) is :waiting)
+  if entries.is_empty() { return none }
   Waiting {
     id: survey.id,
     neighborhood: survey.neighborhood.name,
+    greatest_distance: survey.neighborhood.greatest_distance,
     wanted,
-    owners: entries.map(entry => Summary(user, entry)),
-    left_to_ask: survey.tally.pool(wanted).undecided,
+    owners: entries.map(entry => Card(db, user, survey, entry)),
+    left_to_ask: survey.entries.count(it => {
+      it.well.depth == wanted
+        and it.well.consent is :undecided
+        and survey.worth(it) is :completes_pair
+    }),
   }
 }

@@ -118,6 +118,13 @@ pub fn Survey.standing(self, entry: Entry) -> Standing {
   }
 }
 
+pub fn Survey.needs_position(self, well: Well) -> Bool {
+  @neighborhood.greatest_distance is not none
+    and well.consent is :agreed
+    and well.pairing is none
+    and well.square is none
+}
+
 fn Survey.is_matched(self, code: Str) -> Bool {
   @matches.any(((shallow, deep)) => shallow.code == code or deep.code == code)
 }

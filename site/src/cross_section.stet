@@ -14,7 +14,11 @@ table Fill | label: Str {
 fn fill_at(tally: Tally, slot: Int, depth: Depth) -> Fill {
   if slot < tally.confirmed { return :paired }
   if slot < tally.confirmed + tally.matches() { return :ready }
-  if slot < tally.confirmed + tally.pool(depth).willing { :alone } else { :missing }
+
+  // Waiting deep wells come after the shallow ones, since two in one slot would look like a pair.
+  skipped = if depth is :deep { tally.shallow.willing - tally.matches() } else { 0 }
+  place_in_line = slot - tally.confirmed - skipped
+  if tally.matches() <= place_in_line < tally.pool(depth).willing { :alone } else { :missing }
 }
 
 // The words around it say all that it shows.
@@ -60,6 +64,7 @@ fn what_is_left(tally: Tally) -> Text {
   if tally.needed == 0 { return "No pairs are needed here." }
   if tally.filled() == tally.needed { return "All its pairs are confirmed." }
   if tally.missing() == 0 { return "Enough owners have agreed." }
+  if tally.near_matches is not none { return "Lacks {tally.missing().with_noun("pair", "pairs")}." }
   lacking = Depth.all.filter(depth => tally.shortfall(depth) > 0)
   "To find: {lacking.map(depth => Text("{tally.shortfall(depth)} {depth.name}")).join(", ")}."
 }

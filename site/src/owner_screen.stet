@@ -16,7 +16,7 @@ import ./assign_dialog { AssignDialog }
 import ./layout { Shell }
 import ./pair_parts { PairList }
 import ./visit_dialog { RecordButton, VisitDialog }
-import ./well_parts { ContactLines, DepthTag, StandingBadge, TwinsMark }
+import ./well_parts { ContactLines, DepthTag, PositionMark, StandingBadge, TwinsMark }
 
 view OwnerScreen(code: Text, edit lines: Size = history_lines) at "/owners/{code}" in Shell {
   live me = await Server.account.me()
@@ -38,6 +38,7 @@ view OwnerScreen(code: Text, edit lines: Size = history_lines) at "/owners/{code
           "{code} in " <a href="/neighborhoods/{@well.neighborhood_id}">{@card.neighborhood}</a>
         </span>
         <StandingBadge standing={@card.standing} depth={@well.depth}/>
+        <PositionMark is_needed={@card.needs_position}/>
         <TwinsMark code={code} twins={@all_twins}/>
       </p>
     </hgroup>

@@ -9,7 +9,7 @@ import ../../src/cards { Card }
 import ../../src/owners
 import ./assign_dialog { AssignDialog }
 import ./layout { Shell }
-import ./well_parts { DepthTag, StandingBadge }
+import ./well_parts { DepthTag, PositionMark, StandingBadge }
 
 data OwnerRow {
   name: Text,
@@ -17,14 +17,15 @@ data OwnerRow {
   neighborhood: Text,
   depth: Depth,
   standing: Standing,
+  needs_position: Bool,
   worker: Text,
 }
 
 OwnerRow is fields.Fields
 
 fn OwnerRow.new(card: Card) -> OwnerRow {
-  Card { well, neighborhood, standing, worker, .. } = card
-  OwnerRow { name: well.name, code: well.code, neighborhood, depth: well.depth, standing, worker }
+  Card { well, neighborhood, standing, needs_position, worker, .. } = card
+  OwnerRow { name: well.name, code: well.code, neighborhood, depth: well.depth, standing, needs_position, worker }
 }
 
 fn columns() -> List<data_table.Column> {
@@ -87,7 +88,10 @@ view OwnersScreen(
       match field {
         "name" => <a class="well-link" href="/owners/{row.code}">{row.name}</a>
         "depth" => <DepthTag depth={row.depth}/>
-        "standing" => <StandingBadge standing={row.standing} depth={row.depth}/>
+        "standing" => <span>
+          <StandingBadge standing={row.standing} depth={row.depth}/>
+          <PositionMark is_needed={row.needs_position}/>
+        </span>
         else => "{@table.cell_text(row, field)}"
       }
     }

@@ -5,11 +5,13 @@ import ../../src/twins { Twins }
 import ./layout { Shell }
 import ./pair_parts { PairList }
 import ./pairs_table { PairsTable }
+import ./well_parts { GreatestDistance }
 
 view PairsScreen() at "/pairs" in Shell {
   live me = await Server.account.me()
   live places = await Server.pairs.list()
   live all_twins = await Server.twins.list()
+  live goes_by_distance = @places.any(place => place.plan.greatest_distance is not none)
   live ready_count = @places.sum(place => place.suggested.size)
 
   <title>"Pairs"</title>
@@ -27,6 +29,7 @@ view PairsScreen() at "/pairs" in Shell {
         } else {
           "Those who agreed first are matched first. Open a well to see its other counterparts."
         }
+        if @goes_by_distance { " Where there's a greatest distance, the wells have to be within it, and as many pairs as possible are suggested." }
       </p>
     </hgroup>
     for place in @places if not place.suggested.is_empty() {
@@ -47,6 +50,7 @@ view Suggestions(place: PlacePairs, twins: List<Twins>, may_decide: Bool) {
       } else {
         " needs {@to_go} more"
       }
+      <GreatestDistance meters={place.plan.greatest_distance}/>
     </span>
   </h3>
   <PairList pairs={place.suggested} twins={twins} may_decide={may_decide}/>

@@ -9,7 +9,7 @@ import ../../src/rounds { Stop, Waiting }
 import ./layout { Shell }
 import ./stop_card { StopCard }
 import ./visit_dialog { VisitDialog }
-import ./well_parts { WellLink, short_date }
+import ./well_parts { PositionMark, WellLink, short_date }
 
 view VisitsScreen(edit neighborhood: Text = "") at "/visits" in Shell {
   live me = await Server.account.me()
@@ -75,10 +75,11 @@ view NoStops() {
   </div>
 }
 
-table heading(worth: Worth) -> (Str, Str) {
-  :completes_pair => ("Could complete a pair", "An owner of the other depth has already said yes.")
-  :starts_pair    => ("Could start a pair", "The neighborhood needs more wells of both depths.")
-  :spare          => ("Spares", "The neighborhood has enough willing owners of this depth.")
+table heading(worth: Worth, goes_by_distance: Bool) -> (Str, Str) {
+  :completes_pair | _ => ("Could complete a pair", "An owner of the other depth has already said yes.")
+  :starts_pair | false => ("Could start a pair", "The neighborhood needs more wells of both depths.")
+  :starts_pair | true => ("Could start a pair", "The neighborhood lacks pairs, but this yes alone wouldn't add one.")
+  :spare | _ => ("Spares", "The neighborhood has enough willing owners of this depth.")
 }
 
 const stops_at_first = 12
@@ -90,13 +91,14 @@ view StopGroup(
   shows_worker: Bool,
   on.record: Card,
 ) {
+  live words = heading(worth, stops.any(stop => stop.tally.near_matches is not none))
   var shows_all = false
 
   if stops.is_empty() { return }
   <section class={worth.name}>
     <hgroup>
-      <h2>"{heading(worth).0} " <span class="count">"{stops.size}"</span></h2>
-      <p>{heading(worth).1}</p>
+      <h2>"{@words.0} " <span class="count">"{stops.size}"</span></h2>
+      <p>{@words.1}</p>
     </hgroup>
     for i, stop in stops key stop.card.well.code {
       if @shows_all or i < stops_at_first {
@@ -120,7 +122,7 @@ view WaitingPanel(groups: List<Waiting>) {
       <h2>"Waiting " <span class="count">"{groups.sum(group => group.owners.size)}"</span></h2>
       <p>"Willing owners who have no counterpart, where pairs are still needed."</p>
     </hgroup>
-    for group in groups { <WaitingGroup group={group}/> }
+    for group in groups key "{group.id} {group.wanted.name}" { <WaitingGroup group={group}/> }
   </section>
 }
 
@@ -128,13 +130,19 @@ view WaitingGroup(group: Waiting) {
   live wanted = group.wanted.name
 
   <article>
-    <h3><Icon name={icons.hourglass}/>"{group.neighborhood} needs a {@wanted} well"</h3>
-    for owner in group.owners key owner.code {
-      <p><WellLink well={owner}/><small>" since {short_date(owner.since)}"</small></p>
+    <h3>
+      <Icon name={icons.hourglass}/>"{group.neighborhood} needs a {@wanted} well"
+      if group.greatest_distance is some(meters) { " within {meters.with_commas()} m" }
+    </h3>
+    for owner in group.owners key owner.well.code {
+      <p>
+        <WellLink well={owner.well}/><small>" since {short_date(owner.well.since)}"</small>
+        <PositionMark is_needed={owner.needs_position}/>
+      </p>
     }
     <footer>
       if group.left_to_ask == 0 {
-        "Nobody is left to ask. "
+        if group.greatest_distance is none { "Nobody is left to ask. " } else { "Nobody who's left to ask would complete a pair. " }
         <a href="/owners/new?neighborhood={group.id}">"List a {@wanted} well"</a>
       } else {
         "{group.left_to_ask.with_noun("owner", "owners")} left for the team to ask."

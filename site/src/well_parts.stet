@@ -38,6 +38,10 @@ pub view StandingBadge(standing: Standing, depth: Depth) {
   </span>
 }
 
+pub view PositionMark(is_needed: Bool) {
+  if is_needed { <span class="needs-position danger">"Needs a position"</span> }
+}
+
 // Draws nothing if this well has no twin.
 pub view TwinsMark(code: Text, twins: List<Twins>) {
   if twins.first_where(it => it.codes.has(code)) is some(found) {
@@ -64,7 +68,7 @@ pub view GreatestDistance(meters: Int?) {
 
 pub view WellRow(card: Card) {
   <li>
-    <div><WellLink well={card.well}/><small>"{card.well.code} · {card.worker}"</small></div>
+    <div><WellLink well={card.well}/><small>"{card.well.code} · {card.worker}"</small><PositionMark is_needed={card.needs_position}/></div>
     <StandingBadge standing={card.standing} depth={card.well.depth}/>
   </li>
 }
