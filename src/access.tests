@@ -3,13 +3,15 @@ import time
 import server/access_test { Customer }
 import server/scenarios { anonymous }
 import server/two_worlds
+import ../share/positions { Position }
 import ../share/terms { Depth, Outcome }
 import ./account { signed_in }
 import ./main { play }
 import ./owners { Details }
 import ./people { invited }
 import ./scenes {
-  Study, add_place, answer, confirming, details_of, list_owner, recruit, spot, start_study, visiting,
+  Study, add_place, answer, confirming, details_of, list_near, list_owner, moving, position_of,
+  recruit, recruit_near, spot, start_near_study, start_study, visiting,
 }
 import ./visits { Visit }
 import ./rounds
@@ -64,7 +66,14 @@ test "no route tells anyone else how to reach an owner" {
     Study { sari, budi, pluit, .. } = start_study()
     outsiders = [budi, invited("Rini", :researcher).0, anonymous()]
     here = details_of("Ani", pluit, :shallow)
-    there = Details { ..here, address: "Gang Tuna 7", position: spot(0), phone: "0812", directions: "Green gate" }
+    there = Details {
+      ..here,
+      address: "Gang Tuna 7",
+      position: spot(0),
+      phone: "0812",
+      directions: "Green gate",
+    }
+
     _ = worlds.secretly_either(
       owner: sari,
       outsiders: outsiders,
@@ -136,6 +145,9 @@ test "no route gives away an owner who is paired, suggested or waiting" {
     lead.send(confirming(lead, "W-001", recruit(sari, "Hotel", ancol, :deep)))
     _ = recruit(sari, "Mall", ancol, :deep)
     expect lead.send(Server.rounds.waiting()).size == 1
+
+    guess = details_of("Ani", ancol, :shallow)
+    _ = rini.post_call(Server.owners.correct("W-001", Edit.of(guess, guess)))
   })
 }
 
@@ -187,6 +199,34 @@ test "no route tells a field worker or a researcher that a well has a twin" {
   })
 }
 
+test "nobody else gets more of a position than its square, or anything with no greatest distance" {
+  set_time_limit(5m)
+  (has_greatest, other) = each(
+    (true, some(position_of("-6.1209, 106.7809"))),
+    (false, some(spot(20))),
+    (false, Position.read("")),
+  )
+  two_worlds.run(play, worlds => {
+    Study { sari, budi, pluit, .. } = if has_greatest { start_near_study() } else { start_study() }
+    outsiders = [sari, invited("Rini", :researcher).0]
+    x = Details { ..details_of("X", pluit, :deep), position: position_of("-6.1201, 106.7801") }
+    _ = worlds.secretly_either(
+      owner: budi,
+      outsiders: outsiders,
+      () => budi.post_call(Server.owners.add(x)),
+      () => budi.post_call(Server.owners.add(Details { ..x, position: other })),
+    )
+
+    answer(budi, "W-001", :agreed)
+    _ = recruit_near(sari, "Ani", pluit, :shallow, spot(4))
+    joko = list_near(sari, "Joko", pluit, :shallow, spot(5))
+
+    // Putting her own owner at the very spot mustn't be a way for Sari to test a guess.
+    _ = sari.post_call(moving(sari, joko, x.position))
+    _ = sari.post_call(moving(sari, joko, spot(5)))
+  })
+}
+
 // This is called for each of two field workers, on one server.
 fn set_up_users(name: Str) -> Customer {
   ((worker, _), (signed_out, _), lead) = (invited(name), invited("old-{name}"), signed_in("lead"))
@@ -196,7 +236,12 @@ fn set_up_users(name: Str) -> Customer {
   place = add_place(lead, "Kampung {name.size}", 2)
   code = list_owner(worker, "Owner {name}", place, :deep)
   details = details_of("Owner {name}", place, :deep)
-  _ = worker.send(Server.owners.correct(code, Edit.of(details, Details { ..details, meters: 90 })))
+  _ = worker.send(Server.owners.correct(code, Edit.of(details, Details {
+    ..details,
+    meters: 90,
+    position: spot(0),
+  })))
+
   worker.send(visiting(worker, code, Visit {
     outcome: :thinking,
     return_on: time.Date.parse("2027-04-01"),
@@ -204,7 +249,7 @@ fn set_up_users(name: Str) -> Customer {
 
   for outcome in [Outcome.not_home, :refused, :agreed, :withdrew] { answer(worker, code, outcome) }
   _ = recruit(worker, "Willing {name}", place, :deep)
-  _ = list_owner(worker, "Unasked {name}", place, :shallow)
+  _ = list_near(worker, "Unasked {name}", place, :shallow, spot(1))
   Customer {
     people: [worker],
     staff: [copy lead],

@@ -4,17 +4,20 @@ import calls { Seen }
 import server/scenarios { TestClient }
 import ../share/terms { Consent, Depth }
 import ./main { play }
+import ./nearest { Cell, are_near, model_pairs }
 import ./neighborhoods
 import ./pairs
 import ./rounds
 import ./scenes {
-  Study, add_place, answer, confirming, list_owner, pairs_of, set_target, start_study,
+  Study, add_place, answer, confirming, list_near, moving, pairs_of, set_greatest, set_target, spot,
+  start_study,
 }
 import ./owners
 
 with scenarios
 
 type Position = Int where 0 <= it < 8
+type Spot = Int where 0 <= it < 12
 type Needed = Int where 0 <= it <= 3
 
 // An owner who is told to `say_no` refuses or withdraws, whichever fits.
@@ -24,30 +27,60 @@ type Step =
   | confirm(one: Position, other: Position)
   | dissolve(Position)
   | set_target(is_first: Bool, Needed)
+  | move(Position, Spot?)
+  | set_greatest(is_set: Bool)
 
-data ModelWell { place: Int, depth: Depth, consent: Consent = :undecided, partner: Int? = none }
-data Place { id: Text, target: Needed }
+data ModelWell {
+  place: Int,
+  depth: Depth,
+  consent: Consent = :undecided,
+  partner: Int? = none,
+  cell: Cell,
+  turn: Int = 0,
+}
+
+data Place { id: Text, target: Needed, has_greatest: Bool = false }
 
 // Six wells are in the first neighborhood and two in the second, and every other one is deep.
 fn first_wells() -> List<ModelWell> {
   List.filled_by(8, i => ModelWell {
     place: i / 6,
     depth: if i % 2 == 0 { :shallow } else { :deep },
+    cell: if i == 5 { none } else { (0, [4, 5, 9, 0, 7, 0, 0, 11][i]) },
   })
 }
 
 fn code_at(position: Int) -> Text { "W-00{position + 1}" }
 
-fn fit(one: ModelWell, other: ModelWell) -> Bool {
+fn fit(places: [Place], one: ModelWell, other: ModelWell) -> Bool {
   one.place == other.place
     and one.depth != other.depth
+    and (not places[one.place].has_greatest or are_near(one.cell, other.cell, 500))
     and [one, other].all(well => well.consent is :agreed and well.partner is none)
 }
 
-fn with_every_pair_made(take wells: List<ModelWell>) -> List<ModelWell> {
-  for i in 0..wells.size {
-    for j in 0..wells.size {
-      if fit(wells[i], wells[j]) { (wells[i].partner, wells[j].partner) = (j, i) }
+fn in_line(wells: [ModelWell], place: Int, depth: Depth) -> List<Int> {
+  List
+    .filled_by(wells.size, i => Int(i))
+    .filter(i => wells[i].place == place and wells[i].depth == depth)
+    .filter(i => wells[i].consent is :agreed and wells[i].partner is none)
+    .sorted_by(i => wells[i].turn)
+}
+
+fn suggestions(wells: [ModelWell], places: [Place], place: Int) -> List<(Int, Int)> {
+  (shallow, deep) = (in_line(wells, place, :shallow), in_line(wells, place, :deep))
+  if not places[place].has_greatest {
+    return List.filled_by(min(shallow.size, deep.size), i => (shallow[i], deep[i]))
+  }
+
+  model_pairs(shallow.map(i => wells[i].cell), deep.map(i => wells[i].cell), 500)
+    .map(((i, j)) => (shallow[i], deep[j]))
+}
+
+fn with_every_pair_made(take wells: List<ModelWell>, places: [Place]) -> List<ModelWell> {
+  for place in 0..places.size {
+    for (i, j) in suggestions(wells, places, place) {
+      (wells[i].partner, wells[j].partner) = (j, i)
     }
   }
 
@@ -55,8 +88,8 @@ fn with_every_pair_made(take wells: List<ModelWell>) -> List<ModelWell> {
 }
 
 fn needed_pairs_possible(wells: List<ModelWell>, places: [Place], place: Int) -> Int {
-  in_pairs =
-    with_every_pair_made(wells).count(well => well.place == place and well.partner is not none)
+  in_pairs = with_every_pair_made(wells, places)
+    .count(well => well.place == place and well.partner is not none)
   min(in_pairs / 2, places[place].target)
 }
 
@@ -64,7 +97,18 @@ fn could_complete_pair(wells: List<ModelWell>, places: [Place], position: Int) -
   var after_yes = copy wells
   after_yes[position].consent = :agreed
   place = wells[position].place
-  needed_pairs_possible(after_yes, places, place) > needed_pairs_possible(wells, places, place)
+
+  // An owner with no position could be beside any well.
+  cells = if wells[position].cell is none {
+    wells.map(it => it.cell)
+  } else {
+    [wells[position].cell]
+  }
+
+  cells.any(cell => {
+    after_yes[position].cell = cell
+    needed_pairs_possible(after_yes, places, place) > needed_pairs_possible(wells, places, place)
+  })
 }
 
 fn unpair(edit wells: List<ModelWell>, position: Int) {
@@ -77,6 +121,7 @@ fn take_step(study: Study, edit wells: List<ModelWell>, edit places: List<Place>
     :say_yes(i) if wells[i].consent is not :agreed => {
       answer(sari, code_at(i), :agreed)
       wells[i].consent = :agreed
+      wells[i].turn = (wells.map(well => well.turn).max() else 0) + 1
     }
     :say_no(i) if wells[i].consent is :agreed => {
       answer(sari, code_at(i), :withdrew)
@@ -90,7 +135,7 @@ fn take_step(study: Study, edit wells: List<ModelWell>, edit places: List<Place>
     :confirm(one, other) => {
       (i, j) = if wells[one].depth is :shallow { (one, other) } else { (other, one) }
       is_accepted = lead.post_call(confirming(lead, code_at(i), code_at(j))).status() == 200
-      expect is_accepted == fit(wells[i], wells[j])
+      expect is_accepted == fit(places, wells[i], wells[j])
       if is_accepted { (wells[i].partner, wells[j].partner) = (j, i) }
     }
     :dissolve(i) if wells[i].partner is not none => {
@@ -102,6 +147,14 @@ fn take_step(study: Study, edit wells: List<ModelWell>, edit places: List<Place>
       set_target(lead, place.id, target)
       place.target = target
     }
+    :move(i, to) => {
+      _ = lead.send(moving(lead, code_at(i), to.map(it => spot(it))))
+      wells[i].cell = to.map(it => (0, Int(it)))
+    }
+    :set_greatest(is_set) => {
+      set_greatest(lead, places[0].id, if is_set { 500 } else { none })
+      places[0].has_greatest = is_set
+    }
     else => {}
   }
 }
@@ -110,13 +163,17 @@ fn take_step(study: Study, edit wells: List<ModelWell>, edit places: List<Place>
 fn compare_place(lead: TestClient, wells: List<ModelWell>, places: [Place], place: Int) {
   id = places[place].id
   in_pairs = wells.count(well => well.place == place and well.partner is not none)
-  at_best =
-    with_every_pair_made(wells).filter(well => well.place == place and well.consent is :agreed)
+  at_best = with_every_pair_made(wells, places)
+    .filter(well => well.place == place and well.consent is :agreed)
   left_over = at_best.count(well => well.partner is none)
 
   own = lead.send(Server.pairs.in_place(id))
   expect (own.confirmed.size * 2, own.suggested.size * 2)
     == (in_pairs, at_best.size - left_over - in_pairs)
+  expect own.suggested.map(pair => Text("{pair.shallow.name} + {pair.deep.name}"))
+    == suggestions(wells, places, place).map(((i, j)) => Text("{i} + {j}"))
+  expect own.tally.waiting() == left_over
+  expect own.tally.missing() == places[place].target - needed_pairs_possible(wells, places, place)
   expect lead.send(Server.pairs.list()).filter(it => it.id == id) == [own]
   expect lead.send(Server.neighborhoods.list()).count(it => it.id == id) == 1
 
@@ -142,12 +199,15 @@ fn compare(lead: TestClient, wells: List<ModelWell>, places: [Place]) {
   expect stops.count(stop => stop.worth is :completes_pair) == completing.size
   expect stops[..completing.size].map(stop => stop.card.well.name).sorted() == completing
 
-  left_over =
-    with_every_pair_made(wells).count(well => well.consent is :agreed and well.partner is none)
+  left_over = with_every_pair_made(wells, places)
+    .count(well => well.consent is :agreed and well.partner is none)
   expect lead.send(Server.owners.list()).count(card => card.standing is :waiting) == left_over
 }
 
-test "pairs, waiting owners and the order of visits match a plain model" (steps: List<Step>) {
+test "pairs, waiting owners and the order of visits match a plain model" (
+  has_greatest: Bool,
+  steps: List<Step>,
+) {
   set_time_limit(5m)
   play(() => {
     study = start_study()
@@ -157,11 +217,23 @@ test "pairs, waiting owners and the order of visits match a plain model" (steps:
     ]
     var wells = first_wells()
     for i, well in wells {
-      _ = list_owner(study.sari, "{i}", places[well.place].id, well.depth)
+      _ = list_near(
+        study.sari,
+        "{i}",
+        places[well.place].id,
+        well.depth,
+        well.cell.map(it => spot(it.1)),
+      )
     }
 
     // Each run opens with a pair and a waiting owner, so that even a short one has those to upset.
-    opening: List<Step> = [:say_yes(0), :say_yes(1), :confirm(0, 1), :say_yes(2)]
+    opening: List<Step> = [
+      :say_yes(0),
+      :say_yes(1),
+      :confirm(0, 1),
+      :say_yes(2),
+      :set_greatest(has_greatest),
+    ]
 
     // It closes with every target, from none to more than its wells could meet.
     closing: List<Step> = [0, 1, 2, 3].map(target => Step.set_target(true, target))
