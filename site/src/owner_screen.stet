@@ -107,7 +107,12 @@ view RemoveButton(well: Summary) {
 view AddressBox(details: Details?) {
   <div class="private stack">
     if details is some(known) {
-      <ContactLines address={known.address} position={known.position} phone={known.phone} directions={known.directions}/>
+      <ContactLines
+        address={known.address}
+        position={known.position}
+        phone={known.phone}
+        directions={known.directions}
+      />
     }
     <p class="lock-note">
       <Icon name={icons.lock}/>"Only this owner's field worker and the study lead see the address."

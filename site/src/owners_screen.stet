@@ -25,7 +25,15 @@ OwnerRow is fields.Fields
 
 fn OwnerRow.new(card: Card) -> OwnerRow {
   Card { well, neighborhood, standing, needs_position, worker, .. } = card
-  OwnerRow { name: well.name, code: well.code, neighborhood, depth: well.depth, standing, needs_position, worker }
+  OwnerRow {
+    name: well.name,
+    code: well.code,
+    neighborhood,
+    depth: well.depth,
+    standing,
+    needs_position,
+    worker,
+  }
 }
 
 fn columns() -> List<data_table.Column> {

@@ -29,7 +29,9 @@ view PairsScreen() at "/pairs" in Shell {
         } else {
           "Those who agreed first are matched first. Open a well to see its other counterparts."
         }
-        if @goes_by_distance { " Where there's a greatest distance, the wells have to be within it, and as many pairs as possible are suggested." }
+        if @goes_by_distance {
+          " Where there's a greatest distance, the wells have to be within it, and as many pairs as possible are suggested."
+        }
       </p>
     </hgroup>
     for place in @places if not place.suggested.is_empty() {

@@ -13,7 +13,16 @@ import ../../src/twins { Twins }
 import ./well_parts { Distance, TwinsMark }
 
 data Half { code: Text, name: Text, meters: Int? }
-data PairRow { neighborhood: Text, city: Text, shallow: Half, deep: Half, meters_apart: Int?, is_too_far: Bool, confirmed: time.Date }
+
+data PairRow {
+  neighborhood: Text,
+  city: Text,
+  shallow: Half,
+  deep: Half,
+  meters_apart: Int?,
+  is_too_far: Bool,
+  confirmed: time.Date,
+}
 
 Half is fields.Fields
 PairRow is fields.Fields

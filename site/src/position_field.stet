@@ -23,10 +23,14 @@ pub view PositionField(form_id: Text, edit position: Draft<Position?>) {
     @notice = :asking
     navigator.geolocation.get_current_position(
       found => fill(found.coords.latitude, found.coords.longitude),
-      _ => { if @notice is :asking { @notice = :no_answer } },
+      _ => {
+        if @notice is :asking { @notice = :no_answer }
+      },
       enable_high_accuracy: true,
       timeout: longest_wait.ms(),
-    ) catch _ { @notice = :no_answer }
+    ) catch _ {
+      @notice = :no_answer
+    }
   }
 
   // It's entered as if it were typed, since the page only keeps typing through a reload.
@@ -51,6 +55,8 @@ pub view PositionField(form_id: Text, edit position: Draft<Position?>) {
     <button type="button" on.click={ask_phone()}>
       <Icon name={icons.locate_fixed}/>"Use my location"
     </button>
-    <small class="locating" class.danger={@notice is not :asking} role="status">{@notice.words}</small>
+    <small class="locating" class.danger={@notice is not :asking} role="status">
+      {@notice.words}
+    </small>
   </div>
 }

@@ -67,7 +67,9 @@ view PlaceCard(place: Listed) {
     <header>
       <div>
         <h2><a href="/neighborhoods/{place.id}">{place.plan.name}</a></h2>
-        <small class="muted">{place.plan.city.label}<GreatestDistance meters={place.plan.greatest_distance}/></small>
+        <small class="muted">
+          {place.plan.city.label}<GreatestDistance meters={place.plan.greatest_distance}/>
+        </small>
       </div>
       <p class="score" class.success={@tally.filled() == @tally.needed}>
         "{@tally.filled()} of {@tally.needed}"

@@ -20,7 +20,12 @@ pub view StopCard(stop: Stop, today: time.Date, shows_worker: Bool, on.record) {
         if stop.return_on is some(day) { <ReturnBadge day={day} today={today}/> }
       </p>
     </div>
-    <ContactLines address={stop.address} position={stop.position} phone={stop.phone} directions={stop.directions}/>
+    <ContactLines
+      address={stop.address}
+      position={stop.position}
+      phone={stop.phone}
+      directions={stop.directions}
+    />
     if stop.last_visit is some(visit) { <LastVisitLine visit={visit}/> }
     <RecordButton well={@well} is_primary={stop.worth is :completes_pair} on.click={on.record()}/>
   </article>

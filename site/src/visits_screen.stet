@@ -76,10 +76,10 @@ view NoStops() {
 }
 
 table heading(worth: Worth, goes_by_distance: Bool) -> (Str, Str) {
-  :completes_pair | _ => ("Could complete a pair", "An owner of the other depth has already said yes.")
-  :starts_pair | false => ("Could start a pair", "The neighborhood needs more wells of both depths.")
-  :starts_pair | true => ("Could start a pair", "The neighborhood lacks pairs, but this yes alone wouldn't add one.")
-  :spare | _ => ("Spares", "The neighborhood has enough willing owners of this depth.")
+  :completes_pair | _     => ("Could complete a pair", "An owner of the other depth has already said yes.")
+  :starts_pair    | false => ("Could start a pair", "The neighborhood needs more wells of both depths.")
+  :starts_pair    | true  => ("Could start a pair", "The neighborhood lacks pairs, but this yes alone wouldn't add one.")
+  :spare          | _     => ("Spares", "The neighborhood has enough willing owners of this depth.")
 }
 
 const stops_at_first = 12
@@ -142,7 +142,11 @@ view WaitingGroup(group: Waiting) {
     }
     <footer>
       if group.left_to_ask == 0 {
-        if group.greatest_distance is none { "Nobody is left to ask. " } else { "Nobody who's left to ask would complete a pair. " }
+        if group.greatest_distance is none {
+          "Nobody is left to ask. "
+        } else {
+          "Nobody who's left to ask would complete a pair. "
+        }
         <a href="/owners/new?neighborhood={group.id}">"List a {@wanted} well"</a>
       } else {
         "{group.left_to_ask.with_noun("owner", "owners")} left for the team to ask."

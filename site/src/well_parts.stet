@@ -39,7 +39,9 @@ pub view StandingBadge(standing: Standing, depth: Depth) {
 }
 
 pub view PositionMark(is_needed: Bool) {
-  if is_needed { <span class="needs-position danger">"Needs a position"</span> }
+  if is_needed {
+    <span class="needs-position danger">"Needs a position"</span>
+  }
 }
 
 // Draws nothing if this well has no twin.
@@ -57,7 +59,9 @@ pub view TwinsMark(code: Text, twins: List<Twins>) {
 
 // Draws nothing if there's no distance.
 pub view Distance(meters: Int?, is_too_far: Bool) {
-  if meters is some(number) { <span class="distance">"{number.with_commas()} m apart"</span> }
+  if meters is some(number) {
+    <span class="distance">"{number.with_commas()} m apart"</span>
+  }
   if is_too_far { <span class="badge danger too-far">"Too far apart"</span> }
 }
 
@@ -68,7 +72,11 @@ pub view GreatestDistance(meters: Int?) {
 
 pub view WellRow(card: Card) {
   <li>
-    <div><WellLink well={card.well}/><small>"{card.well.code} · {card.worker}"</small><PositionMark is_needed={card.needs_position}/></div>
+    <div>
+      <WellLink well={card.well}/>
+      <small>"{card.well.code} · {card.worker}"</small>
+      <PositionMark is_needed={card.needs_position}/>
+    </div>
     <StandingBadge standing={card.standing} depth={card.well.depth}/>
   </li>
 }
@@ -76,7 +84,9 @@ pub view WellRow(card: Card) {
 pub view ContactLines(address: Str, position: Position?, phone: Str, directions: Str) {
   <address class="facts">
     <p><Icon name={icons.map_pin}/>{address}</p>
-    if position is some(known) { <p class="position"><Icon name={icons.locate_fixed}/>"{known}"</p> }
+    if position is some(known) {
+      <p class="position"><Icon name={icons.locate_fixed}/>"{known}"</p>
+    }
     if not directions.is_blank() {
       <p class="muted"><Icon name={icons.signpost}/>{directions}</p>
     }
