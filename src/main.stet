@@ -18,8 +18,9 @@ import ./privacy  // so that its claims are proved
 import ./routes
 import ./state { database }
 
-// Only these two can look inside a saved address or history, and each claims to do so only for a lead
-// or the assigned field worker. The second is for the store's rules. This doesn't cover a copy.
+// Only these two can look inside a saved address or history, and each claims to do so only for a
+// lead or the assigned field worker. The second is for the store's rules. This doesn't cover a
+// copy.
 claim never uses private_rows.read_as except [access.open, state.State.contact_for]
 
 fn main() {

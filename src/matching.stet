@@ -1,11 +1,15 @@
 // Checks the suggestions that nearest.stet makes, and finds the owners whose yes would add one.
 // `line` has the willing, unpaired owners of one depth, and `others` those of the other. Each of
 // `pairs` has one from each, in that order.
+part matching_claims
+
 import ../share/places { GreatestDistance }
 import ./survey { Entry }
 
 // An owner who has yet to answer, and has no position, counts as near every well that has one.
 fn is_near(willing: Entry, other: Entry, greatest: GreatestDistance) -> Bool {
+  claim result == are_near(willing, other, greatest)
+
   if other.well.consent is :undecided and other.well.square is none {
     return willing.well.square is not none
   }
@@ -23,16 +27,32 @@ pub fn completing(
   greatest: GreatestDistance,
   room: Int,
 ) -> List<Entry> {
+  proved require every it in hopefuls { not others.has(it) }
+  claim is_pairing(pairs, line, others, greatest) and is_most(pairs.size, line, others, greatest)
+  claim every it: Entry {
+    result.has(it) == (hopefuls.has(it) and adds_pair(it, line, others, greatest, room))
+  }
+
   check_pairs(line, others, pairs, greatest)
   spare = could_be_spared(line, pairs, greatest)
   unused = others.filter(other => not pairs.any(pair => pair.1 == other))
   if unused.any(other => is_near_any(spare, other, greatest)) { panic("a pair was missed") }
+
+  proof none_makes_more(spare, line, others, pairs, greatest)
+  prove every it in hopefuls {
+    adds_pair(it, line, others, greatest, room)
+      == (pairs.size < room and any entry in spare { are_near(entry, it, greatest) })
+  } by {
+    adds_just_if_near(it, spare, line, others, pairs, greatest, room)
+  }
 
   if pairs.size >= room { return [] }
   hopefuls.filter(hopeful => is_near_any(spare, hopeful, greatest))
 }
 
 fn is_near_any(spare: [Entry], other: Entry, greatest: GreatestDistance) -> Bool {
+  claim result == any entry in spare { are_near(entry, other, greatest) }
+
   spare.any(willing => is_near(willing, other, greatest))
 }
 
@@ -42,7 +62,11 @@ fn check_pairs(
   pairs: [(Entry, Entry)],
   greatest: GreatestDistance,
 ) {
+  claim is_pairing(pairs, line, others, greatest)
+
   for i, pair in pairs {
+    invariant is_pairing(pairs[..i], line, others, greatest)
+
     fits = line.has(pair.0) and others.has(pair.1) and is_near(pair.0, pair.1, greatest)
     if not fits or pairs[..i].any(earlier => earlier.0 == pair.0 or earlier.1 == pair.1) {
       panic("a suggestion doesn't fit, or has a well that's in another")
@@ -56,17 +80,44 @@ fn could_be_spared(
   pairs: [(Entry, Entry)],
   greatest: GreatestDistance,
 ) -> List<Entry> {
+  proved require pairs.all_distinct(it => it.0)
+  proved require every it in pairs { line.has(it.0) and are_near(it.0, it.1, greatest) }
+  claim has_all_spares(result, line, pairs, greatest)
+  claim every entry in result { may_be_left_out(entry, line, pairs, greatest) }
+
   var spare = line.filter(entry => not pairs.any(pair => pair.0 == entry))
   var is_relieved = List.filled(pairs.size, false), done: Size = 0
+  prove every entry in spare { is_spare(entry, line, pairs, is_relieved, greatest) } by {
+    is_shown_spare(Pairs { list: pairs }, entry, line, pairs, is_relieved, greatest)
+  }
+
   while done < spare.size {
+    invariant is_searched(spare, done, line, pairs, is_relieved, greatest)
+
     for i, pair in pairs {
+      invariant done < spare.size and is_searched(spare, done, line, pairs, is_relieved, greatest)
+      invariant every j in 0..i {
+        is_relieved[j] or not are_near(spare[done], pairs[j].1, greatest)
+      }
+
       if not is_relieved[i] and is_near(spare[done], pair.1, greatest) {
+        proof relieves(spare[done], i, line, pairs, is_relieved, greatest)
+        prove every entry in spare {
+          is_spare(entry, line, pairs, is_relieved.with_item_at(i, true), greatest)
+        } by {
+          stays_spare(entry, line, pairs, is_relieved, is_relieved.with_item_at(i, true), greatest)
+        }
+
         is_relieved[i] = true
         spare.push(pair.0)
       }
     }
 
     done += 1
+  }
+
+  prove every entry in spare { may_be_left_out(entry, line, pairs, greatest) } by {
+    stays_spare(entry, line, pairs, is_relieved, pairs.map(_ => true), greatest)
   }
 
   spare

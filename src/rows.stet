@@ -7,7 +7,12 @@ import ../share/terms { Address, Consent, Depth, Meters, Note, Outcome, OwnerNam
 pub type UserName = Text
   where not it.is_blank() and it.char_count() <= 100, "Enter a name of up to 100 characters."
 
-pub data Neighborhood { name: PlaceName, city: City, pairs_needed: Target, greatest_distance: GreatestDistance? = none }
+pub data Neighborhood {
+  name: PlaceName,
+  city: City,
+  pairs_needed: Target,
+  greatest_distance: GreatestDistance? = none,
+}
 
 // A pair is two wells that name each other. A well has room for only one partner.
 pub data Pairing { partner: Text, confirmed_at: Moment }

@@ -67,11 +67,17 @@ pub fn Survey.new(id: Str, neighborhood: Neighborhood, take entries: List<Entry>
   Survey { id, neighborhood, entries, tally, matches, completing }
 }
 
-fn completing_codes(entries: [Entry], matches: [(Entry, Entry)], greatest: GreatestDistance, room: Int) -> Set<Text> {
+fn completing_codes(
+  entries: [Entry],
+  matches: [(Entry, Entry)],
+  greatest: GreatestDistance,
+  room: Int,
+) -> Set<Text> {
   (shallow, deep) = (willing(entries, :shallow), willing(entries, :deep))
   deep_first = matches.map(pair => (pair.1, pair.0))
   of_deep = matching.completing(shallow, deep, matches, undecided(entries, :deep), greatest, room)
-  of_shallow = matching.completing(deep, shallow, deep_first, undecided(entries, :shallow), greatest, room)
+  of_shallow =
+    matching.completing(deep, shallow, deep_first, undecided(entries, :shallow), greatest, room)
   Set.of((of_deep + of_shallow).map(entry => copy entry.code))
 }
 

@@ -1,0 +1,352 @@
+// What it means to make as many pairs as possible, and why matching.stet's search shows that.
+part of matching
+
+// Any list of pairs, whether or not the program would think of it.
+pub spec data Pairs { list: [(Entry, Entry)] }
+
+// This doesn't ask `is_near`, or a mistake there would change the rule along with the code.
+pub spec fn are_near(willing: Entry, other: Entry, greatest: GreatestDistance) -> Bool {
+  opaque
+
+  here = willing.well.square else return false
+  there = other.well.square else return other.well.consent is :undecided
+  here.meters_to(there) <= greatest
+}
+
+// Each pair is a near well from each line, and no well is in two.
+pub spec fn is_pairing(
+  pairs: [(Entry, Entry)],
+  line: [Entry],
+  others: [Entry],
+  greatest: GreatestDistance,
+) -> Bool {
+  pairs.all_distinct(it => it.0) and pairs.all_distinct(it => it.1) and every it in pairs {
+    line.has(it.0) and others.has(it.1) and are_near(it.0, it.1, greatest)
+  }
+}
+
+pub spec fn is_most(
+  count: Int,
+  line: [Entry],
+  others: [Entry],
+  greatest: GreatestDistance,
+) -> Bool {
+  every rival: Pairs {
+    if is_pairing(rival.list, line, others, greatest) { rival.list.size <= count }
+  }
+}
+
+// With this yes, the lines could make more pairs than they can now, and there's room for those.
+pub spec fn adds_pair(
+  hopeful: Entry,
+  line: [Entry],
+  others: [Entry],
+  greatest: GreatestDistance,
+  room: Int,
+) -> Bool {
+  opaque
+
+  any more: Pairs {
+    is_pairing(more.list, line, others + [hopeful], greatest)
+      and more.list.size <= room
+      and is_most(more.list.size - 1, line, others, greatest)
+  }
+}
+
+// ## Nobody could make more pairs
+
+// Whoever in the line isn't spare is in a pair, and whoever a spare owner could replace is spare.
+spec fn has_all_spares(
+  spare: [Entry],
+  line: [Entry],
+  pairs: [(Entry, Entry)],
+  greatest: GreatestDistance,
+) -> Bool {
+  (every entry in line { spare.has(entry) or pairs.any(it => it.0 == entry) })
+    and every entry in spare {
+      every it in pairs {
+        if are_near(entry, it.1, greatest) { spare.has(it.0) }
+      }
+    }
+}
+
+// If every counterpart of a spare owner is in a pair, each of a rival's pairs takes a well from a
+// different one of ours. This is half of König's theorem.
+proof fn none_makes_more(
+  spare: [Entry],
+  line: [Entry],
+  others: [Entry],
+  pairs: [(Entry, Entry)],
+  greatest: GreatestDistance,
+) {
+  require has_all_spares(spare, line, pairs, greatest)
+  require every entry in spare {
+    every other in others {
+      if are_near(entry, other, greatest) { pairs.any(it => it.1 == other) }
+    }
+  }
+
+  claim is_most(pairs.size, line, others, greatest)
+
+  prove every rival: Pairs {
+    if is_pairing(rival.list, line, others, greatest) { rival.list.size <= pairs.size }
+  } by {
+    prove every it in rival.list { pairs.has(displaced(it, spare, pairs)) }
+    pigeonhole(rival.list, it => displaced(it, spare, pairs), pairs)
+  }
+}
+
+spec fn displaced(
+  rival: (Entry, Entry),
+  spare: [Entry],
+  pairs: [(Entry, Entry)],
+) -> (Entry, Entry) {
+  if spare.has(rival.0) {
+    pairs.first_where(it => it.1 == rival.1) else rival
+  } else {
+    pairs.first_where(it => it.0 == rival.0) else rival
+  }
+}
+
+// ## A spare owner really can be left out
+
+// `moved` has the same counterparts as `pairs`, and does without this owner. It differs from them
+// only where `is_relieved` allows.
+spec fn does_without(
+  moved: [(Entry, Entry)],
+  entry: Entry,
+  line: [Entry],
+  pairs: [(Entry, Entry)],
+  is_relieved: [Bool],
+  greatest: GreatestDistance,
+) -> Bool {
+  moved.size == pairs.size == is_relieved.size
+    and moved.all_distinct(it => it.0)
+    and every i, it in moved {
+      line.has(it.0)
+        and it.0 != entry
+        and it.1 == pairs[i].1
+        and are_near(it.0, it.1, greatest)
+        and (is_relieved[i] or it.0 == pairs[i].0)
+    }
+}
+
+spec fn is_spare(
+  entry: Entry,
+  line: [Entry],
+  pairs: [(Entry, Entry)],
+  is_relieved: [Bool],
+  greatest: GreatestDistance,
+) -> Bool {
+  opaque
+
+  line.has(entry) and any moved: Pairs {
+    does_without(moved.list, entry, line, pairs, is_relieved, greatest)
+  }
+}
+
+proof fn is_shown_spare(
+  moved: Pairs,
+  entry: Entry,
+  line: [Entry],
+  pairs: [(Entry, Entry)],
+  is_relieved: [Bool],
+  greatest: GreatestDistance,
+) {
+  require line.has(entry) and does_without(moved.list, entry, line, pairs, is_relieved, greatest)
+  claim is_spare(entry, line, pairs, is_relieved, greatest)
+}
+
+proof fn stays_spare(
+  entry: Entry,
+  line: [Entry],
+  pairs: [(Entry, Entry)],
+  before: [Bool],
+  after: [Bool],
+  greatest: GreatestDistance,
+) {
+  require is_spare(entry, line, pairs, before, greatest)
+  require after.size == before.size and every i, was in before { after[i] or not was }
+  claim is_spare(entry, line, pairs, after, greatest)
+
+  prove every moved: Pairs {
+    if does_without(moved.list, entry, line, pairs, before, greatest) {
+      is_spare(entry, line, pairs, after, greatest)
+    }
+  } by {
+    is_shown_spare(moved, entry, line, pairs, after, greatest)
+  }
+}
+
+// A spare owner takes a pair's place, and whoever had that is then spare.
+proof fn relieves(
+  entry: Entry,
+  at: Int,
+  line: [Entry],
+  pairs: [(Entry, Entry)],
+  before: [Bool],
+  greatest: GreatestDistance,
+) {
+  require is_spare(entry, line, pairs, before, greatest)
+  require 0 <= at < pairs.size == before.size
+    and not before[at]
+    and are_near(entry, pairs[at].1, greatest)
+  claim is_spare(pairs[at].0, line, pairs, before.with_item_at(at, true), greatest)
+
+  prove every moved: Pairs {
+    if does_without(moved.list, entry, line, pairs, before, greatest) {
+      is_spare(pairs[at].0, line, pairs, before.with_item_at(at, true), greatest)
+    }
+  } by {
+    next = Pairs { list: moved.list.with_item_at(at, (entry, pairs[at].1)) }
+    is_shown_spare(next, pairs[at].0, line, pairs, before.with_item_at(at, true), greatest)
+  }
+}
+
+// The search has tried the first `done` of the spare owners in each pair's place.
+spec fn is_searched(
+  spare: [Entry],
+  done: Int,
+  line: [Entry],
+  pairs: [(Entry, Entry)],
+  is_relieved: [Bool],
+  greatest: GreatestDistance,
+) -> Bool {
+  0 <= done <= spare.size
+    and is_relieved.size == pairs.size
+    and (every entry in line { spare.has(entry) or pairs.any(it => it.0 == entry) })
+    and (every entry in spare { is_spare(entry, line, pairs, is_relieved, greatest) })
+    and (every i, it in pairs { spare.has(it.0) or not is_relieved[i] })
+    and every at in 0..done {
+      every i, it in pairs { is_relieved[i] or not are_near(spare[at], it.1, greatest) }
+    }
+}
+
+spec fn may_be_left_out(
+  entry: Entry,
+  line: [Entry],
+  pairs: [(Entry, Entry)],
+  greatest: GreatestDistance,
+) -> Bool {
+  is_spare(entry, line, pairs, pairs.map(_ => true), greatest)
+}
+
+// ## So a yes adds a pair just if it's near a spare owner
+
+proof fn is_shown_to_add(
+  more: Pairs,
+  hopeful: Entry,
+  line: [Entry],
+  others: [Entry],
+  greatest: GreatestDistance,
+  room: Int,
+) {
+  require is_pairing(more.list, line, others + [hopeful], greatest) and more.list.size <= room
+  require is_most(more.list.size - 1, line, others, greatest)
+  claim adds_pair(hopeful, line, others, greatest, room)
+}
+
+proof fn near_yes_adds(
+  entry: Entry,
+  hopeful: Entry,
+  line: [Entry],
+  others: [Entry],
+  pairs: [(Entry, Entry)],
+  greatest: GreatestDistance,
+  room: Int,
+) {
+  require is_pairing(pairs, line, others, greatest) and is_most(pairs.size, line, others, greatest)
+  require may_be_left_out(entry, line, pairs, greatest) and are_near(entry, hopeful, greatest)
+  require pairs.size < room and not others.has(hopeful)
+  claim adds_pair(hopeful, line, others, greatest, room)
+
+  prove every moved: Pairs {
+    if does_without(moved.list, entry, line, pairs, pairs.map(_ => true), greatest) {
+      adds_pair(hopeful, line, others, greatest, room)
+    }
+  } by {
+    prove is_pairing(moved.list, line, others, greatest)
+    is_shown_to_add(
+      Pairs { list: moved.list + [(entry, hopeful)] },
+      hopeful,
+      line,
+      others,
+      greatest,
+      room,
+    )
+  }
+}
+
+proof fn other_yes_adds_none(
+  hopeful: Entry,
+  line: [Entry],
+  others: [Entry],
+  ours: Pairs,
+  greatest: GreatestDistance,
+  room: Int,
+) {
+  require is_pairing(ours.list, line, others, greatest)
+  require ours.list.size >= room or is_most(ours.list.size, line, others + [hopeful], greatest)
+  claim not adds_pair(hopeful, line, others, greatest, room)
+}
+
+proof fn adds_just_if_near(
+  hopeful: Entry,
+  spare: [Entry],
+  line: [Entry],
+  others: [Entry],
+  pairs: [(Entry, Entry)],
+  greatest: GreatestDistance,
+  room: Int,
+) {
+  require is_pairing(pairs, line, others, greatest) and not others.has(hopeful)
+  require has_all_spares(spare, line, pairs, greatest)
+  require every entry in spare { may_be_left_out(entry, line, pairs, greatest) }
+  require every entry in spare {
+    every other in others {
+      if are_near(entry, other, greatest) { pairs.any(it => it.1 == other) }
+    }
+  }
+
+  claim adds_pair(hopeful, line, others, greatest, room)
+    == (pairs.size < room and any entry in spare { are_near(entry, hopeful, greatest) })
+
+  if pairs.size >= room {
+    other_yes_adds_none(hopeful, line, others, Pairs { list: pairs }, greatest, room)
+  } else if spare.first_where(it => are_near(it, hopeful, greatest)) is some(entry) {
+    none_makes_more(spare, line, others, pairs, greatest)
+    near_yes_adds(entry, hopeful, line, others, pairs, greatest, room)
+  } else {
+    none_makes_more(spare, line, others + [hopeful], pairs, greatest)
+    other_yes_adds_none(hopeful, line, others, Pairs { list: pairs }, greatest, room)
+  }
+}
+
+// ## The order of the lines doesn't matter
+
+pub proof fn order_adds_nothing(
+  hopeful: Entry,
+  line: [Entry],
+  others: [Entry],
+  same_line: [Entry],
+  same_others: [Entry],
+  greatest: GreatestDistance,
+  room: Int,
+) {
+  require every it: Entry {
+    line.has(it) == same_line.has(it) and others.has(it) == same_others.has(it)
+  }
+
+  claim adds_pair(hopeful, line, others, greatest, room)
+    == adds_pair(hopeful, same_line, same_others, greatest, room)
+
+  prove every it: Pairs {
+    is_pairing(it.list, line, others, greatest)
+      == is_pairing(it.list, same_line, same_others, greatest)
+  }
+
+  prove every it: Pairs {
+    is_pairing(it.list, line, others + [hopeful], greatest)
+      == is_pairing(it.list, same_line, same_others + [hopeful], greatest)
+  }
+}
