@@ -156,6 +156,7 @@ pub spec fn is_entrusted(db: State, user: User, code: Str) -> Bool {
 // This is the only way to look inside a private row, as main.stet claims.
 pub fn open<T: Copy + Owned>(db: State, user: User, stored: Private<T>) -> T? {
   claim (result is not none) == is_entrusted(db, user, stored.owner)
+  claim is_entrusted(db, user, stored.owner) or private_rows.read_as never called
 
   if not may_work_on(user, try db.wells.get(stored.owner)) { return none }
   stored.read(private_rows.read_as(stored.owner))

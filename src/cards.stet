@@ -49,6 +49,7 @@ pub fn Card.new(db: State, user: User, survey: Survey, entry: Entry) -> Card {
   // So a card's standing is always worked out from its own neighbors, as the book has them now.
   proved require access.is_true_to_book(survey, db) and survey.entries.has(entry)
   claim result.well.code == entry.code and result.standing == survey.standing(entry)
+  claim if result.needs_position { access.is_entrusted(db, user, entry.code) }
 
   may_work_on = access.may_work_on(user, entry.well)
   Card {

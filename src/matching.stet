@@ -33,6 +33,8 @@ pub fn completing(
     result.has(it) == (hopefuls.has(it) and adds_pair(it, line, others, greatest, room))
   }
 
+  claim result.is_empty() or pairs.size < room
+
   check_pairs(line, others, pairs, greatest)
   spare = could_be_spared(line, pairs, greatest)
   unused = others.filter(other => not pairs.any(pair => pair.1 == other))

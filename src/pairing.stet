@@ -49,6 +49,11 @@ fn check_available(well: Well) {
 
 pub fn check_near(place: Neighborhood, one: Well, other: Well) {
   claim succeeds == state.are_near_enough(place, one, other)
+  claim succeeds == state.are_near_enough(place, other, one)
+
+  prove if one.square is some(here) and other.square is some(there) {
+    here.meters_to(there) == there.meters_to(here)
+  }
 
   greatest = place.greatest_distance else return
   limit: Text = "{place.name}'s greatest distance is {greatest.with_commas()} m"

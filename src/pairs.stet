@@ -6,6 +6,7 @@ import ./access
 import ./cards { Summary }
 import ./neighborhoods { Plan }
 import ./pairing
+import ./roles
 import ./state { State }
 import ./survey { Entry, Survey }
 import ./twins
@@ -28,6 +29,12 @@ pub data PlacePairs {
 
 // The two wells can be in either order.
 fn Pair.new(db: State, user: User, one: Entry, other: Entry) -> Pair {
+  claim if roles.with_rank(user.role) is :lead {
+    result.meters_apart == one.well.meters_to(other.well)
+  } else {
+    result.meters_apart is none and not result.is_too_far
+  }
+
   (shallow, deep) = if one.well.depth is :shallow { (one, other) } else { (other, one) }
   meters_apart = access.meters_apart(user, one.well, other.well)
   greatest = db.neighborhoods.get(one.well.neighborhood_id)?.greatest_distance

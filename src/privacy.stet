@@ -1,5 +1,5 @@
-// Proves that a reply doesn't depend on an address or a history that its caller may not see. Each
-// proof asks, changes the secret, and asks again. Nothing calls this code.
+// Proves that a reply doesn't depend on an address, a position or a history that its caller may not
+// see. Each proof asks, changes the secret, and asks again. Nothing calls this code.
 import server/backend { User }
 import server/private_rows { Private }
 import ../share/terms { OwnerName }
@@ -77,7 +77,8 @@ fn is_outsider(db: State, user: User, code: Str) -> Bool {
   }
 }
 
-// The store's rules see to it that an address is saved under its own well.
+// The store's rules see to it that an address is saved under its own well. This changes the
+// position too, and leaves only the well's square as it was.
 pub fn address_is_hidden(
   edit db: State,
   user: User,

@@ -163,12 +163,16 @@ fn waiting_in(db: State, user: User, survey: Survey, wanted: Depth) -> Waiting? 
   if survey.tally.missing() == 0 { return none }
   entries = survey.entries.filter(it => it.well.depth != wanted and survey.standing(it) is :waiting)
   if entries.is_empty() { return none }
+  prove identical(entries[..], lone)
+  prove every it in entries { survey.entries.has(it) }
+  owners = entries.map(entry => Card(db, user, survey, entry))
+  prove every i, card in owners { card.well.code == lone[i].code }
   Waiting {
     id: survey.id,
     neighborhood: survey.neighborhood.name,
     greatest_distance: survey.neighborhood.greatest_distance,
     wanted,
-    owners: entries.map(entry => Card(db, user, survey, entry)),
+    owners,
     left_to_ask: survey.entries.count(it => {
       it.well.depth == wanted
         and it.well.consent is :undecided

@@ -1,7 +1,8 @@
 // The terms that a round's claims are written in. They read the saved wells, and not a tally.
 part of rounds
 
-// How many of its needed pairs a neighborhood could make, if that many more owners agreed.
+// How many of its needed pairs a neighborhood could make, if that many more owners agreed and any
+// two could be a pair.
 spec fn pairs_possible(db: State, id: Str, more_shallow: Int, more_deep: Int) -> Int {
   wells = access.wells_in(db, id)
   shallow = survey.line(wells, :shallow).size + more_shallow
@@ -13,6 +14,13 @@ spec fn could_complete_pair(db: State, code: Str) -> Bool {
   opaque
 
   well = db.wells.row(code) else return false
+  if db.neighborhoods.row(well.neighborhood_id) is some(place)
+      and place.greatest_distance is some(greatest) {
+    wells = access.wells_in(db, well.neighborhood_id)
+    room = place.pairs_needed - survey.pairs_among(wells)
+    return survey.adds_near_pair(Entry { code, well }, wells, greatest, room)
+  }
+
   pairs_possible(db, well.neighborhood_id, Int(well.depth is :shallow), Int(well.depth is :deep))
     > pairs_possible(db, well.neighborhood_id, 0, 0)
 }
@@ -72,8 +80,19 @@ spec fn covers(stops: [Stop], db: State, user: User, id: Str) -> Bool {
 proof fn worth_is_true_to_book(db: State, place: Survey, entry: Entry) {
   require access.is_true_to_book(place, db) and place.entries.has(entry)
   claim db.wells.row(entry.code) == entry.well
-  claim (place.tally.worth(entry.well.depth) is :completes_pair)
-    == could_complete_pair(db, entry.code)
+  claim if entry.well.consent is :undecided {
+    (place.worth(entry) is :completes_pair) == could_complete_pair(db, entry.code)
+  }
 
-  survey.order_changes_no_count(place.tally, place.entries, access.wells_in(db, place.id))
+  wells = access.wells_in(db, place.id)
+  survey.order_changes_no_count(place.tally, place.entries, wells)
+  if place.neighborhood.greatest_distance is some(greatest) {
+    survey.order_changes_no_worth(
+      entry,
+      place.entries,
+      wells,
+      greatest,
+      place.tally.needed - place.tally.confirmed,
+    )
+  }
 }

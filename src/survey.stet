@@ -40,6 +40,15 @@ pub type Survey {
         suggested.0 == line(@entries, :shallow)[i] and suggested.1 == line(@entries, :deep)[i]
       }
   }
+  // With one, they're pairs that fit, and no other choice would make more.
+  claim if @neighborhood.greatest_distance is some(greatest) {
+    @tally.near_matches == @matches.size
+      and are_most_pairs(@matches, @entries, greatest)
+      and are_completing(@completing, @entries, greatest, @tally.needed - @tally.confirmed)
+      and (@completing.is_empty() or @tally.confirmed + @matches.size < @tally.needed)
+  } else {
+    @tally.near_matches is none
+  }
 
 pub fn Survey.new(id: Str, neighborhood: Neighborhood, take entries: List<Entry>) -> Survey {
   proved require entries.all_distinct(entry => entry.code)
@@ -73,12 +82,29 @@ fn completing_codes(
   greatest: GreatestDistance,
   room: Int,
 ) -> Set<Text> {
+  proved require entries.all_distinct(entry => entry.code)
+  claim are_most_pairs(matches, entries, greatest)
+    and are_completing(result, entries, greatest, room)
+  claim result.is_empty() or matches.size < room
+
   (shallow, deep) = (willing(entries, :shallow), willing(entries, :deep))
   deep_first = matches.map(pair => (pair.1, pair.0))
   of_deep = matching.completing(shallow, deep, matches, undecided(entries, :deep), greatest, room)
   of_shallow =
     matching.completing(deep, shallow, deep_first, undecided(entries, :shallow), greatest, room)
-  Set.of((of_deep + of_shallow).map(entry => copy entry.code))
+  prove identical(shallow[..], line(entries, :shallow))
+    and identical(deep[..], line(entries, :deep))
+  found = of_deep + of_shallow
+  prove every it in found { entries.has(it) }
+  prove every it in entries {
+    if it.well.consent is :undecided {
+      found.has(it) == adds_near_pair(it, entries, greatest, room)
+    }
+  }
+
+  codes = Set.of(found.map(entry => copy entry.code))
+  prove every it in entries { codes.has(it.code) == found.has(it) }
+  codes
 }
 
 // The owners of this depth who have agreed, and aren't in a pair.
@@ -98,6 +124,15 @@ fn undecided(entries: [Entry], depth: Depth) -> List<Entry> {
 
 // What a yes would be worth, from an owner who has yet to answer.
 pub fn Survey.worth(self, entry: Entry) -> Worth {
+  proved require @entries.has(entry) and entry.well.consent is :undecided
+  claim if @neighborhood.greatest_distance is some(greatest) {
+    (result is :completes_pair)
+        == adds_near_pair(entry, @entries, greatest, @tally.needed - @tally.confirmed)
+      and (result is :spare) == (@tally.confirmed + @matches.size >= @tally.needed)
+  } else {
+    result == @tally.worth(entry.well.depth)
+  }
+
   if @tally.near_matches is none { return @tally.worth(entry.well.depth) }
   if @completing.has(entry.code) { return :completes_pair }
   if @tally.missing() > 0 { :starts_pair } else { :spare }
