@@ -62,6 +62,10 @@ spec fn has_every_pair(place: PlacePairs, db: State) -> Bool {
 }
 
 fn confirmed_pair(db: State, user: User, entry: Entry) -> Pair? {
+  claim if succeeds and entry.well.depth is :deep and entry.well.pairing is some(pairing) {
+    result is some(pair) and pair.deep.code == entry.code and pair.shallow.code == pairing.partner
+  }
+
   partner = try entry.well.pairing?.partner
   Pair(db, user, entry, access.entry(db, partner))
 }
@@ -78,11 +82,20 @@ fn PlacePairs.new(db: State, user: User, survey: Survey) -> PlacePairs {
 
   proof access.has_every_well(db, survey)
   deep_wells = survey.entries.filter(entry => entry.well.depth is :deep)
+  confirmed = deep_wells.filter_map(entry => confirmed_pair(db, user, entry))
+  prove every entry in deep_wells {
+    if entry.well.pairing is some(pairing) {
+      any pair in confirmed {
+        pair.deep.code == entry.code and pair.shallow.code == pairing.partner
+      }
+    }
+  }
+
   PlacePairs {
     id: survey.id,
     plan: Plan(survey.neighborhood),
     tally: survey.tally,
-    confirmed: deep_wells.filter_map(entry => confirmed_pair(db, user, entry)),
+    confirmed,
     suggested: survey.matches.map(((shallow, deep)) => Pair(db, user, shallow, deep)),
   }
 }
