@@ -67,8 +67,6 @@ fn check_pairs(
   claim is_pairing(pairs, line, others, greatest)
 
   for i, pair in pairs {
-    invariant is_pairing(pairs[..i], line, others, greatest)
-
     fits = line.has(pair.0) and others.has(pair.1) and is_near(pair.0, pair.1, greatest)
     if not fits or pairs[..i].any(earlier => earlier.0 == pair.0 or earlier.1 == pair.1) {
       panic("a suggestion doesn't fit, or has a well that's in another")
@@ -89,6 +87,8 @@ fn could_be_spared(
 
   var spare = line.filter(entry => not pairs.any(pair => pair.0 == entry))
   var is_relieved = List.filled(pairs.size, false), done: Size = 0
+
+  // At first, the pairs themselves show that each of these can be left out.
   prove every entry in spare { is_spare(entry, line, pairs, is_relieved, greatest) } by {
     is_shown_spare(Pairs { list: pairs }, entry, line, pairs, is_relieved, greatest)
   }
@@ -116,10 +116,6 @@ fn could_be_spared(
     }
 
     done += 1
-  }
-
-  prove every entry in spare { may_be_left_out(entry, line, pairs, greatest) } by {
-    stays_spare(entry, line, pairs, is_relieved, pairs.map(_ => true), greatest)
   }
 
   spare

@@ -91,7 +91,6 @@ proof fn none_makes_more(
   prove every rival: Pairs {
     if is_pairing(rival.list, line, others, greatest) { rival.list.size <= pairs.size }
   } by {
-    prove every it in rival.list { pairs.has(displaced(it, spare, pairs)) }
     pigeonhole(rival.list, it => displaced(it, spare, pairs), pairs)
   }
 }
@@ -168,14 +167,6 @@ proof fn stays_spare(
   require is_spare(entry, line, pairs, before, greatest)
   require after.size == before.size and every i, was in before { after[i] or not was }
   claim is_spare(entry, line, pairs, after, greatest)
-
-  prove every moved: Pairs {
-    if does_without(moved.list, entry, line, pairs, before, greatest) {
-      is_spare(entry, line, pairs, after, greatest)
-    }
-  } by {
-    is_shown_spare(moved, entry, line, pairs, after, greatest)
-  }
 }
 
 // A spare owner takes a pair's place, and whoever had that is then spare.
@@ -277,19 +268,6 @@ proof fn near_yes_adds(
   }
 }
 
-proof fn other_yes_adds_none(
-  hopeful: Entry,
-  line: [Entry],
-  others: [Entry],
-  ours: Pairs,
-  greatest: GreatestDistance,
-  room: Int,
-) {
-  require is_pairing(ours.list, line, others, greatest)
-  require ours.list.size >= room or is_most(ours.list.size, line, others + [hopeful], greatest)
-  claim not adds_pair(hopeful, line, others, greatest, room)
-}
-
 proof fn adds_just_if_near(
   hopeful: Entry,
   spare: [Entry],
@@ -311,14 +289,13 @@ proof fn adds_just_if_near(
   claim adds_pair(hopeful, line, others, greatest, room)
     == (pairs.size < room and any entry in spare { are_near(entry, hopeful, greatest) })
 
-  if pairs.size >= room {
-    other_yes_adds_none(hopeful, line, others, Pairs { list: pairs }, greatest, room)
-  } else if spare.first_where(it => are_near(it, hopeful, greatest)) is some(entry) {
+  if spare.first_where(it => are_near(it, hopeful, greatest)) is some(entry) {
     none_makes_more(spare, line, others, pairs, greatest)
-    near_yes_adds(entry, hopeful, line, others, pairs, greatest, room)
+    if pairs.size < room {
+      near_yes_adds(entry, hopeful, line, others, pairs, greatest, room)
+    }
   } else {
     none_makes_more(spare, line, others + [hopeful], pairs, greatest)
-    other_yes_adds_none(hopeful, line, others, Pairs { list: pairs }, greatest, room)
   }
 }
 
@@ -339,11 +316,6 @@ pub proof fn order_adds_nothing(
 
   claim adds_pair(hopeful, line, others, greatest, room)
     == adds_pair(hopeful, same_line, same_others, greatest, room)
-
-  prove every it: Pairs {
-    is_pairing(it.list, line, others, greatest)
-      == is_pairing(it.list, same_line, same_others, greatest)
-  }
 
   prove every it: Pairs {
     is_pairing(it.list, line, others + [hopeful], greatest)

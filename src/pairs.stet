@@ -170,5 +170,9 @@ export mutation dissolve(lead: Staff, edit db: State, edit tx: Tx, seen: Seen<Pa
     else fail calls.invalid("That pair has already been dissolved.")
   seen.check_unchanged(pair)
   pairing.free(edit db, edit tx, pair.deep.code, :dissolved(pair.shallow.code))
+  prove if (old db).is_valid() {
+    one != other and db.has_new_line(old db, tx, other, :dissolved(one), "")
+  }
+
   pairing.free(edit db, edit tx, pair.shallow.code, :dissolved(pair.deep.code))
 }
