@@ -69,6 +69,8 @@
 .owners h2 { color: var(--depth) }
 .count { margin-inline-start: .25em; color: var(--muted-foreground); font-weight: 400 }
 .private { padding: 1rem; border-radius: var(--radius); background: var(--secondary) }
+.private button { border: 1px solid var(--input); background: var(--card) }
+.locating.danger { color: var(--destructive) }
 .facts { display: grid; gap: .35rem; font-style: normal }
 .facts p, .lock-note { display: flex; gap: .5rem; overflow-wrap: anywhere }
 .facts svg, .lock-note svg { flex: none; margin-top: .2em; color: var(--muted-foreground) }
@@ -89,14 +91,17 @@
 .pairs li > :last-child { justify-self: end }
 .pairs small { display: flex; flex-wrap: wrap; gap: 0 .75rem; color: var(--muted-foreground) }
 .pairs .suggested { border: 1px dashed var(--ring) }
-.between { display: grid; justify-items: center; gap: .15rem }
-.distance { font-size: .9em; white-space: nowrap }
+.between { display: grid; justify-items: center; gap: .15rem; text-align: center }
+.pairs:has(.distance) .between { width: 6.5rem }
+.distance { font-size: .9em }
 td .too-far { margin-inline-start: .5rem }
 .confirmed .between > svg { color: var(--success) }
 
 @media (width < 44rem) {
   .pairs li { grid-template-columns: 1fr auto 1fr; column-gap: .75rem }
   .pairs li > :last-child { grid-column: 1 / -1 }
+  .pairs:has(.distance) .between { width: 4rem }
+  .between .too-far { height: auto; white-space: normal }
 }
 
 /* Visits */
