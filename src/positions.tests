@@ -65,9 +65,12 @@ test "the phone's location fills in the position" with test_tabs {
     tab = filled_form(sari, pluit)
     tab.set_allowed(:geolocation, true)
     tab.set_position(-6.12345678, 106.78901234)
-    tab.type(field, each("", "-6.1", "-6.1175, 106.7906"))
-    tab.click("Use my location")
-    expect tab.value(field) == "-6.123457, 106.789012"
+    for typed in ["", "-6.1", "-6.1175, 106.7906"] {
+      tab.type(field, typed)
+      tab.click("Use my location")
+      expect tab.value(field) == "-6.123457, 106.789012"
+    }
+
     if each(false, true) { tab.reload() }
     tab.click("Add to the book")
     expect details_at(sari, "W-001").position == position_of("-6.123457, 106.789012")

@@ -17,12 +17,13 @@ const longest_wait = 30s
 
 pub view PositionField(form_id: Text, edit position: Draft<Position?>) {
   var notice = Notice.nothing
+  var located: Position? = none
 
   // The form can be saved meanwhile. If something is typed first, the phone's answer is dropped.
   fn ask_phone() {
     @notice = :asking
     navigator.geolocation.get_current_position(
-      found => fill(found.coords.latitude, found.coords.longitude),
+      found => hear(found.coords.latitude, found.coords.longitude),
       _ => {
         if @notice is :asking { @notice = :no_answer }
       },
@@ -33,14 +34,20 @@ pub view PositionField(form_id: Text, edit position: Draft<Position?>) {
     }
   }
 
-  // It's entered as if it were typed, since the page only keeps typing through a reload.
-  action fill(latitude: F64, longitude: F64) {
-    skip if running
-
+  fn hear(latitude: F64, longitude: F64) {
     if @notice is not :asking { return }
-    found = Position.read("{latitude.to_fixed(6)}, {longitude.to_fixed(6)}")
-    @notice = if found is none { :outside_study } else { :nothing }
-    if found is some(here) { await form_state.enter(form_id, "position", "{here}") }
+    @located = Position.read("{latitude.to_fixed(6)}, {longitude.to_fixed(6)}")
+    @notice = if @located is none { :outside_study } else { :nothing }
+  }
+
+  // It's entered as if it were typed, since the page only keeps typing through a reload. A task
+  // ends with its form, so an answer that comes late can't go into the next owner's.
+  task fill {
+    restart on @located
+
+    here = @located else return
+    await form_state.enter(form_id, "position", "{here}")
+    @located = none
   }
 
   <Field
