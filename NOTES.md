@@ -3,7 +3,7 @@
 ## Open questions
 Each says what the app does until the owner decides otherwise.
 
-- **Should a visit that's sure to be too far from everyone still be one that could start a pair?** It is, as the ticket's words have it. So are all of a neighborhood's other visits until it reaches its target, even if it has plenty of willing owners of that depth.
+- **Should the lead be warned before confirming a counterpart that costs a pair?** They aren't. With a greatest distance, an owner's screen offers every well that fits, and confirming one that isn't suggested can leave two others waiting.
 
 ## Rules that always hold
 
@@ -29,7 +29,7 @@ Each says what the app does until the owner decides otherwise.
 
 Nobody gets an account without an invitation, and a visitor sees nothing. When a lead is disabled or given another role, their unaccepted invitations end, as if withdrawn, and restoring the lead doesn't bring them back.
 
-Nothing that a field worker or a researcher is shown or refused depends on an address that they may not see, or on more than the square of such a position. A field worker's save opens neither. Where there's no greatest distance, nothing that they get depends on such a position at all.
+Nothing that a field worker or a researcher is shown or refused depends on an address that they may not see, or on more than the square of such a position. A field worker's save opens no such address or position. Where there's no greatest distance, nothing that they get depends on such a position at all.
 
 ### Pairs
 - A well is never in two pairs.
