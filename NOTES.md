@@ -3,7 +3,8 @@
 ## Open questions
 Each says what the app does until the owner decides otherwise.
 
-- **Should the lead be warned before confirming a counterpart that costs a pair?** They aren't. With a greatest distance, an owner's screen offers every well that fits, and confirming one that isn't suggested can leave two others waiting.
+- **What should happen to a yes from before the owner's refusal or withdrawal, if it's saved after that?** It's refused, though the ticket allows any of the last 14 days. Saving it would let a well be paired whose owner has since said no. So that visit gets no line in the history.
+- **If an owner's visits are saved out of order, which is the last?** The one that was saved last. So a visit of February 24 that's saved after one of February 28 takes its place on the card, and replaces its day to come back.
 
 ## Rules that always hold
 
@@ -51,7 +52,8 @@ Nothing that a field worker or a researcher is shown or refused depends on an ad
 - Only the lead hands an owner to someone else.
 - An owner is listed with no answer. Their answer, and its date, only change at a visit that's in their history.
 - Only an owner who has agreed can withdraw, and they always can.
-- A visit's line in the history says what was recorded, and by whom.
+- A visit's line in the history says what was recorded, when it was really saved, and by whom.
+- A refusal or a withdrawal is never undone by a visit of an earlier day.
 - Nobody rewrites an owner's history.
 - Every well is in a neighborhood of the study, and has an address.
 
@@ -59,6 +61,8 @@ Nothing that a field worker or a researcher is shown or refused depends on an ad
 - Visits that could complete a pair come before all others. A visit could complete a pair if a yes would give the neighborhood one more of the pairs that it needs, beyond those that its willing owners already make, even by rearranging the suggestions. For this alone, an undecided owner with no position counts as near every well that has one.
 - Nobody is sent to an owner who has agreed, refused or withdrawn.
 - A willing owner who has no counterpart is marked as waiting.
+- With no greatest distance, nobody waits behind an unpaired neighbor of the same kind who agreed on a later day.
+- No visit is dated after the day when it was saved, or more than 14 days before it.
 
 ## Other rules
 - An entry is one well, with its own answer. Someone with two wells is listed twice, and agrees or withdraws for each by itself.
@@ -80,10 +84,10 @@ Nothing that a field worker or a researcher is shown or refused depends on an ad
 - A correction's line in the history names the fields that changed, and never their values, in the order name, neighborhood, kind, meters, address, position, phone, directions. Older lines say just "Entry corrected".
 - Someone who is made a researcher loses sight of their owners at once.
 - Dates and times are Jakarta's, wherever the reader is.
-- A visit may also end with nobody home, or with the owner thinking it over. Those two may have a day to come back, from today to a year ahead, which lasts until the next visit.
+- A visit may also end with nobody home, or with the owner thinking it over. Those two may have a day to come back, from the day of the visit to a year from today, so it may be overdue at once. It lasts until the next visit is saved.
 - An owner who has refused or withdrawn may change their mind, and agree or think it over. A wrong answer is put right in the same way, or by a withdrawal, and stays in the history.
 - If a neighborhood with no greatest distance has more willing owners of one depth than of the other, those who agreed first are ready to pair, and the rest are waiting.
-- The lead may pair any two willing owners who fit, and not just those that are suggested. Dissolving a pair leaves both willing. A freed owner keeps their place in line.
+- The lead may pair any two willing owners who fit, and not just those that are suggested. They aren't warned of a counterpart that costs a pair, since dissolving that pair puts it right. Dissolving a pair leaves both willing. A freed owner keeps their place in line.
 - After the visits that could complete a pair come those that could start one, and then those for spares. Within each group, a return visit that's due is first, and one for a later day is last. Otherwise the neighborhood that lacks the most pairs is first, and within it the owner who has had the fewest visits.
 - The list of waiting owners beside the visits leaves out neighborhoods that need no more pairs. Those owners are still marked as waiting everywhere else.
 - Owners can only be assigned to a field worker or a lead who has accepted their invitation and isn't disabled. Someone who leaves keeps their owners until the lead hands them on, and the Team screen flags that.
@@ -94,6 +98,15 @@ Nothing that a field worker or a researcher is shown or refused depends on an ad
 - Nobody on the team can take, or be invited under, a colleague's name. Here and for neighborhoods, capitals, spaces, a letter's style and characters that don't show make no difference.
 - A lead whom the server's settings add is called Study lead, or Study lead 2 and so on if that's taken, until they give their name.
 - Two names can still look alike, as with a Cyrillic letter, so the lead picks whom to assign to by their email address.
+
+### The day of a visit
+- Every visit has a day, which starts at today in Jakarta. A day outside the range is refused, with the range, and the typing stays. It may be before the owner was listed.
+- A visit that an older release saved counts as made on the day when it was saved.
+- A new answer dates from its visit's day, and a visit's card gives the day of the last visit.
+- Order of agreement goes by that day, and within a day by when the yes was saved. It rearranges suggestions, but never confirmed pairs.
+- A history's lines are in the order of saving. A visit that was saved on a later day adds its own, as in "Agreed, on Feb 26".
+- A yes is refused if the owner refused or withdrew on a later day, even if they've thought it over since. So is thinking it over, while their answer is still no. On the same day, the one that's saved later counts.
+- A refusal or a withdrawal may be of any day in the range, even one before the yes that it ends.
 
 ### Positions and distances
 - A position is optional. It's typed as "-6.1175, 106.7906", or filled in by "Use my location". If the phone won't say, or is outside the range below, the form says so and keeps its typing.
