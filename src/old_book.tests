@@ -10,6 +10,19 @@
 //
 // book_before_positions/ is the sample study, as the last release with no positions saved it.
 // W-007's address, phone and directions were then corrected.
+//
+// book_before_days/ is from the last release in which a visit had no day of its own. Pluit needs 3
+// pairs, and Sari listed all of these on February 24. February 27's visits were at 01:00, when it
+// was still the 26th in UTC.
+//
+//   W-001  Ani     shallow  agreed on February 24, and paired with W-002
+//   W-002  Hotel   deep     agreed on February 24
+//   W-003  Joko    shallow  agreed on February 27
+//   W-004  Mall    deep     agreed on February 27
+//   W-005  Wati    shallow  agreed on February 27, after Joko
+//   W-006  Pabrik  deep     not home on February 27, to come back on March 9
+//   W-007  Dewi    shallow  refused on February 25, and was thinking it over on February 27
+import test_tabs { css }
 import server/scenarios
 import ../share/terms { Outcome }
 import ./account { signed_in }
@@ -26,6 +39,7 @@ with scenarios
 
 const old_files: [(Str, [u8])] = embed "old_book/"
 const files_before_positions: [(Str, [u8])] = embed "book_before_positions/"
+const files_before_days: [(Str, [u8])] = embed "book_before_days/"
 const tonos_code = "18873c0285a2293b5dd98c304cba706n"
 
 fn play_old_book(scene: fn(Study)) { play_book(old_files, scene) }
@@ -117,5 +131,26 @@ test "a book from before positions has the same pairs, suggestions, waiting owne
     expect lead.send(Server.owners.list())
       .all(it => details_at(lead, it.well.code).position is none)
     expect history_of(lead, "W-007")[0] == "Entry corrected: address, phone, directions"
+  })
+}
+
+test "a book from before visits had days shows the same dates, histories, pairs and visits"
+    with test_tabs {
+  play_book(files_before_days, study => {
+    tab = study.lead.open_tab("/visits")
+    expect tab.texts(css(".stop h3")) == ["Pabrik", "Dewi"]
+    expect tab.texts(css(".last-visit")) == ["Feb 27: Nobody home.", "Feb 27: Thinking it over."]
+    expect tab.texts(css(".stop .badge")) == ["Come back Mar 9"]
+    expect tab.texts(css(".waiting article p")) == ["Wati since Feb 27"]
+
+    tab.visit("/neighborhoods/{study.pluit}")
+    expect tab.texts(css(".pairs .confirmed small > :last-child"))
+      == ["W-001 · agreed Feb 24", "W-002 · agreed Feb 24"]
+    expect tab.texts(css(".pairs .suggested small > :last-child"))
+      == ["W-003 · agreed Feb 27", "W-004 · agreed Feb 27"]
+
+    tab.visit("/owners/W-007")
+    expect tab.texts(css(".history strong")) == ["Thinking it over", "Refused", "Listed"]
+    expect tab.texts(css(".history small"))[0].starts_with("Sari · Feb 27, 2027, 1:00")
   })
 }
