@@ -244,6 +244,7 @@ fn set_up_users(name: Str) -> Customer {
 
   worker.send(visiting(worker, code, Visit {
     outcome: :thinking,
+    day: time.Date.parse("2027-02-26"),
     return_on: time.Date.parse("2027-04-01"),
   }))
 

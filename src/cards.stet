@@ -1,7 +1,6 @@
 // A well as anyone on the team may see it. Nothing here comes from the private tables.
 import time
 import server/backend { User }
-import ../share/places
 import ../share/terms { Consent, Depth, Standing }
 import ./access
 import ./account
@@ -40,7 +39,7 @@ pub fn Summary.new(user: User, entry: Entry) -> Summary {
     meters: well.meters,
     neighborhood_id: well.neighborhood_id,
     consent: well.consent,
-    since: places.jakarta_date(well.consent_since),
+    since: well.consent_day(),
     visit_count: well.visit_count,
   }
 }

@@ -58,7 +58,7 @@ export query one(user: User, db: State, code: Text) -> OwnerPage {
 
 // Assigns the owner to whoever lists them, and returns their well's code.
 export mutation add(user: User, edit db: State, edit tx: Tx, details: Details) -> Text {
-  claim if succeeds { db.has_new_line(old db, tx, result, :listed, "") }
+  claim if succeeds { db.has_new_line(old db, tx, result, :listed, "", 0) }
 
   access.check_does_field_work(user)
   check_neighborhood(db, details)

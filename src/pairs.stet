@@ -141,8 +141,8 @@ export mutation confirm(lead: Staff, edit db: State, edit tx: Tx, seen: Seen<Pai
   }
 
   claim if succeeds {
-    db.has_new_line(old db, tx, one, :paired(other), "")
-      and db.has_new_line(old db, tx, other, :paired(one), "")
+    db.has_new_line(old db, tx, one, :paired(other), "", 0)
+      and db.has_new_line(old db, tx, other, :paired(one), "", 0)
   }
 
   shallow = access.entry(db, seen.value.shallow.code)
@@ -153,7 +153,7 @@ export mutation confirm(lead: Staff, edit db: State, edit tx: Tx, seen: Seen<Pai
   seen.check_unchanged(Pair(db, User.of_staff(lead), shallow, deep))
   prove one != other
   pairing.set_partner(edit db, edit tx, shallow, deep.code)
-  prove db.has_new_line(old db, tx, one, :paired(other), "")
+  prove db.has_new_line(old db, tx, one, :paired(other), "", 0)
   pairing.set_partner(edit db, edit tx, deep, shallow.code)
 }
 
@@ -161,8 +161,8 @@ export mutation dissolve(lead: Staff, edit db: State, edit tx: Tx, seen: Seen<Pa
   spec one = seen.value.shallow.code
   spec other = seen.value.deep.code
   claim if succeeds and (old db).is_valid() {
-    db.has_new_line(old db, tx, one, :dissolved(other), "")
-      and db.has_new_line(old db, tx, other, :dissolved(one), "")
+    db.has_new_line(old db, tx, one, :dissolved(other), "", 0)
+      and db.has_new_line(old db, tx, other, :dissolved(one), "", 0)
   }
 
   deep = access.entry(db, seen.value.deep.code)
@@ -171,7 +171,7 @@ export mutation dissolve(lead: Staff, edit db: State, edit tx: Tx, seen: Seen<Pa
   seen.check_unchanged(pair)
   pairing.free(edit db, edit tx, pair.deep.code, :dissolved(pair.shallow.code))
   prove if (old db).is_valid() {
-    one != other and db.has_new_line(old db, tx, other, :dissolved(one), "")
+    one != other and db.has_new_line(old db, tx, other, :dissolved(one), "", 0)
   }
 
   pairing.free(edit db, edit tx, pair.shallow.code, :dissolved(pair.deep.code))

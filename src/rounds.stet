@@ -103,7 +103,7 @@ fn stop_at(db: State, user: User, survey: Survey, entry: Entry) -> Stop? {
 
 fn last_visit(db: State, user: User, code: Str) -> LastVisit? {
   (outcome, event) = try access.last_visit(db, user, code)
-  LastVisit { day: places.jakarta_date(event.at), outcome: outcome.label, note: event.note }
+  LastVisit { day: event.day(), outcome: outcome.label, note: event.note }
 }
 
 fn in_order(stops: [Stop], today: time.Date) -> List<Stop> {

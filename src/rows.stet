@@ -7,6 +7,16 @@ import ../share/terms { Address, Consent, Depth, Meters, Note, Outcome, OwnerNam
 pub type UserName = Text
   where not it.is_blank() and it.char_count() <= 100, "Enter a name of up to 100 characters."
 
+pub const most_days_late = 14
+
+// How many of Jakarta's days passed between a visit and its saving. A row has this in place of a
+// date, so that it can't hold one that's out of range, and an older row counts as saved on the day.
+pub type DaysLate = Int where 0 <= it <= most_days_late
+
+pub fn days_before(day: time.Date, days: DaysLate) -> time.Date {
+  day.plus_days(-days) else panic("the clock is in the year 0")
+}
+
 pub data Neighborhood {
   name: PlaceName,
   city: City,
@@ -24,11 +34,17 @@ pub data Well {
   meters: Meters? = none,
   worker_id: Text,
   consent: Consent = :undecided,
-  consent_since: Moment,  // This is when they were listed, until they give an answer.
+  consent_since: Moment,  // This is when their answer was saved, or else when they were listed.
+  consent_days_late: DaysLate = 0,
   visit_count: Int = 0,
   return_on: time.Date? = none,
   pairing: Pairing? = none,
   square: Square? = none,  // This is all of their position that isn't in the private Contact.
+}
+
+// The day on which they gave their answer.
+pub fn Well.consent_day(self) -> time.Date {
+  days_before(places.jakarta_date(@consent_since), @consent_days_late)
 }
 
 // Gives none unless both have positions.
@@ -56,9 +72,13 @@ pub type Happening =
 
 // One line of an owner's history.
 pub data Event {
-  at: Moment,
+  at: Moment,  // This is when it was saved.
   user_id: Text,
   what: Happening,
   note: Note = "",
   changed: List<EntryField> = [],  // A correction has these, unless an older release saved it.
+  days_late: DaysLate = 0,         // Only a visit can be late.
 }
+
+// The day on which it happened.
+pub fn Event.day(self) -> time.Date { days_before(places.jakarta_date(@at), @days_late) }

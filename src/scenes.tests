@@ -1,5 +1,6 @@
 // What the scenes share. Each helper makes the calls that the page would.
 import calls { Edit, ExportCall, Seen }
+import time
 import server/scenarios { TestClient }
 import ../share/places { GreatestDistance, PlaceName, Target }
 import ../share/positions { Position }
@@ -102,6 +103,13 @@ pub fn visiting(worker: TestClient, code: Str, visit: Visit) -> ExportCall<()> {
 
 pub fn answer(worker: TestClient, code: Str, outcome: Outcome) {
   worker.send(visiting(worker, code, Visit { outcome }))
+}
+
+// Takes a day of 2027, as in "02-26".
+pub fn day_of(text: Str) -> time.Date { time.Date.parse("2027-{text}") else panic("not a day") }
+
+pub fn answer_on(worker: TestClient, code: Str, outcome: Outcome, day: Str) {
+  worker.send(visiting(worker, code, Visit { outcome, day: day_of(day) }))
 }
 
 // Lists an owner who then agrees, and returns their well's code.

@@ -9,7 +9,7 @@ import server/store
 import ../share/terms { Note }
 import ./names { address_key, are_same }
 import ./roles
-import ./rows { Contact, EntryField, Event, Happening, Neighborhood, UserName, Well }
+import ./rows { Contact, DaysLate, EntryField, Event, Happening, Neighborhood, UserName, Well }
 
 pub data WellIndexes { neighborhood: store.Index<Text>, worker: store.Index<Text> }
 
@@ -63,7 +63,8 @@ pub fn State.add_to_history(
   take what: Happening,
   note: Note = "",
   take changed: List<EntryField> = [],
+  days_late: DaysLate = 0,
 ) {
-  event = Event { at: tx.now, user_id: tx.user_id, what, note, changed }
+  event = Event { at: tx.now, user_id: tx.user_id, what, note, changed, days_late }
   @history.insert((code, tx.new_id()), Private(code, event))
 }

@@ -322,8 +322,11 @@ test "an answer and its date only change at a visit" {
   expect rule_broken("lead", :lead, book => list(edit book, "new", willing(:deep, "sari"))) == rule
 
   was = willing(:deep, "sari")
-  changed =
-    each(Well { ..was, consent: :withdrawn }, Well { ..was, consent_since: Moment.epoch() + 1h })
+  changed = each(
+    Well { ..was, consent: :withdrawn },
+    Well { ..was, consent_since: Moment.epoch() + 1h },
+    Well { ..was, consent_days_late: 1 },
+  )
   (is_counted, is_written_down) = (each(true, false), each(true, false))
   broken = rule_broken("lead", :lead, book => {
     book.wells.put("deep2", Well { ..changed, visit_count: Int(is_counted) })

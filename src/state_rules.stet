@@ -132,7 +132,10 @@ pub State is saved_state.Stored {
     were_asked = wells.all_changes(before.wells, (code, was, now) => {
       well = now else return true
       previous = was else return well.consent is :undecided
-      (well.consent == previous.consent and well.consent_since == previous.consent_since)
+      is_as_before = well.consent == previous.consent
+        and well.consent_since == previous.consent_since
+        and well.consent_days_late == previous.consent_days_late
+      is_as_before
         or (well.visit_count > previous.visit_count
           and history.count_under(code) > before.history.count_under(code))
     })
@@ -238,8 +241,9 @@ pub spec fn State.has_new_line(
   code: Text,
   what: Happening,
   note: Note,
+  days_late: DaysLate,
 ) -> Bool {
-  line = Private(code, Event { at: tx.now, user_id: tx.user_id, what, note })
+  line = Private(code, Event { at: tx.now, user_id: tx.user_id, what, note, days_late })
   @history.count_under(code) == before.history.count_under(code) + 1 and every id: Text {
     @history.row((code, id)) == before.history.row((code, id)) or @history.row((code, id)) == line
   }

@@ -8,31 +8,48 @@ import ./access
 import ./account
 import ./cards { Summary }
 import ./pairing
-import ./rows { Event, Well }
+import ./rows { DaysLate, Event, Well }
 import ./state { State }
 import ./survey { Entry }
 
-pub data Visit { outcome: Outcome, return_on: time.Date? = none, note: Note = "" }
+pub data Visit {
+  outcome: Outcome,
+  day: time.Date? = none,  // It's today if this is none.
+  return_on: time.Date? = none,
+  note: Note = "",
+}
 
 export mutation record(user: User, edit db: State, edit tx: Tx, seen: Seen<Summary>, visit: Visit) {
   spec code = seen.value.code
+  spec today = places.jakarta_date((old tx).now)
+  spec day = visit.day else today
+  spec days_ago = time.days_between(day, today)
 
-  // What's saved is what the owner said. If that's new, it dates from now.
+  // No visit is dated after the day when it's saved, or more than 14 days before it.
+  claim if succeeds { 0 <= days_ago <= 14 }
+
+  // What's saved is what the owner said. If that's new, it dates from the visit's day, and within
+  // that day from now.
   claim if succeeds {
     db.wells.row(code) is some(saved)
       and (old db.wells).row(code) is some(was)
       and (saved.consent is :agreed) == (visit.outcome is :agreed)
       and (saved.consent is :refused) == (visit.outcome is :refused)
       and (saved.consent is :withdrawn) == (visit.outcome is :withdrew)
-      and saved.consent_since
-        == if saved.consent == was.consent { was.consent_since } else { tx.now }
+      and (saved.consent_day(), saved.consent_since)
+        == if saved.consent == was.consent {
+          (was.consent_day(), was.consent_since)
+        } else {
+          (day, tx.now)
+        }
   }
 
-  // Their history says what was recorded. A partner's says why it's free, and doesn't get the note.
+  // Their history says what was recorded, and for which day. A partner's says why it's free, and
+  // doesn't get the note.
   claim if succeeds and (old db).is_valid() {
-    db.has_new_line(old db, tx, code, :visited(visit.outcome), visit.note)
+    db.has_new_line(old db, tx, code, :visited(visit.outcome), visit.note, days_ago)
       and if (old db.wells).row(code)?.pairing is some(ended) {
-        db.has_new_line(old db, tx, ended.partner, :partner_withdrew(code), "")
+        db.has_new_line(old db, tx, ended.partner, :partner_withdrew(code), "", 0)
       }
   }
 
@@ -40,6 +57,7 @@ export mutation record(user: User, edit db: State, edit tx: Tx, seen: Seen<Summa
   claim if (old db.wells).row(code) is some(well)
       and well.consent is :agreed
       and visit.outcome is :withdrew
+      and 0 <= days_ago <= 14
       and visit.return_on is none
       and access.is_entrusted(old db, user, code)
       and seen.value == Summary(user, Entry { code, well }) {
@@ -93,18 +111,26 @@ fn save_visit(edit db: State, edit tx: Tx, entry: Entry, visit: Visit) {
 
   var well = copy entry.well
   consent = well.consent.after(visit.outcome) else fail calls.invalid(why_not(well.consent))
-  if visit.return_on is some(day) { check_return(day, consent, places.jakarta_date(tx.now)) }
+  today = places.jakarta_date(tx.now)
+  day = visit.day else today
+  days_late = DaysLate.of(time.days_between(day, today))
+    else fail calls.invalid(choose_a_day(today), field: "day")
+  if visit.return_on is some(return_on) { check_return(return_on, consent, day, today) }
 
   if consent is :withdrawn and well.pairing.take() is some(ended) {
     pairing.free(edit db, edit tx, ended.partner, :partner_withdrew(entry.code))
   }
 
-  if consent != well.consent { well.consent_since = tx.now }
+  if consent != well.consent {
+    well.consent_since = tx.now
+    well.consent_days_late = days_late
+  }
+
   well.consent = consent
   well.visit_count += 1
   well.return_on = visit.return_on
   db.wells.put(entry.code, well)
-  db.add_to_history(edit tx, entry.code, :visited(visit.outcome), visit.note)
+  db.add_to_history(edit tx, entry.code, :visited(visit.outcome), visit.note, days_late: days_late)
 }
 
 table why_not(consent: Consent) -> Str {
@@ -113,18 +139,36 @@ table why_not(consent: Consent) -> Str {
   :refused or :withdrawn => "This owner has already said no, so only a change of mind can be recorded."
 }
 
+fn choose_a_day(today: time.Date) -> Text {
+  "Choose a day from {in_words(rows.days_before(today, rows.most_days_late))} to {in_words(today)}."
+}
+
+fn in_words(day: time.Date) -> Text { "{time.month_names[day.month - 1]} {day.day}" }
+
 // The limit of a year catches a mistyped date, which would put the visit off for good.
-fn check_return(day: time.Date, consent: Consent, today: time.Date) {
+fn check_return(day: time.Date, consent: Consent, visited_on: time.Date, today: time.Date) {
   if consent is not :undecided {
     fail calls.invalid("An owner who has answered needs no return visit.", field: "return_on")
   }
 
-  if day < today or (today.plus_months(12) is some(latest) and day > latest) {
-    fail calls.invalid("Choose a day from today to a year ahead.", field: "return_on")
+  if day < visited_on or (today.plus_months(12) is some(latest) and day > latest) {
+    range = if visited_on == today {
+      "today to a year ahead"
+    } else {
+      "the day of the visit to a year from today"
+    }
+
+    fail calls.invalid("Choose a day from {range}.", field: "return_on")
   }
 }
 
-pub data HistoryLine { at: Moment, what: Text, who: Text, note: Text }
+pub data HistoryLine {
+  at: Moment,
+  what: Text,
+  day: time.Date?,  // Only a visit that was saved on a later day has this.
+  who: Text,
+  note: Text,
+}
 
 export query history(
   user: User,
@@ -139,6 +183,7 @@ export query history(
   access.history(db, user, code, most).map(event => HistoryLine {
     at: event.at,
     what: describe(db, event),
+    day: if event.days_late > 0 { event.day() } else { none },
     who: account.name_of(db, event.user_id),
     note: event.note,
   })

@@ -16,7 +16,7 @@ import ./assign_dialog { AssignDialog }
 import ./layout { Shell }
 import ./pair_parts { PairList }
 import ./visit_dialog { RecordButton, VisitDialog }
-import ./well_parts { ContactLines, DepthTag, PositionMark, StandingBadge, TwinsMark }
+import ./well_parts { ContactLines, DepthTag, PositionMark, StandingBadge, TwinsMark, short_date }
 
 view OwnerScreen(code: Text, edit lines: Size = history_lines) at "/owners/{code}" in Shell {
   live me = await Server.account.me()
@@ -145,7 +145,10 @@ view History(lines: List<HistoryLine>, may_have_more: Bool, on.more) {
     <ol class="history">
       for i, line in lines key i {
         <li>
-          <strong>{line.what}</strong>
+          <strong>
+            {line.what}
+            if line.day is some(day) { ", on {short_date(day)}" }
+          </strong>
           <small>"{line.who} · {locale.date_time(line.at, zone: "Asia/Jakarta")}"</small>
           if not line.note.is_blank() { <p>{line.note}</p> }
         </li>

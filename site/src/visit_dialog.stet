@@ -3,6 +3,7 @@ import calls
 import icons { Icon }
 import widgets/dialog
 import widgets/toasts
+import ../../share/places
 import ../../share/terms { Consent, Outcome }
 import ../../src/cards { Card, Summary }
 import ../../src/visits { Visit }
@@ -28,6 +29,9 @@ pub view VisitDialog(card: Card, on.close) {
   live well = card.well
   live decision = calls.deciding_on(@well)
 
+  // This goes by the device's clock, since the screen may have had no signal since yesterday.
+  var today = places.jakarta_date(Clock.now())
+
   fn save(visit: Visit) {
     await Server.visits.record(@decision.seen, visit)
     toasts.show("{@well.name}: {visit.outcome.label.lower_ascii()}.", kind: :success)
@@ -35,9 +39,10 @@ pub view VisitDialog(card: Card, on.close) {
   }
 
   <dialog.AlertDialog aria-label="Visit to {@well.name}" on.close={on.close()}>
-    // allow(unchecked-edit): This adds a visit, and all of its fields start blank.
+    // allow(unchecked-edit): This adds a visit, and none of its fields starts from a saved value.
     <form key={@well.code} on.submit={await save(form)}>
       <hgroup><h2>{@well.name}</h2><p>"{@well.code} in {card.neighborhood}"</p></hgroup>
+      <Field label="Day of the visit" name="day" type="date" value={@today} required/>
       <OutcomeFields consent={@well.consent}/>
       if card.standing is :paired {
         <p class="alert warning">"This dissolves their pair, and frees the other well."</p>
