@@ -2,28 +2,30 @@
 // model shares none of the server's logic.
 import calls { Seen }
 import server/scenarios { TestClient }
-import ../share/terms { Consent, Depth }
+import ../share/terms { Consent, Depth, Outcome }
 import ./main { play }
 import ./nearest { Cell, are_near, model_pairs }
 import ./neighborhoods
 import ./pairs
 import ./rounds
 import ./scenes {
-  Study, add_place, answer, confirming, list_near, moving, pairs_of, set_greatest, set_target, spot,
-  start_study,
+  Study, add_place, confirming, day_of, list_near, moving, pairs_of, set_greatest, set_target, spot,
+  start_study, visiting,
 }
 import ./owners
+import ./visits { Visit }
 
 with scenarios
 
 type Position = Int where 0 <= it < 8
 type Spot = Int where 0 <= it < 12
 type Needed = Int where 0 <= it <= 3
+type DaysAgo = Int where 0 <= it <= 14
 
 // An owner who is told to `say_no` refuses or withdraws, whichever fits.
 type Step =
-  | say_yes(Position)
-  | say_no(Position)
+  | say_yes(owner: Position, DaysAgo)
+  | say_no(owner: Position, DaysAgo)
   | confirm(one: Position, other: Position)
   | dissolve(Position)
   | set_target(is_first: Bool, Needed)
@@ -36,6 +38,7 @@ data ModelWell {
   consent: Consent = :undecided,
   partner: Int? = none,
   cell: Cell,
+  day: Int = 0,  // Today is 0, and yesterday is -1.
   turn: Int = 0,
 }
 
@@ -64,7 +67,7 @@ fn in_line(wells: [ModelWell], place: Int, depth: Depth) -> List<Int> {
     .filled_by(wells.size, i => Int(i))
     .filter(i => wells[i].place == place and wells[i].depth == depth)
     .filter(i => wells[i].consent is :agreed and wells[i].partner is none)
-    .sorted_by(i => wells[i].turn)
+    .sorted_by(i => (wells[i].day, wells[i].turn))
 }
 
 fn suggestions(wells: [ModelWell], places: [Place], place: Int) -> List<(Int, Int)> {
@@ -115,21 +118,27 @@ fn unpair(edit wells: List<ModelWell>, position: Int) {
   if wells[position].partner.take() is some(partner) { wells[partner].partner = none }
 }
 
+fn is_recorded(worker: TestClient, position: Int, outcome: Outcome, days_ago: DaysAgo) -> Bool {
+  visit = Visit { outcome, day: day_of("03-01").plus_days(-days_ago) }
+  worker.post_call(visiting(worker, code_at(position), visit)).status() == 200
+}
+
 fn take_step(study: Study, edit wells: List<ModelWell>, edit places: List<Place>, step: Step) {
   Study { lead, sari, .. } = study
   match step {
-    :say_yes(i) if wells[i].consent is not :agreed => {
-      answer(sari, code_at(i), :agreed)
+    :say_yes(i, days_ago) if wells[i].consent is not :agreed => {
+      expect is_recorded(sari, i, :agreed, days_ago)
+      wells[i].day = -days_ago
       wells[i].consent = :agreed
       wells[i].turn = (wells.map(well => well.turn).max() else 0) + 1
     }
-    :say_no(i) if wells[i].consent is :agreed => {
-      answer(sari, code_at(i), :withdrew)
+    :say_no(i, days_ago) if wells[i].consent is :agreed => {
+      expect is_recorded(sari, i, :withdrew, days_ago)
       wells[i].consent = :withdrawn
       unpair(edit wells, i)
     }
-    :say_no(i) if wells[i].consent is :undecided => {
-      answer(sari, code_at(i), :refused)
+    :say_no(i, days_ago) if wells[i].consent is :undecided => {
+      expect is_recorded(sari, i, :refused, days_ago)
       wells[i].consent = :refused
     }
     :confirm(one, other) => {
@@ -228,10 +237,10 @@ test "pairs, waiting owners and the order of visits match a plain model" (
 
     // Each run opens with a pair and a waiting owner, so that even a short one has those to upset.
     opening: List<Step> = [
-      :say_yes(0),
-      :say_yes(1),
+      :say_yes(0, 0),
+      :say_yes(1, 3),
       :confirm(0, 1),
-      :say_yes(2),
+      :say_yes(2, 0),
       :set_greatest(has_greatest),
     ]
 

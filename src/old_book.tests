@@ -31,7 +31,10 @@ import ./main { play_on }
 import ./owners { Details }
 import ./people { id_of }
 import ./rounds
-import ./scenes { Study, answer, card_of, confirming, correcting, details_at, history_of, pairs_of }
+import ./scenes {
+  Study, answer, card_of, confirming, correcting, details_at, history_of, pairs_of, recruit_on,
+  suggestions_in, waiting_names,
+}
 import ./visits
 import ./pairs
 
@@ -152,5 +155,19 @@ test "a book from before visits had days shows the same dates, histories, pairs 
     tab.visit("/owners/W-007")
     expect tab.texts(css(".history strong")) == ["Thinking it over", "Refused", "Listed"]
     expect tab.texts(css(".history small"))[0].starts_with("Sari · Feb 27, 2027, 1:00")
+  })
+}
+
+test "an old yes is ahead of a new one of the same day, and behind a new one of the day before" {
+  play_book(files_before_days, study => {
+    Study { lead, sari, pluit, .. } = study
+    _ = recruit_on(sari, "Same day", pluit, :shallow, "02-27")
+    expect suggestions_in(lead, pluit) == ["Joko + Mall"]
+    expect waiting_names(lead) == ["Wati", "Same day"]
+
+    _ = recruit_on(sari, "Day before", pluit, :shallow, "02-26")
+    expect suggestions_in(lead, pluit) == ["Day before + Mall"]
+    expect waiting_names(lead) == ["Joko", "Wati", "Same day"]
+    expect pairs_of(lead) == ["Ani + Hotel"]
   })
 }

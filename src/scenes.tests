@@ -12,6 +12,7 @@ import ./owners { Details }
 import ./pairs { Pair }
 import ./people { invited }
 import ./visits { Visit }
+import ./rounds
 
 // Returns the neighborhood's id.
 pub fn add_place(lead: TestClient, name: PlaceName, pairs_needed: Target) -> Text {
@@ -119,6 +120,12 @@ pub fn recruit(worker: TestClient, owner: Str, place: Str, depth: Depth) -> Text
   code
 }
 
+pub fn recruit_on(worker: TestClient, owner: Str, place: Str, depth: Depth, day: Str) -> Text {
+  code = list_owner(worker, owner, place, depth)
+  answer_on(worker, code, :agreed, day)
+  code
+}
+
 pub fn recruit_near(
   worker: TestClient,
   owner: Str,
@@ -142,4 +149,14 @@ pub fn confirming(viewer: TestClient, shallow: Str, deep: Str) -> ExportCall<()>
 pub fn pairs_of(lead: TestClient) -> List<Text> {
   confirmed = lead.send(Server.pairs.list()).flat_map(place => copy place.confirmed)
   confirmed.map(pair => Text("{pair.shallow.name} + {pair.deep.name}"))
+}
+
+pub fn suggestions_in(lead: TestClient, place: Str) -> List<Text> {
+  suggested = lead.send(Server.pairs.in_place(place)).suggested
+  suggested.map(pair => Text("{pair.shallow.name} + {pair.deep.name}"))
+}
+
+// The names of those who are waiting where pairs are still needed, in order.
+pub fn waiting_names(viewer: TestClient) -> List<Text> {
+  viewer.send(Server.rounds.waiting()).flat_map(group => group.owners.map(it => copy it.well.name))
 }

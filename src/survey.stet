@@ -25,10 +25,10 @@ pub type Survey {
   // It has only this neighborhood's wells, once each.
   claim @entries.all_distinct(entry => entry.code)
   claim every entry in @entries { entry.well.neighborhood_id == @id }
-  // The oldest answer is first.
+  // The oldest answer is first, by its day and then by when it was saved.
   claim every i, earlier in @entries {
     every j, later in @entries {
-      if i < j { earlier.well.consent_since <= later.well.consent_since }
+      if i < j { not answered_before(later.well, earlier.well) }
     }
   }
   // The tally counts those wells.
@@ -56,7 +56,7 @@ pub fn Survey.new(id: Str, neighborhood: Neighborhood, take entries: List<Entry>
   claim result.id == id and result.neighborhood == neighborhood
   claim is_permutation(result.entries, old entries)
 
-  entries.sort_by(entry => entry.well.consent_since)
+  entries.sort_by(entry => (entry.well.consent_day(), entry.well.consent_since))
   (shallow, deep) = (willing(entries, :shallow), willing(entries, :deep))
   var tally = Tally {
     needed: neighborhood.pairs_needed,

@@ -4,6 +4,11 @@ part of survey
 
 pub spec fn is_free(well: Well) -> Bool { well.consent is :agreed and well.pairing is none }
 
+pub spec fn answered_before(one: Well, other: Well) -> Bool {
+  one.consent_day() < other.consent_day()
+    or (one.consent_day() == other.consent_day() and one.consent_since < other.consent_since)
+}
+
 // Those of one depth who are in line for a pair.
 pub spec fn line(entries: [Entry], depth: Depth) -> [Entry] {
   entries.filter(it => is_free(it.well) and it.well.depth == depth)
@@ -113,7 +118,7 @@ pub proof fn nobody_is_passed_over(survey: Survey, earlier: Entry, later: Entry)
   require survey.entries.has(earlier) and survey.entries.has(later)
   require survey.neighborhood.greatest_distance is none
   require earlier.well.depth == later.well.depth
-  require earlier.well.consent_since < later.well.consent_since
+  require answered_before(earlier.well, later.well)
   claim not (survey.standing(earlier) is :waiting and survey.standing(later) is :ready)
 }
 

@@ -7,9 +7,11 @@ import ../share/terms { Outcome }
 import ./account { sign_in_by_form }
 import ./main { play }
 import ./scenes {
-  Study, answer, answer_on, card_of, confirming, day_of, history_of, list_owner, pairs_of,
-  start_study, visiting,
+  Study, answer, answer_on, card_of, confirming, day_of, history_of, list_near, list_owner,
+  pairs_of, position_of, recruit, recruit_near, recruit_on, start_near_study, suggestions_in,
+  waiting_names, start_study, visiting,
 }
+import ./pairs
 import ./visits { Visit }
 
 with scenarios
@@ -205,5 +207,63 @@ test "an answer that's saved on its day doesn't inherit the lateness of the one 
     answer_on(sari, code, :refused, "02-20")
     answer(sari, code, :agreed)
     expect card_of(sari, code).well.since == day_of("03-01")
+  })
+}
+
+// ## Order of agreement
+
+test "owners are in line by the day of their yes, and then by when it was saved" with test_tabs {
+  play(() => {
+    Study { lead, sari, pluit, .. } = start_study()
+    _ = (recruit(sari, "A", pluit, :shallow), recruit(sari, "X", pluit, :deep))
+    expect suggestions_in(lead, pluit) == ["A + X"]
+
+    // C is listed first, so that the order of their codes can't be what puts B ahead.
+    c = list_owner(sari, "C", pluit, :shallow)
+    _ = recruit_on(sari, "B", pluit, :shallow, "02-27")
+    answer_on(sari, c, :agreed, "02-27")
+    expect suggestions_in(lead, pluit) == ["B + X"] and waiting_names(lead) == ["C", "A"]
+
+    _ = recruit_on(sari, "D", pluit, :shallow, "02-26")
+    expect lead.open_tab("/neighborhoods/{pluit}").texts(css(".suggested .well-link")) == ["D", "X"]
+    expect sari.open_tab("/visits").texts(css(".waiting article p"))
+      == ["B since Feb 27", "C since Feb 27", "A since Mar 1"]
+  })
+}
+
+test "within a day, a yes that's saved days later is behind, whatever the hour" {
+  play(() => {
+    Study { lead, sari, pluit, .. } = start_study()
+    _ = recruit(sari, "A", pluit, :shallow)
+    wait(9h)  // It's 01:00 on March 2 in Jakarta, and A's yes was saved at 16:00.
+    _ = recruit_on(sari, "B", pluit, :shallow, "03-01")
+    _ = recruit_on(sari, "C", pluit, :shallow, "02-28")
+    expect waiting_names(lead) == ["C", "A", "B"]
+  })
+}
+
+test "an earlier yes doesn't rearrange a confirmed pair" {
+  play(() => {
+    Study { lead, sari, pluit, .. } = start_study()
+    (a, x) = (recruit(sari, "A", pluit, :shallow), recruit(sari, "X", pluit, :deep))
+    lead.send(confirming(lead, a, x))
+    _ = recruit_on(sari, "B", pluit, :shallow, "02-20")
+    expect pairs_of(lead) == ["A + X"] and waiting_names(lead) == ["B"]
+  })
+}
+
+test "with a greatest distance, an earlier yes is ahead if it's near enough" {
+  play(() => {
+    Study { lead, sari, pluit, .. } = start_near_study()
+    _ = recruit_near(sari, "A", pluit, :shallow, position_of("-6.1205, 106.7845"))
+    _ = recruit_near(sari, "X", pluit, :deep, position_of("-6.1205, 106.7845"))
+    b = list_near(sari, "B", pluit, :shallow, position_of("-6.1205, 106.7805"))
+    answer_on(sari, b, :agreed, "02-27")
+    expect suggestions_in(lead, pluit) == ["B + X"] and waiting_names(lead) == ["A"]
+    expect lead.send(Server.pairs.in_place(pluit)).suggested[0].meters_apart == 440
+
+    c = list_near(sari, "C", pluit, :shallow, position_of("-6.1205, 106.8005"))
+    answer_on(sari, c, :agreed, "02-20")
+    expect suggestions_in(lead, pluit) == ["B + X"] and waiting_names(lead) == ["C", "A"]
   })
 }
