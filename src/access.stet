@@ -1,10 +1,12 @@
 // Who may see and do what. Queries and mutations get their rows from these functions, and don't
 // test the user themselves. Those that are only for the lead take `Staff`.
 import calls
+import time
 import unicode
 import server/backend { User }
 import server/members { Member, Members }
 import server/private_rows { Private }
+import ../share/places
 import ../share/terms { Outcome }
 import ./roles
 import ./rows { Contact, Event, Neighborhood, Well }
@@ -141,6 +143,18 @@ pub fn last_visit(db: State, user: User, code: Str) -> (Outcome, Event)? {
   for line in db.history.all().under(code).reversed() {
     event = try open(db, user, line.value())
     if event.what is :visited(outcome) { return (outcome, event) }
+  }
+
+  none
+}
+
+// Gives the day of a refusal or a withdrawal that came after `day`. No visit is dated after it was
+// saved, so this only reads the lines that have been saved since then.
+pub fn no_after(db: State, user: User, code: Str, day: time.Date) -> time.Date? {
+  for line in db.history.all().under(code).reversed() {
+    event = try open(db, user, line.value())
+    if places.jakarta_date(event.at) <= day { return none }
+    if event.what is :visited(:refused | :withdrew) and event.day() > day { return event.day() }
   }
 
   none

@@ -40,6 +40,7 @@ data ModelWell {
   cell: Cell,
   day: Int = 0,  // Today is 0, and yesterday is -1.
   turn: Int = 0,
+  days_of_noes: List<Int> = [],
 }
 
 data Place { id: Text, target: Needed, has_greatest: Bool = false }
@@ -127,7 +128,9 @@ fn take_step(study: Study, edit wells: List<ModelWell>, edit places: List<Place>
   Study { lead, sari, .. } = study
   match step {
     :say_yes(i, days_ago) if wells[i].consent is not :agreed => {
-      expect is_recorded(sari, i, :agreed, days_ago)
+      is_outdated = wells[i].days_of_noes.any(day => day > -days_ago)
+      expect is_recorded(sari, i, :agreed, days_ago) != is_outdated
+      if is_outdated { return }
       wells[i].day = -days_ago
       wells[i].consent = :agreed
       wells[i].turn = (wells.map(well => well.turn).max() else 0) + 1
@@ -135,11 +138,13 @@ fn take_step(study: Study, edit wells: List<ModelWell>, edit places: List<Place>
     :say_no(i, days_ago) if wells[i].consent is :agreed => {
       expect is_recorded(sari, i, :withdrew, days_ago)
       wells[i].consent = :withdrawn
+      wells[i].days_of_noes.push(-days_ago)
       unpair(edit wells, i)
     }
     :say_no(i, days_ago) if wells[i].consent is :undecided => {
       expect is_recorded(sari, i, :refused, days_ago)
       wells[i].consent = :refused
+      wells[i].days_of_noes.push(-days_ago)
     }
     :confirm(one, other) => {
       (i, j) = if wells[one].depth is :shallow { (one, other) } else { (other, one) }

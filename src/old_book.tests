@@ -32,8 +32,8 @@ import ./owners { Details }
 import ./people { id_of }
 import ./rounds
 import ./scenes {
-  Study, answer, card_of, confirming, correcting, details_at, history_of, pairs_of, recruit_on,
-  suggestions_in, waiting_names,
+  Study, answer, answer_on, card_of, confirming, correcting, details_at, history_of, pairs_of,
+  recruit_on, suggestions_in, waiting_names,
 }
 import ./visits
 import ./pairs
@@ -169,5 +169,13 @@ test "an old yes is ahead of a new one of the same day, and behind a new one of 
     expect suggestions_in(lead, pluit) == ["Day before + Mall"]
     expect waiting_names(lead) == ["Joko", "Wati", "Same day"]
     expect pairs_of(lead) == ["Ani + Hotel"]
+  })
+}
+
+test "an old refusal isn't undone by a new yes of the day before" {
+  play_book(files_before_days, study => {
+    expect answer_on(study.sari, "W-007", :agreed, "02-24") fails e
+      and e.message.contains("said no on February 25")
+    answer_on(study.sari, "W-007", :agreed, "02-25")
   })
 }

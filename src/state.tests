@@ -336,6 +336,18 @@ test "an answer and its date only change at a visit" {
   expect if is_counted and is_written_down { broken is none } else { broken == rule }
 }
 
+test "a no isn't undone by a visit of an earlier day" {
+  (no, next) = (each(Consent.refused, Consent.withdrawn), each(Consent.agreed, Consent.undecided))
+  days_late: DaysLate = each(0, 2, 3)
+  var before = sample_book()
+  before.wells.put("deep2", Well { ..willing(:deep, "sari"), consent: no, consent_days_late: 2 })
+  var after = copy before, tx = saved_state.fake_tx("lead", Moment.epoch(), roles.rank(:lead))
+  answer(edit after, "deep2", next)
+  _ = after.wells.update("deep2", well => { well.consent_days_late = days_late })
+  saved_state.run_rules(before, after, edit tx)
+  expect (tx.broken_rule is none) == (days_late <= 2)
+}
+
 test "nobody rewrites an owner's history" {
   expect lead_may(book => book.history.put(("deep2", "2"), event_with("New")))
   expect not lead_may(book => book.history.put(("deep2", "1"), event_with("New")))

@@ -143,6 +143,18 @@ pub State is saved_state.Stored {
     kept_answers = tx.keeps_rule("an answer and its date only change at a visit", were_asked)
     proved require kept_answers
 
+    // A visit that's saved on its own day is the latest, even if the clock has been put back.
+    noes_stand = wells.all_changes(before.wells, (_, was, now) => {
+      (some(previous), some(well)) = (was, now) else return true
+      previous.consent is :agreed | :undecided
+        or well.consent is :refused | :withdrawn
+        or well.consent_days_late == 0
+        or well.consent_day() >= previous.consent_day()
+    })
+
+    kept_noes = tx.keeps_rule("a no isn't undone by a visit of an earlier day", noes_stand)
+    proved require kept_noes
+
     // A history only goes along with its well.
     history_lasts = history.all_changes(before.history, (key, was, now) => {
       was is none or (now is none and not wells.has(key.0))

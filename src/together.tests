@@ -5,9 +5,9 @@ import server/scenarios { becomes_true, kill, start, wait }
 import ./main { play }
 import ./owners
 import ./scenes {
-  Study, answer, card_of, confirming, correcting, details_at, details_of, history_of, list_owner,
-  moving, pairs_of, position_of, recruit, recruit_near, spot, start_near_study, start_study,
-  visiting,
+  Study, answer, card_of, confirming, correcting, day_of, details_at, details_of, history_of,
+  list_owner, moving, pairs_of, position_of, recruit, recruit_near, spot, start_near_study,
+  start_study, visiting,
 }
 import ./visits { Visit }
 
@@ -39,6 +39,26 @@ test "a withdrawal that races with a confirmation always leaves no pair" {
     _ = simulate(only: [], () => tasks.map_index(2, i => racing[(first + i) % 2].send()))
     expect pairs_of(lead).is_empty()
     expect card_of(lead, ani).standing is :withdrawn and card_of(lead, hotel).standing is :waiting
+  })
+}
+
+test "a refusal that races with a yes of an earlier day is never undone by it" {
+  play(() => {
+    Study { lead, sari, pluit, .. } = start_study()
+    ani = list_owner(sari, "Ani", pluit, :shallow)
+    yes = Visit { outcome: :agreed, day: day_of("02-26") }
+    racing = [
+      lead.new_call(visiting(lead, ani, Visit { outcome: :refused, day: day_of("02-27") })),
+      sari.new_call(visiting(sari, ani, yes)),
+    ]
+    first = each(0, 1)
+    replies = simulate(only: [], () => tasks.map_index(2, i => racing[(first + i) % 2].send()))
+    expect replies.count(reply => reply.status() == 200) == 1
+
+    // Sari presses again, on a screen that's now up to date.
+    is_refusal_saved = replies[first].status() == 200
+    expect sari.send(visiting(sari, ani, yes)) fails _
+    expect history_of(sari, ani) == [if is_refusal_saved { "Refused" } else { "Agreed" }, "Listed"]
   })
 }
 

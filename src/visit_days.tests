@@ -2,8 +2,8 @@
 // March 1.
 import test_tabs { BrowserTab, css, open_blank_tab }
 import time
-import server/scenarios { wait }
-import ../share/terms { Outcome }
+import server/scenarios { move_clock, wait }
+import ../share/terms { Consent, Outcome }
 import ./account { sign_in_by_form }
 import ./main { play }
 import ./scenes {
@@ -265,5 +265,89 @@ test "with a greatest distance, an earlier yes is ahead if it's near enough" {
     c = list_near(sari, "C", pluit, :shallow, position_of("-6.1205, 106.8005"))
     answer_on(sari, c, :agreed, "02-20")
     expect suggestions_in(lead, pluit) == ["B + X"] and waiting_names(lead) == ["C", "A"]
+  })
+}
+
+// ## Answers that are saved out of order
+
+test "a yes from before a withdrawal doesn't put its well back in line" with test_tabs {
+  play(() => {
+    Study { lead, sari, pluit, .. } = start_study()
+    (a, x) = (recruit_on(sari, "A", pluit, :shallow, "02-20"), recruit(sari, "X", pluit, :deep))
+    answer_on(sari, a, :withdrew, "02-27")
+    tab = sari.open_tab("/owners/{a}")
+    tab.click("Record change of mind: A")
+    tab.type("Day of the visit", "2027-02-26")
+    tab.click(each("Agreed", "Thinking it over"))
+    tab.type("Note (optional)", "From my notebook")
+    tab.click("Save")
+    expect tab.texts(css(".field-error"))
+      == ["This owner said no on February 27, and a visit from before that can't undo it."]
+    expect tab.value("Note (optional)") == "From my notebook"
+    expect card_of(sari, a).standing is :withdrawn and lead.send(confirming(lead, a, x)) fails _
+
+    tab.type("Day of the visit", "2027-02-27")
+    tab.click("Save")
+    expect card_of(sari, a).standing is :ready | :undecided
+  })
+}
+
+test "nor does a yes from before a refusal, though the owner has thought it over since" {
+  play(() => {
+    Study { sari, pluit, .. } = start_study()
+    code = list_owner(sari, "A", pluit, :shallow)
+    answer_on(sari, code, :refused, "02-25")
+    answer_on(sari, code, :thinking, "02-28")
+    answer_on(sari, code, :not_home, "02-16")
+    if each(false, true) { answer_on(sari, code, :refused, "02-17") }
+    wait(24h)
+    expect answer_on(sari, code, :agreed, "02-24") fails e
+      and e.message.contains("said no on February 25")
+    answer_on(sari, code, :agreed, "02-25")
+  })
+}
+
+test "an owner can withdraw on a day before that of their yes" {
+  play(() => {
+    Study { lead, sari, pluit, .. } = start_study()
+    (a, x) = (recruit(sari, "A", pluit, :shallow), recruit(sari, "X", pluit, :deep))
+    lead.send(confirming(lead, a, x))
+    answer_on(sari, a, :withdrew, "02-15")
+    expect card_of(sari, a).standing is :withdrawn and pairs_of(lead).is_empty()
+  })
+}
+
+test "a yes of today is accepted, even if a refusal was saved while the clock was ahead" {
+  play(() => {
+    Study { sari, pluit, .. } = start_study()
+    code = list_owner(sari, "A", pluit, :shallow)
+    move_clock(24h)
+    answer(sari, code, :refused)
+    move_clock(-24h)
+    answer_on(sari, code, :agreed, "03-01")
+  })
+}
+
+type DaysAgo = Int where 0 <= it <= 14
+
+test "in any order of saving, just those visits are refused that would undo a later no" (
+  visits: [(Outcome, DaysAgo); 24],
+) {
+  set_time_limit(2m)
+  play(() => {
+    Study { sari, pluit, .. } = start_study()
+    code = list_owner(sari, "A", pluit, :shallow)
+    var consent = Consent.undecided, noes = List<time.Date>()
+    for i, (outcome, days_ago) in visits {
+      if i % 6 == 5 { move_clock(24h) }
+      day = day_of("03-01").plus_days((i + 1) / 6 - days_ago) else panic("it's in 2027")
+      next = consent.after(outcome) else continue
+      would_undo = outcome is :agreed or (outcome is :thinking and consent is not :undecided)
+      is_saved = sari.post_call(visiting(sari, code, Visit { outcome, day })).status() == 200
+      expect is_saved != (would_undo and noes.any(no => no > day))
+      if is_saved { consent = next }
+      if outcome is :refused | :withdrew { noes.push(day) }
+      expect card_of(sari, code).well.consent == consent
+    }
   })
 }

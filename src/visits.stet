@@ -90,10 +90,10 @@ export mutation record(user: User, edit db: State, edit tx: Tx, seen: Seen<Summa
     Summary(user, entry),
     "This owner's entry has changed since you saw it. Check their history before you record this.",
   )
-  save_visit(edit db, edit tx, entry, visit)
+  save_visit(user, edit db, edit tx, entry, visit)
 }
 
-fn save_visit(edit db: State, edit tx: Tx, entry: Entry, visit: Visit) {
+fn save_visit(user: User, edit db: State, edit tx: Tx, entry: Entry, visit: Visit) {
   // A withdrawal takes both wells out of their pair.
   claim if succeeds and visit.outcome is :withdrew {
     db.wells.row(entry.code) is some(own)
@@ -116,6 +116,9 @@ fn save_visit(edit db: State, edit tx: Tx, entry: Entry, visit: Visit) {
   days_late = DaysLate.of(time.days_between(day, today))
     else fail calls.invalid(choose_a_day(today), field: "day")
   if visit.return_on is some(return_on) { check_return(return_on, consent, day, today) }
+  if days_late > 0 and consent != well.consent and consent is :agreed | :undecided {
+    check_no_is_older(db, user, entry, day)
+  }
 
   if consent is :withdrawn and well.pairing.take() is some(ended) {
     pairing.free(edit db, edit tx, ended.partner, :partner_withdrew(entry.code))
@@ -137,6 +140,22 @@ table why_not(consent: Consent) -> Str {
   :undecided             => "This owner hasn't agreed, so they can't withdraw. Record a refusal instead."
   :agreed                => "This owner has already agreed. If they've changed their mind, record a withdrawal."
   :refused or :withdrawn => "This owner has already said no, so only a change of mind can be recorded."
+}
+
+// An owner who has said no mustn't be paired, or visited again, for what they said before that. The
+// history has to be read too, since they may have been thinking it over since.
+fn check_no_is_older(db: State, user: User, entry: Entry, day: time.Date) {
+  Entry { code, well } = entry
+  said_no_on = if well.consent is :refused | :withdrawn and well.consent_day() > day {
+    well.consent_day()
+  } else {
+    access.no_after(db, user, code, day) else return
+  }
+
+  fail calls.invalid(
+    "This owner said no on {in_words(said_no_on)}, and a visit from before that can't undo it.",
+    field: "day",
+  )
 }
 
 fn choose_a_day(today: time.Date) -> Text {

@@ -1,5 +1,7 @@
 """Gives one owner more history than a request has memory for, and checks that work goes on."""
 import tempfile
+import time
+from datetime import datetime, timedelta, timezone
 
 from built_server import running_server
 
@@ -25,8 +27,12 @@ with tempfile.TemporaryDirectory() as folder, running_server(folder) as lead:
     assert lead.call("visits/history", code=code)[0]["note"] == LONGEST_NOTE
     assert lead.call("rounds/mine")["stops"][0]["last_visit"]["note"] == LONGEST_NOTE
 
+    # A yes of last week is checked against every line that has been saved since.
+    last_week = (datetime.now(timezone.utc) - timedelta(days=7)).date().isoformat()
     for outcome in ["agreed", "withdrew"]:
-        lead.call("visits/record", seen=seen, visit={"outcome": outcome})
+        started = time.monotonic()
+        lead.call("visits/record", seen=seen, visit={"outcome": outcome, "day": last_week})
+        print(f"{outcome} took {(time.monotonic() - started) * 1000:.0f} ms")
         seen = lead.call("owners/one", code=code)["card"]["well"]
     lead.call("owners/remove", seen=seen)
     assert lead.call("owners/list") == []
