@@ -29,9 +29,6 @@ pub view VisitDialog(card: Card, on.close) {
   live well = card.well
   live decision = calls.deciding_on(@well)
 
-  // This goes by the device's clock, since the screen may have had no signal since yesterday.
-  var today = places.jakarta_date(Clock.now())
-
   fn save(visit: Visit) {
     await Server.visits.record(@decision.seen, visit)
     toasts.show("{@well.name}: {visit.outcome.label.lower_ascii()}.", kind: :success)
@@ -42,7 +39,6 @@ pub view VisitDialog(card: Card, on.close) {
     // allow(unchecked-edit): This adds a visit, and none of its fields starts from a saved value.
     <form key={@well.code} on.submit={await save(form)}>
       <hgroup><h2>{@well.name}</h2><p>"{@well.code} in {card.neighborhood}"</p></hgroup>
-      <Field label="Day of the visit" name="day" type="date" value={@today} required/>
       <OutcomeFields consent={@well.consent}/>
       if card.standing is :paired {
         <p class="alert warning">"This dissolves their pair, and frees the other well."</p>
@@ -59,6 +55,9 @@ pub view VisitDialog(card: Card, on.close) {
 view OutcomeFields(consent: Consent) {
   var chosen: Outcome? = none
 
+  // This goes by the device's clock, since the screen may have had no signal since yesterday.
+  var today = places.jakarta_date(Clock.now())
+
   <fieldset name="outcome" class="choices two-up">
     <legend>"What happened?"</legend>
     for outcome in Outcome.all if consent.after(outcome) is not none {
@@ -74,6 +73,7 @@ view OutcomeFields(consent: Consent) {
       </label>
     }
   </fieldset>
+  <Field label="Day of the visit" name="day" type="date" value={@today} required/>
   if @chosen is some(outcome) and consent.after(outcome) == :undecided {
     <Field label="Come back on (optional)" name="return_on" type="date"/>
   }
