@@ -14,7 +14,7 @@ pub const most_days_late = 14
 pub type DaysLate = Int where 0 <= it <= most_days_late
 
 pub fn days_before(day: time.Date, days: DaysLate) -> time.Date {
-  day.plus_days(-days) else panic("the clock is in the year 0")
+  time.date(day.start_of_day() - 24h * days)
 }
 
 pub data Neighborhood {

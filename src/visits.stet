@@ -47,7 +47,8 @@ export mutation record(user: User, edit db: State, edit tx: Tx, seen: Seen<Summa
   // Their history says what was recorded, and for which day. A partner's says why it's free, and
   // doesn't get the note.
   claim if succeeds and (old db).is_valid() {
-    db.has_new_line(old db, tx, code, :visited(visit.outcome), visit.note, days_ago)
+    DaysLate.of(days_ago) is some(late)
+      and db.has_new_line(old db, tx, code, :visited(visit.outcome), visit.note, late)
       and if (old db.wells).row(code)?.pairing is some(ended) {
         db.has_new_line(old db, tx, ended.partner, :partner_withdrew(code), "", 0)
       }
@@ -90,10 +91,18 @@ export mutation record(user: User, edit db: State, edit tx: Tx, seen: Seen<Summa
     Summary(user, entry),
     "This owner's entry has changed since you saw it. Check their history before you record this.",
   )
-  save_visit(user, edit db, edit tx, entry, visit)
+  days_late = check_day(visit.day, places.jakarta_date(tx.now))
+  save_visit(user, edit db, edit tx, entry, visit, days_late)
 }
 
-fn save_visit(user: User, edit db: State, edit tx: Tx, entry: Entry, visit: Visit) {
+fn save_visit(
+  user: User,
+  edit db: State,
+  edit tx: Tx,
+  entry: Entry,
+  visit: Visit,
+  days_late: DaysLate,
+) {
   // A withdrawal takes both wells out of their pair.
   claim if succeeds and visit.outcome is :withdrew {
     db.wells.row(entry.code) is some(own)
@@ -109,12 +118,18 @@ fn save_visit(user: User, edit db: State, edit tx: Tx, entry: Entry, visit: Visi
     code == entry.code or db.wells.row(code)?.consent == (old db.wells).row(code)?.consent
   }
 
+  // Each history that it touches gains just its own line.
+  claim if succeeds and entry.well.pairing?.partner != entry.code {
+    db.has_new_line(old db, tx, entry.code, :visited(visit.outcome), visit.note, days_late)
+      and if visit.outcome is :withdrew and entry.well.pairing is some(pair) {
+        db.has_new_line(old db, tx, pair.partner, :partner_withdrew(entry.code), "", 0)
+      }
+  }
+
   var well = copy entry.well
   consent = well.consent.after(visit.outcome) else fail calls.invalid(why_not(well.consent))
   today = places.jakarta_date(tx.now)
-  day = visit.day else today
-  days_late = DaysLate.of(time.days_between(day, today))
-    else fail calls.invalid(choose_a_day(today), field: "day")
+  day = rows.days_before(today, days_late)
   if visit.return_on is some(return_on) { check_return(return_on, consent, day, today) }
   if days_late > 0 and consent != well.consent and consent is :agreed | :undecided {
     check_no_is_older(db, user, entry, day)
@@ -122,6 +137,7 @@ fn save_visit(user: User, edit db: State, edit tx: Tx, entry: Entry, visit: Visi
 
   if consent is :withdrawn and well.pairing.take() is some(ended) {
     pairing.free(edit db, edit tx, ended.partner, :partner_withdrew(entry.code))
+    prove db.has_new_line(old db, tx, ended.partner, :partner_withdrew(entry.code), "", 0)
   }
 
   if consent != well.consent {
@@ -158,8 +174,17 @@ fn check_no_is_older(db: State, user: User, entry: Entry, day: time.Date) {
   )
 }
 
-fn choose_a_day(today: time.Date) -> Text {
-  "Choose a day from {in_words(rows.days_before(today, rows.most_days_late))} to {in_words(today)}."
+fn check_day(chosen: time.Date?, today: time.Date) -> DaysLate {
+  spec day = chosen else today
+  claim succeeds == (0 <= time.days_between(day, today) <= 14)
+  claim if succeeds {
+    result == time.days_between(day, today) and rows.days_before(today, result) == day
+  }
+
+  DaysLate.of(time.days_between(chosen else today, today)) else {
+    earliest = rows.days_before(today, rows.most_days_late)
+    fail calls.invalid("Choose a day from {in_words(earliest)} to {in_words(today)}.", field: "day")
+  }
 }
 
 fn in_words(day: time.Date) -> Text { "{time.month_names[day.month - 1]} {day.day}" }
