@@ -100,7 +100,7 @@ Nothing that a field worker or a researcher is shown or refused depends on an ad
 - Two names can still look alike, as with a Cyrillic letter, so the lead picks whom to assign to by their email address.
 
 ### The day of a visit
-- Every visit has a day, which starts at today in Jakarta. A day outside the range is refused, with the range, and the typing stays. It may be before the owner was listed.
+- Every visit has a day, which starts at today in Jakarta, by the device's clock when the form opens. A day outside the range is refused, with the range, and the typing stays. The range goes by the server's clock. The day may be before the owner was listed.
 - A visit that an older release saved counts as made on the day when it was saved.
 - A new answer dates from its visit's day, and a visit's card gives the day of the last visit.
 - Order of agreement goes by that day, and within a day by when the yes was saved. It rearranges suggestions, but never confirmed pairs.

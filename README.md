@@ -2,7 +2,7 @@
 
 A recruiting book for a study of land subsidence in Jakarta, which needs pairs of wells: one deep and one shallow, in the same neighborhood.
 
-- **Field workers** list owners and record their answers. The visits that could complete a pair come first, and willing owners who have no counterpart are marked as waiting.
+- **Field workers** list owners and record their answers, up to 14 days after a visit. The visits that could complete a pair come first, and willing owners who have no counterpart are marked as waiting.
 - **The study lead** sets how many pairs each neighborhood needs and how far apart their wells may be, confirms pairs, hands owners from one worker to another, and invites the team.
 - **Researchers** follow progress and download the pairs, by well code, with no names, addresses or positions.
 
@@ -32,6 +32,7 @@ These hold for every mutation, and are also checked as each change is saved (src
 - While an owner's answer is yes, only a lead changes their name or address, or changes or clears their position.
 - An owner is listed with no answer. Their answer and its date only change along with their count of visits and a new line in their history.
 - Only an owner who has agreed can withdraw.
+- While an owner's answer is no, a visit that's saved late can't replace it with a yes, or with thinking it over, of an earlier day.
 - No line of a history is changed, or removed while its well is in the book.
 - No well is put in a neighborhood that doesn't exist, and no neighborhood that has wells is removed.
 - Every well has an address. Each address and each line of a history is saved under its own well, and is removed with it.
@@ -48,9 +49,10 @@ The rest are proved of particular functions.
 - That dissolving a pair, or removing an entry, touches only the wells that it names is only tested.
 
 **Answers and withdrawals** (src/visits.stet)
-- After a visit is saved, the owner counts as having agreed, refused or withdrawn just if that's what was recorded. A new answer dates from when it was saved.
-- A visit adds just one line to the owner's history, with the outcome and the note that were recorded, who recorded them and when. A listing, a confirmation, a dissolution and a partner's withdrawal each save the right line too. The lines of a correction and a handover, and the words in which any line is shown, are only tested.
-- An owner who has agreed can always withdraw, if their field worker or a lead records it from an up-to-date entry, with no return visit. Neither the mutation nor the rules above can refuse it. That the page sends such a call, and that a change to the pair doesn't put an entry out of date, are only tested.
+- After a visit is saved, the owner counts as having agreed, refused or withdrawn just if that's what was recorded. A new answer dates from the day of the visit.
+- No visit is dated after the day when it's saved, or more than 14 days before it, and the check on a day accepts all the rest.
+- A visit adds just one line to the owner's history, with the outcome, the day and the note that were recorded, who saved them and when. A listing, a confirmation, a dissolution and a partner's withdrawal each save the right line too. The lines of a correction and a handover, and the words in which any line is shown, are only tested.
+- An owner who has agreed can always withdraw, if their field worker or a lead records it from an up-to-date entry, for any day in that range, with no return visit. Neither the mutation nor the rules above can refuse it. That the page sends such a call, and that a change to the pair doesn't put an entry out of date, are only tested.
 - Afterward no pair uses their well. Their partner loses only the pair, and no other well changes.
 
 **Squares and distances** (share/positions.stet)
@@ -58,7 +60,7 @@ The rest are proved of particular functions.
 
 **Waiting and suggestions** (src/survey.stet, src/matching.stet and their claims)
 - A neighborhood's counts of pairs, willing owners and undecided owners are those of its wells in the book, each counted once.
-- With no greatest distance, its willing, unpaired owners stand in a line for each depth, by the saved time of their yes. The suggested pairs match the two lines from the front, and just those who are left over are marked as waiting. So nobody waits behind someone who agreed later.
+- With no greatest distance, its willing, unpaired owners stand in a line for each depth, by the day of their yes, and within a day by when it was saved. The suggested pairs match the two lines from the front, and just those who are left over are marked as waiting. So nobody waits behind an unpaired neighbor of their kind who agreed later.
 - With one, the suggestions are checked on every call: each is within the distance, and no other choice would make more pairs. It's proved that the check only passes if that's so, and that just the willing, unpaired owners who are in no suggestion are marked as waiting. If it ever failed, the screen would show an error. That it passes, which owners are ready, and that each gets the nearest counterpart are only tested, against a model that tries every arrangement.
 - Either way, a willing owner with no free counterpart that fits is always marked, and no two who could pair are both waiting. Each suggestion is of two willing, free neighbors, one deep and one shallow, and no well is in two.
 - The check on a new pair accepts just those whose wells are willing, free, neighbors and of different depths, with no meters that disagree. The check for twins (src/twins.stet) refuses just those in which a well has one, and the check on distance just those that are over the greatest, or lack a position where there is one. That the lead's confirmation then goes through is only tested.
@@ -84,7 +86,9 @@ The proofs trust Stet's store and its sign-in. They're about calls that return, 
 - That with no greatest distance, nothing that an outsider gets depends on a position at all.
 - That repeating a correction doesn't bring an address back after a handover, a change of role or a removal.
 - That a field worker's other corrections go through, and that an older book's entries, history lines and invitations are left as they were.
-- That dates and times are Jakarta's, on the screens and in the sheet.
+- That dates and times are Jakarta's, on the screens and in the sheet, and that the screens give an answer's day, the last visit's day and the time of saving.
+- That a yes is also refused for a later no that's only in the history, as when the owner has thought it over since, and that no other late visit is refused for its order.
+- The range of a day to come back.
 - The rest of the order of visits, and which answers may follow a refusal or a withdrawal.
 - Who may manage accounts, which invitations end with a lead, to whom an owner may be assigned, which names count as the same, and that neighborhoods' names and wells' codes aren't used twice.
 - Races, screens that are out of date, lost replies, crashes, a book of 2,000 wells, a history of 40,000 visits, and each screen's time for 1,000 wells in a neighborhood with a greatest distance.
@@ -102,6 +106,6 @@ For a hosting service, run `stet release --verify --target x86_64-linux-gnu` and
 - HOST=0.0.0.0 serves other machines, and PORT is 8080 by default. HOSTS lists the names that people call it by, separated by commas, such as notes.example.com or a router's nas.lan or nas.fritz.box. The server refuses any other, apart from an address or a local name such as localhost.
 - STET_BEHIND_PROXY=https says that a proxy in front of it handles TLS. With no proxy, as on a local network, set it to `none`. Passwords and cookies then travel unencrypted, and phones refuse "Use my location".
 - DATA is the folder that it saves in, which has to be on a disk that lasts. After the first start, set DATA_THERE=1, so that it won't start empty if that disk is missing. Back it up with `out/backup --from FOLDER --to NEW_FOLDER`, and never with cp. The folder and its backups hold owners' addresses and positions unencrypted, and may still hold those of removed entries.
-- Back it up before an upgrade too. An earlier release may refuse a folder that a later one has saved in, and always does once that has a position or a greatest distance.
+- Back it up before an upgrade too. An earlier release may refuse a folder that a later one has saved in, and always does once that has a position, a greatest distance or a visit that was saved on a later day.
 - ADMIN_EMAIL and ADMIN_PASSWORD add a study lead. Use an address that's yours, since its mail can reset the password. If no lead can sign in, a new address adds another.
 - SMTP is the mail relay's HOST:PORT, and SMTP_LOGIN is user:password@HOST if it needs a login. MAIL_FROM is the sender's address, and SITE_URL is where a mail's links lead.
