@@ -65,6 +65,7 @@ pub fn Survey.new(id: Str, neighborhood: Neighborhood, take entries: List<Entry>
     deep: Pool { willing: deep.size, undecided: count_undecided(entries, :deep) },
   }
 
+  prove counts(tally, entries)
   greatest = neighborhood.greatest_distance else {
     in_order = List.filled_by(tally.matches(), i => (shallow[i], deep[i]))
     return Survey { id, neighborhood, entries, tally, matches: in_order }

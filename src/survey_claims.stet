@@ -5,6 +5,8 @@ part of survey
 pub spec fn is_free(well: Well) -> Bool { well.consent is :agreed and well.pairing is none }
 
 pub spec fn answered_before(one: Well, other: Well) -> Bool {
+  opaque
+
   one.consent_day() < other.consent_day()
     or (one.consent_day() == other.consent_day() and one.consent_since < other.consent_since)
 }
