@@ -21,72 +21,77 @@ Open http://127.0.0.1:8081 and sign in with those, as the first study lead. Add 
 `stet prove` and `stet test --scripts` check it. They and `--watch` need Node 22.15 or later, and the scripts need Python 3.9 and Chromium. slow/long_history.sh takes over a minute, so it's run by hand, after `stet build`.
 
 ## What's proved
-These hold for every mutation, and are also checked as each change is saved (src/state_rules.stet):
-- No well is in two pairs. Every pair is a deep well and a shallow one in one neighborhood, and both owners' latest answer is yes.
-- Only a lead confirms a pair or changes a neighborhood. A pair only ends by a withdrawal, or by a lead's change.
+The proofs are about the server, and go by the answers that are in the book. They trust Stet's store and its sign-in, and don't rule out a crash or a full disk. Three gaps run through all that follows:
+- **An owner's answer is the one that was saved last,** which may not be the last that they gave. REVIEWS.md has cases in which those differ, and one in which an owner is paired after saying no.
+- **A well is an entry.** One that's listed under two different addresses can be in two pairs. So can one whose entries were paired before their addresses matched, or by an older release, though the lead then sees a mark on both. A withdrawal has to be recorded on each entry.
+- **The way to the screen is only tested.** Where a count, a mark, a suggestion or a line of history is proved right, only tests show that it reaches the screen or the sheet unchanged.
+
+**Every change to the book** (src/state_rules.stet). These are also checked as each change is saved.
+- No well is in two pairs. Every pair is a deep well and a shallow one in one neighborhood, and both owners' answers are yes.
+- Only a lead confirms a pair, or adds, edits or removes a neighborhood. A pair only ends by a withdrawal, or by a lead's change.
 - No pair is confirmed with a well that has a twin, which is another entry with the same neighborhood, kind and address. Which spellings count as the same address is only tested.
-- Where there's a greatest distance, no pair is confirmed unless both wells have positions and are within it.
-- A well's square is only ever saved as that of its position.
+- Where there's a greatest distance, no pair is confirmed unless both wells have positions and their squares are within it.
+- The square that's saved for a well is that of its position.
 - No well is listed, given a new kind or new meters, or put in a new pair while its kind and its meters disagree. Shallow is up to 40 m.
 - A field worker changes only their own owners' entries and addresses, apart from freeing a partner, and can't hand one over or remove one.
 - While an owner's answer is yes, only a lead changes their name or address, or changes or clears their position.
-- An owner is listed with no answer. Their answer and its date only change along with their count of visits and a new line in their history.
-- Only an owner who has agreed can withdraw.
-- While an owner's answer is no, a visit that's saved late can't replace it with a yes, or with thinking it over, of an earlier day.
+- An owner is listed with no answer. Their answer and its date only change when a visit is counted and their history gains a line.
+- Only an owner whose answer is yes can withdraw.
+- A refusal or a withdrawal isn't undone by a visit of an earlier day. That's proved while that no is the owner's present answer, and only tested once another has been saved over it.
 - No line of a history is changed, or removed while its well is in the book.
-- No well is put in a neighborhood that doesn't exist, and no neighborhood that has wells is removed.
+- Every well is in a neighborhood of the study, and no neighborhood that has wells is removed.
 - Every well has an address. Each address and each line of a history is saved under its own well, and is removed with it.
-- Only a lead sets someone else's name.
+- Only a lead names or renames another member of the team.
 
-Those rules go by entries, so one well that's listed under two different addresses can still be in two pairs. Two pairs that were confirmed before their wells became twins, or by an older release, stay too. Both are marked, and a withdrawal has to be recorded on each entry. That nobody is given a colleague's name, and that no invitation stays open after its sender stops being a lead, are checked as each change is saved, but aren't proved.
+Two more rules are checked as each change is saved, but aren't proved: nobody is given a colleague's name, and no invitation stays open after its sender stops being a lead.
 
-The rest are proved of particular functions.
-
-**The lead's changes** (src/pairs.stet, src/assignments.stet and src/owners.stet)
+**Confirming, handing over and correcting** (src/pairs.stet, src/pairing.stet, src/twins.stet, src/assignments.stet and src/owners.stet)
 - A confirmation that's saved pairs the two wells that it names, and changes no other.
+- The checks on a new pair pass any two willing, unpaired neighbors of different kinds, unless one has a twin, has meters that disagree, or isn't known to be within the greatest distance. That the confirmation then goes through is only tested.
 - A handover that's saved gives the chosen owners to the chosen worker, and hands over nobody else.
 - A correction never hands an owner over, changes an answer, or makes or ends a pair.
-- That dissolving a pair, or removing an entry, touches only the wells that it names is only tested.
+- It's only tested that a listing or a correction saves what was typed, and that dissolving a pair or removing an entry touches no other well.
 
 **Answers and withdrawals** (src/visits.stet)
-- After a visit is saved, the owner counts as having agreed, refused or withdrawn just if that's what was recorded. A new answer dates from the day of the visit.
-- No visit is dated after the day when it's saved, or more than 14 days before it, and the check on a day accepts all the rest.
-- A visit adds just one line to the owner's history, with the outcome, the day and the note that were recorded, who saved them and when. A listing, a confirmation, a dissolution and a partner's withdrawal each save the right line too. The lines of a correction and a handover, and the words in which any line is shown, are only tested.
-- An owner who has agreed can always withdraw, if their field worker or a lead records it from an up-to-date entry, for any day in that range, with no return visit. Neither the mutation nor the rules above can refuse it. That the page sends such a call, and that a change to the pair doesn't put an entry out of date, are only tested.
-- Afterward no pair uses their well. Their partner loses only the pair, and no other well changes.
+- After a visit is saved, the owner counts as having agreed, refused or withdrawn if, and only if, that's what was recorded. A new answer dates from the day of the visit.
+- No visit is dated after the day when it's saved, or more than 14 days before it. No day within that range is refused as outside it.
+- A visit adds one line to the owner's history, with its outcome, its day, its note, who saved it and when. A listing, a confirmation, a dissolution and a partner's withdrawal each save the right line too. The lines of a correction and a handover are only tested.
+- An owner whose answer is yes can always withdraw, for any day in that range. Their field worker or a lead has to record it from an up-to-date entry, with no day to come back. That the page does so, and that a change to the pair doesn't put an entry out of date, are only tested. So is that any other outcome is accepted when it should be.
+- After a withdrawal, no pair uses that well. Its partner loses only the pair, and no other well changes.
 
 **Squares and distances** (share/positions.stet)
-- A square is its position with the digits after the third decimal dropped. A distance is the straight line between two squares, to the nearest 10 m. Reading and rounding a typed position are only tested.
+- A square is a position with the digits after the third decimal dropped. A distance is the straight line between two squares, to the nearest 10 m. Reading and rounding a typed position are only tested.
 
-**Waiting and suggestions** (src/survey.stet, src/matching.stet and their claims)
-- A neighborhood's counts of pairs, willing owners and undecided owners are those of its wells in the book, each counted once.
-- With no greatest distance, its willing, unpaired owners stand in a line for each depth, by the day of their yes, and within a day by when it was saved. The suggested pairs match the two lines from the front, and just those who are left over are marked as waiting. So nobody waits behind an unpaired neighbor of their kind who agreed later.
-- With one, the suggestions are checked on every call: each is within the distance, and no other choice would make more pairs. It's proved that the check only passes if that's so, and that just the willing, unpaired owners who are in no suggestion are marked as waiting. If it ever failed, the screen would show an error. That it passes, which owners are ready, and that each gets the nearest counterpart are only tested, against a model that tries every arrangement.
-- Either way, a willing owner with no free counterpart that fits is always marked, and no two who could pair are both waiting. Each suggestion is of two willing, free neighbors, one deep and one shallow, and no well is in two.
-- The check on a new pair accepts just those whose wells are willing, free, neighbors and of different depths, with no meters that disagree. The check for twins (src/twins.stet) refuses just those in which a well has one, and the check on distance just those that are over the greatest, or lack a position where there is one. That the lead's confirmation then goes through is only tested.
+**Waiting and suggestions** (src/survey.stet, src/matching.stet and their claims). Here and under Visits, a well counts even if a twin or its meters would stop the lead from confirming it.
+- A neighborhood's counts of pairs, of willing owners who are unpaired, and of undecided owners are those of its wells in the book, each counted once.
+- Each suggestion is of two willing, unpaired neighbors, one deep and one shallow, and no well is in two.
+- A willing, unpaired owner with no counterpart is always marked as waiting, and no two who could pair are both waiting.
+- With no greatest distance, owners of each kind stand in line by the day of their yes, and within a day by when it was saved. The two lines are matched from the front, and those who are left over are the ones who wait. So nobody waits behind an unpaired neighbor of their kind whose yes has a later day.
+- With a greatest distance, those who wait are the willing, unpaired owners who are in no suggestion. The suggestions are checked on every call: each is within the distance, and no other choice would make more pairs. The check is proved right, and if it failed, the screen would show an error. That it passes, that earlier yeses go first, and that each gets the nearest counterpart are only tested, against a model that tries every arrangement.
+- That the list of waiting owners is complete, and that an owner is offered the right counterparts, are only tested.
 
-The list of all owners, and a neighborhood's cards, leave no well out. The list of neighborhoods leaves none out, and the lists of the study's pairs and of a neighborhood's have every confirmed pair, whatever the target. That the list of waiting owners is complete, that an owner is offered just the counterparts that fit, and that the screens and the sheet show all that they're sent, are only tested.
+**Lists**
+- No well is left out of the list of owners, or of its neighborhood's. No neighborhood is left out of Progress.
+- No confirmed pair is left out of the study's list of pairs, or of its neighborhood's, whatever the target. That those lists have no others is only tested.
 
 **Visits** (src/rounds.stet)
-- A round has everyone who has yet to answer and is that user's to visit, and nobody else.
-- A visit counts as completing a pair just when a yes would add a needed one, by the wells in the book, and all such visits come first. With a greatest distance, that covers every way of rearranging the pairs, and an undecided owner with no position counts as near every well that has one.
-- The sort puts spares last, and within each group, return visits that are due first and later ones last. Which visits it's told are spares, and the date that it's given, are only tested.
+- A user's list of visits has everyone who has yet to answer and is theirs to visit, and nobody else. Each has that owner's own address and position.
+- A visit counts as completing a pair exactly when a yes would add a needed one, and all such visits come first. With a greatest distance, that covers every way of rearranging the suggestions, and an undecided owner with no position counts as near every well that has one.
+- Spares come last. Within each group, return visits that are due come first, and later ones last. Only the sorting is proved here, and working out which visits are spares, and which are due, is only tested.
 
 **Secrets** (src/access.stet and src/privacy.stet)
-- A saved address, position or history can only be opened in two places, one for queries and mutations and one for the store's rules. Each opens it only for a lead or the assigned field worker. So a field worker's save, and the checks on it, open no address that they may not see, and have no more of such a position than its square. Nobody else's correction is accepted.
-- For anyone else, changing an owner's address, phone or directions, moving their position within its square, or adding or changing a line of their history, makes no difference to any reply or refusal from the twelve queries that src/privacy.stet lists. A round isn't among those, and nor is a mutation. This says nothing of timing, or of a copy that a mutation might save elsewhere.
-- The queries for twins give none to anyone but a lead. That they give a lead the right ones is only tested.
-- A pair has a distance, or is marked as too far apart, only for a lead. "Needs a position" is only given to a lead or the assigned field worker. That those marks appear when they should is only tested.
-- The summary of a well that a researcher gets doesn't depend on its owner's name.
-
-The proofs trust Stet's store and its sign-in. They're about calls that return, so they don't rule out a panic or a full disk.
+- A saved address, position or history is only ever opened for a lead or the assigned field worker, even by the checks on a save. Nobody else's correction is accepted.
+- Nothing that anyone else gets from the twelve queries in src/privacy.stet depends on an owner's address, phone, directions or history, or on where they are within their square. That leaves out the list of visits, the reply to a save, how long a reply takes, and any copy that a save might make elsewhere.
+- **No proof keeps a well's square secret.** That it isn't sent to others is only tested. It's proved that a pair's distance and "Too far apart" are only worked out for a lead, and "Needs a position" only for a lead or the assigned field worker.
+- The lists of twins are empty for anyone but a lead. That a lead gets the right twins, and the marks above when they're due, is only tested.
+- Researchers see no owners' names. That's proved of the summary of a well that the screens use, and only tested of the rest of each reply.
 
 ## What's only tested
 - That no other route gives away an address, a position beyond its square, a note or a twin, and that none gives a researcher an owner's name. Tests change each secret and compare what outsiders get from every route.
 - That with no greatest distance, nothing that an outsider gets depends on a position at all.
 - That repeating a correction doesn't bring an address back after a handover, a change of role or a removal.
 - That a field worker's other corrections go through, and that an older book's entries, history lines and invitations are left as they were.
-- That dates and times are Jakarta's, on the screens and in the sheet, and that the screens give an answer's day, the last visit's day and the time of saving.
+- That dates and times are Jakarta's, on the screens and in the sheet, that the screens give an answer's day and the last visit's day, and that a history shows every line in order, with when it was saved and by whom.
 - That a yes is also refused for a later no that's only in the history, as when the owner has thought it over since, and that no other late visit is refused for its order.
 - The range of a day to come back.
 - The rest of the order of visits, and which answers may follow a refusal or a withdrawal.
