@@ -30,3 +30,35 @@ Each was seen, and could hurt someone. Most follow from a rule or a gap that NOT
 5. **Should every paper visit get a line in the history?** Once a yes of February 28 is saved, "Nobody home" or a refusal of February 24 can't be. Nor can a yes from before a saved no.
 6. **Is it enough to catch only addresses that are written alike?** One hotel was listed at "Jl. Pluit Raya 12" and at "Jalan Pluit Raya 12". Both entries were paired with no warning, and one pair stayed after the other entry withdrew.
 7. **May a field worker find where a colleague's owner lives, to about 110 m?** With a greatest distance of 500 m, Sari moved an undecided owner of her own over 196 squares, and watched when that visit "could complete a pair". The middle of those squares was exactly that of Budi's owner.
+
+## January 8, 2027, a second review, of 972817d
+Two more bugs were found, both on the page. Neither saves a bad pair or gives away an address. The code hasn't changed since the review above, so its two bugs stand, and its second has now been seen in Chromium too.
+
+### What was tried
+- **The built page, in Chromium:** reloads and Back, two tabs, a double click, a slow connection, a phone's location, another time zone, half-typed dates, two people correcting one entry, and a second person signing in on the same device. Also the sheet with odd names, codes past W-999, and long text on a phone, where a neighborhood's name of 60 characters makes Visits too wide.
+- **In scenes:** a handover, a demotion or a disabled account under an open screen, a handover while a listing's reply is lost, odd names in the Team screen's links, and midnight on an open list of visits.
+- **Accounts and mail:** invitations that were repeated, disabled or sent to a member, 40 races of two leads demoting each other, and a relay that defers or refuses mail, with a restart. One lead was always left, and the deferred mail came five minutes later.
+- **Old books:** each of the three opened in the built server, took a new answer from every owner, and opened again.
+- **Size:** handing over 5,000 owners took 0.1 s. With a greatest distance and the willing owners along one street, Progress took 0.4 s for 1,000 of them, and 3.4 s for 2,000.
+- **Not tried:** the Dockerfile and out/backup, since this toolchain lacks the tool that writes them.
+
+### Bugs
+**1. An owner who has refused is listed again with no warning, if the name differs by a full stop or has two letters.**
+- **Input:** Budi lists "PT. Mina Samudra", "H. Mansur" and "Oe" in Pluit, and records a refusal for each. Sari then lists "PT Mina Samudra", "H Mansur" and "Oe" there, at the same addresses.
+- **Right answer:** her form shows each earlier entry as "Refused", as it does for "pt. mina samudra". NOTES.md says that whoever lists an owner is warned of similar names in that neighborhood, with the same name first. That's the only warning that a field worker gets, since only a lead is told of twins.
+- **What it did:** no warning came at any letter of any of the three names. All three were saved and joined Sari's visits, so she's sent to owners who have said no.
+
+**2. After a message has been dismissed on an owner's form, a reload empties the form.**
+- **Input:** save a visit, and press "List an owner". "Hotel: nobody home." is still showing, and on a phone it covers the bar at the bottom, so press its ×. Choose Pluit and Shallow, type a name, an address, a phone number and directions, and reload.
+- **Right answer:** the fields are as they were. README.md says that an owner's form keeps its typing through a reload, and it does if the message is left to go by itself, or is dismissed on the screen before.
+- **What it did:** every field is blank, and a notice quotes the text, so it has to be entered again. The form for a correction goes back to its saved values. It's the same loss as in the second bug above, but "Use my location" is never pressed.
+
+### For the owner to decide
+Each was seen, and could hurt someone.
+1. **Should removing a twin erase its no?** Ani agrees on one entry, and refuses eight days later on its twin. The lead's confirmation is refused with "Remove the extra entry", which doesn't mention the refusal. Once the lead has done so, Ani can be paired, and nothing in the book shows that she said no. NOTES.md allows this.
+2. **Should a well that's listed twice count twice?** Ancol needs 2 pairs. Two shallow owners agree, and so does one deep owner, on two twin entries. Nobody is then marked as waiting, and the visit to another deep owner is a spare, though only that yes could make the second pair. NOTES.md allows this too.
+3. **Should twins be looked for across neighborhoods?** One hotel was listed in Kapuk and in Kapuk Muara, with the same name, kind, address and position. The lead was told of no twin, and confirmed it in two pairs.
+4. **Should "Use my location" take a rough location?** The phone said that it was only accurate to 3,000 m, and the form filled in the position with no warning. Two owners who were listed in that way were confirmed as 0 m apart, where the greatest distance was 500 m.
+5. **Should a history keep the name under which each line was saved?** It shows people's present names, which they choose themselves. Once the first lead had given a real name, Sari renamed herself "Study lead", and her earlier "Agreed" was shown as saved by "Study lead". After she and Budi had swapped names, it was shown as Budi's.
+6. **May a field worker change the name and address of an owner who has refused?** Sari changed both on Joko's entry. The refusal passed to the new name, and nothing in the book shows that Joko was asked. Only a lead may remove such an entry.
+7. **Should a day to come back show its year?** On January 9, 2027, a card said "Come back Jan 5" for January 5, 2028. That reads as overdue, but the visit stays last in its group for a year.
