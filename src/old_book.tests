@@ -22,6 +22,19 @@
 //   W-005  Wati    shallow  agreed on February 27, after Joko
 //   W-006  Pabrik  deep     not home on February 27, to come back on March 9
 //   W-007  Dewi    shallow  refused on February 25, and was thinking it over on February 27
+//
+// book_before_second_noes/ is from the last release that refused a second no, and in which the last
+// visit was the one that was saved last. Sari listed all of these in Pluit, and saved their visits,
+// on March 1.
+//
+//   W-001  Ani     shallow  agreed on February 20, and paired with W-002
+//   W-002  Hotel   deep     agreed on February 21
+//   W-003  Joko    shallow  agreed on February 26
+//   W-004  Mall    deep     agreed on February 27
+//   W-005  Wati    shallow  refused on February 22
+//   W-006  Dewi    shallow  agreed on February 19, and withdrew on February 23
+//   W-007  Pabrik  deep     not home on February 28, and then saved as thinking it over on
+//                           February 24, to come back on March 9
 import test_tabs { css }
 import server/scenarios
 import ../share/terms { Outcome }
@@ -43,6 +56,7 @@ with scenarios
 const old_files: [(Str, [u8])] = embed "old_book/"
 const files_before_positions: [(Str, [u8])] = embed "book_before_positions/"
 const files_before_days: [(Str, [u8])] = embed "book_before_days/"
+const files_before_second_noes: [(Str, [u8])] = embed "book_before_second_noes/"
 const tonos_code = "18873c0285a2293b5dd98c304cba706n"
 
 fn play_old_book(scene: fn(Study)) { play_book(old_files, scene) }
@@ -177,5 +191,28 @@ test "an old refusal isn't undone by a new yes of the day before" {
     expect answer_on(study.sari, "W-007", :agreed, "02-24") fails e
       and e.message.contains("said no on February 25")
     answer_on(study.sari, "W-007", :agreed, "02-25")
+  })
+}
+
+test "a book from before second noes has the same answers, histories, pairs and days to come back"
+    with test_tabs {
+  play_book(files_before_second_noes, study => {
+    Study { lead, pluit, .. } = study
+    wells = lead.send(Server.owners.list()).map(card => copy card.well).sorted_by(it => it.code[..])
+    expect wells.map(it => Text("{it.name} {it.consent.name} {it.since}")) == [
+      "Ani agreed 2027-02-20", "Hotel agreed 2027-02-21", "Joko agreed 2027-02-26",
+      "Mall agreed 2027-02-27", "Wati refused 2027-02-22", "Dewi withdrawn 2027-02-23",
+      "Pabrik undecided 2027-03-01",
+    ]
+    expect pairs_of(lead) == ["Ani + Hotel"] and suggestions_in(lead, pluit) == ["Joko + Mall"]
+
+    tab = lead.open_tab("/visits")
+    expect tab.texts(css(".stop .badge")) == ["Come back Mar 9"]
+    tab.click("Pabrik")
+    expect tab.texts(css(".history strong"))
+      == ["Thinking it over, on Feb 24", "Nobody home, on Feb 28", "Listed"]
+    tab.visit("/owners/W-006")
+    expect tab.texts(css(".history strong"))
+      == ["Withdrew, on Feb 23", "Agreed, on Feb 19", "Listed"]
   })
 }
