@@ -39,6 +39,7 @@ import test_tabs { css }
 import server/scenarios
 import ../share/terms { Outcome }
 import ./account { signed_in }
+import ./cards { Summary }
 import ./invitations { accepts }
 import ./main { play_on }
 import ./owners { Details }
@@ -214,5 +215,16 @@ test "a book from before second noes has the same answers, histories, pairs and 
     tab.visit("/owners/W-006")
     expect tab.texts(css(".history strong"))
       == ["Withdrew, on Feb 23", "Agreed, on Feb 19", "Listed"]
+  })
+}
+
+test "an owner who said no in an old book can say so again" {
+  play_book(files_before_second_noes, study => {
+    code = each("W-005", "W-006")
+    was = card_of(study.sari, code).well
+    answer_on(study.sari, code, :refused, "02-28")
+    expect card_of(study.sari, code).well == Summary { ..was, visit_count: was.visit_count + 1 }
+    expect answer_on(study.sari, code, :agreed, "02-24") fails e
+      and e.message.contains("said no on February 28")
   })
 }

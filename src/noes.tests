@@ -1,0 +1,59 @@
+// An owner who has said no can say so again. Scenes start on March 1.
+import test_tabs { css }
+import server/scenarios
+import ../share/terms { Outcome }
+import ./main { play }
+import ./scenes {
+  Study, answer, answer_on, card_of, day_of, history_of, list_owner, recruit, recruit_on,
+  start_study, suggestions_in, waiting_names,
+}
+
+with scenarios
+
+test "an owner who refuses twice isn't paired on a yes from between the two" with test_tabs {
+  play(() => {
+    Study { lead, sari, pluit, .. } = start_study()
+    _ = recruit(sari, "X", pluit, :deep)
+    a = list_owner(sari, "A", pluit, :shallow)
+    answer_on(sari, a, :refused, "02-18")
+
+    tab = lead.open_tab("/owners/{a}")
+    tab.click("Record visit: A")
+    expect tab.texts(css(".choices label")) == ["Agreed", "Thinking it over", "Refused"]
+    tab.click("Refused")
+    tab.type("Day of the visit", "2027-02-28")
+    tab.click("Save")
+    expect tab.texts(css(".history strong"))
+      == ["Refused, on Feb 28", "Refused, on Feb 18", "Listed"]
+    well = card_of(sari, a).well
+    expect (well.consent, well.since, well.visit_count) == (:refused, day_of("02-18"), 2)
+
+    for outcome in [Outcome.agreed, :thinking] {
+      expect answer_on(sari, a, outcome, "02-24") fails e and e.message.contains("February 28")
+    }
+
+    expect history_of(sari, a) == ["Refused", "Refused", "Listed"] and waiting_names(lead) == ["X"]
+    answer_on(sari, a, :agreed, "02-28")
+    expect suggestions_in(lead, pluit) == ["A + X"]
+  })
+}
+
+test "an owner who has withdrawn can refuse on any day, and stays withdrawn" with test_tabs {
+  play(() => {
+    Study { sari, budi, pluit, .. } = start_study()
+    a = recruit_on(sari, "A", pluit, :shallow, "02-17")
+    answer_on(sari, a, :withdrew, "02-18")
+    for day in ["02-28", "02-20"] { answer_on(sari, a, :refused, day) }
+    well = card_of(sari, a).well
+    expect (well.consent, well.since) == (:withdrawn, day_of("02-18"))
+    expect answer_on(sari, a, :agreed, "02-24") fails e and e.message.contains("February 28")
+    for outcome in [Outcome.withdrew, :not_home] {
+      expect answer(sari, a, outcome) fails e and e.message.contains("already said no")
+    }
+
+    expect answer(budi, a, :refused) fails e and e.kind is :forbidden
+    tab = sari.open_tab("/owners/{a}")
+    tab.click("Record visit: A")
+    expect tab.texts(css(".choices label")) == ["Agreed", "Thinking it over", "Refused"]
+  })
+}
