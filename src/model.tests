@@ -141,9 +141,9 @@ fn take_step(study: Study, edit wells: List<ModelWell>, edit places: List<Place>
       wells[i].days_of_noes.push(-days_ago)
       unpair(edit wells, i)
     }
-    :say_no(i, days_ago) if wells[i].consent is :undecided => {
+    :say_no(i, days_ago) => {
       expect is_recorded(sari, i, :refused, days_ago)
-      wells[i].consent = :refused
+      if wells[i].consent is :undecided { wells[i].consent = :refused }
       wells[i].days_of_noes.push(-days_ago)
     }
     :confirm(one, other) => {

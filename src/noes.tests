@@ -1,12 +1,14 @@
 // An owner who has said no can say so again. Scenes start on March 1.
 import test_tabs { css }
+import time
 import server/scenarios
 import ../share/terms { Outcome }
 import ./main { play }
 import ./scenes {
   Study, answer, answer_on, card_of, day_of, history_of, list_owner, recruit, recruit_on,
-  start_study, suggestions_in, waiting_names,
+  start_study, suggestions_in, visiting, waiting_names,
 }
+import ./visits { Visit }
 
 with scenarios
 
@@ -55,5 +57,40 @@ test "an owner who has withdrawn can refuse on any day, and stays withdrawn" wit
     tab = sari.open_tab("/owners/{a}")
     tab.click("Record visit: A")
     expect tab.texts(css(".choices label")) == ["Agreed", "Thinking it over", "Refused"]
+  })
+}
+
+type Word = yes | maybe | no
+type DaysAgo = Int where 0 <= it <= 14
+
+// This goes by what the owner said, and never asks the program which answers may follow which.
+test "in any order of saving, every no is taken, and no earlier word undoes it" (
+  words: [(Word, DaysAgo); 24],
+) {
+  set_time_limit(2m)
+  play(() => {
+    Study { sari, pluit, .. } = start_study()
+    code = list_owner(sari, "A", pluit, :shallow)
+    var noes = List<time.Date>()
+    for (word, days_ago) in words {
+      day = day_of("03-01").plus_days(-days_ago) else panic("it's in 2027")
+      was = card_of(sari, code).well
+      outcome: Outcome = match word {
+        :yes => :agreed
+        :maybe => :thinking
+        :no => if was.consent is :agreed { :withdrew } else { :refused }
+      }
+
+      is_saved = sari.post_call(visiting(sari, code, Visit { outcome, day })).status() == 200
+      now = card_of(sari, code).well
+      if word is :no {
+        expect is_saved and now.consent is :refused | :withdrawn
+        noes.push(day)
+      } else if noes.any(no => no > day) {
+        expect (now.consent, now.since) == (was.consent, was.since)
+      }
+
+      if now.consent is :agreed { expect noes.all(no => no <= now.since) }
+    }
   })
 }

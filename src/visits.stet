@@ -54,10 +54,9 @@ export mutation record(user: User, edit db: State, edit tx: Tx, seen: Seen<Summa
       }
   }
 
-  // An owner who has agreed can always withdraw, in a pair or not, whatever else is in the book.
+  // An owner's no can always be recorded, in a pair or not, whatever else is in the book.
   claim if (old db.wells).row(code) is some(well)
-      and well.consent is :agreed
-      and visit.outcome is :withdrew
+      and visit.outcome == (if well.consent is :agreed { Outcome.withdrew } else { :refused })
       and 0 <= days_ago <= 14
       and visit.return_on is none
       and access.is_entrusted(old db, user, code)
