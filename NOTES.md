@@ -3,7 +3,6 @@
 ## Open questions
 Each says what the app does until the owner decides otherwise.
 
-- **What should happen to a yes from before the owner's refusal or withdrawal, if it's saved after that?** It's refused, though the ticket allows any of the last 14 days. Saving it would let a well be paired whose owner has since said no. So that visit gets no line in the history.
 - **If an owner's visits are saved out of order, which is the last?** The one that was saved last. So a visit of February 24 that's saved after one of February 28 takes its place on the card, and replaces its day to come back.
 
 ## Rules that always hold
@@ -53,7 +52,7 @@ Nothing that a field worker or a researcher is shown or refused depends on an ad
 - An owner is listed with no answer. Their answer, and its date, only change at a visit that's in their history.
 - Only an owner who has agreed can withdraw, and they always can.
 - A visit's line in the history says what was recorded, when it was really saved, and by whom.
-- A refusal or a withdrawal is never undone by a visit of an earlier day.
+- An owner's no can always be recorded, and no visit of an earlier day undoes it.
 - Nobody rewrites an owner's history.
 - Every well is in a neighborhood of the study, and has an address.
 
@@ -105,8 +104,9 @@ Nothing that a field worker or a researcher is shown or refused depends on an ad
 - A new answer dates from its visit's day, and a visit's card gives the day of the last visit.
 - Order of agreement goes by that day, and within a day by when the yes was saved. It rearranges suggestions, but never confirmed pairs.
 - A history's lines are in the order of saving. A visit that was saved on a later day adds its own, as in "Agreed, on Feb 26".
-- A yes is refused if the owner refused or withdrew on a later day, even if they've thought it over since. So is thinking it over, while their answer is still no. On the same day, the one that's saved later counts.
+- A yes is refused if the owner refused or withdrew on a later day, even if they've thought it over since. So is thinking it over, while their answer is still no. Such a visit gets no line in the history. On the same day, the one that's saved later counts.
 - A refusal or a withdrawal may be of any day in the range, even one before the yes that it ends.
+- An owner who has refused or withdrawn may refuse again, on any day in the range. That adds its line and is counted, and blocks earlier visits as any no does, but their answer and its date stay.
 
 ### Positions and distances
 - A position is optional. It's typed as "-6.1175, 106.7906", or filled in by "Use my location". If the phone won't say, or is outside the range below, the form says so and keeps its typing.

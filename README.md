@@ -22,7 +22,7 @@ Open http://127.0.0.1:8081 and sign in with those, as the first study lead. Add 
 
 ## What's proved
 The proofs are about the server, and go by the answers that are in the book. They trust Stet's store and its sign-in, and don't rule out a crash or a full disk. Three gaps run through all that follows:
-- **An owner's answer is the one that was saved last,** which may not be the last that they gave. REVIEWS.md has cases in which those differ, and one in which an owner is paired after saying no.
+- **An owner's answer goes by the visits that are saved,** and may not be the last that they gave. A no stands though a yes of a later day was saved before it, and a yes stands though a later visit found them thinking it over. Within a day, the visit that's saved last counts.
 - **A well is an entry.** One that's listed under two different addresses can be in two pairs. So can one whose entries were paired before their addresses matched, or by an older release, though the lead then sees a mark on both. A withdrawal has to be recorded on each entry.
 - **The way to the screen is only tested.** Where a count, a mark, a suggestion or a line of history is proved right, only tests show that it reaches the screen or the sheet unchanged.
 
@@ -37,7 +37,7 @@ The proofs are about the server, and go by the answers that are in the book. The
 - While an owner's answer is yes, only a lead changes their name or address, or changes or clears their position.
 - An owner is listed with no answer. Their answer and its date only change when a visit is counted and their history gains a line.
 - Only an owner whose answer is yes can withdraw.
-- A refusal or a withdrawal isn't undone by a visit of an earlier day. That's proved while that no is the owner's present answer, and only tested once another has been saved over it.
+- A refusal or a withdrawal isn't undone by a visit of an earlier day. That's proved of the no from which the owner's present answer dates. It's only tested of a no that they repeated, and of one that another answer has been saved over.
 - No line of a history is changed, or removed while its well is in the book.
 - Every well is in a neighborhood of the study, and no neighborhood that has wells is removed.
 - Every well has an address. Each address and each line of a history is saved under its own well, and is removed with it.
@@ -53,10 +53,10 @@ Two more rules are checked as each change is saved, but aren't proved: nobody is
 - It's only tested that a listing or a correction saves what was typed, and that dissolving a pair or removing an entry touches no other well.
 
 **Answers and withdrawals** (src/visits.stet)
-- After a visit is saved, the owner counts as having agreed, refused or withdrawn if, and only if, that's what was recorded. A new answer dates from the day of the visit.
+- After a visit is saved, the owner counts as having agreed, refused or withdrawn if, and only if, that's what was recorded, except that one who refuses after withdrawing stays withdrawn. A new answer dates from the day of the visit, and a repeated one keeps its date.
 - No visit is dated after the day when it's saved, or more than 14 days before it. No day within that range is refused as outside it.
 - A visit adds one line to the owner's history, with its outcome, its day, its note, who saved it and when. A listing, a confirmation, a dissolution and a partner's withdrawal each save the right line too. The lines of a correction and a handover are only tested.
-- An owner whose answer is yes can always withdraw, for any day in that range. Their field worker or a lead has to record it from an up-to-date entry, with no day to come back. That the page does so, and that a change to the pair doesn't put an entry out of date, are only tested. So is that any other outcome is accepted when it should be.
+- An owner's no can always be recorded, for any day in that range: as a withdrawal if their answer is yes, and otherwise as a refusal. Their field worker or a lead has to record it from an up-to-date entry, with no day to come back. That the page does so, and that a change to the pair doesn't put an entry out of date, are only tested. So is that any other outcome is accepted when it should be.
 - After a withdrawal, no pair uses that well. Its partner loses only the pair, and no other well changes.
 
 **Squares and distances** (share/positions.stet)
@@ -92,7 +92,7 @@ Two more rules are checked as each change is saved, but aren't proved: nobody is
 - That repeating a correction doesn't bring an address back after a handover, a change of role or a removal.
 - That a field worker's other corrections go through, and that an older book's entries, history lines and invitations are left as they were.
 - That dates and times are Jakarta's, on the screens and in the sheet, that the screens give an answer's day and the last visit's day, and that a history shows every line in order, with when it was saved and by whom.
-- That a yes is also refused for a later no that's only in the history, as when the owner has thought it over since, and that no other late visit is refused for its order.
+- That a yes is also refused for a later no that's only in the history, as when the owner said it a second time or has thought it over since, and that no other late visit is refused for its order.
 - The range of a day to come back.
 - The rest of the order of visits, and which answers may follow a refusal or a withdrawal.
 - Who may manage accounts, which invitations end with a lead, to whom an owner may be assigned, which names count as the same, and that neighborhoods' names and wells' codes aren't used twice.

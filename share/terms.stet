@@ -18,7 +18,7 @@ pub fn depth_boundary() -> Text {
 
 pub fn Depth.allows(self, meters: Int) -> Bool { (self is :shallow) == (meters <= deepest_shallow) }
 
-// An owner's latest answer. They're undecided until they give one.
+// An owner's answer. They're undecided until they give one.
 pub type Consent = undecided | agreed | refused | withdrawn
 
 // Where an owner stands, as the screens show it. The first three have all agreed.
@@ -41,14 +41,15 @@ pub table Outcome | label: Str {
   withdrew        | "Withdrew"
 }
 
-// Gives none for an outcome that makes no sense after that answer.
+// Gives none for an outcome that makes no sense after that answer. A second no leaves the first.
 pub table Consent.after(self, outcome: Outcome) -> Consent? {
   :agreed    | :withdrew => :withdrawn
   :agreed    | _         => none
   _          | :agreed   => :agreed
   _          | :thinking => :undecided
   :undecided | :not_home => :undecided
-  :undecided | :refused  => :refused
+  :withdrawn | :refused  => :withdrawn
+  _          | :refused  => :refused
   _          | _         => none
 }
 

@@ -276,7 +276,7 @@ test "a yes from before a withdrawal doesn't put its well back in line" with tes
     (a, x) = (recruit_on(sari, "A", pluit, :shallow, "02-20"), recruit(sari, "X", pluit, :deep))
     answer_on(sari, a, :withdrew, "02-27")
     tab = sari.open_tab("/owners/{a}")
-    tab.click("Record change of mind: A")
+    tab.click("Record visit: A")
     tab.type("Day of the visit", "2027-02-26")
     tab.click(each("Agreed", "Thinking it over"))
     tab.type("Note (optional)", "From my notebook")

@@ -28,14 +28,16 @@ export mutation record(user: User, edit db: State, edit tx: Tx, seen: Seen<Summa
   // No visit is dated after the day when it's saved, or more than 14 days before it.
   claim if succeeds { 0 <= days_ago <= 14 }
 
-  // What's saved is what the owner said. If that's new, it dates from the visit's day, and within
-  // that day from now.
+  // What's saved is what the owner said, though one who refuses after withdrawing stays withdrawn.
+  // If it's new, it dates from the visit's day, and within that day from now.
   claim if succeeds {
     db.wells.row(code) is some(saved)
       and (old db.wells).row(code) is some(was)
       and (saved.consent is :agreed) == (visit.outcome is :agreed)
-      and (saved.consent is :refused) == (visit.outcome is :refused)
-      and (saved.consent is :withdrawn) == (visit.outcome is :withdrew)
+      and (saved.consent is :refused)
+        == (visit.outcome is :refused and was.consent is not :withdrawn)
+      and (saved.consent is :withdrawn)
+        == (visit.outcome is :withdrew or (visit.outcome is :refused and was.consent is :withdrawn))
       and (saved.consent_day(), saved.consent_since)
         == if saved.consent == was.consent {
           (was.consent_day(), was.consent_since)
@@ -154,11 +156,11 @@ fn save_visit(
 table why_not(consent: Consent) -> Str {
   :undecided             => "This owner hasn't agreed, so they can't withdraw. Record a refusal instead."
   :agreed                => "This owner has already agreed. If they've changed their mind, record a withdrawal."
-  :refused or :withdrawn => "This owner has already said no, so only a change of mind can be recorded."
+  :refused or :withdrawn => "This owner has already said no, so only a change of mind or another refusal can be recorded."
 }
 
 // An owner who has said no mustn't be paired, or visited again, for what they said before that. The
-// history has to be read too, since they may have been thinking it over since.
+// history has to be read too, since they may have said no again, or been thinking it over since.
 fn check_no_is_older(db: State, user: User, entry: Entry, day: time.Date) {
   Entry { code, well } = entry
   said_no_on = if well.consent is :refused | :withdrawn and well.consent_day() > day {

@@ -9,14 +9,8 @@ import ../../src/cards { Card, Summary }
 import ../../src/visits { Visit }
 import ./layout { Field }
 
-table button_label(consent: Consent) -> Str {
-  :undecided             => "Record visit"
-  :agreed                => "Record withdrawal"
-  :refused or :withdrawn => "Record change of mind"
-}
-
 pub view RecordButton(well: Summary, is_primary: Bool, ...button) {
-  live label = button_label(well.consent)
+  live label = if well.consent is :agreed { "Record withdrawal" } else { "Record visit" }
 
   <button class.primary={is_primary} aria-label="{@label}: {well.name}" ...>
     <Icon name={icons.notebook_pen}/>{@label}
