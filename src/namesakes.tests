@@ -37,3 +37,41 @@ test "an owner who has refused is shown, though their name is short or is spaced
     for (typed, _) in cases { expect shown_for(tab, typed).is_empty() }
   })
 }
+
+table Gap    | text: Str {
+  nothing    | ""
+  space      | " "
+  full_stop  | "."
+  comma      | ", "
+  hard_space | "\u{a0}"
+  unseen     | "\u{200e}"
+}
+
+type Length = Int where 1 <= it <= 5
+type Spelling { gaps: [Gap; 6], has_capitals: Bool }
+
+fn Spelling.of(self, letters: Str) -> Text {
+  var name = Text(@gaps[0].text)
+  for i, byte in letters.bytes { name.add("{Char(byte)}{@gaps[i + 1].text}") }
+  if @has_capitals { name.upper_ascii() } else { name }
+}
+
+test "every entry of the same name is shown at once, however it's written and however short" (
+  length: Length,
+  listed: [Spelling; 6],
+  typed: Spelling,
+) {
+  set_time_limit(5m)
+  play(() => {
+    Study { sari, budi, pluit, .. } = start_study()
+    letters = "oetan".first_bytes(length)
+    answer(budi, list_owner(budi, "Pak J{letters}", pluit, :shallow), :refused)
+    codes = listed.map(it => list_owner(budi, it.of(letters), pluit, :shallow))
+    tab = sari.open_tab("/owners/new?neighborhood={pluit}")
+    tab.type("Owner's name", typed.of(letters))
+    expect tab.texts(css(".namesakes small")) == codes.map(code => Text("{code} · Budi"))
+
+    // The longer name is only similar, and that takes three letters.
+    expect tab.is_visible("Show all 7") == (length >= 3)
+  })
+}
