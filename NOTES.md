@@ -55,6 +55,7 @@ Nothing that a field worker or a researcher is shown or refused depends on an ad
 - An owner's no can always be recorded, and no visit of an earlier day undoes it.
 - Nobody rewrites an owner's history.
 - Every well is in a neighborhood of the study, and has an address.
+- Whoever lists an owner is shown every entry of the same name in that neighborhood.
 
 ### Visits
 - Visits that could complete a pair come before all others. A visit could complete a pair if a yes would give the neighborhood one more of the pairs that it needs, beyond those that its willing owners already make, even by rearranging the suggestions. For this alone, an undecided owner with no position counts as near every well that has one.
@@ -71,7 +72,8 @@ Nothing that a field worker or a researcher is shown or refused depends on an ad
 - The screens are in English.
 - A neighborhood needs from 0 to 99 pairs. No two have the same name, and one can only be removed while it has no wells.
 - An owner is assigned to whoever lists them. Each well gets a code, such as W-014, which is never used again.
-- Whoever lists an owner is warned of similar names in that neighborhood, but isn't stopped. The same name is shown first, and otherwise those who have said no.
+- Whoever lists an owner is warned of similar names in that neighborhood, but isn't stopped. The same name is shown first, however short it is, and otherwise those who have said no. Once three letters are typed, a name that has them in it, or is in them, is similar. Only similar names wait behind "Show all".
+- For that warning, names are compared as addresses are, and without their accents. That goes for their parts too, so "Nurhayati" shows "Ibu Nur Hayati".
 - Addresses are compared as names are (below), and full stops and commas make no difference either.
 - A lead sees "May be listed twice", with the twins' codes, on the owner's screen and beside that well in any suggested or confirmed pair. A refused confirmation names them too. The lead removes the extra entry, or makes the addresses differ.
 - Removing a twin that said no needs no new yes from the other entry. The refusal or withdrawal goes with the removed entry, and the one that said yes can then be paired.

@@ -6,6 +6,8 @@ A recruiting book for a study of land subsidence in Jakarta, which needs pairs o
 - **The study lead** sets how many pairs each neighborhood needs and how far apart their wells may be, confirms pairs, hands owners from one worker to another, and invites the team.
 - **Researchers** follow progress and download the pairs, by well code, with no names, addresses or positions.
 
+Whoever lists an owner is shown the entries in that neighborhood that have the same name or a similar one. Capitals, spaces, full stops and commas make no difference, but **another spelling isn't caught,** such as "Haji" for "H.".
+
 If two entries have the same neighborhood, kind and address, the lead is told that the well may be listed twice, and can't pair either until that's settled. Capitals, spaces, full stops and commas make no difference, but **an address that's written another way isn't caught,** such as "Jalan" for "Jl.", or with its RT/RW added.
 
 An entry may have a position, which is as private as its address. Distances go by squares of about 110 m, and only leads see them. Where a neighborhood has a greatest distance, everyone can see which wells fit, so **a field worker could find the square of a colleague's owner by trial,** by moving an owner of their own about. They can find nothing finer.

@@ -3,7 +3,7 @@ import calls { Edit }
 import server/backend { Password, Session, User }
 import ../share/team { Role }
 import ./access
-import ./names
+import ../share/names
 import ./roles
 import ./rows
 import ./state { database, State }

@@ -75,3 +75,17 @@ test "every entry of the same name is shown at once, however it's written and ho
     expect tab.is_visible("Show all 7") == (length >= 3)
   })
 }
+
+test "part of a name is matched in either direction, and a name with no letters only with its like" {
+  play(() => {
+    Study { sari, budi, pluit, .. } = start_study()
+    for name in ["Ibu Nur Hayati", "André", "..."] { _ = list_owner(budi, name, pluit, :shallow) }
+    tab = sari.open_tab("/owners/new?neighborhood={pluit}")
+    for typed in ["nur", "Nurhayati", "Hj. Ibu Nur Hayati, S.H."] {
+      expect shown_for(tab, typed) == ["Ibu Nur Hayati"]
+    }
+
+    expect shown_for(tab, "Pak Andre") == ["André"] and shown_for(tab, ".") == ["..."]
+    for typed in [" ", "N.U.", "Joko"] { expect shown_for(tab, typed).is_empty() }
+  })
+}

@@ -5,7 +5,7 @@ import ../share/places { City, GreatestDistance, PlaceName, Target }
 import ../share/tally { Tally }
 import ./access
 import ./cards { Card }
-import ./names
+import ../share/names
 import ./rows { Neighborhood }
 import ./state { State }
 

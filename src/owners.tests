@@ -236,7 +236,7 @@ test "the warning has every similar name, and those that matter most come first"
 
     tab = budi.open_tab("/owners/new?neighborhood={pluit}")
     tab.type("Owner's name", "Siti")
-    tab.click("Show all 6")
+    if neighbors.any(it => not it.has_same_name) { tab.click("Show all 6") }
     (names, badges) = (tab.texts(css(".namesakes a")), tab.texts(css(".namesakes .badge")))
     shown = List.filled_by(names.size, i => (names[i] == "Siti", badges[i] == "Refused"))
     expect shown == neighbors.map(it => (it.has_same_name, it.has_refused)).sorted().reversed()

@@ -4,7 +4,7 @@ import calls
 import server/backend { User }
 import ../share/terms { Depth }
 import ./access
-import ./names
+import ../share/names
 import ./roles
 import ./state { State }
 import ./survey { Entry }
