@@ -75,3 +75,47 @@ test "a reload or a closed tab keeps every field, after a failed location or a d
     expect details_at(study.sari, form.code) == all_typed(study)
   })
 }
+
+type Step = press(u8) | follow_link(u8) | reload | close_tab
+
+// This presses whatever the form has, so a button that's added later is tried too.
+fn press(tab: BrowserTab, form: Form, choice: u8) {
+  var buttons =
+    tab.texts(css("main form button")).filter(it => it != form.button and it != "Cancel")
+  if tab.count("Dismiss") > 0 { buttons.push("Dismiss") }
+  tab.click(buttons[choice % buttons.size])
+}
+
+test "no presses, links, reloads or closed tabs lose any of an owner's form" (
+  form: Form,
+  is_phone_allowed: Bool,
+  steps: [Step; 5],
+) {
+  set_time_limit(5m)
+  play(() => {
+    study = start_study()
+    var tab = open_form(study, form)
+    for i in 0..5 { _ = list_owner(study.budi, "Hotel {i}", study.pluit, :deep) }
+    tab.set_allowed(:geolocation, is_phone_allowed)
+    tab.set_position(-6.9175, 107.6191)
+    fill_in(tab)
+    for step in steps[..] + [Step.reload] {
+      match step {
+        :press(choice) => press(tab, form, choice)
+        :follow_link(choice) => {
+          links = tab.texts(css("nav a, .namesakes a"))
+          tab.click(links[choice % links.size])
+          tab.back()
+        }
+        :reload => tab.reload()
+        :close_tab => tab = reopened(study.sari, tab)
+      }
+
+      for (field, text) in typing { expect tab.value(field) == text }
+    }
+
+    tab.click(form.button)
+    expect details_at(study.sari, if form is :listing { "W-007" } else { "W-001" })
+      == all_typed(study)
+  })
+}
