@@ -99,12 +99,12 @@ Two more rules are checked as each change is saved, but aren't proved: nobody is
 - The rest of the order of visits, and which answers may follow a refusal or a withdrawal.
 - Who may manage accounts, which invitations end with a lead, to whom an owner may be assigned, which names count as the same, and that neighborhoods' names and wells' codes aren't used twice.
 - Races, screens that are out of date, lost replies, crashes, a book of 2,000 wells, a history of 40,000 visits, and each screen's time for 1,000 wells in a neighborhood with a greatest distance.
-- Everything on the page. It needs a connection to save, and a form that's open keeps its typing until then. An owner's form also keeps it through a reload, so an unsaved address, position or phone number is stored on that device, until a sign-out at the latest.
+- Everything on the page. It needs a connection to save, and a form that's open keeps its typing until then. An owner's form also keeps it through a reload or a closed tab, so an unsaved address, position or phone number is stored on that device, until a sign-out at the latest. So is the saved text that an unsaved correction replaces.
 
 ## The code
 src/ is the server, site/ is the page, and share/ is for both. Start at src/rows.stet for the data, src/state_rules.stet for its rules, src/access.stet for who sees what, share/tally.stet for what a visit is worth, and src/nearest.stet for suggestions by distance.
 
-The page uses Stet's look, data tables, dialogs, menus, toasts, avatars and icons. It leaves out the combobox, since a study has few enough neighborhoods and workers for a phone's own picker. It leaves out tabs too, so that the groups of visits read as one list in order.
+The page uses Stet's look, data tables, dialogs, drafts, menus, toasts, avatars and icons. It leaves out the combobox, since a study has few enough neighborhoods and workers for a phone's own picker. It leaves out tabs too, so that the groups of visits read as one list in order.
 
 ## Putting it online
 Stet's pages are experimental.

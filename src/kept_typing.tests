@@ -1,9 +1,13 @@
 // An owner's form keeps its typing on the device until it's saved or canceled, or until a sign-out.
-import test_tabs { BrowserTab, css }
+import calls { Seen }
+import test_tabs { BrowserTab, TabStorageArea, css }
 import server/scenarios { TestClient }
+import ./account { sign_in_by_form }
+import ./assignments { Assignment }
 import ./main { play }
 import ./owners { Details }
-import ./scenes { Study, details_at, list_owner, position_of, start_study }
+import ./people { id_of }
+import ./scenes { Study, add_place, details_at, list_owner, position_of, start_study }
 
 with scenarios, test_tabs
 
@@ -80,8 +84,8 @@ type Step = press(u8) | follow_link(u8) | reload | close_tab
 
 // This presses whatever the form has, so a button that's added later is tried too.
 fn press(tab: BrowserTab, form: Form, choice: u8) {
-  var buttons =
-    tab.texts(css("main form button")).filter(it => it != form.button and it != "Cancel")
+  endings: [Str] = [form.button, "Cancel", "Discard"]
+  var buttons = tab.texts(css("main form button")).filter(it => not endings.has(it))
   if tab.count("Dismiss") > 0 { buttons.push("Dismiss") }
   tab.click(buttons[choice % buttons.size])
 }
@@ -117,5 +121,65 @@ test "no presses, links, reloads or closed tabs lose any of an owner's form" (
     tab.click(form.button)
     expect details_at(study.sari, if form is :listing { "W-007" } else { "W-001" })
       == all_typed(study)
+  })
+}
+
+fn is_on_device(tab: BrowserTab, text: Str) -> Bool {
+  TabStorageArea.all.any(area => {
+    tab.stored_keys(area).any(key => tab.stored(area, key) is some(it) and it.contains(text))
+  })
+}
+
+test "saving, canceling or signing out leaves none of that typing on the device" {
+  set_time_limit(2m)
+  play(() => {
+    (study, form) = (start_study(), each(Form.listing, :correction))
+    tab = open_form(study, form)
+    address = tab.address()
+    fill_in(tab)
+    tab.reload()
+    expect is_on_device(tab, "Gang Tuna 7")
+
+    button = each(form.button, "Cancel", "Sign out")
+    tab.click(button)
+    expect not is_on_device(tab, "Gang Tuna 7")
+
+    // A tab only shows the keys of the account that's signed in.
+    if button == "Sign out" { sign_in_by_form(tab, "sari", "a-password") }
+    tab.visit(address)
+    expect not is_on_device(tab, "Gang Tuna 7")
+    expect tab.value("Address") == match form {
+      :listing => ""
+      :correction => details_at(study.lead, "W-001").address
+    }
+  })
+}
+
+test "typing that was begun for another neighborhood's link comes back at one press" {
+  play(() => {
+    study = start_study()
+    ancol = add_place(study.lead, "Ancol", 1)
+    first = study.sari.open_tab("/owners/new?neighborhood={study.pluit}")
+    fill_in(first)
+    first.close()
+    tab = study.sari.open_tab("/owners/new?neighborhood={ancol}")
+    expect tab.value("Neighborhood") == ancol
+    tab.click("Continue here")
+    tab.click("Add to the book")
+    expect details_at(study.sari, "W-001") == all_typed(study)
+  })
+}
+
+test "a kept correction shows only what was typed, once its owner is someone else's" {
+  play(() => {
+    study = start_study()
+    tab = open_form(study, :correction)
+    tab.type("Phone (optional)", "0812-555")
+    chosen: List<Assignment> = [Assignment { code: "W-001", worker: "Sari" }]
+    study.lead.send(Server.assignments.assign(Seen.of(chosen), id_of(study.lead, "Budi")))
+    tab.reload()
+    expect tab.screen().contains("0812-555") and not tab.screen().contains("Jl. Joko")
+    tab.click("Discard")
+    expect not is_on_device(tab, "0812-555")
   })
 }

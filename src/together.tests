@@ -215,7 +215,6 @@ test "a phone number that's typed for a new owner is still there after a reload"
   })
 }
 
-// One field that the page doesn't store is enough to empty a whole form.
 test "all that's typed about an owner can be saved after a reload or a closed tab" with test_tabs {
   play(() => {
     Study { sari, pluit, .. } = start_study()

@@ -16,7 +16,9 @@ import ./reset_screens
 import ./visits_screen
 import ./welcome { Welcome }
 
-const config = site.Config { permissions: [:feature(:geolocation)] }
+// A draft of an owner's form has their address, so it mustn't wait there for the device's next
+// user.
+const config = site.Config { permissions: [:feature(:geolocation)], erase_unsent_at_sign_out: true }
 
 // Sends each person to the screen where their work starts.
 view Home() at "/" in Shell {

@@ -1,4 +1,5 @@
 // The screens for listing an owner, and for correcting their entry.
+import drafts
 import editing { Draft }
 import icons { Icon }
 import router
@@ -40,10 +41,19 @@ view NewOwnerForm(places: List<Listed>, listed: List<Card>, suggested: Text) {
       router.replace("/owners/{code}")
     }
   >
+    <drafts.Autosave name="owner"/>
     <OwnerFields details={edit @draft} places={places} listed={listed}/>
     <footer>
       <button class="primary">"Add to the book"</button>
-      <button type="button" on.click={router.push("/")}>"Cancel"</button>
+      <button
+        type="button"
+        on.click={
+          form.reset()
+          router.push("/")
+        }
+      >
+        "Cancel"
+      </button>
     </footer>
   </form>
 }
@@ -81,10 +91,19 @@ view EditOwnerForm(code: Text, saved: Details, places: List<Listed>) {
       router.return_to("/owners/{code}")
     }
   >
+    <drafts.Autosave name="owner"/>
     <OwnerFields details={edit @draft} places={places}/>
     <footer>
       <button class="primary">"Save"</button>
-      <button type="button" on.click={router.return_to("/owners/{code}")}>"Cancel"</button>
+      <button
+        type="button"
+        on.click={
+          form.reset()
+          router.return_to("/owners/{code}")
+        }
+      >
+        "Cancel"
+      </button>
     </footer>
   </form>
 }
@@ -136,7 +155,6 @@ view OwnerFields(edit details: Draft<Details>, places: List<Listed>, listed: Lis
       autocomplete="off"
     />
     <PositionField form_id="owner" position={edit @details.position}/>
-    // With `type="tel"`, the page wouldn't keep this form's typing through a reload.
     <Field label="Phone (optional)" inputmode="tel" value={edit @details.phone} autocomplete="off"/>
     <label>"Directions (optional)" <textarea value={edit @details.directions}></textarea></label>
   </div>

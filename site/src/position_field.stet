@@ -40,8 +40,7 @@ pub view PositionField(form_id: Text, edit position: Draft<Position?>) {
     @notice = if @located is none { :outside_study } else { :nothing }
   }
 
-  // It's entered as if it were typed, since the page only keeps typing through a reload. A task
-  // ends with its form, so an answer that comes late can't go into the next owner's.
+  // A task ends with its form, so an answer that comes late can't go into the next owner's.
   task fill {
     restart on @located
 
