@@ -11,6 +11,7 @@ import ./owner_screen
 import ./owners_screen
 import ./pairs_screen
 import ./people_screen
+import ./phone { BrowserPhone, Phone }
 import ./progress_screen
 import ./reset_screens
 import ./visits_screen
@@ -19,6 +20,8 @@ import ./welcome { Welcome }
 // A draft of an owner's form has their address, so it mustn't wait there for the device's next
 // user.
 const config = site.Config { permissions: [:feature(:geolocation)], erase_unsent_at_sign_out: true }
+
+with Phone = BrowserPhone {}
 
 // Sends each person to the screen where their work starts.
 view Home() at "/" in Shell {

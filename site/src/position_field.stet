@@ -1,10 +1,10 @@
 // An owner's position, which is typed or comes from the phone.
-import browser
 import editing { Draft }
 import form_state
 import icons { Icon }
 import ../../share/positions { Position }
 import ./layout { Field }
+import ./phone { Phone, Reading }
 
 table Notice    | words: Str {
   nothing       | ""
@@ -13,30 +13,22 @@ table Notice    | words: Str {
   outside_study | "Your phone says that you're outside the study's area. Type the position, or save without one."
 }
 
-const longest_wait = 30s
-
 pub view PositionField(form_id: Text, edit position: Draft<Position?>) {
   var notice = Notice.nothing
   var located: Position? = none
 
   // The form can be saved meanwhile. If something is typed first, the phone's answer is dropped.
-  fn ask_phone() {
+  action ask_phone() {
+    restart if running
+
     @notice = :asking
-    navigator.geolocation.get_current_position(
-      found => hear(found.coords.latitude, found.coords.longitude),
-      _ => {
-        if @notice is :asking { @notice = :no_answer }
-      },
-      enable_high_accuracy: true,
-      timeout: longest_wait.ms(),
-    ) catch _ {
-      @notice = :no_answer
-    }
+    answer = await Phone.locate()
+    if @notice is not :asking { return }
+    if answer is :found(reading) { hear(reading) } else { @notice = :no_answer }
   }
 
-  fn hear(latitude: F64, longitude: F64) {
-    if @notice is not :asking { return }
-    @located = Position.read("{latitude.to_fixed(6)}, {longitude.to_fixed(6)}")
+  fn hear(reading: Reading) {
+    @located = Position.read("{reading.latitude.to_fixed(6)}, {reading.longitude.to_fixed(6)}")
     @notice = if @located is none { :outside_study } else { :nothing }
   }
 
