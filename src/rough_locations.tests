@@ -42,3 +42,46 @@ test "a location that's too rough is refused, with its figure, and the position 
     expect locate(tab).is_empty() and tab.value(field) == "-6.1175, 106.7906"
   })
 }
+
+// Phones give fractions of a meter. The second case has the figures that are near the limit.
+type Accuracy = anywhere(tenths: u32) | near_limit(tenths: NearLimit)
+type NearLimit = Int where 990 <= it <= 1_010
+type Answer { accuracy: Accuracy, is_in_study: Bool }
+
+fn Answer.tenths(self) -> Int {
+  match @accuracy {
+    :anywhere(tenths) => tenths
+    :near_limit(tenths) => tenths
+  }
+}
+
+fn Answer.reading(self, turn: Int) -> Reading {
+  latitude = if @is_in_study { -6.11 - F64(turn) / 100.0 } else { -6.9175 }
+  Reading { latitude, longitude: 106.7906, accuracy: F64(@tenths()) / 10.0 }
+}
+
+test "only a location that's in the study, and accurate to 100 m, ever changes the position" (
+  is_typed: Bool,
+  answers: [Answer; 6],
+) with Phone = FakePhone { readings: List.filled_by(6, i => answers[i].reading(i)) } {
+  set_time_limit(2m)
+  play(() => {
+    tab = start_study().sari.open_tab("/owners/new")
+    var position: Text = if is_typed { "-6.2, 106.8" } else { "" }
+    tab.type(field, position)
+    for turn, answer in answers {
+      notice = locate(tab)
+      if answer.tenths() > 1_000 {
+        expect notice.contains("too rough")
+          and notice.contains(" {answer.tenths().ceil_div(10).with_commas()} m")
+      } else if answer.is_in_study {
+        expect notice.is_empty()
+        position = "-6.1{turn + 1}, 106.7906"
+      } else {
+        expect notice.contains("outside the study's area")
+      }
+
+      expect tab.value(field) == position
+    }
+  })
+}
