@@ -114,6 +114,7 @@ Nothing that a field worker or a researcher is shown or refused depends on an ad
 
 ### Positions and distances
 - A position is optional. It's typed as "-6.1175, 106.7906", or filled in by "Use my location". If the phone won't say, or is outside the range below, the form says so and keeps its typing.
+- If the phone's figure for its accuracy is over 100 m, the form says that the location is too rough, wherever it is. It gives that figure, rounded up to a meter, and leaves the position as it was.
 - It's rounded to six decimals, with a half going away from zero. Its latitude then has to be from -6.5 to -5, and its longitude from 106.3 to 107.2. It's shown wherever the address is, without zeros at the end.
 - A well's square is its position with the digits after the third decimal dropped. Distance is the straight line between two squares' middles, at 110 m to a side, rounded to the nearest 10 m. Every rule goes by that rounded figure.
 - Leads see the distance beside each suggested pair, confirmed pair and other counterpart, if both wells have positions. It isn't in the sheet. A lead who confirms or dissolves a pair whose distance has changed since it was shown is told so, and can press again.

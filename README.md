@@ -12,6 +12,8 @@ If two entries have the same neighborhood, kind and address, the lead is told th
 
 An entry may have a position, which is as private as its address. Distances go by squares of about 110 m, and only leads see them. Where a neighborhood has a greatest distance, everyone can see which wells fit, so **a field worker could find the square of a colleague's owner by trial,** by moving an owner of their own about. They can find nothing finer.
 
+"Use my location" only takes a location that the phone says is accurate to 100 m. **The phone's figure and a typed position are taken on trust.**
+
 NOTES.md has the rules, and the questions that are still open.
 
 ## Starting it

@@ -2,11 +2,13 @@
 import calls { Seen }
 import test_tabs { BrowserTab, TabStorageArea, css }
 import server/scenarios { TestClient }
+import ../site/src/phone { Phone }
 import ./account { sign_in_by_form }
 import ./assignments { Assignment }
 import ./main { play }
 import ./owners { Details }
 import ./people { id_of }
+import ./rough_locations { FakePhone, in_pluit }
 import ./scenes { Study, add_place, details_at, list_owner, position_of, start_study }
 
 with scenarios, test_tabs
@@ -58,11 +60,18 @@ fn reopened(worker: TestClient, tab: BrowserTab) -> BrowserTab {
   worker.open_tab(address)
 }
 
+fn expect_all_kept(study: Study, form: Form, take tab: BrowserTab) {
+  if each(true, false) { tab.reload() } else { tab = reopened(study.sari, tab) }
+  for (field, text) in typing { expect tab.value(field) == text }
+  tab.click(form.button)
+  expect details_at(study.sari, form.code) == all_typed(study)
+}
+
 test "a reload or a closed tab keeps every field, after a failed location or a dismissed message" {
   set_time_limit(2m)
   play(() => {
     (study, form) = (start_study(), each(Form.listing, :correction))
-    var tab = open_form(study, form)
+    tab = open_form(study, form)
     fill_in(tab)
     if each(true, false) {
       tab.set_allowed(:geolocation, each(false, true))
@@ -73,10 +82,20 @@ test "a reload or a closed tab keeps every field, after a failed location or a d
       tab.click("Dismiss")
     }
 
-    if each(true, false) { tab.reload() } else { tab = reopened(study.sari, tab) }
-    for (field, text) in typing { expect tab.value(field) == text }
-    tab.click(form.button)
-    expect details_at(study.sari, form.code) == all_typed(study)
+    expect_all_kept(study, form, tab)
+  })
+}
+
+test "a reload or a closed tab keeps every field, after a location that's too rough"
+    with Phone = FakePhone { readings: [in_pluit(3_000.0)] } {
+  set_time_limit(2m)
+  play(() => {
+    (study, form) = (start_study(), each(Form.listing, :correction))
+    tab = open_form(study, form)
+    fill_in(tab)
+    tab.click("Use my location")
+    expect tab.has_text(css(".locating"), "too rough")
+    expect_all_kept(study, form, tab)
   })
 }
 

@@ -6,11 +6,23 @@ import ../../share/positions { Position }
 import ./layout { Field }
 import ./phone { Phone, Reading }
 
-table Notice    | words: Str {
-  nothing       | ""
-  asking        | "Asking your phone…"
-  no_answer     | "Your phone didn't give its location. Type the position, or save without one."
-  outside_study | "Your phone says that you're outside the study's area. Type the position, or save without one."
+const roughest = 100  // in meters
+
+type Notice = nothing | asking | no_answer | too_rough(accuracy: F64) | outside_study
+
+fn Notice.words(self) -> Text {
+  advice = "Type the position, or save without one."
+  match self {
+    :nothing => ""
+    :asking => "Asking your phone…"
+    :no_answer => "Your phone didn't give its location. {advice}"
+    :outside_study => "Your phone says that you're outside the study's area. {advice}"
+    // The figure is rounded up, so that it never reads as within the limit.
+    :too_rough(accuracy) => {
+      meters = accuracy.ceil().to_fixed(0).with_commas()
+      "Your phone's location is too rough: it's only accurate to {meters} m, and has to be to {roughest} m. Try again, or type the position."
+    }
+  }
 }
 
 pub view PositionField(form_id: Text, edit position: Draft<Position?>) {
@@ -28,6 +40,11 @@ pub view PositionField(form_id: Text, edit position: Draft<Position?>) {
   }
 
   fn hear(reading: Reading) {
+    if reading.accuracy > F64(roughest) {
+      @notice = :too_rough(reading.accuracy)
+      return
+    }
+
     @located = Position.read("{reading.latitude.to_fixed(6)}, {reading.longitude.to_fixed(6)}")
     @notice = if @located is none { :outside_study } else { :nothing }
   }
@@ -54,7 +71,7 @@ pub view PositionField(form_id: Text, edit position: Draft<Position?>) {
       <Icon name={icons.locate_fixed}/>"Use my location"
     </button>
     <small class="locating" class.danger={@notice is not :asking} role="status">
-      {@notice.words}
+      {@notice.words()}
     </small>
   </div>
 }
