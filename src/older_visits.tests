@@ -1,9 +1,15 @@
 // A visit that's saved after one of a later day. Scenes start on March 1.
 import test_tabs { css }
-import server/scenarios { TestClient }
+import time
+import server/scenarios { TestClient, move_clock }
+import ../share/terms { Outcome }
 import ./main { play }
+import ./owners { Details }
 import ./rounds
-import ./scenes { Study, answer_on, card_of, day_of, history_of, list_owner, start_study, visiting }
+import ./scenes {
+  Study, answer_on, card_of, correcting, day_of, details_at, history_of, list_owner, start_study,
+  visiting,
+}
 import ./visits { Visit }
 
 with scenarios
@@ -53,3 +59,47 @@ test "an older visit adds no day to come back, and an older refusal still ends t
     expect card_lines(sari) == ["Feb 28: Nobody home.", "Was due Feb 27"]
   })
 }
+
+type DaysAgo = Int where 0 <= it <= 14
+type Step { outcome: Outcome, days_ago: DaysAgo, has_return: Bool, is_next_day: Bool }
+
+// This keeps every visit, and looks through them all.
+test "in any order of saving, a card has the latest visit, and only that or a new answer sets its day" (
+  steps: [Step; 24],
+) {
+  set_time_limit(2m)
+  play(() => {
+    Study { sari, pluit, .. } = start_study()
+    code = list_owner(sari, "A", pluit, :shallow)
+    var today = day_of("03-01"), saved = List<(time.Date, Int)>(), return_on: time.Date? = none
+    for i, step in steps {
+      if step.is_next_day {
+        move_clock(24h)
+        today = plus(today, 1)
+
+        // A history has other lines between its visits.
+        _ = sari.send(correcting(sari, code, Details { ..details_at(sari, code), phone: "{i}" }))
+      }
+
+      was = card_of(sari, code).well
+      outcome = if was.consent is :agreed { Outcome.withdrew } else { step.outcome }
+      day = plus(today, -step.days_ago)
+      var visit = Visit { outcome, day, note: "{i}" }
+      if step.has_return and outcome is :thinking | :not_home { visit.return_on = plus(today, i) }
+      if sari.post_call(visiting(sari, code, visit)).status() != 200 { continue }
+
+      now = card_of(sari, code).well
+      is_older = saved.any(it => it.0 > day)
+      if not is_older or now.consent != was.consent { return_on = visit.return_on }
+      saved.push((day, i))
+      expect now.visit_count == saved.size
+
+      stop = sari.send(Server.rounds.mine()).stops.first() else continue
+      (last_day, last_step) = saved.max() else panic("one has been saved")
+      expect stop.return_on == return_on
+      expect stop.last_visit?.day == last_day and stop.last_visit?.note == "{last_step}"
+    }
+  })
+}
+
+fn plus(day: time.Date, days: Int) -> time.Date { day.plus_days(days) else panic("it's in 2027") }
