@@ -1,9 +1,7 @@
 # Notes
 
 ## Open questions
-Each says what the app does until the owner decides otherwise.
-
-- **If an owner's visits are saved out of order, which is the last?** The one that was saved last. So a visit of February 24 that's saved after one of February 28 takes its place on the card, and replaces its day to come back.
+There are none.
 
 ## Rules that always hold
 
@@ -63,6 +61,7 @@ Nothing that a field worker or a researcher is shown or refused depends on an ad
 - A willing owner who has no counterpart is marked as waiting.
 - With no greatest distance, nobody waits behind an unpaired neighbor of the same kind who agreed on a later day.
 - No visit is dated after the day when it was saved, or more than 14 days before it.
+- An older visit that gives no new answer never changes a day to come back.
 
 ## Other rules
 - An entry is one well, with its own answer. Someone with two wells is listed twice, and agrees or withdraws for each by itself.
@@ -87,7 +86,7 @@ Nothing that a field worker or a researcher is shown or refused depends on an ad
 - A correction's line in the history names the fields that changed, and never their values, in the order name, neighborhood, kind, meters, address, position, phone, directions. Older lines say just "Entry corrected".
 - Someone who is made a researcher loses sight of their owners at once.
 - Dates and times are Jakarta's, wherever the reader is.
-- A visit may also end with nobody home, or with the owner thinking it over. Those two may have a day to come back, from the day of the visit to a year from today, so it may be overdue at once. It lasts until the next visit is saved.
+- A visit may also end with nobody home, or with the owner thinking it over. Those two may have a day to come back, from the day of the visit to a year from today, so it may be overdue at once. It lasts until another visit replaces it (below).
 - An owner who has refused or withdrawn may change their mind, and agree or think it over. A wrong answer is put right in the same way, or by a withdrawal, and stays in the history.
 - If a neighborhood with no greatest distance has more willing owners of one depth than of the other, those who agreed first are ready to pair, and the rest are waiting.
 - The lead may pair any two willing owners who fit, and not just those that are suggested. They aren't warned of a counterpart that costs a pair, since dissolving that pair puts it right. Dissolving a pair leaves both willing. A freed owner keeps their place in line.
@@ -106,6 +105,8 @@ Nothing that a field worker or a researcher is shown or refused depends on an ad
 - Every visit has a day, which starts at today in Jakarta, by the device's clock when the form opens. A day outside the range is refused, with the range, and the typing stays. The range goes by the server's clock. The day may be before the owner was listed.
 - A visit that an older release saved counts as made on the day when it was saved.
 - A new answer dates from its visit's day, and a visit's card gives the day of the last visit.
+- The last visit is the one of the latest day, and within a day the one that was saved last. A visit is older if one of a later day has been saved.
+- An older visit that leaves the answer as it is adds its line and is counted, but leaves the day to come back alone, even if there's none. Any other visit replaces that day with its own, or clears it.
 - Order of agreement goes by that day, and within a day by when the yes was saved. It rearranges suggestions, but never confirmed pairs.
 - A history's lines are in the order of saving. A visit that was saved on a later day adds its own, as in "Agreed, on Feb 26".
 - A yes is refused if the owner refused or withdrew on a later day, even if they've thought it over since. So is thinking it over, while their answer is still no. Such a visit gets no line in the history. On the same day, the one that's saved later counts.

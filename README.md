@@ -59,6 +59,7 @@ Two more rules are checked as each change is saved, but aren't proved: nobody is
 **Answers and withdrawals** (src/visits.stet)
 - After a visit is saved, the owner counts as having agreed, refused or withdrawn if, and only if, that's what was recorded, except that one who refuses after withdrawing stays withdrawn. A new answer dates from the day of the visit, and a repeated one keeps its date.
 - No visit is dated after the day when it's saved, or more than 14 days before it. No day within that range is refused as outside it.
+- An older visit that gives no new answer leaves the day to come back alone, and any other visit sets it to the one that was given. Finding the last visit, which decides whether one is older, is only tested.
 - A visit adds one line to the owner's history, with its outcome, its day, its note, who saved it and when. A listing, a confirmation, a dissolution and a partner's withdrawal each save the right line too. The lines of a correction and a handover are only tested.
 - An owner's no can always be recorded, for any day in that range: as a withdrawal if their answer is yes, and otherwise as a refusal. Their field worker or a lead has to record it from an up-to-date entry, with no day to come back. That the page does so, and that a change to the pair doesn't put an entry out of date, are only tested. So is that any other outcome is accepted when it should be.
 - After a withdrawal, no pair uses that well. Its partner loses only the pair, and no other well changes.
@@ -97,7 +98,7 @@ Two more rules are checked as each change is saved, but aren't proved: nobody is
 - That a field worker's other corrections go through, and that an older book's entries, history lines and invitations are left as they were.
 - That dates and times are Jakarta's, on the screens and in the sheet, that the screens give an answer's day and the last visit's day, and that a history shows every line in order, with when it was saved and by whom.
 - That a yes is also refused for a later no that's only in the history, as when the owner said it a second time or has thought it over since, and that no other late visit is refused for its order.
-- The range of a day to come back.
+- The range of a day to come back, and that a card's last visit is the one of the latest day.
 - The rest of the order of visits, and which answers may follow a refusal or a withdrawal.
 - Who may manage accounts, which invitations end with a lead, to whom an owner may be assigned, which names count as the same, and that neighborhoods' names and wells' codes aren't used twice.
 - Races, screens that are out of date, lost replies, crashes, a book of 2,000 wells, a history of 40,000 visits, and each screen's time for 1,000 wells in a neighborhood with a greatest distance.

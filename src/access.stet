@@ -138,14 +138,18 @@ pub fn history(db: State, user: User, code: Str, most: Size) -> List<Event> {
   lines.filter_map(stored => open(db, user, stored))
 }
 
-// This reads no further back than it has to, since a history may be of any length.
+// Gives the visit of the latest day, and within that day the one that was saved last. No visit is
+// dated after it was saved, so this only reads the lines that have been saved since that day.
 pub fn last_visit(db: State, user: User, code: Str) -> (Outcome, Event)? {
+  var last: (Outcome, Event)? = none
   for line in db.history.all().under(code).reversed() {
     event = try open(db, user, line.value())
-    if event.what is :visited(outcome) { return (outcome, event) }
+    is_later = if last is some((_, found)) { event.day() > found.day() } else { true }
+    if event.what is :visited(outcome) and is_later { last = (outcome, event) }
+    if last is some((_, found)) and found.day() >= places.jakarta_date(event.at) { break }
   }
 
-  none
+  last
 }
 
 // Gives the day of a refusal or a withdrawal that came after `day`. No visit is dated after it was

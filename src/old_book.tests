@@ -209,6 +209,7 @@ test "a book from before second noes has the same answers, histories, pairs and 
 
     tab = lead.open_tab("/visits")
     expect tab.texts(css(".stop .badge")) == ["Come back Mar 9"]
+    expect tab.texts(css(".last-visit")) == ["Feb 28: Nobody home."]
     tab.click("Pabrik")
     expect tab.texts(css(".history strong"))
       == ["Thinking it over, on Feb 24", "Nobody home, on Feb 28", "Listed"]

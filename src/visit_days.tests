@@ -163,7 +163,7 @@ test "a day to come back runs from the visit's day to a year from today" {
   })
 }
 
-test "visits that are saved out of order stay in that order, and the card has the last"
+test "visits that are saved out of order stay in that order, and the card has the latest"
     with test_tabs {
   play(() => {
     Study { sari, pluit, .. } = start_study()
@@ -171,7 +171,7 @@ test "visits that are saved out of order stay in that order, and the card has th
     answer_on(sari, code, :not_home, "02-28")
     answer_on(sari, code, :thinking, "02-24")
     tab = sari.open_tab("/visits")
-    expect tab.texts(css(".last-visit")) == ["Feb 24: Thinking it over."]
+    expect tab.texts(css(".last-visit")) == ["Feb 28: Nobody home."]
     tab.click("A")
     expect tab.texts(css(".history strong"))
       == ["Thinking it over, on Feb 24", "Nobody home, on Feb 28", "Listed"]

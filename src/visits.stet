@@ -46,6 +46,20 @@ export mutation record(user: User, edit db: State, edit tx: Tx, seen: Seen<Summa
         }
   }
 
+  // An older visit that gives no new answer leaves the day to come back alone. Any other sets it.
+  claim if succeeds {
+    db.wells.row(code) is some(saved)
+      and (old db.wells).row(code) is some(was)
+      and saved.return_on
+        == if saved.consent == was.consent
+            and days_ago > 0
+            and has_visit_after(old db, user, code, day) {
+              was.return_on
+            } else {
+              visit.return_on
+            }
+  }
+
   // Their history says what was recorded, and for which day. A partner's says why it's free, and
   // doesn't get the note.
   claim if succeeds and (old db).is_valid() {
@@ -136,6 +150,10 @@ fn save_visit(
     check_no_is_older(db, user, entry, day)
   }
 
+  keeps_return =
+    consent == well.consent and days_late > 0 and has_visit_after(db, user, entry.code, day)
+  if not keeps_return { well.return_on = visit.return_on }
+
   if consent is :withdrawn and well.pairing.take() is some(ended) {
     pairing.free(edit db, edit tx, ended.partner, :partner_withdrew(entry.code))
     prove db.has_new_line(old db, tx, ended.partner, :partner_withdrew(entry.code), "", 0)
@@ -148,7 +166,6 @@ fn save_visit(
 
   well.consent = consent
   well.visit_count += 1
-  well.return_on = visit.return_on
   db.wells.put(entry.code, well)
   db.add_to_history(edit tx, entry.code, :visited(visit.outcome), visit.note, days_late: days_late)
 }
@@ -173,6 +190,10 @@ fn check_no_is_older(db: State, user: User, entry: Entry, day: time.Date) {
     "This owner said no on {in_words(said_no_on)}, and a visit from before that can't undo it.",
     field: "day",
   )
+}
+
+fn has_visit_after(db: State, user: User, code: Str, day: time.Date) -> Bool {
+  access.last_visit(db, user, code) is some((_, last)) and last.day() > day
 }
 
 fn check_day(chosen: time.Date?, today: time.Date) -> DaysLate {

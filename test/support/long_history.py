@@ -29,7 +29,7 @@ with tempfile.TemporaryDirectory() as folder, running_server(folder) as lead:
 
     # A yes of last week is checked against every line that has been saved since.
     last_week = (datetime.now(timezone.utc) - timedelta(days=7)).date().isoformat()
-    for outcome in ["agreed", "withdrew"]:
+    for outcome in ["not_home", "agreed", "withdrew", "refused"]:
         started = time.monotonic()
         lead.call("visits/record", seen=seen, visit={"outcome": outcome, "day": last_week})
         print(f"{outcome} took {(time.monotonic() - started) * 1000:.0f} ms")
