@@ -82,11 +82,12 @@ Nothing that a field worker or a researcher is shown or refused depends on an ad
 - A paired well can't be changed between deep and shallow, or moved to another neighborhood, until its pair is dissolved.
 - The forms for listing and correcting an owner keep every field through a reload, a closed tab or a link, until they're saved, canceled or discarded. Typing that was begun in another open tab, or from another neighborhood's link, is shown above the form until "Continue here" is pressed.
 - A sign-out erases that typing from the device. So does another person's sign-in, or opening the app once the session has ended.
+- A field worker may change the name and address of an owner who has refused or withdrawn, and the no stays with the entry.
 - A field worker's form says when only a lead can change the name, address or position. Any difference counts, even a capital. A refused correction saves nothing, and its typing stays in the form.
 - A correction's line in the history names the fields that changed, and never their values, in the order name, neighborhood, kind, meters, address, position, phone, directions. Older lines say just "Entry corrected".
 - Someone who is made a researcher loses sight of their owners at once.
 - Dates and times are Jakarta's, wherever the reader is.
-- A visit may also end with nobody home, or with the owner thinking it over. Those two may have a day to come back, from the day of the visit to a year from today, so it may be overdue at once. It lasts until another visit replaces it (below).
+- A visit may also end with nobody home, or with the owner thinking it over. Those two may have a day to come back, from the day of the visit to a year from today, so it may be overdue at once. It's shown without its year, and lasts until another visit replaces it (below).
 - An owner who has refused or withdrawn may change their mind, and agree or think it over. A wrong answer is put right in the same way, or by a withdrawal, and stays in the history.
 - If a neighborhood with no greatest distance has more willing owners of one depth than of the other, those who agreed first are ready to pair, and the rest are waiting.
 - The lead may pair any two willing owners who fit, and not just those that are suggested. They aren't warned of a counterpart that costs a pair, since dissolving that pair puts it right. Dissolving a pair leaves both willing. A freed owner keeps their place in line.
@@ -110,6 +111,9 @@ Nothing that a field worker or a researcher is shown or refused depends on an ad
 - Order of agreement goes by that day, and within a day by when the yes was saved. It rearranges suggestions, but never confirmed pairs.
 - A history's lines are in the order of saving. A visit that was saved on a later day adds its own, as in "Agreed, on Feb 26".
 - A yes is refused if the owner refused or withdrew on a later day, even if they've thought it over since. So is thinking it over, while their answer is still no. Such a visit gets no line in the history. On the same day, the one that's saved later counts.
+- A yes stands though a later visit found the owner thinking it over.
+- A visit is only saved if it can follow the owner's present answer, whatever its day. So once a yes is saved, an earlier "Nobody home" or refusal gets no line.
+- A visit's day can't be corrected once it's saved.
 - A refusal or a withdrawal may be of any day in the range, even one before the yes that it ends.
 - An owner who has refused or withdrawn may refuse again, on any day in the range. That adds its line and is counted, and blocks earlier visits as any no does, but their answer and its date stay.
 

@@ -8,13 +8,15 @@ A recruiting book for a study of land subsidence in Jakarta, which needs pairs o
 
 Whoever lists an owner is shown the entries in that neighborhood that have the same name or a similar one. Capitals, spaces, full stops and commas make no difference, but **another spelling isn't caught,** such as "Haji" for "H.".
 
-If two entries have the same neighborhood, kind and address, the lead is told that the well may be listed twice, and can't pair either until that's settled. Capitals, spaces, full stops and commas make no difference, but **an address that's written another way isn't caught,** such as "Jalan" for "Jl.", or with its RT/RW added.
+If two entries have the same neighborhood, kind and address, the lead is told that the well may be listed twice, and can't pair either until that's settled. Capitals, spaces, full stops and commas make no difference, but **an address that's written another way isn't caught,** such as "Jalan" for "Jl.", or with its RT/RW added. **Twins aren't looked for across neighborhoods.**
+
+An owner's history says who saved each line. **It shows people's present names,** and not the ones that they had then.
 
 An entry may have a position, which is as private as its address. Distances go by squares of about 110 m, and only leads see them. Where a neighborhood has a greatest distance, everyone can see which wells fit, so **a field worker could find the square of a colleague's owner by trial,** by moving an owner of their own about. They can find nothing finer.
 
 "Use my location" only takes a location that the phone says is accurate to 100 m. **The phone's figure and a typed position are taken on trust.**
 
-NOTES.md has the rules, and the questions that are still open.
+NOTES.md has the rules.
 
 ## Starting it
 
@@ -27,7 +29,7 @@ Open http://127.0.0.1:8081 and sign in with those, as the first study lead. Add 
 ## What's proved
 The proofs are about the server, and go by the answers that are in the book. They trust Stet's store and its sign-in, and don't rule out a crash or a full disk. Three gaps run through all that follows:
 - **An owner's answer goes by the visits that are saved,** and may not be the last that they gave. A no stands though a yes of a later day was saved before it, and a yes stands though a later visit found them thinking it over. Within a day, the visit that's saved last counts.
-- **A well is an entry.** One that's listed under two different addresses can be in two pairs. So can one whose entries were paired before their addresses matched, or by an older release, though the lead then sees a mark on both. A withdrawal has to be recorded on each entry.
+- **A well is an entry.** One that's listed under two different addresses, or in two neighborhoods, can be in two pairs. So can one whose entries were paired before their addresses matched, or by an older release, though the lead then sees a mark on both. A withdrawal has to be recorded on each entry.
 - **The way to the screen is only tested.** Where a count, a mark, a suggestion or a line of history is proved right, only tests show that it reaches the screen or the sheet unchanged.
 
 **Every change to the book** (src/state_rules.stet). These are also checked as each change is saved.
@@ -102,7 +104,7 @@ Two more rules are checked as each change is saved, but aren't proved: nobody is
 - The rest of the order of visits, and which answers may follow a refusal or a withdrawal.
 - Who may manage accounts, which invitations end with a lead, to whom an owner may be assigned, which names count as the same, and that neighborhoods' names and wells' codes aren't used twice.
 - Races, screens that are out of date, lost replies, crashes, a book of 2,000 wells, a history of 40,000 visits, and each screen's time for 1,000 wells in a neighborhood with a greatest distance.
-- Everything on the page. It needs a connection to save, and a form that's open keeps its typing until then. An owner's form also keeps it through a reload or a closed tab, so an unsaved address, position or phone number is stored on that device, until a sign-out at the latest. So is the saved text that an unsaved correction replaces.
+- Everything on the page, including the warning of similar names and the limit on a phone's accuracy. It needs a connection to save, and a form that's open keeps its typing until then. An owner's form also keeps it through a reload or a closed tab, so an unsaved address, position or phone number is stored on that device, until a sign-out at the latest. So is the saved text that an unsaved correction replaces.
 
 ## The code
 src/ is the server, site/ is the page, and share/ is for both. Start at src/rows.stet for the data, src/state_rules.stet for its rules, src/access.stet for who sees what, share/tally.stet for what a visit is worth, and src/nearest.stet for suggestions by distance.

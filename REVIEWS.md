@@ -1,4 +1,5 @@
 # Reviews
+The four bugs below have been fixed, and the owner has settled the questions. NOTES.md and README.md say what holds now.
 
 ## January 8, 2027, of f60dee2
 Two bugs were found. In the examples, today is March 1.

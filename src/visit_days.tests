@@ -307,6 +307,17 @@ test "nor does a yes from before a refusal, though the owner has thought it over
   })
 }
 
+test "a yes stands, though a later visit found the owner thinking it over" {
+  play(() => {
+    Study { sari, pluit, .. } = start_study()
+    code = list_owner(sari, "A", pluit, :shallow)
+    answer_on(sari, code, :thinking, "02-28")
+    answer_on(sari, code, :agreed, "02-24")
+    well = card_of(sari, code).well
+    expect (well.consent, well.since) == (:agreed, day_of("02-24"))
+  })
+}
+
 test "an owner can withdraw on a day before that of their yes" {
   play(() => {
     Study { lead, sari, pluit, .. } = start_study()
