@@ -80,7 +80,7 @@ Nothing that a field worker or a researcher is shown or refused depends on an ad
 - Meters are optional, and the form says where shallow ends. A listing whose kind and meters disagree is refused, and so is a correction that changes either and leaves them disagreeing.
 - An older entry that disagrees keeps its pair, and takes visits, a withdrawal and other corrections. It still waits and is suggested, but confirming it is refused, with the reason, until it's corrected.
 - A paired well can't be changed between deep and shallow, or moved to another neighborhood, until its pair is dissolved.
-- The forms for listing and correcting an owner keep every field through a reload, a closed tab or a link, until they're saved, canceled or discarded. Typing that was begun in another open tab, or from another neighborhood's link, is shown above the form until "Continue here" is pressed.
+- The forms for listing and correcting an owner keep every field through a reload, a closed tab or a link, until they're saved, canceled or discarded. Typing that was begun in another open tab, or from a link that suggested another neighborhood or none, is shown above the form until "Continue here" is pressed.
 - A sign-out erases that typing from the device. So does another person's sign-in, or opening the app once the session has ended.
 - A field worker may change the name and address of an owner who has refused or withdrawn, and the no stays with the entry.
 - A field worker's form says when only a lead can change the name, address or position. Any difference counts, even a capital. A refused correction saves nothing, and its typing stays in the form.
