@@ -10,8 +10,8 @@ import ./main { play }
 import ./owners { Details }
 import ./people { invited }
 import ./scenes {
-  Study, add_place, answer, confirming, details_of, list_near, list_owner, moving, position_of,
-  recruit, recruit_near, spot, start_near_study, start_study, visiting,
+  Study, add_place, answer, confirming, details_of, list_owner, moving, position_of, recruit, spot,
+  start_near_study, start_study, visiting,
 }
 import ./visits { Visit }
 import ./rounds
@@ -218,8 +218,8 @@ test "nobody else gets more of a position than its square, or anything with no g
     )
 
     answer(budi, "W-001", :agreed)
-    _ = recruit_near(sari, "Ani", pluit, :shallow, spot(4))
-    joko = list_near(sari, "Joko", pluit, :shallow, spot(5))
+    _ = recruit(sari, "Ani", pluit, :shallow, position: spot(4))
+    joko = list_owner(sari, "Joko", pluit, :shallow, position: spot(5))
 
     // Putting her own owner at the very spot mustn't be a way for Sari to test a guess.
     _ = sari.post_call(moving(sari, joko, x.position))
@@ -250,7 +250,7 @@ fn set_up_users(name: Str) -> Customer {
 
   for outcome in [Outcome.not_home, :refused, :agreed, :withdrew] { answer(worker, code, outcome) }
   _ = recruit(worker, "Willing {name}", place, :deep)
-  _ = list_near(worker, "Unasked {name}", place, :shallow, spot(1))
+  _ = list_owner(worker, "Unasked {name}", place, :shallow, position: spot(1))
   Customer {
     people: [worker],
     staff: [copy lead],

@@ -6,8 +6,8 @@ import ../share/terms { Depth }
 import ./main { play }
 import ./people { invited }
 import ./scenes {
-  Study, answer, card_of, confirming, moving, pairs_of, position_of, recruit_near, set_greatest,
-  spot, start_near_study, start_study,
+  Study, answer, card_of, confirming, moving, pairs_of, position_of, recruit, set_greatest, spot,
+  start_near_study, start_study,
 }
 import ./pairs
 
@@ -16,9 +16,9 @@ with scenarios
 test "a lead sees how far each counterpart is, by squares" with test_tabs {
   play(() => {
     Study { lead, sari, pluit, .. } = start_study()
-    ani = recruit_near(sari, "Ani", pluit, :shallow, position_of("-6.1179, 106.7909"))
-    _ = recruit_near(sari, "Hotel", pluit, :deep, position_of("-6.117, 106.79"))
-    _ = recruit_near(sari, "Mall", pluit, :deep, position_of("-6.118, 106.791"))
+    ani = recruit(sari, "Ani", pluit, :shallow, position: position_of("-6.1179, 106.7909"))
+    _ = recruit(sari, "Hotel", pluit, :deep, position: position_of("-6.117, 106.79"))
+    _ = recruit(sari, "Mall", pluit, :deep, position: position_of("-6.118, 106.791"))
     expect lead.open_tab("/owners/{ani}").texts(css(".between")) == ["0 m apart", "160 m apart"]
   })
 }
@@ -29,8 +29,9 @@ test "only a lead sees a pair's distance, if both wells have positions, and it i
   play(() => {
     Study { lead, sari, pluit, .. } = start_study()
     has_position = each(true, false)
-    ani = recruit_near(sari, "Ani", pluit, :shallow, spot(0))
-    hotel = recruit_near(sari, "Hotel", pluit, :deep, if has_position { spot(10) } else { none })
+    ani = recruit(sari, "Ani", pluit, :shallow, position: spot(0))
+    hotel =
+      recruit(sari, "Hotel", pluit, :deep, position: if has_position { spot(10) } else { none })
     tabs = [lead, sari, invited("Rini", :researcher).0].map(it => it.open_tab("/"))
     for is_confirmed in [false, true] {
       if is_confirmed { lead.send(confirming(lead, ani, hotel)) }
@@ -52,8 +53,8 @@ test "only a lead sees a pair's distance, if both wells have positions, and it i
 test "a pair isn't confirmed from a screen that shows an earlier distance" {
   play(() => {
     Study { lead, sari, pluit, .. } = start_study()
-    ani = recruit_near(sari, "Ani", pluit, :shallow, spot(0))
-    hotel = recruit_near(sari, "Hotel", pluit, :deep, spot(1))
+    ani = recruit(sari, "Ani", pluit, :shallow, position: spot(0))
+    hotel = recruit(sari, "Hotel", pluit, :deep, position: spot(1))
     from_old_screen = confirming(lead, ani, hotel)
     _ = lead.send(moving(lead, hotel, spot(4)))
     expect lead.send(from_old_screen) fails e and e.code == "changed_elsewhere"
@@ -97,8 +98,8 @@ test "the lead sets and clears a greatest distance, and everyone sees it" with t
 test "wells that are too far apart aren't offered, and the refusal gives both distances" {
   play(() => {
     Study { lead, sari, pluit, .. } = start_near_study()
-    ani = recruit_near(sari, "Ani", pluit, :shallow, position_of("-6.1179, 106.7909"))
-    mall = recruit_near(sari, "Mall", pluit, :deep, position_of("-6.12, 106.794"))
+    ani = recruit(sari, "Ani", pluit, :shallow, position: position_of("-6.1179, 106.7909"))
+    mall = recruit(sari, "Mall", pluit, :deep, position: position_of("-6.12, 106.794"))
     expect [ani, mall].all(code => lead.send(Server.pairs.of_well(code)).is_empty())
     expect lead.send(confirming(lead, ani, mall)) fails e
       and e.message == "These wells are 550 m apart, and Pluit's greatest distance is 500 m."
@@ -115,7 +116,7 @@ test "a well with no position isn't offered, and the refusal names it" {
     Study { lead, sari, pluit, .. } = start_near_study()
     lacking = each("Ani", "Mall")
     codes = [("Ani", Depth.shallow), ("Mall", Depth.deep)].map(((name, depth)) => {
-      recruit_near(sari, name, pluit, depth, if name == lacking { none } else { spot(0) })
+      recruit(sari, name, pluit, depth, position: if name == lacking { none } else { spot(0) })
     })
 
     expect codes.all(code => lead.send(Server.pairs.of_well(code)).is_empty())
@@ -130,8 +131,8 @@ test "a pair that's now too far apart stays, is marked for the lead, and ends at
   set_time_limit(120s)
   play(() => {
     Study { lead, sari, pluit, .. } = start_near_study()
-    ani = recruit_near(sari, "Ani", pluit, :shallow, spot(1))
-    hotel = recruit_near(sari, "Hotel", pluit, :deep, spot(0))
+    ani = recruit(sari, "Ani", pluit, :shallow, position: spot(1))
+    hotel = recruit(sari, "Hotel", pluit, :deep, position: spot(0))
     lead.send(confirming(lead, ani, hotel))
     _ = lead.send(moving(lead, ani, spot(9)))
     (tab, worker) = (lead.open_tab("/"), sari.open_tab("/"))

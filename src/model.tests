@@ -9,8 +9,8 @@ import ./neighborhoods
 import ./pairs
 import ./rounds
 import ./scenes {
-  Study, add_place, confirming, day_of, list_near, moving, pairs_of, set_greatest, set_target, spot,
-  start_study, visiting,
+  Study, add_place, confirming, day_of, list_owner, moving, pairs_of, set_greatest, set_target,
+  spot, start_study, visiting,
 }
 import ./owners
 import ./visits { Visit }
@@ -231,12 +231,12 @@ test "pairs, waiting owners and the order of visits match a plain model" (
     ]
     var wells = first_wells()
     for i, well in wells {
-      _ = list_near(
+      _ = list_owner(
         study.sari,
         "{i}",
         places[well.place].id,
         well.depth,
-        well.cell.map(it => spot(it.1)),
+        position: well.cell.map(it => spot(it.1)),
       )
     }
 

@@ -6,16 +6,18 @@ import ./main { play }
 import ./owners
 import ./pairs
 import ./people { invited }
-import ./rounds
 import ./scenes {
-  Study, answer, card_of, list_near, moving, recruit_near, set_greatest, spot, start_near_study,
+  Study, answer, card_of, list_owner, moving, recruit, set_greatest, spot, start_near_study,
+  stops_of,
 }
 
 with scenarios
 
 // Sari's owners agree in this order, each at a spot. Gives their codes.
 fn agree(study: Study, listed: [(Str, Depth, Int)]) -> List<Text> {
-  listed.map(((name, depth, at)) => recruit_near(study.sari, name, study.pluit, depth, spot(at)))
+  listed.map(
+    ((name, depth, at)) => recruit(study.sari, name, study.pluit, depth, position: spot(at))
+  )
 }
 
 // Each as in "A + X 440".
@@ -28,11 +30,6 @@ fn suggestions(study: Study) -> List<Text> {
 fn waiting(study: Study) -> List<Text> {
   cards = study.sari.send(Server.owners.list())
   cards.filter(card => card.standing is :waiting).map(card => copy card.well.name)
-}
-
-fn stops(study: Study) -> List<Text> {
-  study.sari.send(Server.rounds.mine()).stops
-    .map(stop => Text("{stop.card.well.name} {stop.worth.name}"))
 }
 
 test "the nearest counterpart is passed over if that makes one more pair" {
@@ -63,17 +60,17 @@ test "a visit comes first if its yes would add a pair by rearranging the suggest
     study = start_near_study()
     Study { sari, pluit, .. } = study
     _ = agree(study, [("A", :shallow, 4), ("B", :shallow, 9), ("X", :deep, 5)])
-    _ = list_near(sari, "Q", pluit, :deep, spot(20))
-    p = list_near(sari, "P", pluit, :deep, spot(0))
-    _ = list_near(sari, "S", pluit, :shallow, spot(5))
-    _ = list_near(sari, "R", pluit, :deep, none)
+    _ = list_owner(sari, "Q", pluit, :deep, position: spot(20))
+    p = list_owner(sari, "P", pluit, :deep, position: spot(0))
+    _ = list_owner(sari, "S", pluit, :shallow, position: spot(5))
+    _ = list_owner(sari, "R", pluit, :deep)
     expect waiting(study) == ["B"]
-    expect stops(study)
+    expect stops_of(study.sari)
       == ["P completes_pair", "R completes_pair", "Q starts_pair", "S starts_pair"]
 
     answer(sari, p, :agreed)
     expect suggestions(study) == ["A + P 440", "B + X 440"]
-    expect stops(study) == ["Q spare", "S spare", "R spare"]
+    expect stops_of(study.sari) == ["Q spare", "S spare", "R spare"]
   })
 }
 
@@ -99,9 +96,9 @@ test "two who are too far apart both wait, and the screens say that a pair is la
     expect tab.texts(css(".stats dd")) == ["1 of 2", "0", "2", "0"]
 
     // Only the first of these is near enough to a waiting owner.
-    _ = list_near(study.sari, "P", study.pluit, :deep, spot(12))
-    _ = list_near(study.sari, "Q", study.pluit, :deep, spot(20))
-    _ = list_near(study.sari, "S", study.pluit, :shallow, spot(5))
+    _ = list_owner(study.sari, "P", study.pluit, :deep, position: spot(12))
+    _ = list_owner(study.sari, "Q", study.pluit, :deep, position: spot(20))
+    _ = list_owner(study.sari, "S", study.pluit, :shallow, position: spot(5))
     tab.visit("/visits")
     expect tab.texts(css(".waiting article > *")) == [
       "Pluit needs a deep well within 500 m",
@@ -135,10 +132,10 @@ test "a willing owner with no position waits, and only their worker and the lead
   play(() => {
     study = start_near_study()
     Study { lead, sari, budi, pluit } = study
-    a = recruit_near(sari, "A", pluit, :shallow, none)
+    a = recruit(sari, "A", pluit, :shallow)
     _ = agree(study, [("X", :deep, 0)])
-    _ = list_near(sari, "R", pluit, :deep, none)
-    expect waiting(study) == ["A", "X"] and stops(study) == ["R starts_pair"]
+    _ = list_owner(sari, "R", pluit, :deep)
+    expect waiting(study) == ["A", "X"] and stops_of(study.sari) == ["R starts_pair"]
     tabs = [lead, sari, budi, invited("Rini", :researcher).0].map(it => it.open_tab("/"))
     for screen in ["/owners/{a}", "/owners", "/neighborhoods/{pluit}", "/visits"] {
       for i, tab in tabs {

@@ -5,8 +5,8 @@ import server/scenarios
 import ../share/terms { Outcome }
 import ./main { play }
 import ./scenes {
-  Study, answer, answer_on, card_of, day_of, history_of, list_owner, recruit, recruit_on,
-  start_study, suggestions_in, visiting, waiting_names,
+  Study, answer, card_of, day_of, history_of, list_owner, recruit, start_study, suggestions_in,
+  visiting, waiting_names,
 }
 import ./visits { Visit }
 
@@ -17,7 +17,7 @@ test "an owner who refuses twice isn't paired on a yes from between the two" wit
     Study { lead, sari, pluit, .. } = start_study()
     _ = recruit(sari, "X", pluit, :deep)
     a = list_owner(sari, "A", pluit, :shallow)
-    answer_on(sari, a, :refused, "02-18")
+    answer(sari, a, :refused, day: "02-18")
 
     tab = lead.open_tab("/owners/{a}")
     tab.click("Record visit: A")
@@ -31,11 +31,11 @@ test "an owner who refuses twice isn't paired on a yes from between the two" wit
     expect (well.consent, well.since, well.visit_count) == (:refused, day_of("02-18"), 2)
 
     for outcome in [Outcome.agreed, :thinking] {
-      expect answer_on(sari, a, outcome, "02-24") fails e and e.message.contains("February 28")
+      expect answer(sari, a, outcome, day: "02-24") fails e and e.message.contains("February 28")
     }
 
     expect history_of(sari, a) == ["Refused", "Refused", "Listed"] and waiting_names(lead) == ["X"]
-    answer_on(sari, a, :agreed, "02-28")
+    answer(sari, a, :agreed, day: "02-28")
     expect suggestions_in(lead, pluit) == ["A + X"]
   })
 }
@@ -43,12 +43,12 @@ test "an owner who refuses twice isn't paired on a yes from between the two" wit
 test "an owner who has withdrawn can refuse on any day, and stays withdrawn" with test_tabs {
   play(() => {
     Study { sari, budi, pluit, .. } = start_study()
-    a = recruit_on(sari, "A", pluit, :shallow, "02-17")
-    answer_on(sari, a, :withdrew, "02-18")
-    for day in ["02-28", "02-20"] { answer_on(sari, a, :refused, day) }
+    a = recruit(sari, "A", pluit, :shallow, day: "02-17")
+    answer(sari, a, :withdrew, day: "02-18")
+    for day in ["02-28", "02-20"] { answer(sari, a, :refused, day: day) }
     well = card_of(sari, a).well
     expect (well.consent, well.since) == (:withdrawn, day_of("02-18"))
-    expect answer_on(sari, a, :agreed, "02-24") fails e and e.message.contains("February 28")
+    expect answer(sari, a, :agreed, day: "02-24") fails e and e.message.contains("February 28")
     for outcome in [Outcome.withdrew, :not_home] {
       expect answer(sari, a, outcome) fails e and e.message.contains("already said no")
     }

@@ -46,8 +46,8 @@ import ./owners { Details }
 import ./people { id_of }
 import ./rounds
 import ./scenes {
-  Study, answer, answer_on, card_of, confirming, correcting, details_at, history_of, pairs_of,
-  recruit_on, suggestions_in, waiting_names,
+  Study, answer, card_of, confirming, correcting, details_at, history_of, pairs_of, recruit,
+  suggestions_in, waiting_names,
 }
 import ./visits
 import ./pairs
@@ -176,11 +176,11 @@ test "a book from before visits had days shows the same dates, histories, pairs 
 test "an old yes is ahead of a new one of the same day, and behind a new one of the day before" {
   play_book(files_before_days, study => {
     Study { lead, sari, pluit, .. } = study
-    _ = recruit_on(sari, "Same day", pluit, :shallow, "02-27")
+    _ = recruit(sari, "Same day", pluit, :shallow, day: "02-27")
     expect suggestions_in(lead, pluit) == ["Joko + Mall"]
     expect waiting_names(lead) == ["Wati", "Same day"]
 
-    _ = recruit_on(sari, "Day before", pluit, :shallow, "02-26")
+    _ = recruit(sari, "Day before", pluit, :shallow, day: "02-26")
     expect suggestions_in(lead, pluit) == ["Day before + Mall"]
     expect waiting_names(lead) == ["Joko", "Wati", "Same day"]
     expect pairs_of(lead) == ["Ani + Hotel"]
@@ -189,9 +189,9 @@ test "an old yes is ahead of a new one of the same day, and behind a new one of 
 
 test "an old refusal isn't undone by a new yes of the day before" {
   play_book(files_before_days, study => {
-    expect answer_on(study.sari, "W-007", :agreed, "02-24") fails e
+    expect answer(study.sari, "W-007", :agreed, day: "02-24") fails e
       and e.message.contains("said no on February 25")
-    answer_on(study.sari, "W-007", :agreed, "02-25")
+    answer(study.sari, "W-007", :agreed, day: "02-25")
   })
 }
 
@@ -223,9 +223,9 @@ test "an owner who said no in an old book can say so again" {
   play_book(files_before_second_noes, study => {
     code = each("W-005", "W-006")
     was = card_of(study.sari, code).well
-    answer_on(study.sari, code, :refused, "02-28")
+    answer(study.sari, code, :refused, day: "02-28")
     expect card_of(study.sari, code).well == Summary { ..was, visit_count: was.visit_count + 1 }
-    expect answer_on(study.sari, code, :agreed, "02-24") fails e
+    expect answer(study.sari, code, :agreed, day: "02-24") fails e
       and e.message.contains("said no on February 28")
   })
 }

@@ -7,7 +7,7 @@ import ./main { play }
 import ./owners { Details }
 import ./rounds
 import ./scenes {
-  Study, answer_on, card_of, correcting, day_of, details_at, history_of, list_owner, start_study,
+  Study, answer, card_of, correcting, day_of, details_at, history_of, list_owner, start_study,
   visiting,
 }
 import ./visits { Visit }
@@ -31,12 +31,12 @@ test "an older visit leaves the last visit and its day to come back on the card"
       note: "Ask for the manager",
     }))
 
-    answer_on(sari, code, :not_home, "02-24")
+    answer(sari, code, :not_home, day: "02-24")
     expect card_lines(sari) == ["Feb 28: Thinking it over. Ask for the manager", "Come back Mar 10"]
     expect history_of(sari, code) == ["Nobody home", "Thinking it over", "Listed"]
     expect card_of(sari, code).well.visit_count == 2
 
-    answer_on(sari, code, :not_home, "02-28")
+    answer(sari, code, :not_home, day: "02-28")
     expect card_lines(sari) == ["Feb 28: Nobody home."]
   })
 }
@@ -46,12 +46,12 @@ test "an older visit adds no day to come back, and an older refusal still ends t
   play(() => {
     Study { sari, pluit, .. } = start_study()
     code = list_owner(sari, "A", pluit, :shallow)
-    answer_on(sari, code, :not_home, "02-28")
+    answer(sari, code, :not_home, day: "02-28")
     older = Visit { outcome: :thinking, day: day_of("02-24"), return_on: day_of("02-27") }
     sari.send(visiting(sari, code, older))
     expect card_lines(sari) == ["Feb 28: Nobody home."]
 
-    answer_on(sari, code, :refused, "02-20")
+    answer(sari, code, :refused, day: "02-20")
     expect sari.send(Server.rounds.mine()).stops.is_empty()
 
     // The same visit now changes their answer, so it does set the day.

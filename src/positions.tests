@@ -7,7 +7,7 @@ import ./assignments { Assignment }
 import ./main { play }
 import ./people { id_of, invited }
 import ./scenes {
-  Study, answer, details_at, history_of, list_near, moving, position_of, recruit_near, spot,
+  Study, answer, details_at, history_of, list_owner, moving, position_of, recruit, spot,
   start_study,
 }
 import ./owners
@@ -99,7 +99,7 @@ test "a position goes with its owner when they're handed over" with test_tabs {
   play(() => {
     Study { lead, sari, budi, pluit } = start_study()
     team = [lead, sari, budi, invited("Rini", :researcher).0]
-    ani = list_near(sari, "Ani", pluit, :shallow, position_of("-6.1175, 106.7906"))
+    ani = list_owner(sari, "Ani", pluit, :shallow, position: position_of("-6.1175, 106.7906"))
     expect team.map(it => sees_position(it, ani)) == [true, true, false, false]
     chosen: List<Assignment> = [Assignment { code: ani, worker: "Sari" }]
     lead.send(Server.assignments.assign(Seen.of(chosen), id_of(lead, "Budi")))
@@ -118,7 +118,7 @@ test "while the answer is yes, a field worker may add a position, and only a lea
     with test_tabs {
   play(() => {
     Study { lead, sari, pluit, .. } = start_study()
-    ani = recruit_near(sari, "Ani", pluit, :shallow, none)
+    ani = recruit(sari, "Ani", pluit, :shallow)
     warning = "The same goes for their position."
     expect not sari.open_tab("/owners/{ani}/edit").is_visible(warning)
     _ = sari.send(moving(sari, ani, spot(1)))

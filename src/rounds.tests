@@ -7,17 +7,12 @@ import ./owners { Details }
 import ./people { invited }
 import ./sample_study { sample_study }
 import ./scenes {
-  Study, add_place, answer, confirming, details_of, list_owner, recruit, start_study, visiting,
+  Study, add_place, answer, confirming, details_of, list_owner, recruit, start_study, stops_of,
+  visiting,
 }
 import ./visits { Visit }
 
 with scenarios
-
-// Each stop in order, as in "Hotel completes_pair".
-fn stops_of(worker: TestClient) -> List<Text> {
-  worker.send(Server.rounds.mine()).stops
-    .map(stop => Text("{stop.card.well.name} {stop.worth.name}"))
-}
 
 fn names_for(worker: TestClient) -> List<Text> {
   worker.send(Server.rounds.mine()).stops.map(stop => stop.card.well.name)

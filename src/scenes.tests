@@ -50,24 +50,22 @@ pub fn details_of(owner: Str, neighborhood_id: Str, depth: Depth) -> Details {
 }
 
 // Returns the well's code.
-pub fn list_owner(worker: TestClient, owner: Str, place: Str, depth: Depth) -> Text {
-  worker.send(Server.owners.add(details_of(owner, place, depth)))
+pub fn list_owner(
+  worker: TestClient,
+  owner: Str,
+  place: Str,
+  depth: Depth,
+  position: Position? = none,
+  address: Str? = none,
+) -> Text {
+  usual = details_of(owner, place, depth)
+  worker.send(Server.owners.add(Details { ..usual, position, address: address else usual.address }))
 }
 
 pub fn position_of(text: Str) -> Position { Position.read(text) else panic("not a position") }
 
 // Spots go eastward, 110 m apart.
 pub fn spot(number: Int) -> Position { position_of("-6.1205, 106.{780 + number}5") }
-
-pub fn list_near(
-  worker: TestClient,
-  owner: Str,
-  place: Str,
-  depth: Depth,
-  position: Position?,
-) -> Text {
-  worker.send(Server.owners.add(Details { ..details_of(owner, place, depth), position }))
-}
 
 pub fn card_of(viewer: TestClient, code: Str) -> Card { viewer.send(Server.owners.one(code)).card }
 
@@ -102,39 +100,25 @@ pub fn visiting(worker: TestClient, code: Str, visit: Visit) -> ExportCall<()> {
   Server.visits.record(Seen.of(card_of(worker, code).well), visit)
 }
 
-pub fn answer(worker: TestClient, code: Str, outcome: Outcome) {
-  worker.send(visiting(worker, code, Visit { outcome }))
-}
-
 // Takes a day of 2027, as in "02-26".
 pub fn day_of(text: Str) -> time.Date { time.Date.parse("2027-{text}") else panic("not a day") }
 
-pub fn answer_on(worker: TestClient, code: Str, outcome: Outcome, day: Str) {
-  worker.send(visiting(worker, code, Visit { outcome, day: day_of(day) }))
+// The visit is today's, unless it's given a day.
+pub fn answer(worker: TestClient, code: Str, outcome: Outcome, day: Str? = none) {
+  worker.send(visiting(worker, code, Visit { outcome, day: day.map(it => day_of(it)) }))
 }
 
 // Lists an owner who then agrees, and returns their well's code.
-pub fn recruit(worker: TestClient, owner: Str, place: Str, depth: Depth) -> Text {
-  code = list_owner(worker, owner, place, depth)
-  answer(worker, code, :agreed)
-  code
-}
-
-pub fn recruit_on(worker: TestClient, owner: Str, place: Str, depth: Depth, day: Str) -> Text {
-  code = list_owner(worker, owner, place, depth)
-  answer_on(worker, code, :agreed, day)
-  code
-}
-
-pub fn recruit_near(
+pub fn recruit(
   worker: TestClient,
   owner: Str,
   place: Str,
   depth: Depth,
-  position: Position?,
+  position: Position? = none,
+  day: Str? = none,
 ) -> Text {
-  code = list_near(worker, owner, place, depth, position)
-  answer(worker, code, :agreed)
+  code = list_owner(worker, owner, place, depth, position: position)
+  answer(worker, code, :agreed, day: day)
   code
 }
 
@@ -159,4 +143,10 @@ pub fn suggestions_in(lead: TestClient, place: Str) -> List<Text> {
 // The names of those who are waiting where pairs are still needed, in order.
 pub fn waiting_names(viewer: TestClient) -> List<Text> {
   viewer.send(Server.rounds.waiting()).flat_map(group => group.owners.map(it => copy it.well.name))
+}
+
+// Each of their visits to make, in order, as in "Hotel completes_pair".
+pub fn stops_of(worker: TestClient) -> List<Text> {
+  worker.send(Server.rounds.mine()).stops
+    .map(stop => Text("{stop.card.well.name} {stop.worth.name}"))
 }

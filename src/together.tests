@@ -6,8 +6,7 @@ import ./main { play }
 import ./owners
 import ./scenes {
   Study, answer, card_of, confirming, correcting, day_of, details_at, details_of, history_of,
-  list_owner, moving, pairs_of, position_of, recruit, recruit_near, spot, start_near_study,
-  start_study, visiting,
+  list_owner, moving, pairs_of, position_of, recruit, spot, start_near_study, start_study, visiting,
 }
 import ./visits { Visit }
 
@@ -85,8 +84,8 @@ test "a field worker's new address that races with a yes is only saved if it cam
 test "a confirmation that races with a move only counts if it came first" {
   play(() => {
     Study { lead, sari, pluit, .. } = start_near_study()
-    ani = recruit_near(sari, "Ani", pluit, :shallow, spot(0))
-    hotel = recruit_near(sari, "Hotel", pluit, :deep, spot(4))
+    ani = recruit(sari, "Ani", pluit, :shallow, position: spot(0))
+    hotel = recruit(sari, "Hotel", pluit, :deep, position: spot(4))
     racing = [
       lead.new_call(confirming(lead, ani, hotel)),
       lead.new_call(moving(lead, hotel, spot(9))),

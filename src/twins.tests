@@ -1,19 +1,16 @@
 import calls { Seen }
 import test_tabs { BrowserTab, css }
 import server/scenarios { TestClient }
-import ../share/terms { Address }
+import ../share/terms { Depth }
 import ./main { play }
 import ./owners { Details }
 import ./people { invited }
 import ./scenes {
-  Study, add_place, answer, card_of, confirming, details_of, pairs_of, recruit, start_study,
+  Study, add_place, answer, card_of, confirming, details_of, list_owner, pairs_of, recruit,
+  start_study,
 }
 
 with scenarios
-
-fn list_at(worker: TestClient, owner: Str, place: Str, depth: Depth, address: Address) -> Text {
-  worker.send(Server.owners.add(Details { ..details_of(owner, place, depth), address }))
-}
 
 fn marks_at(tab: BrowserTab, address: Str) -> List<Text> {
   tab.visit(address)
@@ -25,7 +22,7 @@ test "a well that may be listed twice is marked for the lead alone, and can't be
   set_time_limit(120s)
   play(() => {
     Study { lead, sari, budi, pluit } = start_study()
-    hotel = list_at(sari, "Hotel", pluit, :deep, "Jl. Pluit Raya 12")
+    hotel = list_owner(sari, "Hotel", pluit, :deep, address: "Jl. Pluit Raya 12")
     form = budi.open_tab("/owners/new?neighborhood={pluit}")
     form.type("Owner's name", "PT Bahari")
     form.click("Deep")
@@ -33,7 +30,7 @@ test "a well that may be listed twice is marked for the lead alone, and can't be
     expect form.count(css(".namesakes")) == 0
     form.click("Add to the book")
     expect form.address() == "/owners/W-002"
-    ani = list_at(sari, "Ani", pluit, :shallow, "Jl. Pluit Raya 12")
+    ani = list_owner(sari, "Ani", pluit, :shallow, address: "Jl. Pluit Raya 12")
     for code in [hotel, ani] { answer(sari, code, :agreed) }
     answer(budi, "W-002", :refused)
 
@@ -74,7 +71,7 @@ test "a pair stays when one of its wells is listed again, and a withdrawal still
     (hotel, ani) = (recruit(sari, "Hotel", pluit, :deep), recruit(sari, "Ani", pluit, :shallow))
     lead.send(confirming(lead, ani, hotel))
     for place in [pluit, add_place(lead, "Ancol", 2)] {
-      _ = list_at(budi, "PT Bahari", place, :deep, "Jl. Hotel 1")
+      _ = list_owner(budi, "PT Bahari", place, :deep, address: "Jl. Hotel 1")
     }
 
     (tab, mark) = (lead.open_tab("/"), "May be listed twice: W-003")
@@ -112,7 +109,7 @@ fn Extra.is_same_well(self, other: Extra) -> Bool {
 fn list_extra(study: Study, ancol: Str, extra: Extra) -> Text {
   address = spellings[Int(extra.is_next_door)][extra.spelling]
   place = if extra.is_in_ancol { ancol } else { study.pluit[..] }
-  code = list_at(study.budi, "Someone", place, extra.depth, address)
+  code = list_owner(study.budi, "Someone", place, extra.depth, address: address)
   if extra.said is :yes | :yes_and_then_no { answer(study.budi, code, :agreed) }
   if extra.said is :yes_and_then_no { answer(study.budi, code, :withdrew) }
   if extra.said is :no { answer(study.budi, code, :refused) }
@@ -159,7 +156,7 @@ test "the lead removes the extra entry, and the pair can then be confirmed" {
     Study { lead, sari, budi, pluit } = start_study()
     (ani, hotel) = (recruit(sari, "Ani", pluit, :shallow), recruit(sari, "Hotel", pluit, :deep))
     from_old_screen = confirming(lead, ani, hotel)
-    extra = list_at(budi, "PT Bahari", pluit, :deep, "Jl. Hotel 1")
+    extra = list_owner(budi, "PT Bahari", pluit, :deep, address: "Jl. Hotel 1")
     expect lead.send(from_old_screen) fails e and e.message.contains(extra)
     lead.send(Server.owners.remove(Seen.of(card_of(lead, extra).well)))
     lead.send(from_old_screen)

@@ -7,9 +7,8 @@ import ../share/terms { Consent, Outcome }
 import ./account { sign_in_by_form }
 import ./main { play }
 import ./scenes {
-  Study, answer, answer_on, card_of, confirming, day_of, history_of, list_near, list_owner,
-  pairs_of, position_of, recruit, recruit_near, recruit_on, start_near_study, suggestions_in,
-  waiting_names, start_study, visiting,
+  Study, answer, card_of, confirming, day_of, history_of, list_owner, pairs_of, position_of,
+  recruit, start_near_study, start_study, suggestions_in, visiting, waiting_names,
 }
 import ./pairs
 import ./visits { Visit }
@@ -71,7 +70,7 @@ test "the range moves at midnight in Jakarta, and is the same for every outcome"
     for outcome in Outcome.all {
       for day in ["02-16", "03-02"] {
         code = list_owner(sari, "A", pluit, :shallow)
-        if outcome is :withdrew { answer_on(sari, code, :agreed, "02-16") }
+        if outcome is :withdrew { answer(sari, code, :agreed, day: "02-16") }
         for wrong in ["2027-02-15", "2027-03-03", "2026-03-01", "0000-01-01", "9999-12-31"] {
           expect sari.send(visiting(sari, code, Visit {
             outcome,
@@ -79,7 +78,7 @@ test "the range moves at midnight in Jakarta, and is the same for every outcome"
           })) fails e and e.message == "Choose a day from February 16 to March 2."
         }
 
-        answer_on(sari, code, outcome, day)
+        answer(sari, code, outcome, day: day)
         expect sari.send(Server.visits.history(code))[0].day
           == if day == "03-02" { none } else { some(day_of(day)) }
       }
@@ -168,8 +167,8 @@ test "visits that are saved out of order stay in that order, and the card has th
   play(() => {
     Study { sari, pluit, .. } = start_study()
     code = list_owner(sari, "A", pluit, :shallow)
-    answer_on(sari, code, :not_home, "02-28")
-    answer_on(sari, code, :thinking, "02-24")
+    answer(sari, code, :not_home, day: "02-28")
+    answer(sari, code, :thinking, day: "02-24")
     tab = sari.open_tab("/visits")
     expect tab.texts(css(".last-visit")) == ["Feb 28: Nobody home."]
     tab.click("A")
@@ -182,7 +181,7 @@ test "a withdrawal of an earlier day dissolves the pair at once" with test_tabs 
   play(() => {
     Study { lead, sari, pluit, .. } = start_study()
     (a, x) = (list_owner(sari, "A", pluit, :shallow), list_owner(sari, "X", pluit, :deep))
-    for code in [a, x] { answer_on(sari, code, :agreed, "02-20") }
+    for code in [a, x] { answer(sari, code, :agreed, day: "02-20") }
     lead.send(confirming(lead, a, x))
     tab = sari.open_tab("/owners/{x}")
     expect tab.texts(css(".pairs small > :last-child"))
@@ -204,7 +203,7 @@ test "an answer that's saved on its day doesn't inherit the lateness of the one 
   play(() => {
     Study { sari, pluit, .. } = start_study()
     code = list_owner(sari, "A", pluit, :shallow)
-    answer_on(sari, code, :refused, "02-20")
+    answer(sari, code, :refused, day: "02-20")
     answer(sari, code, :agreed)
     expect card_of(sari, code).well.since == day_of("03-01")
   })
@@ -220,11 +219,11 @@ test "owners are in line by the day of their yes, and then by when it was saved"
 
     // C is listed first, so that the order of their codes can't be what puts B ahead.
     c = list_owner(sari, "C", pluit, :shallow)
-    _ = recruit_on(sari, "B", pluit, :shallow, "02-27")
-    answer_on(sari, c, :agreed, "02-27")
+    _ = recruit(sari, "B", pluit, :shallow, day: "02-27")
+    answer(sari, c, :agreed, day: "02-27")
     expect suggestions_in(lead, pluit) == ["B + X"] and waiting_names(lead) == ["C", "A"]
 
-    _ = recruit_on(sari, "D", pluit, :shallow, "02-26")
+    _ = recruit(sari, "D", pluit, :shallow, day: "02-26")
     expect lead.open_tab("/neighborhoods/{pluit}").texts(css(".suggested .well-link")) == ["D", "X"]
     expect sari.open_tab("/visits").texts(css(".waiting article p"))
       == ["B since Feb 27", "C since Feb 27", "A since Mar 1"]
@@ -236,8 +235,8 @@ test "within a day, a yes that's saved days later is behind, whatever the hour" 
     Study { lead, sari, pluit, .. } = start_study()
     _ = recruit(sari, "A", pluit, :shallow)
     wait(9h)  // It's 01:00 on March 2 in Jakarta, and A's yes was saved at 16:00.
-    _ = recruit_on(sari, "B", pluit, :shallow, "03-01")
-    _ = recruit_on(sari, "C", pluit, :shallow, "02-28")
+    _ = recruit(sari, "B", pluit, :shallow, day: "03-01")
+    _ = recruit(sari, "C", pluit, :shallow, day: "02-28")
     expect waiting_names(lead) == ["C", "A", "B"]
   })
 }
@@ -247,7 +246,7 @@ test "an earlier yes doesn't rearrange a confirmed pair" {
     Study { lead, sari, pluit, .. } = start_study()
     (a, x) = (recruit(sari, "A", pluit, :shallow), recruit(sari, "X", pluit, :deep))
     lead.send(confirming(lead, a, x))
-    _ = recruit_on(sari, "B", pluit, :shallow, "02-20")
+    _ = recruit(sari, "B", pluit, :shallow, day: "02-20")
     expect pairs_of(lead) == ["A + X"] and waiting_names(lead) == ["B"]
   })
 }
@@ -255,15 +254,15 @@ test "an earlier yes doesn't rearrange a confirmed pair" {
 test "with a greatest distance, an earlier yes is ahead if it's near enough" {
   play(() => {
     Study { lead, sari, pluit, .. } = start_near_study()
-    _ = recruit_near(sari, "A", pluit, :shallow, position_of("-6.1205, 106.7845"))
-    _ = recruit_near(sari, "X", pluit, :deep, position_of("-6.1205, 106.7845"))
-    b = list_near(sari, "B", pluit, :shallow, position_of("-6.1205, 106.7805"))
-    answer_on(sari, b, :agreed, "02-27")
+    _ = recruit(sari, "A", pluit, :shallow, position: position_of("-6.1205, 106.7845"))
+    _ = recruit(sari, "X", pluit, :deep, position: position_of("-6.1205, 106.7845"))
+    b = list_owner(sari, "B", pluit, :shallow, position: position_of("-6.1205, 106.7805"))
+    answer(sari, b, :agreed, day: "02-27")
     expect suggestions_in(lead, pluit) == ["B + X"] and waiting_names(lead) == ["A"]
     expect lead.send(Server.pairs.in_place(pluit)).suggested[0].meters_apart == 440
 
-    c = list_near(sari, "C", pluit, :shallow, position_of("-6.1205, 106.8005"))
-    answer_on(sari, c, :agreed, "02-20")
+    c = list_owner(sari, "C", pluit, :shallow, position: position_of("-6.1205, 106.8005"))
+    answer(sari, c, :agreed, day: "02-20")
     expect suggestions_in(lead, pluit) == ["B + X"] and waiting_names(lead) == ["C", "A"]
   })
 }
@@ -273,8 +272,8 @@ test "with a greatest distance, an earlier yes is ahead if it's near enough" {
 test "a yes from before a withdrawal doesn't put its well back in line" with test_tabs {
   play(() => {
     Study { lead, sari, pluit, .. } = start_study()
-    (a, x) = (recruit_on(sari, "A", pluit, :shallow, "02-20"), recruit(sari, "X", pluit, :deep))
-    answer_on(sari, a, :withdrew, "02-27")
+    (a, x) = (recruit(sari, "A", pluit, :shallow, day: "02-20"), recruit(sari, "X", pluit, :deep))
+    answer(sari, a, :withdrew, day: "02-27")
     tab = sari.open_tab("/owners/{a}")
     tab.click("Record visit: A")
     tab.type("Day of the visit", "2027-02-26")
@@ -296,14 +295,14 @@ test "nor does a yes from before a refusal, though the owner has thought it over
   play(() => {
     Study { sari, pluit, .. } = start_study()
     code = list_owner(sari, "A", pluit, :shallow)
-    answer_on(sari, code, :refused, "02-25")
-    answer_on(sari, code, :thinking, "02-28")
-    answer_on(sari, code, :not_home, "02-16")
-    if each(false, true) { answer_on(sari, code, :refused, "02-17") }
+    answer(sari, code, :refused, day: "02-25")
+    answer(sari, code, :thinking, day: "02-28")
+    answer(sari, code, :not_home, day: "02-16")
+    if each(false, true) { answer(sari, code, :refused, day: "02-17") }
     wait(24h)
-    expect answer_on(sari, code, :agreed, "02-24") fails e
+    expect answer(sari, code, :agreed, day: "02-24") fails e
       and e.message.contains("said no on February 25")
-    answer_on(sari, code, :agreed, "02-25")
+    answer(sari, code, :agreed, day: "02-25")
   })
 }
 
@@ -311,8 +310,8 @@ test "a yes stands, though a later visit found the owner thinking it over" {
   play(() => {
     Study { sari, pluit, .. } = start_study()
     code = list_owner(sari, "A", pluit, :shallow)
-    answer_on(sari, code, :thinking, "02-28")
-    answer_on(sari, code, :agreed, "02-24")
+    answer(sari, code, :thinking, day: "02-28")
+    answer(sari, code, :agreed, day: "02-24")
     well = card_of(sari, code).well
     expect (well.consent, well.since) == (:agreed, day_of("02-24"))
   })
@@ -323,7 +322,7 @@ test "an owner can withdraw on a day before that of their yes" {
     Study { lead, sari, pluit, .. } = start_study()
     (a, x) = (recruit(sari, "A", pluit, :shallow), recruit(sari, "X", pluit, :deep))
     lead.send(confirming(lead, a, x))
-    answer_on(sari, a, :withdrew, "02-15")
+    answer(sari, a, :withdrew, day: "02-15")
     expect card_of(sari, a).standing is :withdrawn and pairs_of(lead).is_empty()
   })
 }
@@ -335,7 +334,7 @@ test "a yes of today is accepted, even if a refusal was saved while the clock wa
     move_clock(24h)
     answer(sari, code, :refused)
     move_clock(-24h)
-    answer_on(sari, code, :agreed, "03-01")
+    answer(sari, code, :agreed, day: "03-01")
   })
 }
 
