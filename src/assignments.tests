@@ -1,17 +1,15 @@
-import calls { Edit, ExportCall }
+import calls { Edit }
 import test_tabs { css }
 import server/scenarios { becomes_true }
 import ./account { UserName }
 import ./main { play }
 import ./owners
 import ./people { id_of, invited }
-import ./scenes { Study, answer, card_of, correction_shows_address, list_owner, start_study }
+import ./scenes {
+  Study, answer, assigning, card_of, correction_shows_address, list_owner, start_study,
+}
 
 with scenarios
-
-fn assigning(code: Str, from: Str, to_id: Str) -> ExportCall<()> {
-  Server.assignments.assign(Seen<List<Assignment>>.of([Assignment { code, worker: from }]), to_id)
-}
 
 test "the address goes with the owner, and leaves the old worker's open screen" with test_tabs {
   play(() => {
@@ -56,17 +54,21 @@ test "only the lead assigns, only to someone who can do the work, and not from a
     Study { lead, sari, budi, pluit } = start_study()
     (code, budi_id) = (list_owner(sari, "Ani", pluit, :shallow), id_of(lead, "Budi"))
     for worker in [sari, budi] {
-      expect worker.send(assigning(code, "Sari", budi_id)) fails e and e.kind is :forbidden
+      expect worker.send(assigning(lead, [code], budi_id)) fails e and e.kind is :forbidden
     }
 
     leaver_id = invited("Leaver").1
     lead.send(Server.people.set_disabled(leaver_id, true))
     lead.send(Server.people.invite("Invitee", "invitee@example.com", :field_worker))
     for id in [leaver_id, id_of(lead, "Invitee"), invited("Rini", :researcher).1, "nobody"] {
-      expect lead.send(assigning(code, "Sari", id)) fails e and e.field == "worker_id"
+      expect lead.send(assigning(lead, [code], id)) fails e and e.field == "worker_id"
     }
 
-    expect lead.send(assigning(code, "Leaver", budi_id)) fails e and e.code == "changed_elsewhere"
+    // This screen shows the lead as Ani's worker, and she has gone back to Sari since.
+    lead.send(assigning(lead, [code], id_of(lead, "Study lead")))
+    from_old_screen = assigning(lead, [code], budi_id)
+    lead.send(assigning(lead, [code], id_of(lead, "Sari")))
+    expect lead.send(from_old_screen) fails e and e.code == "changed_elsewhere"
     expect card_of(lead, code).worker == "Sari"
   })
 }
@@ -76,7 +78,7 @@ test "the old worker can't get the address back by repeating a correction" {
     Study { lead, sari, pluit, .. } = start_study()
     code = list_owner(sari, "Ani", pluit, :shallow)
     expect correction_shows_address(sari, code, pluit)
-    lead.send(assigning(code, "Sari", id_of(lead, "Budi")))
+    lead.send(assigning(lead, [code], id_of(lead, "Budi")))
     expect not correction_shows_address(sari, code, pluit)
   })
 }

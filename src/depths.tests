@@ -3,7 +3,7 @@ import test_tabs { css }
 import server/scenarios
 import ./main { play }
 import ./owners { Details }
-import ./scenes { Study, correcting, details_at, details_of, start_study }
+import ./scenes { Study, Typing, correcting, details_at, details_of, fill_in_owner, start_study }
 
 with scenarios
 
@@ -37,11 +37,7 @@ test "both forms say where shallow ends, and why a well is refused" with test_ta
   play(() => {
     tab = start_study().sari.open_tab("/owners/new")
     expect tab.is_visible(boundary)
-    tab.type("Neighborhood", "Pluit, North Jakarta")
-    tab.type("Owner's name", "Ani")
-    tab.click("Shallow")
-    tab.type("Depth in meters (optional)", "200")
-    tab.type("Address", "Gang Tuna 7")
+    fill_in_owner(tab, Typing { neighborhood: "Pluit", meters: "200" })
     tab.click("Add to the book")
     expect tab.texts(css(".field-error")) == ["A shallow well can't be 200 m. {boundary}"]
     tab.type("Depth in meters (optional)", "20")

@@ -3,14 +3,13 @@ import calls { Seen }
 import test_tabs { css }
 import server/scenarios { TestClient, wait }
 import ../share/terms { Consent, Outcome }
-import ./assignments { Assignment }
 import ./main { play }
 import ./owners { Details }
 import ./pairs
 import ./people { id_of }
 import ./rounds
 import ./scenes {
-  Study, answer, card_of, confirming, correcting, details_at, list_owner, recruit, start_study,
+  Study, answer, assigning, confirming, correcting, details_at, list_owner, recruit, start_study,
   visiting,
 }
 import ./visits { Visit }
@@ -100,9 +99,7 @@ test "every other change adds one line to each well that it's about, and none to
     expect lines_from(lead, () => { _ = lead.send(with_phone) })
       == ["W-001 Study lead: Entry corrected: phone"]
 
-    chosen =
-      [ani, hotel, "W-003"].map(code => Assignment { code, worker: card_of(lead, code).worker })
-    handover = Server.assignments.assign(Seen.of(chosen), id_of(lead, "Sari"))
+    handover = assigning(lead, [ani, hotel, "W-003"], id_of(lead, "Sari"))
     expect lines_from(lead, () => lead.send(handover))
       == ["W-002 Study lead: Assigned to Sari", "W-003 Study lead: Assigned to Sari"]
 

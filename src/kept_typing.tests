@@ -1,15 +1,16 @@
 // An owner's form keeps its typing on the device until it's saved or canceled, or until a sign-out.
-import calls { Seen }
 import test_tabs { BrowserTab, TabStorageArea, css }
 import server/scenarios { TestClient }
 import ../site/src/phone { Phone }
 import ./account { sign_in_by_form }
-import ./assignments { Assignment }
 import ./main { play }
 import ./owners { Details }
 import ./people { id_of }
 import ./rough_locations { FakePhone, in_pluit }
-import ./scenes { Study, add_place, details_at, list_owner, position_of, start_study }
+import ./scenes {
+  Study, Typing, add_place, assigning, details_at, fill_in_owner, list_owner, position_of,
+  start_study,
+}
 
 with scenarios, test_tabs
 
@@ -29,16 +30,15 @@ fn open_form(study: Study, form: Form) -> BrowserTab {
   tab
 }
 
-const typing: [(Str, Str)] = [
-  ("Owner's name", "Hotel"), ("Depth in meters (optional)", "120"), ("Address", "Gang Tuna 7"),
-  ("Position (optional)", "-6.2, 106.8"), ("Phone (optional)", "0812-555"),
-  ("Directions (optional)", "Green gate"),
-]
-
-fn fill_in(tab: BrowserTab) {
-  tab.type("Neighborhood", "Pluit, North Jakarta")
-  tab.click("Deep")
-  for (field, text) in typing { tab.type(field, text) }
+const typing = Typing {
+  neighborhood: "Pluit",
+  owner: "Hotel",
+  depth: :deep,
+  meters: "120",
+  address: "Gang Tuna 7",
+  position: "-6.2, 106.8",
+  phone: "0812-555",
+  directions: "Green gate",
 }
 
 fn all_typed(study: Study) -> Details {
@@ -62,7 +62,7 @@ fn reopened(worker: TestClient, tab: BrowserTab) -> BrowserTab {
 
 fn expect_all_kept(study: Study, form: Form, take tab: BrowserTab) {
   if each(true, false) { tab.reload() } else { tab = reopened(study.sari, tab) }
-  for (field, text) in typing { expect tab.value(field) == text }
+  for (field, text) in typing.texts() { expect tab.value(field) == text }
   tab.click(form.button)
   expect details_at(study.sari, form.code) == all_typed(study)
 }
@@ -72,7 +72,7 @@ test "a reload or a closed tab keeps every field, after a failed location or a d
   play(() => {
     (study, form) = (start_study(), each(Form.listing, :correction))
     tab = open_form(study, form)
-    fill_in(tab)
+    fill_in_owner(tab, typing)
     if each(true, false) {
       tab.set_allowed(:geolocation, each(false, true))
       tab.set_position(-6.9175, 107.6191)
@@ -92,7 +92,7 @@ test "a reload or a closed tab keeps every field, after a location that's too ro
   play(() => {
     (study, form) = (start_study(), each(Form.listing, :correction))
     tab = open_form(study, form)
-    fill_in(tab)
+    fill_in_owner(tab, typing)
     tab.click("Use my location")
     expect tab.has_text(css(".locating"), "too rough")
     expect_all_kept(study, form, tab)
@@ -121,7 +121,7 @@ test "no presses, links, reloads or closed tabs lose any of an owner's form" (
     for i in 0..5 { _ = list_owner(study.budi, "Hotel {i}", study.pluit, :deep) }
     tab.set_allowed(:geolocation, is_phone_allowed)
     tab.set_position(-6.9175, 107.6191)
-    fill_in(tab)
+    fill_in_owner(tab, typing)
     for step in steps[..] + [Step.reload] {
       match step {
         :press(choice) => press(tab, form, choice)
@@ -134,7 +134,7 @@ test "no presses, links, reloads or closed tabs lose any of an owner's form" (
         :close_tab => tab = reopened(study.sari, tab)
       }
 
-      for (field, text) in typing { expect tab.value(field) == text }
+      for (field, text) in typing.texts() { expect tab.value(field) == text }
     }
 
     tab.click(form.button)
@@ -155,7 +155,7 @@ test "saving, canceling or signing out leaves none of that typing on the device"
     (study, form) = (start_study(), each(Form.listing, :correction))
     tab = open_form(study, form)
     address = tab.address()
-    fill_in(tab)
+    fill_in_owner(tab, typing)
     tab.reload()
     expect is_on_device(tab, "Gang Tuna 7")
 
@@ -179,7 +179,7 @@ test "typing that was begun for another neighborhood's link comes back at one pr
     study = start_study()
     ancol = add_place(study.lead, "Ancol", 1)
     first = study.sari.open_tab("/owners/new?neighborhood={study.pluit}")
-    fill_in(first)
+    fill_in_owner(first, typing)
     first.close()
     tab = study.sari.open_tab("/owners/new?neighborhood={ancol}")
     expect tab.value("Neighborhood") == ancol
@@ -194,8 +194,7 @@ test "a kept correction shows only what was typed, once its owner is someone els
     study = start_study()
     tab = open_form(study, :correction)
     tab.type("Phone (optional)", "0812-555")
-    chosen: List<Assignment> = [Assignment { code: "W-001", worker: "Sari" }]
-    study.lead.send(Server.assignments.assign(Seen.of(chosen), id_of(study.lead, "Budi")))
+    study.lead.send(assigning(study.lead, ["W-001"], id_of(study.lead, "Budi")))
     tab.reload()
     expect tab.screen().contains("0812-555") and not tab.screen().contains("Jl. Joko")
     tab.click("Discard")

@@ -4,8 +4,8 @@ import ./main { play }
 import ./people { id_of, invited }
 import ./sample_study { sample_study }
 import ./scenes {
-  Study, add_place, answer, card_of, confirming, correction_shows_address, details_of, list_owner,
-  recruit, start_study,
+  Study, Typing, add_place, answer, card_of, confirming, correction_shows_address, details_of,
+  fill_in_owner, list_owner, recruit, start_study,
 }
 import ./neighborhoods
 import ./visits
@@ -137,10 +137,7 @@ test "a field worker lists an owner, is told of a mistake, and later corrects th
     Study { sari, pluit, .. } = start_study()
     tab = sari.open_tab("/neighborhoods/{pluit}")
     tab.click("List an owner")
-    tab.type("Owner's name", "Ibu Ani")
-    tab.click("Shallow")
-    tab.type("Address", "Gang Tuna 7")
-    tab.type("Phone (optional)", "ask her son")
+    fill_in_owner(tab, Typing { owner: "Ibu Ani", phone: "ask her son" })
     tab.click("Add to the book")
     expect tab.is_visible("Enter one phone number, such as 0812-3456-7890.")
     tab.type("Phone (optional)", "0812-555")

@@ -1,37 +1,26 @@
 // Giving an owner a position, and who may see and change it.
-import calls { Seen }
-import test_tabs { BrowserTab, css }
+import test_tabs { css }
 import server/scenarios { TestClient }
 import ../share/positions { Position }
-import ./assignments { Assignment }
 import ./main { play }
 import ./people { id_of, invited }
 import ./scenes {
-  Study, answer, details_at, history_of, list_owner, moving, position_of, recruit, spot,
-  start_study,
+  Study, answer, assigning, details_at, fill_in_owner, history_of, list_owner, moving,
+  position_field, position_of, recruit, spot, start_study,
 }
 import ./owners
 import ./rounds
 
 with scenarios
 
-const field = "Position (optional)"
-
-fn filled_form(worker: TestClient, place: Str) -> BrowserTab {
-  tab = worker.open_tab("/owners/new?neighborhood={place}")
-  tab.type("Owner's name", "Ani")
-  tab.click("Shallow")
-  tab.type("Address", "Gang Tuna 7")
-  tab
-}
-
 test "a field worker lists an owner at a position, and is refused any that's out of range"
     with test_tabs {
   play(() => {
     Study { sari, pluit, .. } = start_study()
-    tab = filled_form(sari, pluit)
+    tab = sari.open_tab("/owners/new?neighborhood={pluit}")
+    fill_in_owner(tab)
     for typed in ["6.1175, 106.7906", "106.7906, -6.1175", "-6.1175"] {
-      tab.type(field, typed)
+      tab.type(position_field, typed)
       tab.click("Add to the book")
       expect tab.texts(css(".field-error")) == [
         "This must be a latitude from -6.5 to -5 and a longitude from 106.3 to 107.2, such as -6.1175, 106.7906.",
@@ -43,7 +32,7 @@ test "a field worker lists an owner at a position, and is refused any that's out
       expect reply.status() == 400 and reply.contains("latitude")
     }
 
-    tab.type(field, "-6.1175, 106.7906")
+    tab.type(position_field, "-6.1175, 106.7906")
     tab.click("Add to the book")
     expect tab.address() == "/owners/W-001"
     for screen in ["/owners/W-001", "/visits"] {
@@ -52,8 +41,8 @@ test "a field worker lists an owner at a position, and is refused any that's out
     }
 
     tab.visit("/owners/W-001/edit")
-    expect tab.value(field) == "-6.1175, 106.7906"
-    tab.type(field, each("-6.1176, 106.7906", ""))
+    expect tab.value(position_field) == "-6.1175, 106.7906"
+    tab.type(position_field, each("-6.1176, 106.7906", ""))
     tab.click("Save")
     expect history_of(sari, "W-001") == ["Entry corrected: position", "Listed"]
   })
@@ -62,13 +51,14 @@ test "a field worker lists an owner at a position, and is refused any that's out
 test "the phone's location fills in the position" with test_tabs {
   play(() => {
     Study { sari, pluit, .. } = start_study()
-    tab = filled_form(sari, pluit)
+    tab = sari.open_tab("/owners/new?neighborhood={pluit}")
+    fill_in_owner(tab)
     tab.set_allowed(:geolocation, true)
     tab.set_position(-6.12345678, 106.78901234)
     for typed in ["", "-6.1", "-6.1175, 106.7906"] {
-      tab.type(field, typed)
+      tab.type(position_field, typed)
       tab.click("Use my location")
-      expect tab.value(field) == "-6.123457, 106.789012"
+      expect tab.value(position_field) == "-6.123457, 106.789012"
     }
 
     if each(false, true) { tab.reload() }
@@ -82,14 +72,15 @@ test "if the phone won't say, or is elsewhere, the form says so and keeps its ty
   play(() => {
     Study { sari, pluit, .. } = start_study()
     (is_allowed, typed) = (each(false, true), each("", "-6.1175, 106.7906"))
-    tab = filled_form(sari, pluit)
+    tab = sari.open_tab("/owners/new?neighborhood={pluit}")
+    fill_in_owner(tab)
     tab.set_allowed(:geolocation, is_allowed)
     tab.set_position(-6.9175, 107.6191)
-    tab.type(field, typed)
+    tab.type(position_field, typed)
     tab.click("Use my location")
     reason = if is_allowed { "outside the study's area" } else { "didn't give its location" }
     expect tab.has_text(css(".locating"), reason)
-    expect tab.value(field) == typed and tab.value("Address") == "Gang Tuna 7"
+    expect tab.value(position_field) == typed and tab.value("Address") == "Gang Tuna 7"
     tab.click("Add to the book")
     expect details_at(sari, "W-001").position == Position.read(typed)
   })
@@ -101,8 +92,7 @@ test "a position goes with its owner when they're handed over" with test_tabs {
     team = [lead, sari, budi, invited("Rini", :researcher).0]
     ani = list_owner(sari, "Ani", pluit, :shallow, position: position_of("-6.1175, 106.7906"))
     expect team.map(it => sees_position(it, ani)) == [true, true, false, false]
-    chosen: List<Assignment> = [Assignment { code: ani, worker: "Sari" }]
-    lead.send(Server.assignments.assign(Seen.of(chosen), id_of(lead, "Budi")))
+    lead.send(assigning(lead, [ani], id_of(lead, "Budi")))
     expect team.map(it => sees_position(it, ani)) == [true, false, true, false]
   })
 }

@@ -4,11 +4,10 @@ import calls { Edit, ExportCall, Seen }
 import server/scenarios { TestClient }
 import ../share/team { Role }
 import ./account { signed_in }
-import ./assignments { Assignment }
 import ./main { play }
 import ./owners { Details }
 import ./people { invited }
-import ./scenes { add_place, card_of, list_owner }
+import ./scenes { add_place, assigning, card_of, list_owner }
 
 with scenarios
 
@@ -36,12 +35,8 @@ fn take_step(lead: TestClient, team: [(TestClient, Text)], edit sent: List<Sent>
       expect correction.shows_address() == may_see_address(correction.sender)
       sent.push(correction)
     }
-    :hand_to(who) => {
-      seen = Seen<List<Assignment>>.of([
-        Assignment { code: "W-001", worker: card_of(lead, "W-001").worker },
-      ])
-      _ = lead.post_call(Server.assignments.assign(seen, team[who].1))  // A researcher is refused.
-    }
+    // A researcher is refused.
+    :hand_to(who) => _ = lead.post_call(assigning(lead, ["W-001"], team[who].1))
     :give_role(who, role) => lead.send(Server.people.set_role(team[who].1, role))
   }
 }

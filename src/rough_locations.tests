@@ -3,11 +3,9 @@ import test_tabs { BrowserTab, css }
 import server/scenarios
 import ../site/src/phone { Phone, Reading }
 import ./main { play }
-import ./scenes { start_study }
+import ./scenes { position_field, start_study }
 
 with scenarios, test_tabs
-
-const field = "Position (optional)"
 
 // It gives these in turn, and then the last one again.
 pub shared data FakePhone { readings: List<Reading> }
@@ -32,14 +30,14 @@ test "a location that's too rough is refused, with its figure, and the position 
     with Phone = FakePhone { readings: [in_pluit(3_000.0), in_pluit(101.0), in_pluit(100.0)] } {
   play(() => {
     tab = start_study().sari.open_tab("/owners/new")
-    tab.type(field, "-6.2, 106.8")
+    tab.type(position_field, "-6.2, 106.8")
     for figure in ["3,000 m", "101 m"] {
       notice = locate(tab)
-      expect tab.value(field) == "-6.2, 106.8"
+      expect tab.value(position_field) == "-6.2, 106.8"
       expect notice.contains("too rough") and notice.contains(figure)
     }
 
-    expect locate(tab).is_empty() and tab.value(field) == "-6.1175, 106.7906"
+    expect locate(tab).is_empty() and tab.value(position_field) == "-6.1175, 106.7906"
   })
 }
 
@@ -68,7 +66,7 @@ test "only a location that's in the study, and accurate to 100 m, ever changes t
   play(() => {
     tab = start_study().sari.open_tab("/owners/new")
     var position: Text = if is_typed { "-6.2, 106.8" } else { "" }
-    tab.type(field, position)
+    tab.type(position_field, position)
     for turn, answer in answers {
       notice = locate(tab)
       if answer.tenths() > 1_000 {
@@ -81,7 +79,7 @@ test "only a location that's in the study, and accurate to 100 m, ever changes t
         expect notice.contains("outside the study's area")
       }
 
-      expect tab.value(field) == position
+      expect tab.value(position_field) == position
     }
   })
 }

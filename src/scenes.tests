@@ -1,11 +1,13 @@
 // What the scenes share. Each helper makes the calls that the page would.
 import calls { Edit, ExportCall, Seen }
+import test_tabs { BrowserTab }
 import time
 import server/scenarios { TestClient }
 import ../share/places { GreatestDistance, PlaceName, Target }
 import ../share/positions { Position }
 import ../share/terms { Depth, Outcome }
 import ./account { signed_in }
+import ./assignments { Assignment }
 import ./cards { Card }
 import ./neighborhoods { Plan }
 import ./owners { Details }
@@ -129,6 +131,12 @@ pub fn confirming(viewer: TestClient, shallow: Str, deep: Str) -> ExportCall<()>
   Server.pairs.confirm(Seen.of(Pair { ..pair, meters_apart: offered?.meters_apart }))
 }
 
+// The call that hands owners to a worker, from a screen that's up to date.
+pub fn assigning(viewer: TestClient, codes: [Text], worker_id: Str) -> ExportCall<()> {
+  chosen = codes.map(code => Assignment { code, worker: card_of(viewer, code).worker })
+  Server.assignments.assign(Seen.of(chosen), worker_id)
+}
+
 // Each confirmed pair in the study, as in "Ani + Hotel".
 pub fn pairs_of(lead: TestClient) -> List<Text> {
   confirmed = lead.send(Server.pairs.list()).flat_map(place => copy place.confirmed)
@@ -149,4 +157,40 @@ pub fn waiting_names(viewer: TestClient) -> List<Text> {
 pub fn stops_of(worker: TestClient) -> List<Text> {
   worker.send(Server.rounds.mine()).stops
     .map(stop => Text("{stop.card.well.name} {stop.worth.name}"))
+}
+
+// ## An owner's form
+
+pub const position_field = "Position (optional)"
+
+// What to enter in the form. A field that's empty here is left as it is.
+pub data Typing {
+  neighborhood: Text = "",
+  owner: Text = "Ani",
+  depth: Depth = :shallow,
+  meters: Text = "",
+  address: Text = "Gang Tuna 7",
+  position: Text = "",
+  phone: Text = "",
+  directions: Text = "",
+}
+
+// The label of each text field, and its text.
+pub fn Typing.texts(self) -> List<(Text, Text)> {
+  [
+    ("Owner's name", @owner), ("Depth in meters (optional)", @meters), ("Address", @address),
+    (position_field, @position), ("Phone (optional)", @phone),
+    ("Directions (optional)", @directions),
+  ]
+}
+
+pub fn fill_in_owner(tab: BrowserTab, typing: Typing = Typing {}) {
+  if not typing.neighborhood.is_empty() {
+    tab.type("Neighborhood", "{typing.neighborhood}, North Jakarta")
+  }
+
+  tab.click(typing.depth.label)
+  for (field, text) in typing.texts() {
+    if not text.is_empty() { tab.type(field, text) }
+  }
 }

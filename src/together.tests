@@ -5,8 +5,9 @@ import server/scenarios { becomes_true, kill, start, wait }
 import ./main { play }
 import ./owners
 import ./scenes {
-  Study, answer, card_of, confirming, correcting, day_of, details_at, details_of, history_of,
-  list_owner, moving, pairs_of, position_of, recruit, spot, start_near_study, start_study, visiting,
+  Study, Typing, answer, card_of, confirming, correcting, day_of, details_at, details_of,
+  fill_in_owner, history_of, list_owner, moving, pairs_of, position_of, recruit, spot,
+  start_near_study, start_study, visiting,
 }
 import ./visits { Visit }
 
@@ -164,10 +165,7 @@ test "an owner who is written down with no signal can be listed when that's back
   play(() => {
     tab = start_study().sari.open_tab("/owners/new")
     tab.set_network(:offline)
-    tab.type("Neighborhood", "Pluit, North Jakarta")
-    tab.type("Owner's name", "Ani")
-    tab.click("Shallow")
-    tab.type("Address", "Gang Tuna 7")
+    fill_in_owner(tab, Typing { neighborhood: "Pluit" })
     tab.click("Add to the book")
     wait(1m)
     expect tab.screen().contains("can't be reached")
@@ -221,14 +219,16 @@ test "all that's typed about an owner can be saved after a reload or a closed ta
     (address, button, code) =
       each(("/owners/new", "Add to the book", "W-002"), ("/owners/W-001/edit", "Save", "W-001"))
     var tab = sari.open_tab(address)
-    tab.type("Neighborhood", "Pluit, North Jakarta")
-    tab.type("Owner's name", "Hotel")
-    tab.click("Deep")
-    tab.type("Depth in meters (optional)", "120")
-    tab.type("Address", "Gang Tuna 7")
-    tab.type("Position (optional)", "-6.1175, 106.7906")
-    tab.type("Phone (optional)", "0812-555")
-    tab.type("Directions (optional)", "Green gate")
+    fill_in_owner(tab, Typing {
+      neighborhood: "Pluit",
+      owner: "Hotel",
+      depth: :deep,
+      meters: "120",
+      position: "-6.1175, 106.7906",
+      phone: "0812-555",
+      directions: "Green gate",
+    })
+
     if each(true, false) {
       tab.reload()
     } else {

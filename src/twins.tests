@@ -6,8 +6,8 @@ import ./main { play }
 import ./owners { Details }
 import ./people { invited }
 import ./scenes {
-  Study, add_place, answer, card_of, confirming, details_of, list_owner, pairs_of, recruit,
-  start_study,
+  Study, Typing, add_place, answer, card_of, confirming, fill_in_owner, list_owner, pairs_of,
+  recruit, start_study,
 }
 
 with scenarios
@@ -24,9 +24,7 @@ test "a well that may be listed twice is marked for the lead alone, and can't be
     Study { lead, sari, budi, pluit } = start_study()
     hotel = list_owner(sari, "Hotel", pluit, :deep, address: "Jl. Pluit Raya 12")
     form = budi.open_tab("/owners/new?neighborhood={pluit}")
-    form.type("Owner's name", "PT Bahari")
-    form.click("Deep")
-    form.type("Address", "jl pluit raya, 12")
+    fill_in_owner(form, Typing { owner: "PT Bahari", depth: :deep, address: "jl pluit raya, 12" })
     expect form.count(css(".namesakes")) == 0
     form.click("Add to the book")
     expect form.address() == "/owners/W-002"
