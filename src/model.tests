@@ -9,8 +9,8 @@ import ./neighborhoods
 import ./pairs
 import ./rounds
 import ./scenes {
-  Study, add_place, confirming, day_of, list_owner, moving, pairs_of, set_greatest, set_target,
-  spot, start_study, visiting,
+  DaysAgo, Study, add_place, confirming, day_of, list_owner, moving, pairs_of, set_greatest,
+  set_target, spot, start_study, visiting,
 }
 import ./owners
 import ./visits { Visit }
@@ -20,7 +20,6 @@ with scenarios
 type Position = Int where 0 <= it < 8
 type Spot = Int where 0 <= it < 12
 type Needed = Int where 0 <= it <= 3
-type DaysAgo = Int where 0 <= it <= 14
 
 // An owner who is told to `say_no` refuses or withdraws, whichever fits.
 type Step =

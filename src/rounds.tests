@@ -105,16 +105,6 @@ test "a round has only one's own owners who have yet to answer, and the lead's h
   })
 }
 
-test "a day to come back lasts only until the next visit" {
-  play(() => {
-    Study { sari, pluit, .. } = start_study()
-    ani = list_owner(sari, "Ani", pluit, :shallow)
-    put_off(sari, ani, "2027-03-01")
-    answer(sari, ani, :not_home)
-    expect sari.send(Server.rounds.mine()).stops[0].return_on is none
-  })
-}
-
 // ## Through the page
 
 test "a field worker starts at their visits, and a yes there reorders the rest" with test_tabs {

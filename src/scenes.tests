@@ -105,6 +105,9 @@ pub fn visiting(worker: TestClient, code: Str, visit: Visit) -> ExportCall<()> {
 // Takes a day of 2027, as in "02-26".
 pub fn day_of(text: Str) -> time.Date { time.Date.parse("2027-{text}") else panic("not a day") }
 
+// How late a visit may be saved. This isn't rows.DaysLate, so that a slip there shows in a test.
+pub type DaysAgo = Int where 0 <= it <= 14
+
 // The visit is today's, unless it's given a day.
 pub fn answer(worker: TestClient, code: Str, outcome: Outcome, day: Str? = none) {
   worker.send(visiting(worker, code, Visit { outcome, day: day.map(it => day_of(it)) }))

@@ -1,9 +1,9 @@
 // A visit has the day on which it happened, which may be before it's saved. Scenes start on
-// March 1.
+// March 1. older_visits.tests has one owner's visits that are saved out of order.
 import test_tabs { BrowserTab, css, open_blank_tab }
 import time
-import server/scenarios { move_clock, wait }
-import ../share/terms { Consent, Outcome }
+import server/scenarios { wait }
+import ../share/terms { Outcome }
 import ./account { sign_in_by_form }
 import ./main { play }
 import ./scenes {
@@ -162,21 +162,6 @@ test "a day to come back runs from the visit's day to a year from today" {
   })
 }
 
-test "visits that are saved out of order stay in that order, and the card has the latest"
-    with test_tabs {
-  play(() => {
-    Study { sari, pluit, .. } = start_study()
-    code = list_owner(sari, "A", pluit, :shallow)
-    answer(sari, code, :not_home, day: "02-28")
-    answer(sari, code, :thinking, day: "02-24")
-    tab = sari.open_tab("/visits")
-    expect tab.texts(css(".last-visit")) == ["Feb 28: Nobody home."]
-    tab.click("A")
-    expect tab.texts(css(".history strong"))
-      == ["Thinking it over, on Feb 24", "Nobody home, on Feb 28", "Listed"]
-  })
-}
-
 test "a withdrawal of an earlier day dissolves the pair at once" with test_tabs {
   play(() => {
     Study { lead, sari, pluit, .. } = start_study()
@@ -264,100 +249,5 @@ test "with a greatest distance, an earlier yes is ahead if it's near enough" {
     c = list_owner(sari, "C", pluit, :shallow, position: position_of("-6.1205, 106.8005"))
     answer(sari, c, :agreed, day: "02-20")
     expect suggestions_in(lead, pluit) == ["B + X"] and waiting_names(lead) == ["C", "A"]
-  })
-}
-
-// ## Answers that are saved out of order
-
-test "a yes from before a withdrawal doesn't put its well back in line" with test_tabs {
-  play(() => {
-    Study { lead, sari, pluit, .. } = start_study()
-    (a, x) = (recruit(sari, "A", pluit, :shallow, day: "02-20"), recruit(sari, "X", pluit, :deep))
-    answer(sari, a, :withdrew, day: "02-27")
-    tab = sari.open_tab("/owners/{a}")
-    tab.click("Record visit: A")
-    tab.type("Day of the visit", "2027-02-26")
-    tab.click(each("Agreed", "Thinking it over"))
-    tab.type("Note (optional)", "From my notebook")
-    tab.click("Save")
-    expect tab.texts(css(".field-error"))
-      == ["This owner said no on February 27, and a visit from before that can't undo it."]
-    expect tab.value("Note (optional)") == "From my notebook"
-    expect card_of(sari, a).standing is :withdrawn and lead.send(confirming(lead, a, x)) fails _
-
-    tab.type("Day of the visit", "2027-02-27")
-    tab.click("Save")
-    expect card_of(sari, a).standing is :ready | :undecided
-  })
-}
-
-test "nor does a yes from before a refusal, though the owner has thought it over since" {
-  play(() => {
-    Study { sari, pluit, .. } = start_study()
-    code = list_owner(sari, "A", pluit, :shallow)
-    answer(sari, code, :refused, day: "02-25")
-    answer(sari, code, :thinking, day: "02-28")
-    answer(sari, code, :not_home, day: "02-16")
-    if each(false, true) { answer(sari, code, :refused, day: "02-17") }
-    wait(24h)
-    expect answer(sari, code, :agreed, day: "02-24") fails e
-      and e.message.contains("said no on February 25")
-    answer(sari, code, :agreed, day: "02-25")
-  })
-}
-
-test "a yes stands, though a later visit found the owner thinking it over" {
-  play(() => {
-    Study { sari, pluit, .. } = start_study()
-    code = list_owner(sari, "A", pluit, :shallow)
-    answer(sari, code, :thinking, day: "02-28")
-    answer(sari, code, :agreed, day: "02-24")
-    well = card_of(sari, code).well
-    expect (well.consent, well.since) == (:agreed, day_of("02-24"))
-  })
-}
-
-test "an owner can withdraw on a day before that of their yes" {
-  play(() => {
-    Study { lead, sari, pluit, .. } = start_study()
-    (a, x) = (recruit(sari, "A", pluit, :shallow), recruit(sari, "X", pluit, :deep))
-    lead.send(confirming(lead, a, x))
-    answer(sari, a, :withdrew, day: "02-15")
-    expect card_of(sari, a).standing is :withdrawn and pairs_of(lead).is_empty()
-  })
-}
-
-test "a yes of today is accepted, even if a refusal was saved while the clock was ahead" {
-  play(() => {
-    Study { sari, pluit, .. } = start_study()
-    code = list_owner(sari, "A", pluit, :shallow)
-    move_clock(24h)
-    answer(sari, code, :refused)
-    move_clock(-24h)
-    answer(sari, code, :agreed, day: "03-01")
-  })
-}
-
-type DaysAgo = Int where 0 <= it <= 14
-
-test "in any order of saving, just those visits are refused that would undo a later no" (
-  visits: [(Outcome, DaysAgo); 24],
-) {
-  set_time_limit(2m)
-  play(() => {
-    Study { sari, pluit, .. } = start_study()
-    code = list_owner(sari, "A", pluit, :shallow)
-    var consent = Consent.undecided, noes = List<time.Date>()
-    for i, (outcome, days_ago) in visits {
-      if i % 6 == 5 { move_clock(24h) }
-      day = day_of("03-01").plus_days((i + 1) / 6 - days_ago) else panic("it's in 2027")
-      next = consent.after(outcome) else continue
-      would_undo = outcome is :agreed or (outcome is :thinking and consent is not :undecided)
-      is_saved = sari.post_call(visiting(sari, code, Visit { outcome, day })).status() == 200
-      expect is_saved != (would_undo and noes.any(no => no > day))
-      if is_saved { consent = next }
-      if outcome is :refused | :withdrew { noes.push(day) }
-      expect card_of(sari, code).well.consent == consent
-    }
   })
 }
