@@ -6,7 +6,7 @@ import ./account { sign_in_by_form }
 import ./main { play }
 import ./owners { Details }
 import ./people { id_of }
-import ./rough_locations { FakePhone, in_pluit }
+import ./my_location { FakePhone, in_pluit }
 import ./scenes {
   Study, Typing, add_place, assigning, details_at, fill_in_owner, list_owner, position_of,
   start_study,

@@ -2,13 +2,27 @@
 import test_tabs { BrowserTab, css }
 import server/scenarios
 import ./main { play }
-import ./scenes { Study, add_place, answer, list_owner, start_study }
+import ./scenes { Study, add_place, answer, list_owner, recruit, start_study }
 
 with scenarios, test_tabs
 
 fn shown_for(tab: BrowserTab, typed: Str) -> List<Text> {
   tab.type("Owner's name", typed)
   tab.texts(css(".namesakes a"))
+}
+
+test "a colleague is warned of a name that's listed, but isn't shown its address" {
+  play(() => {
+    Study { lead, sari, budi, pluit } = start_study()
+    _ = list_owner(sari, "Anita", add_place(lead, "Ancol", 1), :shallow)
+    for name in ["Ibu Ani", "Pak Joko"] { _ = list_owner(sari, name, pluit, :shallow) }
+    tab = budi.open_tab("/owners/new?neighborhood={pluit}")
+    tab.type("Owner's name", "ANI")
+    expect tab.texts(css(".namesakes a")) == ["Ibu Ani"]
+    tab.click("Ibu Ani")
+    expect tab.is_visible("Field worker: Sari")
+    expect not tab.screen().contains("Jl.") and not tab.is_visible("Edit")
+  })
 }
 
 test "an owner who has refused is shown, though their name is short or is spaced another way" {
@@ -87,5 +101,42 @@ test "part of a name is matched in either direction, and a name with no letters 
 
     expect shown_for(tab, "Pak Andre") == ["André"] and shown_for(tab, ".") == ["..."]
     for typed in [" ", "N.U.", "Joko"] { expect shown_for(tab, typed).is_empty() }
+  })
+}
+
+test "the warning shows an owner who has withdrawn, though others' names begin with theirs" {
+  play(() => {
+    Study { sari, budi, pluit, .. } = start_study()
+    answer(sari, recruit(sari, "Ibu Siti", pluit, :shallow), :withdrew)
+    for name in ["Aminah", "Rahma", "Fatimah", "Hajar"] {
+      _ = list_owner(sari, "Ibu Siti {name}", pluit, :shallow)
+    }
+
+    tab = budi.open_tab("/owners/new?neighborhood={pluit}")
+    tab.type("Owner's name", each("Ibu Siti", "ibu  siti "))
+    expect tab.texts(css(".namesakes .badge")).first() == "Withdrawn"
+  })
+}
+
+type Neighbor { has_same_name: Bool, has_refused: Bool }
+
+test "the warning has every similar name, and those that matter most come first" (
+  neighbors: [Neighbor; 6],
+) {
+  set_time_limit(5m)
+  play(() => {
+    Study { sari, budi, pluit, .. } = start_study()
+    for it in neighbors {
+      code =
+        list_owner(sari, if it.has_same_name { "Siti" } else { "Siti Aminah" }, pluit, :shallow)
+      if it.has_refused { answer(sari, code, :refused) }
+    }
+
+    tab = budi.open_tab("/owners/new?neighborhood={pluit}")
+    tab.type("Owner's name", "Siti")
+    if neighbors.any(it => not it.has_same_name) { tab.click("Show all 6") }
+    (names, badges) = (tab.texts(css(".namesakes a")), tab.texts(css(".namesakes .badge")))
+    shown = List.filled_by(names.size, i => (names[i] == "Siti", badges[i] == "Refused"))
+    expect shown == neighbors.map(it => (it.has_same_name, it.has_refused)).sorted().reversed()
   })
 }

@@ -156,20 +156,6 @@ test "a field worker lists an owner, is told of a mistake, and later corrects th
   })
 }
 
-test "a colleague is warned of a name that's listed, but isn't shown its address" with test_tabs {
-  play(() => {
-    Study { lead, sari, budi, pluit } = start_study()
-    _ = list_owner(sari, "Anita", add_place(lead, "Ancol", 1), :shallow)
-    for name in ["Ibu Ani", "Pak Joko"] { _ = list_owner(sari, name, pluit, :shallow) }
-    tab = budi.open_tab("/owners/new?neighborhood={pluit}")
-    tab.type("Owner's name", "ANI")
-    expect tab.texts(css(".namesakes a")) == ["Ibu Ani"]
-    tab.click("Ibu Ani")
-    expect tab.is_visible("Field worker: Sari")
-    expect not tab.screen().contains("Jl.") and not tab.is_visible("Edit")
-  })
-}
-
 test "the book can be searched, and filtered to those who are waiting" with test_tabs {
   play(() => {
     tab = sample_study().budi.open_tab("/owners")
@@ -199,43 +185,5 @@ test "the lead removes a duplicate, and its code isn't used again" with test_tab
     expect list_owner(sari, "Joko", pluit, :shallow) == "W-003"
     tab.visit("/owners/W-002")
     expect tab.is_visible("That well isn't in the book.")
-  })
-}
-
-test "the warning shows an owner who has withdrawn, though others' names begin with theirs"
-    with test_tabs {
-  play(() => {
-    Study { sari, budi, pluit, .. } = start_study()
-    answer(sari, recruit(sari, "Ibu Siti", pluit, :shallow), :withdrew)
-    for name in ["Aminah", "Rahma", "Fatimah", "Hajar"] {
-      _ = list_owner(sari, "Ibu Siti {name}", pluit, :shallow)
-    }
-
-    tab = budi.open_tab("/owners/new?neighborhood={pluit}")
-    tab.type("Owner's name", each("Ibu Siti", "ibu  siti "))
-    expect tab.texts(css(".namesakes .badge")).first() == "Withdrawn"
-  })
-}
-
-type Neighbor { has_same_name: Bool, has_refused: Bool }
-
-test "the warning has every similar name, and those that matter most come first" (
-  neighbors: [Neighbor; 6],
-) with test_tabs {
-  set_time_limit(5m)
-  play(() => {
-    Study { sari, budi, pluit, .. } = start_study()
-    for it in neighbors {
-      code =
-        list_owner(sari, if it.has_same_name { "Siti" } else { "Siti Aminah" }, pluit, :shallow)
-      if it.has_refused { answer(sari, code, :refused) }
-    }
-
-    tab = budi.open_tab("/owners/new?neighborhood={pluit}")
-    tab.type("Owner's name", "Siti")
-    if neighbors.any(it => not it.has_same_name) { tab.click("Show all 6") }
-    (names, badges) = (tab.texts(css(".namesakes a")), tab.texts(css(".namesakes .badge")))
-    shown = List.filled_by(names.size, i => (names[i] == "Siti", badges[i] == "Refused"))
-    expect shown == neighbors.map(it => (it.has_same_name, it.has_refused)).sorted().reversed()
   })
 }

@@ -1,7 +1,6 @@
-// Giving an owner a position, and who may see and change it.
+// Giving an owner a position, and who may see and change it. my_location.tests has the button.
 import test_tabs { css }
 import server/scenarios { TestClient }
-import ../share/positions { Position }
 import ./main { play }
 import ./people { id_of, invited }
 import ./scenes {
@@ -45,44 +44,6 @@ test "a field worker lists an owner at a position, and is refused any that's out
     tab.type(position_field, each("-6.1176, 106.7906", ""))
     tab.click("Save")
     expect history_of(sari, "W-001") == ["Entry corrected: position", "Listed"]
-  })
-}
-
-test "the phone's location fills in the position" with test_tabs {
-  play(() => {
-    Study { sari, pluit, .. } = start_study()
-    tab = sari.open_tab("/owners/new?neighborhood={pluit}")
-    fill_in_owner(tab)
-    tab.set_allowed(:geolocation, true)
-    tab.set_position(-6.12345678, 106.78901234)
-    for typed in ["", "-6.1", "-6.1175, 106.7906"] {
-      tab.type(position_field, typed)
-      tab.click("Use my location")
-      expect tab.value(position_field) == "-6.123457, 106.789012"
-    }
-
-    if each(false, true) { tab.reload() }
-    tab.click("Add to the book")
-    expect details_at(sari, "W-001").position == position_of("-6.123457, 106.789012")
-  })
-}
-
-test "if the phone won't say, or is elsewhere, the form says so and keeps its typing"
-    with test_tabs {
-  play(() => {
-    Study { sari, pluit, .. } = start_study()
-    (is_allowed, typed) = (each(false, true), each("", "-6.1175, 106.7906"))
-    tab = sari.open_tab("/owners/new?neighborhood={pluit}")
-    fill_in_owner(tab)
-    tab.set_allowed(:geolocation, is_allowed)
-    tab.set_position(-6.9175, 107.6191)
-    tab.type(position_field, typed)
-    tab.click("Use my location")
-    reason = if is_allowed { "outside the study's area" } else { "didn't give its location" }
-    expect tab.has_text(css(".locating"), reason)
-    expect tab.value(position_field) == typed and tab.value("Address") == "Gang Tuna 7"
-    tab.click("Add to the book")
-    expect details_at(sari, "W-001").position == Position.read(typed)
   })
 }
 

@@ -1,11 +1,52 @@
-// "Use my location" only takes a location that the phone says is accurate to 100 m.
+// "Use my location" fills in a position, if the phone gives one in the study that's accurate to 100
+// m.
 import test_tabs { BrowserTab, css }
 import server/scenarios
+import ../share/positions { Position }
 import ../site/src/phone { Phone, Reading }
 import ./main { play }
-import ./scenes { position_field, start_study }
+import ./scenes { Study, details_at, fill_in_owner, position_field, position_of, start_study }
 
 with scenarios, test_tabs
+
+test "the phone's location fills in the position" {
+  play(() => {
+    Study { sari, pluit, .. } = start_study()
+    tab = sari.open_tab("/owners/new?neighborhood={pluit}")
+    fill_in_owner(tab)
+    tab.set_allowed(:geolocation, true)
+    tab.set_position(-6.12345678, 106.78901234)
+    for typed in ["", "-6.1", "-6.1175, 106.7906"] {
+      tab.type(position_field, typed)
+      tab.click("Use my location")
+      expect tab.value(position_field) == "-6.123457, 106.789012"
+    }
+
+    if each(false, true) { tab.reload() }
+    tab.click("Add to the book")
+    expect details_at(sari, "W-001").position == position_of("-6.123457, 106.789012")
+  })
+}
+
+test "if the phone won't say, or is elsewhere, the form says so and keeps its typing" {
+  play(() => {
+    Study { sari, pluit, .. } = start_study()
+    (is_allowed, typed) = (each(false, true), each("", "-6.1175, 106.7906"))
+    tab = sari.open_tab("/owners/new?neighborhood={pluit}")
+    fill_in_owner(tab)
+    tab.set_allowed(:geolocation, is_allowed)
+    tab.set_position(-6.9175, 107.6191)
+    tab.type(position_field, typed)
+    tab.click("Use my location")
+    reason = if is_allowed { "outside the study's area" } else { "didn't give its location" }
+    expect tab.has_text(css(".locating"), reason)
+    expect tab.value(position_field) == typed and tab.value("Address") == "Gang Tuna 7"
+    tab.click("Add to the book")
+    expect details_at(sari, "W-001").position == Position.read(typed)
+  })
+}
+
+// ## Rough locations
 
 // It gives these in turn, and then the last one again.
 pub shared data FakePhone { readings: List<Reading> }
