@@ -14,9 +14,9 @@ import ./scenes {
 
 with scenarios, test_tabs
 
-table Form   | button: Str       | code: Str {
-  listing    | "Add to the book" | "W-002"
-  correction | "Save"            | "W-001"
+table Form   | address: Str         | button: Str       | code: Str {
+  listing    | "/owners/new"        | "Add to the book" | "W-002"
+  correction | "/owners/W-001/edit" | "Save"            | "W-001"
 }
 
 // Sari comes from saving a visit to her one owner, so its message is still showing.
@@ -65,6 +65,22 @@ fn expect_all_kept(study: Study, form: Form, take tab: BrowserTab) {
   for (field, text) in typing.texts() { expect tab.value(field) == text }
   tab.click(form.button)
   expect details_at(study.sari, form.code) == all_typed(study)
+}
+
+test "a reload or a closed tab keeps every field, of a form that's half filled in or whole" {
+  set_time_limit(2m)
+  play(() => {
+    (study, form) = (start_study(), each(Form.listing, :correction))
+    _ = list_owner(study.sari, "Joko", study.pluit, :shallow)
+    tab = study.sari.open_tab(form.address)
+    tab.type("Owner's name", "Ani")
+    tab.type("Phone (optional)", "0812-777")
+    tab.reload()
+    expect tab.value("Phone (optional)") == "0812-777"
+
+    fill_in_owner(tab, typing)
+    expect_all_kept(study, form, tab)
+  })
 }
 
 test "a reload or a closed tab keeps every field, after a failed location or a dismissed message" {

@@ -6,8 +6,8 @@ import ./main { play }
 import ./owners
 import ./scenes {
   Study, Typing, answer, card_of, confirming, correcting, day_of, details_at, details_of,
-  fill_in_owner, history_of, list_owner, moving, pairs_of, position_of, recruit, spot,
-  start_near_study, start_study, visiting,
+  fill_in_owner, history_of, list_owner, moving, pairs_of, recruit, spot, start_near_study,
+  start_study, visiting,
 }
 import ./visits { Visit }
 
@@ -199,53 +199,5 @@ test "a withdrawal is saved whole or not at all, even if the server crashes or i
     standings = (card_of(lead, ani).standing, card_of(lead, hotel).standing)
     expect standings is (:withdrawn, :waiting)
       or (not is_acknowledged and standings is (:paired, :paired))
-  })
-}
-
-test "a phone number that's typed for a new owner is still there after a reload" with test_tabs {
-  play(() => {
-    tab = start_study().sari.open_tab("/owners/new")
-    tab.type("Owner's name", "Ani")
-    tab.type("Phone (optional)", "0812-555")
-    tab.reload()
-    expect tab.value("Phone (optional)") == "0812-555"
-  })
-}
-
-test "all that's typed about an owner can be saved after a reload or a closed tab" with test_tabs {
-  play(() => {
-    Study { sari, pluit, .. } = start_study()
-    _ = list_owner(sari, "Joko", pluit, :shallow)
-    (address, button, code) =
-      each(("/owners/new", "Add to the book", "W-002"), ("/owners/W-001/edit", "Save", "W-001"))
-    var tab = sari.open_tab(address)
-    fill_in_owner(tab, Typing {
-      neighborhood: "Pluit",
-      owner: "Hotel",
-      depth: :deep,
-      meters: "120",
-      position: "-6.1175, 106.7906",
-      phone: "0812-555",
-      directions: "Green gate",
-    })
-
-    if each(true, false) {
-      tab.reload()
-    } else {
-      tab.close()
-      tab = sari.open_tab(address)
-    }
-
-    tab.click(button)
-    expect sari.send(Server.owners.one(code)).details == owners.Details {
-      owner: "Hotel",
-      neighborhood_id: pluit,
-      depth: :deep,
-      meters: 120,
-      address: "Gang Tuna 7",
-      position: position_of("-6.1175, 106.7906"),
-      phone: "0812-555",
-      directions: "Green gate",
-    }
   })
 }
