@@ -1,5 +1,7 @@
-// old_book/ is a store that the first release saved, in a scene. No later build could save some of
-// its rows, so don't make it again. Its wells are all Sari's, in Pluit, and all have agreed:
+// Each book is a store that an earlier release saved, in a scene. Don't make one again, since no
+// later build would save the same rows.
+//
+// book_of_first_release/ has wells that are all Sari's, in Pluit, and all have agreed:
 //
 //   W-001  Ani    shallow, 200 m
 //   W-002  Hotel  deep, 90 m      its phone has been corrected
@@ -54,13 +56,11 @@ import ./pairs
 
 with scenarios
 
-const old_files: [(Str, [u8])] = embed "old_book/"
+const files_of_first_release: [(Str, [u8])] = embed "book_of_first_release/"
 const files_before_positions: [(Str, [u8])] = embed "book_before_positions/"
 const files_before_days: [(Str, [u8])] = embed "book_before_days/"
 const files_before_second_noes: [(Str, [u8])] = embed "book_before_second_noes/"
 const tonos_code = "18873c0285a2293b5dd98c304cba706n"
-
-fn play_old_book(scene: fn(Study)) { play_book(old_files, scene) }
 
 fn play_book(files: [(Str, [u8])], scene: fn(Study)) {
   paths = files.map(file => Text("data/{file.0}"))
@@ -72,8 +72,8 @@ fn play_book(files: [(Str, [u8])], scene: fn(Study)) {
   })
 }
 
-test "an old book opens with its pair, and its histories read as they did" {
-  play_old_book(study => {
+test "the first release's book opens with its pair, and its histories read as they did" {
+  play_book(files_of_first_release, study => {
     expect pairs_of(study.lead) == ["Joko + Mall"]
     expect card_of(study.sari, "W-001").well.meters == 200
     expect study.sari.send(Server.visits.history("W-002")).map(line => line.what)
@@ -82,7 +82,7 @@ test "an old book opens with its pair, and its histories read as they did" {
 }
 
 test "an old invitation outlasts its sender, unless she sends it again" {
-  play_old_book(study => {
+  play_book(files_of_first_release, study => {
     is_sent_again = each(false, true)
     if is_sent_again {
       signed_in("dewi").send(Server.people.invite("Tono", "tono@example.com", :lead))
@@ -95,7 +95,7 @@ test "an old invitation outlasts its sender, unless she sends it again" {
 }
 
 test "an old shallow well of 200 m isn't paired until its meters are corrected or cleared" {
-  play_old_book(study => {
+  play_book(files_of_first_release, study => {
     Study { lead, sari, .. } = study
     was = details_at(sari, "W-001")
     _ = sari.send(correcting(sari, "W-001", Details { ..was, phone: "0812" }))
@@ -111,7 +111,7 @@ test "an old shallow well of 200 m isn't paired until its meters are corrected o
 }
 
 test "an old pair whose meters disagree stays, and its wells take corrections, withdrawals and visits" {
-  play_old_book(study => {
+  play_book(files_of_first_release, study => {
     Study { lead, sari, .. } = study
     _ = lead.send(correcting(lead, "W-004", Details {
       ..details_at(lead, "W-004"),
