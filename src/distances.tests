@@ -1,4 +1,5 @@
 // The distances that a lead sees, and the greatest that a neighborhood allows.
+import calls { Seen }
 import test_tabs { css }
 import server/scenarios
 import ../share/places { GreatestDistance }
@@ -7,7 +8,7 @@ import ./main { play }
 import ./people { invited }
 import ./scenes {
   Study, answer, card_of, confirming, moving, pairs_of, position_of, recruit, set_greatest, spot,
-  start_near_study, start_study,
+  start_near_study, start_study, suggestions_in,
 }
 import ./pairs
 
@@ -60,6 +61,25 @@ test "a pair isn't confirmed from a screen that shows an earlier distance" {
     expect lead.send(from_old_screen) fails e and e.code == "changed_elsewhere"
     lead.send(confirming(lead, ani, hotel))
     expect pairs_of(lead) == ["Ani + Hotel"]
+  })
+}
+
+test "nor is one dissolved from such a screen" {
+  play(() => {
+    Study { lead, sari, pluit, .. } = start_study()
+    ani = recruit(sari, "Ani", pluit, :shallow, position: position_of("-6.1205, 106.7805"))
+    hotel = recruit(sari, "Hotel", pluit, :deep, position: position_of("-6.1205, 106.7815"))
+    lead.send(confirming(lead, ani, hotel))
+    before = copy lead.send(Server.pairs.of_well(ani))[0]
+    _ = lead.send(moving(lead, hotel, position_of("-6.1205, 106.7845")))
+    after = copy lead.send(Server.pairs.of_well(ani))[0]
+    expect before.meters_apart == 110 and after.meters_apart == 440
+
+    expect lead.send(Server.pairs.dissolve(Seen.of(before))) fails e
+      and e.code == "changed_elsewhere"
+    expect pairs_of(lead) == ["Ani + Hotel"]
+    lead.send(Server.pairs.dissolve(Seen.of(after)))
+    expect pairs_of(lead).is_empty() and suggestions_in(lead, pluit) == ["Ani + Hotel"]
   })
 }
 

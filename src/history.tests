@@ -1,5 +1,5 @@
 // Each line of a history says what happened, who did it and when.
-import calls { Seen }
+import calls { Edit, Seen }
 import test_tabs { css }
 import server/scenarios { TestClient, wait }
 import ../share/terms { Consent, Outcome }
@@ -13,6 +13,7 @@ import ./scenes {
   visiting,
 }
 import ./visits { Visit }
+import ./account
 
 with scenarios
 
@@ -30,6 +31,18 @@ test "five visits are shown newest first, each with its own answer, note and vis
       == ["Withdrew", "Agreed", "Refused", "Thinking it over", "Nobody home", "Listed"]
     expect tab.texts(css(".history p")) == ["Note 5", "Note 4", "Note 3", "Note 2", "Note 1"]
     expect tab.texts(css(".history small")).count(it => it.starts_with("Sari · ")) == 6
+  })
+}
+
+test "a history shows people's present names" {
+  play(() => {
+    Study { lead, sari, budi, pluit } = start_study()
+    ani = recruit(sari, "Ani", pluit, :shallow)
+    lead.send(assigning(lead, [ani], id_of(lead, "Budi")))
+    _ = sari.send(Server.account.rename(Edit.of("Sari", "Sari Dewi")))
+    _ = budi.send(Server.account.rename(Edit.of("Budi", "Budi Santoso")))
+    expect lead.send(Server.visits.history(ani)).map(line => Text("{line.who}: {line.what}"))
+      == ["Study lead: Assigned to Budi Santoso", "Sari Dewi: Agreed", "Sari Dewi: Listed"]
   })
 }
 

@@ -1,6 +1,6 @@
 // An owner's form keeps its typing on the device until it's saved or canceled, or until a sign-out.
 import test_tabs { BrowserTab, TabStorageArea, css }
-import server/scenarios { TestClient }
+import server/scenarios { TestClient, wait }
 import ../site/src/phone { Phone }
 import ./account { sign_in_by_form }
 import ./main { play }
@@ -8,8 +8,8 @@ import ./owners { Details }
 import ./people { id_of }
 import ./my_location { FakePhone, in_pluit }
 import ./scenes {
-  Study, Typing, add_place, assigning, details_at, fill_in_owner, list_owner, position_of,
-  start_study,
+  Study, Typing, add_place, assigning, card_of, correcting, details_at, fill_in_owner, history_of,
+  list_owner, position_of, start_study,
 }
 
 with scenarios, test_tabs
@@ -202,6 +202,64 @@ test "typing that was begun for another neighborhood's link comes back at one pr
     tab.click("Continue here")
     tab.click("Add to the book")
     expect details_at(study.sari, "W-001") == all_typed(study)
+  })
+}
+
+test "typing that's passed over for another owner is still there at its own link" {
+  play(() => {
+    study = start_study()
+    _ = add_place(study.lead, "Ancol", 1)
+    tab = study.sari.open_tab("/neighborhoods/{study.pluit}")
+    tab.click("List an owner")
+    fill_in_owner(tab, Typing { ..typing, neighborhood: "" })
+
+    tab.click("Visits")
+    tab.click("List an owner")
+    expect tab.is_visible("Continue here") and tab.value("Owner's name") == ""
+    fill_in_owner(tab, Typing { neighborhood: "Ancol", address: "Jl. Lodan 3" })
+    tab.click("Add to the book")
+    expect card_of(study.sari, "W-001").neighborhood == "Ancol"
+
+    tab.click("Progress")
+    tab.click("Pluit")
+    tab.click("List an owner")
+    for (field, text) in typing.texts() { expect tab.value(field) == text }
+    tab.click("Add to the book")
+    expect details_at(study.sari, "W-002") == all_typed(study)
+  })
+}
+
+test "a listing whose reply was lost is found to be saved after a reload, and is there once" {
+  play(() => {
+    study = start_study()
+    tab = study.sari.open_tab("/owners/new")
+    fill_in_owner(tab, typing)
+    tab.set_network(:lost_reply(1))
+    tab.click("Add to the book")
+    tab.reload()
+    wait(1m)
+    expect tab.is_visible("The form that you sent before this page loaded was saved.")
+    for (field, _) in typing.texts() { expect tab.value(field) == "" }
+    expect study.lead.send(Server.owners.list()).map(card => card.well.name) == ["Hotel"]
+  })
+}
+
+test "a kept correction comes back beside what the lead has corrected since" {
+  play(() => {
+    Study { lead, sari, pluit, .. } = start_study()
+    ani = list_owner(sari, "Ani", pluit, :shallow)
+    tab = sari.open_tab("/owners/{ani}/edit")
+    tab.type("Phone (optional)", "0812-555")
+    tab.click("Visits")
+    moved = Details { ..details_at(lead, ani), address: "Gang Tuna 7" }
+    _ = lead.send(correcting(lead, ani, moved))
+
+    tab.click("Ani")
+    tab.click("Edit")
+    expect tab.value("Phone (optional)") == "0812-555" and tab.value("Address") == "Gang Tuna 7"
+    tab.click("Save")
+    expect details_at(sari, ani) == Details { ..moved, phone: "0812-555" }
+    expect history_of(sari, ani) == ["Entry corrected: phone", "Entry corrected: address", "Listed"]
   })
 }
 

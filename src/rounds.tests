@@ -7,8 +7,8 @@ import ./owners { Details }
 import ./people { invited }
 import ./sample_study { sample_study }
 import ./scenes {
-  Study, add_place, answer, confirming, details_of, list_owner, recruit, start_study, stops_of,
-  visiting,
+  Study, add_place, answer, confirming, day_of, details_of, list_owner, recruit, start_study,
+  stops_of, visiting,
 }
 import ./visits { Visit }
 
@@ -158,6 +158,19 @@ test "a stop shows its last visit, and when to come back" with test_tabs {
     tab = sari.open_tab("/visits")
     expect tab.texts(css(".stop .badge")) == ["Was due Mar 1", "Due today", "Come back Mar 3"]
     expect tab.texts(css(".last-visit"))[0] == "Mar 1: Thinking it over. Ask for the manager"
+  })
+}
+
+test "a day to come back is shown without its year, but the order goes by it" with test_tabs {
+  play(() => {
+    Study { sari, pluit, .. } = start_study()
+    codes = ["Ani", "Joko", "Wati"].map(name => list_owner(sari, name, pluit, :shallow))
+    put_off(sari, codes[0], "2028-02-25")
+    overdue = Visit { outcome: :thinking, day: day_of("02-20"), return_on: day_of("02-25") }
+    sari.send(visiting(sari, codes[2], overdue))
+    tab = sari.open_tab("/visits")
+    expect tab.texts(css(".stop :is(h3, .badge)"))
+      == ["Wati", "Was due Feb 25", "Joko", "Ani", "Come back Feb 25"]
   })
 }
 

@@ -6,8 +6,8 @@ import ./main { play }
 import ./owners { Details }
 import ./people { invited }
 import ./scenes {
-  Study, Typing, add_place, answer, card_of, confirming, fill_in_owner, list_owner, pairs_of,
-  recruit, start_study,
+  Study, Typing, add_place, answer, card_of, confirming, fill_in_owner, history_of, list_owner,
+  pairs_of, recruit, start_study,
 }
 
 with scenarios
@@ -158,5 +158,19 @@ test "the lead removes the extra entry, and the pair can then be confirmed" {
     expect lead.send(from_old_screen) fails e and e.message.contains(extra)
     lead.send(Server.owners.remove(Seen.of(card_of(lead, extra).well)))
     lead.send(from_old_screen)
+  })
+}
+
+test "a twin's refusal goes with it, and the other entry needs no new yes" {
+  play(() => {
+    Study { lead, sari, budi, pluit } = start_study()
+    (ani, hotel) = (recruit(sari, "Ani", pluit, :shallow), recruit(sari, "Hotel", pluit, :deep))
+    extra = list_owner(budi, "Hotel", pluit, :deep)
+    answer(budi, extra, :refused)
+    expect lead.send(confirming(lead, ani, hotel)) fails e
+      and e.message.starts_with("W-002 may be listed twice, as W-003.")
+    lead.send(Server.owners.remove(Seen.of(card_of(lead, extra).well)))
+    lead.send(confirming(lead, ani, hotel))
+    expect history_of(lead, hotel) == ["Paired with W-001", "Agreed", "Listed"]
   })
 }
