@@ -5,9 +5,21 @@ import server/scenarios
 import ../share/positions { Position }
 import ../site/src/phone { Phone, Reading }
 import ./main { play }
-import ./scenes { Study, details_at, fill_in_owner, position_field, position_of, start_study }
+import ./scenes {
+  Study, Typing, details_at, fill_in_owner, list_owner, position_field, position_of, start_study,
+}
 
 with scenarios, test_tabs
+
+pub fn in_pluit(accuracy: F64) -> Reading {
+  Reading { latitude: -6.1175, longitude: 106.7906, accuracy }
+}
+
+// Gives the form's notice.
+fn locate(tab: BrowserTab) -> Text {
+  tab.click("Use my location")
+  tab.texts(css(".locating")).join("")
+}
 
 test "the phone's location fills in the position" {
   play(() => {
@@ -46,6 +58,35 @@ test "if the phone won't say, or is elsewhere, the form says so and keeps its ty
   })
 }
 
+test "a location replaces a position that was refused, and its message goes" {
+  play(() => {
+    tab = start_study().sari.open_tab("/owners/new")
+    fill_in_owner(tab, Typing { neighborhood: "Pluit", position: "-6.1" })
+    tab.click("Add to the book")
+    expect tab.count(css(".field-error")) == 1
+    tab.set_allowed(:geolocation, true)
+    tab.set_position(-6.1175, 106.7906)
+    tab.click("Use my location")
+    expect tab.count(css(".field-error")) == 0
+    tab.click("Add to the book")
+    expect tab.address() == "/owners/W-001"
+  })
+}
+
+test "a correction keeps a location through a closed tab, though nothing was typed" {
+  play(() => {
+    Study { sari, pluit, .. } = start_study()
+    ani = list_owner(sari, "Ani", pluit, :shallow)
+    first = sari.open_tab("/owners/{ani}/edit")
+    first.set_allowed(:geolocation, true)
+    first.set_position(-6.1175, 106.7906)
+    first.click("Use my location")
+    first.close()
+    sari.open_tab("/owners/{ani}/edit").click("Save")
+    expect details_at(sari, ani).position == Position.read("-6.1175, 106.7906")
+  })
+}
+
 // ## Rough locations
 
 // It gives these in turn, and then the last one again.
@@ -55,16 +96,6 @@ pub FakePhone is Phone {
   fn locate(edit self) -> Phone.locate {
     :found(if @readings.size > 1 { @readings.remove(0) } else { @readings[0] })
   }
-}
-
-pub fn in_pluit(accuracy: F64) -> Reading {
-  Reading { latitude: -6.1175, longitude: 106.7906, accuracy }
-}
-
-// Gives the form's notice.
-fn locate(tab: BrowserTab) -> Text {
-  tab.click("Use my location")
-  tab.texts(css(".locating")).join("")
 }
 
 test "a location that's too rough is refused, with its figure, and the position stays"

@@ -73,7 +73,11 @@ test "while the answer is yes, a field worker may add a position, and only a lea
     warning = "The same goes for their position."
     expect not sari.open_tab("/owners/{ani}/edit").is_visible(warning)
     _ = sari.send(moving(sari, ani, spot(1)))
-    expect sari.open_tab("/owners/{ani}/edit").is_visible(warning)
+    tab = sari.open_tab("/owners/{ani}/edit")
+    expect tab.is_visible(warning)
+    tab.type(position_field, "{spot(2)}")
+    tab.click("Save")
+    expect tab.attribute(position_field, "aria-invalid") == "true"
 
     // The last of these is in the same square.
     for other in [some(spot(2)), none, some(position_of("-6.1205, 106.7816"))] {
