@@ -32,7 +32,6 @@ view NewOwnerForm(places: List<Listed>, listed: List<Card>, suggested: Text) {
   var draft = Draft<Details>.blank().preset((edit new) => new.neighborhood_id.set(suggested))
 
   <form
-    id="owner"
     class="long-form"
     edits={edit @draft}
     key={1}
@@ -82,7 +81,6 @@ view EditOwnerForm(code: Text, saved: Details, places: List<Listed>) {
   var draft = Draft.of(saved)
 
   <form
-    id="owner"
     class="long-form"
     edits={edit @draft}
     key={code}
@@ -154,7 +152,7 @@ view OwnerFields(edit details: Draft<Details>, places: List<Listed>, listed: Lis
       required
       autocomplete="off"
     />
-    <PositionField form_id="owner" position={edit @details.position}/>
+    <PositionField position={edit @details.position}/>
     <Field label="Phone (optional)" inputmode="tel" value={edit @details.phone} autocomplete="off"/>
     <label>"Directions (optional)" <textarea value={edit @details.directions}></textarea></label>
   </div>

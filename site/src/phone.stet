@@ -12,10 +12,12 @@ pub data BrowserPhone {}
 
 const longest_wait = 30s
 
+// The browser's callbacks run later, so they can't set a local, and a page's provider can't have
+// fields. That leaves a var for them to put the answer in. Only `locate` uses it.
 var answer: Phone.locate? = none
 
 pub BrowserPhone is Phone {
-  // The call that can be awaited takes no options.
+  // `current_position` needs no callbacks, but can't ask for high accuracy or set a time limit.
   fn locate(self) -> Phone.locate {
     phone.answer = none
     navigator.geolocation.get_current_position(

@@ -1,6 +1,5 @@
 // An owner's position, which is typed or comes from the phone.
 import editing { Draft }
-import form_state
 import icons { Icon }
 import ../../share/positions { Position }
 import ./layout { Field }
@@ -25,49 +24,43 @@ fn Notice.words(self) -> Text {
   }
 }
 
-pub view PositionField(form_id: Text, edit position: Draft<Position?>) {
+// Gives none outside the study's area, as for a position that's typed.
+fn position_of(reading: Reading) -> Position? {
+  Position.read("{reading.latitude.to_fixed(6)}, {reading.longitude.to_fixed(6)}")
+}
+
+pub view PositionField(edit position: Draft<Position?>) {
   var notice = Notice.nothing
-  var located: Position? = none
 
-  // The form can be saved meanwhile. If something is typed first, the phone's answer is dropped.
-  action ask_phone() {
-    restart if running
+  // This stops if a position is typed first. It's a task since an action would outlast the form,
+  // which can be saved or left while the phone is being asked.
+  task ask_phone {
+    run while @notice is :asking
 
-    @notice = :asking
     answer = await Phone.locate()
-    if @notice is not :asking { return }
     if answer is :found(reading) { hear(reading) } else { @notice = :no_answer }
   }
 
   fn hear(reading: Reading) {
     if reading.accuracy > F64(roughest) {
       @notice = :too_rough(reading.accuracy)
-      return
+    } else if position_of(reading) is some(here) {
+      @position.set(here)
+      @notice = :nothing
+    } else {
+      @notice = :outside_study
     }
-
-    @located = Position.read("{reading.latitude.to_fixed(6)}, {reading.longitude.to_fixed(6)}")
-    @notice = if @located is none { :outside_study } else { :nothing }
-  }
-
-  // A task ends with its form, so an answer that comes late can't go into the next owner's.
-  task fill {
-    restart on @located
-
-    here = @located else return
-    await form_state.enter(form_id, "position", "{here}")
-    @located = none
   }
 
   <Field
     label="Position (optional)"
     hint="Latitude and longitude, such as -6.1175, 106.7906."
-    name="position"
     value={edit @position}
     autocomplete="off"
     on.input={@notice = :nothing}
   />
   <div class="row">
-    <button type="button" on.click={ask_phone()}>
+    <button type="button" on.click={@notice = :asking; ask_phone.restart()}>
       <Icon name={icons.locate_fixed}/>"Use my location"
     </button>
     <small class="locating" class.danger={@notice is not :asking} role="status">
