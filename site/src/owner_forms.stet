@@ -1,4 +1,4 @@
-// The screens for listing an owner, and for correcting their entry.
+// The screens for listing an owner, and for correcting their entry. Their forms share the fields and the footer. Each has its own Autosave, which Stet only takes in the form's own markup.
 import drafts
 import editing { Draft }
 import icons { Icon }
@@ -42,18 +42,7 @@ view NewOwnerForm(places: List<Listed>, listed: List<Card>, suggested: Text) {
   >
     <drafts.Autosave name="owner"/>
     <OwnerFields details={edit @draft} places={places} listed={listed}/>
-    <footer>
-      <button class="primary">"Add to the book"</button>
-      <button
-        type="button"
-        on.click={
-          form.reset()
-          router.push("/")
-        }
-      >
-        "Cancel"
-      </button>
-    </footer>
+    <OwnerFooter save_label="Add to the book" on.cancel={router.push("/")}/>
   </form>
 }
 
@@ -91,18 +80,7 @@ view EditOwnerForm(code: Text, saved: Details, places: List<Listed>) {
   >
     <drafts.Autosave name="owner"/>
     <OwnerFields details={edit @draft} places={places}/>
-    <footer>
-      <button class="primary">"Save"</button>
-      <button
-        type="button"
-        on.click={
-          form.reset()
-          router.return_to("/owners/{code}")
-        }
-      >
-        "Cancel"
-      </button>
-    </footer>
+    <OwnerFooter save_label="Save" on.cancel={router.return_to("/owners/{code}")}/>
   </form>
 }
 
@@ -156,4 +134,12 @@ view OwnerFields(edit details: Draft<Details>, places: List<Listed>, listed: Lis
     <Field label="Phone (optional)" inputmode="tel" value={edit @details.phone} autocomplete="off"/>
     <label>"Directions (optional)" <textarea value={edit @details.directions}></textarea></label>
   </div>
+}
+
+// Cancel resets the form, or else its typing would be back when it next opens.
+view OwnerFooter(save_label: Str, on.cancel) {
+  <footer>
+    <button class="primary">{save_label}</button>
+    <button type="button" on.click={form.reset(); on.cancel()}>"Cancel"</button>
+  </footer>
 }
