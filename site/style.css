@@ -45,6 +45,7 @@
 .short-form { max-width: 30rem }
 .long-form { max-width: 38rem }
 .two-up { grid-template-columns: 1fr 1fr }
+.draft > button + button { margin-inline-start: calc(2 * var(--spacing)) }
 .namesakes { padding: .75rem 1rem; border: 1px solid var(--warning-mark); border-radius: var(--radius) }
 .hint { display: block; margin-top: .25rem; color: var(--muted-foreground) }
 .choices { display: grid; gap: .5rem }

@@ -205,6 +205,25 @@ test "typing that was begun for another neighborhood's link comes back at one pr
   })
 }
 
+test "on a phone, the buttons for kept typing are as far apart as the form's own" {
+  set_time_limit(2m)
+  play(() => {
+    study = start_study()
+    tab = study.sari.open_tab("/owners/new?neighborhood={study.pluit}")
+    fill_in_owner(tab)
+    tab.visit("/owners/new")
+    tab.resize(390, 800)
+    usual = gap_between(tab, "Add to the book", "Cancel")
+    expect usual > 0 and gap_between(tab, "Continue here", "Discard") == usual
+  })
+}
+
+// In whole pixels.
+fn gap_between(tab: BrowserTab, left: Str, right: Str) -> Int {
+  (first, second) = (tab.bounding_box(left), tab.bounding_box(right))
+  (second.x - first.x - first.width).round().to_int() else panic("it's on the screen")
+}
+
 test "typing that's passed over for another owner is still there at its own link" {
   play(() => {
     study = start_study()
