@@ -1,4 +1,5 @@
-// The screens for listing an owner, and for correcting their entry. Their forms share the fields and the footer. Each has its own Autosave, which Stet only takes in the form's own markup.
+// The screens for listing an owner, and for correcting their entry. Their forms share the fields
+// and the footer. Each has its own Autosave, which Stet only takes in the form's own markup.
 import drafts
 import editing { Draft }
 import icons { Icon }
@@ -140,6 +141,14 @@ view OwnerFields(edit details: Draft<Details>, places: List<Listed>, listed: Lis
 view OwnerFooter(save_label: Str, on.cancel) {
   <footer>
     <button class="primary">{save_label}</button>
-    <button type="button" on.click={form.reset(); on.cancel()}>"Cancel"</button>
+    <button
+      type="button"
+      on.click={
+        form.reset()
+        on.cancel()
+      }
+    >
+      "Cancel"
+    </button>
   </footer>
 }

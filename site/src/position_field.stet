@@ -60,7 +60,13 @@ pub view PositionField(edit position: Draft<Position?>) {
     on.input={@notice = :nothing}
   />
   <div class="row">
-    <button type="button" on.click={@notice = :asking; ask_phone.restart()}>
+    <button
+      type="button"
+      on.click={
+        @notice = :asking
+        ask_phone.restart()
+      }
+    >
       <Icon name={icons.locate_fixed}/>"Use my location"
     </button>
     <small class="locating" class.danger={@notice is not :asking} role="status">
