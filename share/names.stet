@@ -4,8 +4,8 @@ import unicode
 // Capitals, spaces, a letter's style and characters that don't show don't tell names apart.
 pub fn are_same(one: Str, other: Str) -> Bool { key_of(one) == key_of(other) }
 
-// Addresses are compared as names are, and without their full stops and commas.
-pub fn address_key(address: Str) -> Text { key_of(address, ignored: ['.', ',']) }
+// Nor do full stops and commas, in this key. Addresses and owners' names are compared by it.
+pub fn loose_key(text: Str) -> Text { key_of(text, ignored: ['.', ',']) }
 
 fn key_of(name: Str, ignored: [Char] = []) -> Text {
   var key = ""

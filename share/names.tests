@@ -34,13 +34,13 @@ test "one more letter or digit always tells two names apart" {
 
 test "a full stop or a comma, in any of its forms, tells names apart but not addresses" {
   mark = each(".", ",", "\u{ff0e}", "\u{ff0c}", "\u{2026}")
-  expect address_key("JL{mark} Pluit\u{200b}Raya{mark} 12{mark}") == address_key("jl pluit raya 12")
+  expect loose_key("JL{mark} Pluit\u{200b}Raya{mark} 12{mark}") == loose_key("jl pluit raya 12")
   expect not are_same("Sari{mark}", "Sari")
 }
 
 test "any other sign, letter or digit tells two addresses apart" {
   for byte in u8('!')..=u8('~') {
-    is_same = address_key("Jl. Raya 1{Char(byte)}2") == address_key("Jl. Raya 12")
+    is_same = loose_key("Jl. Raya 1{Char(byte)}2") == loose_key("Jl. Raya 12")
     expect is_same == (byte is '.' | ',')
   }
 }

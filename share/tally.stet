@@ -23,6 +23,8 @@ pub fn Tally.pool(self, depth: Depth) -> Pool {
   if depth is :deep { @deep } else { @shallow }
 }
 
+pub fn Tally.has_greatest_distance(self) -> Bool { @near_matches is not none }
+
 // How many pairs the lead could confirm now.
 pub fn Tally.matches(self) -> Size { @near_matches else min(@shallow.willing, @deep.willing) }
 
@@ -53,7 +55,7 @@ pub fn Tally.missing(self) -> Int {
 
 // With a greatest distance it depends on where the well is, so ask `Survey.worth`.
 pub fn Tally.worth(self, depth: Depth) -> Worth {
-  proved require @near_matches is none
+  proved require not @has_greatest_distance()
 
   // A yes completes a pair if it adds a needed one all by itself. It's a spare if it would add
   // none, even with all the owners of the other depth that the neighborhood could use.

@@ -1,6 +1,7 @@
 // Checks the suggestions that nearest.stet makes, and finds the owners whose yes would add one.
 // `line` has the willing, unpaired owners of one depth, and `others` those of the other. Each of
-// `pairs` has one from each, in that order.
+// `pairs` has one from each, in that order. An owner in `line` is dispensable if as many pairs
+// could be made without them.
 part matching_claims
 
 import ../share/places { GreatestDistance }
@@ -36,26 +37,26 @@ pub fn completing(
   claim result.is_empty() or pairs.size < room
 
   check_pairs(line, others, pairs, greatest)
-  spare = could_be_spared(line, pairs, greatest)
+  dispensable = all_dispensable(line, pairs, greatest)
   unused = others.filter(other => not pairs.any(pair => pair.1 == other))
-  if unused.any(other => is_near_any(spare, other, greatest)) { panic("a pair was missed") }
+  if unused.any(other => is_near_any(dispensable, other, greatest)) { panic("a pair was missed") }
 
-  proof none_makes_more(spare, line, others, pairs, greatest)
+  proof none_makes_more(dispensable, line, others, pairs, greatest)
   prove every it in hopefuls {
     adds_pair(it, line, others, greatest, room)
-      == (pairs.size < room and any entry in spare { are_near(entry, it, greatest) })
+      == (pairs.size < room and any entry in dispensable { are_near(entry, it, greatest) })
   } by {
-    adds_just_if_near(it, spare, line, others, pairs, greatest, room)
+    adds_just_if_near(it, dispensable, line, others, pairs, greatest, room)
   }
 
   if pairs.size >= room { return [] }
-  hopefuls.filter(hopeful => is_near_any(spare, hopeful, greatest))
+  hopefuls.filter(hopeful => is_near_any(dispensable, hopeful, greatest))
 }
 
-fn is_near_any(spare: [Entry], other: Entry, greatest: GreatestDistance) -> Bool {
-  claim result == any entry in spare { are_near(entry, other, greatest) }
+fn is_near_any(dispensable: [Entry], other: Entry, greatest: GreatestDistance) -> Bool {
+  claim result == any entry in dispensable { are_near(entry, other, greatest) }
 
-  spare.any(willing => is_near(willing, other, greatest))
+  dispensable.any(willing => is_near(willing, other, greatest))
 }
 
 fn check_pairs(
@@ -75,48 +76,58 @@ fn check_pairs(
 }
 
 // Gives those who are in no pair, and those whose place one of them could take, and so on.
-fn could_be_spared(
+fn all_dispensable(
   line: [Entry],
   pairs: [(Entry, Entry)],
   greatest: GreatestDistance,
 ) -> List<Entry> {
   proved require pairs.all_distinct(it => it.0)
   proved require every it in pairs { line.has(it.0) and are_near(it.0, it.1, greatest) }
-  claim has_all_spares(result, line, pairs, greatest)
+  claim has_all_dispensable(result, line, pairs, greatest)
   claim every entry in result { may_be_left_out(entry, line, pairs, greatest) }
 
-  var spare = line.filter(entry => not pairs.any(pair => pair.0 == entry))
+  var dispensable = line.filter(entry => not pairs.any(pair => pair.0 == entry))
   var is_relieved = List.filled(pairs.size, false), done: Size = 0
 
   // At first, the pairs themselves show that each of these can be left out.
-  prove every entry in spare { is_spare(entry, line, pairs, is_relieved, greatest) } by {
-    is_shown_spare(Pairs { list: pairs }, entry, line, pairs, is_relieved, greatest)
+  prove every entry in dispensable {
+    is_dispensable(entry, line, pairs, is_relieved, greatest)
+  } by {
+    is_shown_dispensable(Pairs { list: pairs }, entry, line, pairs, is_relieved, greatest)
   }
 
-  while done < spare.size {
-    invariant is_searched(spare, done, line, pairs, is_relieved, greatest)
+  while done < dispensable.size {
+    invariant is_searched(dispensable, done, line, pairs, is_relieved, greatest)
 
     for i, pair in pairs {
-      invariant done < spare.size and is_searched(spare, done, line, pairs, is_relieved, greatest)
+      invariant done < dispensable.size
+        and is_searched(dispensable, done, line, pairs, is_relieved, greatest)
       invariant every j in 0..i {
-        is_relieved[j] or not are_near(spare[done], pairs[j].1, greatest)
+        is_relieved[j] or not are_near(dispensable[done], pairs[j].1, greatest)
       }
 
-      if not is_relieved[i] and is_near(spare[done], pair.1, greatest) {
-        proof relieves(spare[done], i, line, pairs, is_relieved, greatest)
-        prove every entry in spare {
-          is_spare(entry, line, pairs, is_relieved.with_item_at(i, true), greatest)
+      if not is_relieved[i] and is_near(dispensable[done], pair.1, greatest) {
+        proof relieves(dispensable[done], i, line, pairs, is_relieved, greatest)
+        prove every entry in dispensable {
+          is_dispensable(entry, line, pairs, is_relieved.with_item_at(i, true), greatest)
         } by {
-          stays_spare(entry, line, pairs, is_relieved, is_relieved.with_item_at(i, true), greatest)
+          stays_dispensable(
+            entry,
+            line,
+            pairs,
+            is_relieved,
+            is_relieved.with_item_at(i, true),
+            greatest,
+          )
         }
 
         is_relieved[i] = true
-        spare.push(pair.0)
+        dispensable.push(pair.0)
       }
     }
 
     done += 1
   }
 
-  spare
+  dispensable
 }

@@ -55,32 +55,33 @@ pub spec fn adds_pair(
 
 // ## Nobody could make more pairs
 
-// Whoever in the line isn't spare is in a pair, and whoever a spare owner could replace is spare.
-spec fn has_all_spares(
-  spare: [Entry],
+// Whoever in the line isn't dispensable is in a pair, and whoever a dispensable owner could replace
+// is dispensable.
+spec fn has_all_dispensable(
+  dispensable: [Entry],
   line: [Entry],
   pairs: [(Entry, Entry)],
   greatest: GreatestDistance,
 ) -> Bool {
-  (every entry in line { spare.has(entry) or pairs.any(it => it.0 == entry) })
-    and every entry in spare {
+  (every entry in line { dispensable.has(entry) or pairs.any(it => it.0 == entry) })
+    and every entry in dispensable {
       every it in pairs {
-        if are_near(entry, it.1, greatest) { spare.has(it.0) }
+        if are_near(entry, it.1, greatest) { dispensable.has(it.0) }
       }
     }
 }
 
-// If every counterpart of a spare owner is in a pair, each of a rival's pairs takes a well from a
-// different one of ours. This is half of König's theorem.
+// If every counterpart of a dispensable owner is in a pair, each of a rival's pairs takes a well
+// from a different one of ours. This is half of König's theorem.
 proof fn none_makes_more(
-  spare: [Entry],
+  dispensable: [Entry],
   line: [Entry],
   others: [Entry],
   pairs: [(Entry, Entry)],
   greatest: GreatestDistance,
 ) {
-  require has_all_spares(spare, line, pairs, greatest)
-  require every entry in spare {
+  require has_all_dispensable(dispensable, line, pairs, greatest)
+  require every entry in dispensable {
     every other in others {
       if are_near(entry, other, greatest) { pairs.any(it => it.1 == other) }
     }
@@ -91,23 +92,23 @@ proof fn none_makes_more(
   prove every rival: Pairs {
     if is_pairing(rival.list, line, others, greatest) { rival.list.size <= pairs.size }
   } by {
-    pigeonhole(rival.list, it => displaced(it, spare, pairs), pairs)
+    pigeonhole(rival.list, it => displaced(it, dispensable, pairs), pairs)
   }
 }
 
 spec fn displaced(
   rival: (Entry, Entry),
-  spare: [Entry],
+  dispensable: [Entry],
   pairs: [(Entry, Entry)],
 ) -> (Entry, Entry) {
-  if spare.has(rival.0) {
+  if dispensable.has(rival.0) {
     pairs.first_where(it => it.1 == rival.1) else rival
   } else {
     pairs.first_where(it => it.0 == rival.0) else rival
   }
 }
 
-// ## A spare owner really can be left out
+// ## A dispensable owner really can be left out
 
 // `moved` has the same counterparts as `pairs`, and does without this owner. It differs from them
 // only where `is_relieved` allows.
@@ -130,7 +131,7 @@ spec fn does_without(
     }
 }
 
-spec fn is_spare(
+spec fn is_dispensable(
   entry: Entry,
   line: [Entry],
   pairs: [(Entry, Entry)],
@@ -144,7 +145,7 @@ spec fn is_spare(
   }
 }
 
-proof fn is_shown_spare(
+proof fn is_shown_dispensable(
   moved: Pairs,
   entry: Entry,
   line: [Entry],
@@ -153,10 +154,10 @@ proof fn is_shown_spare(
   greatest: GreatestDistance,
 ) {
   require line.has(entry) and does_without(moved.list, entry, line, pairs, is_relieved, greatest)
-  claim is_spare(entry, line, pairs, is_relieved, greatest)
+  claim is_dispensable(entry, line, pairs, is_relieved, greatest)
 }
 
-proof fn stays_spare(
+proof fn stays_dispensable(
   entry: Entry,
   line: [Entry],
   pairs: [(Entry, Entry)],
@@ -164,12 +165,12 @@ proof fn stays_spare(
   after: [Bool],
   greatest: GreatestDistance,
 ) {
-  require is_spare(entry, line, pairs, before, greatest)
+  require is_dispensable(entry, line, pairs, before, greatest)
   require after.size == before.size and every i, was in before { after[i] or not was }
-  claim is_spare(entry, line, pairs, after, greatest)
+  claim is_dispensable(entry, line, pairs, after, greatest)
 }
 
-// A spare owner takes a pair's place, and whoever had that is then spare.
+// A dispensable owner takes a pair's place, and whoever had that is then dispensable.
 proof fn relieves(
   entry: Entry,
   at: Int,
@@ -178,38 +179,40 @@ proof fn relieves(
   before: [Bool],
   greatest: GreatestDistance,
 ) {
-  require is_spare(entry, line, pairs, before, greatest)
+  require is_dispensable(entry, line, pairs, before, greatest)
   require 0 <= at < pairs.size == before.size
     and not before[at]
     and are_near(entry, pairs[at].1, greatest)
-  claim is_spare(pairs[at].0, line, pairs, before.with_item_at(at, true), greatest)
+  claim is_dispensable(pairs[at].0, line, pairs, before.with_item_at(at, true), greatest)
 
   prove every moved: Pairs {
     if does_without(moved.list, entry, line, pairs, before, greatest) {
-      is_spare(pairs[at].0, line, pairs, before.with_item_at(at, true), greatest)
+      is_dispensable(pairs[at].0, line, pairs, before.with_item_at(at, true), greatest)
     }
   } by {
     next = Pairs { list: moved.list.with_item_at(at, (entry, pairs[at].1)) }
-    is_shown_spare(next, pairs[at].0, line, pairs, before.with_item_at(at, true), greatest)
+    is_shown_dispensable(next, pairs[at].0, line, pairs, before.with_item_at(at, true), greatest)
   }
 }
 
-// The search has tried the first `done` of the spare owners in each pair's place.
+// The search has tried the first `done` of the dispensable owners in each pair's place.
 spec fn is_searched(
-  spare: [Entry],
+  dispensable: [Entry],
   done: Int,
   line: [Entry],
   pairs: [(Entry, Entry)],
   is_relieved: [Bool],
   greatest: GreatestDistance,
 ) -> Bool {
-  0 <= done <= spare.size
+  0 <= done <= dispensable.size
     and is_relieved.size == pairs.size
-    and (every entry in line { spare.has(entry) or pairs.any(it => it.0 == entry) })
-    and (every entry in spare { is_spare(entry, line, pairs, is_relieved, greatest) })
-    and (every i, it in pairs { spare.has(it.0) or not is_relieved[i] })
+    and (every entry in line { dispensable.has(entry) or pairs.any(it => it.0 == entry) })
+    and (every entry in dispensable { is_dispensable(entry, line, pairs, is_relieved, greatest) })
+    and (every i, it in pairs { dispensable.has(it.0) or not is_relieved[i] })
     and every at in 0..done {
-      every i, it in pairs { is_relieved[i] or not are_near(spare[at], it.1, greatest) }
+      every i, it in pairs {
+        is_relieved[i] or not are_near(dispensable[at], it.1, greatest)
+      }
     }
 }
 
@@ -219,10 +222,10 @@ spec fn may_be_left_out(
   pairs: [(Entry, Entry)],
   greatest: GreatestDistance,
 ) -> Bool {
-  is_spare(entry, line, pairs, pairs.map(_ => true), greatest)
+  is_dispensable(entry, line, pairs, pairs.map(_ => true), greatest)
 }
 
-// ## So a yes adds a pair just if it's near a spare owner
+// ## So a yes adds a pair just if it's near a dispensable owner
 
 proof fn is_shown_to_add(
   more: Pairs,
@@ -270,7 +273,7 @@ proof fn near_yes_adds(
 
 proof fn adds_just_if_near(
   hopeful: Entry,
-  spare: [Entry],
+  dispensable: [Entry],
   line: [Entry],
   others: [Entry],
   pairs: [(Entry, Entry)],
@@ -278,24 +281,24 @@ proof fn adds_just_if_near(
   room: Int,
 ) {
   require is_pairing(pairs, line, others, greatest) and not others.has(hopeful)
-  require has_all_spares(spare, line, pairs, greatest)
-  require every entry in spare { may_be_left_out(entry, line, pairs, greatest) }
-  require every entry in spare {
+  require has_all_dispensable(dispensable, line, pairs, greatest)
+  require every entry in dispensable { may_be_left_out(entry, line, pairs, greatest) }
+  require every entry in dispensable {
     every other in others {
       if are_near(entry, other, greatest) { pairs.any(it => it.1 == other) }
     }
   }
 
   claim adds_pair(hopeful, line, others, greatest, room)
-    == (pairs.size < room and any entry in spare { are_near(entry, hopeful, greatest) })
+    == (pairs.size < room and any entry in dispensable { are_near(entry, hopeful, greatest) })
 
-  if spare.first_where(it => are_near(it, hopeful, greatest)) is some(entry) {
-    none_makes_more(spare, line, others, pairs, greatest)
+  if dispensable.first_where(it => are_near(it, hopeful, greatest)) is some(entry) {
+    none_makes_more(dispensable, line, others, pairs, greatest)
     if pairs.size < room {
       near_yes_adds(entry, hopeful, line, others, pairs, greatest, room)
     }
   } else {
-    none_makes_more(spare, line, others + [hopeful], pairs, greatest)
+    none_makes_more(dispensable, line, others + [hopeful], pairs, greatest)
   }
 }
 

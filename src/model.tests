@@ -17,18 +17,18 @@ import ./visits { Visit }
 
 with scenarios
 
-type Position = Int where 0 <= it < 8
+type WellIndex = Int where 0 <= it < 8
 type Spot = Int where 0 <= it < 12
 type Needed = Int where 0 <= it <= 3
 
 // An owner who is told to `say_no` refuses or withdraws, whichever fits.
 type Step =
-  | say_yes(owner: Position, DaysAgo)
-  | say_no(owner: Position, DaysAgo)
-  | confirm(one: Position, other: Position)
-  | dissolve(Position)
+  | say_yes(owner: WellIndex, DaysAgo)
+  | say_no(owner: WellIndex, DaysAgo)
+  | confirm(one: WellIndex, other: WellIndex)
+  | dissolve(WellIndex)
   | set_target(is_first: Bool, Needed)
-  | move(Position, Spot?)
+  | move(WellIndex, Spot?)
   | set_greatest(is_set: Bool)
 
 data ModelWell {
@@ -53,7 +53,7 @@ fn first_wells() -> List<ModelWell> {
   })
 }
 
-fn code_at(position: Int) -> Text { "W-00{position + 1}" }
+fn code_at(index: Int) -> Text { "W-00{index + 1}" }
 
 fn fit(places: [Place], one: ModelWell, other: ModelWell) -> Bool {
   one.place == other.place
@@ -96,31 +96,27 @@ fn needed_pairs_possible(wells: List<ModelWell>, places: [Place], place: Int) ->
   min(in_pairs / 2, places[place].target)
 }
 
-fn could_complete_pair(wells: List<ModelWell>, places: [Place], position: Int) -> Bool {
+fn could_complete_pair(wells: List<ModelWell>, places: [Place], index: Int) -> Bool {
   var after_yes = copy wells
-  after_yes[position].consent = :agreed
-  place = wells[position].place
+  after_yes[index].consent = :agreed
+  place = wells[index].place
 
   // An owner with no position could be beside any well.
-  cells = if wells[position].cell is none {
-    wells.map(it => it.cell)
-  } else {
-    [wells[position].cell]
-  }
+  cells = if wells[index].cell is none { wells.map(it => it.cell) } else { [wells[index].cell] }
 
   cells.any(cell => {
-    after_yes[position].cell = cell
+    after_yes[index].cell = cell
     needed_pairs_possible(after_yes, places, place) > needed_pairs_possible(wells, places, place)
   })
 }
 
-fn unpair(edit wells: List<ModelWell>, position: Int) {
-  if wells[position].partner.take() is some(partner) { wells[partner].partner = none }
+fn unpair(edit wells: List<ModelWell>, index: Int) {
+  if wells[index].partner.take() is some(partner) { wells[partner].partner = none }
 }
 
-fn is_recorded(worker: TestClient, position: Int, outcome: Outcome, days_ago: DaysAgo) -> Bool {
+fn is_recorded(worker: TestClient, index: Int, outcome: Outcome, days_ago: DaysAgo) -> Bool {
   visit = Visit { outcome, day: day_of("03-01").plus_days(-days_ago) }
-  worker.post_call(visiting(worker, code_at(position), visit)).status() == 200
+  worker.post_call(visiting(worker, code_at(index), visit)).status() == 200
 }
 
 fn take_step(study: Study, edit wells: List<ModelWell>, edit places: List<Place>, step: Step) {

@@ -7,7 +7,7 @@ import server/private_rows { Private }
 import server/saved_state { Tx }
 import server/store
 import ../share/terms { Note }
-import ../share/names { address_key, are_same }
+import ../share/names { are_same, loose_key }
 import ./roles
 import ./rows { Contact, DaysLate, EntryField, Event, Happening, Neighborhood, UserName, Well }
 

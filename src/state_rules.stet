@@ -334,7 +334,7 @@ pub spec fn State.are_twins(self, one: Str, other: Str) -> Bool {
 }
 
 pub spec fn State.address_key_at(self, code: Str) -> Text? {
-  address_key(try @contact_at(code)?.address)
+  loose_key(try @contact_at(code)?.address)
 }
 
 // Only a lead's change can tell, and nobody else's makes a pair.
@@ -344,11 +344,11 @@ fn State.has_twin(self, tx: Tx, code: Str) -> Bool {
   }
 
   well = @wells.get(code) else return false
-  address = @contact_for(tx, code).map(it => address_key(it.address))
+  address = @contact_for(tx, code).map(it => loose_key(it.address))
   @wells.all_with_key(it => it.neighborhood, well.neighborhood_id).to_list().any(((other, its)) => {
     other != code
       and its.depth == well.depth
-      and @contact_for(tx, other).map(it => address_key(it.address)) == address
+      and @contact_for(tx, other).map(it => loose_key(it.address)) == address
   })
 }
 

@@ -134,7 +134,7 @@ pub fn Survey.worth(self, entry: Entry) -> Worth {
     result == @tally.worth(entry.well.depth)
   }
 
-  if @tally.near_matches is none { return @tally.worth(entry.well.depth) }
+  if not @tally.has_greatest_distance() { return @tally.worth(entry.well.depth) }
   if @completing.has(entry.code) { return :completes_pair }
   if @tally.missing() > 0 { :starts_pair } else { :spare }
 }

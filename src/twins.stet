@@ -34,7 +34,7 @@ export query in_place(user: User, db: State, id: Text) -> List<Twins> {
   if not access.is_lead(user) { return [] }
   var by_site = Map<(Depth, Text), List<Text>>()
   for (code, well) in db.wells.all_with_key(it => it.neighborhood, id).to_list() {
-    by_site.get_or_insert((well.depth, address_key(db, user, code)), []).push(code)
+    by_site.get_or_insert((well.depth, address_key_of_well(db, user, code)), []).push(code)
   }
 
   by_site.values().filter(codes => codes.size > 1).map(codes => Twins { codes })
@@ -62,21 +62,21 @@ fn of(db: State, lead: User, entry: Entry) -> List<Text> {
   proved require db.wells.row(entry.code) == entry.well
   claim every code: Text { result.has(code) == db.are_twins(entry.code, code) }
 
-  address = address_key(db, lead, entry.code)
+  address = address_key_of_well(db, lead, entry.code)
   db.wells
     .all_with_key(it => it.neighborhood, entry.well.neighborhood_id)
     .to_list()
     .filter(((code, well)) => {
       code != entry.code
         and well.depth == entry.well.depth
-        and address_key(db, lead, code) == address
+        and address_key_of_well(db, lead, code) == address
     })
     .map(((code, _)) => copy code)
 }
 
-fn address_key(db: State, lead: User, code: Str) -> Text {
+fn address_key_of_well(db: State, lead: User, code: Str) -> Text {
   claim result == db.address_key_at(code)
 
   contact = access.contact(db, lead, code) else panic("a lead can open every well's contact")
-  names.address_key(contact.address)
+  names.loose_key(contact.address)
 }

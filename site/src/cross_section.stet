@@ -64,7 +64,7 @@ fn what_is_left(tally: Tally) -> Text {
   if tally.needed == 0 { return "No pairs are needed here." }
   if tally.filled() == tally.needed { return "All its pairs are confirmed." }
   if tally.missing() == 0 { return "Enough owners have agreed." }
-  if tally.near_matches is not none { return "Lacks {tally.missing().with_noun("pair", "pairs")}." }
+  if tally.has_greatest_distance() { return "Lacks {tally.missing().with_noun("pair", "pairs")}." }
   lacking = Depth.all.filter(depth => tally.shortfall(depth) > 0)
   "To find: {lacking.map(depth => Text("{tally.shortfall(depth)} {depth.name}")).join(", ")}."
 }

@@ -9,7 +9,7 @@ const fewest_letters = 3
 const shown_at_first = 4
 
 // Owners' names are compared as addresses are, and without their accents.
-fn plain(name: Str) -> Text { text_search.fold(names.address_key(name)) }
+fn plain(name: Str) -> Text { text_search.fold(names.loose_key(name)) }
 
 data Namesake { card: Card, is_same: Bool }
 

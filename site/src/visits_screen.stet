@@ -91,7 +91,7 @@ view StopGroup(
   shows_worker: Bool,
   on.record: Card,
 ) {
-  live words = heading(worth, stops.any(stop => stop.tally.near_matches is not none))
+  live words = heading(worth, stops.any(stop => stop.tally.has_greatest_distance()))
   var shows_all = false
 
   if stops.is_empty() { return }
