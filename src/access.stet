@@ -1,13 +1,10 @@
 // Who may see and do what. Queries and mutations get their rows from these functions, and don't
 // test the user themselves. Those that are only for the lead take `Staff`.
 import calls
-import time
 import unicode
 import server/backend { User }
 import server/members { Member, Members }
 import server/private_rows { Private }
-import ../share/places
-import ../share/terms { Outcome }
 import ./roles
 import ./rows { Contact, Event, Neighborhood, Well }
 import ./state { State }
@@ -136,32 +133,6 @@ pub fn history(db: State, user: User, code: Str, most: Size) -> List<Event> {
   }
 
   lines.filter_map(stored => open(db, user, stored))
-}
-
-// Gives the visit of the latest day, and within that day the one that was saved last. No visit is
-// dated after it was saved, so this only reads the lines that have been saved since that day.
-pub fn last_visit(db: State, user: User, code: Str) -> (Outcome, Event)? {
-  var last: (Outcome, Event)? = none
-  for line in db.history.all().under(code).reversed() {
-    event = try open(db, user, line.value())
-    is_later = if last is some((_, found)) { event.day() > found.day() } else { true }
-    if event.what is :visited(outcome) and is_later { last = (outcome, event) }
-    if last is some((_, found)) and found.day() >= places.jakarta_date(event.at) { break }
-  }
-
-  last
-}
-
-// Gives the day of a refusal or a withdrawal that came after `day`. No visit is dated after it was
-// saved, so this only reads the lines that have been saved since then.
-pub fn no_after(db: State, user: User, code: Str, day: time.Date) -> time.Date? {
-  for line in db.history.all().under(code).reversed() {
-    event = try open(db, user, line.value())
-    if places.jakarta_date(event.at) <= day { return none }
-    if event.what is :visited(:refused | :withdrew) and event.day() > day { return event.day() }
-  }
-
-  none
 }
 
 // Who may see an owner's address, and act for them. Claims use this in place of `may_work_on`.

@@ -9,6 +9,7 @@ import ../share/tally { Tally, Worth }
 import ../share/terms { Depth }
 import ./access
 import ./cards { Card }
+import ./older_visits
 import ./roles
 import ./state { State }
 import ./survey { Entry, Survey }
@@ -102,7 +103,7 @@ fn stop_at(db: State, user: User, survey: Survey, entry: Entry) -> Stop? {
 }
 
 fn last_visit(db: State, user: User, code: Str) -> LastVisit? {
-  (outcome, event) = try access.last_visit(db, user, code)
+  (outcome, event) = try older_visits.last_visit(db, user, code)
   LastVisit { day: event.day(), outcome: outcome.label, note: event.note }
 }
 

@@ -7,10 +7,12 @@ import ../share/terms { Consent, Note, Outcome }
 import ./access
 import ./account
 import ./cards { Summary }
+import ./older_visits { has_visit_after }
 import ./pairing
 import ./rows { DaysLate, Event, Well }
 import ./state { State }
 import ./survey { Entry }
+import ./visit_days { Timing }
 
 pub data Visit {
   outcome: Outcome,
@@ -106,18 +108,11 @@ export mutation record(user: User, edit db: State, edit tx: Tx, seen: Seen<Summa
     Summary(user, entry),
     "This owner's entry has changed since you saw it. Check their history before you record this.",
   )
-  days_late = check_day(visit.day, places.jakarta_date(tx.now))
-  save_visit(user, edit db, edit tx, entry, visit, days_late)
+  timing = visit_days.check_day(visit.day, places.jakarta_date(tx.now))
+  save_visit(user, edit db, edit tx, entry, visit, timing)
 }
 
-fn save_visit(
-  user: User,
-  edit db: State,
-  edit tx: Tx,
-  entry: Entry,
-  visit: Visit,
-  days_late: DaysLate,
-) {
+fn save_visit(user: User, edit db: State, edit tx: Tx, entry: Entry, visit: Visit, timing: Timing) {
   // A withdrawal takes both wells out of their pair.
   claim if succeeds and visit.outcome is :withdrew {
     db.wells.row(entry.code) is some(own)
@@ -135,7 +130,7 @@ fn save_visit(
 
   // Each history that it touches gains just its own line.
   claim if succeeds and entry.well.pairing?.partner != entry.code {
-    db.has_new_line(old db, tx, entry.code, :visited(visit.outcome), visit.note, days_late)
+    db.has_new_line(old db, tx, entry.code, :visited(visit.outcome), visit.note, timing.days_late)
       and if visit.outcome is :withdrew and entry.well.pairing is some(pair) {
         db.has_new_line(old db, tx, pair.partner, :partner_withdrew(entry.code), "", 0)
       }
@@ -143,89 +138,38 @@ fn save_visit(
 
   var well = copy entry.well
   consent = well.consent.after(visit.outcome) else fail calls.invalid(why_not(well.consent))
-  today = places.jakarta_date(tx.now)
-  day = rows.days_before(today, days_late)
-  if visit.return_on is some(return_on) { check_return(return_on, consent, day, today) }
-  if days_late > 0 and consent != well.consent and consent is :agreed | :undecided {
-    check_no_is_older(db, user, entry, day)
+  if visit.return_on is some(return_on) { visit_days.check_return(return_on, consent, timing) }
+  match older_visits.effect_of(db, user, entry, consent, timing) {
+    :answer_and_return_day => {
+      well.consent = consent
+      well.consent_since = tx.now
+      well.consent_days_late = timing.days_late
+      well.return_on = visit.return_on
+    }
+    :return_day => well.return_on = visit.return_on
+    :nothing => {}
   }
-
-  keeps_return =
-    consent == well.consent and days_late > 0 and has_visit_after(db, user, entry.code, day)
-  if not keeps_return { well.return_on = visit.return_on }
 
   if consent is :withdrawn and well.pairing.take() is some(ended) {
     pairing.free(edit db, edit tx, ended.partner, :partner_withdrew(entry.code))
     prove db.has_new_line(old db, tx, ended.partner, :partner_withdrew(entry.code), "", 0)
   }
 
-  if consent != well.consent {
-    well.consent_since = tx.now
-    well.consent_days_late = days_late
-  }
-
-  well.consent = consent
   well.visit_count += 1
   db.wells.put(entry.code, well)
-  db.add_to_history(edit tx, entry.code, :visited(visit.outcome), visit.note, days_late: days_late)
+  db.add_to_history(
+    edit tx,
+    entry.code,
+    :visited(visit.outcome),
+    visit.note,
+    days_late: timing.days_late,
+  )
 }
 
 table why_not(consent: Consent) -> Str {
   :undecided             => "This owner hasn't agreed, so they can't withdraw. Record a refusal instead."
   :agreed                => "This owner has already agreed. If they've changed their mind, record a withdrawal."
   :refused or :withdrawn => "This owner has already said no, so only a change of mind or another refusal can be recorded."
-}
-
-// An owner who has said no mustn't be paired, or visited again, for what they said before that. The
-// history has to be read too, since they may have said no again, or been thinking it over since.
-fn check_no_is_older(db: State, user: User, entry: Entry, day: time.Date) {
-  Entry { code, well } = entry
-  said_no_on = if well.consent is :refused | :withdrawn and well.consent_day() > day {
-    well.consent_day()
-  } else {
-    access.no_after(db, user, code, day) else return
-  }
-
-  fail calls.invalid(
-    "This owner said no on {in_words(said_no_on)}, and a visit from before that can't undo it.",
-    field: "day",
-  )
-}
-
-fn has_visit_after(db: State, user: User, code: Str, day: time.Date) -> Bool {
-  access.last_visit(db, user, code) is some((_, last)) and last.day() > day
-}
-
-fn check_day(chosen: time.Date?, today: time.Date) -> DaysLate {
-  spec day = chosen else today
-  claim succeeds == (0 <= time.days_between(day, today) <= 14)
-  claim if succeeds {
-    result == time.days_between(day, today) and rows.days_before(today, result) == day
-  }
-
-  DaysLate.of(time.days_between(chosen else today, today)) else {
-    earliest = rows.days_before(today, rows.most_days_late)
-    fail calls.invalid("Choose a day from {in_words(earliest)} to {in_words(today)}.", field: "day")
-  }
-}
-
-fn in_words(day: time.Date) -> Text { "{time.month_names[day.month - 1]} {day.day}" }
-
-// The limit of a year catches a mistyped date, which would put the visit off for good.
-fn check_return(day: time.Date, consent: Consent, visited_on: time.Date, today: time.Date) {
-  if consent is not :undecided {
-    fail calls.invalid("An owner who has answered needs no return visit.", field: "return_on")
-  }
-
-  if day < visited_on or (today.plus_months(12) is some(latest) and day > latest) {
-    range = if visited_on == today {
-      "today to a year ahead"
-    } else {
-      "the day of the visit to a year from today"
-    }
-
-    fail calls.invalid("Choose a day from {range}.", field: "return_on")
-  }
 }
 
 pub data HistoryLine {
