@@ -1,6 +1,10 @@
 // What the server saves. Rows are held in memory, and each change is synced to a log on disk before
 // the reply is sent.
 part state_rules
+part rules/answers
+part rules/entries
+part rules/pairs
+part rules/team
 
 import server/members
 import server/private_rows { Private }
